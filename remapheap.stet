@@ -1,0 +1,3 @@
+// A heap for huge sample arrays, whose collector moves them by changing a simulated page table.
+
+pub module
