@@ -1,0 +1,28 @@
+// Says which physical page, or frame, is behind each virtual page.
+//
+// The table lists every frame once. The first entries are the mapped pages, in order of address,
+// and the rest are the free frames. Entries are only ever exchanged, so there's no way to lose a
+// frame or to map one twice, and remapping needs no spare ones.
+
+pub type PageTable { pub readonly frames: List<Int> }
+  claim every frame in 0..@frames.size { @frames.count(each => each == frame) == 1 }
+  claim every frame in @frames { 0 <= frame < @frames.size }
+
+pub fn PageTable.new(page_count: Size) -> PageTable {
+  claim result.frames.size == page_count
+
+  PageTable { frames: List.filled_by(page_count, page => page) }
+}
+
+// Gives the frames of `count` pages at `from` to the pages at `to`, which may overlap them. The
+// frames that this displaces go to the pages that are left behind.
+pub fn PageTable.slide_down(edit self, from: Size, to: Size, count: Size) {
+  require to <= from, from + count <= @frames.size
+  claim @frames.size == old @frames.size
+  claim every i in 0..count { @frames[to + i] == (old @frames)[from + i] }
+  claim every page, frame in @frames {
+    if page < to or page >= from + count { frame == (old @frames)[page] }
+  }
+
+  for i in 0..count { @frames.swap(to + i, from + i) }
+}
