@@ -89,6 +89,36 @@ pub fn Memory.store_word(edit self, address: ByteCount, word: u64) {
   @physical.store_le64(at, word)
 }
 
+// Moves bytes to a lower address by copying them. The two ranges may overlap.
+pub fn Memory.copy_down(edit self, from: ByteCount, to: ByteCount, size: ByteCount) {
+  require to <= from, from + size <= @top
+
+  var done = 0
+  while done < size {
+    (source, available) = @run_at(from + done, size - done)
+    (target, length) = @run_at(to + done, available)
+    @physical.copy_items(source, target, length)
+    done += length
+  }
+}
+
+// Moves bytes down by a whole number of pages, and returns how many pages it remapped. The ragged
+// edges are copied, since their pages may hold a neighbor's bytes too. Whatever was left in the old
+// range is lost, and nothing outside the two ranges changes.
+pub fn Memory.remap_down(edit self, from: ByteCount, to: ByteCount, size: ByteCount) -> Size {
+  require to <= from, from + size <= @top, @offset_of(from) == @offset_of(to)
+
+  head = min(size, from.round_up(@page_size) - from)
+  pages = @page_of(size - head)
+  tail_start = head + pages * @page_size
+
+  // In a short move, each part lands where the one before it was, so the order matters.
+  @copy_down(from, to, head)
+  @table.slide_down(@page_of(from + head), @page_of(to + head), pages)
+  @copy_down(from + tail_start, to + tail_start, size - tail_start)
+  pages
+}
+
 // Returns where an address is in physical memory, and how many of `size` bytes follow it there
 // before its page ends.
 fn Memory.run_at(self, address: ByteCount, size: ByteCount) -> (Int, Int) {

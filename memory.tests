@@ -62,3 +62,56 @@ test "a page is mapped while any of it is in use" {
     expect memory.mapped_pages() == pages
   }
 }
+
+// Checks that the bytes arrived, and that those outside both ranges are as they were.
+fn Memory.has_moved(self, from: Int, to: Int, size: Int) -> Bool {
+  for address, byte in @contents() {
+    if to <= address < to + size {
+      if byte != address - to + from { return false }
+    } else if not from <= address < from + size and byte != address {
+      return false
+    }
+  }
+
+  true
+}
+
+test "copying moves any range, and leaves its neighbors and the page table alone" {
+  original = numbered_memory()
+  for from in 0..=50 {
+    for to in 0..=from {
+      for size in [0, 1, 15, 16, 17, 40, test_capacity - from] {
+        var memory = copy original
+        memory.copy_down(from, to, size)
+        expect memory.has_moved(from, to, size)
+        expect memory.table.frames == original.table.frames
+      }
+    }
+  }
+}
+
+test "remapping moves any range by any number of pages, and leaves its neighbors alone" {
+  original = numbered_memory()
+  for from in 0..=test_capacity {
+    for to in from % test_page_size..=from by test_page_size {
+      for size in 0..=test_capacity - from {
+        var memory = copy original
+        _ = memory.remap_down(from, to, size)
+        expect memory.has_moved(from, to, size)
+      }
+    }
+  }
+}
+
+test "remapping writes only the ragged edges to physical memory" {
+  original = numbered_memory()
+  var memory = copy original
+
+  // This has 4 bytes before three whole pages, and 5 after them.
+  expect memory.remap_down(from: 60, to: 28, size: 57) == 3
+  expect memory.table.frames[2..5] == original.table.frames[4..7]
+
+  var changed = 0
+  for at, byte in memory.physical { changed += Int(byte != original.physical[at]) }
+  expect changed == 4 + 5
+}
