@@ -1,0 +1,111 @@
+// Decides where each surviving object goes, and how it gets there.
+//
+// Objects slide toward address 0 and keep their order. One that's worth remapping is placed at the
+// next address with the same offset within a page as it has now, and the gap before it is padding.
+import ./memory { ByteCount, PageSize }
+
+pub type Percent = Int where 0 <= it <= 100
+
+// Costs are in units of the time that it takes to copy one byte. The defaults suppose copying at
+// 8 GB/s, 2 us for a system call and a TLB flush, and 32 ns for each entry in the page table.
+pub data Policy {
+  // What remapping costs once for each array.
+  cost_per_remap: Size = 16_384,
+  // What remapping costs for each of the array's whole pages.
+  cost_per_page: Size = 256,
+  // The most padding that an array may have, as a share of its own size.
+  padding_percent: Percent = 5,
+  // The most padding in the whole heap, in bytes. Arrays get it in order of address.
+  max_total_padding: Size? = none,
+}
+
+pub type Method = stay | copy_bytes | remap
+
+pub data Placement { address: ByteCount, method: Method }
+
+// Everything below `top` has been planned, and `padding` bytes of that are padding.
+pub type Planner {
+  pub readonly page_size: PageSize,
+  pub readonly policy: Policy,
+  pub readonly top: ByteCount = 0,
+  pub readonly padding: ByteCount = 0,
+}
+  claim @padding <= @top
+  claim @padding * 100 <= (@top - @padding) * @policy.padding_percent
+  claim if @policy.max_total_padding is some(limit) { @padding <= limit }
+
+pub fn Planner.new(page_size: PageSize, policy: Policy) -> Planner {
+  claim result.top == 0 and result.padding == 0
+  claim result.page_size == page_size and result.policy == policy
+
+  Planner { page_size, policy }
+}
+
+// Places the object that's now at `from`. Objects have to be given in order of address.
+pub fn Planner.place(edit self, from: ByteCount, size: ByteCount) -> Placement {
+  require @top <= from, from + size <= memory.max_capacity
+
+  // The spec's rule: an array keeps its offset exactly when that's both cheaper and allowed.
+  spec needed = (from - old @top) % (old @page_size)
+  spec is_chosen = remap_cost(old @policy, old @page_size, from, size) < size
+    and is_allowed(old @policy, needed, size, old @padding)
+
+  claim result.address == old @top + if is_chosen { needed } else { 0 }
+  claim (result.method == :stay) == (result.address == from)
+  claim (result.method == :remap) == (is_chosen and result.address != from)
+
+  // An object never lands on one that was placed before it, or on one that has yet to move.
+  claim old @top <= result.address <= from
+  claim if result.method == :remap { result.address % @page_size == from % @page_size }
+
+  // Padding never takes up a page by itself, and all of it is counted.
+  claim result.address - old @top < @page_size
+  claim @padding == old @padding + result.address - old @top
+  claim @top == result.address + size
+  claim @page_size == old @page_size and @policy == old @policy
+
+  gap = (from - @top) & (@page_size - 1)
+  keeps_offset = @is_cheaper_to_remap(from, size) and @can_spend(gap, size)
+  padding = if keeps_offset { gap } else { 0 }
+  address = @top + padding
+  @padding += padding
+  @top = address + size
+
+  method: Method = if address == from { :stay } else if keeps_offset { :remap } else { :copy_bytes }
+  Placement { address, method }
+}
+
+// The edges are copied either way, so this weighs only the whole pages.
+fn Planner.is_cheaper_to_remap(self, from: ByteCount, size: ByteCount) -> Bool {
+  claim result == (remap_cost(@policy, @page_size, from, size) < size)
+
+  if size < @page_size or @policy.cost_per_page >= @page_size { return false }
+  pages = (from + size) / @page_size - from.ceil_div(@page_size)
+  prove pages == whole_pages(@page_size, from, size)
+  pages * (@page_size - @policy.cost_per_page) > @policy.cost_per_remap
+}
+
+fn Planner.can_spend(self, padding: ByteCount, size: ByteCount) -> Bool {
+  if @policy.max_total_padding is some(limit) and @padding + padding > limit { return false }
+  padding * 100 <= size * @policy.padding_percent
+}
+
+// The claims above are written in terms of these definitions, which are never compiled.
+
+// How many pages an object covers from end to end.
+spec fn whole_pages(page_size: PageSize, from: Int, size: Int) -> Int {
+  head = (page_size - from % page_size) % page_size
+  max(size - head, 0) / page_size
+}
+
+// What it costs to remap an object's whole pages and copy the rest. Copying it all costs its size.
+spec fn remap_cost(policy: Policy, page_size: PageSize, from: Int, size: Int) -> Int {
+  pages = whole_pages(page_size, from, size)
+  edges = size - pages * page_size
+  policy.cost_per_remap + pages * policy.cost_per_page + edges
+}
+
+spec fn is_allowed(policy: Policy, padding: Int, size: Int, already_spent: Int) -> Bool {
+  padding <= size * policy.padding_percent / 100
+    and if policy.max_total_padding is some(limit) { already_spent + padding <= limit }
+}
