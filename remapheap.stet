@@ -1,3 +1,127 @@
 // A heap for huge sample arrays, whose collector moves them by changing a simulated page table.
 
 pub module
+
+import ./memory { ByteCount, Memory, word_size }
+
+// A power of two, of at least 8 bytes.
+pub type PageSize = memory.PageSize
+
+// Refers to an array, wherever it moves to. Once the array is freed, its handle finds nothing.
+// Nothing ties a handle to one heap, so use it only with the heap that it came from.
+pub type Handle { slot: Size, serial: Size }
+
+pub Handle is Equal
+
+pub table Problem | message: Str {
+  too_large       | "a heap can't be larger than 2^48 bytes"
+  out_of_memory   | "the heap has no room for the array"
+  freed           | "the array has been freed"
+  out_of_range    | "that's outside the array"
+}
+
+Problem is Shown {
+  fn text(self) -> Text { @message }
+}
+
+// In memory, an object is a word for each of its links, and then `size` bytes of samples. A link
+// holds its target's slot plus one, or 0 for none, so moving the target doesn't change it.
+type Object { serial: Size, address: ByteCount, link_count: ByteCount, size: ByteCount }
+
+// An empty object still takes a word, so that a heap can't hold unlimited numbers of them.
+fn footprint(link_count: Size, size: Size) -> Int {
+  max(link_count * word_size + size.round_up(word_size), word_size)
+}
+
+pub type SampleHeap {
+  memory: Memory,
+  // Indexed by slot.
+  objects: List<Object> = [],
+  // Each object gets a new serial number, starting at 1.
+  last_serial: Size = 0,
+}
+
+pub fn SampleHeap.new(page_count: Size, page_size: PageSize = 4096) -> SampleHeap fails Problem {
+  if page_count > memory.max_capacity / page_size { fail :too_large }
+  SampleHeap { memory: Memory(page_count, page_size) }
+}
+
+// Adds an array of `size` zero bytes, with `links` empty links to other arrays.
+pub fn SampleHeap.allocate(edit self, size: Size, links: Size = 0) -> Handle fails Problem {
+  needed = footprint(links, size)
+  if needed > @free_bytes() { fail :out_of_memory }
+
+  @last_serial += 1
+  address = @memory.grow(needed)
+  @objects.push(Object { serial: @last_serial, address, link_count: links, size })
+  Handle { slot: @objects.size - 1, serial: @last_serial }
+}
+
+// Whether the array hasn't been freed.
+pub fn SampleHeap.has(self, array: Handle) -> Bool {
+  @objects.get(array.slot) is some(object) and object.serial == array.serial
+}
+
+// The array's size in bytes, not counting its links.
+pub fn SampleHeap.size_of(self, array: Handle) -> Size fails Problem { @find(array).size }
+
+pub fn SampleHeap.link_count(self, array: Handle) -> Size fails Problem { @find(array).link_count }
+
+// The virtual address where the array starts. Its links come first, and take 8 bytes each.
+pub fn SampleHeap.address_of(self, array: Handle) -> Size fails Problem { @find(array).address }
+
+// Fills `into` with the array's bytes from `offset` on.
+pub fn SampleHeap.load(self, array: Handle, offset: Int, edit into: [u8]) fails Problem {
+  @memory.load(@find(array).sample_address(offset, into.size), edit into)
+}
+
+// Replaces the array's bytes from `offset` on.
+pub fn SampleHeap.store(edit self, array: Handle, offset: Int, bytes: [u8]) fails Problem {
+  address = @find(array).sample_address(offset, bytes.size)
+  @memory.store(address, bytes)
+}
+
+// The array that one of this array's links leads to.
+pub fn SampleHeap.link(self, array: Handle, index: Int) -> Handle? fails Problem {
+  slot = try @target_at(@find(array).link_address(index))
+  Handle { slot, serial: @objects[slot].serial }
+}
+
+// Points a link at `target`, or empties it.
+pub fn SampleHeap.set_link(edit self, array: Handle, index: Int, target: Handle?) fails Problem {
+  address = @find(array).link_address(index)
+  if target is some(handle) and not @has(handle) { fail :freed }
+  @memory.store_word(address, if target is some(handle) { u64(handle.slot + 1) } else { 0 })
+}
+
+// The address space that's taken.
+pub fn SampleHeap.used_bytes(self) -> Size { @memory.top }
+
+pub fn SampleHeap.free_bytes(self) -> Size { @memory.capacity() - @memory.top }
+
+// The physical page behind each mapped page, in order of address.
+pub fn SampleHeap.mapped_frames(self) -> [Int] { @memory.table.frames[..@memory.mapped_pages()] }
+
+// The physical pages that aren't mapped.
+pub fn SampleHeap.free_frames(self) -> [Int] { @memory.table.frames[@memory.mapped_pages()..] }
+
+fn SampleHeap.find(self, array: Handle) -> Object fails Problem {
+  if not @has(array) { fail :freed }
+  @objects[array.slot]
+}
+
+// The slot that the link at this address leads to.
+fn SampleHeap.target_at(self, address: ByteCount) -> Size? {
+  word = @memory.load_word(address)
+  if word == 0 { none } else { Int(word) - 1 }
+}
+
+fn Object.link_address(self, index: Int) -> ByteCount fails Problem {
+  if not 0 <= index < @link_count { fail :out_of_range }
+  @address + index * word_size
+}
+
+fn Object.sample_address(self, offset: Int, length: Size) -> ByteCount fails Problem {
+  if not 0 <= offset <= @size - length { fail :out_of_range }
+  @address + @link_count * word_size + offset
+}
