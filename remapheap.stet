@@ -2,7 +2,10 @@
 
 pub module
 
+part collector
+
 import ./memory { ByteCount, Memory, word_size }
+import ./planner { Planner }
 
 // A power of two, of at least 8 bytes.
 pub type PageSize = memory.PageSize
@@ -28,6 +31,9 @@ Problem is Shown {
 // holds its target's slot plus one, or 0 for none, so moving the target doesn't change it.
 type Object { serial: Size, address: ByteCount, link_count: ByteCount, size: ByteCount }
 
+// The serial number of a vacant slot, which no handle has.
+const no_serial = 0
+
 // An empty object still takes a word, so that a heap can't hold unlimited numbers of them.
 fn footprint(link_count: Size, size: Size) -> Int {
   max(link_count * word_size + size.round_up(word_size), word_size)
@@ -37,8 +43,11 @@ pub type SampleHeap {
   memory: Memory,
   // Indexed by slot.
   objects: List<Object> = [],
-  // Each object gets a new serial number, starting at 1.
-  last_serial: Size = 0,
+  // The slots that are in use, in order of address.
+  order: List<Size> = [],
+  vacant_slots: List<Size> = [],
+  // Each object gets a new serial number, which tells it from its slot's earlier occupants.
+  last_serial: Size = no_serial,
 }
 
 pub fn SampleHeap.new(page_count: Size, page_size: PageSize = 4096) -> SampleHeap fails Problem {
@@ -46,15 +55,19 @@ pub fn SampleHeap.new(page_count: Size, page_size: PageSize = 4096) -> SampleHea
   SampleHeap { memory: Memory(page_count, page_size) }
 }
 
-// Adds an array of `size` zero bytes, with `links` empty links to other arrays.
+// Adds an array of `size` zero bytes, with `links` empty links to other arrays. It never
+// collects, so if it fails with :out_of_memory, call `collect` and try again.
 pub fn SampleHeap.allocate(edit self, size: Size, links: Size = 0) -> Handle fails Problem {
   needed = footprint(links, size)
   if needed > @free_bytes() { fail :out_of_memory }
 
   @last_serial += 1
   address = @memory.grow(needed)
-  @objects.push(Object { serial: @last_serial, address, link_count: links, size })
-  Handle { slot: @objects.size - 1, serial: @last_serial }
+  object = Object { serial: @last_serial, address, link_count: links, size }
+  slot = @vacant_slots.pop() else @objects.size
+  if slot == @objects.size { @objects.push(object) } else { @objects[slot] = object }
+  @order.push(slot)
+  Handle { slot, serial: object.serial }
 }
 
 // Whether the array hasn't been freed.
@@ -94,7 +107,7 @@ pub fn SampleHeap.set_link(edit self, array: Handle, index: Int, target: Handle?
   @memory.store_word(address, if target is some(handle) { u64(handle.slot + 1) } else { 0 })
 }
 
-// The address space that's taken.
+// The address space that's taken, including padding and garbage.
 pub fn SampleHeap.used_bytes(self) -> Size { @memory.top }
 
 pub fn SampleHeap.free_bytes(self) -> Size { @memory.capacity() - @memory.top }

@@ -59,3 +59,105 @@ test "absurd sizes are refused" {
   expect heap.allocate(1 << 56, links: 1 << 56) fails :out_of_memory
   expect heap.used_bytes() == 0
 }
+
+const eager = Policy { cost_per_remap: 0, cost_per_page: 0, padding_percent: 100 }
+
+// None of these bytes is zero, and they repeat only every 251, so a misplaced page shows.
+fn samples(seed: Int, size: Size) -> List<u8> {
+  List.filled_by(size, i => u8((seed * 37 + i) % 251 + 1))
+}
+
+fn SampleHeap.add(edit self, seed: Int, size: Size) -> Handle {
+  array = @allocate(size)
+  @store(array, 0, samples(seed, size))
+  array
+}
+
+test "a big array is remapped, and the pages that it shares are copied apart" {
+  var heap = SampleHeap(8, page_size: 64)
+  _ = heap.add(0, 136)
+  before = heap.add(1, 16)
+  big = heap.add(2, 256)  // This has 40 bytes, then pages 3 to 5, and then 24 bytes.
+  after = heap.add(3, 16)
+
+  expect heap.collect([before, big, after], eager) == Report {
+    bytes_copied: 16 + 40 + 24 + 16,
+    pages_remapped: 3,
+    padding_bytes: 8,
+    arrays_remapped: 1,
+    arrays_copied: 2,
+    arrays_freed: 1,
+    pages_freed: 2,
+  }
+
+  expect [before, big, after].map(array => heap.address_of(array)) == [0, 24, 280]
+  expect heap.mapped_frames()[1..4] == [3, 4, 5]
+  expect contents(heap, before) == samples(1, 16)
+  expect contents(heap, big) == samples(2, 256)
+  expect contents(heap, after) == samples(3, 16)
+}
+
+test "two big arrays that share a page can move by different distances" {
+  var heap = SampleHeap(16, page_size: 64)
+  _ = heap.add(0, 72)
+  first = heap.add(1, 192)
+  _ = heap.add(0, 8)
+  second = heap.add(2, 192)
+  _ = heap.add(0, 64)
+  third = heap.add(3, 192)
+
+  expect heap.collect([first, second, third], eager).arrays_remapped == 3
+  expect [first, second, third].map(array => heap.address_of(array)) == [8, 208, 400]
+  for i, array in [first, second, third] { expect contents(heap, array) == samples(i + 1, 192) }
+}
+
+test "a full heap can be collected, and a second collection can win back the padding" {
+  var heap = SampleHeap(4, page_size: 64)
+  _ = heap.add(0, 72)
+  big = heap.add(1, 184)
+  expect heap.free_bytes() == 0
+
+  expect heap.collect([big], eager).padding_bytes == 8
+  expect heap.allocate(72) fails :out_of_memory
+  expect heap.collect([big], Policy { ..eager, padding_percent: 0 }).padding_bytes == 0
+  fresh = heap.allocate(72)
+  expect contents(heap, fresh) == List.filled(72, u8(0))
+  expect contents(heap, big) == samples(1, 184)
+}
+
+test "links keep arrays alive, but a cycle doesn't keep itself alive" {
+  var heap = SampleHeap(1)
+  (a, b) = (heap.allocate(0, links: 1), heap.allocate(0, links: 1))
+  (root, child) = (heap.allocate(0, links: 1), heap.allocate(0, links: 1))
+  for (from, to) in [(a, b), (b, a), (root, child), (child, root)] { heap.set_link(from, 0, to) }
+
+  expect heap.collect([root, root]).arrays_freed == 2
+  expect not heap.has(a) and not heap.has(b)
+  expect heap.link(root, 0) == child and heap.link(child, 0) == root
+}
+
+test "a freed array's handle is refused, even once its slot is used again" {
+  var heap = SampleHeap(1), byte = [u8(0)]
+  stale = heap.allocate(8, links: 1)
+  _ = heap.collect([])
+  expect heap.used_bytes() == 0 and heap.mapped_frames().is_empty()
+
+  fresh = heap.allocate(8, links: 1)
+  expect fresh.slot == stale.slot
+  expect heap.load(stale, 0, edit byte) fails :freed
+  expect heap.store(stale, 0, byte) fails :freed
+  expect heap.set_link(fresh, 0, stale) fails :freed
+  expect heap.collect([stale]) fails :freed
+  expect heap.has(fresh)
+}
+
+test "a long chain of links doesn't overflow the stack" {
+  var heap = SampleHeap(200), head = heap.allocate(0)
+  for _ in 0..100_000 {
+    next = heap.allocate(0, links: 1)
+    heap.set_link(next, 0, head)
+    head = next
+  }
+
+  expect heap.collect([head]) == Report { arrays_unmoved: 100_001 }
+}
