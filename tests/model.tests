@@ -1,0 +1,197 @@
+// Runs the heap beside a plain model, which keeps each array in a list of its own and works out
+// addresses a byte at a time. It uses only what a caller of the package can.
+import random
+import remapheap { Handle, PageSize, Policy, Report, SampleHeap }
+
+const page_count = 96
+
+// A link is a position in the model's `arrays`.
+type ModelArray { handle: Handle, address: Int, bytes: List<u8>, links: List<Int?> }
+
+// A freed array stays in `arrays`, and leaves `live`, which is in order of address.
+type Model { page_size: Int, arrays: List<ModelArray> = [], live: List<Int> = [], top: Int = 0 }
+
+fn space_for(size: Int, links: Int) -> Int {
+  var space = 8
+  while space < links * 8 + size { space += 8 }
+  space
+}
+
+fn Model.reachable(self, roots: [Int]) -> Set<Int> {
+  var found = Set.of(roots)
+  loop {
+    size_before = found.size
+    for id in found.keys() {
+      for link in @arrays[id].links {
+        if link is some(target) { found.add(target) }
+      }
+    }
+
+    if found.size == size_before { return found }
+  }
+}
+
+fn Model.collect(edit self, roots: [Int], policy: Policy) -> Report {
+  found = @reachable(roots)
+  page = @page_size
+  var report = Report { arrays_freed: @live.size - found.size }, top = 0
+  @live.retain(id => found.has(id))
+  for id in @live {
+    edit array = @arrays[id]
+    (from, size) = (array.address, space_for(array.bytes.size, array.links.size))
+
+    var pages = 0, padding = 0
+    for n in 0..page_count {
+      if from <= n * page and (n + 1) * page <= from + size { pages += 1 }
+    }
+
+    while (top + padding) % page != from % page { padding += 1 }
+
+    edges = size - pages * page
+    is_cheaper = policy.cost_per_remap + pages * policy.cost_per_page + edges < size
+    is_allowed = padding * 100 <= size * policy.padding_percent
+      and report.padding_bytes + padding <= (policy.max_total_padding else Int.max_value())
+
+    if is_cheaper and is_allowed {
+      top += padding
+      report.padding_bytes += padding
+    }
+
+    if top == from {
+      report.arrays_unmoved += 1
+    } else if is_cheaper and is_allowed {
+      report.arrays_remapped += 1
+      report.pages_remapped += pages
+      report.bytes_copied += edges
+    } else {
+      report.arrays_copied += 1
+      report.bytes_copied += size
+    }
+
+    array.address = top
+    top += size
+  }
+
+  report.pages_freed = @top.ceil_div(page) - top.ceil_div(page)
+  @top = top
+  report
+}
+
+fn expect_agreement(heap: SampleHeap, model: Model) {
+  for id, array in model.arrays { expect heap.has(array.handle) == model.live.has(id) }
+
+  for id in model.live {
+    array = model.arrays[id]
+    var bytes = List.filled(heap.size_of(array.handle), u8(0))
+    heap.load(array.handle, 0, edit bytes)
+    expect bytes == array.bytes
+    expect heap.address_of(array.handle) == array.address
+    for index, link in array.links {
+      expect heap.link(array.handle, index) == link.map(target => model.arrays[target].handle)
+    }
+  }
+
+  expect heap.used_bytes() == model.top
+  expect heap.mapped_frames().size == model.top.ceil_div(model.page_size)
+  frames = heap.mapped_frames().list() + heap.free_frames().list()
+  expect frames.sorted() == List.filled_by(page_count, frame => frame)
+}
+
+fn allocate(edit heap: SampleHeap, edit model: Model, edit rng: random.Rng) {
+  page = model.page_size
+  size = match rng.below(4) {
+    0 => rng.below(page)
+    1 => rng.below(3 * page)
+    2 => rng.below(6) * page
+    else => rng.below(12 * page)
+  }
+
+  // Some arrays have so many links that those get remapped too.
+  links = rng.below(if rng.chance(0.1) { page / 2 } else { 3 })
+  if model.top + space_for(size, links) > page_count * page {
+    expect heap.allocate(size, links) fails :out_of_memory
+    return
+  }
+
+  handle = heap.allocate(size, links)
+  var array = ModelArray {
+    handle,
+    address: model.top,
+    bytes: List.filled(size, u8(0)),
+    links: List<Int?>.filled(links, none),
+  }
+
+  // What isn't written here has to read as zeros.
+  start = if rng.chance(0.7) { 0 } else { rng.below(size + 1) }
+  bytes = rng.bytes(size - start)
+  heap.store(handle, start, bytes)
+  array.bytes[start..].copy_from(bytes)
+
+  model.live.push(model.arrays.size)
+  model.arrays.push(array)
+  model.top += space_for(size, links)
+}
+
+fn relink(edit heap: SampleHeap, edit model: Model, edit rng: random.Rng) {
+  id = rng.choice(model.live) else return
+  if model.arrays[id].links.is_empty() { return }
+
+  index = rng.below(model.arrays[id].links.size)
+  target = if rng.chance(0.2) { none } else { rng.choice(model.live) }
+  heap.set_link(model.arrays[id].handle, index, target.map(each => model.arrays[each].handle))
+  model.arrays[id].links[index] = target
+}
+
+fn collect(edit heap: SampleHeap, edit model: Model, edit rng: random.Rng) -> Report {
+  page = model.page_size
+  policy = Policy {
+    cost_per_remap: rng.below(2 * page),
+    cost_per_page: if rng.chance(0.1) { rng.below(2 * page) } else { rng.below(page / 4) },
+    padding_percent: rng.below(if rng.chance(0.5) { 101 } else { 10 }),
+    max_total_padding: if rng.chance(0.3) { rng.below(3 * page) } else { none },
+  }
+
+  roots = model.live.filter(_ => rng.chance(0.6))
+  handles = roots.map(id => model.arrays[id].handle)
+  used_before = heap.used_bytes()
+  report = heap.collect(handles, policy)
+  expect report == model.collect(roots, policy)
+  expect heap.used_bytes() <= used_before
+  expect_agreement(heap, model)
+
+  // With no new garbage, there's nothing more to do.
+  expect heap.collect(handles, policy)
+    == Report { padding_bytes: report.padding_bytes, arrays_unmoved: model.live.size }
+
+  report
+}
+
+// Takes random steps, and returns each collection's report.
+fn run(seed: u32, page_size: PageSize, steps: Int) -> List<Report> {
+  var heap = SampleHeap(page_count, page_size), model = Model { page_size }
+  var rng = random.new(seed), reports = List<Report>()
+  for _ in 0..steps {
+    match rng.below(24) {
+      0 => reports.push(collect(edit heap, edit model, edit rng))
+      1..=8 => relink(edit heap, edit model, edit rng)
+      else => allocate(edit heap, edit model, edit rng)
+    }
+  }
+
+  reports.push(collect(edit heap, edit model, edit rng))
+  reports
+}
+
+type PageShift = Int where 3 <= it <= 7
+
+test "the heap agrees with a plain model" (seed: u32, shift: PageShift) {
+  expect not run(seed, 1 << shift, steps: 150).is_empty()
+}
+
+test "a long run agrees too, and has every kind of move" {
+  reports = run(seed: 1, page_size: 64, steps: 3000)
+  expect reports.sum(report => report.arrays_remapped) > 100
+  expect reports.sum(report => report.arrays_copied) > 100
+  expect reports.sum(report => report.arrays_unmoved) > 100
+  expect reports.count(report => report.padding_bytes > 0) > 50
+}
