@@ -19,6 +19,7 @@ pub type Memory {
   pub readonly table: PageTable,
   physical: List<u8>,
 }
+  claim @physical.size == @table.frames.size * @page_size and @top <= @physical.size
 
 pub fn Memory.new(page_count: Size, page_size: PageSize) -> Memory {
   physical = List.filled(page_count * page_size, u8(0))
@@ -56,10 +57,15 @@ pub fn Memory.shrink_to(edit self, top: ByteCount) {
 
 pub fn Memory.load(self, address: ByteCount, edit into: [u8]) {
   require address + into.size <= @top
+  claim every i, byte in into { byte == @byte_at(address + i) }
 
   var done = 0
   while done < into.size {
+    invariant 0 <= done <= into.size
+    invariant every i in 0..done { into[i] == @byte_at(address + i) }
+
     (at, length) = @run_at(address + done, into.size - done)
+    proof run_is_contiguous(@table, @page_size, address + done, length)
     into[done..done + length].copy_from(@physical[at..at + length])
     done += length
   }
@@ -92,36 +98,100 @@ pub fn Memory.store_word(edit self, address: ByteCount, word: u64) {
 // Moves bytes to a lower address by copying them. The two ranges may overlap.
 pub fn Memory.copy_down(edit self, from: ByteCount, to: ByteCount, size: ByteCount) {
   require to <= from, from + size <= @top
+  claim @top == old @top and @page_size == old @page_size
+  claim is_copied(old self, self, from, to, size)
 
   var done = 0
   while done < size {
-    (source, available) = @run_at(from + done, size - done)
-    (target, length) = @run_at(to + done, available)
-    @physical.copy_items(source, target, length)
-    done += length
+    invariant 0 <= done <= size and @top == old @top and @page_size == old @page_size
+    invariant is_copied(old self, self, from, to, done)
+
+    done += @copy_run(from + done, to + done, size - done)
   }
+}
+
+// Copies up to the first page boundary on either side, and returns how many bytes that was.
+fn Memory.copy_run(edit self, from: ByteCount, to: ByteCount, size: ByteCount) -> Int {
+  require size > 0, to <= from, from + size <= @top
+  claim @top == old @top and @page_size == old @page_size
+  claim 0 < result <= size and is_copied(old self, self, from, to, result)
+
+  (source, available) = @run_at(from, size)
+  (target, length) = @run_at(to, available)
+  proof run_is_contiguous(@table, @page_size, from, length)
+  proof run_is_contiguous(@table, @page_size, to, length)
+  @physical.copy_items(source, target, length)
+  prove every a in 0..@top {
+    if to <= a < to + length { @byte_at(a) == (old self).byte_at(a - to + from) }
+  } by {
+    location_exists(@table, @page_size, a)
+  }
+
+  prove every a in 0..@top {
+    if not to <= a < to + length { @byte_at(a) == (old self).byte_at(a) }
+  } by {
+    location_exists(@table, @page_size, a)
+    location_is_unique(@table, @page_size, a, location(@table, @page_size, a) - target + to)
+  }
+
+  length
 }
 
 // Moves bytes down by a whole number of pages, and returns how many pages it remapped. The ragged
 // edges are copied, since their pages may hold a neighbor's bytes too. Whatever was left in the old
 // range is lost, and nothing outside the two ranges changes.
 pub fn Memory.remap_down(edit self, from: ByteCount, to: ByteCount, size: ByteCount) -> Size {
-  require to <= from, from + size <= @top, @offset_of(from) == @offset_of(to)
+  require to <= from, from + size <= @top, from % @page_size == to % @page_size
+  claim @top == old @top and @page_size == old @page_size
+  claim is_moved(old self, self, from, to, size)
 
-  head = min(size, from.round_up(@page_size) - from)
+  head = min(size, (@page_size - @offset_of(from)) % @page_size)
   pages = @page_of(size - head)
   tail_start = head + pages * @page_size
 
   // In a short move, each part lands where the one before it was, so the order matters.
   @copy_down(from, to, head)
-  @table.slide_down(@page_of(from + head), @page_of(to + head), pages)
+  if pages > 0 { @remap_pages(from + head, to + head, pages) }
+  prove is_moved(old self, self, from, to, tail_start)
   @copy_down(from + tail_start, to + tail_start, size - tail_start)
   pages
+}
+
+fn Memory.remap_pages(edit self, from: ByteCount, to: ByteCount, count: Size) {
+  require to <= from, from + count * @page_size <= @top
+  proved require from % @page_size == 0 and to % @page_size == 0
+  claim @top == old @top and @page_size == old @page_size
+  claim is_moved(old self, self, from, to, count * @page_size)
+
+  (source, target) = (@page_of(from), @page_of(to))
+  @table.slide_down(source, target, count)
+  prove every a in to..to + count * @page_size {
+    location(@table, @page_size, a) == location(old @table, @page_size, a - to + from)
+  } by {
+    quotient_bound(a, @page_size, target)
+    quotient_bound(a, @page_size, target + count)
+    division_is_unique(a - to + from, @page_size, a / @page_size - target + source, a % @page_size)
+  }
+
+  prove every a in 0..@top {
+    to <= a < to + count * @page_size
+      or from <= a < from + count * @page_size
+      or location(@table, @page_size, a) == location(old @table, @page_size, a)
+  } by {
+    quotient_bound(a, @page_size, target)
+    quotient_bound(a, @page_size, target + count)
+    quotient_bound(a, @page_size, source)
+    quotient_bound(a, @page_size, source + count)
+    quotient_bound(a, @page_size, @table.frames.size)
+  }
 }
 
 // Returns where an address is in physical memory, and how many of `size` bytes follow it there
 // before its page ends.
 fn Memory.run_at(self, address: ByteCount, size: ByteCount) -> (Int, Int) {
+  claim result.0 == location(@table, @page_size, address)
+  claim result.1 == min(size, @page_size - address % @page_size)
+
   (@translate(address), min(size, @page_size - @offset_of(address)))
 }
 
@@ -129,6 +199,70 @@ fn Memory.translate(self, address: ByteCount) -> Int {
   @table.frames[@page_of(address)] * @page_size + @offset_of(address)
 }
 
-fn Memory.page_of(self, address: ByteCount) -> Int { address >> @page_size.trailing_zeros() }
+fn Memory.page_of(self, address: ByteCount) -> Int {
+  claim result == address / @page_size
+
+  address >> @page_size.trailing_zeros()
+}
 
 fn Memory.offset_of(self, address: ByteCount) -> Int { address & (@page_size - 1) }
+
+// The claims above are written in terms of these definitions, which are never compiled.
+
+// Where a virtual address is in physical memory.
+spec fn location(table: PageTable, page_size: PageSize, address: Int) -> Int {
+  opaque
+  (table.frames.get(address / page_size) else 0) * page_size + address % page_size
+}
+
+// What a virtual address holds.
+pub spec fn Memory.byte_at(self, address: Int) -> u8 {
+  @physical.get(location(@table, @page_size, address)) else 0
+}
+
+// The bytes that were at `from` are now at `to`, and no others have changed.
+pub spec fn is_copied(before: Memory, after: Memory, from: Int, to: Int, size: Int) -> Bool {
+  every a in 0..before.top {
+    after.byte_at(a) == before.byte_at(if to <= a < to + size { a - to + from } else { a })
+  }
+}
+
+// The same, except that what's left of the old range may hold anything.
+pub spec fn is_moved(before: Memory, after: Memory, from: Int, to: Int, size: Int) -> Bool {
+  every a in 0..before.top {
+    if to <= a < to + size {
+      after.byte_at(a) == before.byte_at(a - to + from)
+    } else {
+      from <= a < from + size or after.byte_at(a) == before.byte_at(a)
+    }
+  }
+}
+
+proof fn location_exists(table: PageTable, page_size: PageSize, address: Int) {
+  require 0 <= address < table.frames.size * page_size
+  claim 0 <= location(table, page_size, address) < table.frames.size * page_size
+
+  quotient_bound(address, page_size, table.frames.size)
+}
+
+proof fn location_is_unique(table: PageTable, page_size: PageSize, a: Int, b: Int) {
+  claim if 0 <= a < table.frames.size * page_size and 0 <= b < table.frames.size * page_size {
+    a == b or location(table, page_size, a) != location(table, page_size, b)
+  }
+
+  if 0 <= a < table.frames.size * page_size and 0 <= b < table.frames.size * page_size {
+    quotient_bound(a, page_size, table.frames.size)
+    quotient_bound(b, page_size, table.frames.size)
+    index_splits(table.frames[a / page_size], a % page_size, page_size)
+    index_splits(table.frames[b / page_size], b % page_size, page_size)
+  }
+}
+
+proof fn run_is_contiguous(table: PageTable, page_size: PageSize, start: Int, length: Int) {
+  require 0 <= start, start % page_size + length <= page_size
+  claim every a in start..start + length {
+    location(table, page_size, a) == location(table, page_size, start) + a - start
+  } by {
+    division_is_unique(a, page_size, start / page_size, start % page_size + a - start)
+  }
+}

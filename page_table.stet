@@ -7,6 +7,9 @@
 pub type PageTable { pub readonly frames: List<Int> }
   claim every frame in 0..@frames.size { @frames.count(each => each == frame) == 1 }
   claim every frame in @frames { 0 <= frame < @frames.size }
+  claim every a in 0..@frames.size {
+    every b in 0..@frames.size { a == b or @frames[a] != @frames[b] }
+  }
 
 pub fn PageTable.new(page_count: Size) -> PageTable {
   claim result.frames.size == page_count
@@ -21,7 +24,7 @@ pub fn PageTable.slide_down(edit self, from: Size, to: Size, count: Size) {
   claim @frames.size == old @frames.size
   claim every i in 0..count { @frames[to + i] == (old @frames)[from + i] }
   claim every page, frame in @frames {
-    if page < to or page >= from + count { frame == (old @frames)[page] }
+    to <= page < to + count or from <= page < from + count or frame == (old @frames)[page]
   }
 
   for i in 0..count { @frames.swap(to + i, from + i) }
