@@ -25,11 +25,67 @@ pub data Report {
 // freed, this fails and changes nothing.
 pub fn SampleHeap.collect(edit self, roots: [Handle], policy: Policy = Policy {}) -> Report
     fails Problem {
+  claim fails == roots.any(root => not (old self).has(root))
+  claim if fails { identical(self, old self) } else { roots.all(root => @has(root)) }
+  claim @memory.top <= old @memory.top
+
+  // Every surviving sample reads the same afterward.
+  claim every array: Handle {
+    if @has(array) {
+      (old self).has(array)
+        and @objects[array.slot].size == (old @objects)[array.slot].size
+        and every offset in 0..@objects[array.slot].size {
+          @sample(array, offset) == (old self).sample(array, offset)
+        }
+    }
+  }
+
   is_marked = @mark(roots)
   var report = Report {}, plan = Planner(@memory.page_size, policy), survivors = 0
 
   // Going in order of address means that nothing lands on an object that has yet to move.
+  spec before = self
   for i in 0..@order.size {
+    invariant 0 <= survivors <= i and @order.size == before.order.size
+    invariant @objects.size == before.objects.size
+    invariant @memory.top == before.memory.top and plan.top <= @memory.top
+    invariant @memory.page_size == plan.page_size
+
+    // What's still to come is untouched.
+    invariant every k in i..@order.size {
+      @order[k] == before.order[k]
+        and @objects[before.order[k]] == before.objects[before.order[k]]
+        and plan.top <= before.objects[before.order[k]].address
+    }
+
+    invariant if i < @order.size {
+      every a in before.objects[before.order[i]].address..@memory.top {
+        @memory.byte_at(a) == before.memory.byte_at(a)
+      }
+    }
+
+    // What's done has arrived.
+    invariant is_laid_out(@objects, @order[..survivors], plan.top)
+    invariant every k in 0..survivors {
+      has_arrived(before.objects[@order[k]], before.memory, @objects[@order[k]], @memory)
+    }
+
+    invariant every slot, object in @objects {
+      object.serial == no_serial or @order[..survivors].has(slot) or before.order[i..].has(slot)
+    }
+
+    invariant every slot, object in @objects {
+      if is_marked[slot] { object.serial == before.objects[slot].serial }
+    }
+
+    invariant every slot in @vacant_slots {
+      slot < @objects.size and @objects[slot].serial == no_serial
+    }
+
+    invariant every b in 0..@vacant_slots.size {
+      every a in 0..b { @vacant_slots[a] != @vacant_slots[b] }
+    }
+
     slot = @order[i]
     if is_marked[slot] {
       slide(edit @objects[slot], edit @memory, edit plan, edit report)
@@ -53,6 +109,11 @@ pub fn SampleHeap.collect(edit self, roots: [Handle], policy: Policy = Policy {}
 
 // Returns, for each slot, whether the roots lead to it.
 fn SampleHeap.mark(self, roots: [Handle]) -> List<Bool> fails Problem {
+  claim fails == roots.any(root => not @has(root))
+  claim if succeeds {
+    result.size == @objects.size and roots.all(root => result[root.slot])
+  }
+
   var is_marked = List.filled(@objects.size, false), pending = List<Size>()
   for root in roots {
     if not @has(root) { fail :freed }
@@ -72,6 +133,16 @@ fn SampleHeap.mark(self, roots: [Handle]) -> List<Bool> fails Problem {
 
 // Moves a survivor to the place that the plan gives it.
 fn slide(edit object: Object, edit pages: Memory, edit plan: Planner, edit report: Report) {
+  proved require plan.top <= object.address and object.end() <= pages.top
+  proved require plan.page_size == pages.page_size
+  claim pages.top == old pages.top and pages.page_size == old pages.page_size
+  claim plan.page_size == old plan.page_size
+  claim old plan.top <= object.address <= old object.address and plan.top == object.end()
+  claim has_arrived(old object, old pages, object, pages)
+  claim every a in 0..pages.top {
+    old plan.top <= a < (old object).end() or pages.byte_at(a) == (old pages).byte_at(a)
+  }
+
   size = footprint(object.link_count, object.size)
   placement = plan.place(object.address, size)
   match placement.method {
@@ -90,4 +161,11 @@ fn slide(edit object: Object, edit pages: Memory, edit plan: Planner, edit repor
   }
 
   object.address = placement.address
+}
+
+// Only the object's address has changed, and its links and samples have gone with it.
+spec fn has_arrived(was: Object, before: Memory, now: Object, after: Memory) -> Bool {
+  now == Object { ..was, address: now.address } and every a in now.address..now.end() {
+    after.byte_at(a) == before.byte_at(a - now.address + was.address)
+  }
 }

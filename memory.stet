@@ -51,6 +51,7 @@ pub fn Memory.grow(edit self, size: ByteCount) -> ByteCount {
 // Frees the addresses from `top` on, and the pages that hold nothing below it.
 pub fn Memory.shrink_to(edit self, top: ByteCount) {
   require top <= @top
+  claim @top == top and every a in 0..top { @byte_at(a) == (old self).byte_at(a) }
 
   @top = top
 }

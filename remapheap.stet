@@ -12,7 +12,7 @@ pub type PageSize = memory.PageSize
 
 // Refers to an array, wherever it moves to. Once the array is freed, its handle finds nothing.
 // Nothing ties a handle to one heap, so use it only with the heap that it came from.
-pub type Handle { slot: Size, serial: Size }
+pub type Handle { slot: Size, serial: Size } where serial != no_serial
 
 pub Handle is Equal
 
@@ -49,6 +49,12 @@ pub type SampleHeap {
   // Each object gets a new serial number, which tells it from its slot's earlier occupants.
   last_serial: Size = no_serial,
 }
+  claim is_laid_out(@objects, @order, @memory.top)
+  claim every slot, object in @objects { object.serial == no_serial or @order.has(slot) }
+  claim every slot in @vacant_slots { slot < @objects.size and @objects[slot].serial == no_serial }
+  claim every j in 0..@vacant_slots.size {
+    every i in 0..j { @vacant_slots[i] != @vacant_slots[j] }
+  }
 
 pub fn SampleHeap.new(page_count: Size, page_size: PageSize = 4096) -> SampleHeap fails Problem {
   if page_count > memory.max_capacity / page_size { fail :too_large }
@@ -85,6 +91,11 @@ pub fn SampleHeap.address_of(self, array: Handle) -> Size fails Problem { @find(
 
 // Fills `into` with the array's bytes from `offset` on.
 pub fn SampleHeap.load(self, array: Handle, offset: Int, edit into: [u8]) fails Problem {
+  claim succeeds == (@has(array) and 0 <= offset <= @objects[array.slot].size - into.size)
+  claim if succeeds {
+    every i, byte in into { byte == @sample(array, offset + i) }
+  }
+
   @memory.load(@find(array).sample_address(offset, into.size), edit into)
 }
 
@@ -137,4 +148,24 @@ fn Object.link_address(self, index: Int) -> ByteCount fails Problem {
 fn Object.sample_address(self, offset: Int, length: Size) -> ByteCount fails Problem {
   if not 0 <= offset <= @size - length { fail :out_of_range }
   @address + @link_count * word_size + offset
+}
+
+// The claims are written in terms of these definitions, which are never compiled.
+
+// One byte of an array's samples.
+spec fn SampleHeap.sample(self, array: Handle, offset: Int) -> u8 {
+  object = @objects.get(array.slot) else return 0
+  @memory.byte_at(object.address + object.link_count * word_size + offset)
+}
+
+spec fn Object.end(self) -> Int { @address + footprint(@link_count, @size) }
+
+// These slots hold objects, which lie one after another below `top`.
+spec fn is_laid_out(objects: [Object], slots: [Size], top: Int) -> Bool {
+  (every slot in slots {
+    slot < objects.size and objects[slot].serial != no_serial and objects[slot].end() <= top
+  })
+    and every j in 0..slots.size {
+      every i in 0..j { objects[slots[i]].end() <= objects[slots[j]].address }
+    }
 }
