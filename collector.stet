@@ -2,6 +2,7 @@
 
 part of remapheap
 
+// A whole number from 0 to 100.
 pub type Percent = planner.Percent
 
 // What remapping costs, and how much padding it may use.
@@ -29,6 +30,21 @@ pub fn SampleHeap.collect(edit self, roots: [Handle], policy: Policy = Policy {}
   claim if fails { identical(self, old self) } else { roots.all(root => @has(root)) }
   claim @memory.top <= old @memory.top
 
+  // The padding as a whole fits the allowance.
+  claim if succeeds {
+    result.padding_bytes * 100 <= (@memory.top - result.padding_bytes) * policy.padding_percent
+      and if policy.max_total_padding is some(limit) { result.padding_bytes <= limit }
+  }
+
+  // Nothing that a survivor linked to is freed.
+  claim every slot, object in @objects {
+    every target, was in old @objects {
+      if object.serial != no_serial and (old self).links_to(slot, target) {
+        @objects[target].serial == was.serial
+      }
+    }
+  }
+
   // Every surviving sample reads the same afterward.
   claim every array: Handle {
     if @has(array) {
@@ -49,7 +65,7 @@ pub fn SampleHeap.collect(edit self, roots: [Handle], policy: Policy = Policy {}
     invariant 0 <= survivors <= i and @order.size == before.order.size
     invariant @objects.size == before.objects.size
     invariant @memory.top == before.memory.top and plan.top <= @memory.top
-    invariant @memory.page_size == plan.page_size
+    invariant @memory.page_size == plan.page_size and plan.policy == policy
 
     // What's still to come is untouched.
     invariant every k in i..@order.size {
@@ -67,7 +83,8 @@ pub fn SampleHeap.collect(edit self, roots: [Handle], policy: Policy = Policy {}
     // What's done has arrived.
     invariant is_laid_out(@objects, @order[..survivors], plan.top)
     invariant every k in 0..survivors {
-      has_arrived(before.objects[@order[k]], before.memory, @objects[@order[k]], @memory)
+      is_marked[@order[k]]
+        and has_arrived(before.objects[@order[k]], before.memory, @objects[@order[k]], @memory)
     }
 
     invariant every slot, object in @objects {
@@ -114,15 +131,41 @@ fn SampleHeap.mark(self, roots: [Handle]) -> List<Bool> fails Problem {
     result.size == @objects.size and roots.all(root => result[root.slot])
   }
 
+  claim if succeeds {
+    every slot in 0..result.size {
+      if result[slot] { @has_marked_targets(result, slot) }
+    }
+  }
+
   var is_marked = List.filled(@objects.size, false), pending = List<Size>()
   for root in roots {
+    invariant every slot in 0..is_marked.size {
+      if is_marked[slot] { pending.has(slot) }
+    }
+
     if not @has(root) { fail :freed }
     if not replace(edit is_marked[root.slot], true) { pending.push(root.slot) }
   }
 
   while pending.pop() is some(slot) {
+    invariant every other in 0..is_marked.size {
+      if is_marked[other] { pending.has(other) or @has_marked_targets(is_marked, other) }
+    }
+
     object = @objects[slot]
     for index in 0..object.link_count {
+      invariant every other in 0..is_marked.size {
+        if is_marked[other] and other != slot {
+          pending.has(other) or @has_marked_targets(is_marked, other)
+        }
+      }
+
+      invariant every done in 0..index {
+        every target in 0..is_marked.size {
+          if @link_word(slot, done) == target + 1 { is_marked[target] }
+        }
+      }
+
       target = @target_at(object.link_address(index)) else continue
       if not replace(edit is_marked[target], true) { pending.push(target) }
     }
@@ -136,7 +179,7 @@ fn slide(edit object: Object, edit pages: Memory, edit plan: Planner, edit repor
   proved require plan.top <= object.address and object.end() <= pages.top
   proved require plan.page_size == pages.page_size
   claim pages.top == old pages.top and pages.page_size == old pages.page_size
-  claim plan.page_size == old plan.page_size
+  claim plan.page_size == old plan.page_size and plan.policy == old plan.policy
   claim old plan.top <= object.address <= old object.address and plan.top == object.end()
   claim has_arrived(old object, old pages, object, pages)
   claim every a in 0..pages.top {
@@ -167,5 +210,21 @@ fn slide(edit object: Object, edit pages: Memory, edit plan: Planner, edit repor
 spec fn has_arrived(was: Object, before: Memory, now: Object, after: Memory) -> Bool {
   now == Object { ..was, address: now.address } and every a in now.address..now.end() {
     after.byte_at(a) == before.byte_at(a - now.address + was.address)
+  }
+}
+
+spec fn SampleHeap.link_word(self, slot: Int, index: Int) -> Int {
+  object = @objects.get(slot) else return 0
+  @memory.word_at(object.address + index * word_size)
+}
+
+spec fn SampleHeap.links_to(self, slot: Int, target: Int) -> Bool {
+  @objects.get(slot) is some(object)
+    and any index in 0..object.link_count { @link_word(slot, index) == target + 1 }
+}
+
+spec fn SampleHeap.has_marked_targets(self, is_marked: [Bool], slot: Int) -> Bool {
+  every target in 0..is_marked.size {
+    if @links_to(slot, target) { is_marked[target] }
   }
 }

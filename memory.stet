@@ -85,6 +85,7 @@ pub fn Memory.store(edit self, address: ByteCount, bytes: [u8]) {
 
 pub fn Memory.load_word(self, address: ByteCount) -> u64 {
   require address % word_size == 0, address < @top
+  claim result == @word_at(address)
 
   @physical.load_le64(@translate(address))
 }
@@ -219,6 +220,12 @@ spec fn location(table: PageTable, page_size: PageSize, address: Int) -> Int {
 // What a virtual address holds.
 pub spec fn Memory.byte_at(self, address: Int) -> u8 {
   @physical.get(location(@table, @page_size, address)) else 0
+}
+
+pub spec fn Memory.word_at(self, address: Int) -> u64 {
+  opaque
+  at = location(@table, @page_size, address)
+  if 0 <= at <= @physical.size - word_size { @physical.load_le64(at) } else { 0 }
 }
 
 // The bytes that were at `from` are now at `to`, and no others have changed.

@@ -107,6 +107,8 @@ pub fn SampleHeap.store(edit self, array: Handle, offset: Int, bytes: [u8]) fail
 
 // The array that one of this array's links leads to.
 pub fn SampleHeap.link(self, array: Handle, index: Int) -> Handle? fails Problem {
+  claim if succeeds and result is some(target) { @links_to(array.slot, target.slot) }
+
   slot = try @target_at(@find(array).link_address(index))
   Handle { slot, serial: @objects[slot].serial }
 }
