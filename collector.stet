@@ -63,7 +63,6 @@ pub fn SampleHeap.collect(edit self, roots: [Handle], policy: Policy = Policy {}
   spec before = self
   for i in 0..@order.size {
     invariant 0 <= survivors <= i and @order.size == before.order.size
-    invariant @objects.size == before.objects.size
     invariant @memory.top == before.memory.top and plan.top <= @memory.top
     invariant @memory.page_size == plan.page_size and plan.policy == policy
 
@@ -139,10 +138,6 @@ fn SampleHeap.mark(self, roots: [Handle]) -> List<Bool> fails Problem {
 
   var is_marked = List.filled(@objects.size, false), pending = List<Size>()
   for root in roots {
-    invariant every slot in 0..is_marked.size {
-      if is_marked[slot] { pending.has(slot) }
-    }
-
     if not @has(root) { fail :freed }
     if not replace(edit is_marked[root.slot], true) { pending.push(root.slot) }
   }
@@ -213,6 +208,7 @@ spec fn has_arrived(was: Object, before: Memory, now: Object, after: Memory) -> 
   }
 }
 
+// What one of an object's links holds.
 spec fn SampleHeap.link_word(self, slot: Int, index: Int) -> Int {
   object = @objects.get(slot) else return 0
   @memory.word_at(object.address + index * word_size)

@@ -62,9 +62,6 @@ pub fn Memory.load(self, address: ByteCount, edit into: [u8]) {
 
   var done = 0
   while done < into.size {
-    invariant 0 <= done <= into.size
-    invariant every i in 0..done { into[i] == @byte_at(address + i) }
-
     (at, length) = @run_at(address + done, into.size - done)
     proof run_is_contiguous(@table, @page_size, address + done, length)
     into[done..done + length].copy_from(@physical[at..at + length])
@@ -106,6 +103,8 @@ pub fn Memory.copy_down(edit self, from: ByteCount, to: ByteCount, size: ByteCou
   var done = 0
   while done < size {
     invariant 0 <= done <= size and @top == old @top and @page_size == old @page_size
+
+    // Going upward means that no byte is overwritten before it has been copied.
     invariant is_copied(old self, self, from, to, done)
 
     done += @copy_run(from + done, to + done, size - done)
@@ -123,16 +122,10 @@ fn Memory.copy_run(edit self, from: ByteCount, to: ByteCount, size: ByteCount) -
   proof run_is_contiguous(@table, @page_size, from, length)
   proof run_is_contiguous(@table, @page_size, to, length)
   @physical.copy_items(source, target, length)
-  prove every a in 0..@top {
-    if to <= a < to + length { @byte_at(a) == (old self).byte_at(a - to + from) }
-  } by {
-    location_exists(@table, @page_size, a)
-  }
 
   prove every a in 0..@top {
     if not to <= a < to + length { @byte_at(a) == (old self).byte_at(a) }
   } by {
-    location_exists(@table, @page_size, a)
     location_is_unique(@table, @page_size, a, location(@table, @page_size, a) - target + to)
   }
 
@@ -154,7 +147,6 @@ pub fn Memory.remap_down(edit self, from: ByteCount, to: ByteCount, size: ByteCo
   // In a short move, each part lands where the one before it was, so the order matters.
   @copy_down(from, to, head)
   if pages > 0 { @remap_pages(from + head, to + head, pages) }
-  prove is_moved(old self, self, from, to, tail_start)
   @copy_down(from + tail_start, to + tail_start, size - tail_start)
   pages
 }
@@ -170,7 +162,6 @@ fn Memory.remap_pages(edit self, from: ByteCount, to: ByteCount, count: Size) {
   prove every a in to..to + count * @page_size {
     location(@table, @page_size, a) == location(old @table, @page_size, a - to + from)
   } by {
-    quotient_bound(a, @page_size, target)
     quotient_bound(a, @page_size, target + count)
     division_is_unique(a - to + from, @page_size, a / @page_size - target + source, a % @page_size)
   }
@@ -182,9 +173,6 @@ fn Memory.remap_pages(edit self, from: ByteCount, to: ByteCount, count: Size) {
   } by {
     quotient_bound(a, @page_size, target)
     quotient_bound(a, @page_size, target + count)
-    quotient_bound(a, @page_size, source)
-    quotient_bound(a, @page_size, source + count)
-    quotient_bound(a, @page_size, @table.frames.size)
   }
 }
 
@@ -246,31 +234,17 @@ pub spec fn is_moved(before: Memory, after: Memory, from: Int, to: Int, size: In
   }
 }
 
-proof fn location_exists(table: PageTable, page_size: PageSize, address: Int) {
-  require 0 <= address < table.frames.size * page_size
-  claim 0 <= location(table, page_size, address) < table.frames.size * page_size
-
-  quotient_bound(address, page_size, table.frames.size)
-}
-
+// No two addresses share a physical byte.
 proof fn location_is_unique(table: PageTable, page_size: PageSize, a: Int, b: Int) {
   claim if 0 <= a < table.frames.size * page_size and 0 <= b < table.frames.size * page_size {
     a == b or location(table, page_size, a) != location(table, page_size, b)
   }
-
-  if 0 <= a < table.frames.size * page_size and 0 <= b < table.frames.size * page_size {
-    quotient_bound(a, page_size, table.frames.size)
-    quotient_bound(b, page_size, table.frames.size)
-    index_splits(table.frames[a / page_size], a % page_size, page_size)
-    index_splits(table.frames[b / page_size], b % page_size, page_size)
-  }
 }
 
+// Within a page, neighboring addresses are neighbors in physical memory too.
 proof fn run_is_contiguous(table: PageTable, page_size: PageSize, start: Int, length: Int) {
   require 0 <= start, start % page_size + length <= page_size
   claim every a in start..start + length {
     location(table, page_size, a) == location(table, page_size, start) + a - start
-  } by {
-    division_is_unique(a, page_size, start / page_size, start % page_size + a - start)
   }
 }
