@@ -129,7 +129,11 @@ pub fn SampleHeap.free_bytes(self) -> Size { @memory.capacity() - @memory.top }
 pub fn SampleHeap.mapped_frames(self) -> [Int] { @memory.table.frames[..@memory.mapped_pages()] }
 
 // The physical pages that aren't mapped.
-pub fn SampleHeap.free_frames(self) -> [Int] { @memory.table.frames[@memory.mapped_pages()..] }
+pub fn SampleHeap.free_frames(self) -> [Int] {
+  claim @mapped_frames() + result == @memory.table.frames
+
+  @memory.table.frames[@memory.mapped_pages()..]
+}
 
 fn SampleHeap.find(self, array: Handle) -> Object fails Problem {
   if not @has(array) { fail :freed }

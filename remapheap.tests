@@ -161,3 +161,5 @@ test "a long chain of links doesn't overflow the stack" {
 
   expect heap.collect([head]) == Report { arrays_unmoved: 100_001 }
 }
+
+test "a problem has a message for people" { expect "{Problem.freed}" == "the array has been freed" }
