@@ -18,3 +18,17 @@
 4. No physical page is ever lost or mapped twice.
 5. A collection never makes the heap bigger, and works even when the heap is full.
 6. The report says what really happened: the bytes copied, the pages remapped and the padding.
+
+## Other rules that a user would notice
+- Arrays keep their order in memory. Each starts on a multiple of 8, and takes at least 8 bytes.
+- The size that the costs, the allowance and `bytes_copied` go by includes an array's links, and is
+  rounded up to a multiple of 8.
+- If remapping and copying cost the same, the array is copied.
+- Both ragged edges of a remapped array are copied, whether or not a neighbor shares their pages.
+- An array that's worth remapping stays where it is if the gap below it is under a page and fits
+  the allowance. That gap counts as padding.
+- `padding_bytes` is all the padding in the heap after the collection, and not just what it added.
+- `max_total_padding` is handed out in order of address, so a tight one can run out before it gets
+  to the largest array.
+- Collecting again with the same roots and policy moves nothing.
+- A heap can't be larger than 2^48 bytes, which is the most that Stet's List holds.
