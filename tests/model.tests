@@ -9,7 +9,13 @@ const page_count = 96
 type ModelArray { handle: Handle, address: Int, bytes: List<u8>, links: List<Int?> }
 
 // A freed array stays in `arrays`, and leaves `live`, which is in order of address.
-type Model { page_size: Int, arrays: List<ModelArray> = [], live: List<Int> = [], top: Int = 0 }
+type Model {
+  page_size: Int,
+  frames: List<Int> = List.filled_by(page_count, frame => frame),
+  arrays: List<ModelArray> = [],
+  live: List<Int> = [],
+  top: Int = 0,
+}
 
 fn space_for(size: Int, links: Int) -> Int {
   var space = 8
@@ -40,11 +46,12 @@ fn Model.collect(edit self, roots: [Int], policy: Policy) -> Report {
     edit array = @arrays[id]
     (from, size) = (array.address, space_for(array.bytes.size, array.links.size))
 
-    var pages = 0, padding = 0
-    for n in 0..page_count {
-      if from <= n * page and (n + 1) * page <= from + size { pages += 1 }
+    var whole_pages = List<Int>(), padding = 0
+    for n in from / page..=(from + size) / page {
+      if from <= n * page and (n + 1) * page <= from + size { whole_pages.push(n) }
     }
 
+    pages = whole_pages.size
     while (top + padding) % page != from % page { padding += 1 }
 
     edges = size - pages * page
@@ -63,6 +70,7 @@ fn Model.collect(edit self, roots: [Int], policy: Policy) -> Report {
       report.arrays_remapped += 1
       report.pages_remapped += pages
       report.bytes_copied += edges
+      for n in whole_pages { @frames.swap(n - (from - top) / page, n) }
     } else {
       report.arrays_copied += 1
       report.bytes_copied += size
@@ -82,10 +90,11 @@ fn expect_agreement(heap: SampleHeap, model: Model) {
 
   for id in model.live {
     array = model.arrays[id]
-    var bytes = List.filled(heap.size_of(array.handle), u8(0))
+    var bytes = List.filled(heap.size_of(array.handle), u8(255))
     heap.load(array.handle, 0, edit bytes)
     expect bytes == array.bytes
     expect heap.address_of(array.handle) == array.address
+    expect heap.link_count(array.handle) == array.links.size
     for index, link in array.links {
       expect heap.link(array.handle, index) == link.map(target => model.arrays[target].handle)
     }
@@ -94,6 +103,7 @@ fn expect_agreement(heap: SampleHeap, model: Model) {
   expect heap.used_bytes() == model.top
   expect heap.mapped_frames().size == model.top.ceil_div(model.page_size)
   frames = heap.mapped_frames().list() + heap.free_frames().list()
+  expect frames == model.frames
   expect frames.sorted() == List.filled_by(page_count, frame => frame)
 }
 
@@ -108,7 +118,25 @@ fn allocate(edit heap: SampleHeap, edit model: Model, edit rng: random.Rng) {
 
   // Some arrays have so many links that those get remapped too.
   links = rng.below(if rng.chance(0.1) { page / 2 } else { 3 })
-  if model.top + space_for(size, links) > page_count * page {
+  add_array(edit heap, edit model, edit rng, size, links)
+}
+
+// Adds many small arrays in a row.
+fn allocate_records(edit heap: SampleHeap, edit model: Model, edit rng: random.Rng) {
+  largest = 8 << rng.below(6)
+  for _ in 0..rng.below(150) {
+    add_array(edit heap, edit model, edit rng, rng.below(largest), links: rng.below(8) / 7)
+  }
+}
+
+fn add_array(
+  edit heap: SampleHeap,
+  edit model: Model,
+  edit rng: random.Rng,
+  size: Size,
+  links: Size,
+) {
+  if model.top + space_for(size, links) > page_count * model.page_size {
     expect heap.allocate(size, links) fails :out_of_memory
     return
   }
@@ -123,13 +151,29 @@ fn allocate(edit heap: SampleHeap, edit model: Model, edit rng: random.Rng) {
 
   // What isn't written here has to read as zeros.
   start = if rng.chance(0.7) { 0 } else { rng.below(size + 1) }
-  bytes = rng.bytes(size - start)
+  end = if rng.chance(0.7) { size } else { rng.between(start, size) }
+  bytes = rng.bytes(end - start)
   heap.store(handle, start, bytes)
-  array.bytes[start..].copy_from(bytes)
+  array.bytes[start..end].copy_from(bytes)
 
   model.live.push(model.arrays.size)
   model.arrays.push(array)
   model.top += space_for(size, links)
+}
+
+// Stores one part of an array, and loads another.
+fn store_and_load(edit heap: SampleHeap, edit model: Model, edit rng: random.Rng) {
+  id = rng.choice(model.live) else return
+  edit array = model.arrays[id]
+  to = rng.below(array.bytes.size + 1)
+  bytes = rng.bytes(rng.below(array.bytes.size - to + 1))
+  heap.store(array.handle, to, bytes)
+  array.bytes[to..to + bytes.size].copy_from(bytes)
+
+  from = rng.below(array.bytes.size + 1)
+  var loaded = List.filled(rng.below(array.bytes.size - from + 1), u8(255))
+  heap.load(array.handle, from, edit loaded)
+  expect loaded == array.bytes[from..from + loaded.size]
 }
 
 fn relink(edit heap: SampleHeap, edit model: Model, edit rng: random.Rng) {
@@ -151,7 +195,14 @@ fn collect(edit heap: SampleHeap, edit model: Model, edit rng: random.Rng) -> Re
     max_total_padding: if rng.chance(0.3) { rng.below(3 * page) } else { none },
   }
 
-  roots = model.live.filter(_ => rng.chance(0.6))
+  // Long runs of arrays may all survive, or all be freed.
+  share = match rng.below(8) {
+    0 => 0.02
+    1 => 0.99
+    else => 0.6
+  }
+
+  roots = model.live.filter(_ => rng.chance(share))
   handles = roots.map(id => model.arrays[id].handle)
   used_before = heap.used_bytes()
   report = heap.collect(handles, policy)
@@ -171,9 +222,11 @@ fn run(seed: u32, page_size: PageSize, steps: Int) -> List<Report> {
   var heap = SampleHeap(page_count, page_size), model = Model { page_size }
   var rng = random.new(seed), reports = List<Report>()
   for _ in 0..steps {
-    match rng.below(24) {
-      0 => reports.push(collect(edit heap, edit model, edit rng))
-      1..=8 => relink(edit heap, edit model, edit rng)
+    match rng.below(56) {
+      0..=1 => reports.push(collect(edit heap, edit model, edit rng))
+      2..=17 => relink(edit heap, edit model, edit rng)
+      18..=24 => store_and_load(edit heap, edit model, edit rng)
+      25 => allocate_records(edit heap, edit model, edit rng)
       else => allocate(edit heap, edit model, edit rng)
     }
   }
@@ -186,6 +239,10 @@ type PageShift = Int where 3 <= it <= 7
 
 test "the heap agrees with a plain model" (seed: u32, shift: PageShift) {
   expect not run(seed, 1 << shift, steps: 150).is_empty()
+}
+
+test "it agrees on pages of a real size" (seed: u32) {
+  expect not run(seed, page_size: 4096, steps: 60).is_empty()
 }
 
 test "a long run agrees too, and has every kind of move" {
