@@ -1,4 +1,5 @@
 // Simulated paged memory. Every access goes through the page table.
+import ./lines
 import ./page_table { PageTable }
 
 // Objects start and end on a word, so a word never straddles two pages.
@@ -6,6 +7,9 @@ pub const word_size = 8
 
 // This is the most that one List can hold.
 pub const max_capacity = 1 << 48
+
+// Arrays are usually stored and loaded in order, so each access prefetches this far ahead.
+const lookahead = 2048
 
 // An address, or a number of bytes.
 pub type ByteCount = Int where 0 <= it <= max_capacity
@@ -56,26 +60,27 @@ pub fn Memory.shrink_to(edit self, top: ByteCount) {
   @top = top
 }
 
-pub fn Memory.load(self, address: ByteCount, edit into: [u8]) {
+pub simd fn Memory.load(self, address: ByteCount, edit into: [u8]) {
   require address + into.size <= @top
-  claim every i, byte in into { byte == @byte_at(address + i) }
+  tested claim every i, byte in into { byte == @byte_at(address + i) }
 
   var done = 0
   while done < into.size {
     (at, length) = @run_at(address + done, into.size - done)
     proof run_is_contiguous(@table, @page_size, address + done, length)
-    into[done..done + length].copy_from(@physical[at..at + length])
+    lines.load(@physical, at, edit into[done..done + length], @upcoming(address + done))
     done += length
   }
 }
 
-pub fn Memory.store(edit self, address: ByteCount, bytes: [u8]) {
+pub simd fn Memory.store(edit self, address: ByteCount, bytes: [u8]) {
   require address + bytes.size <= @top
 
   var done = 0
   while done < bytes.size {
     (at, length) = @run_at(address + done, bytes.size - done)
-    @physical[at..at + length].copy_from(bytes[done..done + length])
+    upcoming = @upcoming(address + done)
+    lines.store(edit @physical, at, bytes[done..done + length], upcoming)
     done += length
   }
 }
@@ -183,6 +188,11 @@ fn Memory.run_at(self, address: ByteCount, size: ByteCount) -> (Int, Int) {
   claim result.1 == min(size, @page_size - address % @page_size)
 
   (@translate(address), min(size, @page_size - @offset_of(address)))
+}
+
+// Where to prefetch, during an access at `address`.
+fn Memory.upcoming(self, address: ByteCount) -> Size {
+  @translate(min(address + lookahead, @capacity() - 1))
 }
 
 fn Memory.translate(self, address: ByteCount) -> Int {
