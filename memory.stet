@@ -11,6 +11,9 @@ pub const max_capacity = 1 << 48
 // Arrays are usually stored and loaded in order, so each access prefetches this far ahead.
 const lookahead = 2048
 
+// The size of a huge page on the machine that runs the simulation.
+const host_page_size = 2 << 20
+
 // An address, or a number of bytes.
 pub type ByteCount = Int where 0 <= it <= max_capacity
 
@@ -22,6 +25,8 @@ pub type Memory {
   pub readonly top: ByteCount = 0,
   pub readonly table: PageTable,
   physical: List<u8>,
+  // The highest that `top` has been.
+  high_water: ByteCount = 0,
 }
   claim @physical.size == @table.frames.size * @page_size and @top <= @physical.size
 
@@ -34,22 +39,38 @@ pub fn Memory.capacity(self) -> Size { @physical.size }
 
 pub fn Memory.mapped_pages(self) -> Int { @top.ceil_div(@page_size) }
 
-// Adds `size` bytes of zeros at the top, and returns their address.
+// Adds `size` bytes at the top, and returns their address. They aren't cleared, so they may still
+// hold an earlier owner's samples.
 pub fn Memory.grow(edit self, size: ByteCount) -> ByteCount {
   require size <= @capacity() - @top
 
   start = @top
   @top += size
-
-  // A frame that was freed still holds its last owner's samples.
-  var address = start
-  while address < @top {
-    (at, length) = @run_at(address, @top - address)
-    @physical[at..at + length].fill(0)
-    address += length
+  if @top > @high_water {
+    // No page this high has ever been remapped, so its address is also its place in `physical`.
+    if @top - @high_water >= 2 * host_page_size { fault_in(edit @physical[@high_water..@top]) }
+    @high_water = @top
   }
 
   start
+}
+
+// The host clears its own pages when they're first written. This has every core share that work.
+fn fault_in(edit unused: [u8]) {
+  unused.parallel_chunks(host_page_size, (_, edit chunk) => {
+    for at in 0..chunk.size by 4096 { chunk[at] = 0 }
+  })
+}
+
+pub fn Memory.clear(edit self, address: ByteCount, size: ByteCount) {
+  require address + size <= @top
+
+  var done = 0
+  while done < size {
+    (at, length) = @run_at(address + done, size - done)
+    @physical[at..at + length].fill(0)
+    done += length
+  }
 }
 
 // Frees the addresses from `top` on, and the pages that hold nothing below it.

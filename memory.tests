@@ -48,11 +48,23 @@ test "a word is stored among the other bytes" {
   expect memory.contents()[39..49] == [39, 2, 1, 0, 0, 0, 0, 0, 0, 48]
 }
 
-test "memory that's used again starts as zeros" (top: TestAddress) {
+test "memory that's used again can be cleared" (top: TestAddress) {
   var memory = numbered_memory()
   memory.shrink_to(top)
   expect memory.grow(test_capacity - top) == top
+  memory.clear(top, test_capacity - top)
   expect memory.contents() == numbers()[..top] + List.filled(test_capacity - top, u8(0))
+}
+
+test "growing by many of the host's pages leaves what's below alone" {
+  var memory = Memory(2048, 4096), loaded = [u8(0); 3]
+  _ = memory.grow(3 * 4096)
+  memory.store(4096, [1, 2, 3])
+  _ = memory.remap_down(from: 4096, to: 0, size: 2 * 4096)
+  memory.shrink_to(8)
+  _ = memory.grow(memory.capacity() - 8)
+  memory.load(0, edit loaded)
+  expect loaded == [1, 2, 3]
 }
 
 test "a page is mapped while any of it is in use" {

@@ -29,7 +29,16 @@ Problem is Shown {
 
 // In memory, an object is a word for each of its links, and then `size` bytes of samples. A link
 // holds its target's slot plus one, or 0 for none, so moving the target doesn't change it.
-type Object { serial: Size, address: ByteCount, link_count: ByteCount, size: ByteCount }
+//
+// A new array isn't cleared, since it's usually about to be written. Only its first `written`
+// samples are in memory, and the rest read as zeros whatever their place holds.
+type Object {
+  serial: Size,
+  address: ByteCount,
+  link_count: ByteCount,
+  size: ByteCount,
+  written: ByteCount = 0,
+}
 
 // The serial number of a vacant slot, which no handle has.
 const no_serial = 0
@@ -69,6 +78,7 @@ pub fn SampleHeap.allocate(edit self, size: Size, links: Size = 0) -> Handle fai
 
   @last_serial += 1
   address = @memory.grow(needed)
+  @memory.clear(address, links * word_size)
   object = Object { serial: @last_serial, address, link_count: links, size }
   slot = @vacant_slots.pop() else @objects.size
   if slot == @objects.size { @objects.push(object) } else { @objects[slot] = object }
@@ -92,16 +102,24 @@ pub fn SampleHeap.address_of(self, array: Handle) -> Size fails Problem { @find(
 // Fills `into` with the array's bytes from `offset` on.
 pub fn SampleHeap.load(self, array: Handle, offset: Int, edit into: [u8]) fails Problem {
   claim succeeds == (@has(array) and 0 <= offset <= @objects[array.slot].size - into.size)
-  claim if succeeds {
+  tested claim if succeeds {
     every i, byte in into { byte == @sample(array, offset + i) }
   }
 
-  @memory.load(@find(array).sample_address(offset, into.size), edit into)
+  object = @find(array)
+  address = object.sample_address(offset, into.size)
+  written = (object.written - offset).clamp(0, into.size)
+  @memory.load(address, edit into[..written])
+  if written < into.size { into[written..].fill(0) }
 }
 
 // Replaces the array's bytes from `offset` on.
 pub fn SampleHeap.store(edit self, array: Handle, offset: Int, bytes: [u8]) fails Problem {
-  address = @find(array).sample_address(offset, bytes.size)
+  object = @find(array)
+  address = object.sample_address(offset, bytes.size)
+  skipped = offset - object.written
+  if skipped > 0 { @memory.clear(address - skipped, skipped) }
+  @objects[array.slot].written = max(object.written, offset + bytes.size)
   @memory.store(address, bytes)
 }
 
@@ -161,6 +179,7 @@ fn Object.sample_address(self, offset: Int, length: Size) -> ByteCount fails Pro
 // One byte of an array's samples.
 spec fn SampleHeap.sample(self, array: Handle, offset: Int) -> u8 {
   object = @objects.get(array.slot) else return 0
+  if offset >= object.written { return 0 }
   @memory.byte_at(object.address + object.link_count * word_size + offset)
 }
 

@@ -1,5 +1,5 @@
 fn contents(heap: SampleHeap, array: Handle) -> List<u8> {
-  var bytes = List.filled(heap.size_of(array), u8(0))
+  var bytes = List.filled(heap.size_of(array), u8(255))
   heap.load(array, 0, edit bytes)
   bytes
 }
@@ -123,6 +123,25 @@ test "a full heap can be collected, and a second collection can win back the pad
   fresh = heap.allocate(72)
   expect contents(heap, fresh) == List.filled(72, u8(0))
   expect contents(heap, big) == samples(1, 184)
+}
+
+test "a new array never shows a freed one's samples, wherever it's first written" {
+  var heap = SampleHeap(16)
+  _ = heap.add(0, heap.free_bytes())
+  _ = heap.collect([])
+
+  size = each(100, 30_000)
+  _ = heap.allocate(5000)
+  array = heap.allocate(size, links: 2)
+  var expected = List.filled(size, u8(0))
+  for offset in [each(0, 7, size / 2), each(1, size / 3, size - 3)] {
+    heap.store(array, offset, [1, 2, 3])
+    expected[offset..offset + 3].copy_from([1, 2, 3])
+    _ = heap.collect([array])
+    expect contents(heap, array) == expected
+  }
+
+  expect heap.link(array, 0) is none and heap.link(array, 1) is none
 }
 
 test "links keep arrays alive, but a cycle doesn't keep itself alive" {
