@@ -37,190 +37,254 @@ pub fn SampleHeap.collect(edit self, roots: [Handle], policy: Policy = Policy {}
   }
 
   // Nothing that a survivor linked to is freed.
-  claim every slot, object in @objects {
-    every target, was in old @objects {
-      if object.serial != no_serial and (old self).links_to(slot, target) {
-        @objects[target].serial == was.serial
-      }
+  tested claim every slot in 0..@arrays.slot_count() {
+    every index in 0..(@arrays.object_in(slot)?.link_count else 0) {
+      target = (old self).link_word(slot, index) / 2 - 1
+      target < 0 or @has(Handle { slot: target, serial: (old @arrays).serial_of(target) })
     }
   }
 
   // Every surviving sample reads the same afterward.
-  claim every array: Handle {
+  tested claim every slot in 0..@arrays.slot_count() {
+    array = Handle { slot, serial: @arrays.serial_of(slot) }
     if @has(array) {
       (old self).has(array)
-        and @objects[array.slot].size == (old @objects)[array.slot].size
-        and every offset in 0..@objects[array.slot].size {
+        and @arrays.size_in(slot) == (old @arrays).size_in(slot)
+        and every offset in 0..@arrays.size_in(slot) {
           @sample(array, offset) == (old self).sample(array, offset)
         }
     }
   }
 
-  is_marked = @mark(roots)
-  var report = Report {}, plan = Planner(@memory.page_size, policy), survivors = 0
+  marks = @mark(roots)
+  var sweep = Sweep { plan: Planner(@memory.page_size, policy) }, groups_kept = 0
 
   // Going in order of address means that nothing lands on an object that has yet to move.
-  spec before = self
-  for i in 0..@order.size {
-    invariant 0 <= survivors <= i and @order.size == before.order.size
-    invariant @memory.top == before.memory.top and plan.top <= @memory.top
-    invariant @memory.page_size == plan.page_size and plan.policy == policy
-
-    // What's still to come is untouched.
-    invariant every k in i..@order.size {
-      @order[k] == before.order[k]
-        and @objects[before.order[k]] == before.objects[before.order[k]]
-        and plan.top <= before.objects[before.order[k]].address
+  for i in 0..@arrays.order.size {
+    index = @arrays.order[i]
+    edit group = @arrays.groups[index]
+    (live, kept) = (group.live, marks[index])
+    sweep.report.arrays_freed += (live & ~kept).count_ones()
+    group.live = kept
+    if kept == 0 {
+      @arrays.vacant_groups.push(index)
+      continue
     }
 
-    invariant if i < @order.size {
-      every a in before.objects[before.order[i]].address..@memory.top {
-        @memory.byte_at(a) == before.memory.byte_at(a)
+    match edit group.contents {
+      :large(object) => {
+        size = footprint(object.link_count, object.size)
+        object.address = sweep.slide(edit @memory, object.address, size)
+      }
+      :small(members) => {
+        members = sweep.slide_members(edit @memory, edit @arrays.members, members, live, kept)
       }
     }
 
-    // What's done has arrived.
-    invariant is_laid_out(@objects, @order[..survivors], plan.top)
-    invariant every k in 0..survivors {
-      is_marked[@order[k]]
-        and has_arrived(before.objects[@order[k]], before.memory, @objects[@order[k]], @memory)
-    }
-
-    invariant every slot, object in @objects {
-      object.serial == no_serial or @order[..survivors].has(slot) or before.order[i..].has(slot)
-    }
-
-    invariant every slot, object in @objects {
-      if is_marked[slot] { object.serial == before.objects[slot].serial }
-    }
-
-    invariant every slot in @vacant_slots {
-      slot < @objects.size and @objects[slot].serial == no_serial
-    }
-
-    invariant every b in 0..@vacant_slots.size {
-      every a in 0..b { @vacant_slots[a] != @vacant_slots[b] }
-    }
-
-    slot = @order[i]
-    if is_marked[slot] {
-      slide(edit @objects[slot], edit @memory, edit plan, edit report)
-      @order[survivors] = slot
-      survivors += 1
-    } else {
-      @objects[slot].serial = no_serial
-      @vacant_slots.push(slot)
-    }
+    @arrays.order[groups_kept] = index
+    groups_kept += 1
   }
 
-  report.arrays_freed = @order.size - survivors
-  @order.truncate(survivors)
+  @arrays.order.truncate(groups_kept)
+  @arrays.members.truncate(sweep.members_kept)
+  @arrays.room = 0
 
   pages_before = @memory.mapped_pages()
-  @memory.shrink_to(plan.top)
-  report.pages_freed = pages_before - @memory.mapped_pages()
-  report.padding_bytes = plan.padding
-  report
+  @memory.shrink_to(sweep.plan.top)
+  pages_freed = pages_before - @memory.mapped_pages()
+  Report { ..sweep.report, pages_freed, padding_bytes: sweep.plan.padding }
 }
 
-// Returns, for each slot, whether the roots lead to it.
-fn SampleHeap.mark(self, roots: [Handle]) -> List<Bool> fails Problem {
+// Returns, for each group, the bits of the arrays that the roots lead to.
+fn SampleHeap.mark(self, roots: [Handle]) -> List<u64> fails Problem {
   claim fails == roots.any(root => not @has(root))
-  claim if succeeds {
-    result.size == @objects.size and roots.all(root => result[root.slot])
+  tested claim if succeeds {
+    result.size == @arrays.groups.size and roots.all(root => is_marked(result, root.slot))
   }
 
-  claim if succeeds {
-    every slot in 0..result.size {
-      if result[slot] { @has_marked_targets(result, slot) }
+  tested claim if succeeds {
+    every slot in 0..@arrays.slot_count() {
+      if is_marked(result, slot) { @has_marked_targets(result, slot) }
     }
   }
 
-  var is_marked = List.filled(@objects.size, false), pending = List<Size>()
+  var marks = List.filled(@arrays.groups.size, u64(0)), pending = List<Size>()
   for root in roots {
-    if not @has(root) { fail :freed }
-    if not replace(edit is_marked[root.slot], true) { pending.push(root.slot) }
+    follow(link_to(root.slot, @find(root)), edit marks, edit pending)
   }
 
   while pending.pop() is some(slot) {
-    invariant every other in 0..is_marked.size {
-      if is_marked[other] { pending.has(other) or @has_marked_targets(is_marked, other) }
-    }
-
-    object = @objects[slot]
-    for index in 0..object.link_count {
-      invariant every other in 0..is_marked.size {
-        if is_marked[other] and other != slot {
-          pending.has(other) or @has_marked_targets(is_marked, other)
-        }
-      }
-
-      invariant every done in 0..index {
-        every target in 0..is_marked.size {
-          if @link_word(slot, done) == target + 1 { is_marked[target] }
-        }
-      }
-
-      target = @target_at(object.link_address(index)) else continue
-      if not replace(edit is_marked[target], true) { pending.push(target) }
-    }
+    object = @arrays.object(slot)
+    @memory.each_word(
+      object.address,
+      object.link_count,
+      link => follow(link, edit marks, edit pending),
+    )
   }
 
-  is_marked
+  marks
 }
 
-// Moves a survivor to the place that the plan gives it.
-fn slide(edit object: Object, edit pages: Memory, edit plan: Planner, edit report: Report) {
-  proved require plan.top <= object.address and object.end() <= pages.top
-  proved require plan.page_size == pages.page_size
-  claim pages.top == old pages.top and pages.page_size == old pages.page_size
-  claim plan.page_size == old plan.page_size and plan.policy == old plan.policy
-  claim old plan.top <= object.address <= old object.address and plan.top == object.end()
-  claim has_arrived(old object, old pages, object, pages)
-  claim every a in 0..pages.top {
-    old plan.top <= a < (old object).end() or pages.byte_at(a) == (old pages).byte_at(a)
-  }
+// Marks a link's target. If that's new and has links of its own, it's added to `pending`.
+inline fn follow(link: u64, edit marks: [u64], edit pending: List<Size>) {
+  slot = target_of(link) else return
+  edit marked = marks[group_of(slot)]
+  if leads_further(link) and (marked & bit_of(slot)) == 0 { pending.push(slot) }
+  marked |= bit_of(slot)
+}
 
-  size = footprint(object.link_count, object.size)
-  placement = plan.place(object.address, size)
+// How far a collection has got.
+type Sweep { plan: Planner, report: Report = Report {}, members_kept: Size = 0 }
+
+// Moves a survivor to the place that the plan gives it, and returns that address.
+fn Sweep.slide(edit self, edit pages: Memory, from: ByteCount, size: ByteCount) -> ByteCount {
+  placement = @plan.place(from, size)
   match placement.method {
-    :stay => report.arrays_unmoved += 1
+    :stay => @report.arrays_unmoved += 1
     :copy_bytes => {
-      pages.copy_down(object.address, placement.address, size)
-      report.arrays_copied += 1
-      report.bytes_copied += size
+      pages.copy_down(from, placement.address, size)
+      @report.arrays_copied += 1
+      @report.bytes_copied += size
     }
     :remap => {
-      remapped = pages.remap_down(object.address, placement.address, size)
-      report.arrays_remapped += 1
-      report.pages_remapped += remapped
-      report.bytes_copied += size - remapped * pages.page_size
+      remapped = pages.remap_down(from, placement.address, size)
+      @report.arrays_remapped += 1
+      @report.pages_remapped += remapped
+      @report.bytes_copied += size - remapped * pages.page_size
     }
   }
 
-  object.address = placement.address
+  placement.address
 }
 
-// Only the object's address has changed, and its links and samples have gone with it.
-spec fn has_arrived(was: Object, before: Memory, now: Object, after: Memory) -> Bool {
-  now == Object { ..was, address: now.address } and every a in now.address..now.end() {
-    after.byte_at(a) == before.byte_at(a - now.address + was.address)
+// Moves `count` survivors that lie side by side, none of which is worth remapping.
+inline fn Sweep.slide_run(
+  edit self,
+  edit pages: Memory,
+  from: ByteCount,
+  size: ByteCount,
+  count: Size,
+) {
+  to = @plan.place_unpadded(from, size)
+  if to == from {
+    @report.arrays_unmoved += count
+  } else {
+    pages.copy_down(from, to, size)
+    @report.arrays_copied += count
+    @report.bytes_copied += size
   }
+}
+
+// Moves the `kept` ones of a group's `live` arrays, and their entries in `all`. Returns where they
+// are now.
+fn Sweep.slide_members(
+  edit self,
+  edit pages: Memory,
+  edit all: [Member],
+  was: Members,
+  live: u64,
+  kept: u64,
+) -> Members {
+  (first, count) = (@members_kept, kept.count_ones())
+  @members_kept += count
+  if was.is_padded or @plan.may_remap(catalog.max_member_footprint) {
+    return @slide_singly(edit pages, edit all, was, live, kept, first)
+  }
+
+  address = @plan.top
+  if kept == live {
+    all.copy_items(was.first, first, count)
+    @slide_run(edit pages, was.address, was.extent, count)
+  } else {
+    @slide_runs(edit pages, edit all, was, live, kept, first)
+  }
+
+  Members { first, address, extent: @plan.top - address }
+}
+
+// Where a run of survivors starts: its offset in words before and after the move, and how many of
+// the group's survivors come before it.
+data RunStart { from: u16 = 0, to: u16 = 0, rank: u16 = 0 }
+
+// Finds the runs of survivors between the garbage, and then moves each as one.
+inline fn Sweep.slide_runs(
+  edit self,
+  edit pages: Memory,
+  edit all: [Member],
+  was: Members,
+  live: u64,
+  kept: u64,
+  first: Size,
+) {
+  var starts = [RunStart {}; group_size + 1], runs = 0, words = 0, done = 0, last_gap = -1
+  var left = kept
+  while left != 0 {
+    member = all[was.first + rank(live, u64(1) << left.trailing_zeros())]
+    all[first + done] = Member { ..member, offset: u16(words) }
+
+    // Garbage is scattered at random, so this doesn't branch on it.
+    gap = Int(member.offset) - words
+    starts[runs] = RunStart { from: member.offset, to: u16(words), rank: u16(done) }
+    runs += Int(gap != last_gap)
+    last_gap = gap
+
+    words += footprint(member.link_count, member.size) / word_size
+    done += 1
+    left = masks.clear_first_set_bit(left)
+  }
+
+  starts[runs] = RunStart { to: u16(words), rank: u16(done) }
+  for run in 0..runs {
+    (start, next) = (starts[run], starts[run + 1])
+    from = was.address + Int(start.from) * word_size
+    @slide_run(edit pages, from, Int(next.to - start.to) * word_size, next.rank - start.rank)
+  }
+}
+
+// Asks the plan about each survivor, for when pages are so small that these may be remapped.
+fn Sweep.slide_singly(
+  edit self,
+  edit pages: Memory,
+  edit all: [Member],
+  was: Members,
+  live: u64,
+  kept: u64,
+  first: Size,
+) -> Members {
+  var address = 0, unpadded = 0, left = kept
+  for done in 0..kept.count_ones() {
+    member = all[was.first + rank(live, u64(1) << left.trailing_zeros())]
+    size = footprint(member.link_count, member.size)
+    to = @slide(edit pages, was.address + Int(member.offset) * word_size, size)
+    if done == 0 { address = to }
+    all[first + done] = Member { ..member, offset: u16((to - address) / word_size) }
+    unpadded += size
+    left = masks.clear_first_set_bit(left)
+  }
+
+  extent = @plan.top - address
+  Members { first, address, extent, is_padded: extent > unpadded }
+}
+
+// The claims above are written in terms of these definitions, which are never compiled.
+
+spec fn is_marked(marks: [u64], slot: Size) -> Bool {
+  marks.get(group_of(slot)) is some(marked) and (marked & bit_of(slot)) != 0
 }
 
 // What one of an object's links holds.
 spec fn SampleHeap.link_word(self, slot: Int, index: Int) -> Int {
-  object = @objects.get(slot) else return 0
+  object = @arrays.object_in(slot) else return 0
   @memory.word_at(object.address + index * word_size)
 }
 
 spec fn SampleHeap.links_to(self, slot: Int, target: Int) -> Bool {
-  @objects.get(slot) is some(object)
-    and any index in 0..object.link_count { @link_word(slot, index) == target + 1 }
+  @arrays.object_in(slot) is some(object)
+    and any index in 0..object.link_count { @link_word(slot, index) / 2 == target + 1 }
 }
 
-spec fn SampleHeap.has_marked_targets(self, is_marked: [Bool], slot: Int) -> Bool {
-  every target in 0..is_marked.size {
-    if @links_to(slot, target) { is_marked[target] }
+spec fn SampleHeap.has_marked_targets(self, marks: [u64], slot: Int) -> Bool {
+  every index in 0..(@arrays.object_in(slot)?.link_count else 0) {
+    @link_word(slot, index) == 0 or is_marked(marks, @link_word(slot, index) / 2 - 1)
   }
 }

@@ -113,6 +113,19 @@ pub fn Memory.load_word(self, address: ByteCount) -> u64 {
   @physical.load_le64(@translate(address))
 }
 
+// Calls `visit` with each of the `count` words from `address` on.
+pub inline fn Memory.each_word(self, address: ByteCount, count: Size, visit: fn(u64)) {
+  require address % word_size == 0, address + count * word_size <= @top
+
+  var done = 0
+  while done < count * word_size {
+    (at, length) = @run_at(address + done, count * word_size - done)
+    words = @physical[at..at + length]
+    for i in 0..length / word_size { visit(words.load_le64(i * word_size)) }
+    done += length
+  }
+}
+
 pub fn Memory.store_word(edit self, address: ByteCount, word: u64) {
   require address % word_size == 0, address < @top
 

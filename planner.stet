@@ -75,6 +75,24 @@ pub fn Planner.place(edit self, from: ByteCount, size: ByteCount) -> Placement {
   Placement { address, method }
 }
 
+// Whether any object of up to `size` bytes could be cheaper to remap than to copy.
+pub fn Planner.may_remap(self, size: ByteCount) -> Bool {
+  claim result or every from in 0..@page_size {
+    every smaller in 0..=size { remap_cost(@policy, @page_size, from, smaller) >= smaller }
+  }
+
+  @is_cheaper_to_remap(0, size)
+}
+
+// Places objects that lie side by side at `from`, if `may_remap` has ruled out remapping them.
+pub fn Planner.place_unpadded(edit self, from: ByteCount, size: ByteCount) -> ByteCount {
+  require @top <= from, from + size <= memory.max_capacity
+  claim result == old @top and @top == result + size and @padding == old @padding
+  claim @page_size == old @page_size and @policy == old @policy
+
+  replace(edit @top, @top + size)
+}
+
 // The edges are copied either way, so this weighs only the whole pages.
 fn Planner.is_cheaper_to_remap(self, from: ByteCount, size: ByteCount) -> Bool {
   claim result == (remap_cost(@policy, @page_size, from, size) < size)

@@ -170,6 +170,33 @@ test "a freed array's handle is refused, even once its slot is used again" {
   expect heap.has(fresh)
 }
 
+test "a freed array's handle is refused while the arrays around it live on" {
+  var heap = SampleHeap(2)
+  arrays = List.filled_by(130, seed => heap.add(seed, seed % 20))
+  gone = each(0, 1, 63, 64, 129)
+  expect heap.collect(arrays.filter(array => array != arrays[gone])).arrays_freed == 1
+
+  _ = heap.add(0, 8)
+  for seed, array in arrays {
+    expect heap.has(array) == (seed != gone)
+    if seed != gone { expect contents(heap, array) == samples(seed, seed % 20) }
+  }
+}
+
+test "the largest arrays that share a group can be padded, and then packed again" {
+  var heap = SampleHeap(200, page_size: 2048), kept = List<Handle>()
+  size = catalog.max_member_footprint
+  for seed in 0..70 {
+    kept.push(heap.add(seed, size))
+    if seed % 16 == 0 { _ = heap.allocate(size) }
+  }
+
+  for policy in [eager, Policy {}] {
+    expect (heap.collect(kept, policy).padding_bytes > 0) == (policy == eager)
+    for seed, array in kept { expect contents(heap, array) == samples(seed, size) }
+  }
+}
+
 test "a long chain of links doesn't overflow the stack" {
   var heap = SampleHeap(200), head = heap.allocate(0)
   for _ in 0..100_000 {
