@@ -85,6 +85,7 @@ pub fn SampleHeap.collect(edit self, roots: [Handle], policy: Policy = Policy {}
     groups_kept += 1
   }
 
+  @memory.finish_moves(edit sweep.queue)
   @arrays.order.truncate(groups_kept)
   @arrays.members.truncate(sweep.members_kept)
   @arrays.room = 0
@@ -134,7 +135,12 @@ inline fn follow(link: u64, edit marks: [u64], edit pending: List<Size>) {
 }
 
 // How far a collection has got.
-type Sweep { plan: Planner, report: Report = Report {}, members_kept: Size = 0 }
+type Sweep {
+  plan: Planner,
+  queue: CopyQueue = CopyQueue(),
+  report: Report = Report {},
+  members_kept: Size = 0,
+}
 
 // Moves a survivor to the place that the plan gives it, and returns that address.
 fn Sweep.slide(edit self, edit pages: Memory, from: ByteCount, size: ByteCount) -> ByteCount {
@@ -142,12 +148,12 @@ fn Sweep.slide(edit self, edit pages: Memory, from: ByteCount, size: ByteCount) 
   match placement.method {
     :stay => @report.arrays_unmoved += 1
     :copy_bytes => {
-      pages.copy_down(from, placement.address, size)
+      pages.copy_down(edit @queue, from, placement.address, size)
       @report.arrays_copied += 1
       @report.bytes_copied += size
     }
     :remap => {
-      remapped = pages.remap_down(from, placement.address, size)
+      remapped = pages.remap_down(edit @queue, from, placement.address, size)
       @report.arrays_remapped += 1
       @report.pages_remapped += remapped
       @report.bytes_copied += size - remapped * pages.page_size
@@ -169,7 +175,7 @@ inline fn Sweep.slide_run(
   if to == from {
     @report.arrays_unmoved += count
   } else {
-    pages.copy_down(from, to, size)
+    pages.copy_down(edit @queue, from, to, size)
     @report.arrays_copied += count
     @report.bytes_copied += size
   }

@@ -1,4 +1,5 @@
 // Simulated paged memory. Every access goes through the page table.
+import ./copy_queue { CopyQueue }
 import ./lines
 import ./page_table { PageTable }
 
@@ -134,59 +135,51 @@ pub fn Memory.store_word(edit self, address: ByteCount, word: u64) {
 }
 
 // Moves bytes to a lower address by copying them. The two ranges may overlap.
-pub fn Memory.copy_down(edit self, from: ByteCount, to: ByteCount, size: ByteCount) {
+//
+// The copying is left in `queue`, so nothing may be loaded or stored until `finish_moves`. Each
+// move has to come from above the last one's source, and go above its target.
+pub inline fn Memory.copy_down(
+  edit self,
+  edit queue: CopyQueue,
+  from: ByteCount,
+  to: ByteCount,
+  size: ByteCount,
+) {
   require to <= from, from + size <= @top
-  claim @top == old @top and @page_size == old @page_size
-  claim is_copied(old self, self, from, to, size)
 
+  // Going upward means that no byte is overwritten before it has been copied.
   var done = 0
   while done < size {
-    invariant 0 <= done <= size and @top == old @top and @page_size == old @page_size
-
-    // Going upward means that no byte is overwritten before it has been copied.
-    invariant is_copied(old self, self, from, to, done)
-
-    done += @copy_run(from + done, to + done, size - done)
+    (source, available) = @run_at(from + done, size - done)
+    (target, length) = @run_at(to + done, available)
+    queue.add(edit @physical, source, target, length)
+    done += length
   }
 }
 
-// Copies up to the first page boundary on either side, and returns how many bytes that was.
-fn Memory.copy_run(edit self, from: ByteCount, to: ByteCount, size: ByteCount) -> Int {
-  require size > 0, to <= from, from + size <= @top
-  claim @top == old @top and @page_size == old @page_size
-  claim 0 < result <= size and is_copied(old self, self, from, to, result)
-
-  (source, available) = @run_at(from, size)
-  (target, length) = @run_at(to, available)
-  proof run_is_contiguous(@table, @page_size, from, length)
-  proof run_is_contiguous(@table, @page_size, to, length)
-  @physical.copy_items(source, target, length)
-
-  prove every a in 0..@top {
-    if not to <= a < to + length { @byte_at(a) == (old self).byte_at(a) }
-  } by {
-    location_is_unique(@table, @page_size, a, location(@table, @page_size, a) - target + to)
-  }
-
-  length
-}
+pub fn Memory.finish_moves(edit self, edit queue: CopyQueue) { queue.finish(edit @physical) }
 
 // Moves bytes down by a whole number of pages, and returns how many pages it remapped. The ragged
 // edges are copied, since their pages may hold a neighbor's bytes too. Whatever was left in the old
 // range is lost, and nothing outside the two ranges changes.
-pub fn Memory.remap_down(edit self, from: ByteCount, to: ByteCount, size: ByteCount) -> Size {
+pub fn Memory.remap_down(
+  edit self,
+  edit queue: CopyQueue,
+  from: ByteCount,
+  to: ByteCount,
+  size: ByteCount,
+) -> Size {
   require to <= from, from + size <= @top, from % @page_size == to % @page_size
   claim @top == old @top and @page_size == old @page_size
-  claim is_moved(old self, self, from, to, size)
 
   head = min(size, (@page_size - @offset_of(from)) % @page_size)
   pages = @page_of(size - head)
   tail_start = head + pages * @page_size
 
   // In a short move, each part lands where the one before it was, so the order matters.
-  @copy_down(from, to, head)
+  @copy_down(edit queue, from, to, head)
   if pages > 0 { @remap_pages(from + head, to + head, pages) }
-  @copy_down(from + tail_start, to + tail_start, size - tail_start)
+  @copy_down(edit queue, from + tail_start, to + tail_start, size - tail_start)
   pages
 }
 
@@ -260,14 +253,8 @@ pub spec fn Memory.word_at(self, address: Int) -> u64 {
   if 0 <= at <= @physical.size - word_size { @physical.load_le64(at) } else { 0 }
 }
 
-// The bytes that were at `from` are now at `to`, and no others have changed.
-pub spec fn is_copied(before: Memory, after: Memory, from: Int, to: Int, size: Int) -> Bool {
-  every a in 0..before.top {
-    after.byte_at(a) == before.byte_at(if to <= a < to + size { a - to + from } else { a })
-  }
-}
-
-// The same, except that what's left of the old range may hold anything.
+// The bytes that were at `from` are now at `to`. What's left of the old range may hold anything,
+// and no others have changed.
 pub spec fn is_moved(before: Memory, after: Memory, from: Int, to: Int, size: Int) -> Bool {
   every a in 0..before.top {
     if to <= a < to + size {
@@ -275,13 +262,6 @@ pub spec fn is_moved(before: Memory, after: Memory, from: Int, to: Int, size: In
     } else {
       from <= a < from + size or after.byte_at(a) == before.byte_at(a)
     }
-  }
-}
-
-// No two addresses share a physical byte.
-proof fn location_is_unique(table: PageTable, page_size: PageSize, a: Int, b: Int) {
-  claim if 0 <= a < table.frames.size * page_size and 0 <= b < table.frames.size * page_size {
-    a == b or location(table, page_size, a) != location(table, page_size, b)
   }
 }
 

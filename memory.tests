@@ -21,6 +21,19 @@ fn Memory.contents(self) -> List<u8> {
   bytes
 }
 
+fn Memory.copy_now(edit self, from: ByteCount, to: ByteCount, size: ByteCount) {
+  var queue = CopyQueue()
+  @copy_down(edit queue, from, to, size)
+  @finish_moves(edit queue)
+}
+
+fn Memory.remap_now(edit self, from: ByteCount, to: ByteCount, size: ByteCount) -> Size {
+  var queue = CopyQueue()
+  pages = @remap_down(edit queue, from, to, size)
+  @finish_moves(edit queue)
+  pages
+}
+
 test "an address is found through the page table" {
   memory = numbered_memory()
   expect memory.table.frames == [7, 1, 5, 4, 3, 2, 6, 0]
@@ -60,7 +73,7 @@ test "growing by many of the host's pages leaves what's below alone" {
   var memory = Memory(2048, 4096), loaded = [u8(0); 3]
   _ = memory.grow(3 * 4096)
   memory.store(4096, [1, 2, 3])
-  _ = memory.remap_down(from: 4096, to: 0, size: 2 * 4096)
+  _ = memory.remap_now(from: 4096, to: 0, size: 2 * 4096)
   memory.shrink_to(8)
   _ = memory.grow(memory.capacity() - 8)
   memory.load(0, edit loaded)
@@ -94,7 +107,7 @@ test "copying moves any range, and leaves its neighbors and the page table alone
     for to in 0..=from {
       for size in [0, 1, 15, 16, 17, 40, test_capacity - from] {
         var memory = copy original
-        memory.copy_down(from, to, size)
+        memory.copy_now(from, to, size)
         expect memory.has_moved(from, to, size)
         expect memory.table.frames == original.table.frames
       }
@@ -108,7 +121,7 @@ test "remapping moves any range by any number of pages, and leaves its neighbors
     for to in from % test_page_size..=from by test_page_size {
       for size in 0..=test_capacity - from {
         var memory = copy original
-        _ = memory.remap_down(from, to, size)
+        _ = memory.remap_now(from, to, size)
         expect memory.has_moved(from, to, size)
       }
     }
@@ -120,7 +133,7 @@ test "remapping writes only the ragged edges to physical memory" {
   var memory = copy original
 
   // This has 4 bytes before three whole pages, and 5 after them.
-  expect memory.remap_down(from: 60, to: 28, size: 57) == 3
+  expect memory.remap_now(from: 60, to: 28, size: 57) == 3
   expect memory.table.frames[2..5] == original.table.frames[4..7]
 
   var changed = 0

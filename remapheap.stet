@@ -6,6 +6,7 @@ part collector
 
 import masks
 import ./catalog { Catalog, Member, Members, Object, bit_of, footprint, group_of, group_size, rank }
+import ./copy_queue { CopyQueue }
 import ./memory { ByteCount, Memory, word_size }
 import ./planner { Planner }
 
