@@ -62,6 +62,7 @@ pub fn SampleHeap.collect(edit self, roots: [Handle], policy: Policy = Policy {}
   // Going in order of address means that nothing lands on an object that has yet to move.
   for i in 0..@arrays.order.size {
     index = @arrays.order[i]
+    if @arrays.order.get(i + 8) is some(later) { @arrays.groups.prefetch(later) }
     edit group = @arrays.groups[index]
     (live, kept) = (group.live, marks[index])
     sweep.report.arrays_freed += (live & ~kept).count_ones()
@@ -193,6 +194,7 @@ fn Sweep.slide_members(
 ) -> Members {
   (first, count) = (@members_kept, kept.count_ones())
   @members_kept += count
+  for ahead in 0..group_size by 8 { all.prefetch(was.first + 4 * group_size + ahead) }
   if was.is_padded or @plan.may_remap(catalog.max_member_footprint) {
     return @slide_singly(edit pages, edit all, was, live, kept, first)
   }

@@ -122,7 +122,12 @@ pub inline fn Memory.each_word(self, address: ByteCount, count: Size, visit: fn(
   while done < count * word_size {
     (at, length) = @run_at(address + done, count * word_size - done)
     words = @physical[at..at + length]
-    for i in 0..length / word_size { visit(words.load_le64(i * word_size)) }
+    upcoming = @upcoming(address + done)
+    for i in 0..length / word_size {
+      @physical.prefetch(upcoming + i * word_size)
+      visit(words.load_le64(i * word_size))
+    }
+
     done += length
   }
 }

@@ -3,6 +3,9 @@
 // The table lists every frame once. The first entries are the mapped pages, in order of address,
 // and the rest are the free frames. Entries are only ever exchanged, so there's no way to lose a
 // frame or to map one twice, and remapping needs no spare ones.
+import parallel
+
+const entries_per_pass = 1024
 
 pub type PageTable { pub readonly frames: List<Int> }
   claim every frame in 0..@frames.size { @frames.count(each => each == frame) == 1 }
@@ -27,5 +30,25 @@ pub fn PageTable.slide_down(edit self, from: Size, to: Size, count: Size) {
     to <= page < to + count or from <= page < from + count or frame == (old @frames)[page]
   }
 
-  for i in 0..count { @frames.swap(to + i, from + i) }
+  if to + count <= from {
+    @frames.edit_split(from, (low, high) => exchange(edit low[to..to + count], edit high[..count]))
+  } else {
+    for i in 0..count { @frames.swap(to + i, from + i) }
+  }
+}
+
+// A large array's entries are seldom in the cache, so several cores wait for them at once.
+fn exchange(edit a: [Int], edit b: [Int]) {
+  require a.size == b.size
+
+  if a.size < 4 * entries_per_pass { return exchange_on_one_core(edit a, edit b) }
+  parallel.each_index(a.size.ceil_div(entries_per_pass), k => {
+    exchange_on_one_core(edit a.chunk_up_to(k, entries_per_pass), edit b.chunk_up_to(k, entries_per_pass))
+  })
+}
+
+simd fn exchange_on_one_core(edit a: [Int], edit b: [Int]) {
+  require a.size == b.size
+
+  for i in 0..a.size { (a[i], b[i]) = (b[i], a[i]) }
 }
