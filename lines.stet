@@ -1,19 +1,22 @@
-// Copies bytes to or from memory that isn't in the cache.
+// Copies bytes to or from memory that isn't in the cache. Call these from a `simd fn`, where a
+// cache line is one vector.
 //
 // The processor's own prefetcher doesn't run far enough ahead, and stops at the end of each page.
-// So as each cache line is copied, one that will be needed later is asked for. Call these from a
-// `simd fn`, where a line is one vector.
+// So as each line is copied, one that will be needed later is asked for.
 
 pub const line_size = 64
+
+// Up to this many bytes are copied without a loop, whose end would be mispredicted.
+const max_short = 4 * line_size
 
 // Fills `into` from `memory` at `at`, and prefetches as many bytes from `upcoming` on.
 pub inline fn load(memory: [u8], at: Size, edit into: [u8], upcoming: Size) {
   require at + into.size <= memory.size
 
   from = memory[at..at + into.size]
-  if from.size < line_size {
-    memory.prefetch(upcoming)
-    into.copy_from(from)
+  if from.size <= max_short {
+    prefetch_short(memory, upcoming)
+    copy_short(from, edit into)
     return
   }
 
@@ -28,25 +31,37 @@ pub inline fn load(memory: [u8], at: Size, edit into: [u8], upcoming: Size) {
   memory.prefetch(upcoming + last)
 }
 
-// Writes `bytes` to `memory` at `at`, and prefetches as many bytes from `upcoming` on.
+// Writes `bytes` to `memory` at `at`. If they're few, this prefetches from `upcoming` on.
+//
+// A long store doesn't prefetch. When memory is busy, the processor skips reading the lines that
+// it sees will be overwritten whole, and a prefetch would read them anyway.
 pub inline fn store(edit memory: [u8], at: Size, bytes: [u8], upcoming: Size) {
   require at + bytes.size <= memory.size
 
-  end = at + bytes.size
-  if bytes.size < line_size {
-    memory.prefetch(upcoming)
-    memory[at..end].copy_from(bytes)
+  if bytes.size <= max_short {
+    prefetch_short(memory, upcoming)
+    copy_short(bytes, edit memory[at..at + bytes.size])
     return
   }
 
+  edit into = memory[at..at + bytes.size]
   last = bytes.size - line_size
-  for done in 0..last by line_size {
-    copy_line(bytes, edit memory[at..end], done)
-    memory.prefetch(upcoming + done)
-  }
+  copy_line(bytes, edit into, 0)
+  for done in line_size - at % line_size..last by line_size { copy_line(bytes, edit into, done) }
+  copy_line(bytes, edit into, last)
+}
 
-  copy_line(bytes, edit memory[at..end], last)
-  memory.prefetch(upcoming + last)
+inline fn prefetch_short(memory: [u8], at: Size) {
+  for k in 0..max_short / line_size { memory.prefetch(at + k * line_size) }
+}
+
+inline fn copy_short(from: [u8], edit into: [u8]) {
+  require from.size <= max_short, from.size == into.size
+
+  if from.size < line_size { return into.copy_from(from) }
+  for k in 0..max_short / line_size {
+    copy_line(from, edit into, min(k * line_size, from.size - line_size))
+  }
 }
 
 inline fn copy_line(from: [u8], edit into: [u8], at: Size) {

@@ -10,7 +10,7 @@ pub const word_size = 8
 pub const max_capacity = 1 << 48
 
 // Arrays are usually stored and loaded in order, so each access prefetches this far ahead.
-const lookahead = 2048
+const lookahead = 4096
 
 // The size of a huge page on the machine that runs the simulation.
 const host_page_size = 2 << 20

@@ -43,7 +43,10 @@ fn exchange(edit a: [Int], edit b: [Int]) {
 
   if a.size < 4 * entries_per_pass { return exchange_on_one_core(edit a, edit b) }
   parallel.each_index(a.size.ceil_div(entries_per_pass), k => {
-    exchange_on_one_core(edit a.chunk_up_to(k, entries_per_pass), edit b.chunk_up_to(k, entries_per_pass))
+    exchange_on_one_core(
+      edit a.chunk_up_to(k, entries_per_pass),
+      edit b.chunk_up_to(k, entries_per_pass),
+    )
   })
 }
 
