@@ -15,7 +15,7 @@ pub inline fn load(memory: [u8], at: Size, edit into: [u8], upcoming: Size) {
 
   from = memory[at..at + into.size]
   if from.size <= max_short {
-    prefetch_short(memory, upcoming)
+    prefetch_short(memory, upcoming, from.size)
     copy_short(from, edit into)
     return
   }
@@ -39,7 +39,7 @@ pub inline fn store(edit memory: [u8], at: Size, bytes: [u8], upcoming: Size) {
   require at + bytes.size <= memory.size
 
   if bytes.size <= max_short {
-    prefetch_short(memory, upcoming)
+    prefetch_short(memory, upcoming, bytes.size)
     copy_short(bytes, edit memory[at..at + bytes.size])
     return
   }
@@ -51,7 +51,9 @@ pub inline fn store(edit memory: [u8], at: Size, bytes: [u8], upcoming: Size) {
   copy_line(bytes, edit into, last)
 }
 
-inline fn prefetch_short(memory: [u8], at: Size) {
+// Accesses of less than a line are often at random, and if not, the processor keeps up with them.
+inline fn prefetch_short(memory: [u8], at: Size, size: Size) {
+  if size < line_size { return }
   for k in 0..max_short / line_size { memory.prefetch(at + k * line_size) }
 }
 
