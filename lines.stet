@@ -12,6 +12,7 @@ const max_short = 4 * line_size
 // Fills `into` from `memory` at `at`, and prefetches as many bytes from `upcoming` on.
 pub inline fn load(memory: [u8], at: Size, edit into: [u8], upcoming: Size) {
   require at + into.size <= memory.size
+  claim every i, byte in into { byte == memory[at + i] }
 
   from = memory[at..at + into.size]
   if from.size <= max_short {
@@ -23,6 +24,8 @@ pub inline fn load(memory: [u8], at: Size, edit into: [u8], upcoming: Size) {
   // The last line overlaps the one before it.
   last = from.size - line_size
   for done in 0..last by line_size {
+    invariant every i in 0..done { into[i] == from[i] }
+
     copy_line(from, edit into, done)
     memory.prefetch(upcoming + done)
   }
@@ -59,6 +62,7 @@ inline fn prefetch_short(memory: [u8], at: Size, size: Size) {
 
 inline fn copy_short(from: [u8], edit into: [u8]) {
   require from.size <= max_short, from.size == into.size
+  claim into == from
 
   if from.size < line_size { return into.copy_from(from) }
   for k in 0..max_short / line_size {
@@ -68,6 +72,9 @@ inline fn copy_short(from: [u8], edit into: [u8]) {
 
 inline fn copy_line(from: [u8], edit into: [u8], at: Size) {
   require at + line_size <= from.size, from.size == into.size
+  claim every i, byte in into {
+    byte == if at <= i < at + line_size { from[i] } else { (old into)[i] }
+  }
 
   var line = [u8(0); line_size]
   for k in 0..line_size { line[k] = from[at + k] }

@@ -84,10 +84,12 @@ pub fn Memory.shrink_to(edit self, top: ByteCount) {
 
 pub simd fn Memory.load(self, address: ByteCount, edit into: [u8]) {
   require address + into.size <= @top
-  tested claim every i, byte in into { byte == @byte_at(address + i) }
+  claim every i, byte in into { byte == @byte_at(address + i) }
 
   var done = 0
   while done < into.size {
+    invariant every i in 0..done { into[i] == @byte_at(address + i) }
+
     (at, length) = @run_at(address + done, into.size - done)
     proof run_is_contiguous(@table, @page_size, address + done, length)
     lines.load(@physical, at, edit into[done..done + length], @upcoming(address + done))

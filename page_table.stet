@@ -24,22 +24,40 @@ pub fn PageTable.new(page_count: Size) -> PageTable {
 // frames that this displaces go to the pages that are left behind.
 pub fn PageTable.slide_down(edit self, from: Size, to: Size, count: Size) {
   require to <= from, from + count <= @frames.size
-  claim @frames.size == old @frames.size
-  claim every i in 0..count { @frames[to + i] == (old @frames)[from + i] }
-  claim every page, frame in @frames {
-    to <= page < to + count or from <= page < from + count or frame == (old @frames)[page]
-  }
+  claim has_slid(old @frames, @frames, from, to, count)
 
-  if to + count <= from {
-    @frames.edit_split(from, (low, high) => exchange(edit low[to..to + count], edit high[..count]))
-  } else {
-    for i in 0..count { @frames.swap(to + i, from + i) }
-  }
+  if to + count <= from { @exchange_runs(from, to, count) } else { @swap_in_turn(from, to, count) }
+}
+
+fn PageTable.swap_in_turn(edit self, from: Size, to: Size, count: Size) {
+  require to <= from, from + count <= @frames.size
+  claim has_slid(old @frames, @frames, from, to, count)
+
+  for i in 0..count { @frames.swap(to + i, from + i) }
+}
+
+fn PageTable.exchange_runs(edit self, from: Size, to: Size, count: Size) {
+  require to + count <= from, from + count <= @frames.size
+  claim has_slid(old @frames, @frames, from, to, count)
+
+  spec was = @frames
+  @frames.edit_split(from, (low, high) => exchange(edit low[to..to + count], edit high[..count]))
+
+  // The same five runs, in another order.
+  spec below = was[..to]
+  spec lower = was[to..to + count]
+  spec between = was[to + count..from]
+  spec upper = was[from..from + count]
+  spec above = was[from + count..]
+  prove was == below + lower + between + upper + above
+  prove @frames == below + upper + between + lower + above
+  prove is_permutation(@frames, was)
 }
 
 // A large array's entries are seldom in the cache, so several cores wait for them at once.
 fn exchange(edit a: [Int], edit b: [Int]) {
   require a.size == b.size
+  claim a == old b and b == old a
 
   if a.size < 4 * entries_per_pass { return exchange_on_one_core(edit a, edit b) }
   parallel.each_index(a.size.ceil_div(entries_per_pass), k => {
@@ -52,6 +70,17 @@ fn exchange(edit a: [Int], edit b: [Int]) {
 
 simd fn exchange_on_one_core(edit a: [Int], edit b: [Int]) {
   require a.size == b.size
+  claim a == old b and b == old a
 
   for i in 0..a.size { (a[i], b[i]) = (b[i], a[i]) }
+}
+
+spec fn has_slid(before: [Int], after: [Int], from: Size, to: Size, count: Size) -> Bool {
+  after.size == before.size
+    and from + count <= before.size
+    and to <= from
+    and (every i in 0..count { after[to + i] == before[from + i] })
+    and every page, frame in after {
+      to <= page < to + count or from <= page < from + count or frame == before[page]
+    }
 }

@@ -64,7 +64,7 @@ pub fn SampleHeap.address_of(self, array: Handle) -> Size fails Problem { @find(
 // Fills `into` with the array's bytes from `offset` on.
 pub fn SampleHeap.load(self, array: Handle, offset: Int, edit into: [u8]) fails Problem {
   claim succeeds == (@has(array) and 0 <= offset <= @arrays.size_in(array.slot) - into.size)
-  tested claim if succeeds {
+  claim if succeeds {
     every i, byte in into { byte == @sample(array, offset + i) }
   }
 
