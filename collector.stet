@@ -61,6 +61,9 @@ pub fn SampleHeap.collect(edit self, roots: [Handle], policy: Policy = Policy {}
 
   // Going in order of address means that nothing lands on an object that has yet to move.
   for i in 0..@arrays.order.size {
+    invariant sweep.plan.policy == policy
+    invariant every root in roots { @has(root) }
+
     index = @arrays.order[i]
     if @arrays.order.get(i + 8) is some(later) { @arrays.groups.prefetch(later) }
     edit group = @arrays.groups[index]
@@ -100,7 +103,7 @@ pub fn SampleHeap.collect(edit self, roots: [Handle], policy: Policy = Policy {}
 // Returns, for each group, the bits of the arrays that the roots lead to.
 fn SampleHeap.mark(self, roots: [Handle]) -> List<u64> fails Problem {
   claim fails == roots.any(root => not @has(root))
-  tested claim if succeeds {
+  claim if succeeds {
     result.size == @arrays.groups.size and roots.all(root => is_marked(result, root.slot))
   }
 
@@ -111,17 +114,21 @@ fn SampleHeap.mark(self, roots: [Handle]) -> List<u64> fails Problem {
   }
 
   var marks = List.filled(@arrays.groups.size, u64(0)), pending = List<Size>()
-  for root in roots {
+  for i, root in roots {
+    invariant every earlier in roots[..i] { is_marked(marks, earlier.slot) }
+
     follow(link_to(root.slot, @find(root)), edit marks, edit pending)
   }
 
   while pending.pop() is some(slot) {
+    invariant every root in roots { is_marked(marks, root.slot) }
+
     object = @arrays.object(slot)
-    @memory.each_word(
-      object.address,
-      object.link_count,
-      link => follow(link, edit marks, edit pending),
-    )
+    @memory.each_word(object.address, object.link_count, link => {
+      invariant every root in roots { is_marked(marks, root.slot) }
+
+      follow(link, edit marks, edit pending)
+    })
   }
 
   marks
@@ -129,6 +136,11 @@ fn SampleHeap.mark(self, roots: [Handle]) -> List<u64> fails Problem {
 
 // Marks a link's target. If that's new and has links of its own, it's added to `pending`.
 inline fn follow(link: u64, edit marks: [u64], edit pending: List<Size>) {
+  claim if target_of(link) is some(slot) { is_marked(marks, slot) }
+  claim every slot: Size {
+    if is_marked(old marks, slot) { is_marked(marks, slot) }
+  }
+
   slot = target_of(link) else return
   edit marked = marks[group_of(slot)]
   if leads_further(link) and (marked & bit_of(slot)) == 0 { pending.push(slot) }
@@ -145,6 +157,8 @@ type Sweep {
 
 // Moves a survivor to the place that the plan gives it, and returns that address.
 fn Sweep.slide(edit self, edit pages: Memory, from: ByteCount, size: ByteCount) -> ByteCount {
+  claim @plan.policy == old @plan.policy
+
   placement = @plan.place(from, size)
   match placement.method {
     :stay => @report.arrays_unmoved += 1
@@ -172,6 +186,8 @@ inline fn Sweep.slide_run(
   size: ByteCount,
   count: Size,
 ) {
+  claim @plan.policy == old @plan.policy
+
   to = @plan.place_unpadded(from, size)
   if to == from {
     @report.arrays_unmoved += count
@@ -192,6 +208,8 @@ fn Sweep.slide_members(
   live: u64,
   kept: u64,
 ) -> Members {
+  claim @plan.policy == old @plan.policy
+
   (first, count) = (@members_kept, kept.count_ones())
   @members_kept += count
   for ahead in 0..group_size by 8 { all.prefetch(was.first + 4 * group_size + ahead) }
@@ -224,6 +242,8 @@ inline fn Sweep.slide_runs(
   kept: u64,
   first: Size,
 ) {
+  claim @plan.policy == old @plan.policy
+
   var starts = [RunStart {}; group_size + 1], runs = 0, words = 0, done = 0, last_gap = -1
   var left = kept
   while left != 0 {
@@ -259,6 +279,8 @@ fn Sweep.slide_singly(
   kept: u64,
   first: Size,
 ) -> Members {
+  claim @plan.policy == old @plan.policy
+
   var address = 0, unpadded = 0, left = kept
   for done in 0..kept.count_ones() {
     member = all[was.first + rank(live, u64(1) << left.trailing_zeros())]
@@ -294,5 +316,15 @@ spec fn SampleHeap.links_to(self, slot: Int, target: Int) -> Bool {
 spec fn SampleHeap.has_marked_targets(self, marks: [u64], slot: Int) -> Bool {
   every index in 0..(@arrays.object_in(slot)?.link_count else 0) {
     @link_word(slot, index) == 0 or is_marked(marks, @link_word(slot, index) / 2 - 1)
+  }
+}
+
+// Each of an object's links is empty, or is what `link_to` gives for an array that's still there.
+spec fn SampleHeap.has_sound_links(self, slot: Int) -> Bool {
+  every index in 0..(@arrays.object_in(slot)?.link_count else 0) {
+    word = @link_word(slot, index)
+    word == 0
+      or (@arrays.object_in(word / 2 - 1) is some(target)
+        and (word % 2 == 1) == (target.link_count > 0))
   }
 }

@@ -18,6 +18,9 @@ const span_bytes = 16 << 10
 const min_shared_bytes = 256 << 10
 const min_average_span = 1 << 10
 
+// The next pieces are usually just above this one, so that's where to prefetch.
+const lookahead = 2048
+
 // Bytes that are side by side at their source.
 data Piece { source: Size, size: Size }
 
@@ -112,7 +115,12 @@ simd fn gather(memory: [u8], spans: [Span], pieces: [Piece], edit share: [u8]) {
   var done = 0
   for span in spans {
     for piece in pieces[span.first_piece..span.first_piece + span.piece_count] {
-      lines.load(memory, piece.source, edit share[done..done + piece.size], piece.source + 2048)
+      lines.load(
+        memory,
+        piece.source,
+        edit share[done..done + piece.size],
+        piece.source + lookahead,
+      )
       done += piece.size
     }
   }

@@ -9,3 +9,12 @@ test "a slide that overlaps itself keeps its frames in order" {
   table.slide_down(from: 2, to: 1, count: 3)
   expect table.frames == [0, 2, 3, 4, 1, 5]
 }
+
+test "a long slide, which cores share, is the same as swapping entries one by one" {
+  count = each(4 * entries_per_pass - 1, 4 * entries_per_pass, 5 * entries_per_pass + 3)
+  from = 5 + each(1, count - 1, count, count + 1)
+  var table = PageTable.new(from + count + 2), expected = copy table.frames
+  table.slide_down(from, to: 5, count)
+  for i in 0..count { expected.swap(5 + i, from + i) }
+  expect table.frames == expected
+}

@@ -51,3 +51,8 @@ test "the largest sizes and costs don't overflow" {
   expect place_first(Policy { ..generous, cost_per_page: 1 << 56 }, 64, size) == (0, :copy_bytes)
   expect place_first(Policy { ..generous, cost_per_remap: 1 << 56 }, 64, size) == (0, :copy_bytes)
 }
+
+test "remapping is ruled out only for sizes that can't gain by it" {
+  planner = Planner(4096, Policy {})
+  expect not planner.may_remap(5 * 4096 - 8) and planner.may_remap(5 * 4096)
+}

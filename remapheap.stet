@@ -32,6 +32,7 @@ Problem is Shown {
 
 pub type SampleHeap { memory: Memory, arrays: Catalog = Catalog {} }
   tested claim @arrays.is_consistent() and @arrays.is_laid_out(@memory.top)
+  tested claim every slot in 0..@arrays.slot_count() { @has_sound_links(slot) }
 
 pub fn SampleHeap.new(page_count: Size, page_size: PageSize = 4096) -> SampleHeap fails Problem {
   if page_count > memory.max_capacity / page_size { fail :too_large }
