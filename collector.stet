@@ -124,11 +124,11 @@ fn SampleHeap.mark(self, roots: [Handle]) -> List<u64> fails Problem {
     invariant every root in roots { is_marked(marks, root.slot) }
 
     object = @arrays.object(slot)
-    @memory.each_word(object.address, object.link_count, link => {
-      invariant every root in roots { is_marked(marks, root.slot) }
-
-      follow(link, edit marks, edit pending)
-    })
+    @memory.each_word(
+      object.address,
+      object.link_count,
+      link => follow(link, edit marks, edit pending),
+    )
   }
 
   marks

@@ -3,7 +3,6 @@
 // A core may only write to its own part of physical memory, and can't read the others' meanwhile.
 // So a batch is divided by where it's going. Each core reads its share into a buffer that fits in
 // its cache, and when they all have, each writes its buffer out.
-import hint
 import parallel
 import ./lines
 
@@ -55,8 +54,6 @@ pub inline fn CopyQueue.add(edit self, edit memory: [u8], source: Size, target: 
 
 // Carries out the copies that are waiting.
 pub fn CopyQueue.finish(edit self, edit memory: [u8]) {
-  hint.no_inline()
-
   // Only a huge page makes a batch much larger than it should be, and that's not worth a buffer.
   if max(min_shared_bytes, @spans.size * min_average_span) <= @bytes <= 2 * batch_bytes {
     @copy_in_shares(edit memory)

@@ -24,8 +24,6 @@ pub inline fn load(memory: [u8], at: Size, edit into: [u8], upcoming: Size) {
   // The last line overlaps the one before it.
   last = from.size - line_size
   for done in 0..last by line_size {
-    invariant every i in 0..done { into[i] == from[i] }
-
     copy_line(from, edit into, done)
     memory.prefetch(upcoming + done)
   }

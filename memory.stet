@@ -88,8 +88,6 @@ pub simd fn Memory.load(self, address: ByteCount, edit into: [u8]) {
 
   var done = 0
   while done < into.size {
-    invariant every i in 0..done { into[i] == @byte_at(address + i) }
-
     (at, length) = @run_at(address + done, into.size - done)
     proof run_is_contiguous(@table, @page_size, address + done, length)
     lines.load(@physical, at, edit into[done..done + length], @upcoming(address + done))

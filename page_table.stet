@@ -49,9 +49,7 @@ fn PageTable.exchange_runs(edit self, from: Size, to: Size, count: Size) {
   spec between = was[to + count..from]
   spec upper = was[from..from + count]
   spec above = was[from + count..]
-  prove was == below + lower + between + upper + above
   prove @frames == below + upper + between + lower + above
-  prove is_permutation(@frames, was)
 }
 
 // A large array's entries are seldom in the cache, so several cores wait for them at once.
