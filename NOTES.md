@@ -12,7 +12,7 @@
 1. Every sample that survives a collection reads the same afterward, even on a page that two
    objects share.
 2. An array survives exactly when a root leads to it, and a freed array's handle never reads
-   another array's samples.
+   another array's samples. A new array reads as zeros, whatever its place held before.
 3. An array is remapped only when that costs less than copying it, and its padding fits the
    allowance.
 4. No physical page is ever lost or mapped twice.
