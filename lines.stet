@@ -38,6 +38,9 @@ pub inline fn load(memory: [u8], at: Size, edit into: [u8], upcoming: Size) {
 // it sees will be overwritten whole, and a prefetch would read them anyway.
 pub inline fn store(edit memory: [u8], at: Size, bytes: [u8], upcoming: Size) {
   require at + bytes.size <= memory.size
+  claim every i, byte in memory {
+    byte == if at <= i < at + bytes.size { bytes[i - at] } else { (old memory)[i] }
+  }
 
   if bytes.size <= max_short {
     prefetch_short(memory, upcoming, bytes.size)
@@ -48,7 +51,12 @@ pub inline fn store(edit memory: [u8], at: Size, bytes: [u8], upcoming: Size) {
   edit into = memory[at..at + bytes.size]
   last = bytes.size - line_size
   copy_line(bytes, edit into, 0)
-  for done in line_size - at % line_size..last by line_size { copy_line(bytes, edit into, done) }
+  for done in line_size - at % line_size..last by line_size {
+    invariant every i in 0..min(done, bytes.size) { into[i] == bytes[i] }
+
+    copy_line(bytes, edit into, done)
+  }
+
   copy_line(bytes, edit into, last)
 }
 
