@@ -1,7 +1,10 @@
 // Simulated paged memory. Every access goes through the page table.
+
+part proofs/memory
+
 import ./copy_queue { CopyQueue }
 import ./lines
-import ./page_table { PageTable }
+import ./page_table { PageTable, has_slid }
 
 // Objects start and end on a word, so a word never straddles two pages.
 pub const word_size = 8
@@ -20,6 +23,8 @@ pub type ByteCount = Int where 0 <= it <= max_capacity
 
 pub type PageSize = Int where word_size <= it <= max_capacity and it.is_power_of_two()
 
+pub spec data Total { pages: Int }
+
 // The addresses below `top` are in use. The pages that hold them are mapped, and the rest are free.
 pub type Memory {
   pub readonly page_size: PageSize,
@@ -28,10 +33,18 @@ pub type Memory {
   physical: List<u8>,
   // The highest that `top` has been.
   high_water: ByteCount = 0,
+  // All the pages that have ever been remapped.
+  pub readonly remapped: ProofOnly<Total> = proof_only(Total { pages: 0 }),
 }
   claim @physical.size == @table.frames.size * @page_size and @top <= @physical.size
+  claim @top <= @high_water <= @physical.size
+  claim every page in @high_water / @page_size..@table.frames.size { @table.frames[page] == page }
 
 pub fn Memory.new(page_count: Size, page_size: PageSize) -> Memory {
+  require page_count <= max_capacity / page_size
+  claim result.top == 0 and result.page_size == page_size
+  claim result.capacity() == page_count * page_size
+
   physical = List.filled(page_count * page_size, u8(0))
   Memory { page_size, table: PageTable(page_count), physical }
 }
@@ -44,6 +57,12 @@ pub fn Memory.mapped_pages(self) -> Int { @top.ceil_div(@page_size) }
 // hold an earlier owner's samples.
 pub fn Memory.grow(edit self, size: ByteCount) -> ByteCount {
   require size <= @capacity() - @top
+  claim result == old @top and @top == result + size and @has_pages_of(old self)
+  claim every a in 0..result { @byte_at(a) == (old self).byte_at(a) }
+
+  prove every a in 0..@top { 0 <= location(@table, @page_size, a) < @high_water } by {
+    used_is_below_high_water(self, a)
+  }
 
   start = @top
   @top += size
@@ -65,10 +84,20 @@ fn fault_in(edit unused: [u8]) {
 
 pub fn Memory.clear(edit self, address: ByteCount, size: ByteCount) {
   require address + size <= @top
+  claim @top == old @top and @has_pages_of(old self)
+  claim every a in 0..@top {
+    @byte_at(a) == if address <= a < address + size { 0 } else { (old self).byte_at(a) }
+  }
 
   var done = 0
   while done < size {
+    invariant 0 <= done <= size
+    invariant every a in 0..@top {
+      @byte_at(a) == if address <= a < address + done { 0 } else { (old self).byte_at(a) }
+    }
+
     (at, length) = @run_at(address + done, size - done)
+    proof run_is_exclusive(self, address + done, length)
     @physical[at..at + length].fill(0)
     done += length
   }
@@ -77,7 +106,8 @@ pub fn Memory.clear(edit self, address: ByteCount, size: ByteCount) {
 // Frees the addresses from `top` on, and the pages that hold nothing below it.
 pub fn Memory.shrink_to(edit self, top: ByteCount) {
   require top <= @top
-  claim @top == top and every a in 0..top { @byte_at(a) == (old self).byte_at(a) }
+  claim @top == top and @has_pages_of(old self)
+  claim every a in 0..top { @byte_at(a) == (old self).byte_at(a) }
 
   @top = top
 }
@@ -97,10 +127,15 @@ pub simd fn Memory.load(self, address: ByteCount, edit into: [u8]) {
 
 pub simd fn Memory.store(edit self, address: ByteCount, bytes: [u8]) {
   require address + bytes.size <= @top
+  claim @top == old @top and @has_pages_of(old self)
+  claim has_stored(old self, self, address, bytes)
 
   var done = 0
   while done < bytes.size {
+    invariant 0 <= done <= bytes.size and has_stored(old self, self, address, bytes[..done])
+
     (at, length) = @run_at(address + done, bytes.size - done)
+    proof run_is_exclusive(self, address + done, length)
     upcoming = @upcoming(address + done)
     lines.store(edit @physical, at, bytes[done..done + length], upcoming)
     done += length
@@ -111,6 +146,7 @@ pub fn Memory.load_word(self, address: ByteCount) -> u64 {
   require address % word_size == 0, address < @top
   claim result == @word_at(address)
 
+  proof word_is_a_run(self, address)
   @physical.load_le64(@translate(address))
 }
 
@@ -134,7 +170,12 @@ pub inline fn Memory.each_word(self, address: ByteCount, count: Size, visit: fn(
 
 pub fn Memory.store_word(edit self, address: ByteCount, word: u64) {
   require address % word_size == 0, address < @top
+  claim @top == old @top and @has_pages_of(old self) and @word_at(address) == word
+  claim every a in 0..@top {
+    address <= a < address + word_size or @byte_at(a) == (old self).byte_at(a)
+  }
 
+  proof word_is_a_run(self, address)
   at = @translate(address)
   @physical.store_le64(at, word)
 }
@@ -151,18 +192,38 @@ pub inline fn Memory.copy_down(
   size: ByteCount,
 ) {
   require to <= from, from + size <= @top
+  proved require @is_settled_from(queue, to)
+  claim @is_settled_from(queue, to + size) and queue.added.bytes == (old queue.added).bytes + size
+  claim @top == old @top and @has_pages_of(old self)
+  claim is_copied((old self).after(old queue), @after(queue), from, to, size)
 
   // Going upward means that no byte is overwritten before it has been copied.
   var done = 0
   while done < size {
+    invariant 0 <= done <= size and @is_settled_from(queue, to + done)
+    invariant queue.added.bytes == (old queue.added).bytes + done
+    invariant is_copied((old self).after(old queue), @after(queue), from, to, done)
+
     (source, available) = @run_at(from + done, size - done)
     (target, length) = @run_at(to + done, available)
+    proof run_is_exclusive(self, from + done, length)
+    proof run_is_exclusive(self, to + done, length)
+    proof run_is_settled(self, queue, to + done, from + done, length)
+    proof run_is_settled(self, queue, to + done, to + done, length)
+    spec before = @after(queue)
     queue.add(edit @physical, source, target, length)
+    prove is_copied(before, @after(queue), from + done, to + done, length)
     done += length
   }
 }
 
-pub fn Memory.finish_moves(edit self, edit queue: CopyQueue) { queue.finish(edit @physical) }
+pub fn Memory.finish_moves(edit self, edit queue: CopyQueue) {
+  proved require queue.fits(@capacity())
+  claim @top == old @top and @has_pages_of(old self) and queue.added == old queue.added
+  claim every a, byte in (old self).after(old queue) { @byte_at(a) == byte }
+
+  queue.finish(edit @physical)
+}
 
 // Moves bytes down by a whole number of pages, and returns how many pages it remapped. The ragged
 // edges are copied, since their pages may hold a neighbor's bytes too. Whatever was left in the old
@@ -175,15 +236,31 @@ pub fn Memory.remap_down(
   size: ByteCount,
 ) -> Size {
   require to <= from, from + size <= @top, from % @page_size == to % @page_size
-  claim @top == old @top and @page_size == old @page_size
+  proved require @is_settled_from(queue, to)
+  claim @is_settled_from(queue, to + size)
+  claim @top == old @top and @page_size == old @page_size and @capacity() == (old self).capacity()
+  claim is_moved((old self).after(old queue), @after(queue), from, to, size)
+
+  // It remaps all the whole pages, and copies just the rest.
+  claim result == whole_pages(@page_size, from, size)
+  claim @remapped.pages == (old @remapped).pages + result
+  claim queue.added.bytes == (old queue.added).bytes + size - result * @page_size
 
   head = min(size, (@page_size - @offset_of(from)) % @page_size)
   pages = @page_of(size - head)
   tail_start = head + pages * @page_size
+  proof edges_end_on_pages(@page_size, from, to, size, head, pages)
 
   // In a short move, each part lands where the one before it was, so the order matters.
+  spec before = @after(queue)
   @copy_down(edit queue, from, to, head)
-  if pages > 0 { @remap_pages(from + head, to + head, pages) }
+  if pages > 0 {
+    spec unmapped = self
+    @remap_pages(from + head, to + head, pages)
+    proof remap_moves_bytes(unmapped, self, queue, from + head, to + head, pages)
+  }
+
+  prove is_moved(before, @after(queue), from, to, tail_start)
   @copy_down(edit queue, from + tail_start, to + tail_start, size - tail_start)
   pages
 }
@@ -191,26 +268,14 @@ pub fn Memory.remap_down(
 fn Memory.remap_pages(edit self, from: ByteCount, to: ByteCount, count: Size) {
   require to <= from, from + count * @page_size <= @top
   proved require from % @page_size == 0 and to % @page_size == 0
-  claim @top == old @top and @page_size == old @page_size
-  claim is_moved(old self, self, from, to, count * @page_size)
+  claim @top == old @top and @page_size == old @page_size and @physical == old @physical
+  claim has_slid(old @table.frames, @table.frames, from / @page_size, to / @page_size, count)
+  claim @remapped.pages == (old @remapped).pages + count
 
   (source, target) = (@page_of(from), @page_of(to))
+  proof quotient_bound(@high_water, @page_size, source + count)
   @table.slide_down(source, target, count)
-  prove every a in to..to + count * @page_size {
-    location(@table, @page_size, a) == location(old @table, @page_size, a - to + from)
-  } by {
-    quotient_bound(a, @page_size, target + count)
-    division_is_unique(a - to + from, @page_size, a / @page_size - target + source, a % @page_size)
-  }
-
-  prove every a in 0..@top {
-    to <= a < to + count * @page_size
-      or from <= a < from + count * @page_size
-      or location(@table, @page_size, a) == location(old @table, @page_size, a)
-  } by {
-    quotient_bound(a, @page_size, target)
-    quotient_bound(a, @page_size, target + count)
-  }
+  @remapped = proof_only(Total { pages: @remapped.pages + count })
 }
 
 // Returns where an address is in physical memory, and how many of `size` bytes follow it there
@@ -249,6 +314,7 @@ spec fn location(table: PageTable, page_size: PageSize, address: Int) -> Int {
 
 // What a virtual address holds.
 pub spec fn Memory.byte_at(self, address: Int) -> u8 {
+  opaque
   @physical.get(location(@table, @page_size, address)) else 0
 }
 
@@ -258,22 +324,60 @@ pub spec fn Memory.word_at(self, address: Int) -> u64 {
   if 0 <= at <= @physical.size - word_size { @physical.load_le64(at) } else { 0 }
 }
 
+// No page has been remapped.
+pub spec fn Memory.has_pages_of(self, before: Memory) -> Bool {
+  @page_size == before.page_size
+    and @capacity() == before.capacity()
+    and @table == before.table
+    and @remapped == before.remapped
+}
+
+// What each address will hold, once the queue's copies have been made.
+pub spec fn Memory.after(self, queue: CopyQueue) -> [u8] {
+  opaque
+
+  claim result.size == @top
+  claim every a, byte in result {
+    byte == queue.outcome(@physical, location(@table, @page_size, a))
+  }
+
+  range_list(0, @top).map(a => queue.outcome(@physical, location(@table, @page_size, a)))
+}
+
+// None of the queue's copies will write to `start` or any address above it.
+pub spec fn Memory.is_settled_from(self, queue: CopyQueue, start: Int) -> Bool {
+  queue.fits(@capacity())
+    and every a in start..@capacity() { not queue.will_write(location(@table, @page_size, a)) }
+}
+
+// The bytes that were at `from` are now at `to` as well, and no others have changed.
+pub spec fn is_copied(before: [u8], after: [u8], from: Int, to: Int, size: Int) -> Bool {
+  after.size == before.size and 0 <= from <= before.size - size and every a, byte in after {
+    byte == if to <= a < to + size { before[a - to + from] } else { before[a] }
+  }
+}
+
 // The bytes that were at `from` are now at `to`. What's left of the old range may hold anything,
 // and no others have changed.
-pub spec fn is_moved(before: Memory, after: Memory, from: Int, to: Int, size: Int) -> Bool {
-  every a in 0..before.top {
+pub spec fn is_moved(before: [u8], after: [u8], from: Int, to: Int, size: Int) -> Bool {
+  after.size == before.size and 0 <= from <= before.size - size and every a, byte in after {
     if to <= a < to + size {
-      after.byte_at(a) == before.byte_at(a - to + from)
+      byte == before[a - to + from]
     } else {
-      from <= a < from + size or after.byte_at(a) == before.byte_at(a)
+      from <= a < from + size or byte == before[a]
     }
   }
 }
 
-// Within a page, neighboring addresses are neighbors in physical memory too.
-proof fn run_is_contiguous(table: PageTable, page_size: PageSize, start: Int, length: Int) {
-  require 0 <= start, start % page_size + length <= page_size
-  claim every a in start..start + length {
-    location(table, page_size, a) == location(table, page_size, start) + a - start
+pub spec fn has_stored(before: Memory, after: Memory, address: Int, bytes: [u8]) -> Bool {
+  every a in 0..before.top {
+    after.byte_at(a)
+      == if address <= a < address + bytes.size { bytes[a - address] } else { before.byte_at(a) }
   }
+}
+
+// How many pages a range covers from end to end.
+pub spec fn whole_pages(page_size: PageSize, from: Int, size: Int) -> Int {
+  head = (page_size - from % page_size) % page_size
+  max(size - head, 0) / page_size
 }

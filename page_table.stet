@@ -73,7 +73,7 @@ simd fn exchange_on_one_core(edit a: [Int], edit b: [Int]) {
   for i in 0..a.size { (a[i], b[i]) = (b[i], a[i]) }
 }
 
-spec fn has_slid(before: [Int], after: [Int], from: Size, to: Size, count: Size) -> Bool {
+pub spec fn has_slid(before: [Int], after: [Int], from: Size, to: Size, count: Size) -> Bool {
   after.size == before.size
     and from + count <= before.size
     and to <= from

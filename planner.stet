@@ -2,7 +2,7 @@
 //
 // Objects slide toward address 0 and keep their order. One that's worth remapping is placed at the
 // next address with the same offset within a page as it has now, and the gap before it is padding.
-import ./memory { ByteCount, PageSize }
+import ./memory { ByteCount, PageSize, whole_pages }
 
 pub type Percent = Int where 0 <= it <= 100
 
@@ -109,12 +109,6 @@ fn Planner.can_spend(self, padding: ByteCount, size: ByteCount) -> Bool {
 }
 
 // The claims above are written in terms of these definitions, which are never compiled.
-
-// How many pages an object covers from end to end.
-spec fn whole_pages(page_size: PageSize, from: Int, size: Int) -> Int {
-  head = (page_size - from % page_size) % page_size
-  max(size - head, 0) / page_size
-}
 
 // What it costs to remap an object's whole pages and copy the rest. Copying it all costs its size.
 spec fn remap_cost(policy: Policy, page_size: PageSize, from: Int, size: Int) -> Int {
