@@ -3,6 +3,10 @@
 // Most arrays are small, so up to 64 that were allocated in a row share a group, and each needs
 // only 8 bytes of its own. A collection marks a group in one word, and if all of the group survives
 // or all of it is freed, doesn't have to look at its members. A large array has a group to itself.
+
+part proofs/catalog
+
+import ./bit_sets { count_below, rank }
 import ./memory { ByteCount, word_size }
 
 pub const group_size = 64
@@ -19,6 +23,8 @@ pub data Object { address: ByteCount, link_count: ByteCount, size: ByteCount, wr
 
 // An empty object still takes a word, so that a heap can't hold unlimited numbers of them.
 pub fn footprint(link_count: Size, size: Size) -> Int {
+  claim result == space_for(link_count, size)
+
   max(link_count * word_size + size.round_up(word_size), word_size)
 }
 
@@ -64,39 +70,60 @@ pub inline fn Catalog.add(
   link_count: ByteCount,
   size: ByteCount,
 ) -> Size {
+  spec added = Entry { address, link_count, size, written: 0 }
+  proved require @is_consistent(address) and added.end() <= memory.max_capacity
+  claim @is_consistent(added.end()) and has_added(old self, self, result, added)
+
   space = footprint(link_count, size)
   if space > max_member_footprint {
+    index = @add_group(:large(Object { address, link_count, size, written: 0 }))
     @room = 0
-    return @add_group(:large(Object { address, link_count, size, written: 0 })) * group_size
+    proof new_group_fits(old self, self, index, added)
+    return index * group_size
   }
 
+  member = Member { offset: 0, link_count: u16(link_count), size: u16(size), written: 0 }
   if @room == 0 {
-    _ = @add_group(:small(Members { first: @members.size, address, extent: 0 }))
-    @room = group_size
+    index = @add_group(:small(Members { first: @members.size, address, extent: space }))
+    @members.push(member)
+    @room = group_size - 1
+    proof new_group_fits(old self, self, index, added)
+    return index * group_size
   }
 
+  proof unfold @is_consistent(address)
   index = @order[@order.size - 1]
   slot = index * group_size + group_size - @room
   edit group = @groups[index]
-  :small(members) = edit group.contents else panic("only a group of small arrays has room")
-  offset = u16(members.extent / word_size)
-  @members.push(Member { offset, link_count: u16(link_count), size: u16(size), written: 0 })
+
+  // Only a group of small arrays has room.
+  :small(members) = edit group.contents else never
+  @members.push(Member { ..member, offset: u16(members.extent / word_size) })
   members.extent += space
   group.live |= bit_of(slot)
   @room -= 1
+  proof new_member_fits(old self, self, index, added)
   slot
 }
 
 fn Catalog.add_group(edit self, contents: Contents) -> Size {
+  proved require @lists_each_group_once()
+  claim has_new_group(old self, self, result) and @groups[result].contents == contents
+  claim @lists_each_group_once() and @members == old @members
+
+  proof unfold @lists_each_group_once()
   @last_serial += 1
   group = Group { serial: @last_serial, live: 1, contents }
   index = @vacant_groups.pop() else @groups.size
   if index == @groups.size { @groups.push(group) } else { @groups[index] = group }
   @order.push(index)
+  proof unfold @lists_each_group_once()
   index
 }
 
 pub inline fn Catalog.has(self, slot: Size, serial: Size) -> Bool {
+  claim result == (@holds(slot) and @serial_of(slot) == serial)
+
   @groups.get(group_of(slot)) is some(group)
     and group.serial == serial
     and (group.live & bit_of(slot)) != 0
@@ -104,11 +131,14 @@ pub inline fn Catalog.has(self, slot: Size, serial: Size) -> Bool {
 
 // The array in a slot that's in use.
 pub inline fn Catalog.object(self, slot: Size) -> Object {
+  proved require @can_look_up(slot)
+  claim result.entry() == @entry(slot)
+
   group = @groups[group_of(slot)]
   match group.contents {
     :large(object) => object
     :small(members) => {
-      member = @members[members.first + rank(group.live, bit_of(slot))]
+      member = @members[members.first + rank(group.live, slot % group_size)]
       Object {
         address: members.address + Int(member.offset) * word_size,
         link_count: member.link_count,
@@ -119,61 +149,126 @@ pub inline fn Catalog.object(self, slot: Size) -> Object {
   }
 }
 
-pub inline fn Catalog.set_written(edit self, slot: Size, written: ByteCount) {
+pub inline fn Catalog.set_written(edit self, slot: Size, written: ByteCount, top: ProofOnly<Int>) {
+  proved require @is_consistent(top) and @holds(slot) and written <= @entry(slot).size
+  claim @is_consistent(top) and has_written(old self, self, slot, written)
+
+  proof entry_is_inside(self, top, slot)
   edit group = @groups[group_of(slot)]
   match edit group.contents {
     :large(object) => object.written = written
     :small(members) =>
-      @members[members.first + rank(group.live, bit_of(slot))].written = u16(written)
+      @members[members.first + rank(group.live, slot % group_size)].written = u16(written)
   }
-}
 
-// How many of a group's arrays come before the one with this bit.
-pub inline fn rank(live: u64, bit: u64) -> Int { (live & (bit - 1)).count_ones() }
+  proof writing_changes_one_entry(old self, self, top, slot, written)
+}
 
 // The claims are written in terms of these definitions, which are never compiled.
 
-pub spec fn Catalog.slot_count(self) -> Int { @groups.size * group_size }
+// What the catalog says of an array, whether it's large or small.
+pub spec data Entry { address: Int, link_count: Int, size: Int, written: Int }
 
-// The array in a slot, if there is one.
-pub spec fn Catalog.object_in(self, slot: Int) -> Object? {
-  if 0 <= slot < @slot_count() and @has(slot, @serial_of(slot)) { @object(slot) } else { none }
+pub spec fn Object.entry(self) -> Entry {
+  Entry { address: @address, link_count: @link_count, size: @size, written: @written }
 }
 
-pub spec fn Catalog.size_in(self, slot: Int) -> Int { @object_in(slot)?.size else 0 }
+pub spec fn Member.entry(self, group_address: Int) -> Entry {
+  address = group_address + @offset * word_size
+  Entry { address, link_count: @link_count, size: @size, written: @written }
+}
 
-pub spec fn Catalog.serial_of(self, slot: Int) -> Int {
+pub spec fn space_for(link_count: Int, size: Int) -> Int {
+  opaque
+
+  claim result % word_size == 0 and result >= max(link_count * word_size + size, word_size)
+
+  max(link_count + (max(size, 0) + word_size - 1) / word_size, 1) * word_size
+}
+
+pub spec fn Entry.space(self) -> Int { space_for(@link_count, @size) }
+
+pub spec fn Entry.end(self) -> Int { @address + @space() }
+
+pub spec fn Entry.is_within(self, start: Int, end: Int) -> Bool {
+  start <= @address
+    and @end() <= end
+    and @address % word_size == 0
+    and 0 <= @link_count
+    and 0 <= @written <= @size
+}
+
+// Whether a slot is in use.
+pub spec fn Catalog.holds(self, slot: Int) -> Bool {
+  opaque
+
+  claim if result { 0 <= slot < @groups.size * group_size }
+
+  slot >= 0
+    and @groups.get(slot / group_size) is some(group)
+    and has_bit(group.live, slot % group_size)
+}
+
+pub spec fn no_entry() -> Entry { Entry { address: 0, link_count: 0, size: 0, written: 0 } }
+
+// The array in a slot that's in use.
+pub spec fn Catalog.entry(self, slot: Int) -> Entry {
+  opaque
+  group = @groups.get(slot / group_size) else return no_entry()
+  group.entries(@members).get(count_below(group.live, slot % group_size)) else no_entry()
+}
+
+pub spec fn Catalog.serial_of(self, slot: Int) -> Size {
+  opaque
   @groups.get(slot / group_size)?.serial else 0
 }
 
-// `order` and `vacant_groups` list each group once between them, and the members of the groups in
-// `order` follow one another.
-pub spec fn Catalog.is_consistent(self) -> Bool {
-  is_permutation(@order + @vacant_groups, range_list(0, @groups.size))
-    and (every index, group in @groups {
-      (group.live != 0) == @order.has(index) and 0 < group.serial <= @last_serial
-    })
-    and (every i, index in @order {
-      match @groups[index].contents {
-        :large(_) => @groups[index].live == 1
-        :small(members) => members.first == @order[..i].sum(each => @groups[each].member_count())
-      }
-    })
-    and @members.size == @groups.sum(group => group.member_count())
+// Whether this slot and serial number may yet be given to a new array.
+pub spec fn Catalog.is_unused(self, slot: Int, serial: Int) -> Bool {
+  serial > @last_serial or (serial == @last_serial and slot % group_size >= group_size - @room)
 }
 
-spec fn Group.member_count(self) -> Int {
-  if @contents is :small(_) { @live.count_ones() } else { 0 }
+// The groups lie one after another below `top`, and so do the arrays in each.
+pub spec fn Catalog.is_consistent(self, top: Int) -> Bool {
+  opaque
+
+  claim if result { @lists_each_group_once() and top % word_size == 0 }
+
+  top % word_size == 0
+    and top <= memory.max_capacity
+    and @lists_each_group_once()
+    and are_in_order(@groups, @order, @order.size, @members.size, top)
+    and (every group in @groups {
+      0 < group.serial <= @last_serial
+        and (group.live == 0 or group.is_sound(group.entries(@members)))
+    })
+    and (@room == 0 or @has_open_group(top))
 }
 
-// The arrays lie one after another below `top`.
-pub spec fn Catalog.is_laid_out(self, top: Int) -> Bool {
-  objects = @order.flat_map(index => {
-    range_list(0, group_size).filter_map(position => @object_in(index * group_size + position))
-  })
+// There's one more array, under a slot and serial number that no array has had.
+pub spec fn has_added(before: Catalog, after: Catalog, slot: Int, added: Entry) -> Bool {
+  not before.holds(slot)
+    and after.holds(slot)
+    and after.entry(slot) == added
+    and after.serial_of(slot) == after.last_serial
+    and before.is_unused(slot, after.last_serial)
+    and (after.last_serial > before.last_serial
+      or (after.last_serial == before.last_serial and after.room < before.room))
+    and every other: Size { other == slot or is_same_slot(before, after, other) }
+}
 
-  every i, object in objects {
-    next = objects.get(i + 1)?.address else top
-    object.address + footprint(object.link_count, object.size) <= next
-  }
+pub spec fn has_written(before: Catalog, after: Catalog, slot: Int, written: Int) -> Bool {
+  after.holds(slot)
+    and after.entry(slot) == Entry { ..before.entry(slot), written }
+    and after.serial_of(slot) == before.serial_of(slot)
+    and after.last_serial == before.last_serial
+    and after.room == before.room
+    and every other: Size { other == slot or is_same_slot(before, after, other) }
+}
+
+pub spec fn is_same_slot(before: Catalog, after: Catalog, slot: Int) -> Bool {
+  after.holds(slot) == before.holds(slot)
+    and if before.holds(slot) {
+      after.entry(slot) == before.entry(slot) and after.serial_of(slot) == before.serial_of(slot)
+    }
 }

@@ -37,22 +37,20 @@ pub fn SampleHeap.collect(edit self, roots: [Handle], policy: Policy = Policy {}
   }
 
   // Nothing that a survivor linked to is freed.
-  tested claim every slot in 0..@arrays.slot_count() {
-    every index in 0..(@arrays.object_in(slot)?.link_count else 0) {
-      target = (old self).link_word(slot, index) / 2 - 1
-      target < 0 or @has(Handle { slot: target, serial: (old @arrays).serial_of(target) })
+  tested claim every slot in 0..@arrays.groups.size * group_size {
+    array = Handle { slot, serial: @arrays.serial_of(slot) }
+    if @has(array) {
+      every link in (old self).links(array) {
+        if link is some(target) { @has(target) }
+      }
     }
   }
 
   // Every surviving sample reads the same afterward.
-  tested claim every slot in 0..@arrays.slot_count() {
+  tested claim every slot in 0..@arrays.groups.size * group_size {
     array = Handle { slot, serial: @arrays.serial_of(slot) }
     if @has(array) {
-      (old self).has(array)
-        and @arrays.size_in(slot) == (old @arrays).size_in(slot)
-        and every offset in 0..@arrays.size_in(slot) {
-          @sample(array, offset) == (old self).sample(array, offset)
-        }
+      (old self).has(array) and reads_the_same(old self, self, array)
     }
   }
 
@@ -108,7 +106,7 @@ fn SampleHeap.mark(self, roots: [Handle]) -> List<u64> fails Problem {
   }
 
   tested claim if succeeds {
-    every slot in 0..@arrays.slot_count() {
+    every slot in 0..@arrays.groups.size * group_size {
       if is_marked(result, slot) { @has_marked_targets(result, slot) }
     }
   }
@@ -247,7 +245,7 @@ inline fn Sweep.slide_runs(
   var starts = [RunStart {}; group_size + 1], runs = 0, words = 0, done = 0, last_gap = -1
   var left = kept
   while left != 0 {
-    member = all[was.first + rank(live, u64(1) << left.trailing_zeros())]
+    member = all[was.first + rank(live, left.trailing_zeros())]
     all[first + done] = Member { ..member, offset: u16(words) }
 
     // Garbage is scattered at random, so this doesn't branch on it.
@@ -283,7 +281,7 @@ fn Sweep.slide_singly(
 
   var address = 0, unpadded = 0, left = kept
   for done in 0..kept.count_ones() {
-    member = all[was.first + rank(live, u64(1) << left.trailing_zeros())]
+    member = all[was.first + rank(live, left.trailing_zeros())]
     size = footprint(member.link_count, member.size)
     to = @slide(edit pages, was.address + Int(member.offset) * word_size, size)
     if done == 0 { address = to }
@@ -302,29 +300,8 @@ spec fn is_marked(marks: [u64], slot: Size) -> Bool {
   marks.get(group_of(slot)) is some(marked) and (marked & bit_of(slot)) != 0
 }
 
-// What one of an object's links holds.
-spec fn SampleHeap.link_word(self, slot: Int, index: Int) -> Int {
-  object = @arrays.object_in(slot) else return 0
-  @memory.word_at(object.address + index * word_size)
-}
-
-spec fn SampleHeap.links_to(self, slot: Int, target: Int) -> Bool {
-  @arrays.object_in(slot) is some(object)
-    and any index in 0..object.link_count { @link_word(slot, index) / 2 == target + 1 }
-}
-
 spec fn SampleHeap.has_marked_targets(self, marks: [u64], slot: Int) -> Bool {
-  every index in 0..(@arrays.object_in(slot)?.link_count else 0) {
-    @link_word(slot, index) == 0 or is_marked(marks, @link_word(slot, index) / 2 - 1)
-  }
-}
-
-// Each of an object's links is empty, or is what `link_to` gives for an array that's still there.
-spec fn SampleHeap.has_sound_links(self, slot: Int) -> Bool {
-  every index in 0..(@arrays.object_in(slot)?.link_count else 0) {
-    word = @link_word(slot, index)
-    word == 0
-      or (@arrays.object_in(word / 2 - 1) is some(target)
-        and (word % 2 == 1) == (target.link_count > 0))
+  every word in words_in(@memory, @arrays.entry(slot)) {
+    word == 0 or is_marked(marks, slot_in(word))
   }
 }

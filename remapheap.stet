@@ -2,10 +2,13 @@
 
 pub module
 
-part collector
+part collector, proofs/remapheap
 
 import masks
-import ./catalog { Catalog, Member, Members, Object, bit_of, footprint, group_of, group_size, rank }
+import ./bit_sets { rank }
+import ./catalog {
+  Catalog, Entry, Member, Members, Object, bit_of, footprint, group_of, group_size,
+}
 import ./copy_queue { CopyQueue }
 import ./memory { ByteCount, Memory, word_size }
 import ./planner { Planner }
@@ -31,8 +34,27 @@ Problem is Shown {
 }
 
 pub type SampleHeap { memory: Memory, arrays: Catalog = Catalog {} }
-  tested claim @arrays.is_consistent() and @arrays.is_laid_out(@memory.top)
-  tested claim every slot in 0..@arrays.slot_count() { @has_sound_links(slot) }
+  claim @arrays.is_consistent(@memory.top)
+  claim has_sound_links(@arrays, @memory)
+  // A freed array's handle stays dead, whatever is called afterward.
+  claim every method {
+    every array: Handle {
+      if (old self).has_freed(array) { @has_freed(array) }
+    }
+  }
+
+// No two arrays share a byte, and each is inside the part of the heap that's in use.
+pub proof fn arrays_never_overlap(heap: SampleHeap, a: Handle, b: Handle) {
+  require heap.has(a), heap.has(b)
+
+  spec first = heap.arrays.entry(a.slot)
+  spec second = heap.arrays.entry(b.slot)
+  claim a == b or first.end() <= second.address or second.end() <= first.address
+  claim 0 <= first.address and first.end() <= heap.used_bytes()
+
+  catalog.entries_are_apart(heap.arrays, heap.memory.top, a.slot, b.slot)
+  catalog.entry_is_inside(heap.arrays, heap.memory.top, a.slot)
+}
 
 pub fn SampleHeap.new(page_count: Size, page_size: PageSize = 4096) -> SampleHeap fails Problem {
   if page_count > memory.max_capacity / page_size { fail :too_large }
@@ -42,12 +64,29 @@ pub fn SampleHeap.new(page_count: Size, page_size: PageSize = 4096) -> SampleHea
 // Adds an array of `size` zero bytes, with `links` empty links to other arrays. It never
 // collects, so if it fails with :out_of_memory, call `collect` and try again.
 pub fn SampleHeap.allocate(edit self, size: Size, links: Size = 0) -> Handle fails Problem {
+  claim succeeds == (catalog.space_for(links, size) <= (old self).free_bytes())
+  claim if fails { identical(self, old self) }
+
+  // A new array reads as zeros, whatever its place held before, and no other array changes.
+  claim if succeeds { @has(result) and not (old self).has(result) }
+  claim if succeeds {
+    @samples(result).size == size and every byte in @samples(result) { byte == 0 }
+  }
+
+  claim if succeeds {
+    @links(result).size == links and every link in @links(result) { link is none }
+  }
+
+  claim if succeeds { has_changed_only(old self, self, result) }
+
   needed = footprint(links, size)
   if needed > @free_bytes() { fail :out_of_memory }
 
   address = @memory.grow(needed)
   if links > 0 { @memory.clear(address, links * word_size) }
   slot = @arrays.add(address, links, size)
+  proof new_array_is_blank(old self, @arrays, @memory, slot, links, size)
+  proof others_read_the_same(old self, self, slot)
   Handle { slot, serial: @arrays.last_serial }
 }
 
@@ -55,19 +94,29 @@ pub fn SampleHeap.allocate(edit self, size: Size, links: Size = 0) -> Handle fai
 pub fn SampleHeap.has(self, array: Handle) -> Bool { @arrays.has(array.slot, array.serial) }
 
 // The array's size in bytes, not counting its links.
-pub fn SampleHeap.size_of(self, array: Handle) -> Size fails Problem { @find(array).size }
+pub fn SampleHeap.size_of(self, array: Handle) -> Size fails Problem {
+  claim succeeds == @has(array) and if succeeds { result == @samples(array).size }
 
-pub fn SampleHeap.link_count(self, array: Handle) -> Size fails Problem { @find(array).link_count }
+  @find(array).size
+}
+
+pub fn SampleHeap.link_count(self, array: Handle) -> Size fails Problem {
+  claim succeeds == @has(array) and if succeeds { result == @links(array).size }
+
+  @find(array).link_count
+}
 
 // The virtual address where the array starts. Its links come first, and take 8 bytes each.
-pub fn SampleHeap.address_of(self, array: Handle) -> Size fails Problem { @find(array).address }
+pub fn SampleHeap.address_of(self, array: Handle) -> Size fails Problem {
+  claim succeeds == @has(array) and if succeeds { result == @arrays.entry(array.slot).address }
+
+  @find(array).address
+}
 
 // Fills `into` with the array's bytes from `offset` on.
 pub fn SampleHeap.load(self, array: Handle, offset: Int, edit into: [u8]) fails Problem {
-  claim succeeds == (@has(array) and 0 <= offset <= @arrays.size_in(array.slot) - into.size)
-  claim if succeeds {
-    every i, byte in into { byte == @sample(array, offset + i) }
-  }
+  claim succeeds == (@has(array) and 0 <= offset <= @samples(array).size - into.size)
+  claim if succeeds { into == @samples(array)[offset..offset + into.size] }
 
   object = @find(array)
   address = sample_address(object, offset, into.size)
@@ -78,27 +127,58 @@ pub fn SampleHeap.load(self, array: Handle, offset: Int, edit into: [u8]) fails 
 
 // Replaces the array's bytes from `offset` on.
 pub fn SampleHeap.store(edit self, array: Handle, offset: Int, bytes: [u8]) fails Problem {
+  spec was = (old self).samples(array)
+  claim succeeds == ((old self).has(array) and 0 <= offset <= was.size - bytes.size)
+  claim if fails { identical(self, old self) }
+
+  // It changes those samples, and nothing else.
+  claim if succeeds {
+    @samples(array) == was[..offset] + bytes + was[offset + bytes.size..]
+  }
+
+  claim if succeeds { @has(array) and @links(array) == (old self).links(array) }
+  claim has_changed_only(old self, self, array)
+
   object = @find(array)
   address = sample_address(object, offset, bytes.size)
   skipped = offset - object.written
   if skipped > 0 { @memory.clear(address - skipped, skipped) }
-  @arrays.set_written(array.slot, max(object.written, offset + bytes.size))
+  @arrays.set_written(array.slot, max(object.written, offset + bytes.size), proof_only(@memory.top))
   @memory.store(address, bytes)
+  proof storing_changes_samples(old self, @arrays, @memory, array.slot, offset, bytes)
+  proof others_read_the_same(old self, self, array.slot)
+  proof links_read_the_same(old self, self, array)
 }
 
 // The array that one of this array's links leads to.
 pub fn SampleHeap.link(self, array: Handle, index: Int) -> Handle? fails Problem {
-  claim if succeeds and result is some(target) { @links_to(array.slot, target.slot) }
+  claim succeeds == (@has(array) and 0 <= index < @links(array).size)
+  claim if succeeds { result == @links(array)[index] }
+  claim if succeeds and result is some(target) { @has(target) }
 
-  slot = try target_of(@memory.load_word(link_address(@find(array), index)))
+  link = @memory.load_word(link_address(@find(array), index))
+  proof link_is_sound(self, array.slot, index)
+  slot = try target_of(link)
   Handle { slot, serial: @arrays.groups[group_of(slot)].serial }
 }
 
 // Points a link at `target`, or empties it.
 pub fn SampleHeap.set_link(edit self, array: Handle, index: Int, target: Handle?) fails Problem {
+  spec was = (old self).links(array)
+  spec is_target_there = if target is some(handle) { (old self).has(handle) } else { true }
+  claim succeeds == ((old self).has(array) and 0 <= index < was.size and is_target_there)
+  claim if fails { identical(self, old self) }
+
+  // It changes that link, and nothing else.
+  claim if succeeds { @links(array) == was.with_item_at(index, target) }
+  claim if succeeds { @has(array) and @samples(array) == (old self).samples(array) }
+  claim has_changed_only(old self, self, array)
+
   address = link_address(@find(array), index)
   word = if target is some(handle) { link_to(handle.slot, @find(handle)) } else { 0 }
   @memory.store_word(address, word)
+  proof linking_changes_one_word(old self, @memory, array.slot, index, word)
+  proof others_read_the_same(old self, self, array.slot)
 }
 
 // The address space that's taken, including padding and garbage.
@@ -117,7 +197,12 @@ pub fn SampleHeap.free_frames(self) -> [Int] {
 }
 
 inline fn SampleHeap.find(self, array: Handle) -> Object fails Problem {
+  claim succeeds == @has(array)
+  claim if succeeds { result.entry() == @arrays.entry(array.slot) }
+  claim if succeeds { result.entry().is_within(0, @memory.top) }
+
   if not @has(array) { fail :freed }
+  proof catalog.entry_is_inside(@arrays, @memory.top, array.slot)
   @arrays.object(array.slot)
 }
 
@@ -144,9 +229,29 @@ fn sample_address(object: Object, offset: Int, length: Size) -> ByteCount fails 
 
 // The claims are written in terms of these definitions, which are never compiled.
 
-// One byte of an array's samples.
-spec fn SampleHeap.sample(self, array: Handle, offset: Int) -> u8 {
-  object = @arrays.object_in(array.slot) else return 0
-  if offset >= object.written { return 0 }
-  @memory.byte_at(object.address + object.link_count * word_size + offset)
+// All that `load` can read from an array.
+spec fn SampleHeap.samples(self, array: Handle) -> [u8] {
+  samples_in(@memory, @arrays.entry(array.slot))
+}
+
+// All that `link` can read from an array.
+spec fn SampleHeap.links(self, array: Handle) -> [Handle?] {
+  handles_in(@arrays, words_in(@memory, @arrays.entry(array.slot)))
+}
+
+// The handle finds nothing, and `allocate` will never return it.
+spec fn SampleHeap.has_freed(self, array: Handle) -> Bool {
+  not @has(array) and not @arrays.is_unused(array.slot, array.serial)
+}
+
+spec fn reads_the_same(before: SampleHeap, after: SampleHeap, array: Handle) -> Bool {
+  after.samples(array) == before.samples(array) and after.links(array) == before.links(array)
+}
+
+spec fn has_changed_only(before: SampleHeap, after: SampleHeap, array: Handle) -> Bool {
+  every other: Handle {
+    other == array
+      or (after.has(other) == before.has(other)
+        and if before.has(other) { reads_the_same(before, after, other) })
+  }
 }

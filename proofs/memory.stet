@@ -115,6 +115,18 @@ pub proof fn same_bytes_same_word(before: Memory, from: Int, after: Memory, to: 
   loads_same(after.physical, target, before.physical, source)
 }
 
+pub proof fn zeros_make_zero(memory: Memory, address: Int) {
+  require 0 <= address < memory.top, address % word_size == 0
+  require every a in address..address + word_size { memory.byte_at(a) == 0 }
+  claim memory.word_at(address) == 0
+
+  word_is_a_run(memory, address)
+  at = location(memory.table, memory.page_size, address)
+  prove every k in 0..word_size { memory.physical[at + k] == 0 } by {
+    unfold memory.byte_at(address + k)
+  }
+}
+
 proof fn used_is_below_high_water(memory: Memory, address: Int) {
   require 0 <= address < memory.top
 

@@ -1,0 +1,76 @@
+// A word as a set of the positions from 0 to 63.
+
+pub type Position = Int where 0 <= it < 64
+
+// How many of the set's positions come before this one.
+pub inline fn rank(set: u64, position: Position) -> Int {
+  claim result == count_below(set, position)
+
+  proof ones_are_counted(set, position)
+  (set & ((u64(1) << position) - 1)).count_ones()
+}
+
+pub inline fn count_of(set: u64) -> Int {
+  claim result == count_below(set, 64)
+
+  proof ones_are_counted(set, 64)
+  set.count_ones()
+}
+
+// The rest is for claims and proofs, and is never compiled.
+
+pub spec fn count_below(set: u64, limit: Int) -> Int {
+  decreases limit
+  claim 0 <= result <= max(limit, 0)
+
+  if limit <= 0 { 0 } else { count_below(set, limit - 1) + Int(has_bit(set, limit - 1)) }
+}
+
+pub spec fn is_subset(part: u64, whole: u64) -> Bool {
+  every k in 0..64 { not has_bit(part, k) or has_bit(whole, k) }
+}
+
+spec fn ones_below(set: u64, limit: Int) -> Int {
+  opaque
+  if limit <= 0 { return 0 }
+  if limit >= 64 { set.count_ones() } else { (set & ((u64(1) <<% limit) -% 1)).count_ones() }
+}
+
+proof fn one_more_bit(set: u64, k: Position) {
+  claim ones_below(set, k + 1) == ones_below(set, k) + Int(has_bit(set, k)) by bits
+}
+
+proof fn ones_are_counted(set: u64, limit: Int) {
+  require 0 <= limit <= 64
+  decreases limit
+  claim ones_below(set, limit) == count_below(set, limit)
+
+  if limit > 0 {
+    ones_are_counted(set, limit - 1)
+    one_more_bit(set, limit - 1)
+  }
+}
+
+pub proof fn count_grows(set: u64, low: Int, high: Int) {
+  require 0 <= low <= high
+  decreases high
+  claim count_below(set, low) + Int(low < high and has_bit(set, low)) <= count_below(set, high)
+
+  if low < high { count_grows(set, low, high - 1) }
+}
+
+pub proof fn count_skips_gap(set: u64, low: Int, high: Int) {
+  require 0 <= low <= high, every k in low..high { not has_bit(set, k) }
+  decreases high
+  claim count_below(set, high) == count_below(set, low)
+
+  if low < high { count_skips_gap(set, low, high - 1) }
+}
+
+pub proof fn count_of_first(set: u64, size: Int, limit: Int) {
+  require 0 <= limit <= 64, 0 <= size, every k in 0..64 { has_bit(set, k) == (k < size) }
+  decreases limit
+  claim every k in 0..=limit { count_below(set, k) == min(k, size) }
+
+  if limit > 0 { count_of_first(set, size, limit - 1) }
+}

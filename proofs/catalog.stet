@@ -1,0 +1,576 @@
+// What makes a catalog consistent, and why its arrays then can't overlap.
+
+part of catalog
+
+pub spec fn Group.count(self) -> Int { count_below(@live, group_size) }
+
+pub spec fn Group.start(self) -> Int {
+  match @contents {
+    :large(object) => object.address
+    :small(members) => members.address
+  }
+}
+
+pub spec fn Group.end(self) -> Int {
+  match @contents {
+    :large(object) => object.entry().end()
+    :small(members) => members.address + members.extent
+  }
+}
+
+// Any members that it has are in this range of `Catalog.members`.
+pub spec fn Group.has_members_in(self, start: Int, end: Int) -> Bool {
+  if @contents is :small(members) { start <= members.first and members.first + @count() <= end }
+}
+
+// The group's arrays, in order.
+pub spec fn Group.entries(self, all: [Member]) -> [Entry] {
+  match @contents {
+    :large(object) => [object.entry()]
+    :small(members) => members.entries(@count(), all)
+  }
+}
+
+pub spec fn Members.entries(self, count: Int, all: [Member]) -> [Entry] {
+  opaque
+
+  claim result.size == max(count, 0)
+  claim every n, entry in result {
+    @first + n >= all.size or entry == all[@first + n].entry(@address)
+  }
+
+  range_list(0, count)
+    .map(n => if all.get(@first + n) is some(member) { member.entry(@address) } else { no_entry() })
+}
+
+// The arrays lie one after another between `start` and `end`.
+pub spec fn are_laid_out(entries: [Entry], start: Int, end: Int) -> Bool {
+  start <= end
+    and (every entry in entries { entry.is_within(start, end) })
+    and every j in 0..entries.size {
+      every i in 0..j { entries[i].end() <= entries[j].address }
+    }
+}
+
+// Where the first `count` arrays end.
+pub spec fn end_of(entries: [Entry], count: Int, start: Int) -> Int {
+  if 0 < count <= entries.size { entries[count - 1].end() } else { start }
+}
+
+pub spec fn have_no_gaps(entries: [Entry], start: Int, end: Int) -> Bool {
+  opaque
+  end == end_of(entries, entries.size, start)
+    and every n, entry in entries { entry.address == end_of(entries, n, start) }
+}
+
+pub spec fn are_small(entries: [Entry]) -> Bool {
+  every entry in entries { entry.space() <= max_member_footprint }
+}
+
+pub spec fn Members.is_sound(self, entries: [Entry]) -> Bool {
+  are_laid_out(entries, @address, @address + @extent)
+    and are_small(entries)
+    and (@is_padded or have_no_gaps(entries, @address, @address + @extent))
+}
+
+pub spec fn Group.is_sound(self, entries: [Entry]) -> Bool {
+  opaque
+  match @contents {
+    :large(_) => @live == 1 and are_laid_out(entries, @start(), @end())
+    :small(members) => members.is_sound(entries)
+  }
+}
+
+pub spec fn has_no_repeats(indexes: [Size]) -> Bool {
+  every j in 0..indexes.size {
+    every i in 0..j { indexes[i] != indexes[j] }
+  }
+}
+
+// A group is in `order` if it has any arrays, and otherwise in `vacant_groups`.
+pub spec fn Catalog.lists_each_group_once(self) -> Bool {
+  opaque
+  has_no_repeats(@order)
+    and has_no_repeats(@vacant_groups)
+    and (every index in @order { index < @groups.size and @groups[index].live != 0 })
+    and (every index in @vacant_groups { index < @groups.size and @groups[index].live == 0 })
+    and every index, group in @groups {
+      if group.live != 0 { @order.has(index) } else { @vacant_groups.has(index) }
+    }
+}
+
+// The first `count` groups in `order` lie one after another below `top`, and their members are
+// exactly the first `member_count`.
+pub spec fn are_in_order(
+  groups: [Group],
+  order: [Size],
+  count: Int,
+  member_count: Int,
+  top: Int,
+) -> Bool {
+  decreases count
+  claim if result { member_count >= 0 and top >= 0 }
+
+  if count <= 0 { return member_count == 0 and top >= 0 }
+  if count > order.size or order[count - 1] >= groups.size { return false }
+  last = groups[order[count - 1]]
+  earlier = last.members_before(member_count)
+  last.end() <= top
+    and last.has_members_in(earlier, member_count)
+    and are_in_order(groups, order, count - 1, earlier, last.start())
+}
+
+pub spec fn Group.members_before(self, members_through: Int) -> Int {
+  if @contents is :small(_) { members_through - @count() } else { members_through }
+}
+
+// The last group is the newest, ends at `top`, and has used all its slots but the last `room`.
+spec fn Catalog.has_open_group(self, top: Int) -> Bool {
+  @order.last() is some(index)
+    and @groups.get(index) is some(group)
+    and group.contents is :small(members)
+    and not members.is_padded
+    and members.address % word_size == 0
+    and members.extent <= (group_size - @room) * max_member_footprint
+    and group.end() == top
+    and (every i, other in @groups { (other.serial == @last_serial) == (i == index) })
+    and group.live != 0
+    and every k in 0..group_size { has_bit(group.live, k) == (k < group_size - @room) }
+}
+
+spec fn has_new_group(before: Catalog, after: Catalog, index: Size) -> Bool {
+  (index == before.groups.size or (index < before.groups.size and before.groups[index].live == 0))
+    and after.groups.size == max(before.groups.size, index + 1)
+    and after.groups[index].live == 1
+    and after.groups[index].serial == after.last_serial
+    and after.last_serial == before.last_serial + 1
+    and after.order == before.order + [index]
+    and every other, group in before.groups { other == index or after.groups[other] == group }
+}
+
+// They take the same part of memory, and the same members.
+pub spec fn Group.is_placed_as(self, other: Group) -> Bool {
+  @start() == other.start() and @end() == other.end() and match @contents {
+    :large(_) => other.contents is :large(_)
+    :small(members) =>
+      other.contents is :small(others) and others.first == members.first and other.live == @live
+  }
+}
+
+pub proof fn order_is_kept(
+  groups: [Group],
+  order: [Size],
+  new_groups: [Group],
+  new_order: [Size],
+  count: Int,
+  member_count: Int,
+  top: Int,
+) {
+  require 0 <= count <= min(order.size, new_order.size), groups.size <= new_groups.size
+  require are_in_order(groups, order, count, member_count, top)
+  require every i in 0..count {
+    new_order[i] == order[i]
+      and order[i] < groups.size
+      and new_groups[order[i]].is_placed_as(groups[order[i]])
+  }
+
+  decreases count
+  claim are_in_order(new_groups, new_order, count, member_count, top)
+
+  if count > 0 {
+    last = groups[order[count - 1]]
+    order_is_kept(
+      groups,
+      order,
+      new_groups,
+      new_order,
+      count - 1,
+      last.members_before(member_count),
+      last.start(),
+    )
+  }
+}
+
+pub spec fn Group.is_before(self, later: Group) -> Bool {
+  @end() <= later.start()
+    and if later.contents is :small(members) { @has_members_in(0, members.first) }
+}
+
+pub proof fn order_is_transitive(
+  groups: [Group],
+  order: [Size],
+  count: Int,
+  member_count: Int,
+  top: Int,
+) {
+  require 0 <= count <= order.size, are_in_order(groups, order, count, member_count, top)
+  decreases count
+  claim every i in 0..count {
+    order[i] < groups.size
+      and groups[order[i]].end() <= top
+      and groups[order[i]].has_members_in(0, member_count)
+  }
+
+  claim every j in 0..count {
+    every i in 0..j { groups[order[i]].is_before(groups[order[j]]) }
+  }
+
+  if count > 0 {
+    last = groups[order[count - 1]]
+    order_is_transitive(groups, order, count - 1, last.members_before(member_count), last.start())
+  }
+}
+
+pub proof fn entries_are_kept(
+  group: Group,
+  before: [Member],
+  after: [Member],
+  start: Int,
+  end: Int,
+) {
+  require group.has_members_in(start, end), 0 <= start, end <= min(before.size, after.size)
+  require every m in start..end { after[m] == before[m] }
+  claim group.entries(after) == group.entries(before)
+}
+
+pub proof fn group_is_inside(catalog: Catalog, top: Int, index: Int) {
+  require catalog.is_consistent(top), 0 <= index < catalog.groups.size
+
+  spec group = catalog.groups[index]
+
+  require group.live != 0
+
+  spec entries = group.entries(catalog.members)
+  claim group.end() <= top <= memory.max_capacity and group.has_members_in(0, catalog.members.size)
+  claim group.is_sound(entries) and entries.size == group.count()
+  claim are_laid_out(entries, group.start(), group.end())
+
+  unfold catalog.is_consistent(top)
+  prove catalog.order.has(index) by { unfold catalog.lists_each_group_once() }
+  order_is_transitive(catalog.groups, catalog.order, catalog.order.size, catalog.members.size, top)
+  unfold group.is_sound(entries)
+  bit_sets.count_of_first(1, 1, group_size)
+}
+
+proof fn groups_are_apart(catalog: Catalog, top: Int, a: Int, b: Int) {
+  spec groups = catalog.groups
+
+  require catalog.is_consistent(top), 0 <= a < groups.size, 0 <= b < groups.size
+  require groups[a].live != 0, groups[b].live != 0
+
+  claim a == b or groups[a].is_before(groups[b]) or groups[b].is_before(groups[a])
+
+  unfold catalog.is_consistent(top)
+  prove catalog.order.has(a) and catalog.order.has(b) by { unfold catalog.lists_each_group_once() }
+  order_is_transitive(groups, catalog.order, catalog.order.size, catalog.members.size, top)
+}
+
+pub spec fn Catalog.can_look_up(self, slot: Int) -> Bool {
+  @groups.get(slot / group_size) is some(group)
+    and group.live != 0
+    and group.has_members_in(0, @members.size)
+    and count_below(group.live, slot % group_size) < group.entries(@members).size
+    and @entry(slot).end() <= memory.max_capacity
+}
+
+pub proof fn entry_is_inside(catalog: Catalog, top: Int, slot: Int) {
+  require catalog.is_consistent(top), catalog.holds(slot)
+  claim catalog.can_look_up(slot) and catalog.entry(slot).is_within(0, top)
+  claim 0 <= slot and not catalog.is_unused(slot, catalog.serial_of(slot)) by {
+    unfold catalog.is_consistent(top)
+  }
+
+  unfold catalog.holds(slot)
+  unfold catalog.entry(slot)
+  group_is_inside(catalog, top, slot / group_size)
+  bit_sets.count_grows(catalog.groups[slot / group_size].live, slot % group_size, group_size)
+}
+
+pub proof fn entries_are_apart(catalog: Catalog, top: Int, a: Int, b: Int) {
+  require catalog.is_consistent(top), catalog.holds(a), catalog.holds(b)
+  claim a == b
+    or catalog.entry(a).end() <= catalog.entry(b).address
+    or catalog.entry(b).end() <= catalog.entry(a).address
+
+  entry_is_inside(catalog, top, a)
+  entry_is_inside(catalog, top, b)
+  group_is_inside(catalog, top, a / group_size)
+  group_is_inside(catalog, top, b / group_size)
+  unfold catalog.entry(a)
+  unfold catalog.entry(b)
+  if a / group_size == b / group_size {
+    ranks_differ(catalog, a, b)
+  } else {
+    groups_are_apart(catalog, top, a / group_size, b / group_size)
+  }
+}
+
+proof fn ranks_differ(catalog: Catalog, a: Int, b: Int) {
+  require catalog.holds(a), catalog.holds(b), a / group_size == b / group_size
+
+  spec live = catalog.groups[a / group_size].live
+  claim a == b or count_below(live, a % group_size) != count_below(live, b % group_size)
+
+  unfold catalog.holds(a)
+  unfold catalog.holds(b)
+  bit_sets.count_grows(live, min(a, b) % group_size, max(a, b) % group_size)
+}
+
+// Only the group at `index` has changed.
+spec fn has_other_groups(before: Catalog, after: Catalog, index: Int) -> Bool {
+  after.groups.size == max(before.groups.size, index + 1) and every other, group in before.groups {
+    other == index
+      or (after.groups[other] == group
+        and (group.live == 0 or group.entries(after.members) == group.entries(before.members)))
+  }
+}
+
+proof fn other_slots_are_kept(before: Catalog, after: Catalog, index: Int) {
+  require has_other_groups(before, after, index), index <= before.groups.size
+  claim every slot: Size {
+    slot / group_size == index or is_same_slot(before, after, slot)
+  } by {
+    unfold before.holds(slot)
+    unfold after.holds(slot)
+    unfold before.entry(slot)
+    unfold after.entry(slot)
+  }
+}
+
+proof fn more_members_keep_entries(catalog: Catalog, top: Int, members: [Member]) {
+  require catalog.is_consistent(top), catalog.members.is_prefix_of(members)
+  claim every index, group in catalog.groups {
+    if group.live != 0 { group.entries(members) == group.entries(catalog.members) }
+  } by {
+    group_is_inside(catalog, top, index)
+    entries_are_kept(group, catalog.members, members, 0, catalog.members.size)
+  }
+}
+
+proof fn new_group_fits(before: Catalog, after: Catalog, index: Size, added: Entry) {
+  require before.is_consistent(added.address),
+    added.end() <= memory.max_capacity,
+    added.written == 0
+  require has_new_group(before, after, index), after.lists_each_group_once()
+
+  spec group = after.groups[index]
+
+  require before.members.is_prefix_of(after.members)
+  require match group.contents {
+    :large(object) =>
+      object.entry() == added and after.members == before.members and after.room == 0
+    :small(members) => after.members.size == before.members.size + 1
+      and members.first == before.members.size
+      and after.members[members.first].entry(members.address) == added
+      and members.address == added.address
+      and members.extent == added.space()
+      and members.extent <= max_member_footprint
+      and not members.is_padded
+      and after.room == group_size - 1
+  }
+
+  claim after.is_consistent(added.end()) and has_added(before, after, index * group_size, added)
+
+  unfold before.is_consistent(added.address)
+  bit_sets.count_of_first(1, 1, group_size)
+  prove group.count() == 1 and group.entries(after.members) == [added]
+  prove group.is_sound([added])
+  more_members_keep_entries(before, added.address, after.members)
+  other_slots_are_kept(before, after, index)
+  prove every other in before.order { other < before.groups.size and other != index } by {
+    unfold before.lists_each_group_once()
+  }
+
+  order_is_kept(
+    before.groups, before.order, after.groups, after.order, before.order.size, before.members.size,
+    added.address,
+  )
+  prove are_in_order(after.groups, after.order, after.order.size, after.members.size, added.end())
+  unfold after.is_consistent(added.end())
+  prove every slot: Size {
+    if slot / group_size == index {
+      not before.holds(slot) and after.holds(slot) == (slot == index * group_size)
+    }
+  }
+}
+
+proof fn new_member_fits(before: Catalog, after: Catalog, index: Size, added: Entry) {
+  require before.is_consistent(added.address),
+    added.end() <= memory.max_capacity,
+    added.written == 0
+  require added.space() <= max_member_footprint, before.room > 0, after.room == before.room - 1
+  require before.order.last() == index, index < before.groups.size, index < after.groups.size
+  require after.order == before.order, after.vacant_groups == before.vacant_groups
+  require after.last_serial == before.last_serial
+
+  spec was = before.groups[index]
+  spec group = after.groups[index]
+  spec count = group_size - before.room
+
+  require after.groups == before.groups.with_item_at(index, group), group.serial == was.serial
+  require group.live == was.live | (u64(1) <<% count)
+  require before.members.is_prefix_of(after.members), after.members.size == before.members.size + 1
+  require was.contents is :small(earlier)
+    and group.contents is :small(members)
+    and members == Members { ..earlier, extent: members.extent }
+    and group.end() == added.end()
+    and after.members[before.members.size].entry(members.address) == added
+
+  claim after.is_consistent(added.end())
+  claim has_added(before, after, index * group_size + count, added)
+
+  unfold before.is_consistent(added.address)
+  prove every k in 0..group_size { has_bit(group.live, k) == (k < count + 1) } by {
+    set_bit_if(was.live, count, true)
+  }
+
+  bit_sets.count_of_first(was.live, count, group_size)
+  bit_sets.count_of_first(group.live, count + 1, group_size)
+  prove was.count() == count and group.count() == count + 1 and group.live != 0
+  first = before.members.size - count
+  prove was.has_members_in(first, before.members.size)
+  entries = was.entries(before.members)
+  prove group.entries(after.members) == entries + [added]
+  prove group.is_sound(entries + [added]) by {
+    unfold was.is_sound(entries)
+    unfold have_no_gaps(entries, was.start(), was.end())
+    prove have_no_gaps(entries + [added], group.start(), group.end())
+    prove are_laid_out(entries + [added], group.start(), group.end())
+  }
+
+  more_members_keep_entries(before, added.address, after.members)
+  other_slots_are_kept(before, after, index)
+  lists_are_kept(before, after)
+  prove every i in 0..before.order.size - 1 {
+    before.order[i] < before.groups.size and before.order[i] != index
+  } by {
+    unfold before.lists_each_group_once()
+  }
+
+  order_is_kept(
+    before.groups,
+    before.order,
+    after.groups,
+    after.order,
+    before.order.size - 1,
+    first,
+    was.start(),
+  )
+  prove are_in_order(after.groups, after.order, after.order.size, after.members.size, added.end())
+  unfold after.is_consistent(added.end())
+  prove every slot: Size {
+    if slot / group_size == index and slot % group_size != count {
+      is_same_slot(before, after, slot)
+    }
+  } by {
+    unfold before.holds(slot)
+    unfold after.holds(slot)
+    unfold before.entry(slot)
+    unfold after.entry(slot)
+  }
+}
+
+proof fn lists_are_kept(before: Catalog, after: Catalog) {
+  require before.lists_each_group_once(), after.groups.size == before.groups.size
+  require after.order == before.order, after.vacant_groups == before.vacant_groups
+  require every index, group in after.groups {
+    (group.live == 0) == (before.groups[index].live == 0)
+  }
+
+  claim after.lists_each_group_once()
+
+  unfold before.lists_each_group_once()
+  unfold after.lists_each_group_once()
+}
+
+proof fn writing_changes_one_entry(
+  before: Catalog,
+  after: Catalog,
+  top: Int,
+  slot: Size,
+  written: ByteCount,
+) {
+  require before.is_consistent(top), before.holds(slot), written <= before.entry(slot).size
+
+  spec index = slot / group_size
+
+  require index < before.groups.size, index < after.groups.size
+
+  spec was = before.groups[index]
+  spec group = after.groups[index]
+  spec n = count_below(was.live, slot % group_size)
+
+  require after == Catalog { ..before, groups: after.groups, members: after.members }
+  require after.groups == before.groups.with_item_at(index, group)
+  require group.serial == was.serial, group.live == was.live
+  require match was.contents {
+    :large(object) =>
+      group.contents == :large(Object { ..object, written }) and after.members == before.members
+    :small(members) => group == was
+      and before.members.get(members.first + n) is some(member)
+      and written <= member.size
+      and after.members == before.members.with_item_at(members.first + n, Member {
+        ..member,
+        written: u16(written),
+      })
+  }
+
+  claim after.is_consistent(top)
+  claim has_written(before, after, slot, written)
+
+  entry_is_inside(before, top, slot)
+  group_is_inside(before, top, index)
+  entries = was.entries(before.members)
+  prove before.entry(slot) == entries[n]
+  changed = entries.with_item_at(n, Entry { ..entries[n], written })
+  prove group.entries(after.members) == changed
+  prove group.is_sound(changed) by {
+    unfold was.is_sound(entries)
+    prove are_laid_out(changed, was.start(), was.end())
+    prove if have_no_gaps(entries, was.start(), was.end()) {
+      have_no_gaps(changed, was.start(), was.end())
+    }
+  }
+
+  prove every i, other in before.groups {
+    if i != index and other.live != 0 {
+      other.entries(after.members) == other.entries(before.members)
+    }
+  } by {
+    groups_are_apart(before, top, i, index)
+    group_is_inside(before, top, i)
+    if other.contents is :small(members) {
+      entries_are_kept(
+        other,
+        before.members,
+        after.members,
+        members.first,
+        members.first + other.count(),
+      )
+    }
+  }
+
+  other_slots_are_kept(before, after, index)
+  prove after.is_consistent(top) by {
+    unfold before.is_consistent(top)
+    lists_are_kept(before, after)
+    prove every other in before.order { other < before.groups.size } by {
+      unfold before.lists_each_group_once()
+    }
+
+    order_is_kept(
+      before.groups, before.order, after.groups, after.order, before.order.size,
+      before.members.size, top,
+    )
+    unfold after.is_consistent(top)
+  }
+
+  prove every other: Size {
+    if other / group_size == index and other != slot { is_same_slot(before, after, other) }
+  } by {
+    prove after.holds(other) == before.holds(other)
+    if before.holds(other) { ranks_differ(before, slot, other) }
+    unfold before.entry(other)
+    unfold after.entry(other)
+  }
+}
