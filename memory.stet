@@ -150,21 +150,24 @@ pub fn Memory.load_word(self, address: ByteCount) -> u64 {
   @physical.load_le64(@translate(address))
 }
 
-// Calls `visit` with each of the `count` words from `address` on.
-pub inline fn Memory.each_word(self, address: ByteCount, count: Size, visit: fn(u64)) {
+// Calls `visit` with the index and the value of each of the `count` words from `address` on.
+pub inline fn Memory.each_word(self, address: ByteCount, count: Size, visit: fn(Int, u64)) {
   require address % word_size == 0, address + count * word_size <= @top
 
   var done = 0
-  while done < count * word_size {
-    (at, length) = @run_at(address + done, count * word_size - done)
+  while done < count {
+    start = address + done * word_size
+    (at, length) = @run_at(start, (count - done) * word_size)
+    proof run_has_words(self, start, (count - done) * word_size)
     words = @physical[at..at + length]
-    upcoming = @upcoming(address + done)
+    upcoming = @upcoming(start)
     for i in 0..length / word_size {
       @physical.prefetch(upcoming + i * word_size)
-      visit(words.load_le64(i * word_size))
+      prove words.load_le64(i * word_size) == @word_at(address + (done + i) * word_size)
+      visit(done + i, words.load_le64(i * word_size))
     }
 
-    done += length
+    done += length / word_size
   }
 }
 

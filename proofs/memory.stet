@@ -98,6 +98,17 @@ proof fn word_is_a_run(memory: Memory, address: Int) {
   run_is_exclusive(memory, address, word_size)
 }
 
+proof fn run_has_words(memory: Memory, start: Int, size: Int) {
+  require 0 <= start, 0 < size, start + size <= memory.top
+  require start % word_size == 0, size % word_size == 0
+
+  spec length = min(size, memory.page_size - start % memory.page_size)
+  claim length % word_size == 0 and memory.is_run(start, length)
+
+  offset_is_whole_words(memory.page_size, start)
+  run_is_exclusive(memory, start, length)
+}
+
 pub proof fn same_bytes_same_word(before: Memory, from: Int, after: Memory, to: Int) {
   require 0 <= from < before.top, from % word_size == 0, 0 <= to < after.top, to % word_size == 0
   require every a in to..to + word_size { after.byte_at(a) == before.byte_at(a - to + from) }
