@@ -2,7 +2,11 @@
 //
 // Objects slide toward address 0 and keep their order. One that's worth remapping is placed at the
 // next address with the same offset within a page as it has now, and the gap before it is padding.
-import ./memory { ByteCount, PageSize, whole_pages }
+
+part proofs/planner
+
+import ./catalog { Entry, are_laid_out, end_of }
+import ./memory { ByteCount, PageSize, whole_pages, word_size }
 
 pub type Percent = Int where 0 <= it <= 100
 
@@ -77,9 +81,7 @@ pub fn Planner.place(edit self, from: ByteCount, size: ByteCount) -> Placement {
 
 // Whether any object of up to `size` bytes could be cheaper to remap than to copy.
 pub fn Planner.may_remap(self, size: ByteCount) -> Bool {
-  claim result or every from in 0..@page_size {
-    every smaller in 0..=size { remap_cost(@policy, @page_size, from, smaller) >= smaller }
-  }
+  claim result or is_never_cheaper(@policy, @page_size, size)
 
   @is_cheaper_to_remap(0, size)
 }
@@ -120,4 +122,71 @@ spec fn remap_cost(policy: Policy, page_size: PageSize, from: Int, size: Int) ->
 spec fn is_allowed(policy: Policy, padding: Int, size: Int, already_spent: Int) -> Bool {
   padding <= size * policy.padding_percent / 100
     and if policy.max_total_padding is some(limit) { already_spent + padding <= limit }
+}
+
+// No object of up to `size` bytes is cheaper to remap than to copy, wherever it is in its page.
+pub spec fn is_never_cheaper(policy: Policy, page_size: PageSize, size: Int) -> Bool {
+  every from in 0..page_size {
+    every smaller in 0..=size { remap_cost(policy, page_size, from, smaller) >= smaller }
+  }
+}
+
+// A whole collection, worked out plainly. `survivors` are in order of address.
+pub spec data Plan { page_size: PageSize, policy: Policy, survivors: List<Entry> }
+
+// What it has taken to place some survivors.
+pub spec data Tally {
+  top: Int = 0,
+  padding: Int = 0,
+  bytes_copied: Int = 0,
+  pages_remapped: Int = 0,
+  arrays_remapped: Int = 0,
+  arrays_copied: Int = 0,
+  arrays_unmoved: Int = 0,
+}
+
+// The spec's rule for one array: it's remapped only if that's cheaper and its padding is allowed.
+pub spec fn Plan.step(self, tally: Tally, from: Int, size: Int) -> Tally {
+  opaque
+  needed = (from - tally.top) % @page_size
+  is_chosen = remap_cost(@policy, @page_size, from, size) < size
+    and is_allowed(@policy, needed, size, tally.padding)
+
+  padding = if is_chosen { needed } else { 0 }
+  var next = Tally { ..tally, top: tally.top + padding + size, padding: tally.padding + padding }
+  if tally.top + padding == from {
+    next.arrays_unmoved += 1
+  } else if is_chosen {
+    pages = whole_pages(@page_size, from, size)
+    next.arrays_remapped += 1
+    next.pages_remapped += pages
+    next.bytes_copied += size - pages * @page_size
+  } else {
+    next.arrays_copied += 1
+    next.bytes_copied += size
+  }
+
+  next
+}
+
+// The tally of the first `count` survivors.
+pub spec fn Plan.tally(self, count: Int) -> Tally {
+  decreases count
+
+  last = @survivors.get(count - 1) else return Tally {}
+  @step(@tally(count - 1), last.address, last.space())
+}
+
+// The survivors at their new addresses.
+pub spec fn Plan.placed(self) -> [Entry] {
+  opaque
+
+  claim result.size == @survivors.size
+
+  range_list(0, @survivors.size).map(n => @placed_at(n))
+}
+
+pub spec fn Plan.placed_at(self, n: Int) -> Entry {
+  survivor = @survivors.get(n) else catalog.no_entry()
+  Entry { ..survivor, address: @tally(n + 1).top - survivor.space() }
 }

@@ -63,6 +63,25 @@ pub spec fn have_no_gaps(entries: [Entry], start: Int, end: Int) -> Bool {
     and every n, entry in entries { entry.address == end_of(entries, n, start) }
 }
 
+// The arrays from `first` up to `limit` have no gaps between them.
+pub spec fn are_adjacent(entries: [Entry], first: Int, limit: Int) -> Bool {
+  decreases limit - first
+
+  limit <= first + 1
+    or (2 <= limit <= entries.size
+      and entries[limit - 1].address == entries[limit - 2].end()
+      and are_adjacent(entries, first, limit - 1))
+}
+
+pub proof fn adjacent_have_no_gaps(entries: [Entry], first: Int, limit: Int) {
+  require 0 <= first < limit <= entries.size
+  decreases limit
+  claim are_adjacent(entries, first, limit)
+    == every n in first + 1..limit { entries[n].address == entries[n - 1].end() }
+
+  if limit > first + 1 { adjacent_have_no_gaps(entries, first, limit - 1) }
+}
+
 pub spec fn are_small(entries: [Entry]) -> Bool {
   every entry in entries { entry.space() <= max_member_footprint }
 }
