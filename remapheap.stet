@@ -2,7 +2,7 @@
 
 pub module
 
-part collector, proofs/marking, proofs/remapheap
+part collector, sweep, proofs/marking, proofs/remapheap
 
 import masks
 import ./bit_sets { rank }
