@@ -55,7 +55,9 @@ pub fn SampleHeap.collect(edit self, roots: [Handle], policy: Policy = Policy {}
   }
 
   marks = @mark(roots)
-  var sweep = Sweep { plan: Planner(@memory.page_size, policy) }, groups_kept = 0
+  goal: ProofOnly<Plan> = proof_only(plan_for(@arrays, @memory.page_size, marks, policy))
+  var sweep = Sweep { plan: Planner(@memory.page_size, policy), goal, before: proof_only(@memory) }
+  var groups_kept = 0
 
   // Going in order of address means that nothing lands on an object that has yet to move.
   for i in 0..@arrays.order.size {
@@ -183,4 +185,30 @@ spec fn SampleHeap.is_reachable(self, roots: [Handle], slot: Int) -> Bool {
   every marks: List<u64> {
     if @is_closed(roots, marks) { is_marked(marks, slot) }
   }
+}
+
+// The plan for keeping just the arrays in `marks`.
+spec fn plan_for(arrays: Catalog, page_size: PageSize, marks: [u64], policy: Policy) -> Plan {
+  Plan { page_size, policy, survivors: survivors_in(arrays, marks, arrays.order.size) }
+}
+
+// The marked arrays in the first `count` groups, in order of address.
+spec fn survivors_in(arrays: Catalog, marks: [u64], count: Int) -> [Entry] {
+  decreases count
+
+  index = arrays.order.get(count - 1) else return []
+  group = arrays.groups.get(index) else return []
+  survivors_in(arrays, marks, count - 1)
+    + picked(group.entries(arrays.members), group.live, marks.get(index) else 0, group_size)
+}
+
+// There's an entry for each bit of `live`. These are the ones for the bits of `kept` below `limit`.
+spec fn picked(entries: [Entry], live: u64, kept: u64, limit: Int) -> [Entry] {
+  decreases limit
+  claim result.size == count_below(kept, limit)
+
+  if limit <= 0 { return [] }
+  earlier = picked(entries, live, kept, limit - 1)
+  if not has_bit(kept, limit - 1) { return earlier }
+  earlier + [entries.get(count_below(live, limit - 1)) else catalog.no_entry()]
 }

@@ -2,16 +2,16 @@
 
 pub module
 
-part collector, sweep, proofs/marking, proofs/remapheap
+part collector, sweep, proofs/marking, proofs/remapheap, proofs/sweep
 
 import masks
-import ./bit_sets { rank }
+import ./bit_sets { count_below, count_of, rank }
 import ./catalog {
   Catalog, Entry, Member, Members, Object, bit_of, footprint, group_of, group_size,
 }
 import ./copy_queue { CopyQueue }
 import ./memory { ByteCount, Memory, word_size }
-import ./planner { Planner }
+import ./planner { Plan, Planner, Tally }
 
 // A power of two, of at least 8 bytes.
 pub type PageSize = memory.PageSize

@@ -8,12 +8,18 @@ type Sweep {
   queue: CopyQueue = CopyQueue(),
   report: Report = Report {},
   members_kept: Size = 0,
+  // What it has to do, and memory as it was at the start.
+  goal: ProofOnly<Plan>,
+  before: ProofOnly<Memory>,
 }
 
 // Moves a survivor to the place that the plan gives it, and returns that address.
 fn Sweep.slide(edit self, edit pages: Memory, from: ByteCount, size: ByteCount) -> ByteCount {
-  claim @plan.policy == old @plan.policy
+  proved require @is_on_course(pages) and @comes_next(from, size, 1)
+  claim @has_advanced(old self, pages, 1) and @members_kept == old @members_kept
+  claim result == @goal.placed()[(old self).done()].address
 
+  proof sweep_is_ready(self, pages)
   placement = @plan.place(from, size)
   match placement.method {
     :stay => @report.arrays_unmoved += 1
@@ -30,6 +36,11 @@ fn Sweep.slide(edit self, edit pages: Memory, from: ByteCount, size: ByteCount) 
     }
   }
 
+  prove @tally() == @goal.step((old self).tally(), from, size) by {
+    unfold @goal.step((old self).tally(), from, size)
+  }
+
+  proof sweep_advances(old self, old pages, self, pages, from, placement.address, size, 1)
   placement.address
 }
 
@@ -41,8 +52,12 @@ inline fn Sweep.slide_run(
   size: ByteCount,
   count: Size,
 ) {
-  claim @plan.policy == old @plan.policy
+  proved require @is_on_course(pages) and @comes_next(from, size, count)
+  proved require @goal.must_copy(@done(), @done() + count)
+  claim @has_advanced(old self, pages, count) and @members_kept == old @members_kept
 
+  proof sweep_is_ready(self, pages)
+  proof planner.run_is_packed(@goal, pages.top, @done(), @done() + count)
   to = @plan.place_unpadded(from, size)
   if to == from {
     @report.arrays_unmoved += count
@@ -51,6 +66,8 @@ inline fn Sweep.slide_run(
     @report.arrays_copied += count
     @report.bytes_copied += size
   }
+
+  proof sweep_advances(old self, old pages, self, pages, from, to, size, count)
 }
 
 // Moves the `kept` ones of a group's `live` arrays, and their entries in `all`. Returns where they
