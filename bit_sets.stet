@@ -1,4 +1,5 @@
 // A word as a set of the positions from 0 to 63.
+import masks
 
 pub type Position = Int where 0 <= it < 64
 
@@ -73,4 +74,47 @@ pub proof fn count_of_first(set: u64, size: Int, limit: Int) {
   claim every k in 0..=limit { count_below(set, k) == min(k, size) }
 
   if limit > 0 { count_of_first(set, size, limit - 1) }
+}
+
+pub proof fn count_of_rest(whole: u64, part: u64, limit: Int) {
+  require is_subset(part, whole), 0 <= limit <= 64
+  decreases limit
+  claim count_below(part, limit) + count_below(whole & ~part, limit) == count_below(whole, limit)
+
+  if limit > 0 {
+    count_of_rest(whole, part, limit - 1)
+    k = limit - 1
+    prove has_bit(whole & ~part, k) == (has_bit(whole, k) and not has_bit(part, k))
+  }
+}
+
+// `left` is the set without its first `taken` positions.
+pub spec fn is_left(set: u64, left: u64, taken: Int) -> Bool {
+  opaque
+  next = masks.first_set_bit(left)
+  count_below(set, next) == taken and every k in next..64 { has_bit(left, k) == has_bit(set, k) }
+}
+
+pub proof fn all_is_left(set: u64) {
+  claim is_left(set, set, 0)
+
+  count_skips_gap(set, 0, masks.first_set_bit(set))
+}
+
+pub proof fn take_first(set: u64, left: u64, taken: Int) {
+  require is_left(set, left, taken)
+
+  spec next = masks.first_set_bit(left)
+  claim taken <= count_below(set, 64) and (left == 0) == (taken == count_below(set, 64))
+  claim if left != 0 { has_bit(set, next) and count_below(set, next) == taken }
+  claim if left != 0 { is_left(set, masks.clear_first_set_bit(left), taken + 1) }
+
+  unfold is_left(set, left, taken)
+  count_grows(set, next, 64)
+  if left != 0 {
+    rest = masks.clear_first_set_bit(left)
+    prove masks.first_set_bit(rest) > next
+    count_skips_gap(set, next + 1, masks.first_set_bit(rest))
+    unfold is_left(set, rest, taken + 1)
+  }
 }

@@ -2,7 +2,7 @@
 
 pub module
 
-part collector, sweep, proofs/marking, proofs/remapheap, proofs/sweep
+part collector, sweep, proofs/marking, proofs/remapheap, proofs/small_groups, proofs/sweep
 
 import masks
 import ./bit_sets { count_below, count_of, rank }

@@ -80,24 +80,37 @@ fn Sweep.slide_members(
   live: u64,
   kept: u64,
 ) -> Members {
-  claim @plan.policy == old @plan.policy
+  spec start = (old self).done()
+  spec kept_count = count_below(kept, group_size)
+  proved require @is_on_course(pages) and @members_kept <= was.first
+  proved require come_from(@goal.survivors, @done(), all, was, live, kept)
+  claim @has_advanced(old self, pages, kept_count)
+  claim result.first == old @members_kept and @members_kept == result.first + kept_count
+  claim is_same_outside(old all, all, result.first, kept_count)
+  claim describes(result, all, @goal, start, kept_count)
 
-  (first, count) = (@members_kept, kept.count_ones())
+  proof group_comes_next(@goal.survivors, @done(), all, was, live, kept)
+  (first, count) = (@members_kept, count_of(kept))
   @members_kept += count
   for ahead in 0..group_size by 8 { all.prefetch(was.first + 4 * group_size + ahead) }
   if was.is_padded or @plan.may_remap(catalog.max_member_footprint) {
     return @slide_singly(edit pages, edit all, was, live, kept, first)
   }
 
+  prove @goal.never_remaps_small()
+  proof planner.small_survivors_are_adjacent(@goal, pages.top, @done(), @done() + count)
   address = @plan.top
   if kept == live {
+    proof whole_group_is_a_run(@goal, pages.top, @done(), all, was, live)
     all.copy_items(was.first, first, count)
     @slide_run(edit pages, was.address, was.extent, count)
   } else {
     @slide_runs(edit pages, edit all, was, live, kept, first)
   }
 
-  Members { first, address, extent: @plan.top - address }
+  now = Members { first, address, extent: @plan.top - address }
+  proof group_is_described(now, all, @goal, pages.top, (old self).done(), count)
+  now
 }
 
 // Where a run of survivors starts: its offset in words before and after the move, and how many of
@@ -114,17 +127,40 @@ inline fn Sweep.slide_runs(
   kept: u64,
   first: Size,
 ) {
-  claim @plan.policy == old @plan.policy
+  spec count = count_below(kept, group_size)
+  proved require @is_on_course(pages) and first <= was.first
+  proved require come_from(@goal.survivors, @done(), all, was, live, kept)
+  proved require @goal.must_copy(@done(), @done() + count)
+  claim @has_advanced(old self, pages, count) and @members_kept == old @members_kept
+  claim is_same_outside(old all, all, first, count)
+  claim are_placed(all, first, old @plan.top, @goal, (old self).done(), count)
 
   var starts = [RunStart {}; group_size + 1], runs = 0, words = 0, done = 0, last_gap = -1
   var left = kept
+  spec (goal, base) = (@goal, @done())
+  proof bit_sets.all_is_left(kept)
   while left != 0 {
-    member = all[was.first + rank(live, left.trailing_zeros())]
+    invariant bit_sets.is_left(kept, left, done) and 0 <= runs <= done <= count
+    invariant is_same_outside(old all, all, first, done)
+    invariant are_placed(all, first, @plan.top, goal, base, done)
+    invariant 0 <= words * word_size <= done * catalog.max_member_footprint
+    invariant goal.tally(base + done).top == @plan.top + words * word_size
+    invariant are_runs(starts, runs, goal, base, was.address, done)
+    invariant done > 0 or last_gap == -1
+    invariant done == 0
+      or goal.survivors[base + done - 1].end() == was.address + (last_gap + words) * word_size
+
+    proof next_member(goal.survivors, base, old all, was, live, kept, left, done)
+    proof planner.small_survivor_is_packed(goal, pages.top, base + done)
+    member = all[was.first + rank(live, masks.first_set_bit(left))]
+    prove member.entry(was.address) == goal.survivors[base + done]
     all[first + done] = Member { ..member, offset: u16(words) }
 
     // Garbage is scattered at random, so this doesn't branch on it.
     gap = Int(member.offset) - words
+    spec had = starts
     starts[runs] = RunStart { from: member.offset, to: u16(words), rank: u16(done) }
+    proof runs_grow(had, starts, runs, goal, base, was.address, done, gap != last_gap)
     runs += Int(gap != last_gap)
     last_gap = gap
 
@@ -133,9 +169,19 @@ inline fn Sweep.slide_runs(
     left = masks.clear_first_set_bit(left)
   }
 
+  proof bit_sets.take_first(kept, left, done)
+  spec unended = starts
   starts[runs] = RunStart { to: u16(words), rank: u16(done) }
+  proof runs_end(unended, starts, runs, goal, base, was.address, done)
   for run in 0..runs {
+    invariant @has_advanced(old self, pages, starts[run].rank)
+      and @members_kept == old @members_kept
+
     (start, next) = (starts[run], starts[run + 1])
+    prove start.begins_run(goal, base, was.address, next.rank)
+      and next.is_planned(goal, base)
+      and next.rank <= done
+    proof planner.run_is_packed(goal, pages.top, base + start.rank, base + next.rank)
     from = was.address + Int(start.from) * word_size
     @slide_run(edit pages, from, Int(next.to - start.to) * word_size, next.rank - start.rank)
   }
@@ -151,11 +197,37 @@ fn Sweep.slide_singly(
   kept: u64,
   first: Size,
 ) -> Members {
-  claim @plan.policy == old @plan.policy
+  spec count = count_below(kept, group_size)
+  proved require @is_on_course(pages) and first <= was.first
+  proved require come_from(@goal.survivors, @done(), all, was, live, kept)
+  claim @has_advanced(old self, pages, count) and @members_kept == old @members_kept
+  claim result.first == first and is_same_outside(old all, all, first, count)
+  claim describes(result, all, @goal, (old self).done(), count)
 
   var address = 0, unpadded = 0, left = kept
-  for done in 0..kept.count_ones() {
-    member = all[was.first + rank(live, left.trailing_zeros())]
+  spec (goal, base) = (@goal, @done())
+  proof group_comes_next(goal.survivors, base, all, was, live, kept)
+  proof bit_sets.all_is_left(kept)
+  for done in 0..count_of(kept) {
+    invariant bit_sets.is_left(kept, left, done)
+    invariant @has_advanced(old self, pages, done) and @members_kept == old @members_kept
+    invariant is_same_outside(old all, all, first, done)
+    invariant are_placed(all, first, address, goal, base, done)
+    invariant 0 <= unpadded <= done * catalog.max_member_footprint
+    invariant if done > 0 {
+      0 <= address
+        and address % word_size == 0
+        and address == goal.placed()[base].address
+        and unpadded <= @plan.top - address <= 2 * unpadded
+        and (unpadded < @plan.top - address
+          or catalog.are_adjacent(goal.placed(), base, base + done))
+    }
+
+    proof next_member(goal.survivors, base, old all, was, live, kept, left, done)
+    proof planner.survivor_is_placed(goal, pages.top, base + done)
+    proof if done > 0 { planner.survivor_is_placed(goal, pages.top, base + done - 1) }
+    member = all[was.first + rank(live, masks.first_set_bit(left))]
+    prove member.entry(was.address) == goal.survivors[base + done]
     size = footprint(member.link_count, member.size)
     to = @slide(edit pages, was.address + Int(member.offset) * word_size, size)
     if done == 0 { address = to }
@@ -165,5 +237,7 @@ fn Sweep.slide_singly(
   }
 
   extent = @plan.top - address
-  Members { first, address, extent, is_padded: extent > unpadded }
+  now = Members { first, address, extent, is_padded: extent > unpadded }
+  proof group_is_described(now, all, goal, pages.top, base, count)
+  now
 }

@@ -129,3 +129,17 @@ pub spec fn Plan.moves_together(
       and @placed()[n].address == @survivors[n].address - from + to
   }
 }
+
+pub proof fn small_survivors_are_adjacent(plan: Plan, top: Int, first: Int, limit: Int) {
+  require plan.starts_below(top), plan.must_copy(first, limit), first < limit
+  decreases limit
+  claim catalog.are_adjacent(plan.placed(), first, limit)
+  claim plan.placed()[first].address == plan.tally(first).top
+  claim plan.tally(first).top <= plan.tally(limit).top
+
+  small_survivor_is_packed(plan, top, limit - 1)
+  if limit > first + 1 {
+    small_survivor_is_packed(plan, top, limit - 2)
+    small_survivors_are_adjacent(plan, top, first, limit - 1)
+  }
+}
