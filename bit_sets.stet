@@ -118,3 +118,11 @@ pub proof fn take_first(set: u64, left: u64, taken: Int) {
     unfold is_left(set, rest, taken + 1)
   }
 }
+
+pub proof fn small_subsets(part: u64, whole: u64) {
+  require is_subset(part, whole), whole <= 1
+  claim part <= whole
+
+  k = masks.first_set_bit(part & ~whole)
+  prove k == 64 or (has_bit(part, k) and not has_bit(whole, k))
+}

@@ -36,68 +36,107 @@ pub fn SampleHeap.collect(edit self, roots: [Handle], policy: Policy = Policy {}
       and if policy.max_total_padding is some(limit) { result.padding_bytes <= limit }
   }
 
-  // Nothing that a survivor linked to is freed.
-  tested claim every slot in 0..@arrays.groups.size * group_size {
-    array = Handle { slot, serial: @arrays.serial_of(slot) }
-    if @has(array) {
-      every link in (old self).links(array) {
-        if link is some(target) { @has(target) }
-      }
+  // An array survives exactly when a root leads to it, so no freed array comes back.
+  claim every array: Handle {
+    if succeeds {
+      @has(array) == ((old self).has(array) and (old self).is_reachable(roots, array.slot))
     }
   }
 
-  // Every surviving sample reads the same afterward.
-  tested claim every slot in 0..@arrays.groups.size * group_size {
-    array = Handle { slot, serial: @arrays.serial_of(slot) }
+  // Every survivor keeps its size, and its samples and links read the same afterward.
+  claim every array: Handle {
     if @has(array) {
       (old self).has(array) and reads_the_same(old self, self, array)
     }
   }
 
-  marks = @mark(roots)
-  goal: ProofOnly<Plan> = proof_only(plan_for(@arrays, @memory.page_size, marks, policy))
-  var sweep = Sweep { plan: Planner(@memory.page_size, policy), goal, before: proof_only(@memory) }
-  var groups_kept = 0
-
-  // Going in order of address means that nothing lands on an object that has yet to move.
-  for i in 0..@arrays.order.size {
-    invariant sweep.plan.policy == policy
-    invariant every root in roots { @has(root) }
-
-    index = @arrays.order[i]
-    if @arrays.order.get(i + 8) is some(later) { @arrays.groups.prefetch(later) }
-    edit group = @arrays.groups[index]
-    (live, kept) = (group.live, marks[index])
-    sweep.report.arrays_freed += (live & ~kept).count_ones()
-    group.live = kept
-    if kept == 0 {
-      @arrays.vacant_groups.push(index)
-      continue
-    }
-
-    match edit group.contents {
-      :large(object) => {
-        size = footprint(object.link_count, object.size)
-        object.address = sweep.slide(edit @memory, object.address, size)
-      }
-      :small(members) => {
-        members = sweep.slide_members(edit @memory, edit @arrays.members, members, live, kept)
-      }
-    }
-
-    @arrays.order[groups_kept] = index
-    groups_kept += 1
+  // Nothing that a survivor linked to is freed.
+  claim every array: Handle {
+    if @has(array) { @has_all((old self).links(array)) }
   }
 
-  @memory.finish_moves(edit sweep.queue)
-  @arrays.order.truncate(groups_kept)
-  @arrays.members.truncate(sweep.members_kept)
-  @arrays.room = 0
+  // Each survivor goes where the rule on remapping puts it, and the report says what that took.
+  claim if succeeds { has_followed_plan(old self, self, policy, result) }
+  claim if succeeds {
+    result.pages_remapped == @memory.remapped.pages - (old @memory).remapped.pages
+      and result.pages_freed == (old @memory).mapped_pages() - @memory.mapped_pages()
+  }
 
-  pages_before = @memory.mapped_pages()
-  @memory.shrink_to(sweep.plan.top)
-  pages_freed = pages_before - @memory.mapped_pages()
-  Report { ..sweep.report, pages_freed, padding_bytes: sweep.plan.padding }
+  marks = @mark(roots)
+  proof marks_are_subsets(self, roots, marks)
+  report = compact(edit @arrays, edit @memory, marks, policy)
+  proof survivors_keep_sound_links(old self, roots, marks, @arrays, @memory)
+  proof survivors_read_the_same(old self, roots, marks, self)
+  report
+}
+
+// Frees the arrays that aren't marked, and slides the rest down.
+fn compact(edit arrays: Catalog, edit pages: Memory, marks: [u64], policy: Policy) -> Report {
+  spec plan = plan_for(old arrays, (old pages).page_size, marks, policy)
+  proved require arrays.is_consistent(pages.top) and are_subsets(marks, arrays)
+  claim arrays.is_consistent(pages.top) and live_sets(arrays) == marks
+  claim has_kept_marked(old arrays, old pages, marks, arrays, pages)
+  claim are_at_planned_places(old arrays, arrays, plan)
+    and result.is_true_of(plan, old arrays, pages.top)
+  claim pages.top <= (old pages).top and result.padding_fits(pages.top, policy)
+  claim pages.page_size == (old pages).page_size and pages.capacity() == (old pages).capacity()
+  claim result.pages_remapped == pages.remapped.pages - (old pages).remapped.pages
+  claim result.pages_freed == (old pages).mapped_pages() - pages.mapped_pages()
+
+  goal: ProofOnly<Plan> = proof_only(plan_for(arrays, pages.page_size, marks, policy))
+  proof plan_is_laid_out(arrays, pages.top, marks, goal)
+  var sweep = Sweep(pages, policy, goal), groups_kept = 0
+  proof sweeping_starts(arrays, pages.top, marks, goal)
+
+  // Going in order of address means that nothing lands on an object that has yet to move.
+  for i in 0..arrays.order.size {
+    invariant sweep.is_on_course(pages)
+      and identical(sweep.goal, goal)
+      and identical(sweep.before, old pages)
+    invariant sweep.done() == survivors_in(old arrays, marks, i).size
+    invariant sweep.report.arrays_freed == array_count(old arrays, i) - sweep.done()
+    invariant 0 <= groups_kept <= i and arrays.order.size == (old arrays).order.size
+    invariant is_swept_to(old arrays, marks, goal, arrays, i, groups_kept, sweep.members_kept)
+
+    spec (earlier, members_before) = (arrays, sweep.members_kept)
+    proof next_group(old arrays, pages.top, marks, goal, arrays, i, groups_kept, members_before)
+    index = arrays.order[i]
+    if arrays.order.get(i + 8) is some(later) { arrays.groups.prefetch(later) }
+    kept = marks[index]
+    sweep.slide_group(edit pages, edit arrays.members, edit arrays.groups[index], kept)
+    if kept == 0 { arrays.vacant_groups.push(index) } else { arrays.order[groups_kept] = index }
+    proof group_is_swept(
+      old arrays,
+      pages.top,
+      marks,
+      goal,
+      earlier,
+      arrays,
+      i,
+      groups_kept,
+      members_before,
+      sweep.members_kept,
+    )
+    groups_kept += Int(kept != 0)
+  }
+
+  spec swept = arrays
+  arrays.order.truncate(groups_kept)
+  arrays.members.truncate(sweep.members_kept)
+  arrays.room = 0
+  proof sweeping_ends(
+    old arrays,
+    pages.top,
+    marks,
+    goal,
+    swept,
+    arrays,
+    groups_kept,
+    sweep.members_kept,
+  )
+  report = sweep.finish(edit pages)
+  proof marked_are_kept(old arrays, old pages, marks, goal, arrays, pages)
+  report
 }
 
 // Returns, for each group, the bits of the arrays that the roots lead to.
@@ -211,4 +250,55 @@ spec fn picked(entries: [Entry], live: u64, kept: u64, limit: Int) -> [Entry] {
   earlier = picked(entries, live, kept, limit - 1)
   if not has_bit(kept, limit - 1) { return earlier }
   earlier + [entries.get(count_below(live, limit - 1)) else catalog.no_entry()]
+}
+
+spec fn SampleHeap.has_all(self, links: [Handle?]) -> Bool {
+  opaque
+  every link in links {
+    if link is some(target) { @has(target) }
+  }
+}
+
+spec fn has_followed_plan(
+  before: SampleHeap,
+  after: SampleHeap,
+  policy: Policy,
+  report: Report,
+) -> Bool {
+  plan = plan_for(before.arrays, before.memory.page_size, live_sets(after.arrays), policy)
+  are_at_planned_places(before.arrays, after.arrays, plan)
+    and report.is_true_of(plan, before.arrays, after.memory.top)
+}
+
+spec fn are_at_planned_places(before: Catalog, after: Catalog, plan: Plan) -> Bool {
+  opaque
+  every slot: Size {
+    if after.holds(slot) {
+      any n, was in plan.survivors {
+        was == before.entry(slot) and plan.placed()[n] == after.entry(slot)
+      }
+    }
+  }
+}
+
+spec fn Report.is_true_of(self, plan: Plan, before: Catalog, top: Int) -> Bool {
+  @tally(top, @padding_bytes) == plan.tally(plan.survivors.size)
+    and @arrays_freed == array_count(before, before.order.size) - plan.survivors.size
+}
+
+spec fn Report.padding_fits(self, top: Int, policy: Policy) -> Bool {
+  @padding_bytes * 100 <= (top - @padding_bytes) * policy.padding_percent
+    and if policy.max_total_padding is some(limit) { @padding_bytes <= limit }
+}
+
+// The set of the slots that are in use.
+spec fn live_sets(arrays: Catalog) -> [u64] { arrays.groups.map(group => group.live) }
+
+// How many arrays are in the first `count` groups.
+spec fn array_count(arrays: Catalog, count: Int) -> Int {
+  decreases count
+  claim 0 <= result <= max(count, 0) * group_size
+
+  index = arrays.order.get(count - 1) else return 0
+  array_count(arrays, count - 1) + (arrays.groups.get(index)?.count() else 0)
 }

@@ -105,7 +105,7 @@ pub fn Memory.clear(edit self, address: ByteCount, size: ByteCount) {
 
 // Frees the addresses from `top` on, and the pages that hold nothing below it.
 pub fn Memory.shrink_to(edit self, top: ByteCount) {
-  require top <= @top
+  proved require top <= @top
   claim @top == top and @has_pages_of(old self)
   claim every a in 0..top { @byte_at(a) == (old self).byte_at(a) }
 

@@ -2,12 +2,18 @@
 
 pub module
 
-part collector, sweep, proofs/marking, proofs/remapheap, proofs/small_groups, proofs/sweep
+part collector
+part sweep
+part proofs/collector
+part proofs/marking
+part proofs/remapheap
+part proofs/small_groups
+part proofs/sweep
 
 import masks
 import ./bit_sets { count_below, count_of, rank }
 import ./catalog {
-  Catalog, Entry, Member, Members, Object, bit_of, footprint, group_of, group_size,
+  Catalog, Entry, Group, Member, Members, Object, bit_of, footprint, group_of, group_size,
 }
 import ./copy_queue { CopyQueue }
 import ./memory { ByteCount, Memory, word_size }

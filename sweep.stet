@@ -13,6 +13,84 @@ type Sweep {
   before: ProofOnly<Memory>,
 }
 
+fn Sweep.new(pages: Memory, policy: Policy, goal: ProofOnly<Plan>) -> Sweep {
+  proved require goal.starts_below(pages.top)
+    and goal.page_size == pages.page_size
+    and goal.policy == policy
+  claim result.is_on_course(pages)
+    and identical(result.goal, goal)
+    and identical(result.before, pages)
+  claim result.report == Report {} and result.members_kept == 0
+
+  sweep = Sweep { plan: Planner(pages.page_size, policy), goal, before: proof_only(pages) }
+  proof memory.empty_queue_is_settled(pages, sweep.queue)
+  prove have_arrived(goal, pages, pages.after(sweep.queue), 0)
+  sweep
+}
+
+// Carries out the last copies, and frees the pages above the last survivor.
+fn Sweep.finish(edit self, edit pages: Memory) -> Report {
+  spec goal = old @goal
+  spec before = old @before
+  proved require @is_on_course(pages) and @done() == goal.survivors.size
+  claim have_same_contents(goal, before, pages)
+  claim pages.top <= before.top
+    and pages.page_size == before.page_size
+    and pages.capacity() == before.capacity()
+  claim result.tally(pages.top, result.padding_bytes) == goal.tally(goal.survivors.size)
+  claim result.padding_fits(pages.top, goal.policy)
+    and result.arrays_freed == old @report.arrays_freed
+  claim result.pages_remapped == pages.remapped.pages - before.remapped.pages
+  claim result.pages_freed == before.mapped_pages() - pages.mapped_pages()
+
+  proof unfold keeps_to(@goal, @before, @plan, @queue, pages, @tally(), @done())
+  proof planner.plan_ends_below(@goal, pages.top)
+  spec bytes = pages.after(@queue)
+  pages.finish_moves(edit @queue)
+
+  pages_before = pages.mapped_pages()
+  pages.shrink_to(@plan.top)
+  proof contents_arrive(@goal, @before, bytes, pages)
+  pages_freed = pages_before - pages.mapped_pages()
+  Report { ..@report, pages_freed, padding_bytes: @plan.padding }
+}
+
+// Frees a group's arrays that aren't `kept`, and moves the rest.
+inline fn Sweep.slide_group(
+  edit self,
+  edit pages: Memory,
+  edit all: [Member],
+  edit group: Group,
+  kept: u64,
+) {
+  spec count = count_below(kept, group_size)
+  proved require @is_on_course(pages)
+    and is_next_group(group, all, kept, @goal, @done(), @members_kept)
+  claim @is_on_course(pages) and @done() == (old self).done() + count
+  claim identical(@goal, old @goal) and identical(@before, old @before)
+  claim @report.arrays_freed == old @report.arrays_freed + (old group).count() - count
+  claim group.live == kept and group.serial == (old group).serial
+  claim is_same_outside(old all, all, old @members_kept, @members_kept - old @members_kept)
+  claim has_slid(old group, group, all, @goal, (old self).done(), old @members_kept, @members_kept)
+
+  live = replace(edit group.live, kept)
+  proof bit_sets.count_of_rest(live, kept, group_size)
+  proof bit_sets.count_of_first(0, 0, group_size)
+  @report.arrays_freed += count_of(live & ~kept)
+  if kept == 0 { return }
+
+  match edit group.contents {
+    :large(object) => {
+      proof planner.survivor_is_placed(@goal, pages.top, @done())
+      object.address = @slide(edit pages, object.address, footprint(object.link_count, object.size))
+    }
+    :small(members) => {
+      members = @slide_members(edit pages, edit all, members, live, kept)
+      proof unfold describes(members, all, @goal, (old self).done(), count)
+    }
+  }
+}
+
 // Moves a survivor to the place that the plan gives it, and returns that address.
 fn Sweep.slide(edit self, edit pages: Memory, from: ByteCount, size: ByteCount) -> ByteCount {
   proved require @is_on_course(pages) and @comes_next(from, size, 1)

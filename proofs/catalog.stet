@@ -109,12 +109,16 @@ pub spec fn has_no_repeats(indexes: [Size]) -> Bool {
 // A group is in `order` if it has any arrays, and otherwise in `vacant_groups`.
 pub spec fn Catalog.lists_each_group_once(self) -> Bool {
   opaque
-  has_no_repeats(@order)
-    and has_no_repeats(@vacant_groups)
-    and (every index in @order { index < @groups.size and @groups[index].live != 0 })
-    and (every index in @vacant_groups { index < @groups.size and @groups[index].live == 0 })
-    and every index, group in @groups {
-      if group.live != 0 { @order.has(index) } else { @vacant_groups.has(index) }
+  lists_each_once(@groups, @order, @vacant_groups)
+}
+
+pub spec fn lists_each_once(groups: [Group], order: [Size], vacant: [Size]) -> Bool {
+  has_no_repeats(order)
+    and has_no_repeats(vacant)
+    and (every index in order { index < groups.size and groups[index].live != 0 })
+    and (every index in vacant { index < groups.size and groups[index].live == 0 })
+    and every index, group in groups {
+      if group.live != 0 { order.has(index) } else { vacant.has(index) }
     }
 }
 

@@ -143,3 +143,13 @@ pub proof fn small_survivors_are_adjacent(plan: Plan, top: Int, first: Int, limi
     small_survivors_are_adjacent(plan, top, first, limit - 1)
   }
 }
+
+pub proof fn plan_ends_below(plan: Plan, top: Int) {
+  require plan.starts_below(top)
+
+  spec end = plan.tally(plan.survivors.size).top
+  claim 0 <= end <= top and end % word_size == 0
+
+  unfold plan.starts_below(top)
+  if plan.survivors.size > 0 { survivor_is_placed(plan, top, plan.survivors.size - 1) }
+}

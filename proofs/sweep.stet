@@ -64,6 +64,7 @@ spec fn keeps_to(
   goal.starts_below(pages.top)
     and pages.top == before.top
     and pages.capacity() == before.capacity()
+    and pages.page_size == before.page_size
     and pages.page_size == goal.page_size
     and plan.page_size == goal.page_size
     and plan.policy == goal.policy
@@ -194,4 +195,29 @@ proof fn sweep_advances(
     size,
   )
   unfold keeps_to(goal, sweep.before, sweep.plan, sweep.queue, pages, sweep.tally(), sweep.done())
+}
+
+spec fn have_same_contents(goal: Plan, before: Memory, after: Memory) -> Bool {
+  opaque
+  every n, was in goal.survivors { has_same_contents(before, was, after, goal.placed()[n]) }
+}
+
+proof fn contents_arrive(goal: Plan, before: Memory, bytes: [u8], after: Memory) {
+  spec count = goal.survivors.size
+
+  require goal.starts_below(before.top), have_arrived(goal, before, bytes, count)
+  require after.top == goal.tally(count).top, after.top <= bytes.size
+  require every a in 0..after.top { after.byte_at(a) == bytes[a] }
+
+  claim have_same_contents(goal, before, after)
+
+  unfold have_arrived(goal, before, bytes, count)
+  planner.placed_are_laid_out(goal, before.top, 0, count)
+  prove every n, was in goal.survivors {
+    has_same_contents(before, was, after, goal.placed()[n])
+  } by {
+    planner.survivor_is_placed(goal, before.top, n)
+    prove goal.placed()[0..count][n].end() <= after.top
+    contents_follow_bytes(before, was, after, goal.placed()[n])
+  }
 }
