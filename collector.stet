@@ -30,6 +30,10 @@ pub fn SampleHeap.collect(edit self, roots: [Handle], policy: Policy = Policy {}
   claim if fails { identical(self, old self) } else { roots.all(root => @has(root)) }
   claim @memory.top <= old @memory.top
 
+  // It always finishes, even on a full heap.
+  claim never panics
+  claim terminates
+
   // The padding as a whole fits the allowance.
   claim if succeeds {
     result.padding_bytes * 100 <= (@memory.top - result.padding_bytes) * policy.padding_percent
@@ -162,14 +166,16 @@ fn SampleHeap.mark(self, roots: [Handle]) -> List<u64> fails Problem {
   while not pending.is_empty() {
     invariant every root in roots { is_marked(marks, root.slot) }
     invariant @is_marking(roots, marks, pending, none)
+    decreases work_left(marks, pending)
 
+    spec work = work_left(marks, pending)
     proof marking_takes_last(self, roots, marks, pending)
     slot = pending.pop() else never
     object = @arrays.object(slot)
     @memory.each_word(object.address, object.link_count, (index, link) => {
       invariant every root in roots { is_marked(marks, root.slot) }
       invariant @is_marking(roots, marks, pending, slot)
-      invariant @has_marked_targets(marks, slot, index)
+      invariant @has_marked_targets(marks, slot, index) and work_left(marks, pending) < work
 
       prove link == @words(slot)[index]
       proof target_is_reachable(self, roots, slot, index)
@@ -189,6 +195,7 @@ fn SampleHeap.mark(self, roots: [Handle]) -> List<u64> fails Problem {
 inline fn follow(link: u64, edit marks: [u64], edit pending: List<Size>) {
   proved require link == 0 or 0 <= slot_in(link) < marks.size * group_size
   claim has_followed(link, old marks, old pending, marks, pending)
+  claim work_left(marks, pending) <= work_left(old marks, old pending)
 
   slot = target_of(link) else return
   proof marking_adds_one(marks, slot)

@@ -53,14 +53,14 @@ pub fn CopyQueue.new() -> CopyQueue {
 
 // Copies `size` bytes from `source` to `target`, at some time up to the next `finish`.
 pub inline fn CopyQueue.add(edit self, edit memory: [u8], source: Size, target: Size, size: Size) {
-  proved require @fits(memory.size)
+  proved require @fits(memory.size) and @has_room()
   proved require size > 0 and source + size <= memory.size and target + size <= memory.size
 
   // No copy may read or overwrite what an earlier one wrote. It may overwrite what was read.
   proved require every at in source..source + size { not @will_write(at) }
   proved require every at in target..target + size { not @will_write(at) }
 
-  claim @fits(memory.size) and @added.bytes == (old @added).bytes + size
+  claim @fits(memory.size) and @has_room() and @added.bytes == (old @added).bytes + size
 
   // In the end, it's as if the copy had been made at once.
   claim every at in 0..memory.size {
@@ -285,6 +285,8 @@ fn scatter(share: [u8], spans: [Span], edit part: [u8], start: Size, goal: Proof
 // The claims that callers rely on are written in terms of these definitions.
 
 pub spec fn CopyQueue.is_empty(self) -> Bool { @pieces.size == 0 and @spans.size == 0 }
+
+pub spec fn CopyQueue.has_room(self) -> Bool { @bytes < batch_bytes }
 
 // Each copy that's waiting is inside a memory of this size.
 pub spec fn CopyQueue.fits(self, memory_size: Int) -> Bool {

@@ -156,6 +156,8 @@ pub inline fn Memory.each_word(self, address: ByteCount, count: Size, visit: fn(
 
   var done = 0
   while done < count {
+    decreases count - done
+
     start = address + done * word_size
     (at, length) = @run_at(start, (count - done) * word_size)
     proof run_has_words(self, start, (count - done) * word_size)
@@ -284,6 +286,7 @@ fn Memory.remap_pages(edit self, from: ByteCount, to: ByteCount, count: Size) {
 // Returns where an address is in physical memory, and how many of `size` bytes follow it there
 // before its page ends.
 fn Memory.run_at(self, address: ByteCount, size: ByteCount) -> (Int, Int) {
+  proved require address < @capacity()
   claim result.0 == location(@table, @page_size, address)
   claim result.1 == min(size, @page_size - address % @page_size)
 
@@ -292,10 +295,14 @@ fn Memory.run_at(self, address: ByteCount, size: ByteCount) -> (Int, Int) {
 
 // Where to prefetch, during an access at `address`.
 fn Memory.upcoming(self, address: ByteCount) -> Size {
+  proved require address < @capacity()
+
   @translate(min(address + lookahead, @capacity() - 1))
 }
 
 fn Memory.translate(self, address: ByteCount) -> Int {
+  proved require address < @capacity()
+
   @table.frames[@page_of(address)] * @page_size + @offset_of(address)
 }
 
@@ -350,6 +357,7 @@ pub spec fn Memory.after(self, queue: CopyQueue) -> [u8] {
 // None of the queue's copies will write to `start` or any address above it.
 pub spec fn Memory.is_settled_from(self, queue: CopyQueue, start: Int) -> Bool {
   queue.fits(@capacity())
+    and queue.has_room()
     and every a in start..@capacity() { not queue.will_write(location(@table, @page_size, a)) }
 }
 

@@ -2,6 +2,9 @@
 
 pub module
 
+// A panic could leave a collection half done, so each index and sum has to be proved.
+must only panic explicitly
+
 part collector
 part sweep
 part proofs/collector
@@ -42,6 +45,10 @@ Problem is Shown {
 pub type SampleHeap { memory: Memory, arrays: Catalog = Catalog {} }
   claim @arrays.is_consistent(@memory.top)
   claim has_sound_links(@arrays, @memory)
+  // The page table lists each frame once, so this says that no call loses one.
+  claim every method {
+    @memory.capacity() == (old @memory).capacity() and @memory.page_size == old @memory.page_size
+  }
   // A freed array's handle stays dead, whatever is called afterward.
   claim every method {
     every array: Handle {
@@ -63,6 +70,11 @@ pub proof fn arrays_never_overlap(heap: SampleHeap, a: Handle, b: Handle) {
 }
 
 pub fn SampleHeap.new(page_count: Size, page_size: PageSize = 4096) -> SampleHeap fails Problem {
+  claim succeeds == (page_count * page_size <= 1 << 48)
+  claim if succeeds {
+    result.used_bytes() == 0 and result.free_bytes() == page_count * page_size
+  }
+
   if page_count > memory.max_capacity / page_size { fail :too_large }
   SampleHeap { memory: Memory(page_count, page_size) }
 }
@@ -121,6 +133,7 @@ pub fn SampleHeap.address_of(self, array: Handle) -> Size fails Problem {
 
 // Fills `into` with the array's bytes from `offset` on.
 pub fn SampleHeap.load(self, array: Handle, offset: Int, edit into: [u8]) fails Problem {
+  claim never panics
   claim succeeds == (@has(array) and 0 <= offset <= @samples(array).size - into.size)
   claim if succeeds { into == @samples(array)[offset..offset + into.size] }
 
@@ -134,6 +147,7 @@ pub fn SampleHeap.load(self, array: Handle, offset: Int, edit into: [u8]) fails 
 // Replaces the array's bytes from `offset` on.
 pub fn SampleHeap.store(edit self, array: Handle, offset: Int, bytes: [u8]) fails Problem {
   spec was = (old self).samples(array)
+  claim never panics
   claim succeeds == ((old self).has(array) and 0 <= offset <= was.size - bytes.size)
   claim if fails { identical(self, old self) }
 
@@ -158,6 +172,7 @@ pub fn SampleHeap.store(edit self, array: Handle, offset: Int, bytes: [u8]) fail
 
 // The array that one of this array's links leads to.
 pub fn SampleHeap.link(self, array: Handle, index: Int) -> Handle? fails Problem {
+  claim never panics
   claim succeeds == (@has(array) and 0 <= index < @links(array).size)
   claim if succeeds { result == @links(array)[index] }
   claim if succeeds and result is some(target) { @has(target) }
@@ -172,6 +187,7 @@ pub fn SampleHeap.link(self, array: Handle, index: Int) -> Handle? fails Problem
 pub fn SampleHeap.set_link(edit self, array: Handle, index: Int, target: Handle?) fails Problem {
   spec was = (old self).links(array)
   spec is_target_there = if target is some(handle) { (old self).has(handle) } else { true }
+  claim never panics
   claim succeeds == ((old self).has(array) and 0 <= index < was.size and is_target_there)
   claim if fails { identical(self, old self) }
 
@@ -218,17 +234,23 @@ inline fn SampleHeap.find(self, array: Handle) -> Object fails Problem {
 fn link_to(slot: Size, target: Object) -> u64 { u64((slot + 1) * 2 + Int(target.link_count > 0)) }
 
 fn target_of(link: u64) -> Size? {
+  proved require link == 0 or 0 <= slot_in(link) <= memory.max_capacity * group_size
+
   if link == 0 { none } else { Int(link / 2) - 1 }
 }
 
 fn leads_further(link: u64) -> Bool { link % 2 == 1 }
 
 fn link_address(object: Object, index: Int) -> ByteCount fails Problem {
+  proved require object.entry().end() <= memory.max_capacity
+
   if not 0 <= index < object.link_count { fail :out_of_range }
   object.address + index * word_size
 }
 
 fn sample_address(object: Object, offset: Int, length: Size) -> ByteCount fails Problem {
+  proved require object.entry().end() <= memory.max_capacity
+
   if not 0 <= offset <= object.size - length { fail :out_of_range }
   object.address + object.link_count * word_size + offset
 }

@@ -136,6 +136,7 @@ inline fn Sweep.slide_run(
 
   proof sweep_is_ready(self, pages)
   proof planner.run_is_packed(@goal, pages.top, @done(), @done() + count)
+  proof planner.tally_is_bounded(@goal, pages.top, @done() + count)
   to = @plan.place_unpadded(from, size)
   if to == from {
     @report.arrays_unmoved += count

@@ -47,6 +47,15 @@ spec fn has_followed(
     and if is_added { pending[had_pending.size] == target }
 }
 
+// An array only becomes pending as its bit is set, which takes at least as much off this.
+spec fn work_left(marks: [u64], pending: [Size]) -> Int {
+  opaque
+
+  claim result >= 0
+
+  marks.sum(word => u64.max_value() - word) + pending.size
+}
+
 proof fn marking_adds_one(marks: [u64], slot: Size) {
   require slot < marks.size * group_size
 

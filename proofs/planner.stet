@@ -153,3 +153,20 @@ pub proof fn plan_ends_below(plan: Plan, top: Int) {
   unfold plan.starts_below(top)
   if plan.survivors.size > 0 { survivor_is_placed(plan, top, plan.survivors.size - 1) }
 }
+
+// So none of a report's counts can overflow.
+pub proof fn tally_is_bounded(plan: Plan, top: Int, count: Int) {
+  require plan.starts_below(top), 0 <= count <= plan.survivors.size
+  decreases count
+
+  spec tally = plan.tally(count)
+  claim count <= tally.top and tally.bytes_copied <= tally.top and tally.pages_remapped <= tally.top
+
+  if count > 0 {
+    tally_is_bounded(plan, top, count - 1)
+    survivor_is_placed(plan, top, count - 1)
+    last = plan.survivors[count - 1]
+    prove 0 <= whole_pages(plan.page_size, last.address, last.space()) <= last.space()
+    unfold plan.step(plan.tally(count - 1), last.address, last.space())
+  }
+}

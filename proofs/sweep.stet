@@ -96,6 +96,8 @@ proof fn sweep_is_ready(sweep: Sweep, pages: Memory) {
   claim sweep.goal.survivors[sweep.done()].is_within(sweep.plan.top, pages.top)
   claim pages.page_size == sweep.plan.page_size
     and pages.is_settled_from(sweep.queue, sweep.plan.top)
+  claim max(sweep.report.bytes_copied, sweep.report.pages_remapped) <= sweep.plan.top
+  claim sweep.done() <= sweep.plan.top
   claim sweep.goal.placed()[sweep.done()] == sweep.goal.placed_at(sweep.done())
 
   unfold keeps_to(
@@ -108,6 +110,7 @@ proof fn sweep_is_ready(sweep: Sweep, pages: Memory) {
     sweep.done(),
   )
   planner.survivor_is_placed(sweep.goal, pages.top, sweep.done())
+  planner.tally_is_bounded(sweep.goal, pages.top, sweep.done())
 }
 
 proof fn run_arrives(
