@@ -7,8 +7,8 @@ type TestAddress = Int where 0 <= it <= test_capacity
 // neighboring frames, so an access that runs off the end of a frame gets the wrong bytes.
 fn numbered_memory() -> Memory {
   var memory = Memory(8, test_page_size)
-  for (from, to) in [(7, 0), (5, 2), (4, 3)] { memory.table.slide_down(from, to, 1) }
   _ = memory.grow(test_capacity)
+  for (from, to) in [(7, 0), (5, 2), (4, 3)] { memory.table.slide_down(from, to, 1) }
   memory.store(0, numbers())
   memory
 }

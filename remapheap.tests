@@ -144,6 +144,34 @@ test "a new array never shows a freed one's samples, wherever it's first written
   expect heap.link(array, 0) is none and heap.link(array, 1) is none
 }
 
+test "a store that skips several MiB doesn't show a freed array's samples" {
+  var heap = SampleHeap(2048)
+  _ = heap.add(0, heap.free_bytes())
+  _ = heap.collect([])
+
+  gap = each((1 << 20) - 1, 1 << 20, (7 << 20) + 5)
+  array = heap.allocate(heap.free_bytes())
+  heap.store(array, gap, [1])
+  found = contents(heap, array)
+  expect found[gap] == 1 and found.count(byte => byte != 0) == 1
+}
+
+test "links over several MiB start empty, and read the same after a move" {
+  var heap = SampleHeap(2048)
+  _ = heap.add(0, heap.free_bytes())
+  _ = heap.collect([])
+
+  _ = heap.add(0, 10_000)
+  (index, links) = (heap.allocate(0, links: 300_000), [0, 511, 150_000, 299_999])
+  targets = links.map(link => heap.add(link, 24))
+  for i, link in links { heap.set_link(index, link, targets[i]) }
+
+  expect heap.collect([index], each(Policy {}, Policy { cost_per_page: 4096 })).arrays_freed == 1
+  for link in 0..300_000 {
+    expect heap.link(index, link) == links.find(link).map(i => targets[i])
+  }
+}
+
 test "links keep arrays alive, but a cycle doesn't keep itself alive" {
   var heap = SampleHeap(1)
   (a, b) = (heap.allocate(0, links: 1), heap.allocate(0, links: 1))

@@ -56,6 +56,21 @@ fn check(heap: SampleHeap, kept: [Array], page_count: Int) {
   }
 }
 
+// Takes all the space that a collection freed, and writes only its last byte.
+fn check_reuse(edit heap: SampleHeap) {
+  gap = heap.free_bytes() - 1
+  array = heap.allocate(gap + 1)
+  heap.store(array, gap, [1])
+
+  zeros = List.filled(chunk_size, u8(0))
+  var found = List.filled(chunk_size, u8(0))
+  for offset in 0..gap by chunk_size {
+    length = min(chunk_size, gap - offset)
+    heap.load(array, offset, edit found[..length])
+    if found[..length] != zeros[..length] { fail Wrong { what: "a new array shows old samples" } }
+  }
+}
+
 fn run(title: Str, capacity: Int, largest: Int, policy: Policy) -> Report {
   var heap = SampleHeap(capacity / page_size, page_size)
   kept = fill(edit heap, largest)
@@ -65,6 +80,7 @@ fn run(title: Str, capacity: Int, largest: Int, policy: Policy) -> Report {
   report = heap.collect(roots, policy)
   Console.print("{title}: {Clock.monotonic() - start} for {kept.size} survivors\n  {report}")
 
+  check_reuse(edit heap)
   check(heap, kept, capacity / page_size)
   report
 }

@@ -3,7 +3,8 @@
 import random
 import remapheap { Handle, PageSize, Policy, Report, SampleHeap }
 
-const page_count = 96
+// A heap holds this many units, and its arrays have up to 12. A unit is a page or more.
+const units_in_heap = 96
 
 // A link is a position in the model's `arrays`.
 type ModelArray { handle: Handle, address: Int, bytes: List<u8>, links: List<Int?> }
@@ -11,7 +12,8 @@ type ModelArray { handle: Handle, address: Int, bytes: List<u8>, links: List<Int
 // A freed array stays in `arrays`, and leaves `live`, which is in order of address.
 type Model {
   page_size: Int,
-  frames: List<Int> = List.filled_by(page_count, frame => frame),
+  unit: Int,
+  frames: List<Int>,
   arrays: List<ModelArray> = [],
   live: List<Int> = [],
   top: Int = 0,
@@ -104,20 +106,20 @@ fn expect_agreement(heap: SampleHeap, model: Model) {
   expect heap.mapped_frames().size == model.top.ceil_div(model.page_size)
   frames = heap.mapped_frames().list() + heap.free_frames().list()
   expect frames == model.frames
-  expect frames.sorted() == List.filled_by(page_count, frame => frame)
+  expect frames.sorted() == List.filled_by(model.frames.size, frame => frame)
 }
 
 fn allocate(edit heap: SampleHeap, edit model: Model, edit rng: random.Rng) {
-  page = model.page_size
+  unit = model.unit
   size = match rng.below(4) {
-    0 => rng.below(page)
-    1 => rng.below(3 * page)
-    2 => rng.below(6) * page
-    else => rng.below(12 * page)
+    0 => rng.below(unit)
+    1 => rng.below(3 * unit)
+    2 => rng.below(6) * unit
+    else => rng.below(12 * unit)
   }
 
   // Some arrays have so many links that those get remapped too.
-  links = rng.below(if rng.chance(0.1) { page / 2 } else { 3 })
+  links = rng.below(if rng.chance(0.1) { min(unit, 4096) / 2 } else { 3 })
   add_array(edit heap, edit model, edit rng, size, links)
 }
 
@@ -136,7 +138,7 @@ fn add_array(
   size: Size,
   links: Size,
 ) {
-  if model.top + space_for(size, links) > page_count * model.page_size {
+  if model.top + space_for(size, links) > units_in_heap * model.unit {
     expect heap.allocate(size, links) fails :out_of_memory
     return
   }
@@ -218,8 +220,10 @@ fn collect(edit heap: SampleHeap, edit model: Model, edit rng: random.Rng) -> Re
 }
 
 // Takes random steps, and returns each collection's report.
-fn run(seed: u32, page_size: PageSize, steps: Int) -> List<Report> {
-  var heap = SampleHeap(page_count, page_size), model = Model { page_size }
+fn run(seed: u32, page_size: PageSize, steps: Int, pages_per_unit: Int = 1) -> List<Report> {
+  frames = List.filled_by(units_in_heap * pages_per_unit, frame => frame)
+  var heap = SampleHeap(frames.size, page_size)
+  var model = Model { page_size, unit: pages_per_unit * page_size, frames }
   var rng = random.new(seed), reports = List<Report>()
   for _ in 0..steps {
     match rng.below(56) {
@@ -251,4 +255,14 @@ test "a long run agrees too, and has every kind of move" {
   expect reports.sum(report => report.arrays_copied) > 100
   expect reports.sum(report => report.arrays_unmoved) > 100
   expect reports.count(report => report.padding_bytes > 0) > 50
+}
+
+// These are large enough for the cores to share copies, page faults and, on the smallest pages,
+// exchanges in the page table.
+test "it agrees on arrays of several MiB" {
+  set_time_limit(120s)
+  page_size = each(256, 4096, 1 << 19)
+  reports = run(seed: u32(page_size), page_size, steps: 400, pages_per_unit: (1 << 19) / page_size)
+  expect reports.any(report => report.bytes_copied > 4 << 20)
+  expect reports.any(report => report.pages_remapped * page_size > 4 << 20)
 }
