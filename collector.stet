@@ -35,9 +35,11 @@ pub fn SampleHeap.collect(edit self, roots: [Handle], policy: Policy = Policy {}
   claim terminates
 
   // The padding as a whole fits the allowance.
+  claim if succeeds { result.padding_fits(@memory.top, policy) }
+
+  // Remapping as a whole costs less than copying the same pages would have.
   claim if succeeds {
-    result.padding_bytes * 100 <= (@memory.top - result.padding_bytes) * policy.padding_percent
-      and if policy.max_total_padding is some(limit) { result.padding_bytes <= limit }
+    planner.has_paid_off(result.tally(@memory.top, result.padding_bytes), policy, @memory.page_size)
   }
 
   // An array survives exactly when a root leads to it, so no freed array comes back.
@@ -69,6 +71,8 @@ pub fn SampleHeap.collect(edit self, roots: [Handle], policy: Policy = Policy {}
   marks = @mark(roots)
   proof marks_are_subsets(self, roots, marks)
   report = compact(edit @arrays, edit @memory, marks, policy)
+  spec plan = plan_for(old @arrays, @memory.page_size, marks, policy)
+  proof planner.remapping_pays(plan, plan.survivors.size)
   proof survivors_keep_sound_links(old self, roots, marks, @arrays, @memory)
   proof survivors_read_the_same(old self, roots, marks, self)
   report
@@ -285,6 +289,18 @@ spec fn are_at_planned_places(before: Catalog, after: Catalog, plan: Plan) -> Bo
         was == before.entry(slot) and plan.placed()[n] == after.entry(slot)
       }
     }
+  }
+}
+
+spec fn Report.tally(self, top: Int, padding: Int) -> Tally {
+  Tally {
+    top,
+    padding,
+    bytes_copied: @bytes_copied,
+    pages_remapped: @pages_remapped,
+    arrays_remapped: @arrays_remapped,
+    arrays_copied: @arrays_copied,
+    arrays_unmoved: @arrays_unmoved,
   }
 }
 

@@ -190,3 +190,9 @@ pub spec fn Plan.placed_at(self, n: Int) -> Entry {
   survivor = @survivors.get(n) else catalog.no_entry()
   Entry { ..survivor, address: @tally(n + 1).top - survivor.space() }
 }
+
+// Each remapped array has saved at least the time that it takes to copy a byte.
+pub spec fn has_paid_off(tally: Tally, policy: Policy, page_size: Int) -> Bool {
+  cost = tally.arrays_remapped * policy.cost_per_remap + tally.pages_remapped * policy.cost_per_page
+  tally.pages_remapped * page_size - cost >= tally.arrays_remapped
+}

@@ -209,7 +209,12 @@ pub fn SampleHeap.used_bytes(self) -> Size { @memory.top }
 pub fn SampleHeap.free_bytes(self) -> Size { @memory.capacity() - @memory.top }
 
 // The physical page behind each mapped page, in order of address.
-pub fn SampleHeap.mapped_frames(self) -> [Int] { @memory.table.frames[..@memory.mapped_pages()] }
+pub fn SampleHeap.mapped_frames(self) -> [Int] {
+  // All that's in use is mapped, and no page above it is.
+  claim 0 <= result.size * @memory.page_size - @used_bytes() < @memory.page_size
+
+  @memory.table.frames[..@memory.mapped_pages()]
+}
 
 // The physical pages that aren't mapped.
 pub fn SampleHeap.free_frames(self) -> [Int] {

@@ -170,3 +170,15 @@ pub proof fn tally_is_bounded(plan: Plan, top: Int, count: Int) {
     unfold plan.step(plan.tally(count - 1), last.address, last.space())
   }
 }
+
+pub proof fn remapping_pays(plan: Plan, count: Int) {
+  require 0 <= count <= plan.survivors.size
+  decreases count
+  claim has_paid_off(plan.tally(count), plan.policy, plan.page_size)
+
+  if count > 0 {
+    remapping_pays(plan, count - 1)
+    last = plan.survivors[count - 1]
+    unfold plan.step(plan.tally(count - 1), last.address, last.space())
+  }
+}

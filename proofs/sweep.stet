@@ -9,18 +9,6 @@ spec fn Sweep.done(self) -> Int {
 
 spec fn Sweep.tally(self) -> Tally { @report.tally(@plan.top, @plan.padding) }
 
-spec fn Report.tally(self, top: Int, padding: Int) -> Tally {
-  Tally {
-    top,
-    padding,
-    bytes_copied: @bytes_copied,
-    pages_remapped: @pages_remapped,
-    arrays_remapped: @arrays_remapped,
-    arrays_copied: @arrays_copied,
-    arrays_unmoved: @arrays_unmoved,
-  }
-}
-
 // The first `done` survivors' bytes are in their new places, and the rest are in their old ones.
 spec fn have_arrived(goal: Plan, before: Memory, bytes: [u8], done: Int) -> Bool {
   opaque
