@@ -147,95 +147,7 @@ fn compact(edit arrays: Catalog, edit pages: Memory, marks: [u64], policy: Polic
   report
 }
 
-// Returns, for each group, the bits of the arrays that the roots lead to.
-fn SampleHeap.mark(self, roots: [Handle]) -> List<u64> fails Problem {
-  claim fails == roots.any(root => not @has(root))
-  claim if succeeds {
-    @are_sound_marks(roots, result) and @is_closed(roots, result)
-  }
-
-  var marks = List.filled(@arrays.groups.size, u64(0)), pending = List<Size>()
-  proof marking_starts(self, roots, marks)
-  for i, root in roots {
-    invariant every earlier in roots[..i] { @has(earlier) and is_marked(marks, earlier.slot) }
-    invariant @is_marking(roots, marks, pending, none)
-
-    link = link_to(root.slot, @find(root))
-    proof root_is_reachable(self, roots, i)
-    spec (had_marks, had_pending) = (marks, pending)
-    follow(link, edit marks, edit pending)
-    proof marking_follows(self, roots, none, link, had_marks, had_pending, marks, pending)
-  }
-
-  while not pending.is_empty() {
-    invariant every root in roots { is_marked(marks, root.slot) }
-    invariant @is_marking(roots, marks, pending, none)
-    decreases work_left(marks, pending)
-
-    spec work = work_left(marks, pending)
-    proof marking_takes_last(self, roots, marks, pending)
-    slot = pending.pop() else never
-    object = @arrays.object(slot)
-    @memory.each_word(object.address, object.link_count, (index, link) => {
-      invariant every root in roots { is_marked(marks, root.slot) }
-      invariant @is_marking(roots, marks, pending, slot)
-      invariant @has_marked_targets(marks, slot, index) and work_left(marks, pending) < work
-
-      prove link == @words(slot)[index]
-      proof target_is_reachable(self, roots, slot, index)
-      spec (had_marks, had_pending) = (marks, pending)
-      follow(link, edit marks, edit pending)
-      proof marking_follows(self, roots, slot, link, had_marks, had_pending, marks, pending)
-    })
-
-    proof marking_finishes_array(self, roots, marks, pending, slot)
-  }
-
-  proof marking_ends(self, roots, marks, pending)
-  marks
-}
-
-// Marks a link's target. If that's new and has links of its own, it's added to `pending`.
-inline fn follow(link: u64, edit marks: [u64], edit pending: List<Size>) {
-  proved require link == 0 or 0 <= slot_in(link) < marks.size * group_size
-  claim has_followed(link, old marks, old pending, marks, pending)
-  claim work_left(marks, pending) <= work_left(old marks, old pending)
-
-  slot = target_of(link) else return
-  proof marking_adds_one(marks, slot)
-  edit marked = marks[group_of(slot)]
-  if leads_further(link) and (marked & bit_of(slot)) == 0 { pending.push(slot) }
-  marked |= bit_of(slot)
-}
-
 // The claims above are written in terms of these definitions, which are never compiled.
-
-// A set of slots has a word for each group.
-spec fn is_marked(marks: [u64], slot: Int) -> Bool {
-  opaque
-  slot >= 0 and marks.get(slot / group_size) is some(word) and has_bit(word, slot % group_size)
-}
-
-// The set has whatever an array's first `count` links lead to.
-spec fn SampleHeap.has_marked_targets(self, marks: [u64], slot: Int, count: Int) -> Bool {
-  every i, word in @words(slot) { i >= count or word == 0 or is_marked(marks, slot_in(word)) }
-}
-
-// The set has the roots, and no link leads out of it.
-spec fn SampleHeap.is_closed(self, roots: [Handle], marks: [u64]) -> Bool {
-  opaque
-  (every root in roots { is_marked(marks, root.slot) }) and every slot: Size {
-    if is_marked(marks, slot) { @has_marked_targets(marks, slot, @words(slot).size) }
-  }
-}
-
-// The roots lead to an array if no such set can leave it out.
-spec fn SampleHeap.is_reachable(self, roots: [Handle], slot: Int) -> Bool {
-  opaque
-  every marks: List<u64> {
-    if @is_closed(roots, marks) { is_marked(marks, slot) }
-  }
-}
 
 // The plan for keeping just the arrays in `marks`.
 spec fn plan_for(arrays: Catalog, page_size: PageSize, marks: [u64], policy: Policy) -> Plan {

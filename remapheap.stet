@@ -6,6 +6,7 @@ pub module
 must only panic explicitly
 
 part collector
+part marking
 part sweep
 part proofs/collector
 part proofs/marking
