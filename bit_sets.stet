@@ -14,7 +14,6 @@ pub inline fn rank(set: u64, position: Position) -> Int {
 pub inline fn count_of(set: u64) -> Int {
   claim result == count_below(set, 64)
 
-  proof ones_are_counted(set, 64)
   set.count_ones()
 }
 
@@ -81,11 +80,7 @@ pub proof fn count_of_rest(whole: u64, part: u64, limit: Int) {
   decreases limit
   claim count_below(part, limit) + count_below(whole & ~part, limit) == count_below(whole, limit)
 
-  if limit > 0 {
-    count_of_rest(whole, part, limit - 1)
-    k = limit - 1
-    prove has_bit(whole & ~part, k) == (has_bit(whole, k) and not has_bit(part, k))
-  }
+  if limit > 0 { count_of_rest(whole, part, limit - 1) }
 }
 
 // `left` is the set without its first `taken` positions.
@@ -95,11 +90,7 @@ pub spec fn is_left(set: u64, left: u64, taken: Int) -> Bool {
   count_below(set, next) == taken and every k in next..64 { has_bit(left, k) == has_bit(set, k) }
 }
 
-pub proof fn all_is_left(set: u64) {
-  claim is_left(set, set, 0)
-
-  count_skips_gap(set, 0, masks.first_set_bit(set))
-}
+pub proof fn all_is_left(set: u64) { claim is_left(set, set, 0) }
 
 pub proof fn take_first(set: u64, left: u64, taken: Int) {
   require is_left(set, left, taken)
@@ -110,19 +101,13 @@ pub proof fn take_first(set: u64, left: u64, taken: Int) {
   claim if left != 0 { is_left(set, masks.clear_first_set_bit(left), taken + 1) }
 
   unfold is_left(set, left, taken)
-  count_grows(set, next, 64)
   if left != 0 {
     rest = masks.clear_first_set_bit(left)
-    prove masks.first_set_bit(rest) > next
     count_skips_gap(set, next + 1, masks.first_set_bit(rest))
-    unfold is_left(set, rest, taken + 1)
   }
 }
 
 pub proof fn small_subsets(part: u64, whole: u64) {
   require is_subset(part, whole), whole <= 1
   claim part <= whole
-
-  k = masks.first_set_bit(part & ~whole)
-  prove k == 64 or (has_bit(part, k) and not has_bit(whole, k))
 }

@@ -91,7 +91,6 @@ pub inline fn Catalog.add(
     return index * group_size
   }
 
-  proof unfold @is_consistent(address)
   index = @order[@order.size - 1]
   slot = index * group_size + group_size - @room
   edit group = @groups[index]
@@ -111,13 +110,11 @@ fn Catalog.add_group(edit self, contents: Contents) -> Size {
   claim has_new_group(old self, self, result) and @groups[result].contents == contents
   claim @lists_each_group_once() and @members == old @members
 
-  proof unfold @lists_each_group_once()
   @last_serial += 1
   group = Group { serial: @last_serial, live: 1, contents }
   index = @vacant_groups.pop() else @groups.size
   if index == @groups.size { @groups.push(group) } else { @groups[index] = group }
   @order.push(index)
-  proof unfold @lists_each_group_once()
   index
 }
 

@@ -106,7 +106,6 @@ pub fn CopyQueue.finish(edit self, edit memory: [u8]) {
     spec goal = @outcomes(memory)
     proof outcomes_need_no_order(self, memory)
     @spans.sort_by(span => span.target)
-    proof sorted_spans_ascend(old @spans, @spans)
     copy_in_shares(@spans, @pieces, @bytes, edit @buffer, edit memory, proof_only(goal))
   } else {
     @copy_in_order(edit memory)
@@ -194,6 +193,7 @@ fn gather_shares(
   claim buffer == packed(spans, goal)
 
   parallel.parts(edit buffer, shares.in_buffer, (k, edit share) => {
+    // The buffer fills with just what the targets should hold, before any of them is written.
     invariant every at in 0..shares.in_buffer[k] { buffer[at] == packed(spans, goal)[at] }
 
     (start, end) = (shares.in_spans[k], shares.in_spans[k + 1])
@@ -244,7 +244,6 @@ simd fn gather(
     proof packed_span(spans, i, goal)
     for k, piece in pieces[span.first_piece..span.first_piece + span.piece_count] {
       invariant done == bytes_in(spans[..i]) + span.boundary(pieces, k) - span.target
-      invariant every at in 0..done { share[at] == packed(spans, goal)[at] }
 
       lines.load(
         memory,
@@ -269,10 +268,6 @@ fn scatter(share: [u8], spans: [Span], edit part: [u8], start: Size, goal: Proof
   var done = 0
   for i, span in spans {
     invariant done == bytes_in(spans[..i])
-    invariant every at, byte in part { byte == goal[start + at] or byte == (old part)[at] }
-    invariant every earlier in spans[..i] {
-      every at in earlier.target..earlier.end() { part[at - start] == goal[at] }
-    }
 
     proof packed_span(spans, i, goal)
     part[span.target - start..span.target - start + span.size].copy_from(

@@ -57,7 +57,6 @@ inline fn follow(link: u64, edit marks: [u64], edit pending: List<Size>) {
   claim work_left(marks, pending) <= work_left(old marks, old pending)
 
   slot = target_of(link) else return
-  proof marking_adds_one(marks, slot)
   edit marked = marks[group_of(slot)]
   if leads_further(link) and (marked & bit_of(slot)) == 0 { pending.push(slot) }
   marked |= bit_of(slot)

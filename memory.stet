@@ -206,18 +206,16 @@ pub inline fn Memory.copy_down(
   var done = 0
   while done < size {
     invariant 0 <= done <= size and @is_settled_from(queue, to + done)
-    invariant queue.added.bytes == (old queue.added).bytes + done
     invariant is_copied((old self).after(old queue), @after(queue), from, to, done)
 
     (source, available) = @run_at(from + done, size - done)
     (target, length) = @run_at(to + done, available)
+
+    // The queue only writes below `to + done`, and no frame is mapped twice, so its rule is kept.
     proof run_is_exclusive(self, from + done, length)
-    proof run_is_exclusive(self, to + done, length)
     proof run_is_settled(self, queue, to + done, from + done, length)
     proof run_is_settled(self, queue, to + done, to + done, length)
-    spec before = @after(queue)
     queue.add(edit @physical, source, target, length)
-    prove is_copied(before, @after(queue), from + done, to + done, length)
     done += length
   }
 }

@@ -201,7 +201,6 @@ pub fn SampleHeap.set_link(edit self, array: Handle, index: Int, target: Handle?
   word = if target is some(handle) { link_to(handle.slot, @find(handle)) } else { 0 }
   @memory.store_word(address, word)
   proof linking_changes_one_word(old self, @memory, array.slot, index, word)
-  proof others_read_the_same(old self, self, array.slot)
 }
 
 // The address space that's taken, including padding and garbage.

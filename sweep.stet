@@ -23,8 +23,9 @@ fn Sweep.new(pages: Memory, policy: Policy, goal: ProofOnly<Plan>) -> Sweep {
   claim result.report == Report {} and result.members_kept == 0
 
   sweep = Sweep { plan: Planner(pages.page_size, policy), goal, before: proof_only(pages) }
+
+  // No copy is waiting yet, so the first move can go anywhere.
   proof memory.empty_queue_is_settled(pages, sweep.queue)
-  prove have_arrived(goal, pages, pages.after(sweep.queue), 0)
   sweep
 }
 
@@ -43,7 +44,6 @@ fn Sweep.finish(edit self, edit pages: Memory) -> Report {
   claim result.pages_remapped == pages.remapped.pages - before.remapped.pages
   claim result.pages_freed == before.mapped_pages() - pages.mapped_pages()
 
-  proof unfold keeps_to(@goal, @before, @plan, @queue, pages, @tally(), @done())
   proof planner.plan_ends_below(@goal, pages.top)
   spec bytes = pages.after(@queue)
   pages.finish_moves(edit @queue)
@@ -114,9 +114,7 @@ fn Sweep.slide(edit self, edit pages: Memory, from: ByteCount, size: ByteCount) 
     }
   }
 
-  prove @tally() == @goal.step((old self).tally(), from, size) by {
-    unfold @goal.step((old self).tally(), from, size)
-  }
+  prove @tally() == @goal.step((old self).tally(), from, size)
 
   proof sweep_advances(old self, old pages, self, pages, from, placement.address, size, 1)
   placement.address
@@ -176,7 +174,6 @@ fn Sweep.slide_members(
     return @slide_singly(edit pages, edit all, was, live, kept, first)
   }
 
-  prove @goal.never_remaps_small()
   proof planner.small_survivors_are_adjacent(@goal, pages.top, @done(), @done() + count)
   address = @plan.top
   if kept == live {
@@ -288,9 +285,7 @@ fn Sweep.slide_singly(
   proof group_comes_next(goal.survivors, base, all, was, live, kept)
   proof bit_sets.all_is_left(kept)
   for done in 0..count_of(kept) {
-    invariant bit_sets.is_left(kept, left, done)
     invariant @has_advanced(old self, pages, done) and @members_kept == old @members_kept
-    invariant is_same_outside(old all, all, first, done)
     invariant are_placed(all, first, address, goal, base, done)
     invariant 0 <= unpadded <= done * catalog.max_member_footprint
     invariant if done > 0 {

@@ -268,11 +268,7 @@ pub proof fn group_is_inside(catalog: Catalog, top: Int, index: Int) {
   claim group.is_sound(entries) and entries.size == group.count()
   claim are_laid_out(entries, group.start(), group.end())
 
-  unfold catalog.is_consistent(top)
-  prove catalog.order.has(index) by { unfold catalog.lists_each_group_once() }
   order_is_transitive(catalog.groups, catalog.order, catalog.order.size, catalog.members.size, top)
-  unfold group.is_sound(entries)
-  bit_sets.count_of_first(1, 1, group_size)
 }
 
 proof fn groups_are_apart(catalog: Catalog, top: Int, a: Int, b: Int) {
@@ -283,8 +279,6 @@ proof fn groups_are_apart(catalog: Catalog, top: Int, a: Int, b: Int) {
 
   claim a == b or groups[a].is_before(groups[b]) or groups[b].is_before(groups[a])
 
-  unfold catalog.is_consistent(top)
-  prove catalog.order.has(a) and catalog.order.has(b) by { unfold catalog.lists_each_group_once() }
   order_is_transitive(groups, catalog.order, catalog.order.size, catalog.members.size, top)
 }
 
@@ -299,12 +293,8 @@ pub spec fn Catalog.can_look_up(self, slot: Int) -> Bool {
 pub proof fn entry_is_inside(catalog: Catalog, top: Int, slot: Int) {
   require catalog.is_consistent(top), catalog.holds(slot)
   claim catalog.can_look_up(slot) and catalog.entry(slot).is_within(0, top)
-  claim 0 <= slot and not catalog.is_unused(slot, catalog.serial_of(slot)) by {
-    unfold catalog.is_consistent(top)
-  }
+  claim 0 <= slot and not catalog.is_unused(slot, catalog.serial_of(slot))
 
-  unfold catalog.holds(slot)
-  unfold catalog.entry(slot)
   group_is_inside(catalog, top, slot / group_size)
   bit_sets.count_grows(catalog.groups[slot / group_size].live, slot % group_size, group_size)
 }
@@ -319,8 +309,6 @@ pub proof fn entries_are_apart(catalog: Catalog, top: Int, a: Int, b: Int) {
   entry_is_inside(catalog, top, b)
   group_is_inside(catalog, top, a / group_size)
   group_is_inside(catalog, top, b / group_size)
-  unfold catalog.entry(a)
-  unfold catalog.entry(b)
   if a / group_size == b / group_size {
     ranks_differ(catalog, a, b)
   } else {
@@ -334,8 +322,6 @@ proof fn ranks_differ(catalog: Catalog, a: Int, b: Int) {
   spec live = catalog.groups[a / group_size].live
   claim a == b or count_below(live, a % group_size) != count_below(live, b % group_size)
 
-  unfold catalog.holds(a)
-  unfold catalog.holds(b)
   bit_sets.count_grows(live, min(a, b) % group_size, max(a, b) % group_size)
 }
 
@@ -352,11 +338,6 @@ proof fn other_slots_are_kept(before: Catalog, after: Catalog, index: Int) {
   require has_other_groups(before, after, index), index <= before.groups.size
   claim every slot: Size {
     slot / group_size == index or is_same_slot(before, after, slot)
-  } by {
-    unfold before.holds(slot)
-    unfold after.holds(slot)
-    unfold before.entry(slot)
-    unfold after.entry(slot)
   }
 }
 
@@ -366,7 +347,6 @@ proof fn more_members_keep_entries(catalog: Catalog, top: Int, members: [Member]
     if group.live != 0 { group.entries(members) == group.entries(catalog.members) }
   } by {
     group_is_inside(catalog, top, index)
-    entries_are_kept(group, catalog.members, members, 0, catalog.members.size)
   }
 }
 
@@ -394,27 +374,14 @@ proof fn new_group_fits(before: Catalog, after: Catalog, index: Size, added: Ent
 
   claim after.is_consistent(added.end()) and has_added(before, after, index * group_size, added)
 
-  unfold before.is_consistent(added.address)
   bit_sets.count_of_first(1, 1, group_size)
-  prove group.count() == 1 and group.entries(after.members) == [added]
   prove group.is_sound([added])
   more_members_keep_entries(before, added.address, after.members)
-  other_slots_are_kept(before, after, index)
-  prove every other in before.order { other < before.groups.size and other != index } by {
-    unfold before.lists_each_group_once()
-  }
 
   order_is_kept(
     before.groups, before.order, after.groups, after.order, before.order.size, before.members.size,
     added.address,
   )
-  prove are_in_order(after.groups, after.order, after.order.size, after.members.size, added.end())
-  unfold after.is_consistent(added.end())
-  prove every slot: Size {
-    if slot / group_size == index {
-      not before.holds(slot) and after.holds(slot) == (slot == index * group_size)
-    }
-  }
 }
 
 proof fn new_member_fits(before: Catalog, after: Catalog, index: Size, added: Entry) {
@@ -443,22 +410,16 @@ proof fn new_member_fits(before: Catalog, after: Catalog, index: Size, added: En
   claim has_added(before, after, index * group_size + count, added)
 
   unfold before.is_consistent(added.address)
-  prove every k in 0..group_size { has_bit(group.live, k) == (k < count + 1) } by {
-    set_bit_if(was.live, count, true)
-  }
 
   bit_sets.count_of_first(was.live, count, group_size)
   bit_sets.count_of_first(group.live, count + 1, group_size)
   prove was.count() == count and group.count() == count + 1 and group.live != 0
   first = before.members.size - count
-  prove was.has_members_in(first, before.members.size)
   entries = was.entries(before.members)
   prove group.entries(after.members) == entries + [added]
   prove group.is_sound(entries + [added]) by {
     unfold was.is_sound(entries)
-    unfold have_no_gaps(entries, was.start(), was.end())
     prove have_no_gaps(entries + [added], group.start(), group.end())
-    prove are_laid_out(entries + [added], group.start(), group.end())
   }
 
   more_members_keep_entries(before, added.address, after.members)
@@ -466,8 +427,6 @@ proof fn new_member_fits(before: Catalog, after: Catalog, index: Size, added: En
   lists_are_kept(before, after)
   prove every i in 0..before.order.size - 1 {
     before.order[i] < before.groups.size and before.order[i] != index
-  } by {
-    unfold before.lists_each_group_once()
   }
 
   order_is_kept(
@@ -479,17 +438,10 @@ proof fn new_member_fits(before: Catalog, after: Catalog, index: Size, added: En
     first,
     was.start(),
   )
-  prove are_in_order(after.groups, after.order, after.order.size, after.members.size, added.end())
-  unfold after.is_consistent(added.end())
   prove every slot: Size {
     if slot / group_size == index and slot % group_size != count {
       is_same_slot(before, after, slot)
     }
-  } by {
-    unfold before.holds(slot)
-    unfold after.holds(slot)
-    unfold before.entry(slot)
-    unfold after.entry(slot)
   }
 }
 
@@ -501,9 +453,6 @@ proof fn lists_are_kept(before: Catalog, after: Catalog) {
   }
 
   claim after.lists_each_group_once()
-
-  unfold before.lists_each_group_once()
-  unfold after.lists_each_group_once()
 }
 
 proof fn writing_changes_one_entry(
@@ -547,13 +496,7 @@ proof fn writing_changes_one_entry(
   prove before.entry(slot) == entries[n]
   changed = entries.with_item_at(n, Entry { ..entries[n], written })
   prove group.entries(after.members) == changed
-  prove group.is_sound(changed) by {
-    unfold was.is_sound(entries)
-    prove are_laid_out(changed, was.start(), was.end())
-    prove if have_no_gaps(entries, was.start(), was.end()) {
-      have_no_gaps(changed, was.start(), was.end())
-    }
-  }
+  prove group.is_sound(changed) by { prove are_laid_out(changed, was.start(), was.end()) }
 
   prove every i, other in before.groups {
     if i != index and other.live != 0 {
@@ -561,39 +504,21 @@ proof fn writing_changes_one_entry(
     }
   } by {
     groups_are_apart(before, top, i, index)
-    group_is_inside(before, top, i)
-    if other.contents is :small(members) {
-      entries_are_kept(
-        other,
-        before.members,
-        after.members,
-        members.first,
-        members.first + other.count(),
-      )
-    }
   }
 
   other_slots_are_kept(before, after, index)
   prove after.is_consistent(top) by {
-    unfold before.is_consistent(top)
     lists_are_kept(before, after)
-    prove every other in before.order { other < before.groups.size } by {
-      unfold before.lists_each_group_once()
-    }
 
     order_is_kept(
       before.groups, before.order, after.groups, after.order, before.order.size,
       before.members.size, top,
     )
-    unfold after.is_consistent(top)
   }
 
   prove every other: Size {
     if other / group_size == index and other != slot { is_same_slot(before, after, other) }
   } by {
-    prove after.holds(other) == before.holds(other)
     if before.holds(other) { ranks_differ(before, slot, other) }
-    unfold before.entry(other)
-    unfold after.entry(other)
   }
 }

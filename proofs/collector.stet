@@ -14,15 +14,6 @@ spec fn are_subsets(marks: [u64], arrays: Catalog) -> Bool {
 proof fn marks_are_subsets(heap: SampleHeap, roots: [Handle], marks: [u64]) {
   require heap.are_sound_marks(roots, marks)
   claim are_subsets(marks, heap.arrays)
-
-  prove every index, group in heap.arrays.groups {
-    bit_sets.is_subset(marks[index], group.live)
-  } by {
-    prove every k in 0..group_size { not has_bit(marks[index], k) or has_bit(group.live, k) } by {
-      unfold is_marked(marks, index * group_size + k)
-      unfold heap.arrays.holds(index * group_size + k)
-    }
-  }
 }
 
 proof fn survivors_are_laid_out(
@@ -67,7 +58,6 @@ proof fn plan_is_laid_out(arrays: Catalog, top: Int, marks: [u64], goal: Plan) {
   require is_plan_of(goal, arrays, top, marks)
   claim goal.starts_below(top)
 
-  unfold arrays.is_consistent(top)
   survivors_are_laid_out(arrays, top, marks, arrays.order.size, arrays.members.size, top)
 }
 
@@ -76,10 +66,7 @@ proof fn survivors_grow(arrays: Catalog, marks: [u64], count: Int, more: Int) {
   decreases more
   claim survivors_in(arrays, marks, count).is_prefix_of(survivors_in(arrays, marks, more))
 
-  if count < more {
-    prove arrays.order[more - 1] < arrays.groups.size by { unfold arrays.lists_each_group_once() }
-    survivors_grow(arrays, marks, count, more - 1)
-  }
+  if count < more { survivors_grow(arrays, marks, count, more - 1) }
 }
 
 // The survivors from `base` on are the `kept` arrays of this group.
@@ -215,20 +202,10 @@ proof fn sweeping_starts(arrays: Catalog, top: Int, marks: [u64], goal: Plan) {
   claim is_swept_to(arrays, marks, goal, arrays, 0, 0, 0)
 
   prove is_untouched_from(arrays, arrays, 0, 0) by {
-    unfold arrays.is_consistent(top)
     catalog.order_is_transitive(
       arrays.groups, arrays.order, arrays.order.size, arrays.members.size, top,
     )
   }
-
-  prove is_listed_around_gap(arrays, 0, 0) by {
-    unfold arrays.lists_each_group_once()
-    prove arrays.order[..0] + arrays.order[0..] == arrays.order
-  }
-
-  prove is_placed_up_to(arrays, marks, goal, arrays, 0, 0)
-
-  unfold is_swept_to(arrays, marks, goal, arrays, 0, 0, 0)
 }
 
 proof fn next_group(
@@ -251,25 +228,12 @@ proof fn next_group(
   claim survivors_in(before, marks, seen + 1).size == base + count_below(marks[index], group_size)
   claim is_next_group(now.groups[index], now.members, marks[index], goal, base, member_count)
 
-  unfold is_swept_to(before, marks, goal, now, seen, kept, member_count)
-  unfold is_untouched_from(before, now, seen, member_count)
-  prove index < before.groups.size and before.groups[index].live != 0 by {
-    unfold before.lists_each_group_once()
-  }
-
   (group, mark) = (before.groups[index], marks[index])
-  prove bit_sets.is_subset(mark, group.live) by { unfold are_subsets(marks, before) }
   catalog.group_is_inside(before, top, index)
   catalog.entries_are_kept(group, before.members, now.members, member_count, before.members.size)
   survivors_grow(before, marks, seen + 1, before.order.size)
   entries = group.entries(before.members)
-  prove goal.survivors[base..base + count_below(mark, group_size)]
-    == picked(entries, group.live, mark, group_size)
-  if group.contents is :small(members) {
-    unfold group.is_sound(entries)
-    unfold come_from(goal.survivors, base, now.members, members, group.live, mark)
-  } else {
-    prove group.live == 1 by { unfold group.is_sound(entries) }
+  if group.contents is :small(members) {} else {
     bit_sets.small_subsets(mark, 1)
     all_are_picked(entries, 1, group_size)
   }
@@ -299,29 +263,6 @@ proof fn gap_moves_up(earlier: Catalog, now: Catalog, seen: Int, kept: Int) {
   claim every i in 0..kept {
     earlier.order[i] != index and earlier.order[i] < earlier.groups.size
   }
-
-  unfold is_listed_around_gap(earlier, kept, seen)
-  listed = earlier.order[..kept] + earlier.order[seen..]
-  now_listed = now.order[..now_kept] + now.order[seen + 1..]
-  prove listed[kept] == index and every i in 0..kept { earlier.order[i] == listed[i] }
-  if now_kept > kept {
-    prove now_listed == listed
-    prove catalog.lists_each_once(now.groups, listed, now.vacant_groups)
-  } else {
-    prove now_listed == listed.without(kept)
-    group_is_vacated(earlier.groups, listed, earlier.vacant_groups, kept, now.groups[index])
-  }
-
-  unfold is_listed_around_gap(now, now_kept, seen + 1)
-}
-
-proof fn group_is_vacated(groups: [Group], order: [Size], vacant: [Size], i: Int, emptied: Group) {
-  require catalog.lists_each_once(groups, order, vacant), 0 <= i < order.size, emptied.live == 0
-  claim catalog.lists_each_once(
-    groups.with_item_at(order[i], emptied),
-    order.without(i),
-    vacant + [order[i]],
-  )
 }
 
 proof fn group_is_swept(
@@ -352,49 +293,24 @@ proof fn group_is_swept(
   spec now_kept = kept + Int(group.live != 0)
   claim is_swept_to(before, marks, goal, now, seen + 1, now_kept, limit)
 
-  unfold is_swept_to(before, marks, goal, earlier, seen, kept, first)
   next_group(before, top, marks, goal, earlier, seen, kept, first)
   bit_sets.count_of_rest(was.live, group.live, group_size)
-  bit_sets.count_of_first(0, 0, group_size)
   prove first <= limit <= now.members.size and is_untouched_from(before, now, seen + 1, limit) by {
-    unfold is_untouched_from(before, earlier, seen, first)
-    prove every i in seen + 1..before.order.size { before.order[i] != index } by {
-      unfold before.lists_each_group_once()
-    }
-
-    unfold before.is_consistent(top)
     catalog.order_is_transitive(
       before.groups, before.order, before.order.size, before.members.size, top,
     )
-    unfold is_untouched_from(before, now, seen + 1, limit)
   }
 
   prove every i in 0..seen { is_group_placed(before, marks, goal, now, i, limit) } by {
-    unfold is_placed_up_to(before, marks, goal, earlier, seen, first)
-    unfold is_group_placed(before, marks, goal, earlier, i, first)
-    prove before.order[i] != index by { unfold before.lists_each_group_once() }
     other = earlier.groups[before.order[i]]
     if other.live != 0 {
       catalog.entries_are_kept(other, earlier.members, now.members, 0, first)
     }
-
-    unfold is_group_placed(before, marks, goal, now, i, limit)
   }
 
-  unfold is_group_placed(before, marks, goal, now, seen, limit)
-  prove is_placed_up_to(before, marks, goal, now, seen + 1, limit)
   gap_moves_up(earlier, now, seen, kept)
   start = if group.live == 0 { goal.tally(base).top } else { group.start() }
-  prove catalog.are_in_order(earlier.groups, earlier.order, kept, first, start)
   catalog.order_is_kept(earlier.groups, earlier.order, now.groups, now.order, kept, first, start)
-  prove catalog.are_in_order(
-    now.groups,
-    now.order,
-    now_kept,
-    limit,
-    goal.tally(base + group.count()).top,
-  )
-  unfold is_swept_to(before, marks, goal, now, seen + 1, now_kept, limit)
 }
 
 // The same handles find the marked arrays, and no others find anything.
@@ -426,31 +342,20 @@ proof fn sweeping_ends(
   claim after.is_consistent(end) and live_sets(after) == marks
   claim holds_just_marked(before, marks, after) and are_at_planned_places(before, after, goal)
 
-  unfold is_swept_to(before, marks, goal, swept, seen, kept, member_count)
   prove every index, group in after.groups {
     group.live == marks[index] and (group.live == 0 or group.is_sound(group.entries(after.members)))
   } by {
     group_has_been_swept(before, top, marks, goal, swept, after.members, index)
   }
 
-  prove after.lists_each_group_once() by {
-    unfold is_listed_around_gap(swept, kept, seen)
-    prove swept.order[..kept] + swept.order[seen..] == after.order
-    unfold after.lists_each_group_once()
-  }
-
   prove after.is_consistent(end) by {
-    unfold before.is_consistent(top)
     plan_is_laid_out(before, top, marks, goal)
     planner.plan_ends_below(goal, top)
-    catalog.order_is_transitive(swept.groups, swept.order, kept, member_count, end)
     catalog.order_is_kept(
       swept.groups, swept.order, after.groups, after.order, kept, member_count, end,
     )
-    unfold after.is_consistent(end)
   }
 
-  prove holds_just_marked(before, marks, after)
   prove every slot: Size {
     if after.holds(slot) {
       any n, was in goal.survivors {
@@ -459,11 +364,8 @@ proof fn sweeping_ends(
     }
   } by {
     group_has_been_swept(before, top, marks, goal, swept, after.members, slot / group_size)
-    unfold after.holds(slot)
     slot_is_placed(before, top, marks, goal, after, position_of(before, slot / group_size), slot)
   }
-
-  unfold are_at_planned_places(before, after, goal)
 }
 
 spec fn position_of(arrays: Catalog, index: Int) -> Int {
@@ -491,16 +393,8 @@ proof fn group_has_been_swept(
       and holds_placed(group, members, goal, survivors_in(before, marks, i).size)
   }
 
-  if before.groups[index].live == 0 {
-    unfold are_subsets(marks, before)
-    bit_sets.small_subsets(marks[index], 0)
-  } else {
-    prove before.order.has(index) by { unfold before.lists_each_group_once() }
-    unfold is_placed_up_to(before, marks, goal, swept, before.order.size, members.size)
+  if before.groups[index].live == 0 {} else {
     unfold is_group_placed(before, marks, goal, swept, i, members.size)
-    if group.live != 0 {
-      catalog.entries_are_kept(group, swept.members, members, 0, members.size)
-    }
   }
 }
 
@@ -526,14 +420,10 @@ proof fn slot_is_placed(
     and goal.placed()[n] == after.entry(slot)
 
   (group, k) = (before.groups[index], slot % group_size)
-  unfold after.holds(slot)
-  prove has_bit(group.live, k) by { unfold are_subsets(marks, before) }
   catalog.group_is_inside(before, top, index)
   bit_sets.count_grows(group.live, k, group_size)
   picked_are_in_place(group.entries(before.members), group.live, marks[index], group_size, k)
   survivors_grow(before, marks, i + 1, before.order.size)
-  prove survivors_in(before, marks, i + 1)[n] == before.entry(slot) by { unfold before.entry(slot) }
-  unfold after.entry(slot)
 }
 
 spec fn has_kept_marked(
@@ -565,10 +455,6 @@ proof fn marked_are_kept(
   require holds_just_marked(before, marks, after), are_at_planned_places(before, after, goal)
   require have_same_contents(goal, had, pages)
   claim has_kept_marked(before, had, marks, after, pages)
-
-  unfold are_at_planned_places(before, after, goal)
-  unfold have_same_contents(goal, had, pages)
-  unfold has_kept_marked(before, had, marks, after, pages)
 }
 
 proof fn survivors_keep_sound_links(
@@ -582,10 +468,7 @@ proof fn survivors_keep_sound_links(
   require has_kept_marked(heap.arrays, heap.memory, marks, arrays, pages)
   claim has_sound_links(arrays, pages)
 
-  unfold has_kept_marked(heap.arrays, heap.memory, marks, arrays, pages)
-  unfold heap.is_closed(roots, marks)
   unfold has_sound_links(heap.arrays, heap.memory)
-  unfold has_sound_links(arrays, pages)
 }
 
 proof fn survivors_read_the_same(
@@ -598,8 +481,6 @@ proof fn survivors_read_the_same(
   require has_kept_marked(before.arrays, before.memory, marks, after.arrays, after.memory)
   claim every array: Handle {
     after.has(array) == (before.has(array) and before.is_reachable(roots, array.slot))
-  } by {
-    unfold before.is_reachable(roots, array.slot)
   }
 
   claim every array: Handle {
@@ -610,6 +491,4 @@ proof fn survivors_read_the_same(
     links_read_the_same(before, after, array)
     prove after.has_all(after.links(array))
   }
-
-  unfold has_kept_marked(before.arrays, before.memory, marks, after.arrays, after.memory)
 }

@@ -241,28 +241,6 @@ proof fn outcomes_need_no_order(queue: CopyQueue, memory: [u8]) {
   }
 }
 
-proof fn sorted_spans_ascend(spans: [Span], sorted: [Span]) {
-  require is_permutation(sorted, spans), are_apart(spans), every span in spans { span.size > 0 }
-  require every j in 0..sorted.size {
-    every i in 0..j { sorted[i].target <= sorted[j].target }
-  }
-
-  claim are_ascending(sorted)
-
-  permutation_all_pairs(sorted, spans, (a, b) => is_clear_of(a.target, a.size, b.target, b.size))
-  prove are_apart(sorted)
-}
-
-proof fn packed_join(a: [Span], b: [Span], goal: [u8]) {
-  decreases b.size
-  claim packed(a + b, goal) == packed(a, goal) + packed(b, goal)
-
-  if b.size > 0 {
-    packed_join(a, b[..b.size - 1], goal)
-    prove (a + b)[..a.size + b.size - 1] == a + b[..b.size - 1]
-  }
-}
-
 proof fn packed_part(spans: [Span], start: Int, end: Int, goal: [u8]) {
   require 0 <= start <= end <= spans.size
 
@@ -270,11 +248,6 @@ proof fn packed_part(spans: [Span], start: Int, end: Int, goal: [u8]) {
   spec to = bytes_in(spans[..end])
   claim 0 <= from <= to <= bytes_in(spans) and to - from == bytes_in(spans[start..end])
   claim packed(spans, goal)[from..to] == packed(spans[start..end], goal)
-
-  packed_join(spans[..start], spans[start..end], goal)
-  packed_join(spans[..end], spans[end..], goal)
-  prove spans[..start] + spans[start..end] == spans[..end]
-  prove spans[..end] + spans[end..] == spans
 }
 
 proof fn packed_span(spans: [Span], i: Int, goal: [u8]) {
@@ -286,7 +259,4 @@ proof fn packed_span(spans: [Span], i: Int, goal: [u8]) {
   claim every at in from..to {
     packed(spans, goal)[at] == (goal.get(at - from + spans[i].target) else 0)
   }
-
-  packed_part(spans, i, i + 1, goal)
-  prove packed(spans[i..i + 1], goal) == spans[i].contents(goal)
 }

@@ -56,21 +56,6 @@ spec fn work_left(marks: [u64], pending: [Size]) -> Int {
   marks.sum(word => u64.max_value() - word) + pending.size
 }
 
-proof fn marking_adds_one(marks: [u64], slot: Size) {
-  require slot < marks.size * group_size
-
-  spec word = marks[slot / group_size]
-  spec more = marks.with_item_at(slot / group_size, word | bit_of(slot))
-  claim is_marked(marks, slot) == ((word & bit_of(slot)) != 0)
-  claim every other: Size {
-    is_marked(more, other) == (other == slot or is_marked(marks, other))
-  } by {
-    set_bit_if(word, slot % group_size, true)
-    unfold is_marked(more, other)
-    unfold is_marked(marks, other)
-  }
-}
-
 proof fn root_is_reachable(heap: SampleHeap, roots: [Handle], i: Int) {
   require 0 <= i < roots.size
   claim heap.is_reachable(roots, roots[i].slot)
@@ -84,21 +69,11 @@ proof fn target_is_reachable(heap: SampleHeap, roots: [Handle], slot: Size, inde
   spec link = heap.words(slot)[index]
   claim is_sound_link(heap.arrays, link)
   claim link == 0 or heap.is_reachable(roots, slot_in(link))
-
-  link_is_sound(heap, slot, index)
-  unfold heap.is_reachable(roots, slot)
-  prove every marks: List<u64> {
-    if link != 0 and heap.is_closed(roots, marks) { is_marked(marks, slot_in(link)) }
-  } by {
-    unfold heap.is_closed(roots, marks)
-  }
 }
 
 proof fn marking_starts(heap: SampleHeap, roots: [Handle], marks: [u64]) {
   require marks.size == heap.arrays.groups.size, every word in marks { word == 0 }
   claim heap.is_marking(roots, marks, [], none)
-
-  prove every slot: Size { not is_marked(marks, slot) }
 }
 
 proof fn marking_follows(
@@ -115,9 +90,6 @@ proof fn marking_follows(
   require is_sound_link(heap.arrays, link), link == 0 or heap.is_reachable(roots, slot_in(link))
   require has_followed(link, had_marks, had_pending, marks, pending)
   claim heap.is_marking(roots, marks, pending, current)
-
-  unfold heap.is_marking(roots, had_marks, had_pending, current)
-  unfold heap.is_marking(roots, marks, pending, current)
 }
 
 proof fn marking_takes_last(heap: SampleHeap, roots: [Handle], marks: [u64], pending: [Size]) {
@@ -128,8 +100,6 @@ proof fn marking_takes_last(heap: SampleHeap, roots: [Handle], marks: [u64], pen
   claim heap.arrays.holds(slot) and heap.is_reachable(roots, slot)
   claim heap.arrays.can_look_up(slot) and heap.arrays.entry(slot).is_within(0, heap.memory.top)
 
-  unfold heap.is_marking(roots, marks, pending, none)
-  unfold heap.is_marking(roots, marks, pending[..pending.size - 1], slot)
   catalog.entry_is_inside(heap.arrays, heap.memory.top, slot)
 }
 
@@ -143,16 +113,10 @@ proof fn marking_finishes_array(
   require heap.is_marking(roots, marks, pending, slot)
   require heap.has_marked_targets(marks, slot, heap.words(slot).size)
   claim heap.is_marking(roots, marks, pending, none)
-
-  unfold heap.is_marking(roots, marks, pending, slot)
-  unfold heap.is_marking(roots, marks, pending, none)
 }
 
 proof fn marking_ends(heap: SampleHeap, roots: [Handle], marks: [u64], pending: [Size]) {
   require heap.is_marking(roots, marks, pending, none), pending.size == 0
   require every root in roots { is_marked(marks, root.slot) }
   claim heap.are_sound_marks(roots, marks) and heap.is_closed(roots, marks)
-
-  unfold heap.is_marking(roots, marks, pending, none)
-  unfold heap.is_closed(roots, marks)
 }

@@ -18,21 +18,12 @@ proof fn location_is_in_its_frame(memory: Memory, address: Int) {
   claim 0 <= address / page_size < memory.table.frames.size and 0 <= at < memory.capacity()
   claim at / page_size == memory.table.frames[address / page_size]
   claim at % page_size == address % page_size
-
-  frames = memory.table.frames
-  quotient_bound(address, page_size, frames.size)
-  unfold location(memory.table, page_size, address)
-  division_is_unique(at, page_size, frames[address / page_size], address % page_size)
-  quotient_bound(at, page_size, frames.size)
 }
 
 proof fn locations_differ(memory: Memory, a: Int, b: Int) {
   require 0 <= a < memory.capacity(), 0 <= b < memory.capacity()
   claim a == b
     or location(memory.table, memory.page_size, a) != location(memory.table, memory.page_size, b)
-
-  location_is_in_its_frame(memory, a)
-  location_is_in_its_frame(memory, b)
 }
 
 // These addresses are side by side in physical memory, and no other address leads there.
@@ -54,20 +45,7 @@ proof fn run_is_exclusive(memory: Memory, start: Int, length: Int) {
   claim memory.is_run(start, length)
 
   (table, page_size) = (memory.table, memory.page_size)
-  at = location(table, page_size, start)
-  run_is_contiguous(table, page_size, start, length)
-  location_is_in_its_frame(memory, start + length - 1)
-  prove every a in 0..memory.capacity() {
-    0 <= location(table, page_size, a) < memory.capacity()
-  } by {
-    location_is_in_its_frame(memory, a)
-  }
-
-  prove every a in 0..memory.capacity() {
-    if at <= location(table, page_size, a) < at + length { start <= a < start + length }
-  } by {
-    locations_differ(memory, a, start + location(table, page_size, a) - at)
-  }
+  prove every a in 0..memory.capacity() { 0 <= location(table, page_size, a) < memory.capacity() }
 }
 
 proof fn run_is_settled(memory: Memory, queue: CopyQueue, limit: Int, start: Int, length: Int) {
@@ -86,7 +64,6 @@ pub proof fn offset_is_whole_words(page_size: PageSize, address: Int) {
   claim page_size % word_size == 0 and address % page_size % word_size == 0
 
   prove page_size % word_size == 0
-  prove address / page_size * page_size == address / page_size * (page_size / word_size) * word_size
 }
 
 proof fn word_is_a_run(memory: Memory, address: Int) {
@@ -94,7 +71,6 @@ proof fn word_is_a_run(memory: Memory, address: Int) {
   claim address + word_size <= memory.capacity() and memory.is_run(address, word_size)
 
   offset_is_whole_words(memory.page_size, address)
-  prove memory.capacity() == memory.table.frames.size * (memory.page_size / word_size) * word_size
   run_is_exclusive(memory, address, word_size)
 }
 
@@ -120,10 +96,7 @@ pub proof fn same_bytes_same_word(before: Memory, from: Int, after: Memory, to: 
   target = location(after.table, after.page_size, to)
   prove every k in 0..word_size { after.physical[target + k] == before.physical[source + k] } by {
     unfold after.byte_at(to + k)
-    unfold before.byte_at(from + k)
   }
-
-  loads_same(after.physical, target, before.physical, source)
 }
 
 pub proof fn zeros_make_zero(memory: Memory, address: Int) {
@@ -144,13 +117,10 @@ proof fn used_is_below_high_water(memory: Memory, address: Int) {
   spec at = location(memory.table, memory.page_size, address)
   claim 0 <= at < memory.high_water
 
-  location_is_in_its_frame(memory, address)
   fresh = memory.high_water / memory.page_size
   if address / memory.page_size < fresh {
     frame = memory.table.frames[address / memory.page_size]
     prove frame < fresh or memory.table.frames[frame] == frame
-    prove frame < fresh
-    quotient_bound(at, memory.page_size, fresh)
   }
 }
 
@@ -246,7 +216,6 @@ proof fn slide_moves_locations(
   claim every a in to..to + size {
     location(after, page_size, a) == location(before, page_size, a - to + from)
   } by {
-    quotient_bound(a, page_size, target)
     quotient_bound(a, page_size, target + count)
     division_is_unique(a - to + from, page_size, a / page_size - target + source, a % page_size)
   }
@@ -257,8 +226,5 @@ proof fn slide_moves_locations(
       or location(after, page_size, a) == location(before, page_size, a)
   } by {
     quotient_bound(a, page_size, target)
-    quotient_bound(a, page_size, target + count)
-    quotient_bound(a, page_size, source)
-    quotient_bound(a, page_size, source + count)
   }
 }

@@ -23,9 +23,6 @@ pub proof fn survivor_is_placed(plan: Plan, top: Int, n: Int) {
   claim plan.tally(n + 1).top == now.end()
 
   if n > 0 { survivor_is_placed(plan, top, n - 1) }
-  prove was.is_within(0, top) and end_of(plan.survivors, n, 0) <= was.address by {
-    unfold plan.starts_below(top)
-  }
 
   prove now == plan.placed_at(n)
   step_is_bounded(plan, plan.tally(n), was.address, was.space())
@@ -36,9 +33,6 @@ proof fn step_is_bounded(plan: Plan, tally: Tally, from: Int, size: Int) {
 
   spec to = plan.step(tally, from, size).top - size
   claim tally.top <= to <= min(from, tally.top + size) and to % word_size == 0
-
-  unfold plan.step(tally, from, size)
-  memory.offset_is_whole_words(plan.page_size, from - tally.top)
 }
 
 pub proof fn placed_are_laid_out(plan: Plan, top: Int, first: Int, limit: Int) {
@@ -82,10 +76,7 @@ proof fn small_step_is_a_run(plan: Plan, tally: Tally, from: Int, size: Int) {
   require plan.never_remaps_small(), 0 <= from, 0 <= size <= catalog.max_member_footprint
   claim plan.step(tally, from, size) == tally.with_run(from, size, 1)
 
-  unfold plan.never_remaps_small()
   prove remap_cost(plan.policy, plan.page_size, from % plan.page_size, size) >= size
-  prove from % plan.page_size % plan.page_size == from % plan.page_size
-  unfold plan.step(tally, from, size)
 }
 
 pub proof fn small_survivor_is_packed(plan: Plan, top: Int, n: Int) {
@@ -95,7 +86,6 @@ pub proof fn small_survivor_is_packed(plan: Plan, top: Int, n: Int) {
   claim plan.tally(n + 1) == plan.tally(n).with_run(was.address, was.space(), 1)
   claim plan.placed()[n] == Entry { ..was, address: plan.tally(n).top }
 
-  survivor_is_placed(plan, top, n)
   small_step_is_a_run(plan, plan.tally(n), was.address, was.space())
 }
 
@@ -138,10 +128,7 @@ pub proof fn small_survivors_are_adjacent(plan: Plan, top: Int, first: Int, limi
   claim plan.tally(first).top <= plan.tally(limit).top
 
   small_survivor_is_packed(plan, top, limit - 1)
-  if limit > first + 1 {
-    small_survivor_is_packed(plan, top, limit - 2)
-    small_survivors_are_adjacent(plan, top, first, limit - 1)
-  }
+  if limit > first + 1 { small_survivors_are_adjacent(plan, top, first, limit - 1) }
 }
 
 pub proof fn plan_ends_below(plan: Plan, top: Int) {
@@ -150,7 +137,6 @@ pub proof fn plan_ends_below(plan: Plan, top: Int) {
   spec end = plan.tally(plan.survivors.size).top
   claim 0 <= end <= top and end % word_size == 0
 
-  unfold plan.starts_below(top)
   if plan.survivors.size > 0 { survivor_is_placed(plan, top, plan.survivors.size - 1) }
 }
 
@@ -165,9 +151,6 @@ pub proof fn tally_is_bounded(plan: Plan, top: Int, count: Int) {
   if count > 0 {
     tally_is_bounded(plan, top, count - 1)
     survivor_is_placed(plan, top, count - 1)
-    last = plan.survivors[count - 1]
-    prove 0 <= whole_pages(plan.page_size, last.address, last.space()) <= last.space()
-    unfold plan.step(plan.tally(count - 1), last.address, last.space())
   }
 }
 
@@ -176,9 +159,5 @@ pub proof fn remapping_pays(plan: Plan, count: Int) {
   decreases count
   claim has_paid_off(plan.tally(count), plan.policy, plan.page_size)
 
-  if count > 0 {
-    remapping_pays(plan, count - 1)
-    last = plan.survivors[count - 1]
-    unfold plan.step(plan.tally(count - 1), last.address, last.space())
-  }
+  if count > 0 { remapping_pays(plan, count - 1) }
 }

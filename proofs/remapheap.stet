@@ -61,8 +61,6 @@ spec fn SampleHeap.words(self, slot: Int) -> [u64] { words_in(@memory, @arrays.e
 proof fn link_is_sound(heap: SampleHeap, slot: Size, index: Int) {
   require heap.arrays.holds(slot), 0 <= index < heap.words(slot).size
   claim is_sound_link(heap.arrays, heap.words(slot)[index])
-
-  unfold has_sound_links(heap.arrays, heap.memory)
 }
 
 spec fn has_same_contents(before: Memory, was: Entry, after: Memory, now: Entry) -> Bool {
@@ -130,9 +128,6 @@ proof fn links_stay_sound(heap: SampleHeap, arrays: Catalog, pages: Memory, slot
     or arrays.entry(slot).link_count == heap.arrays.entry(slot).link_count
   require every word in words_in(pages, arrays.entry(slot)) { is_sound_link(heap.arrays, word) }
   claim has_sound_links(arrays, pages)
-
-  unfold has_sound_links(heap.arrays, heap.memory)
-  unfold has_sound_links(arrays, pages)
 }
 
 proof fn links_read_the_same(before: SampleHeap, after: SampleHeap, array: Handle) {
@@ -233,7 +228,6 @@ proof fn storing_changes_samples(
   } by {
     address = entry.address + i * word_size
     memory.same_bytes_same_word(heap.memory, address, pages, address)
-    link_is_sound(heap, slot, i)
   }
 
   writing_inside_keeps_others(heap, arrays, pages, slot)
@@ -268,9 +262,7 @@ proof fn linking_changes_one_word(
   } by {
     address = entry.address + i * word_size
     memory.same_bytes_same_word(heap.memory, address, pages, address)
-    link_is_sound(heap, slot, i)
   }
 
   writing_inside_keeps_others(heap, heap.arrays, pages, slot)
-  links_stay_sound(heap, heap.arrays, pages, slot)
 }

@@ -81,7 +81,6 @@ proof fn picked_are_laid_out(
   )
   claim if catalog.are_small(entries) { catalog.are_small(some_entries) }
 
-  bit_sets.count_grows(live, limit, group_size)
   if limit > 0 {
     picked_are_laid_out(entries, live, kept, limit - 1, start, end)
   }
@@ -108,13 +107,9 @@ proof fn group_comes_next(
   spec count = count_below(kept, group_size)
   claim 0 < count <= count_below(live, group_size) <= all.size - was.first
   claim 0 <= base and base + count <= survivors.size
-  claim every n in base..base + count { survivors[n].space() <= catalog.max_member_footprint } by {
-    prove survivors[n] == survivors[base..base + count][n - base]
-  }
+  claim every n in base..base + count { survivors[n].space() <= catalog.max_member_footprint }
 
-  unfold come_from(survivors, base, all, was, live, kept)
   bit_sets.all_is_left(kept)
-  bit_sets.take_first(kept, kept, 0)
   bit_sets.count_of_rest(live, kept, group_size)
   entries = was.entries(count_below(live, group_size), all)
   picked_are_laid_out(entries, live, kept, group_size, was.address, was.address + was.extent)
@@ -171,7 +166,6 @@ proof fn whole_group_is_a_run(
   entries = was.entries(count, all)
   all_are_picked(entries, live, group_size)
   prove every n in base..base + count { survivors[n] == entries[n - base] }
-  unfold catalog.have_no_gaps(entries, was.address, was.address + was.extent)
   catalog.adjacent_have_no_gaps(survivors, base, base + count)
   planner.run_is_packed(goal, top, base, base + count)
 }
@@ -198,11 +192,9 @@ proof fn group_is_described(
 
   entries = now.entries(count, all)
   prove entries == goal.placed()[base..base + count]
-  planner.survivor_is_placed(goal, top, base)
   planner.survivor_is_placed(goal, top, base + count - 1)
   prove catalog.are_laid_out(entries, now.address, now.address + now.extent) by {
     planner.placed_are_laid_out(goal, top, base, base + count)
-    prove entries[0].address == now.address
   }
 
   prove every n, entry in entries { entry.space() <= catalog.max_member_footprint } by {
@@ -212,8 +204,6 @@ proof fn group_is_described(
   prove now.is_padded or catalog.have_no_gaps(entries, now.address, now.address + now.extent) by {
     catalog.adjacent_have_no_gaps(goal.placed(), base, base + count)
   }
-
-  unfold describes(now, all, goal, base, count)
 }
 
 spec fn RunStart.is_planned(self, goal: Plan, base: Int) -> Bool {
@@ -263,9 +253,6 @@ proof fn runs_grow(
   require is_new
     or (done > 0 and goal.survivors[base + done].address == goal.survivors[base + done - 1].end())
   claim are_runs(starts, runs + Int(is_new), goal, base, address, done + 1)
-
-  unfold are_runs(had, runs, goal, base, address, done)
-  unfold are_runs(starts, runs + Int(is_new), goal, base, address, done + 1)
 }
 
 proof fn runs_end(
@@ -287,6 +274,4 @@ proof fn runs_end(
       and next.is_planned(goal, base)
       and next.rank <= done
   }
-
-  unfold are_runs(had, runs, goal, base, address, done)
 }

@@ -88,15 +88,6 @@ proof fn sweep_is_ready(sweep: Sweep, pages: Memory) {
   claim sweep.done() <= sweep.plan.top
   claim sweep.goal.placed()[sweep.done()] == sweep.goal.placed_at(sweep.done())
 
-  unfold keeps_to(
-    sweep.goal,
-    sweep.before,
-    sweep.plan,
-    sweep.queue,
-    pages,
-    sweep.tally(),
-    sweep.done(),
-  )
   planner.survivor_is_placed(sweep.goal, pages.top, sweep.done())
   planner.tally_is_bounded(sweep.goal, pages.top, sweep.done())
 }
@@ -118,23 +109,12 @@ proof fn run_arrives(
   require goal.survivors[first].address == from, goal.survivors[limit - 1].end() == from + size
   claim have_arrived(goal, before, bytes, limit)
 
-  unfold have_arrived(goal, before, had, first)
   planner.survivor_is_placed(goal, before.top, first)
-  prove goal.tally(first).top <= to <= from
   prove every n in 0..first {
     has_arrived(goal.survivors[n], before, goal.placed()[n], bytes)
   } by {
     planner.placed_are_laid_out(goal, before.top, 0, first)
-    prove goal.placed()[0..first][n].end() <= to
   }
-
-  prove every n in first..limit {
-    has_arrived(goal.survivors[n], before, goal.placed()[n], bytes)
-  } by {
-    planner.survivor_is_placed(goal, before.top, n)
-  }
-
-  unfold have_arrived(goal, before, bytes, limit)
 }
 
 proof fn sweep_advances(
@@ -165,15 +145,6 @@ proof fn sweep_advances(
 
   claim sweep.is_on_course(pages)
 
-  unfold keeps_to(
-    goal,
-    earlier.before,
-    earlier.plan,
-    earlier.queue,
-    had,
-    earlier.tally(),
-    earlier.done(),
-  )
   run_arrives(
     goal,
     earlier.before,
@@ -185,7 +156,6 @@ proof fn sweep_advances(
     to,
     size,
   )
-  unfold keeps_to(goal, sweep.before, sweep.plan, sweep.queue, pages, sweep.tally(), sweep.done())
 }
 
 spec fn have_same_contents(goal: Plan, before: Memory, after: Memory) -> Bool {
@@ -202,13 +172,10 @@ proof fn contents_arrive(goal: Plan, before: Memory, bytes: [u8], after: Memory)
 
   claim have_same_contents(goal, before, after)
 
-  unfold have_arrived(goal, before, bytes, count)
   planner.placed_are_laid_out(goal, before.top, 0, count)
   prove every n, was in goal.survivors {
     has_same_contents(before, was, after, goal.placed()[n])
   } by {
-    planner.survivor_is_placed(goal, before.top, n)
-    prove goal.placed()[0..count][n].end() <= after.top
     contents_follow_bytes(before, was, after, goal.placed()[n])
   }
 }
