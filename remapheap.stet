@@ -76,6 +76,9 @@ pub fn SampleHeap.new(page_count: Size, page_size: PageSize = 4096) -> SampleHea
     result.used_bytes() == 0 and result.free_bytes() == page_count * page_size
   }
 
+  // The rule on remapping goes by this page size, so it has to be the one that was asked for.
+  claim if succeeds { result.memory.page_size == page_size }
+
   if page_count > memory.max_capacity / page_size { fail :too_large }
   SampleHeap { memory: Memory(page_count, page_size) }
 }

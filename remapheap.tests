@@ -51,6 +51,12 @@ test "arrays are packed a word apart, until the heap is exactly full" {
   expect heap.allocate(0) fails :out_of_memory
 }
 
+test "a new heap has the pages that were asked for" {
+  (page_count, page_size) = (each(0, 1, 3), 1 << each(3..=21))
+  heap = SampleHeap(page_count, page_size)
+  expect heap.free_frames().size == page_count and heap.free_bytes() == page_count * page_size
+}
+
 test "absurd sizes are refused" {
   expect SampleHeap((1 << 36) + 1) fails :too_large
   expect SampleHeap(1 << 56, page_size: 1 << 48) fails :too_large
