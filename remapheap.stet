@@ -89,6 +89,12 @@ pub fn SampleHeap.allocate(edit self, size: Size, links: Size = 0) -> Handle fai
   claim succeeds == (catalog.space_for(links, size) <= (old self).free_bytes())
   claim if fails { identical(self, old self) }
 
+  // It goes at the top, and takes no more room than it needs.
+  claim if succeeds {
+    @arrays.entry(result.slot).address == (old self).used_bytes()
+      and @used_bytes() == (old self).used_bytes() + catalog.space_for(links, size)
+  }
+
   // A new array reads as zeros, whatever its place held before, and no other array changes.
   claim if succeeds { @has(result) and not (old self).has(result) }
   claim if succeeds {
@@ -161,7 +167,7 @@ pub fn SampleHeap.store(edit self, array: Handle, offset: Int, bytes: [u8]) fail
   }
 
   claim if succeeds { @has(array) and @links(array) == (old self).links(array) }
-  claim has_changed_only(old self, self, array)
+  claim has_changed_only(old self, self, array) and @used_bytes() == (old self).used_bytes()
 
   object = @find(array)
   address = sample_address(object, offset, bytes.size)
@@ -198,7 +204,7 @@ pub fn SampleHeap.set_link(edit self, array: Handle, index: Int, target: Handle?
   // It changes that link, and nothing else.
   claim if succeeds { @links(array) == was.with_item_at(index, target) }
   claim if succeeds { @has(array) and @samples(array) == (old self).samples(array) }
-  claim has_changed_only(old self, self, array)
+  claim has_changed_only(old self, self, array) and @used_bytes() == (old self).used_bytes()
 
   address = link_address(@find(array), index)
   word = if target is some(handle) { link_to(handle.slot, @find(handle)) } else { 0 }
@@ -209,7 +215,12 @@ pub fn SampleHeap.set_link(edit self, array: Handle, index: Int, target: Handle?
 // The address space that's taken, including padding and garbage.
 pub fn SampleHeap.used_bytes(self) -> Size { @memory.top }
 
-pub fn SampleHeap.free_bytes(self) -> Size { @memory.capacity() - @memory.top }
+pub fn SampleHeap.free_bytes(self) -> Size {
+  // `allocate` goes by this, so it has to count every byte of the pages that isn't in use.
+  claim @used_bytes() + result == @memory.table.frames.size * @memory.page_size
+
+  @memory.capacity() - @memory.top
+}
 
 // The physical page behind each mapped page, in order of address.
 pub fn SampleHeap.mapped_frames(self) -> [Int] {

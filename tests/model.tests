@@ -103,6 +103,7 @@ fn expect_agreement(heap: SampleHeap, model: Model) {
   }
 
   expect heap.used_bytes() == model.top
+  expect heap.free_bytes() == model.frames.size * model.page_size - model.top
   expect heap.mapped_frames().size == model.top.ceil_div(model.page_size)
   frames = heap.mapped_frames().list() + heap.free_frames().list()
   expect frames == model.frames
