@@ -146,6 +146,7 @@ pub fn SampleHeap.load(self, array: Handle, offset: Int, edit into: [u8]) fails 
   claim never panics
   claim succeeds == (@has(array) and 0 <= offset <= @samples(array).size - into.size)
   claim if succeeds { into == @samples(array)[offset..offset + into.size] }
+  claim if fails { into == old into }
 
   object = @find(array)
   address = sample_address(object, offset, into.size)

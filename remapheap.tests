@@ -12,12 +12,12 @@ test "an array starts as zeros, and keeps what's stored in it" {
 }
 
 test "an access outside an array is refused, and changes nothing" {
-  var heap = SampleHeap(1), two = [u8(0); 2]
+  var heap = SampleHeap(1), two = [u8(9); 2]
   array = heap.allocate(5, links: 1)
   offset = each(-1, 4, 5, Int.max_value(), Int.min_value())
   expect heap.store(array, offset, [7, 7]) fails :out_of_range
   expect heap.load(array, offset, edit two) fails :out_of_range
-  expect contents(heap, array) == [0, 0, 0, 0, 0]
+  expect contents(heap, array) == [0, 0, 0, 0, 0] and two == [9, 9]
 
   index = each(-1, 1, Int.max_value())
   expect heap.link(array, index) fails :out_of_range
