@@ -49,6 +49,11 @@ pub fn SampleHeap.collect(edit self, roots: [Handle], policy: Policy = Policy {}
     }
   }
 
+  // What it frees is freed for good, so `allocate` can't hand out the same handle again.
+  claim every array: Handle {
+    if (old self).has(array) and not @has(array) { @has_freed(array) }
+  }
+
   // Every survivor keeps its size, and its samples and links read the same afterward.
   claim every array: Handle {
     if @has(array) {
