@@ -1,21 +1,7 @@
 # Notes
 
 ## Open questions about the spec
-- **Should a handle from another heap be refused?** It isn't. Every heap gives out the same series
-  of handles, so a program with two heaps that mixes them up reads or overwrites the wrong array, or
-  keeps the wrong one in a collection, with no warning. To refuse it, each heap would need an id.
-  Either the caller passes one, or the package draws one from `Random`, and then a heap can no
-  longer be made in pure code, such as a parallel loop. Neither tells a heap from its copy.
-- **Should the largest arrays get `max_total_padding` first?** It's handed out in order of address,
-  so a tight one can run out before it gets to them. With a total of 4,096, an array of 100 KB can
-  take 4,000, and then one of 1 GiB that needs 200 is copied whole. Putting the largest first would
-  need a pass to plan the whole heap before anything moves.
-- **Is the padding allowance for each array, or for a whole collection?** A caller can set both: a
-  percentage of each array's own size, and a total in bytes. The total has no limit by default.
-- **What do remapping and copying cost?** The spec gives no figures, so the caller sets them. The
-  unit is the time that it takes to copy one byte.
-- **What is a sample?** Instruments differ, so an array holds plain bytes, and the caller chooses
-  how many make a sample.
+None.
 
 ## Rules that must always hold
 1. Every sample that survives a collection reads the same afterward, even on a page that two
@@ -27,8 +13,20 @@
 4. No physical page is ever lost or mapped twice.
 5. A collection never makes the heap bigger, and works even when the heap is full.
 6. The report says what really happened: the bytes copied, the pages remapped and the padding.
+7. A handle never reads, changes, links to or keeps alive an array in a heap with a different id.
+8. A call that's refused for such a handle changes nothing, in the heap or in the caller's buffer.
+9. A heap's id makes no difference to its own samples, addresses or reports.
 
 ## Other rules that a user would notice
+- The caller chooses a heap's id, which is 0 by default and never changes, so a heap can be made in
+  pure code. Heaps with the same id aren't told apart, and a copy of a heap keeps its id.
+- Handles of different ids are never equal, whether they came from `allocate` or from `link`.
+- If a call has several things wrong, `:wrong_heap` wins, so that catching `:freed` can't hide a
+  mix-up. Then comes a freed array, then a place outside it, and then a link's freed target.
+- An array holds plain bytes, and the caller chooses how many make a sample.
+- The caller sets the costs of remapping, in units of the time that it takes to copy one byte.
+- The padding allowance is both for each array and in total. The total is handed out in order of
+  address, whatever the arrays' sizes.
 - Arrays keep their order in memory. Each starts on a multiple of 8, and takes at least 8 bytes.
 - The size that the costs, the allowance and `bytes_copied` go by includes an array's links, and is
   rounded up to a multiple of 8.
