@@ -22,8 +22,8 @@ pub data Report {
   pages_freed: Size = 0,
 }
 
-// Frees every array that `roots` don't lead to, and compacts the rest. If a root has already been
-// freed, this fails and changes nothing.
+// Frees every array that `roots` don't lead to, and compacts the rest. If a root is from another
+// heap or has already been freed, this fails and changes nothing.
 pub fn SampleHeap.collect(edit self, roots: [Handle], policy: Policy = Policy {}) -> Report
     fails Problem {
   claim fails == roots.any(root => not (old self).has(root))

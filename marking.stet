@@ -15,6 +15,10 @@ fn SampleHeap.mark(self, roots: [Handle]) -> List<u64> fails Problem {
     invariant every earlier in roots[..i] { @has(earlier) and is_marked(marks, earlier.slot) }
     invariant @is_marking(roots, marks, pending, none)
 
+    // A freed root mustn't hide a later one from another heap. Looking ahead only on the way to a
+    // failure saves a pass over the roots.
+    if not @has(root) and roots[i..].any(later => @is_foreign(later)) { fail :wrong_heap }
+
     link = link_to(root.slot, @find(root))
     proof root_is_reachable(self, roots, i)
     spec (had_marks, had_pending) = (marks, pending)

@@ -27,8 +27,8 @@ import ./planner { Plan, Planner, Tally }
 pub type PageSize = memory.PageSize
 
 // Refers to an array, wherever it moves to. Once the array is freed, its handle finds nothing.
-// Nothing ties a handle to one heap, so use it only with the heap that it came from.
-pub type Handle { slot: Size, serial: Size }
+// It belongs to the id of the heap that gave it out, and a heap with another id refuses it.
+pub type Handle { heap_id: Size, slot: Size, serial: Size }
 
 pub Handle is Equal
 
@@ -37,13 +37,14 @@ pub table Problem | message: Str {
   out_of_memory   | "the heap has no room for the array"
   freed           | "the array has been freed"
   out_of_range    | "that's outside the array"
+  wrong_heap      | "the handle is from another heap"
 }
 
 Problem is Shown {
   fn text(self) -> Text { @message }
 }
 
-pub type SampleHeap { memory: Memory, arrays: Catalog = Catalog {} }
+pub type SampleHeap { id: Size, memory: Memory, arrays: Catalog = Catalog {} }
   claim @arrays.is_consistent(@memory.top)
   claim has_sound_links(@arrays, @memory)
   // The page table lists each frame once, so this says that no call loses one.
@@ -70,7 +71,9 @@ pub proof fn arrays_never_overlap(heap: SampleHeap, a: Handle, b: Handle) {
   catalog.entry_is_inside(heap.arrays, heap.memory.top, a.slot)
 }
 
-pub fn SampleHeap.new(page_count: Size, page_size: PageSize = 4096) -> SampleHeap fails Problem {
+// Heaps are told apart only by `id`, so give each its own. A copy of a heap keeps its id.
+pub fn SampleHeap.new(page_count: Size, page_size: PageSize = 4096, id: Size = 0) -> SampleHeap
+    fails Problem {
   claim succeeds == (page_count * page_size <= 1 << 48)
   claim if succeeds {
     result.used_bytes() == 0 and result.free_bytes() == page_count * page_size
@@ -80,8 +83,10 @@ pub fn SampleHeap.new(page_count: Size, page_size: PageSize = 4096) -> SampleHea
   claim if succeeds { result.memory.page_size == page_size }
 
   if page_count > memory.max_capacity / page_size { fail :too_large }
-  SampleHeap { memory: Memory(page_count, page_size) }
+  SampleHeap { id, memory: Memory(page_count, page_size) }
 }
+
+pub fn SampleHeap.id(self) -> Size { @id }
 
 // Adds an array of `size` zero bytes, with `links` empty links to other arrays. It never
 // collects, so if it fails with :out_of_memory, call `collect` and try again.
@@ -115,11 +120,13 @@ pub fn SampleHeap.allocate(edit self, size: Size, links: Size = 0) -> Handle fai
   slot = @arrays.add(address, links, size)
   proof new_array_is_blank(old self, @arrays, @memory, slot, links, size)
   proof others_read_the_same(old self, self, slot)
-  Handle { slot, serial: @arrays.last_serial }
+  Handle { heap_id: @id, slot, serial: @arrays.last_serial }
 }
 
-// Whether the array hasn't been freed.
-pub fn SampleHeap.has(self, array: Handle) -> Bool { @arrays.has(array.slot, array.serial) }
+// Whether the array is from this heap, and hasn't been freed.
+pub fn SampleHeap.has(self, array: Handle) -> Bool {
+  not @is_foreign(array) and @arrays.has(array.slot, array.serial)
+}
 
 // The array's size in bytes, not counting its links.
 pub fn SampleHeap.size_of(self, array: Handle) -> Size fails Problem {
@@ -191,7 +198,7 @@ pub fn SampleHeap.link(self, array: Handle, index: Int) -> Handle? fails Problem
   link = @memory.load_word(link_address(@find(array), index))
   proof link_is_sound(self, array.slot, index)
   slot = try target_of(link)
-  Handle { slot, serial: @arrays.groups[group_of(slot)].serial }
+  Handle { heap_id: @id, slot, serial: @arrays.groups[group_of(slot)].serial }
 }
 
 // Points a link at `target`, or empties it.
@@ -206,6 +213,9 @@ pub fn SampleHeap.set_link(edit self, array: Handle, index: Int, target: Handle?
   claim if succeeds { @links(array) == was.with_item_at(index, target) }
   claim if succeeds { @has(array) and @samples(array) == (old self).samples(array) }
   claim has_changed_only(old self, self, array) and @used_bytes() == (old self).used_bytes()
+
+  // This comes first, so that no other failure can hide it.
+  if target is some(handle) and @is_foreign(handle) { fail :wrong_heap }
 
   address = link_address(@find(array), index)
   word = if target is some(handle) { link_to(handle.slot, @find(handle)) } else { 0 }
@@ -238,11 +248,14 @@ pub fn SampleHeap.free_frames(self) -> [Int] {
   @memory.table.frames[@memory.mapped_pages()..]
 }
 
+fn SampleHeap.is_foreign(self, array: Handle) -> Bool { array.heap_id != @id }
+
 inline fn SampleHeap.find(self, array: Handle) -> Object fails Problem {
   claim succeeds == @has(array)
   claim if succeeds { result.entry() == @arrays.entry(array.slot) }
   claim if succeeds { result.entry().is_within(0, @memory.top) }
 
+  if @is_foreign(array) { fail :wrong_heap }
   if not @has(array) { fail :freed }
   proof catalog.entry_is_inside(@arrays, @memory.top, array.slot)
   @arrays.object(array.slot)
@@ -284,7 +297,7 @@ spec fn SampleHeap.samples(self, array: Handle) -> [u8] {
 
 // All that `link` can read from an array.
 spec fn SampleHeap.links(self, array: Handle) -> [Handle?] {
-  handles_in(@arrays, words_in(@memory, @arrays.entry(array.slot)))
+  handles_in(@id, @arrays, words_in(@memory, @arrays.entry(array.slot)))
 }
 
 // The handle finds nothing, and `allocate` will never return it.

@@ -242,4 +242,7 @@ test "a long chain of links doesn't overflow the stack" {
   expect heap.collect([head]) == Report { arrays_unmoved: 100_001 }
 }
 
-test "a problem has a message for people" { expect "{Problem.freed}" == "the array has been freed" }
+test "a problem has a message for people" {
+  expect "{Problem.freed}" == "the array has been freed"
+  expect "{Problem.wrong_heap}" == "the handle is from another heap"
+}

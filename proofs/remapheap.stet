@@ -26,18 +26,18 @@ spec fn words_in(pages: Memory, entry: Entry) -> [u64] {
 
 spec fn slot_in(word: u64) -> Int { Int(word / 2) - 1 }
 
-spec fn handle_in(arrays: Catalog, word: u64) -> Handle? {
+spec fn handle_in(heap_id: Size, arrays: Catalog, word: u64) -> Handle? {
   slot = slot_in(word)
-  if arrays.holds(slot) { Handle { slot, serial: arrays.serial_of(slot) } } else { none }
+  if arrays.holds(slot) { Handle { heap_id, slot, serial: arrays.serial_of(slot) } } else { none }
 }
 
-spec fn handles_in(arrays: Catalog, words: [u64]) -> [Handle?] {
+spec fn handles_in(heap_id: Size, arrays: Catalog, words: [u64]) -> [Handle?] {
   opaque
 
   claim result.size == words.size
-    and every i, link in result { link == handle_in(arrays, words[i]) }
+    and every i, link in result { link == handle_in(heap_id, arrays, words[i]) }
 
-  words.map(word => handle_in(arrays, word))
+  words.map(word => handle_in(heap_id, arrays, word))
 }
 
 // A link is empty, or is what `link_to` gives for an array that's still there.
@@ -147,8 +147,10 @@ proof fn links_read_the_same(before: SampleHeap, after: SampleHeap, array: Handl
 }
 
 proof fn others_read_the_same(before: SampleHeap, after: SampleHeap, slot: Size) {
-  require keeps_others(before, after.arrays, after.memory, slot)
-  claim has_changed_only(before, after, Handle { slot, serial: after.arrays.serial_of(slot) })
+  require keeps_others(before, after.arrays, after.memory, slot), after.id == before.id
+
+  spec changed = Handle { heap_id: after.id, slot, serial: after.arrays.serial_of(slot) }
+  claim has_changed_only(before, after, changed)
 
   prove every other: Handle {
     if other.slot != slot and before.has(other) { reads_the_same(before, after, other) }
