@@ -222,8 +222,21 @@ fn collect(edit heap: SampleHeap, edit model: Model, edit rng: random.Rng) -> Re
 
 // Takes random steps, and returns each collection's report.
 fn run(seed: u32, page_size: PageSize, steps: Int, pages_per_unit: Int = 1) -> List<Report> {
+  run_with_id(0, seed, page_size, steps, pages_per_unit).reports
+}
+
+type Outcome { heap: SampleHeap, model: Model, reports: List<Report> }
+
+// The model isn't told the id, since that should make no difference.
+fn run_with_id(
+  heap_id: Size,
+  seed: u32,
+  page_size: PageSize,
+  steps: Int,
+  pages_per_unit: Int = 1,
+) -> Outcome {
   frames = List.filled_by(units_in_heap * pages_per_unit, frame => frame)
-  var heap = SampleHeap(frames.size, page_size)
+  var heap = SampleHeap(frames.size, page_size, heap_id)
   var model = Model { page_size, unit: pages_per_unit * page_size, frames }
   var rng = random.new(seed), reports = List<Report>()
   for _ in 0..steps {
@@ -237,13 +250,55 @@ fn run(seed: u32, page_size: PageSize, steps: Int, pages_per_unit: Int = 1) -> L
   }
 
   reports.push(collect(edit heap, edit model, edit rng))
-  reports
+  Outcome { heap, model, reports }
+}
+
+// Passes another heap's handle to every call, beside handles that may be freed and places that may
+// be outside the array.
+fn expect_refusals(edit heap: SampleHeap, model: Model, edit rng: random.Rng, foreign: Handle) {
+  place = rng.between(-1, 3)
+  var buffer = [u8(7); 2]
+  expect not heap.has(foreign)
+  expect heap.size_of(foreign) fails :wrong_heap
+  expect heap.link_count(foreign) fails :wrong_heap
+  expect heap.address_of(foreign) fails :wrong_heap
+  expect heap.store(foreign, place, buffer) fails :wrong_heap
+  expect heap.load(foreign, place, edit buffer) fails :wrong_heap
+  expect buffer == [7, 7]
+  expect heap.link(foreign, place) fails :wrong_heap
+
+  var handles = List.filled_by(rng.below(4), _ => model.arrays[rng.below(model.arrays.size)].handle)
+  for own in handles {
+    expect heap.set_link(foreign, place, own) fails :wrong_heap
+    expect heap.set_link(own, place, foreign) fails :wrong_heap
+  }
+
+  handles.insert(rng.below(handles.size + 1), foreign)
+  expect heap.collect(handles) fails :wrong_heap
 }
 
 type PageShift = Int where 3 <= it <= 7
 
 test "the heap agrees with a plain model" (seed: u32, shift: PageShift) {
   expect not run(seed, 1 << shift, steps: 150).is_empty()
+}
+
+test "heaps that differ only in id agree with it, and refuse each other's handles" (
+  seed: u32,
+  id: Size,
+) {
+  other_id = if id == 0 { 1 << 56 } else { id - 1 }
+  var ours = run_with_id(id, seed, page_size: 64, steps: 100), rng = random.new(seed)
+  theirs = run_with_id(other_id, seed, page_size: 64, steps: 100)
+  expect ours.reports == theirs.reports
+
+  for i, array in theirs.model.arrays {
+    expect array.handle != ours.model.arrays[i].handle
+    expect_refusals(edit ours.heap, ours.model, edit rng, array.handle)
+  }
+
+  expect_agreement(ours.heap, ours.model)
+  expect ours.heap.id() == id and theirs.heap.id() == other_id
 }
 
 test "it agrees on pages of a real size" (seed: u32) {
