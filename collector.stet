@@ -27,6 +27,7 @@ pub data Report {
 pub fn SampleHeap.collect(edit self, roots: [Handle], policy: Policy = Policy {}) -> Report
     fails Problem {
   claim fails == roots.any(root => not (old self).has(root))
+  claim (fails :wrong_heap) == roots.any(root => root.heap_id != @id)
   claim if fails { identical(self, old self) } else { roots.all(root => @has(root)) }
   claim @memory.top <= old @memory.top
 

@@ -5,6 +5,7 @@ part of remapheap
 // Returns, for each group, the bits of the arrays that the roots lead to.
 fn SampleHeap.mark(self, roots: [Handle]) -> List<u64> fails Problem {
   claim fails == roots.any(root => not @has(root))
+  claim (fails :wrong_heap) == roots.any(root => root.heap_id != @id)
   claim if succeeds {
     @are_sound_marks(roots, result) and @is_closed(roots, result)
   }

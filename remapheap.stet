@@ -51,6 +51,7 @@ pub type SampleHeap { id: Size, memory: Memory, arrays: Catalog = Catalog {} }
   claim every method {
     @memory.capacity() == (old @memory).capacity() and @memory.page_size == old @memory.page_size
   }
+  claim every method { @id == old @id }
   // A freed array's handle stays dead, whatever is called afterward.
   claim every method {
     every array: Handle {
@@ -71,6 +72,12 @@ pub proof fn arrays_never_overlap(heap: SampleHeap, a: Handle, b: Handle) {
   catalog.entry_is_inside(heap.arrays, heap.memory.top, a.slot)
 }
 
+// Whatever a handle finds in one heap, it finds nothing in a heap with another id.
+pub proof fn heaps_share_no_handle(a: SampleHeap, b: SampleHeap, in_a: Handle, in_b: Handle) {
+  require a.id() != b.id(), a.has(in_a)
+  claim not b.has(in_a) and if b.has(in_b) { in_a != in_b }
+}
+
 // Heaps are told apart only by `id`, so give each its own. A copy of a heap keeps its id.
 pub fn SampleHeap.new(page_count: Size, page_size: PageSize = 4096, id: Size = 0) -> SampleHeap
     fails Problem {
@@ -81,6 +88,8 @@ pub fn SampleHeap.new(page_count: Size, page_size: PageSize = 4096, id: Size = 0
 
   // The rule on remapping goes by this page size, so it has to be the one that was asked for.
   claim if succeeds { result.memory.page_size == page_size }
+
+  claim if succeeds { result.id() == id }
 
   if page_count > memory.max_capacity / page_size { fail :too_large }
   SampleHeap { id, memory: Memory(page_count, page_size) }
@@ -93,6 +102,7 @@ pub fn SampleHeap.id(self) -> Size { @id }
 pub fn SampleHeap.allocate(edit self, size: Size, links: Size = 0) -> Handle fails Problem {
   claim succeeds == (catalog.space_for(links, size) <= (old self).free_bytes())
   claim if fails { identical(self, old self) }
+  claim if succeeds { result.heap_id == @id }
 
   // It goes at the top, and takes no more room than it needs.
   claim if succeeds {
@@ -131,12 +141,14 @@ pub fn SampleHeap.has(self, array: Handle) -> Bool {
 // The array's size in bytes, not counting its links.
 pub fn SampleHeap.size_of(self, array: Handle) -> Size fails Problem {
   claim succeeds == @has(array) and if succeeds { result == @samples(array).size }
+  claim (fails :wrong_heap) == (array.heap_id != @id)
 
   @find(array).size
 }
 
 pub fn SampleHeap.link_count(self, array: Handle) -> Size fails Problem {
   claim succeeds == @has(array) and if succeeds { result == @links(array).size }
+  claim (fails :wrong_heap) == (array.heap_id != @id)
 
   @find(array).link_count
 }
@@ -144,6 +156,7 @@ pub fn SampleHeap.link_count(self, array: Handle) -> Size fails Problem {
 // The virtual address where the array starts. Its links come first, and take 8 bytes each.
 pub fn SampleHeap.address_of(self, array: Handle) -> Size fails Problem {
   claim succeeds == @has(array) and if succeeds { result == @arrays.entry(array.slot).address }
+  claim (fails :wrong_heap) == (array.heap_id != @id)
 
   @find(array).address
 }
@@ -152,6 +165,7 @@ pub fn SampleHeap.address_of(self, array: Handle) -> Size fails Problem {
 pub fn SampleHeap.load(self, array: Handle, offset: Int, edit into: [u8]) fails Problem {
   claim never panics
   claim succeeds == (@has(array) and 0 <= offset <= @samples(array).size - into.size)
+  claim (fails :wrong_heap) == (array.heap_id != @id)
   claim if succeeds { into == @samples(array)[offset..offset + into.size] }
   claim if fails { into == old into }
 
@@ -167,6 +181,7 @@ pub fn SampleHeap.store(edit self, array: Handle, offset: Int, bytes: [u8]) fail
   spec was = (old self).samples(array)
   claim never panics
   claim succeeds == ((old self).has(array) and 0 <= offset <= was.size - bytes.size)
+  claim (fails :wrong_heap) == (array.heap_id != @id)
   claim if fails { identical(self, old self) }
 
   // It changes those samples, and nothing else.
@@ -192,8 +207,9 @@ pub fn SampleHeap.store(edit self, array: Handle, offset: Int, bytes: [u8]) fail
 pub fn SampleHeap.link(self, array: Handle, index: Int) -> Handle? fails Problem {
   claim never panics
   claim succeeds == (@has(array) and 0 <= index < @links(array).size)
+  claim (fails :wrong_heap) == (array.heap_id != @id)
   claim if succeeds { result == @links(array)[index] }
-  claim if succeeds and result is some(target) { @has(target) }
+  claim if succeeds and result is some(target) { @has(target) and target.heap_id == @id }
 
   link = @memory.load_word(link_address(@find(array), index))
   proof link_is_sound(self, array.slot, index)
@@ -207,6 +223,8 @@ pub fn SampleHeap.set_link(edit self, array: Handle, index: Int, target: Handle?
   spec is_target_there = if target is some(handle) { (old self).has(handle) } else { true }
   claim never panics
   claim succeeds == ((old self).has(array) and 0 <= index < was.size and is_target_there)
+  claim (fails :wrong_heap)
+    == (array.heap_id != @id or (target is some(handle) and handle.heap_id != @id))
   claim if fails { identical(self, old self) }
 
   // It changes that link, and nothing else.
@@ -252,6 +270,7 @@ fn SampleHeap.is_foreign(self, array: Handle) -> Bool { array.heap_id != @id }
 
 inline fn SampleHeap.find(self, array: Handle) -> Object fails Problem {
   claim succeeds == @has(array)
+  claim (fails :wrong_heap) == (array.heap_id != @id)
   claim if succeeds { result.entry() == @arrays.entry(array.slot) }
   claim if succeeds { result.entry().is_within(0, @memory.top) }
 

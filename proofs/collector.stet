@@ -479,6 +479,7 @@ proof fn survivors_read_the_same(
 ) {
   require before.are_sound_marks(roots, marks), before.is_closed(roots, marks)
   require has_kept_marked(before.arrays, before.memory, marks, after.arrays, after.memory)
+  require after.id == before.id
   claim every array: Handle {
     after.has(array) == (before.has(array) and before.is_reachable(roots, array.slot))
   }
