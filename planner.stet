@@ -19,7 +19,8 @@ pub data Policy {
   cost_per_page: Size = 256,
   // The most padding that an array may have, as a share of its own size.
   padding_percent: Percent = 5,
-  // The most padding in the whole heap, in bytes. Arrays get it in order of address.
+  // The most padding in the whole heap, in bytes. Arrays get it in order of address, so a tight
+  // total can run out before the largest. A page for each survivor of a page or more is enough.
   max_total_padding: Size? = none,
 }
 
@@ -189,6 +190,25 @@ pub spec fn Plan.placed(self) -> [Entry] {
 pub spec fn Plan.placed_at(self, n: Int) -> Entry {
   survivor = @survivors.get(n) else catalog.no_entry()
   Entry { ..survivor, address: @tally(n + 1).top - survivor.space() }
+}
+
+// With a total of one page for each survivor that takes a page or more, the first `count` survivors
+// are placed just as they would be with no total.
+pub proof fn a_page_each_is_enough(plan: Plan, count: Int) {
+  require plan.policy.max_total_padding is some(total)
+    and total >= a_page_each(plan.survivors, plan.page_size)
+  require 0 <= count <= plan.survivors.size
+  decreases count
+
+  spec unlimited = Plan { ..plan, policy: Policy { ..plan.policy, max_total_padding: none } }
+  claim plan.tally(count) == unlimited.tally(count)
+  claim plan.tally(count).padding <= a_page_each(plan.survivors[..count], plan.page_size)
+
+  if count > 0 { a_page_each_is_enough(plan, count - 1) }
+}
+
+spec fn a_page_each(survivors: [Entry], page_size: PageSize) -> Int {
+  survivors.sum(survivor => if survivor.space() >= page_size { page_size } else { 0 })
 }
 
 // Each remapped array has saved at least the time that it takes to copy a byte.
