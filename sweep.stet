@@ -245,7 +245,6 @@ inline fn Sweep.slide_runs(
     left = masks.clear_first_set_bit(left)
   }
 
-  proof bit_sets.take_first(kept, left, done)
   spec unended = starts
   starts[runs] = RunStart { to: u16(words), rank: u16(done) }
   proof runs_end(unended, starts, runs, goal, base, was.address, done)

@@ -33,7 +33,6 @@ proof fn survivors_are_laid_out(
     index = arrays.order[count - 1]
     group = arrays.groups[index]
     prove group.live != 0 by { unfold arrays.lists_each_group_once() }
-    prove bit_sets.is_subset(marks[index], group.live) by { unfold are_subsets(marks, arrays) }
     catalog.group_is_inside(arrays, top, index)
     survivors_are_laid_out(
       arrays,

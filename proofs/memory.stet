@@ -43,9 +43,6 @@ proof fn run_is_exclusive(memory: Memory, start: Int, length: Int) {
   require 0 <= start, 0 < length, start + length <= memory.capacity()
   require start % memory.page_size + length <= memory.page_size
   claim memory.is_run(start, length)
-
-  (table, page_size) = (memory.table, memory.page_size)
-  prove every a in 0..memory.capacity() { 0 <= location(table, page_size, a) < memory.capacity() }
 }
 
 proof fn run_is_settled(memory: Memory, queue: CopyQueue, limit: Int, start: Int, length: Int) {

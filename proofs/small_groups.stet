@@ -110,7 +110,6 @@ proof fn group_comes_next(
   claim every n in base..base + count { survivors[n].space() <= catalog.max_member_footprint }
 
   bit_sets.all_is_left(kept)
-  bit_sets.count_of_rest(live, kept, group_size)
   entries = was.entries(count_below(live, group_size), all)
   picked_are_laid_out(entries, live, kept, group_size, was.address, was.address + was.extent)
 }
