@@ -18,9 +18,12 @@ fn SampleHeap.mark(self, roots: [Handle]) -> List<u64> fails Problem {
 
     // A freed root mustn't hide a later one from another heap. Looking ahead only on the way to a
     // failure saves a pass over the roots.
-    if not @has(root) and roots[i..].any(later => @is_foreign(later)) { fail :wrong_heap }
+    object = @find(root) catch problem {
+      if roots[i..].any(later => @is_foreign(later)) { fail :wrong_heap }
+      fail problem
+    }
 
-    link = link_to(root.slot, @find(root))
+    link = link_to(root.slot, object)
     proof root_is_reachable(self, roots, i)
     spec (had_marks, had_pending) = (marks, pending)
     follow(link, edit marks, edit pending)
