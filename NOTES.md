@@ -16,13 +16,18 @@ None.
 7. A handle never reads, changes, links to or keeps alive an array in a heap with a different id.
 8. A call that's refused for such a handle changes nothing, in the heap or in the caller's buffer.
 9. A heap's id makes no difference to its own samples, addresses or reports.
+10. A resize changes no link, and no sample but those that it cuts off, even on a shared page. Every
+    sample that it adds reads as zero, and a refused resize changes nothing.
+11. The resized array is never moved or copied. Rules 3 and 6 cover the arrays that it pushes.
+12. After any mix of resizes and other calls, no arrays overlap, and all the rules above still hold.
 
 ## Other rules that a user would notice
 - The caller chooses a heap's id, which is 0 by default and never changes, so a heap can be made in
   pure code. Heaps with the same id aren't told apart, and a copy of a heap keeps its id.
 - Handles of different ids are never equal, whether they came from `allocate` or from `link`.
 - If a call has several things wrong, `:wrong_heap` wins, so that catching `:freed` can't hide a
-  mix-up. Then comes a freed array, then a place outside it, and then a link's freed target.
+  mix-up. Then comes a freed array, then a place outside it, and then a link's freed target. A
+  resize's lack of room comes last.
 - An array holds plain bytes, and the caller chooses how many make a sample.
 - The caller sets the costs of remapping, in units of the time that it takes to copy one byte.
 - The padding allowance is both for each array and in total. The total is handed out in order of
@@ -32,8 +37,14 @@ None.
   rounded up to a multiple of 8.
 - If remapping and copying cost the same, the array is copied.
 - Both ragged edges of a remapped array are copied, whether or not a neighbor shares their pages.
-- An array that's worth remapping stays where it is if the gap below it is under a page and fits
-  the allowance. That gap counts as padding.
-- `padding_bytes` is all the padding in the heap after the collection, and not just what it added.
+- In a collection, an array that's worth remapping stays where it is if the gap below it is under a
+  page and fits the allowance. That gap counts as padding, even if a trim left it.
+- A collection's `padding_bytes` is all the padding in the heap afterward. A resize's is only the
+  padding in front of the arrays that it moved, and its `max_total_padding` limits just that.
+- A growing array pushes up those in its way, including garbage, as far as the first that starts at
+  or after the new end of the one before it. So it uses up old padding as it does any other gap.
+- A resize never collects, and doesn't give up padding to make things fit.
+- The bytes in use end where the last array ends, even if that's garbage. Trimming any other array
+  leaves a gap, whose pages stay mapped until a collection.
 - Collecting again with the same roots and policy moves nothing.
 - A heap can't be larger than 2^48 bytes, which is the most that Stet's List holds.
