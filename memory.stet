@@ -268,8 +268,36 @@ pub fn Memory.remap_down(
   pages
 }
 
+// Moves bytes to a higher address by copying them at once. The two ranges may overlap.
+pub fn Memory.copy_up(edit self, from: ByteCount, to: ByteCount, size: ByteCount) {
+  require from <= to, to + size <= @top
+
+  // Going downward means that no byte is overwritten before it has been copied.
+  var left = size
+  while left > 0 {
+    length = min(left, min(@offset_of(from + left - 1), @offset_of(to + left - 1)) + 1)
+    left -= length
+    @physical.copy_items(@translate(from + left), @translate(to + left), length)
+  }
+}
+
+// Like `remap_down`, but toward higher addresses, and its edges are copied at once.
+pub fn Memory.remap_up(edit self, from: ByteCount, to: ByteCount, size: ByteCount) -> Size {
+  require from <= to, to + size <= @top, from % @page_size == to % @page_size
+
+  head = min(size, (@page_size - @offset_of(from)) % @page_size)
+  pages = @page_of(size - head)
+  tail_start = head + pages * @page_size
+
+  // In a short move, each part lands where the one above it was, so the order matters.
+  @copy_up(from + tail_start, to + tail_start, size - tail_start)
+  if pages > 0 { @remap_pages(from + head, to + head, pages) }
+  @copy_up(from, to, head)
+  pages
+}
+
 fn Memory.remap_pages(edit self, from: ByteCount, to: ByteCount, count: Size) {
-  require to <= from, from + count * @page_size <= @top
+  require max(from, to) + count * @page_size <= @top
   proved require from % @page_size == 0 and to % @page_size == 0
   claim @top == old @top and @page_size == old @page_size and @physical == old @physical
   claim has_slid(old @table.frames, @table.frames, from / @page_size, to / @page_size, count)
@@ -277,7 +305,12 @@ fn Memory.remap_pages(edit self, from: ByteCount, to: ByteCount, count: Size) {
 
   (source, target) = (@page_of(from), @page_of(to))
   proof quotient_bound(@high_water, @page_size, source + count)
-  @table.slide_down(source, target, count)
+  if target <= source {
+    @table.slide_down(source, target, count)
+  } else {
+    @table.slide_up(source, target, count)
+  }
+
   @remapped = proof_only(Total { pages: @remapped.pages + count })
 }
 

@@ -140,3 +140,34 @@ test "remapping writes only the ragged edges to physical memory" {
   for at, byte in memory.physical { changed += Int(byte != original.physical[at]) }
   expect changed == 4 + 5
 }
+
+test "copying upward moves any range, and leaves its neighbors and the page table alone" {
+  original = numbered_memory()
+  for to in 0..=50 {
+    for from in 0..=to {
+      for size in [0, 1, 15, 16, 17, 40, test_capacity - to] {
+        var memory = copy original
+        memory.copy_up(from, to, size)
+        expect memory.has_moved(from, to, size)
+        expect memory.table.frames == original.table.frames
+      }
+    }
+  }
+}
+
+test "remapping upward moves any range, and writes no more than its ragged edges" {
+  original = numbered_memory()
+  for to in 0..=test_capacity {
+    for from in to % test_page_size..=to by test_page_size {
+      for size in 0..=test_capacity - to {
+        var memory = copy original, changed = 0
+        pages = memory.remap_up(from, to, size)
+        expect memory.has_moved(from, to, size)
+        expect pages == max((from + size) / test_page_size - from.ceil_div(test_page_size), 0)
+
+        for at, byte in memory.physical { changed += Int(byte != original.physical[at]) }
+        expect changed <= size - pages * test_page_size
+      }
+    }
+  }
+}

@@ -29,6 +29,15 @@ pub fn PageTable.slide_down(edit self, from: Size, to: Size, count: Size) {
   if to + count <= from { @exchange_runs(from, to, count) } else { @swap_in_turn(from, to, count) }
 }
 
+// The same, toward higher pages.
+pub fn PageTable.slide_up(edit self, from: Size, to: Size, count: Size) {
+  require from <= to, to + count <= @frames.size
+  claim has_slid(old @frames, @frames, from, to, count)
+
+  if from + count <= to { return @exchange_runs(to, from, count) }
+  for i in reverse 0..count { @frames.swap(to + i, from + i) }
+}
+
 fn PageTable.swap_in_turn(edit self, from: Size, to: Size, count: Size) {
   require to <= from, from + count <= @frames.size
   claim has_slid(old @frames, @frames, from, to, count)
@@ -76,7 +85,7 @@ simd fn exchange_on_one_core(edit a: [Int], edit b: [Int]) {
 pub spec fn has_slid(before: [Int], after: [Int], from: Size, to: Size, count: Size) -> Bool {
   after.size == before.size
     and from + count <= before.size
-    and to <= from
+    and to + count <= before.size
     and (every i in 0..count { after[to + i] == before[from + i] })
     and every page, frame in after {
       to <= page < to + count or from <= page < from + count or frame == before[page]

@@ -18,3 +18,13 @@ test "a long slide, which cores share, is the same as swapping entries one by on
   for i in 0..count { expected.swap(5 + i, from + i) }
   expect table.frames == expected
 }
+
+test "a slide upward is the same as swapping entries one by one, from the last" {
+  count = each(0, 3, 5 * entries_per_pass + 3)
+  to = 5 + each(0, 1, count / 2, count, count + 1)
+  var table = PageTable.new(to + count + 2), expected = copy table.frames
+  table.slide_up(from: 5, to, count)
+  for i in reverse 0..count { expected.swap(5 + i, to + i) }
+  expect table.frames == expected
+  expect table.frames[to..to + count] == List.filled_by(count, i => 5 + i)
+}
