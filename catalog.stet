@@ -3,10 +3,13 @@
 // Most arrays are small, so up to 64 that were allocated in a row share a group, and each needs
 // only 8 bytes of its own. A collection marks a group in one word, and if all of the group survives
 // or all of it is freed, doesn't have to look at its members. A large array has a group to itself.
+//
+// Handles and links name an array by its place in its group, so it can't leave when it's resized.
+// The group becomes wide instead, which lets its arrays have any sizes, and any gaps between them.
 
 part proofs/catalog
 
-import ./bit_sets { count_below, rank }
+import ./bit_sets { count_below, count_of, rank }
 import ./memory { ByteCount, word_size }
 
 pub const group_size = 64
@@ -28,8 +31,17 @@ pub fn footprint(link_count: Size, size: Size) -> Int {
   max(link_count * word_size + size.round_up(word_size), word_size)
 }
 
+pub fn Object.footprint(self) -> Int { footprint(@link_count, @size) }
+
 // A small object. Its offset is in words, from its group's address.
 pub data Member { offset: u16, link_count: u16, size: u16, written: u16 }
+
+inline fn Member.object(self, group_address: ByteCount) -> Object {
+  proved require group_address + @offset * word_size <= memory.max_capacity
+
+  address = group_address + Int(@offset) * word_size
+  Object { address, link_count: @link_count, size: @size, written: @written }
+}
 
 pub data Group {
   // Each group gets a new serial number, which tells it from earlier ones at the same index.
@@ -39,7 +51,8 @@ pub data Group {
   contents: Contents,
 }
 
-pub type Contents = large(Object) | small(Members)
+// A wide group has an object for each bit of `live`, in order of address.
+pub type Contents = large(Object) | small(Members) | wide(List<Object>)
 
 // A group's arrays are in `Catalog.members` from `first` on, one for each bit of `live`. They lie
 // in the `extent` bytes from `address`, with no gaps unless `is_padded`.
@@ -48,7 +61,7 @@ pub data Members { first: Size, address: ByteCount, extent: ByteCount, is_padded
 // An array's slot is its group's index times 64, plus the position of its bit.
 pub data Catalog {
   groups: List<Group> = [],
-  // These are in order of address.
+  // These are in order of address. A group that becomes wide leaves its own until a collection.
   members: List<Member> = [],
   // The groups that are in use, in order of address.
   order: List<Size> = [],
@@ -134,15 +147,9 @@ pub inline fn Catalog.object(self, slot: Size) -> Object {
   group = @groups[group_of(slot)]
   match group.contents {
     :large(object) => object
-    :small(members) => {
-      member = @members[members.first + rank(group.live, slot % group_size)]
-      Object {
-        address: members.address + Int(member.offset) * word_size,
-        link_count: member.link_count,
-        size: member.size,
-        written: member.written,
-      }
-    }
+    :small(members) =>
+      @members[members.first + rank(group.live, slot % group_size)].object(members.address)
+    :wide(objects) => objects[rank(group.live, slot % group_size)]
   }
 }
 
@@ -156,9 +163,31 @@ pub inline fn Catalog.set_written(edit self, slot: Size, written: ByteCount, top
     :large(object) => object.written = written
     :small(members) =>
       @members[members.first + rank(group.live, slot % group_size)].written = u16(written)
+    :wide(objects) => objects[rank(group.live, slot % group_size)].written = written
   }
 
   proof writing_changes_one_entry(old self, self, top, slot, written)
+}
+
+// Gives the array in a slot another size or a higher address. It mustn't reach the next array.
+pub fn Catalog.set_object(edit self, slot: Size, object: Object) {
+  index = group_of(slot)
+  @widen(index)
+  edit group = @groups[index]
+  match edit group.contents {
+    :large(only) => only = object
+    :small(_) => never
+    :wide(objects) => objects[rank(group.live, slot % group_size)] = object
+  }
+}
+
+// If the group is small, this makes it wide, and then no more arrays may join it.
+fn Catalog.widen(edit self, index: Size) {
+  edit group = @groups[index]
+  :small(members) = group.contents else return
+  own = @members[members.first..members.first + count_of(group.live)]
+  group.contents = :wide(own.map(member => member.object(members.address)))
+  if @order.last() == index { @room = 0 }
 }
 
 // The claims are written in terms of these definitions, which are never compiled.

@@ -231,6 +231,23 @@ test "the largest arrays that share a group can be padded, and then packed again
   }
 }
 
+test "a wide group's arrays can be stored, loaded and collected" {
+  var heap = SampleHeap(2)
+  arrays = List.filled_by(130, _ => heap.allocate(20))
+  widened = arrays[each(0, 63, 64, 129)]
+  heap.arrays.set_object(widened.slot, heap.find(widened))
+  for seed, array in arrays { heap.store(array, 0, samples(seed, 20)) }
+
+  later = heap.add(130, 20)
+  kept = List.filled_by(130, seed => seed).filter(seed => seed % 3 != 1)
+  expect heap.collect(kept.map(seed => arrays[seed]) + [later]).arrays_freed == 43
+  for seed in kept { expect contents(heap, arrays[seed]) == samples(seed, 20) }
+  expect contents(heap, later) == samples(130, 20) and heap.used_bytes() == 88 * 24
+
+  expect heap.collect([]).arrays_freed == 88
+  expect not heap.arrays.groups.any(group => group.contents is :wide([_, ..]))
+}
+
 test "a long chain of links doesn't overflow the stack" {
   var heap = SampleHeap(200), head = heap.allocate(0)
   for _ in 0..100_000 {

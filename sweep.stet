@@ -77,7 +77,10 @@ inline fn Sweep.slide_group(
   proof bit_sets.count_of_rest(live, kept, group_size)
   proof bit_sets.count_of_first(0, 0, group_size)
   @report.arrays_freed += count_of(live & ~kept)
-  if kept == 0 { return }
+  if kept == 0 {
+    if edit group.contents is :wide(objects) { objects = [] }
+    return
+  }
 
   match edit group.contents {
     :large(object) => {
@@ -88,6 +91,7 @@ inline fn Sweep.slide_group(
       members = @slide_members(edit pages, edit all, members, live, kept)
       proof unfold describes(members, all, @goal, (old self).done(), count)
     }
+    :wide(objects) => objects = @slide_objects(edit pages, objects, live, kept)
   }
 }
 
@@ -145,6 +149,26 @@ inline fn Sweep.slide_run(
   }
 
   proof sweep_advances(old self, old pages, self, pages, from, to, size, count)
+}
+
+// Moves the `kept` ones of a wide group's `live` arrays, and returns them.
+fn Sweep.slide_objects(
+  edit self,
+  edit pages: Memory,
+  objects: [Object],
+  live: u64,
+  kept: u64,
+) -> List<Object> {
+  var survivors = List<Object>(), left = kept
+  survivors.reserve_exact(count_of(kept))
+  for _ in 0..count_of(kept) {
+    object = objects[rank(live, masks.first_set_bit(left))]
+    address = @slide(edit pages, object.address, object.footprint())
+    survivors.push(Object { ..object, address })
+    left = masks.clear_first_set_bit(left)
+  }
+
+  survivors
 }
 
 // Moves the `kept` ones of a group's `live` arrays, and their entries in `all`. Returns where they

@@ -8,6 +8,7 @@ pub spec fn Group.start(self) -> Int {
   match @contents {
     :large(object) => object.address
     :small(members) => members.address
+    :wide(objects) => objects.first()?.address else 0
   }
 }
 
@@ -15,6 +16,7 @@ pub spec fn Group.end(self) -> Int {
   match @contents {
     :large(object) => object.entry().end()
     :small(members) => members.address + members.extent
+    :wide(objects) => if objects.last() is some(last) { last.entry().end() } else { 0 }
   }
 }
 
@@ -28,7 +30,17 @@ pub spec fn Group.entries(self, all: [Member]) -> [Entry] {
   match @contents {
     :large(object) => [object.entry()]
     :small(members) => members.entries(@count(), all)
+    :wide(objects) => entries_of(objects)
   }
+}
+
+pub spec fn entries_of(objects: [Object]) -> [Entry] {
+  opaque
+
+  claim result.size == objects.size
+  claim every n, entry in result { entry == objects[n].entry() }
+
+  objects.map(object => object.entry())
 }
 
 pub spec fn Members.entries(self, count: Int, all: [Member]) -> [Entry] {
@@ -97,6 +109,7 @@ pub spec fn Group.is_sound(self, entries: [Entry]) -> Bool {
   match @contents {
     :large(_) => @live == 1 and are_laid_out(entries, @start(), @end())
     :small(members) => members.is_sound(entries)
+    :wide(objects) => objects.size == @count() and are_laid_out(entries, @start(), @end())
   }
 }
 
@@ -177,6 +190,7 @@ pub spec fn Group.is_placed_as(self, other: Group) -> Bool {
     :large(_) => other.contents is :large(_)
     :small(members) =>
       other.contents is :small(others) and others.first == members.first and other.live == @live
+    :wide(_) => other.contents is :wide(_)
   }
 }
 
@@ -370,6 +384,7 @@ proof fn new_group_fits(before: Catalog, after: Catalog, index: Size, added: Ent
       and members.extent <= max_member_footprint
       and not members.is_padded
       and after.room == group_size - 1
+    :wide(_) => false
   }
 
   claim after.is_consistent(added.end()) and has_added(before, after, index * group_size, added)
@@ -485,6 +500,10 @@ proof fn writing_changes_one_entry(
         ..member,
         written: u16(written),
       })
+    :wide(objects) => objects.get(n) is some(object)
+      and group.contents is :wide(changed)
+      and changed == objects.with_item_at(n, Object { ..object, written })
+      and after.members == before.members
   }
 
   claim after.is_consistent(top)

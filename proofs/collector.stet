@@ -84,6 +84,7 @@ spec fn is_next_group(
         and goal.survivors.get(base) == object.entry()
       :small(members) => members_kept <= members.first
         and come_from(goal.survivors, base, all, members, group.live, kept)
+      :wide(objects) => are_picked_from(goal.survivors, base, objects, group.live, kept)
     })
 }
 

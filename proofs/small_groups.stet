@@ -23,6 +23,24 @@ spec fn come_from(
     and survivors[base..limit] == picked(entries, live, kept, group_size)
 }
 
+// The same, for a wide group.
+spec fn are_picked_from(
+  survivors: [Entry],
+  base: Int,
+  objects: [Object],
+  live: u64,
+  kept: u64,
+) -> Bool {
+  opaque
+  limit = base + count_below(kept, group_size)
+  kept != 0
+    and bit_sets.is_subset(kept, live)
+    and objects.size == count_below(live, group_size)
+    and 0 <= base
+    and limit <= survivors.size
+    and survivors[base..limit] == picked(catalog.entries_of(objects), live, kept, group_size)
+}
+
 spec fn is_same_outside(before: [Member], after: [Member], first: Int, count: Int) -> Bool {
   after.size == before.size
     and every m, member in after { first <= m < first + count or member == before[m] }
