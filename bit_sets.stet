@@ -17,6 +17,14 @@ pub inline fn count_of(set: u64) -> Int {
   set.count_ones()
 }
 
+// The set's first position from `start` on, or 64 if it has none.
+pub inline fn first_from(set: u64, start: Position) -> Int {
+  claim start <= result <= 64 and (result == 64 or has_bit(set, result))
+  claim every k in start..result { not has_bit(set, k) }
+
+  masks.first_set_bit(set & ~((u64(1) << start) - 1))
+}
+
 // The rest is for claims and proofs, and is never compiled.
 
 pub spec fn count_below(set: u64, limit: Int) -> Int {

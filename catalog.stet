@@ -7,6 +7,7 @@
 // Handles and links name an array by its place in its group, so it can't leave when it's resized.
 // The group becomes wide instead, which lets its arrays have any sizes, and any gaps between them.
 
+part blocks
 part proofs/catalog
 
 import ./bit_sets { count_below, count_of, rank }

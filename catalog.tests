@@ -1,0 +1,48 @@
+// 130 arrays of 16 bytes, which take three groups, then a large one, and then two more small ones.
+fn sample_catalog() -> (Catalog, List<Size>) {
+  var arrays = Catalog {}, slots = List<Size>(), top = 0
+  for size in List.filled(130, 16) + [8000, 16, 16] {
+    slots.push(arrays.add(top, 0, size))
+    top += size
+  }
+
+  (arrays, slots)
+}
+
+fn Catalog.blocks_above(self, slot: Size, joins_small: Bool) -> List<Block> {
+  var turn: Size = @find_turn(slot) + 1, blocks = List<Block>()
+  while @next_block(edit turn, joins_small) is some(block) { blocks.push(block) }
+  blocks
+}
+
+test "a walk from any array finds those above it, in order" {
+  (arrays, slots) = sample_catalog()
+  for i, slot in slots {
+    expect arrays.blocks_above(slot, joins_small: false).map(block => block.slot) == slots[i + 1..]
+  }
+}
+
+test "a walk can take a group of small arrays as one block, unless it starts inside it" {
+  (arrays, slots) = sample_catalog()
+  blocks = arrays.blocks_above(slots[61], joins_small: true)
+  expect blocks.map(block => block.count) == [1, 1, 64, 2, 1, 2]
+  expect blocks.map(block => block.size) == [16, 16, 1024, 32, 8000, 32]
+  expect blocks.map(block => block.address) == [992, 1008, 1024, 2048, 2080, 10_080]
+}
+
+test "moving a whole group leaves it small, and more arrays may still join it" {
+  (original, slots) = sample_catalog()
+  var arrays = original
+  for block in reverse arrays.blocks_above(slots[61], joins_small: true) {
+    arrays.move_block(block, block.address + 40)
+  }
+
+  for i in 0..=130 {
+    expect arrays.object(slots[i]).address == 16 * i + if i > 61 { 40 } else { 0 }
+  }
+
+  expect arrays.groups.count(group => group.contents is :wide(_)) == 1
+
+  slot = arrays.add(10_152, 0, 16)
+  expect slot == slots[132] + 1 and arrays.object(slot).address == 10_152
+}
