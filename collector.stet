@@ -8,12 +8,14 @@ pub type Percent = planner.Percent
 // What remapping costs, and how much padding it may use.
 pub type Policy = planner.Policy
 
-// What one collection did. Each survivor was either remapped, copied or left where it was.
+// What one collection or resize did. Each of a collection's survivors was either remapped, copied
+// or left where it was. A resize counts only the arrays that it moved.
 pub data Report {
   // This counts the edges of remapped arrays as well as the arrays that were copied whole.
   bytes_copied: Size = 0,
   pages_remapped: Size = 0,
-  // All the padding in the heap afterward, including any that an earlier collection added.
+  // For a collection, all the padding in the heap afterward, including any that was there before.
+  // For a resize, only the padding in front of the arrays that it moved.
   padding_bytes: Size = 0,
   arrays_remapped: Size = 0,
   arrays_copied: Size = 0,

@@ -2,6 +2,7 @@
 //
 // Objects slide toward address 0 and keep their order. One that's worth remapping is placed at the
 // next address with the same offset within a page as it has now, and the gap before it is padding.
+// Those that a growing array pushes up are placed by the same rule.
 
 part proofs/planner
 
@@ -39,11 +40,11 @@ pub type Planner {
   claim @padding * 100 <= (@top - @padding) * @policy.padding_percent
   claim if @policy.max_total_padding is some(limit) { @padding <= limit }
 
-pub fn Planner.new(page_size: PageSize, policy: Policy) -> Planner {
-  claim result.top == 0 and result.padding == 0
+pub fn Planner.new(page_size: PageSize, policy: Policy, top: ByteCount = 0) -> Planner {
+  claim result.top == top and result.padding == 0
   claim result.page_size == page_size and result.policy == policy
 
-  Planner { page_size, policy }
+  Planner { page_size, policy, top }
 }
 
 // Places the object that's now at `from`. Objects have to be given in order of address.
@@ -94,6 +95,28 @@ pub fn Planner.place_unpadded(edit self, from: ByteCount, size: ByteCount) -> By
   claim @page_size == old @page_size and @policy == old @policy
 
   replace(edit @top, @top + size)
+}
+
+// Places what's now at `from`, which is in the way, or returns none if it would end beyond `limit`.
+// It's one object, or else a run of several that `may_remap` has ruled out remapping.
+pub fn Planner.place_higher(
+  edit self,
+  from: ByteCount,
+  size: ByteCount,
+  is_run: Bool,
+  limit: ByteCount,
+) -> Placement? {
+  require from < @top, from + size <= memory.max_capacity
+
+  gap = (from - @top).floor_mod(@page_size)
+  keeps_offset = not is_run and @is_cheaper_to_remap(from, size) and @can_spend(gap, size)
+  padding = if keeps_offset { gap } else { 0 }
+  address = @top + padding
+  if address + size > limit { return none }
+
+  @padding += padding
+  @top = address + size
+  Placement { address, method: if keeps_offset { :remap } else { :copy_bytes } }
 }
 
 // The edges are copied either way, so this weighs only the whole pages.

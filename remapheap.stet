@@ -7,6 +7,7 @@ must only panic explicitly
 
 part collector
 part marking
+part resizing
 part sweep
 part proofs/collector
 part proofs/marking
@@ -17,11 +18,11 @@ part proofs/sweep
 import masks
 import ./bit_sets { count_below, count_of, rank }
 import ./catalog {
-  Catalog, Entry, Group, Member, Members, Object, bit_of, footprint, group_of, group_size,
+  Block, Catalog, Entry, Group, Member, Members, Object, bit_of, footprint, group_of, group_size,
 }
 import ./copy_queue { CopyQueue }
 import ./memory { ByteCount, Memory, word_size }
-import ./planner { Plan, Planner, Tally }
+import ./planner { Placement, Plan, Planner, Tally }
 
 // A power of two, of at least 8 bytes.
 pub type PageSize = memory.PageSize
