@@ -39,6 +39,36 @@ fn Model.reachable(self, roots: [Int]) -> Set<Int> {
   }
 }
 
+fn pages_within(page: Int, from: Int, size: Int) -> List<Int> {
+  var whole_pages = List<Int>()
+  for n in from / page..=(from + size) / page {
+    if from <= n * page and (n + 1) * page <= from + size { whole_pages.push(n) }
+  }
+
+  whole_pages
+}
+
+fn padding_for(page: Int, from: Int, start: Int) -> Int {
+  var padding = 0
+  while (start + padding) % page != from % page { padding += 1 }
+  padding
+}
+
+fn is_worth_remapping(
+  policy: Policy,
+  size: Int,
+  pages: Int,
+  edges: Int,
+  padding: Int,
+  spent: Int,
+) -> Bool {
+  is_cheaper = policy.cost_per_remap + pages * policy.cost_per_page + edges < size
+  is_allowed = padding * 100 <= size * policy.padding_percent
+    and spent + padding <= (policy.max_total_padding else Int.max_value())
+
+  is_cheaper and is_allowed
+}
+
 fn Model.collect(edit self, roots: [Int], policy: Policy) -> Report {
   found = @reachable(roots)
   page = @page_size
@@ -46,29 +76,21 @@ fn Model.collect(edit self, roots: [Int], policy: Policy) -> Report {
   @live.retain(id => found.has(id))
   for id in @live {
     edit array = @arrays[id]
-    (from, size) = (array.address, space_for(array.bytes.size, array.links.size))
+    (from, size) = (array.address, array.space())
 
-    var whole_pages = List<Int>(), padding = 0
-    for n in from / page..=(from + size) / page {
-      if from <= n * page and (n + 1) * page <= from + size { whole_pages.push(n) }
-    }
-
+    whole_pages = pages_within(page, from, size)
     pages = whole_pages.size
-    while (top + padding) % page != from % page { padding += 1 }
-
+    padding = padding_for(page, from, top)
     edges = size - pages * page
-    is_cheaper = policy.cost_per_remap + pages * policy.cost_per_page + edges < size
-    is_allowed = padding * 100 <= size * policy.padding_percent
-      and report.padding_bytes + padding <= (policy.max_total_padding else Int.max_value())
-
-    if is_cheaper and is_allowed {
+    keeps_offset = is_worth_remapping(policy, size, pages, edges, padding, report.padding_bytes)
+    if keeps_offset {
       top += padding
       report.padding_bytes += padding
     }
 
     if top == from {
       report.arrays_unmoved += 1
-    } else if is_cheaper and is_allowed {
+    } else if keeps_offset {
       report.arrays_remapped += 1
       report.pages_remapped += pages
       report.bytes_copied += edges
@@ -84,6 +106,50 @@ fn Model.collect(edit self, roots: [Int], policy: Policy) -> Report {
 
   report.pages_freed = @top.ceil_div(page) - top.ceil_div(page)
   @top = top
+  report
+}
+
+fn ModelArray.space(self) -> Int { space_for(@bytes.size, @links.size) }
+
+// Returns none, and changes nothing, if the last array would end beyond the heap.
+fn Model.resize(edit self, resized: Int, new_size: Size, policy: Policy) -> Report? {
+  page = @page_size
+  var report = Report {}, addresses = Map<Int, Int>(), remaps = List<(Int, Int)>()
+  var end = @arrays[resized].address + space_for(new_size, @arrays[resized].links.size)
+  for id in @live.filter(id => @arrays[id].address > @arrays[resized].address) {
+    (from, size) = (@arrays[id].address, @arrays[id].space())
+    if from >= end {
+      end = from + size
+      continue
+    }
+
+    whole_pages = pages_within(page, from, size)
+    padding = padding_for(page, from, end)
+    edges = size - whole_pages.size * page
+    if is_worth_remapping(policy, size, whole_pages.size, edges, padding, report.padding_bytes) {
+      end += padding
+      report.padding_bytes += padding
+      report.arrays_remapped += 1
+      report.pages_remapped += whole_pages.size
+      report.bytes_copied += edges
+      for n in whole_pages { remaps.push((n, n + (end - from) / page)) }
+    } else {
+      report.arrays_copied += 1
+      report.bytes_copied += size
+    }
+
+    addresses[id] = end
+    end += size
+  }
+
+  if end > @frames.size * page { return none }
+
+  for id, address in addresses { @arrays[id].address = address }
+  @arrays[resized].bytes.truncate(new_size)
+  @arrays[resized].bytes.grow_to(new_size, 0)
+  report.pages_freed = max(@top.ceil_div(page) - end.ceil_div(page), 0)
+  for (from, to) in reverse remaps { @frames.swap(from, to) }
+  @top = end
   report
 }
 
@@ -189,14 +255,43 @@ fn relink(edit heap: SampleHeap, edit model: Model, edit rng: random.Rng) {
   model.arrays[id].links[index] = target
 }
 
-fn collect(edit heap: SampleHeap, edit model: Model, edit rng: random.Rng) -> Report {
-  page = model.page_size
-  policy = Policy {
+fn random_policy(page: Int, edit rng: random.Rng) -> Policy {
+  Policy {
     cost_per_remap: rng.below(2 * page),
     cost_per_page: if rng.chance(0.1) { rng.below(2 * page) } else { rng.below(page / 4) },
     padding_percent: rng.below(if rng.chance(0.5) { 101 } else { 10 }),
     max_total_padding: if rng.chance(0.3) { rng.below(3 * page) } else { none },
   }
+}
+
+// Returns none if there's no array, or no room.
+fn resize(edit heap: SampleHeap, edit model: Model, edit rng: random.Rng) -> Report? {
+  id = try rng.choice(if rng.chance(0.2) { model.live.last_items(2) } else { model.live[..] })
+  (handle, was) = (model.arrays[id].handle, model.arrays[id].bytes.size)
+  size = match rng.below(16) {
+    0..=1 => rng.below(20)
+    2..=5 => rng.below(was + 1)
+    6..=9 => was + rng.below(40)
+    10..=11 => was + rng.below(3) * model.page_size
+    // This is about all that the heap has room for.
+    12 => max(was + heap.free_bytes() + rng.between(-16, 16), 0)
+    else => rng.below(12 * model.unit)
+  }
+
+  policy = random_policy(model.page_size, edit rng)
+  expected = model.resize(id, size, policy)
+  if expected is some(report) {
+    expect heap.resize(handle, size, policy) == report
+  } else {
+    expect heap.resize(handle, size, policy) fails :out_of_memory
+  }
+
+  expect_agreement(heap, model)
+  expected
+}
+
+fn collect(edit heap: SampleHeap, edit model: Model, edit rng: random.Rng) -> Report {
+  policy = random_policy(model.page_size, edit rng)
 
   // Long runs of arrays may all survive, or all be freed.
   share = match rng.below(8) {
@@ -225,7 +320,7 @@ fn run(seed: u32, page_size: PageSize, steps: Int, pages_per_unit: Int = 1) -> L
   run_with_id(0, seed, page_size, steps, pages_per_unit).reports
 }
 
-type Outcome { heap: SampleHeap, model: Model, reports: List<Report> }
+type Outcome { heap: SampleHeap, model: Model, reports: List<Report>, resizes: List<Report?> }
 
 // The model isn't told the id, since that should make no difference.
 fn run_with_id(
@@ -234,23 +329,25 @@ fn run_with_id(
   page_size: PageSize,
   steps: Int,
   pages_per_unit: Int = 1,
+  has_resizes: Bool = false,
 ) -> Outcome {
   frames = List.filled_by(units_in_heap * pages_per_unit, frame => frame)
   var heap = SampleHeap(frames.size, page_size, heap_id)
   var model = Model { page_size, unit: pages_per_unit * page_size, frames }
-  var rng = random.new(seed), reports = List<Report>()
+  var rng = random.new(seed), reports = List<Report>(), resizes = List<Report?>()
   for _ in 0..steps {
-    match rng.below(56) {
+    match rng.below(if has_resizes { 80 } else { 56 }) {
       0..=1 => reports.push(collect(edit heap, edit model, edit rng))
       2..=17 => relink(edit heap, edit model, edit rng)
       18..=24 => store_and_load(edit heap, edit model, edit rng)
       25 => allocate_records(edit heap, edit model, edit rng)
-      else => allocate(edit heap, edit model, edit rng)
+      26..=55 => allocate(edit heap, edit model, edit rng)
+      else => resizes.push(resize(edit heap, edit model, edit rng))
     }
   }
 
   reports.push(collect(edit heap, edit model, edit rng))
-  Outcome { heap, model, reports }
+  Outcome { heap, model, reports, resizes }
 }
 
 // Passes another heap's handle to every call, beside handles that may be freed and places that may
@@ -266,6 +363,7 @@ fn expect_refusals(edit heap: SampleHeap, model: Model, edit rng: random.Rng, fo
   expect heap.load(foreign, place, edit buffer) fails :wrong_heap
   expect buffer == [7, 7]
   expect heap.link(foreign, place) fails :wrong_heap
+  expect heap.resize(foreign, 1 << rng.below(57)) fails :wrong_heap
 
   var handles = List.filled_by(rng.below(4), _ => model.arrays[rng.below(model.arrays.size)].handle)
   for own in handles {
@@ -319,6 +417,37 @@ test "it agrees on arrays of several MiB" {
   set_time_limit(120s)
   page_size = each(256, 4096, 1 << 19)
   reports = run(seed: u32(page_size), page_size, steps: 400, pages_per_unit: (1 << 19) / page_size)
+  expect reports.any(report => report.bytes_copied > 4 << 20)
+  expect reports.any(report => report.pages_remapped * page_size > 4 << 20)
+}
+
+test "it agrees when arrays are resized too, whatever its id" (
+  seed: u32,
+  shift: PageShift,
+  id: Size,
+) {
+  expect not run_with_id(id, seed, 1 << shift, steps: 200, has_resizes: true).reports.is_empty()
+}
+
+test "it agrees on resizes with pages of a real size" (seed: u32) {
+  expect not run_with_id(0, seed, page_size: 4096, steps: 100, has_resizes: true).reports.is_empty()
+}
+
+test "a long run with resizes agrees too, and has every kind of them" {
+  resizes = run_with_id(0, seed: 1, each(64, 4096), steps: 8000, has_resizes: true).resizes
+  reports = resizes.filter_map(report => report)
+  expect resizes.size - reports.size > 50
+  expect reports.count(report => report.arrays_remapped > 0 and report.padding_bytes > 0) > 50
+  expect reports.count(report => report.arrays_copied > 64) > 5
+  expect reports.count(report => report.pages_freed > 0) > 5
+  expect reports.count(report => report == Report {}) > 50
+}
+
+test "it agrees on resizes of several MiB" {
+  set_time_limit(120s)
+  page_size = each(256, 1 << 19)
+  outcome = run_with_id(0, seed: 1, page_size, steps: 300, (1 << 19) / page_size, has_resizes: true)
+  reports = outcome.resizes.filter_map(report => report)
   expect reports.any(report => report.bytes_copied > 4 << 20)
   expect reports.any(report => report.pages_remapped * page_size > 4 << 20)
 }
