@@ -145,11 +145,12 @@ pub inline fn Catalog.object(self, slot: Size) -> Object {
   proved require @can_look_up(slot)
   claim result.entry() == @entry(slot)
 
+  // The arms are tested in order, so the commonest comes first.
   group = @groups[group_of(slot)]
   match group.contents {
-    :large(object) => object
     :small(members) =>
       @members[members.first + rank(group.live, slot % group_size)].object(members.address)
+    :large(object) => object
     :wide(objects) => objects[rank(group.live, slot % group_size)]
   }
 }
@@ -161,9 +162,9 @@ pub inline fn Catalog.set_written(edit self, slot: Size, written: ByteCount, top
   proof entry_is_inside(self, top, slot)
   edit group = @groups[group_of(slot)]
   match edit group.contents {
-    :large(object) => object.written = written
     :small(members) =>
       @members[members.first + rank(group.live, slot % group_size)].written = u16(written)
+    :large(object) => object.written = written
     :wide(objects) => objects[rank(group.live, slot % group_size)].written = written
   }
 
