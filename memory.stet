@@ -35,6 +35,8 @@ pub type Memory {
   high_water: ByteCount = 0,
   // All the pages that have ever been remapped.
   pub readonly remapped: ProofOnly<Total> = proof_only(Total { pages: 0 }),
+  // All the bytes that have ever been copied to a higher address.
+  pub readonly copied_up: ProofOnly<copy_queue.Total> = proof_only(copy_queue.Total { bytes: 0 }),
 }
   claim @physical.size == @table.frames.size * @page_size and @top <= @physical.size
   claim @top <= @high_water <= @physical.size
@@ -271,27 +273,53 @@ pub fn Memory.remap_down(
 // Moves bytes to a higher address by copying them at once. The two ranges may overlap.
 pub fn Memory.copy_up(edit self, from: ByteCount, to: ByteCount, size: ByteCount) {
   require from <= to, to + size <= @top
+  claim @top == old @top and @has_pages_of(old self)
+  claim has_copied(old self, self, from, to, size)
+  claim @copied_up.bytes == (old @copied_up).bytes + size
 
   // Going downward means that no byte is overwritten before it has been copied.
   var left = size
   while left > 0 {
+    invariant 0 <= left <= size and has_copied(old self, self, from + left, to + left, size - left)
+    invariant @copied_up.bytes == (old @copied_up).bytes + size - left
+    decreases left
+
     length = min(left, min(@offset_of(from + left - 1), @offset_of(to + left - 1)) + 1)
     left -= length
+    proof run_ends_in_page(self, from + left, length)
+    proof run_ends_in_page(self, to + left, length)
+    spec earlier = self
     @physical.copy_items(@translate(from + left), @translate(to + left), length)
+    @copied_up = proof_only(copy_queue.Total { bytes: @copied_up.bytes + length })
+    proof run_is_copied(earlier, self, from + left, to + left, length)
   }
 }
 
 // Like `remap_down`, but toward higher addresses, and its edges are copied at once.
 pub fn Memory.remap_up(edit self, from: ByteCount, to: ByteCount, size: ByteCount) -> Size {
   require from <= to, to + size <= @top, from % @page_size == to % @page_size
+  claim @top == old @top and @page_size == old @page_size and @capacity() == (old self).capacity()
+  claim has_moved(old self, self, from, to, size)
+
+  // It remaps all the whole pages, and copies just the rest.
+  claim result == whole_pages(@page_size, from, size)
+  claim @remapped.pages == (old @remapped).pages + result
+  claim @copied_up.bytes == (old @copied_up).bytes + size - result * @page_size
 
   head = min(size, (@page_size - @offset_of(from)) % @page_size)
   pages = @page_of(size - head)
   tail_start = head + pages * @page_size
+  proof edges_end_on_pages(@page_size, from, to, size, head, pages)
 
   // In a short move, each part lands where the one above it was, so the order matters.
   @copy_up(from + tail_start, to + tail_start, size - tail_start)
-  if pages > 0 { @remap_pages(from + head, to + head, pages) }
+  if pages > 0 {
+    spec unmapped = self
+    @remap_pages(from + head, to + head, pages)
+    proof remap_moves_bytes_at_once(unmapped, self, from + head, to + head, pages)
+  }
+
+  prove has_moved(old self, self, from + head, to + head, size - head)
   @copy_up(from, to, head)
   pages
 }
@@ -301,7 +329,7 @@ fn Memory.remap_pages(edit self, from: ByteCount, to: ByteCount, count: Size) {
   proved require from % @page_size == 0 and to % @page_size == 0
   claim @top == old @top and @page_size == old @page_size and @physical == old @physical
   claim has_slid(old @table.frames, @table.frames, from / @page_size, to / @page_size, count)
-  claim @remapped.pages == (old @remapped).pages + count
+  claim @remapped.pages == (old @remapped).pages + count and @copied_up == old @copied_up
 
   (source, target) = (@page_of(from), @page_of(to))
   proof quotient_bound(@high_water, @page_size, source + count)
@@ -407,6 +435,24 @@ pub spec fn is_moved(before: [u8], after: [u8], from: Int, to: Int, size: Int) -
       byte == before[a - to + from]
     } else {
       from <= a < from + size or byte == before[a]
+    }
+  }
+}
+
+// These two are like `is_copied` and `is_moved`, for when no copy is waiting.
+pub spec fn has_copied(before: Memory, after: Memory, from: Int, to: Int, size: Int) -> Bool {
+  every a in 0..before.top {
+    after.byte_at(a)
+      == if to <= a < to + size { before.byte_at(a - to + from) } else { before.byte_at(a) }
+  }
+}
+
+pub spec fn has_moved(before: Memory, after: Memory, from: Int, to: Int, size: Int) -> Bool {
+  every a in 0..before.top {
+    if to <= a < to + size {
+      after.byte_at(a) == before.byte_at(a - to + from)
+    } else {
+      from <= a < from + size or after.byte_at(a) == before.byte_at(a)
     }
   }
 }

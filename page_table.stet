@@ -35,7 +35,11 @@ pub fn PageTable.slide_up(edit self, from: Size, to: Size, count: Size) {
   claim has_slid(old @frames, @frames, from, to, count)
 
   if from + count <= to { return @exchange_runs(to, from, count) }
-  for i in reverse 0..count { @frames.swap(to + i, from + i) }
+  for i in reverse 0..count {
+    invariant has_slid(old @frames, @frames, from + i, to + i, count - i)
+
+    @frames.swap(to + i, from + i)
+  }
 }
 
 fn PageTable.swap_in_turn(edit self, from: Size, to: Size, count: Size) {

@@ -45,6 +45,29 @@ proof fn run_is_exclusive(memory: Memory, start: Int, length: Int) {
   claim memory.is_run(start, length)
 }
 
+proof fn run_ends_in_page(memory: Memory, start: Int, length: Int) {
+  require 0 <= start, 0 < length, start + length <= memory.capacity()
+  require length <= (start + length - 1) % memory.page_size + 1
+  claim memory.is_run(start, length) and start % memory.page_size + length <= memory.page_size
+
+  (last, page_size) = (start + length - 1, memory.page_size)
+  division_is_unique(start, page_size, last / page_size, last % page_size - length + 1)
+  run_is_exclusive(memory, start, length)
+}
+
+proof fn run_is_copied(before: Memory, after: Memory, from: Int, to: Int, length: Int) {
+  spec source = location(before.table, before.page_size, from)
+  spec target = location(before.table, before.page_size, to)
+
+  require 0 <= from <= to, to + length <= before.top, after.has_pages_of(before)
+  require before.is_run(from, length), before.is_run(to, length)
+  require every at, byte in after.physical {
+    byte == before.physical[if target <= at < target + length { at - target + source } else { at }]
+  }
+
+  claim has_copied(before, after, from, to, length)
+}
+
 proof fn run_is_settled(memory: Memory, queue: CopyQueue, limit: Int, start: Int, length: Int) {
   require 0 <= limit <= start, start + length <= memory.capacity()
   require memory.is_settled_from(queue, limit), memory.is_run(start, length)
@@ -135,7 +158,7 @@ proof fn edges_end_on_pages(
   head: Int,
   pages: Int,
 ) {
-  require 0 <= to <= from, 0 <= size, from % page_size == to % page_size
+  require 0 <= to, 0 <= from, 0 <= size, from % page_size == to % page_size
   require head == min(size, (page_size - from % page_size) % page_size)
   require pages == (size - head) / page_size
   claim 0 <= head and 0 <= pages * page_size <= size - head
@@ -172,6 +195,24 @@ proof fn remap_moves_bytes(
     was = earlier_address(before, after, a)
     locations_differ(after, a, was)
   }
+}
+
+proof fn remap_moves_bytes_at_once(
+  before: Memory,
+  after: Memory,
+  from: ByteCount,
+  to: ByteCount,
+  count: Size,
+) {
+  spec page_size = before.page_size
+
+  require from % page_size == 0, to % page_size == 0
+  require after.page_size == page_size, after.physical == before.physical
+  require has_slid(before.table.frames, after.table.frames, from / page_size, to / page_size, count)
+
+  claim has_moved(before, after, from, to, count * page_size)
+
+  slide_moves_locations(before.table, after.table, page_size, from, to, count)
 }
 
 // The address that led to the same place in physical memory, before a remap.
