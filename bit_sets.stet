@@ -34,6 +34,20 @@ pub spec fn count_below(set: u64, limit: Int) -> Int {
   if limit <= 0 { 0 } else { count_below(set, limit - 1) + Int(has_bit(set, limit - 1)) }
 }
 
+// The set's position below `limit` that has `n` others before it.
+pub spec fn position_at(set: u64, n: Int, limit: Int) -> Int {
+  decreases limit
+  claim if 0 <= n < count_below(set, limit) {
+    0 <= result < limit and has_bit(set, result) and count_below(set, result) == n
+  }
+
+  if limit > 0 and n < count_below(set, limit - 1) {
+    position_at(set, n, limit - 1)
+  } else {
+    limit - 1
+  }
+}
+
 pub spec fn is_subset(part: u64, whole: u64) -> Bool {
   every k in 0..64 { not has_bit(part, k) or has_bit(whole, k) }
 }

@@ -61,11 +61,11 @@ pub fn Catalog.next_block(self, edit turn: Size, joins_small: Bool) -> Block? {
 }
 
 // Gives a block a higher address. It mustn't reach the next array.
-pub fn Catalog.move_block(edit self, block: Block, address: ByteCount) {
+pub fn Catalog.move_block(edit self, block: Block, address: ByteCount, top: ProofOnly<Int>) {
   if block.is_whole_group {
     :small(members) = edit @groups[group_of(block.slot)].contents else never
     members.address = address
   } else {
-    @set_object(block.slot, Object { ..@object(block.slot), address })
+    @set_object(block.slot, Object { ..@object(block.slot), address }, top)
   }
 }

@@ -9,6 +9,7 @@
 
 part blocks
 part proofs/catalog
+part proofs/wide_groups
 
 import ./bit_sets { count_below, count_of, rank }
 import ./memory { ByteCount, word_size }
@@ -172,24 +173,51 @@ pub inline fn Catalog.set_written(edit self, slot: Size, written: ByteCount, top
 }
 
 // Gives the array in a slot another size or a higher address. It mustn't reach the next array.
-pub fn Catalog.set_object(edit self, slot: Size, object: Object) {
+pub fn Catalog.set_object(edit self, slot: Size, object: Object, top: ProofOnly<Int>) {
+  spec was = (old self).entry(slot)
+  spec now = object.entry()
+  proved require @is_consistent(top) and @can_set(slot, now)
+  claim @is_consistent(top_after(top, was.end(), now.end())) and has_set(old self, self, slot, now)
+  claim has_changed_one_group(old self, self, slot / group_size)
+
   index = group_of(slot)
-  @widen(index)
+  proof entry_is_in_group(self, top, slot)
+  @widen(index, top)
+  spec widened = self
+  proof entry_is_in_group(self, top, slot)
   edit group = @groups[index]
   match edit group.contents {
     :large(only) => only = object
     :small(_) => never
     :wide(objects) => objects[rank(group.live, slot % group_size)] = object
   }
+
+  proof clear_is_kept(old self, widened, was.end(), now.end())
+  proof new_object_fits(widened, self, top, slot, object)
 }
 
 // If the group is small, this makes it wide, and then no more arrays may join it.
-fn Catalog.widen(edit self, index: Size) {
+fn Catalog.widen(edit self, index: Size, top: ProofOnly<Int>) {
+  proved require @is_consistent(top) and index < @groups.size and @groups[index].live != 0
+  claim @is_consistent(top) and has_changed_one_group(old self, self, index)
+  claim @groups[index].contents is not :small(_)
+  claim every slot: Size { is_same_slot(old self, self, slot) }
+
+  proof group_is_inside(self, top, index)
   edit group = @groups[index]
   :small(members) = group.contents else return
-  own = @members[members.first..members.first + count_of(group.live)]
-  group.contents = :wide(own.map(member => member.object(members.address)))
+  group.contents = :wide(members.objects(count_of(group.live), @members))
   if @order.last() == index { @room = 0 }
+  proof changed_group_fits(old self, self, top, index)
+}
+
+fn Members.objects(self, count: Size, all: [Member]) -> List<Object> {
+  proved require @first + count <= all.size
+  proved require are_laid_out(@entries(count, all), 0, memory.max_capacity)
+  claim entries_of(result) == @entries(count, all)
+
+  prove every n in 0..count { all[@first + n].entry(@address) == @entries(count, all)[n] }
+  List.filled_by(count, n => all[@first + n].object(@address))
 }
 
 // The claims are written in terms of these definitions, which are never compiled.
@@ -256,7 +284,7 @@ pub spec fn Catalog.is_unused(self, slot: Int, serial: Int) -> Bool {
   serial > @last_serial or (serial == @last_serial and slot % group_size >= group_size - @room)
 }
 
-// The groups lie one after another below `top`, and so do the arrays in each.
+// The groups lie one after another, and so do the arrays in each. The last ends at `top`.
 pub spec fn Catalog.is_consistent(self, top: Int) -> Bool {
   opaque
 
@@ -266,6 +294,7 @@ pub spec fn Catalog.is_consistent(self, top: Int) -> Bool {
     and top <= memory.max_capacity
     and @lists_each_group_once()
     and are_in_order(@groups, @order, @order.size, @members.size, top)
+    and end_of_groups(@groups, @order, @order.size) == top
     and (every group in @groups {
       0 < group.serial <= @last_serial
         and (group.live == 0 or group.is_sound(group.entries(@members)))
@@ -292,6 +321,42 @@ pub spec fn has_written(before: Catalog, after: Catalog, slot: Int, written: Int
     and after.last_serial == before.last_serial
     and after.room == before.room
     and every other: Size { other == slot or is_same_slot(before, after, other) }
+}
+
+// No array starts in this range.
+pub spec fn Catalog.is_clear(self, start: Int, end: Int) -> Bool {
+  opaque
+
+  claim result or start < end
+
+  every slot: Size { not (@holds(slot) and start <= @entry(slot).address < end) }
+}
+
+// The array would start no lower, and wouldn't reach the next.
+pub spec fn Catalog.can_set(self, slot: Int, now: Entry) -> Bool {
+  @holds(slot)
+    and now.is_within(@entry(slot).address, memory.max_capacity)
+    and @is_clear(@entry(slot).end(), now.end())
+}
+
+// Where the last array ends, once what ended at `old_end` ends at `end`.
+pub spec fn top_after(top: Int, old_end: Int, end: Int) -> Int {
+  if old_end == top { end } else { top }
+}
+
+pub spec fn has_set(before: Catalog, after: Catalog, slot: Int, now: Entry) -> Bool {
+  has_same_handles(before, after) and every other: Size {
+    if before.holds(other) {
+      after.entry(other) == if other == slot { now } else { before.entry(other) }
+    }
+  }
+}
+
+// The same handles find an array, and none that's been used becomes unused.
+pub spec fn has_same_handles(before: Catalog, after: Catalog) -> Bool {
+  after.last_serial == before.last_serial and after.room <= before.room and every slot: Size {
+    after.holds(slot) == before.holds(slot) and after.serial_of(slot) == before.serial_of(slot)
+  }
 }
 
 pub spec fn is_same_slot(before: Catalog, after: Catalog, slot: Int) -> Bool {

@@ -32,9 +32,10 @@ test "a walk can take a group of small arrays as one block, unless it starts ins
 
 test "moving a whole group leaves it small, and more arrays may still join it" {
   (original, slots) = sample_catalog()
-  var arrays = original
+  var arrays = original, top = 10_112
   for block in reverse arrays.blocks_above(slots[61], joins_small: true) {
-    arrays.move_block(block, block.address + 40)
+    arrays.move_block(block, block.address + 40, proof_only(top))
+    top = 10_152
   }
 
   for i in 0..=130 {

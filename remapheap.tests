@@ -235,7 +235,7 @@ test "a wide group's arrays can be stored, loaded and collected" {
   var heap = SampleHeap(2)
   arrays = List.filled_by(130, _ => heap.allocate(20))
   widened = arrays[each(0, 63, 64, 129)]
-  heap.arrays.set_object(widened.slot, heap.find(widened))
+  heap.arrays.set_object(widened.slot, heap.find(widened), proof_only(heap.used_bytes()))
   for seed, array in arrays { heap.store(array, 0, samples(seed, 20)) }
 
   later = heap.add(130, 20)

@@ -13,7 +13,8 @@ pub fn SampleHeap.resize(edit self, array: Handle, size: Size, policy: Policy = 
   if end > @memory.capacity() { fail :out_of_memory }
 
   var report = Report {}
-  if old_end == @memory.top {
+  is_last = old_end == @memory.top
+  if is_last {
     report.pages_freed = set_top(edit @memory, end)
   } else if end > old_end {
     var plan = Planner(@memory.page_size, policy, top: end)
@@ -26,7 +27,11 @@ pub fn SampleHeap.resize(edit self, array: Handle, size: Size, policy: Policy = 
   }
 
   // What's cut off stays in memory. It no longer counts as written, so it can't be read again.
-  @arrays.set_object(array.slot, Object { ..object, size, written: min(object.written, size) })
+  @arrays.set_object(
+    array.slot,
+    Object { ..object, size, written: min(object.written, size) },
+    proof_only(if is_last { old_end } else { @memory.top }),
+  )
   report
 }
 
@@ -68,7 +73,7 @@ fn make_moves(edit arrays: Catalog, edit pages: Memory, moves: [Move]) -> Report
   var report = Report {}
   for move in reverse moves {
     move_bytes(edit pages, move, edit report)
-    arrays.move_block(move.block, move.to.address)
+    arrays.move_block(move.block, move.to.address, proof_only(pages.top))
   }
 
   report

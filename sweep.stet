@@ -91,7 +91,10 @@ inline fn Sweep.slide_group(
       members = @slide_members(edit pages, edit all, members, live, kept)
       proof unfold describes(members, all, @goal, (old self).done(), count)
     }
-    :wide(objects) => objects = @slide_objects(edit pages, objects, live, kept)
+    :wide(objects) => {
+      objects = @slide_objects(edit pages, objects, live, kept)
+      proof wide_group_is_placed(group, all, @goal, pages.top, (old self).done())
+    }
   }
 }
 
@@ -159,9 +162,25 @@ fn Sweep.slide_objects(
   live: u64,
   kept: u64,
 ) -> List<Object> {
+  spec count = count_below(kept, group_size)
+  proved require @is_on_course(pages)
+  proved require are_picked_from(@goal.survivors, @done(), objects, live, kept)
+  claim @has_advanced(old self, pages, count) and @members_kept == old @members_kept
+  claim count > 0 and result.size == count and have_places(result, @goal, (old self).done())
+
   var survivors = List<Object>(), left = kept
   survivors.reserve_exact(count_of(kept))
-  for _ in 0..count_of(kept) {
+  spec (goal, base) = (@goal, @done())
+  proof unfold are_picked_from(goal.survivors, base, objects, live, kept)
+  proof bit_sets.all_is_left(kept)
+  proof bit_sets.take_first(kept, kept, 0)
+  for done in 0..count_of(kept) {
+    invariant @has_advanced(old self, pages, done) and @members_kept == old @members_kept
+    invariant bit_sets.is_left(kept, left, done)
+    invariant survivors.size == done and have_places(survivors, goal, base)
+
+    proof next_object(goal.survivors, base, objects, live, kept, left, done)
+    proof planner.survivor_is_placed(goal, pages.top, base + done)
     object = objects[rank(live, masks.first_set_bit(left))]
     address = @slide(edit pages, object.address, object.footprint())
     survivors.push(Object { ..object, address })

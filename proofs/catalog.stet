@@ -16,7 +16,11 @@ pub spec fn Group.end(self) -> Int {
   match @contents {
     :large(object) => object.entry().end()
     :small(members) => members.address + members.extent
-    :wide(objects) => if objects.last() is some(last) { last.entry().end() } else { 0 }
+    :wide(objects) => if objects.last() is some(last) {
+      max(@start(), last.entry().end())
+    } else {
+      0
+    }
   }
 }
 
@@ -98,8 +102,14 @@ pub spec fn are_small(entries: [Entry]) -> Bool {
   every entry in entries { entry.space() <= max_member_footprint }
 }
 
+// The first array starts at `start`, and the last ends at `end`.
+pub spec fn reach_both_ends(entries: [Entry], start: Int, end: Int) -> Bool {
+  entries.size > 0 and entries[0].address == start and entries[entries.size - 1].end() == end
+}
+
 pub spec fn Members.is_sound(self, entries: [Entry]) -> Bool {
   are_laid_out(entries, @address, @address + @extent)
+    and reach_both_ends(entries, @address, @address + @extent)
     and are_small(entries)
     and (@is_padded or have_no_gaps(entries, @address, @address + @extent))
 }
@@ -135,8 +145,8 @@ pub spec fn lists_each_once(groups: [Group], order: [Size], vacant: [Size]) -> B
     }
 }
 
-// The first `count` groups in `order` lie one after another below `top`, and their members are
-// exactly the first `member_count`.
+// The first `count` groups in `order` lie one after another below `top`, and so do their members
+// below `member_count`.
 pub spec fn are_in_order(
   groups: [Group],
   order: [Size],
@@ -147,7 +157,7 @@ pub spec fn are_in_order(
   decreases count
   claim if result { member_count >= 0 and top >= 0 }
 
-  if count <= 0 { return member_count == 0 and top >= 0 }
+  if count <= 0 { return member_count >= 0 and top >= 0 }
   if count > order.size or order[count - 1] >= groups.size { return false }
   last = groups[order[count - 1]]
   earlier = last.members_before(member_count)
@@ -156,8 +166,17 @@ pub spec fn are_in_order(
     and are_in_order(groups, order, count - 1, earlier, last.start())
 }
 
+// Where the first `count` groups in `order` end.
+pub spec fn end_of_groups(groups: [Group], order: [Size], count: Int) -> Int {
+  if order.get(count - 1) is some(index) and groups.get(index) is some(last) {
+    last.end()
+  } else {
+    0
+  }
+}
+
 pub spec fn Group.members_before(self, members_through: Int) -> Int {
-  if @contents is :small(_) { members_through - @count() } else { members_through }
+  if @contents is :small(members) { members.first } else { members_through }
 }
 
 // The last group is the newest, ends at `top`, and has used all its slots but the last `room`.
@@ -167,6 +186,7 @@ spec fn Catalog.has_open_group(self, top: Int) -> Bool {
     and group.contents is :small(members)
     and not members.is_padded
     and members.address % word_size == 0
+    and members.first + group.count() == @members.size
     and members.extent <= (group_size - @room) * max_member_footprint
     and group.end() == top
     and (every i, other in @groups { (other.serial == @last_serial) == (i == index) })
@@ -281,6 +301,7 @@ pub proof fn group_is_inside(catalog: Catalog, top: Int, index: Int) {
   claim group.end() <= top <= memory.max_capacity and group.has_members_in(0, catalog.members.size)
   claim group.is_sound(entries) and entries.size == group.count()
   claim are_laid_out(entries, group.start(), group.end())
+  claim reach_both_ends(entries, group.start(), group.end())
 
   order_is_transitive(catalog.groups, catalog.order, catalog.order.size, catalog.members.size, top)
 }
@@ -311,6 +332,59 @@ pub proof fn entry_is_inside(catalog: Catalog, top: Int, slot: Int) {
 
   group_is_inside(catalog, top, slot / group_size)
   bit_sets.count_grows(catalog.groups[slot / group_size].live, slot % group_size, group_size)
+}
+
+proof fn entry_is_in_group(catalog: Catalog, top: Int, slot: Int) {
+  require catalog.is_consistent(top), catalog.holds(slot)
+
+  spec group = catalog.groups[slot / group_size]
+  spec entries = group.entries(catalog.members)
+  spec n = count_below(group.live, slot % group_size)
+  claim group.live != 0 and n < entries.size and catalog.entry(slot) == entries[n]
+  claim catalog.entry(slot).is_within(group.start(), group.end())
+
+  entry_is_inside(catalog, top, slot)
+  group_is_inside(catalog, top, slot / group_size)
+}
+
+// The slot of a group's array that has `n` others before it.
+spec fn Catalog.slot_at(self, index: Int, n: Int) -> Int {
+  opaque
+  index * group_size + bit_sets.position_at(@groups.get(index)?.live else 0, n, group_size)
+}
+
+proof fn entry_has_slot(catalog: Catalog, top: Int, index: Int, n: Int) {
+  require catalog.is_consistent(top), 0 <= index < catalog.groups.size
+
+  spec group = catalog.groups[index]
+
+  require group.live != 0, 0 <= n < group.count()
+
+  spec slot = catalog.slot_at(index, n)
+  claim catalog.holds(slot) and slot / group_size == index
+  claim group.entries(catalog.members).get(n) == catalog.entry(slot)
+
+  unfold catalog.slot_at(index, n)
+  prove catalog.holds(slot)
+  entry_is_in_group(catalog, top, slot)
+}
+
+// The slot of the last array, if there's any.
+pub spec fn Catalog.last_slot(self) -> Int {
+  opaque
+  index = @order.last() else return 0
+  @slot_at(index, (@groups.get(index)?.count() else 0) - 1)
+}
+
+pub proof fn last_entry_ends_at_top(catalog: Catalog, top: Int) {
+  require catalog.is_consistent(top), top != 0
+  claim catalog.holds(catalog.last_slot()) and catalog.entry(catalog.last_slot()).end() == top
+
+  unfold catalog.is_consistent(top)
+  index = catalog.order[catalog.order.size - 1]
+  prove index < catalog.groups.size and catalog.groups[index].live != 0
+  group_is_inside(catalog, top, index)
+  entry_has_slot(catalog, top, index, catalog.groups[index].count() - 1)
 }
 
 pub proof fn entries_are_apart(catalog: Catalog, top: Int, a: Int, b: Int) {

@@ -111,7 +111,7 @@ spec fn has_slid(
     and goal.tally(base).top <= group.start()
     and group.end() == goal.tally(base + group.count()).top
     and group.has_members_in(first, limit)
-    and group.members_before(limit) == first
+    and limit == first + if group.contents is :small(_) { group.count() } else { 0 }
 }
 
 // The first `seen` groups have been swept, of which `kept` are left, with `member_count` members.
@@ -133,6 +133,7 @@ spec fn is_swept_to(
     and is_placed_up_to(before, marks, goal, now, seen, member_count)
     and is_listed_around_gap(now, kept, seen)
     and catalog.are_in_order(now.groups, now.order, kept, member_count, top)
+    and catalog.end_of_groups(now.groups, now.order, kept) == top
 }
 
 spec fn has_same_shape(before: Catalog, now: Catalog) -> Bool {
@@ -233,7 +234,7 @@ proof fn next_group(
   catalog.entries_are_kept(group, before.members, now.members, member_count, before.members.size)
   survivors_grow(before, marks, seen + 1, before.order.size)
   entries = group.entries(before.members)
-  if group.contents is :small(members) {} else {
+  if group.contents is :large(_) {
     bit_sets.small_subsets(mark, 1)
     all_are_picked(entries, 1, group_size)
   }

@@ -60,6 +60,12 @@ spec fn are_placed(
     and every m in first..first + count { all[m].entry(address) == goal.placed()[base + m - first] }
 }
 
+// These objects say where the survivors from `base` on have been placed.
+spec fn have_places(objects: [Object], goal: Plan, base: Int) -> Bool {
+  0 <= base <= goal.survivors.size - objects.size
+    and every n, object in objects { object.entry() == goal.placed()[base + n] }
+}
+
 // A sound group holds those survivors, in the space that the plan gives them.
 spec fn describes(now: Members, all: [Member], goal: Plan, base: Int, count: Int) -> Bool {
   opaque
@@ -158,6 +164,49 @@ proof fn next_member(
   bit_sets.count_of_rest(live, kept, k)
   bit_sets.count_grows(live, k, group_size)
   picked_are_in_place(was.entries(count_below(live, group_size), all), live, kept, group_size, k)
+}
+
+proof fn next_object(
+  survivors: [Entry],
+  base: Int,
+  objects: [Object],
+  live: u64,
+  kept: u64,
+  left: u64,
+  done: Int,
+) {
+  require are_picked_from(survivors, base, objects, live, kept)
+  require bit_sets.is_left(kept, left, done), 0 <= done < count_below(kept, group_size)
+
+  spec k = masks.first_set_bit(left)
+  spec n = count_below(live, k)
+  claim left != 0 and 0 <= base < survivors.size - done and n < objects.size
+  claim objects[n].entry() == survivors[base + done]
+  claim bit_sets.is_left(kept, masks.clear_first_set_bit(left), done + 1)
+
+  unfold are_picked_from(survivors, base, objects, live, kept)
+  bit_sets.take_first(kept, left, done)
+  bit_sets.count_grows(live, k, group_size)
+  picked_are_in_place(catalog.entries_of(objects), live, kept, group_size, k)
+}
+
+proof fn wide_group_is_placed(group: Group, all: [Member], goal: Plan, top: Int, base: Int) {
+  spec count = group.count()
+
+  require goal.starts_below(top), count > 0
+  require group.contents is :wide(objects)
+    and objects.size == count
+    and have_places(objects, goal, base)
+
+  claim holds_placed(group, all, goal, base)
+  claim goal.tally(base).top <= group.start() and group.end() == goal.tally(base + count).top
+
+  prove group.entries(all) == goal.placed()[base..base + count]
+  planner.survivor_is_placed(goal, top, base + count - 1)
+  planner.placed_are_laid_out(goal, top, base, base + count)
+  prove group.start() == group.entries(all)[0].address
+  prove group.end() == group.entries(all)[count - 1].end()
+  prove catalog.are_laid_out(group.entries(all), group.start(), group.end())
 }
 
 proof fn whole_group_is_a_run(
