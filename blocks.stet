@@ -14,14 +14,22 @@ pub data Block {
 }
 
 // The turn of a slot that's in use. Searching for it saves storing each group's position.
-pub fn Catalog.find_turn(self, slot: Size) -> Size {
+pub fn Catalog.find_turn(self, slot: Size, top: ProofOnly<Int>) -> Size {
+  proved require @is_consistent(top) and @holds(slot)
+  claim result < @order.size * group_size and @divides(result + 1, @entry(slot).end())
+
+  proof groups_have_addresses(self, top)
+  proof turn_is_listed(self, top, slot)
   address = @groups[group_of(slot)].address()
   position = @order.partition_point(index => @groups[index].address() < address)
+  proof search_finds_turn(self, top, slot, position)
+  proof entry_divides(self, top, slot)
   position * group_size + slot % group_size
 }
 
 fn Group.address(self) -> ByteCount {
   proved require if @contents is :wide(objects) { objects.size > 0 }
+  claim result == @start()
 
   match @contents {
     :large(object) => object.address
@@ -31,12 +39,32 @@ fn Group.address(self) -> ByteCount {
 }
 
 // Returns the first block from `turn` on, and moves `turn` past it. With `joins_small`, a group of
-// small arrays that has no gaps is one block.
-pub fn Catalog.next_block(self, edit turn: Size, joins_small: Bool) -> Block? {
+// small arrays that has no gaps is one block. The walk has got as far as the address `reached`.
+pub fn Catalog.next_block(
+  self,
+  edit turn: Size,
+  joins_small: Bool,
+  reached: ProofOnly<Int>,
+  top: ProofOnly<Int>,
+) -> Block? {
+  proved require @is_consistent(top) and @divides(turn, reached)
+  claim if result is some(block) {
+    @comes_next(reached, block)
+      and @divides(turn, block.end())
+      and (joins_small or not block.is_whole_group)
+  } else {
+    @is_clear(reached, memory.max_capacity)
+  }
+
   while turn < @order.size * group_size {
+    invariant @divides(turn, reached)
+    decreases @order.size * group_size - turn
+
+    proof position_is_used(self, top, turn / group_size)
     (index, passed) = (@order[turn / group_size], turn % group_size)
     group = @groups[index]
     if joins_small and passed == 0 and group.contents is :small(members) and not members.is_padded {
+      proof group_comes_next(self, top, turn / group_size, reached)
       turn += group_size
       return Block {
         slot: index * group_size,
@@ -48,24 +76,108 @@ pub fn Catalog.next_block(self, edit turn: Size, joins_small: Bool) -> Block? {
     }
 
     next = bit_sets.first_from(group.live, passed)
+    proof empty_slots_are_skipped(self, top, turn, next, reached)
     turn += next - passed
     if next < group_size {
-      turn += 1
       slot = index * group_size + next
+      proof entry_comes_next(self, top, turn, slot, reached)
+      turn += 1
       object = @object(slot)
       return Block { slot, address: object.address, size: object.footprint() }
     }
   }
 
+  proof walk_ends(self, top, turn, reached)
   none
 }
 
 // Gives a block a higher address. It mustn't reach the next array.
 pub fn Catalog.move_block(edit self, block: Block, address: ByteCount, top: ProofOnly<Int>) {
+  proved require @is_consistent(top) and @can_move(block, address)
+  claim @is_consistent(max(top, address + block.size))
+  claim has_moved_block(old self, self, block, address)
+  claim has_blocks_below(old self, self, block.address)
+
+  proof block_is_inside(self, top, block)
   if block.is_whole_group {
     :small(members) = edit @groups[group_of(block.slot)].contents else never
     members.address = address
+    proof moved_group_fits(old self, self, top, block, address)
   } else {
+    proof entry_is_inside(self, top, block.slot)
     @set_object(block.slot, Object { ..@object(block.slot), address }, top)
+    proof moved_object_fits(old self, self, top, block, address)
+  }
+
+  proof only_the_last_passes_top(old self, top, block, address)
+  proof lower_blocks_are_kept(old self, self, top, block, address)
+}
+
+// The claims are written in terms of these definitions, which are never compiled.
+
+pub spec fn Block.end(self) -> Int { @address + @size }
+
+pub spec fn Block.covers(self, entry: Entry) -> Bool { @address <= entry.address < @end() }
+
+// Where an array is, once this block has moved to `address`.
+pub spec fn Block.carried(self, entry: Entry, address: Int) -> Entry {
+  if @covers(entry) {
+    Entry { ..entry, address: entry.address - @address + address }
+  } else {
+    entry
+  }
+}
+
+pub spec fn Catalog.has_block(self, block: Block) -> Bool {
+  opaque
+  if not block.is_whole_group {
+    entry = @entry(block.slot)
+    return @holds(block.slot)
+      and entry.address == block.address
+      and entry.space() == block.size
+      and block.count == 1
+  }
+
+  @groups.get(block.slot / group_size) is some(group)
+    and group.live != 0
+    and group.contents is :small(members)
+    and not members.is_padded
+    and members.address == block.address
+    and members.extent == block.size
+    and group.count() == block.count
+}
+
+// The arrays whose turns are before this one lie below the address, and the rest lie above it.
+pub spec fn Catalog.divides(self, turn: Int, address: Int) -> Bool {
+  opaque
+  every slot: Size {
+    if @holds(slot) { @is_on_its_side(slot, turn, address) }
+  }
+}
+
+// It's the first block from the address `reached` on.
+pub spec fn Catalog.comes_next(self, reached: Int, block: Block) -> Bool {
+  @has_block(block) and reached <= block.address and @is_clear(reached, block.address)
+}
+
+pub spec fn Catalog.can_move(self, block: Block, address: Int) -> Bool {
+  @has_block(block)
+    and block.address <= address <= memory.max_capacity - block.size
+    and address % word_size == 0
+    and @is_clear(block.end(), address + block.size)
+}
+
+pub spec fn has_moved_block(before: Catalog, after: Catalog, block: Block, address: Int) -> Bool {
+  has_same_handles(before, after) and every slot: Size {
+    if before.holds(slot) {
+      after.entry(slot) == block.carried(before.entry(slot), address)
+    }
+  }
+}
+
+// The blocks that end by `limit` are still blocks.
+pub spec fn has_blocks_below(before: Catalog, after: Catalog, limit: Int) -> Bool {
+  every block: Block {
+    if before.has_block(block) and block.end() <= limit { after.has_block(block) }
   }
 }

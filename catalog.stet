@@ -8,6 +8,7 @@
 // The group becomes wide instead, which lets its arrays have any sizes, and any gaps between them.
 
 part blocks
+part proofs/blocks
 part proofs/catalog
 part proofs/wide_groups
 
@@ -321,6 +322,32 @@ pub spec fn has_written(before: Catalog, after: Catalog, slot: Int, written: Int
     and after.last_serial == before.last_serial
     and after.room == before.room
     and every other: Size { other == slot or is_same_slot(before, after, other) }
+}
+
+// The space that's taken by the array that starts at an address, or 0 if none does.
+pub spec fn Catalog.space_at(self, address: Int) -> Int {
+  opaque
+
+  claim result >= 0
+
+  if @slot_starting_at(address, @groups.size * group_size) is some(slot) {
+    @entry(slot).space()
+  } else {
+    0
+  }
+}
+
+spec fn Catalog.slot_starting_at(self, address: Int, limit: Int) -> Int? {
+  decreases limit
+  claim if result is some(slot) {
+    @holds(slot) and @entry(slot).address == address
+  } else {
+    every slot in 0..limit { not @holds(slot) or @entry(slot).address != address }
+  }
+
+  if limit <= 0 { return none }
+  if @holds(limit - 1) and @entry(limit - 1).address == address { return limit - 1 }
+  @slot_starting_at(address, limit - 1)
 }
 
 // No array starts in this range.

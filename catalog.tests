@@ -1,3 +1,5 @@
+const sample_top = 132 * 16 + 8000
+
 // 130 arrays of 16 bytes, which take three groups, then a large one, and then two more small ones.
 fn sample_catalog() -> (Catalog, List<Size>) {
   var arrays = Catalog {}, slots = List<Size>(), top = 0
@@ -10,8 +12,15 @@ fn sample_catalog() -> (Catalog, List<Size>) {
 }
 
 fn Catalog.blocks_above(self, slot: Size, joins_small: Bool) -> List<Block> {
-  var turn: Size = @find_turn(slot) + 1, blocks = List<Block>()
-  while @next_block(edit turn, joins_small) is some(block) { blocks.push(block) }
+  var turn: Size = @find_turn(slot, proof_only(sample_top)) + 1, blocks = List<Block>()
+  var reached = @object(slot).address + @object(slot).footprint()
+  while @next_block(edit turn, joins_small, proof_only(reached), proof_only(sample_top))
+      is some(block) {
+    expect block.address == reached
+    reached += block.size
+    blocks.push(block)
+  }
+
   blocks
 }
 
@@ -32,10 +41,10 @@ test "a walk can take a group of small arrays as one block, unless it starts ins
 
 test "moving a whole group leaves it small, and more arrays may still join it" {
   (original, slots) = sample_catalog()
-  var arrays = original, top = 10_112
+  var arrays = original, top = sample_top
   for block in reverse arrays.blocks_above(slots[61], joins_small: true) {
     arrays.move_block(block, block.address + 40, proof_only(top))
-    top = 10_152
+    top = sample_top + 40
   }
 
   for i in 0..=130 {
@@ -44,6 +53,6 @@ test "moving a whole group leaves it small, and more arrays may still join it" {
 
   expect arrays.groups.count(group => group.contents is :wide(_)) == 1
 
-  slot = arrays.add(10_152, 0, 16)
-  expect slot == slots[132] + 1 and arrays.object(slot).address == 10_152
+  slot = arrays.add(sample_top + 40, 0, 16)
+  expect slot == slots[132] + 1 and arrays.object(slot).address == sample_top + 40
 }

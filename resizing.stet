@@ -18,7 +18,7 @@ pub fn SampleHeap.resize(edit self, array: Handle, size: Size, policy: Policy = 
     report.pages_freed = set_top(edit @memory, end)
   } else if end > old_end {
     var plan = Planner(@memory.page_size, policy, top: end)
-    moves = plan_moves(@arrays, array.slot, edit plan, @memory.capacity())
+    moves = plan_moves(@arrays, array.slot, edit plan, @memory.capacity(), proof_only(@memory.top))
 
     // Nothing has changed yet, and from here on nothing can fail.
     if plan.top > @memory.top { _ = @memory.grow(plan.top - @memory.top) }
@@ -52,12 +52,18 @@ fn set_top(edit pages: Memory, top: ByteCount) -> Size {
 data Move { block: Block, to: Placement }
 
 // Finds places for the arrays above `slot` that are in the way, in order of address.
-fn plan_moves(arrays: Catalog, slot: Size, edit plan: Planner, capacity: ByteCount) -> List<Move>
-    fails Problem {
+fn plan_moves(
+  arrays: Catalog,
+  slot: Size,
+  edit plan: Planner,
+  capacity: ByteCount,
+  top: ProofOnly<Int>,
+) -> List<Move> fails Problem {
   joins_small = not plan.may_remap(catalog.max_member_footprint)
-  var moves = List<Move>(), turn: Size = arrays.find_turn(slot) + 1
+  var moves = List<Move>(), turn: Size = arrays.find_turn(slot, top) + 1
   loop {
-    block = arrays.next_block(edit turn, joins_small) else break
+    spec reached = moves.last()?.block.end() else arrays.entry(slot).end()
+    block = arrays.next_block(edit turn, joins_small, proof_only(reached), top) else break
     if block.address >= plan.top { break }
 
     to = plan.place_higher(block.address, block.size, block.is_whole_group, capacity)

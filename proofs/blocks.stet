@@ -1,0 +1,332 @@
+// Why a walk by turns meets the arrays in order of address, and a block's arrays move as one.
+
+part of catalog
+
+spec fn Catalog.turn_of(self, slot: Int) -> Int {
+  opaque
+  (@order.find_where(index => index == slot / group_size) else 0) * group_size + slot % group_size
+}
+
+spec fn Catalog.is_on_its_side(self, slot: Int, turn: Int, address: Int) -> Bool {
+  if @turn_of(slot) < turn {
+    @entry(slot).end() <= address
+  } else {
+    address <= @entry(slot).address
+  }
+}
+
+proof fn turn_is_listed(catalog: Catalog, top: Int, slot: Int) {
+  require catalog.is_consistent(top), catalog.holds(slot)
+
+  spec turn = catalog.turn_of(slot)
+  claim 0 <= turn < catalog.order.size * group_size and turn % group_size == slot % group_size
+  claim catalog.order[turn / group_size] == slot / group_size
+
+  entry_is_in_group(catalog, top, slot)
+  unfold catalog.lists_each_group_once()
+  unfold catalog.turn_of(slot)
+}
+
+proof fn groups_have_addresses(catalog: Catalog, top: Int) {
+  require catalog.is_consistent(top)
+  claim every i, index in catalog.order {
+    index < catalog.groups.size
+      and if catalog.groups[index].contents is :wide(objects) { objects.size > 0 }
+  } by {
+    position_is_used(catalog, top, i)
+  }
+}
+
+proof fn search_finds_turn(catalog: Catalog, top: Int, slot: Int, position: Int) {
+  spec (groups, order) = (catalog.groups, catalog.order)
+
+  require catalog.is_consistent(top), catalog.holds(slot), 0 <= position <= order.size
+  require every index in order { index < groups.size }
+
+  spec start = groups[slot / group_size].start()
+
+  require position == 0 or groups[order[position - 1]].start() < start
+  require position == order.size or groups[order[position]].start() >= start
+
+  claim catalog.turn_of(slot) == position * group_size + slot % group_size
+
+  turn_is_listed(catalog, top, slot)
+  own = catalog.turn_of(slot) / group_size
+  position_is_used(catalog, top, own)
+  if own < position - 1 { positions_are_in_order(catalog, top, own, position - 1) }
+  if position < own {
+    position_is_used(catalog, top, position)
+    positions_are_in_order(catalog, top, position, own)
+  }
+}
+
+proof fn turns_are_in_order(catalog: Catalog, top: Int, a: Int, b: Int) {
+  require catalog.is_consistent(top), catalog.holds(a), catalog.holds(b)
+  require catalog.turn_of(a) <= catalog.turn_of(b)
+  claim if catalog.turn_of(a) == catalog.turn_of(b) {
+    a == b
+  } else {
+    catalog.entry(a).end() <= catalog.entry(b).address
+  }
+
+  turn_is_listed(catalog, top, a)
+  turn_is_listed(catalog, top, b)
+  entry_is_in_group(catalog, top, a)
+  entry_is_in_group(catalog, top, b)
+  (i, j) = (catalog.turn_of(a) / group_size, catalog.turn_of(b) / group_size)
+  if i < j {
+    positions_are_in_order(catalog, top, i, j)
+  } else {
+    group_is_inside(catalog, top, a / group_size)
+    bit_sets.count_grows(catalog.groups[a / group_size].live, a % group_size, b % group_size)
+  }
+}
+
+proof fn entry_divides(catalog: Catalog, top: Int, slot: Int) {
+  require catalog.is_consistent(top), catalog.holds(slot)
+
+  spec (turn, entry) = (catalog.turn_of(slot), catalog.entry(slot))
+  claim catalog.divides(turn, entry.address) and catalog.divides(turn + 1, entry.end())
+
+  prove every other: Size {
+    if catalog.holds(other) {
+      catalog.is_on_its_side(other, turn, entry.address)
+        and catalog.is_on_its_side(other, turn + 1, entry.end())
+    }
+  } by {
+    if catalog.turn_of(other) < turn {
+      turns_are_in_order(catalog, top, other, slot)
+    } else {
+      turns_are_in_order(catalog, top, slot, other)
+    }
+  }
+}
+
+proof fn entry_comes_next(catalog: Catalog, top: Int, turn: Size, slot: Size, reached: Int) {
+  require catalog.is_consistent(top), catalog.divides(turn, reached)
+  require catalog.order.get(turn / group_size) == slot / group_size,
+    turn % group_size == slot % group_size
+  require catalog.groups.get(slot / group_size) is some(group)
+    and has_bit(group.live, slot % group_size)
+
+  spec entry = catalog.entry(slot)
+  claim catalog.holds(slot) and catalog.can_look_up(slot) and catalog.divides(turn + 1, entry.end())
+  claim reached <= entry.address and catalog.is_clear(reached, entry.address)
+
+  prove catalog.holds(slot)
+  entry_is_inside(catalog, top, slot)
+  prove catalog.turn_of(slot) == turn by {
+    turn_is_listed(catalog, top, slot)
+    (i, j) = (turn / group_size, catalog.turn_of(slot) / group_size)
+    if i != j { positions_are_in_order(catalog, top, min(i, j), max(i, j)) }
+  }
+
+  entry_divides(catalog, top, slot)
+}
+
+proof fn group_comes_next(catalog: Catalog, top: Int, position: Int, reached: Int) {
+  require catalog.is_consistent(top), catalog.divides(position * group_size, reached)
+  require 0 <= position < catalog.order.size, catalog.order[position] < catalog.groups.size
+
+  spec (index, turn) = (catalog.order[position], position * group_size)
+  spec group = catalog.groups[index]
+  claim reached <= group.start() and catalog.is_clear(reached, group.start())
+  claim catalog.divides(turn + group_size, group.end())
+
+  prove every slot: Size {
+    if catalog.holds(slot) {
+      catalog.is_on_its_side(slot, turn, group.start())
+        and catalog.is_on_its_side(slot, turn + group_size, group.end())
+    }
+  } by {
+    turn_is_listed(catalog, top, slot)
+    entry_is_in_group(catalog, top, slot)
+    own = catalog.turn_of(slot) / group_size
+    if own != position {
+      positions_are_in_order(catalog, top, min(own, position), max(own, position))
+    }
+  }
+
+  prove reached <= group.start() by {
+    group_is_inside(catalog, top, index)
+    entry_has_slot(catalog, top, index, 0)
+  }
+}
+
+proof fn empty_slots_are_skipped(catalog: Catalog, top: Int, turn: Size, next: Int, reached: Int) {
+  require catalog.is_consistent(top),
+    catalog.divides(turn, reached),
+    turn % group_size <= next <= group_size
+  require catalog.order.get(turn / group_size) is some(index)
+    and catalog.groups.get(index) is some(group)
+    and every k in turn % group_size..next { not has_bit(group.live, k) }
+
+  spec later = turn + next - turn % group_size
+  claim catalog.divides(later, reached)
+
+  prove every slot: Size {
+    if catalog.holds(slot) { not turn <= catalog.turn_of(slot) < later }
+  } by {
+    turn_is_listed(catalog, top, slot)
+    unfold catalog.holds(slot)
+  }
+}
+
+proof fn walk_ends(catalog: Catalog, top: Int, turn: Int, reached: Int) {
+  require catalog.is_consistent(top),
+    catalog.divides(turn, reached),
+    turn >= catalog.order.size * group_size
+  claim catalog.is_clear(reached, memory.max_capacity)
+
+  prove every slot: Size {
+    if catalog.holds(slot) { catalog.entry(slot).address < reached }
+  } by {
+    turn_is_listed(catalog, top, slot)
+  }
+}
+
+pub proof fn block_is_inside(catalog: Catalog, top: Int, block: Block) {
+  require catalog.is_consistent(top), catalog.has_block(block)
+  claim block.size > 0 and block.end() <= top and 0 < block.count <= group_size
+  claim block.address % word_size == 0 and block.size % word_size == 0
+  claim block.is_whole_group or block.count == 1
+
+  unfold catalog.has_block(block)
+  if block.is_whole_group {
+    group_is_inside(catalog, top, block.slot / group_size)
+  } else {
+    entry_is_inside(catalog, top, block.slot)
+  }
+}
+
+// A block covers all of each of its own arrays, and nothing of any other.
+pub proof fn block_splits_no_entry(catalog: Catalog, top: Int, block: Block, slot: Int) {
+  require catalog.is_consistent(top), catalog.has_block(block), catalog.holds(slot)
+
+  spec entry = catalog.entry(slot)
+  claim block.covers(entry)
+    == if block.is_whole_group {
+      slot / group_size == block.slot / group_size
+    } else {
+      slot == block.slot
+    }
+
+  claim if entry.address < block.address { entry.end() <= block.address }
+  claim if entry.address < block.end() { entry.end() <= block.end() }
+
+  unfold catalog.has_block(block)
+  if block.is_whole_group {
+    entry_is_in_group(catalog, top, slot)
+    groups_are_apart(catalog, top, slot / group_size, block.slot / group_size)
+  } else {
+    entries_are_apart(catalog, top, slot, block.slot)
+  }
+}
+
+proof fn only_the_last_passes_top(catalog: Catalog, top: Int, block: Block, address: Int) {
+  require catalog.is_consistent(top), catalog.can_move(block, address)
+  claim top_after(top, block.end(), address + block.size) == max(top, address + block.size)
+
+  block_is_inside(catalog, top, block)
+  last_entry_ends_at_top(catalog, top)
+  block_splits_no_entry(catalog, top, block, catalog.last_slot())
+  clear_has_no_entry(catalog, block.end(), address + block.size, catalog.last_slot())
+}
+
+proof fn moved_object_fits(before: Catalog, after: Catalog, top: Int, block: Block, address: Int) {
+  require before.is_consistent(top), before.has_block(block), not block.is_whole_group
+  require has_set(before, after, block.slot, Entry { ..before.entry(block.slot), address })
+  claim has_moved_block(before, after, block, address)
+
+  prove every slot: Size {
+    if before.holds(slot) {
+      after.entry(slot) == block.carried(before.entry(slot), address)
+    }
+  } by {
+    unfold before.has_block(block)
+    block_splits_no_entry(before, top, block, slot)
+  }
+}
+
+proof fn moved_members_are_sound(was: Members, now: Members, count: Int, all: [Member]) {
+  require was.is_sound(was.entries(count, all)), was.first + count <= all.size, not was.is_padded
+  require now == Members { ..was, address: now.address }, now.address % word_size == 0
+
+  spec (entries, moved) = (was.entries(count, all), now.entries(count, all))
+  claim every n, entry in moved {
+    entry == Entry { ..entries[n], address: entries[n].address - was.address + now.address }
+  }
+
+  claim now.is_sound(moved)
+
+  prove every n, entry in moved {
+    entry == Entry { ..entries[n], address: entries[n].address - was.address + now.address }
+  }
+
+  prove are_laid_out(moved, now.address, now.address + now.extent)
+  prove have_no_gaps(moved, now.address, now.address + now.extent)
+}
+
+proof fn moved_group_fits(
+  before: Catalog,
+  after: Catalog,
+  top: Int,
+  block: Block,
+  address: ByteCount,
+) {
+  spec index = block.slot / group_size
+
+  require before.is_consistent(top), before.can_move(block, address), block.is_whole_group
+  require has_changed_one_group(before, after, index)
+
+  spec (was, group) = (before.groups[index], after.groups[index])
+
+  require was.contents is :small(members)
+    and group.contents == :small(Members { ..members, address })
+
+  claim after.is_consistent(top_after(top, block.end(), address + block.size))
+  claim has_moved_block(before, after, block, address)
+
+  unfold before.has_block(block)
+  group_is_inside(before, top, index)
+  :small(earlier) = was.contents else never
+  unfold was.is_sound(was.entries(before.members))
+  moved_members_are_sound(earlier, Members { ..earlier, address }, was.count(), before.members)
+  changed_group_fits(before, after, top, index)
+  handles_are_kept(before, after, index)
+  prove every slot: Size {
+    if before.holds(slot) {
+      after.entry(slot) == block.carried(before.entry(slot), address)
+    }
+  } by {
+    block_splits_no_entry(before, top, block, slot)
+    entry_is_in_group(before, top, slot)
+    entry_is_in_group(after, top_after(top, block.end(), address + block.size), slot)
+  }
+}
+
+proof fn lower_blocks_are_kept(
+  before: Catalog,
+  after: Catalog,
+  top: Int,
+  block: Block,
+  address: Int,
+) {
+  require before.is_consistent(top), before.has_block(block)
+  require has_moved_block(before, after, block, address)
+  require has_changed_one_group(before, after, block.slot / group_size)
+  claim has_blocks_below(before, after, block.address)
+
+  prove before.groups[block.slot / group_size].end() > block.address by {
+    block_is_inside(before, top, block)
+    unfold before.has_block(block)
+    if not block.is_whole_group { entry_is_in_group(before, top, block.slot) }
+  }
+
+  prove every lower: Block {
+    if before.has_block(lower) and lower.end() <= block.address { after.has_block(lower) }
+  } by {
+    unfold before.has_block(lower)
+    unfold after.has_block(lower)
+  }
+}
