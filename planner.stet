@@ -108,6 +108,23 @@ pub fn Planner.place_higher(
 ) -> Placement? {
   require from < @top, from + size <= memory.max_capacity
 
+  // The spec's rule again, where the next address with the same offset is above the old one.
+  spec needed = (from - old @top).floor_mod(old @page_size)
+  spec is_chosen = not is_run
+    and remap_cost(old @policy, old @page_size, from, size) < size
+    and is_allowed(old @policy, needed, size, old @padding)
+  spec planned = old @top + if is_chosen { needed } else { 0 }
+
+  claim (result is none) == (planned + size > limit)
+  claim if result is some(placement) {
+    placement.address == planned
+      and (placement.method == :remap) == is_chosen
+      and @padding == old @padding + planned - old @top
+      and @top == planned + size
+  }
+
+  claim @page_size == old @page_size and @policy == old @policy
+
   gap = (from - @top).floor_mod(@page_size)
   keeps_offset = not is_run and @is_cheaper_to_remap(from, size) and @can_spend(gap, size)
   padding = if keeps_offset { gap } else { 0 }
@@ -191,6 +208,50 @@ pub spec fn Plan.step(self, tally: Tally, from: Int, size: Int) -> Tally {
   }
 
   next
+}
+
+// The same rule, for an array that starts below `top` and so has to move up.
+pub spec fn Tally.with_pushed(
+  self,
+  page_size: PageSize,
+  policy: Policy,
+  from: Int,
+  size: Int,
+) -> Tally {
+  needed = (from - @top).floor_mod(page_size)
+  if remap_cost(policy, page_size, from, size) < size
+      and is_allowed(policy, needed, size, @padding) {
+    return @with_remapped(page_size, from, size, needed)
+  }
+
+  @with_copied(size, 1)
+}
+
+pub spec fn Tally.with_remapped(
+  self,
+  page_size: PageSize,
+  from: Int,
+  size: Int,
+  padding: Int,
+) -> Tally {
+  pages = whole_pages(page_size, from, size)
+  Tally {
+    ..self,
+    top: @top + padding + size,
+    padding: @padding + padding,
+    arrays_remapped: @arrays_remapped + 1,
+    pages_remapped: @pages_remapped + pages,
+    bytes_copied: @bytes_copied + size - pages * page_size,
+  }
+}
+
+pub spec fn Tally.with_copied(self, size: Int, count: Int) -> Tally {
+  Tally {
+    ..self,
+    top: @top + size,
+    arrays_copied: @arrays_copied + count,
+    bytes_copied: @bytes_copied + size,
+  }
 }
 
 // The tally of the first `count` survivors.

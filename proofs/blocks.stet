@@ -187,7 +187,9 @@ proof fn walk_ends(catalog: Catalog, top: Int, turn: Int, reached: Int) {
 
 pub proof fn block_is_inside(catalog: Catalog, top: Int, block: Block) {
   require catalog.is_consistent(top), catalog.has_block(block)
-  claim block.size > 0 and block.end() <= top and 0 < block.count <= group_size
+  claim block.size > 0
+    and block.end() <= top <= memory.max_capacity
+    and 0 < block.count <= group_size
   claim block.address % word_size == 0 and block.size % word_size == 0
   claim block.is_whole_group or block.count == 1
 
@@ -221,6 +223,32 @@ pub proof fn block_splits_no_entry(catalog: Catalog, top: Int, block: Block, slo
   } else {
     entries_are_apart(catalog, top, slot, block.slot)
   }
+}
+
+// The slot of the array that has `n` others before it in a whole group.
+pub spec fn Catalog.slot_in(self, block: Block, n: Int) -> Int {
+  @slot_at(block.slot / group_size, n)
+}
+
+pub proof fn group_is_a_run(catalog: Catalog, top: Int, block: Block, n: Int) {
+  require catalog.is_consistent(top),
+    catalog.has_block(block),
+    block.is_whole_group,
+    0 <= n < block.count
+
+  spec entry = catalog.entry(catalog.slot_in(block, n))
+  claim catalog.holds(catalog.slot_in(block, n)) and entry.space() <= max_member_footprint
+  claim entry.address
+    == if n == 0 { block.address } else { catalog.entry(catalog.slot_in(block, n - 1)).end() }
+  claim block.address <= entry.address and if n == block.count - 1 { entry.end() == block.end() }
+
+  unfold catalog.has_block(block)
+  index = block.slot / group_size
+  group = catalog.groups[index]
+  group_is_inside(catalog, top, index)
+  prove have_no_gaps(group.entries(catalog.members), block.address, block.end())
+  entry_has_slot(catalog, top, index, n)
+  if n > 0 { entry_has_slot(catalog, top, index, n - 1) }
 }
 
 proof fn only_the_last_passes_top(catalog: Catalog, top: Int, block: Block, address: Int) {

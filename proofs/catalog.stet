@@ -404,6 +404,27 @@ pub proof fn entries_are_apart(catalog: Catalog, top: Int, a: Int, b: Int) {
   }
 }
 
+pub proof fn entry_has_space(catalog: Catalog, top: Int, slot: Int) {
+  require catalog.is_consistent(top), catalog.holds(slot)
+
+  spec entry = catalog.entry(slot)
+  claim catalog.space_at(entry.address) == entry.space()
+  claim catalog.is_clear(entry.address + 1, entry.end())
+
+  prove every other: Size {
+    if catalog.holds(other) and other != slot {
+      not entry.address <= catalog.entry(other).address < entry.end()
+    }
+  } by {
+    entries_are_apart(catalog, top, slot, other)
+  }
+}
+
+pub proof fn clear_has_no_space(catalog: Catalog, start: Int, end: Int, address: Int) {
+  require catalog.is_clear(start, end), start <= address < end
+  claim catalog.space_at(address) == 0
+}
+
 proof fn ranks_differ(catalog: Catalog, a: Int, b: Int) {
   require catalog.holds(a), catalog.holds(b), a / group_size == b / group_size
 

@@ -79,6 +79,31 @@ proof fn small_step_is_a_run(plan: Plan, tally: Tally, from: Int, size: Int) {
   prove remap_cost(plan.policy, plan.page_size, from % plan.page_size, size) >= size
 }
 
+pub proof fn small_push_is_a_copy(
+  tally: Tally,
+  page_size: PageSize,
+  policy: Policy,
+  from: Int,
+  size: Int,
+) {
+  require is_never_cheaper(policy, page_size, catalog.max_member_footprint)
+  require 0 <= from, 0 <= size <= catalog.max_member_footprint
+  claim tally.with_pushed(page_size, policy, from, size) == tally.with_copied(size, 1)
+
+  prove remap_cost(policy, page_size, from % page_size, size) >= size
+}
+
+pub proof fn padding_keeps_offset(page_size: PageSize, from: Int, top: Int) {
+  require 0 <= from < top, from % word_size == 0
+
+  spec to = top + (from - top).floor_mod(page_size)
+  claim to % page_size == from % page_size and to % word_size == 0
+
+  pages = from / page_size - (from - top).floor_div(page_size)
+  division_is_unique(to, page_size, pages, from % page_size)
+  memory.offset_is_whole_words(page_size, from)
+}
+
 pub proof fn small_survivor_is_packed(plan: Plan, top: Int, n: Int) {
   require plan.starts_below(top), plan.must_copy(n, n + 1)
 

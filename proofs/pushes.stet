@@ -1,0 +1,163 @@
+// Why a push only moves arrays up, and moves a group of small ones with no gaps as one.
+
+part of pushes
+
+pub proof fn tally_grows(push: Push, low: Int, high: Int) {
+  require low <= high
+  decreases high - low
+  claim push.tally(low).top <= push.tally(high).top
+
+  if low < high { tally_grows(push, low, high - 1) }
+}
+
+// Nothing is pushed between `low` and `high`, if the `next` array is beyond them or isn't in the
+// way.
+pub proof fn tally_skips(push: Push, low: Int, high: Int, next: Int) {
+  require low <= high, push.arrays.is_clear(low, next), next >= min(high, push.tally(low).top)
+  decreases high - low
+  claim push.tally(high) == push.tally(low)
+
+  if low < high {
+    tally_skips(push, low, high - 1, next)
+    if high <= next { catalog.clear_has_no_space(push.arrays, low, next, high - 1) }
+  }
+}
+
+pub spec fn Push.is_in_the_way(self, address: Int) -> Bool {
+  @old_end <= address < @tally(address).top
+}
+
+proof fn entry_is_pushed(push: Push, top: Int, slot: Int) {
+  spec entry = push.arrays.entry(slot)
+
+  require push.arrays.is_consistent(top), push.arrays.holds(slot), push.is_in_the_way(entry.address)
+
+  spec next =
+    push.tally(entry.address).with_pushed(push.page_size, push.policy, entry.address, entry.space())
+  claim push.tally(entry.end()) == next and push.placed(entry).end() == next.top
+
+  catalog.entry_has_space(push.arrays, top, slot)
+  prove push.tally(entry.address + 1) == next
+  tally_skips(push, entry.address + 1, entry.end(), entry.end())
+}
+
+pub proof fn placed_is_higher(push: Push, top: Int, slot: Int, limit: Int) {
+  spec entry = push.arrays.entry(slot)
+
+  require push.arrays.is_consistent(top),
+    push.arrays.holds(slot),
+    push.old_end <= limit <= entry.address
+
+  claim push.placed(entry).address >= max(entry.address, push.tally(limit).top)
+
+  tally_grows(push, limit, entry.address)
+  if push.is_in_the_way(entry.address) { entry_is_pushed(push, top, slot) }
+}
+
+// The arrays that start from `start` up to `limit` all move by the same distance.
+pub spec fn Push.shifts(self, start: Int, limit: Int, distance: Int) -> Bool {
+  opaque
+  every slot: Size {
+    if @arrays.holds(slot) and start <= @arrays.entry(slot).address < limit {
+      @placed(@arrays.entry(slot)).address == @arrays.entry(slot).address + distance
+    }
+  }
+}
+
+proof fn entry_is_shifted(push: Push, top: Int, slot: Int, start: Int, distance: Int) {
+  spec entry = push.arrays.entry(slot)
+
+  require push.arrays.is_consistent(top), push.arrays.holds(slot)
+  require start == entry.address or push.shifts(start, entry.address, distance)
+  require push.placed(entry).address == entry.address + distance
+
+  claim push.shifts(start, entry.end(), distance)
+
+  prove every other: Size {
+    if push.arrays.holds(other) and other != slot {
+      not entry.address <= push.arrays.entry(other).address < entry.end()
+    }
+  } by {
+    catalog.entries_are_apart(push.arrays, top, slot, other)
+  }
+}
+
+pub proof fn rest_stay(push: Push, reached: Int, next: Int) {
+  require reached <= memory.max_capacity,
+    push.arrays.is_clear(reached, next),
+    next >= push.tally(reached).top
+  claim push.total() == push.tally(reached) and push.shifts(reached, memory.max_capacity, 0)
+
+  tally_skips(push, reached, memory.max_capacity, next)
+  prove every slot: Size {
+    if push.arrays.holds(slot) and reached <= push.arrays.entry(slot).address {
+      not push.is_in_the_way(push.arrays.entry(slot).address)
+    }
+  } by {
+    catalog.clear_has_no_entry(push.arrays, reached, next, slot)
+    tally_skips(push, reached, push.arrays.entry(slot).address, next)
+  }
+}
+
+pub spec fn Push.never_remaps_small(self) -> Bool {
+  opaque
+  planner.is_never_cheaper(@policy, @page_size, catalog.max_member_footprint)
+}
+
+proof fn run_is_pushed(push: Push, top: Int, block: Block, n: Int) {
+  require push.arrays.is_consistent(top), push.arrays.has_block(block), block.is_whole_group
+  require push.never_remaps_small(), push.is_in_the_way(block.address), 0 <= n < block.count
+  decreases n
+
+  spec earlier = push.tally(block.address)
+  spec slot = push.arrays.slot_in(block, n)
+  spec entry = push.arrays.entry(slot)
+  claim push.tally(entry.end()) == earlier.with_copied(entry.end() - block.address, n + 1)
+  claim push.shifts(block.address, entry.end(), earlier.top - block.address)
+
+  if n > 0 { run_is_pushed(push, top, block, n - 1) }
+  catalog.group_is_a_run(push.arrays, top, block, n)
+  entry_is_pushed(push, top, slot)
+  prove push.tally(entry.end()) == push.tally(entry.address).with_copied(entry.space(), 1) by {
+    unfold push.never_remaps_small()
+    planner.small_push_is_a_copy(
+      push.tally(entry.address),
+      push.page_size,
+      push.policy,
+      entry.address,
+      entry.space(),
+    )
+  }
+
+  entry_is_shifted(push, top, slot, block.address, earlier.top - block.address)
+}
+
+// So pushing a block as one is just what the rule does to each of its arrays.
+pub proof fn block_is_pushed(push: Push, top: Int, block: Block) {
+  require push.arrays.is_consistent(top),
+    push.arrays.has_block(block),
+    push.is_in_the_way(block.address)
+  require not block.is_whole_group or push.never_remaps_small()
+
+  spec (earlier, next) = (push.tally(block.address), push.tally(block.end()))
+  claim next
+    == if block.is_whole_group {
+      earlier.with_copied(block.size, block.count)
+    } else {
+      earlier.with_pushed(push.page_size, push.policy, block.address, block.size)
+    }
+
+  claim push.shifts(block.address, block.end(), next.top - block.end())
+  claim next.top <= push.total().top
+
+  catalog.block_is_inside(push.arrays, top, block)
+  tally_grows(push, block.end(), memory.max_capacity)
+  if block.is_whole_group {
+    catalog.group_is_a_run(push.arrays, top, block, block.count - 1)
+    run_is_pushed(push, top, block, block.count - 1)
+  } else {
+    unfold push.arrays.has_block(block)
+    entry_is_pushed(push, top, block.slot)
+    entry_is_shifted(push, top, block.slot, block.address, next.top - block.end())
+  }
+}
