@@ -31,6 +31,13 @@ pub spec fn Push.placed(self, entry: Entry) -> Entry {
   Entry { ..entry, address: @tally(entry.address + 1).top - entry.space() }
 }
 
+// No array that starts at or above this address moves.
+pub spec fn Push.stops_at(self, address: Int) -> Bool {
+  address <= memory.max_capacity
+    and @total() == @tally(address)
+    and @shifts(address, memory.max_capacity, 0)
+}
+
 // Any remapping as a whole costs less than copying the same pages, and the padding fits the total.
 pub proof fn pushing_keeps_to_policy(push: Push, limit: Int) {
   decreases limit - push.old_end

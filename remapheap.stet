@@ -12,6 +12,7 @@ part sweep
 part proofs/collector
 part proofs/marking
 part proofs/remapheap
+part proofs/resizing
 part proofs/small_groups
 part proofs/sweep
 
@@ -23,6 +24,7 @@ import ./catalog {
 import ./copy_queue { CopyQueue }
 import ./memory { ByteCount, Memory, word_size }
 import ./planner { Placement, Plan, Planner, Tally }
+import ./pushes { Push }
 
 // A power of two, of at least 8 bytes.
 pub type PageSize = memory.PageSize
@@ -71,6 +73,18 @@ pub proof fn arrays_never_overlap(heap: SampleHeap, a: Handle, b: Handle) {
 
   catalog.entries_are_apart(heap.arrays, heap.memory.top, a.slot, b.slot)
   catalog.entry_is_inside(heap.arrays, heap.memory.top, a.slot)
+}
+
+// Unless the heap is empty, the bytes in use end just where an array does.
+pub proof fn used_bytes_end_with_an_array(heap: SampleHeap) {
+  require heap.used_bytes() > 0
+  claim any array: Handle {
+    heap.has(array) and heap.arrays.entry(array.slot).end() == heap.used_bytes()
+  }
+
+  catalog.last_entry_ends_at_top(heap.arrays, heap.memory.top)
+  slot = heap.arrays.last_slot()
+  prove heap.has(Handle { heap_id: heap.id, slot, serial: heap.arrays.serial_of(slot) })
 }
 
 // Whatever a handle finds in one heap, it finds nothing in a heap with another id.
@@ -272,6 +286,7 @@ fn SampleHeap.is_foreign(self, array: Handle) -> Bool { array.heap_id != @id }
 inline fn SampleHeap.find(self, array: Handle) -> Object fails Problem {
   claim succeeds == @has(array)
   claim (fails :wrong_heap) == (array.heap_id != @id)
+  claim (fails :freed) == (array.heap_id == @id and not @has(array))
   claim if succeeds { result.entry() == @arrays.entry(array.slot) }
   claim if succeeds { result.entry().is_within(0, @memory.top) }
 

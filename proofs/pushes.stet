@@ -83,11 +83,10 @@ proof fn entry_is_shifted(push: Push, top: Int, slot: Int, start: Int, distance:
 }
 
 pub proof fn rest_stay(push: Push, reached: Int, next: Int) {
-  require reached <= memory.max_capacity,
-    push.arrays.is_clear(reached, next),
-    next >= push.tally(reached).top
-  claim push.total() == push.tally(reached) and push.shifts(reached, memory.max_capacity, 0)
+  require reached <= memory.max_capacity, push.arrays.is_clear(reached, next)
+  claim next < push.tally(reached).top or push.stops_at(reached)
 
+  if next < push.tally(reached).top { return }
   tally_skips(push, reached, memory.max_capacity, next)
   prove every slot: Size {
     if push.arrays.holds(slot) and reached <= push.arrays.entry(slot).address {
