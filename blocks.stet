@@ -87,7 +87,6 @@ pub fn Catalog.next_block(
     }
   }
 
-  proof walk_ends(self, top, turn, reached)
   none
 }
 
@@ -98,7 +97,6 @@ pub fn Catalog.move_block(edit self, block: Block, address: ByteCount, top: Proo
   claim has_moved_block(old self, self, block, address)
   claim has_blocks_below(old self, self, block.address)
 
-  proof block_is_inside(self, top, block)
   if block.is_whole_group {
     :small(members) = edit @groups[group_of(block.slot)].contents else never
     members.address = address

@@ -217,7 +217,6 @@ fn Members.objects(self, count: Size, all: [Member]) -> List<Object> {
   proved require are_laid_out(@entries(count, all), 0, memory.max_capacity)
   claim entries_of(result) == @entries(count, all)
 
-  prove every n in 0..count { all[@first + n].entry(@address) == @entries(count, all)[n] }
   List.filled_by(count, n => all[@first + n].object(@address))
 }
 

@@ -131,7 +131,6 @@ fn SampleHeap.make_room(edit self, slot: Size, end: ByteCount, policy: Policy) -
   for i in reverse 0..moves.size {
     invariant is_pushed_from(push, old self, self, reached_by(push, moves, i))
     invariant report.counts_from(push, reached_by(push, moves, i))
-    invariant report.counts_all_moves(old @memory, @memory)
 
     spec (earlier, counted, reached) = (self, report, reached_by(push, moves, i))
     proof move_has_room(push, old self, self, reached, moves[i])

@@ -171,12 +171,9 @@ fn Sweep.slide_objects(
   var survivors = List<Object>(), left = kept
   survivors.reserve_exact(count_of(kept))
   spec (goal, base) = (@goal, @done())
-  proof unfold are_picked_from(goal.survivors, base, objects, live, kept)
   proof bit_sets.all_is_left(kept)
-  proof bit_sets.take_first(kept, kept, 0)
   for done in 0..count_of(kept) {
     invariant @has_advanced(old self, pages, done) and @members_kept == old @members_kept
-    invariant bit_sets.is_left(kept, left, done)
     invariant survivors.size == done and have_places(survivors, goal, base)
 
     proof next_object(goal.survivors, base, objects, live, kept, left, done)

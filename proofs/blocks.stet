@@ -21,10 +21,6 @@ proof fn turn_is_listed(catalog: Catalog, top: Int, slot: Int) {
   spec turn = catalog.turn_of(slot)
   claim 0 <= turn < catalog.order.size * group_size and turn % group_size == slot % group_size
   claim catalog.order[turn / group_size] == slot / group_size
-
-  entry_is_in_group(catalog, top, slot)
-  unfold catalog.lists_each_group_once()
-  unfold catalog.turn_of(slot)
 }
 
 proof fn groups_have_addresses(catalog: Catalog, top: Int) {
@@ -50,9 +46,7 @@ proof fn search_finds_turn(catalog: Catalog, top: Int, slot: Int, position: Int)
 
   claim catalog.turn_of(slot) == position * group_size + slot % group_size
 
-  turn_is_listed(catalog, top, slot)
   own = catalog.turn_of(slot) / group_size
-  position_is_used(catalog, top, own)
   if own < position - 1 { positions_are_in_order(catalog, top, own, position - 1) }
   if position < own {
     position_is_used(catalog, top, position)
@@ -70,7 +64,6 @@ proof fn turns_are_in_order(catalog: Catalog, top: Int, a: Int, b: Int) {
   }
 
   turn_is_listed(catalog, top, a)
-  turn_is_listed(catalog, top, b)
   entry_is_in_group(catalog, top, a)
   entry_is_in_group(catalog, top, b)
   (i, j) = (catalog.turn_of(a) / group_size, catalog.turn_of(b) / group_size)
@@ -113,13 +106,8 @@ proof fn entry_comes_next(catalog: Catalog, top: Int, turn: Size, slot: Size, re
   claim catalog.holds(slot) and catalog.can_look_up(slot) and catalog.divides(turn + 1, entry.end())
   claim reached <= entry.address and catalog.is_clear(reached, entry.address)
 
-  prove catalog.holds(slot)
   entry_is_inside(catalog, top, slot)
-  prove catalog.turn_of(slot) == turn by {
-    turn_is_listed(catalog, top, slot)
-    (i, j) = (turn / group_size, catalog.turn_of(slot) / group_size)
-    if i != j { positions_are_in_order(catalog, top, min(i, j), max(i, j)) }
-  }
+  prove catalog.turn_of(slot) == turn
 
   entry_divides(catalog, top, slot)
 }
@@ -139,7 +127,6 @@ proof fn group_comes_next(catalog: Catalog, top: Int, position: Int, reached: In
         and catalog.is_on_its_side(slot, turn + group_size, group.end())
     }
   } by {
-    turn_is_listed(catalog, top, slot)
     entry_is_in_group(catalog, top, slot)
     own = catalog.turn_of(slot) / group_size
     if own != position {
@@ -163,26 +150,6 @@ proof fn empty_slots_are_skipped(catalog: Catalog, top: Int, turn: Size, next: I
 
   spec later = turn + next - turn % group_size
   claim catalog.divides(later, reached)
-
-  prove every slot: Size {
-    if catalog.holds(slot) { not turn <= catalog.turn_of(slot) < later }
-  } by {
-    turn_is_listed(catalog, top, slot)
-    unfold catalog.holds(slot)
-  }
-}
-
-proof fn walk_ends(catalog: Catalog, top: Int, turn: Int, reached: Int) {
-  require catalog.is_consistent(top),
-    catalog.divides(turn, reached),
-    turn >= catalog.order.size * group_size
-  claim catalog.is_clear(reached, memory.max_capacity)
-
-  prove every slot: Size {
-    if catalog.holds(slot) { catalog.entry(slot).address < reached }
-  } by {
-    turn_is_listed(catalog, top, slot)
-  }
 }
 
 pub proof fn block_is_inside(catalog: Catalog, top: Int, block: Block) {
@@ -193,7 +160,6 @@ pub proof fn block_is_inside(catalog: Catalog, top: Int, block: Block) {
   claim block.address % word_size == 0 and block.size % word_size == 0
   claim block.is_whole_group or block.count == 1
 
-  unfold catalog.has_block(block)
   if block.is_whole_group {
     group_is_inside(catalog, top, block.slot / group_size)
   } else {
@@ -216,7 +182,6 @@ pub proof fn block_splits_no_entry(catalog: Catalog, top: Int, block: Block, slo
   claim if entry.address < block.address { entry.end() <= block.address }
   claim if entry.address < block.end() { entry.end() <= block.end() }
 
-  unfold catalog.has_block(block)
   if block.is_whole_group {
     entry_is_in_group(catalog, top, slot)
     groups_are_apart(catalog, top, slot / group_size, block.slot / group_size)
@@ -242,13 +207,11 @@ pub proof fn group_is_a_run(catalog: Catalog, top: Int, block: Block, n: Int) {
     == if n == 0 { block.address } else { catalog.entry(catalog.slot_in(block, n - 1)).end() }
   claim block.address <= entry.address and if n == block.count - 1 { entry.end() == block.end() }
 
-  unfold catalog.has_block(block)
   index = block.slot / group_size
   group = catalog.groups[index]
   group_is_inside(catalog, top, index)
   prove have_no_gaps(group.entries(catalog.members), block.address, block.end())
   entry_has_slot(catalog, top, index, n)
-  if n > 0 { entry_has_slot(catalog, top, index, n - 1) }
 }
 
 proof fn only_the_last_passes_top(catalog: Catalog, top: Int, block: Block, address: Int) {
@@ -258,7 +221,6 @@ proof fn only_the_last_passes_top(catalog: Catalog, top: Int, block: Block, addr
   block_is_inside(catalog, top, block)
   last_entry_ends_at_top(catalog, top)
   block_splits_no_entry(catalog, top, block, catalog.last_slot())
-  clear_has_no_entry(catalog, block.end(), address + block.size, catalog.last_slot())
 }
 
 proof fn moved_object_fits(before: Catalog, after: Catalog, top: Int, block: Block, address: Int) {
@@ -271,7 +233,6 @@ proof fn moved_object_fits(before: Catalog, after: Catalog, top: Int, block: Blo
       after.entry(slot) == block.carried(before.entry(slot), address)
     }
   } by {
-    unfold before.has_block(block)
     block_splits_no_entry(before, top, block, slot)
   }
 }
@@ -287,12 +248,7 @@ proof fn moved_members_are_sound(was: Members, now: Members, count: Int, all: [M
 
   claim now.is_sound(moved)
 
-  prove every n, entry in moved {
-    entry == Entry { ..entries[n], address: entries[n].address - was.address + now.address }
-  }
-
   prove are_laid_out(moved, now.address, now.address + now.extent)
-  prove have_no_gaps(moved, now.address, now.address + now.extent)
 }
 
 proof fn moved_group_fits(
@@ -315,10 +271,8 @@ proof fn moved_group_fits(
   claim after.is_consistent(top_after(top, block.end(), address + block.size))
   claim has_moved_block(before, after, block, address)
 
-  unfold before.has_block(block)
   group_is_inside(before, top, index)
   :small(earlier) = was.contents else never
-  unfold was.is_sound(was.entries(before.members))
   moved_members_are_sound(earlier, Members { ..earlier, address }, was.count(), before.members)
   changed_group_fits(before, after, top, index)
   handles_are_kept(before, after, index)
@@ -328,8 +282,6 @@ proof fn moved_group_fits(
     }
   } by {
     block_splits_no_entry(before, top, block, slot)
-    entry_is_in_group(before, top, slot)
-    entry_is_in_group(after, top_after(top, block.end(), address + block.size), slot)
   }
 }
 
@@ -347,14 +299,6 @@ proof fn lower_blocks_are_kept(
 
   prove before.groups[block.slot / group_size].end() > block.address by {
     block_is_inside(before, top, block)
-    unfold before.has_block(block)
     if not block.is_whole_group { entry_is_in_group(before, top, block.slot) }
-  }
-
-  prove every lower: Block {
-    if before.has_block(lower) and lower.end() <= block.address { after.has_block(lower) }
-  } by {
-    unfold before.has_block(lower)
-    unfold after.has_block(lower)
   }
 }

@@ -344,7 +344,6 @@ proof fn entry_is_in_group(catalog: Catalog, top: Int, slot: Int) {
   claim catalog.entry(slot).is_within(group.start(), group.end())
 
   entry_is_inside(catalog, top, slot)
-  group_is_inside(catalog, top, slot / group_size)
 }
 
 // The slot of a group's array that has `n` others before it.
@@ -363,10 +362,6 @@ proof fn entry_has_slot(catalog: Catalog, top: Int, index: Int, n: Int) {
   spec slot = catalog.slot_at(index, n)
   claim catalog.holds(slot) and slot / group_size == index
   claim group.entries(catalog.members).get(n) == catalog.entry(slot)
-
-  unfold catalog.slot_at(index, n)
-  prove catalog.holds(slot)
-  entry_is_in_group(catalog, top, slot)
 }
 
 // The slot of the last array, if there's any.
@@ -380,11 +375,8 @@ pub proof fn last_entry_ends_at_top(catalog: Catalog, top: Int) {
   require catalog.is_consistent(top), top != 0
   claim catalog.holds(catalog.last_slot()) and catalog.entry(catalog.last_slot()).end() == top
 
-  unfold catalog.is_consistent(top)
   index = catalog.order[catalog.order.size - 1]
-  prove index < catalog.groups.size and catalog.groups[index].live != 0
   group_is_inside(catalog, top, index)
-  entry_has_slot(catalog, top, index, catalog.groups[index].count() - 1)
 }
 
 pub proof fn entries_are_apart(catalog: Catalog, top: Int, a: Int, b: Int) {
@@ -418,11 +410,6 @@ pub proof fn entry_has_space(catalog: Catalog, top: Int, slot: Int) {
   } by {
     entries_are_apart(catalog, top, slot, other)
   }
-}
-
-pub proof fn clear_has_no_space(catalog: Catalog, start: Int, end: Int, address: Int) {
-  require catalog.is_clear(start, end), start <= address < end
-  claim catalog.space_at(address) == 0
 }
 
 proof fn ranks_differ(catalog: Catalog, a: Int, b: Int) {

@@ -50,8 +50,6 @@ proof fn run_ends_in_page(memory: Memory, start: Int, length: Int) {
   require length <= (start + length - 1) % memory.page_size + 1
   claim memory.is_run(start, length) and start % memory.page_size + length <= memory.page_size
 
-  (last, page_size) = (start + length - 1, memory.page_size)
-  division_is_unique(start, page_size, last / page_size, last % page_size - length + 1)
   run_is_exclusive(memory, start, length)
 }
 
@@ -262,7 +260,5 @@ proof fn slide_moves_locations(
     to <= a < to + size
       or from <= a < from + size
       or location(after, page_size, a) == location(before, page_size, a)
-  } by {
-    quotient_bound(a, page_size, target)
   }
 }

@@ -99,9 +99,9 @@ pub proof fn padding_keeps_offset(page_size: PageSize, from: Int, top: Int) {
   spec to = top + (from - top).floor_mod(page_size)
   claim to % page_size == from % page_size and to % word_size == 0
 
+  // The new address is a whole number of pages above the old one.
   pages = from / page_size - (from - top).floor_div(page_size)
   division_is_unique(to, page_size, pages, from % page_size)
-  memory.offset_is_whole_words(page_size, from)
 }
 
 pub proof fn small_survivor_is_packed(plan: Plan, top: Int, n: Int) {

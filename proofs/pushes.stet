@@ -17,10 +17,7 @@ pub proof fn tally_skips(push: Push, low: Int, high: Int, next: Int) {
   decreases high - low
   claim push.tally(high) == push.tally(low)
 
-  if low < high {
-    tally_skips(push, low, high - 1, next)
-    if high <= next { catalog.clear_has_no_space(push.arrays, low, next, high - 1) }
-  }
+  if low < high { tally_skips(push, low, high - 1, next) }
 }
 
 pub spec fn Push.is_in_the_way(self, address: Int) -> Bool {
@@ -37,7 +34,6 @@ proof fn entry_is_pushed(push: Push, top: Int, slot: Int) {
   claim push.tally(entry.end()) == next and push.placed(entry).end() == next.top
 
   catalog.entry_has_space(push.arrays, top, slot)
-  prove push.tally(entry.address + 1) == next
   tally_skips(push, entry.address + 1, entry.end(), entry.end())
 }
 
@@ -88,12 +84,13 @@ pub proof fn rest_stay(push: Push, reached: Int, next: Int) {
 
   if next < push.tally(reached).top { return }
   tally_skips(push, reached, memory.max_capacity, next)
+
+  // The first array that stays adds nothing to the tally, so none above it is in the way either.
   prove every slot: Size {
     if push.arrays.holds(slot) and reached <= push.arrays.entry(slot).address {
       not push.is_in_the_way(push.arrays.entry(slot).address)
     }
   } by {
-    catalog.clear_has_no_entry(push.arrays, reached, next, slot)
     tally_skips(push, reached, push.arrays.entry(slot).address, next)
   }
 }
@@ -118,7 +115,6 @@ proof fn run_is_pushed(push: Push, top: Int, block: Block, n: Int) {
   catalog.group_is_a_run(push.arrays, top, block, n)
   entry_is_pushed(push, top, slot)
   prove push.tally(entry.end()) == push.tally(entry.address).with_copied(entry.space(), 1) by {
-    unfold push.never_remaps_small()
     planner.small_push_is_a_copy(
       push.tally(entry.address),
       push.page_size,

@@ -85,9 +85,6 @@ proof fn move_is_counted(
   require earlier.counts_from(push, move.block.end()),
     report.has_counted(earlier, move, push.page_size)
   claim report.counts_from(push, reached)
-
-  unfold is_planned(push, reached, move)
-  catalog.block_is_inside(push.arrays, top, move.block)
 }
 
 // The same arrays are there, and have the same samples and links.
@@ -177,7 +174,6 @@ proof fn pushing_starts(push: Push, heap: SampleHeap, reached: Int) {
     if push.arrays.holds(slot) { heap.arrays.entry(slot) == placed_from(push, reached, slot) }
   } by {
     catalog.entry_is_inside(heap.arrays, heap.memory.top, slot)
-    unfold push.shifts(reached, memory.max_capacity, 0)
   }
 }
 
@@ -193,7 +189,6 @@ proof fn nothing_is_pushed(heap: SampleHeap, push: Push) {
   }
 
   pushes.rest_stay(push, push.old_end, push.end)
-  pushing_starts(push, heap, push.old_end)
 }
 
 proof fn pushed_are_out_of_the_way(push: Push, before: SampleHeap, now: SampleHeap, reached: Int) {
@@ -205,7 +200,6 @@ proof fn pushed_are_out_of_the_way(push: Push, before: SampleHeap, now: SampleHe
   prove every slot: Size {
     if now.arrays.holds(slot) { not reached <= now.arrays.entry(slot).address < limit }
   } by {
-    unfold is_pushed_from(push, before, now, reached)
     if push.arrays.entry(slot).address >= reached {
       pushes.placed_is_higher(push, before.memory.top, slot, reached)
     }
@@ -217,8 +211,6 @@ proof fn move_has_room(push: Push, before: SampleHeap, now: SampleHeap, reached:
   require push.total().top <= before.memory.capacity()
   claim now.has_room_for(move)
 
-  unfold is_planned(push, reached, move)
-  unfold is_pushed_from(push, before, now, move.block.end())
   pushed_are_out_of_the_way(push, before, now, move.block.end())
 }
 
@@ -239,15 +231,10 @@ proof fn pushing_advances(
 
   claim is_pushed_from(push, before, now, reached)
 
-  unfold is_planned(push, reached, move)
-  unfold is_pushed_from(push, before, earlier, block.end())
   prove keeps_contents(before, now.arrays, now.memory)
-  prove catalog.has_blocks_below(push.arrays, now.arrays, reached)
   prove every slot: Size {
     if push.arrays.holds(slot) { now.arrays.entry(slot) == placed_from(push, reached, slot) }
   } by {
-    catalog.clear_has_no_entry(push.arrays, reached, block.address, slot)
-    unfold push.shifts(block.address, block.end(), to - block.address)
     if push.arrays.entry(slot).address >= block.end() {
       pushes.placed_is_higher(push, before.memory.top, slot, block.end())
     }

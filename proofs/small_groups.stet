@@ -204,8 +204,6 @@ proof fn wide_group_is_placed(group: Group, all: [Member], goal: Plan, top: Int,
   prove group.entries(all) == goal.placed()[base..base + count]
   planner.survivor_is_placed(goal, top, base + count - 1)
   planner.placed_are_laid_out(goal, top, base, base + count)
-  prove group.start() == group.entries(all)[0].address
-  prove group.end() == group.entries(all)[count - 1].end()
   prove catalog.are_laid_out(group.entries(all), group.start(), group.end())
 }
 
@@ -228,7 +226,6 @@ proof fn whole_group_is_a_run(
   claim catalog.are_adjacent(survivors, base, base + count)
   claim are_placed(all, was.first, goal.tally(base).top, goal, base, count)
 
-  unfold come_from(survivors, base, all, was, live, live)
   entries = was.entries(count, all)
   all_are_picked(entries, live, group_size)
   prove every n in base..base + count { survivors[n] == entries[n - base] }

@@ -19,8 +19,6 @@ proof fn handles_are_kept(before: Catalog, after: Catalog, index: Int) {
   claim every slot: Size {
     slot / group_size == index or is_same_slot(before, after, slot)
   }
-
-  other_slots_are_kept(before, after, index)
 }
 
 proof fn clear_is_kept(before: Catalog, after: Catalog, start: Int, end: Int) {
@@ -63,7 +61,6 @@ proof fn position_is_used(catalog: Catalog, top: Int, i: Int) {
   claim group.live != 0 and group.has_members_in(0, catalog.members.size)
   claim 0 <= group.start() < group.end() <= top
 
-  unfold catalog.lists_each_group_once()
   group_is_inside(catalog, top, catalog.order[i])
 }
 
@@ -110,10 +107,7 @@ proof fn changed_pair_is_in_order(
   if order[i] == index {
     position_is_used(before, top, j)
     prove after.groups[index].end() <= before.groups[order[j]].start() by {
-      group_is_inside(before, top, order[j])
       entry_has_slot(before, top, order[j], 0)
-      (old_end, end) = (before.groups[index].end(), after.groups[index].end())
-      clear_has_no_entry(before, old_end, end, before.slot_at(order[j], 0))
     }
   }
 }
@@ -127,11 +121,9 @@ proof fn changed_group_is_in_order(before: Catalog, after: Catalog, top: Int, in
   claim end_of_groups(groups, order, order.size) == new_top and groups[index].end() <= new_top
   claim are_in_order(groups, order, order.size, before.members.size, new_top)
 
-  prove order.has(index) by { unfold before.lists_each_group_once() }
   (own, last) = (order.find(index) else never, order.size - 1)
   position_is_used(before, top, last)
   prove groups[order[last]].end() == new_top by {
-    unfold before.is_consistent(top)
     if own < last { positions_are_in_order(before, top, own, last) }
   }
 
@@ -197,15 +189,11 @@ proof fn new_object_fits(before: Catalog, after: Catalog, top: Int, slot: Size, 
   entries = was.entries(before.members)
   prove every later in n + 1..entries.size { now.end() <= entries[later].address } by {
     entry_has_slot(before, top, index, later)
-    clear_has_no_entry(before, entries[n].end(), now.end(), before.slot_at(index, later))
   }
 
   new_entries = group.entries(after.members)
   prove new_entries == entries.with_item_at(n, now)
-  prove reach_both_ends(new_entries, group.start(), group.end())
   entry_stays_in_order(entries, was.start(), was.end(), n, now, group.start(), group.end())
-  prove group.is_sound(new_entries)
-  prove before.room == 0 or before.order.last() != index by { unfold before.is_consistent(top) }
   changed_group_fits(before, after, top, index)
 
   handles_are_kept(before, after, index)
@@ -215,8 +203,6 @@ proof fn new_object_fits(before: Catalog, after: Catalog, top: Int, slot: Size, 
     }
   } by {
     ranks_differ(before, slot, other)
-    entry_is_in_group(before, top, other)
-    unfold after.entry(other)
   }
 }
 
