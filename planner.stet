@@ -22,6 +22,7 @@ pub data Policy {
   padding_percent: Percent = 5,
   // The most padding in the whole heap, in bytes. Arrays get it in order of address, so a tight
   // total can run out before the largest. A page for each survivor of a page or more is enough.
+  // In a resize, it limits only the padding in front of the arrays that the call moves.
   max_total_padding: Size? = none,
 }
 
