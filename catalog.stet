@@ -6,6 +6,7 @@
 //
 // Handles and links name an array by its place in its group, so it can't leave when it's resized.
 // The group becomes wide instead, which lets its arrays have any sizes, and any gaps between them.
+// Freeing one of its arrays leaves such a gap, so that makes it wide too.
 
 part blocks
 part proofs/blocks
@@ -35,6 +36,8 @@ pub fn footprint(link_count: Size, size: Size) -> Int {
 }
 
 pub fn Object.footprint(self) -> Int { footprint(@link_count, @size) }
+
+fn Object.end(self) -> Int { @address + @footprint() }
 
 // A small object. Its offset is in words, from its group's address.
 pub data Member { offset: u16, link_count: u16, size: u16, written: u16 }
@@ -68,6 +71,7 @@ pub data Catalog {
   members: List<Member> = [],
   // The groups that are in use, in order of address.
   order: List<Size> = [],
+  // The empty groups that may be used again. Any other empty group is retired.
   vacant_groups: List<Size> = [],
   last_serial: Size = 0,
   // How many more arrays may join the last group.
@@ -195,6 +199,45 @@ pub fn Catalog.set_object(edit self, slot: Size, object: Object, top: ProofOnly<
 
   proof clear_is_kept(old self, widened, was.end(), now.end())
   proof new_object_fits(widened, self, top, slot, object)
+}
+
+// Takes the array out of a slot. If that empties its group, the group is retired.
+pub fn Catalog.remove(edit self, slot: Size, top: ProofOnly<Int>) {
+  proved require @is_consistent(top) and @holds(slot)
+
+  index = group_of(slot)
+  @widen(index, top)
+  if @groups[index].live == bit_of(slot) {
+    // A work buffer is usually in the last group, which needs no search.
+    position = if @order.last() == index {
+      @order.size - 1
+    } else {
+      @find_turn(slot, top) / group_size
+    }
+
+    @order.remove(position)
+    @groups[index] = Group { serial: @groups[index].serial, live: 0, contents: :wide([]) }
+    return
+  }
+
+  edit group = @groups[index]
+  :wide(objects) = edit group.contents else never
+  objects.remove(rank(group.live, slot % group_size))
+  group.live &= ~bit_of(slot)
+}
+
+// Where the last array ends, or 0 if there's none.
+pub fn Catalog.end(self) -> ByteCount {
+  spec top = end_of_groups(@groups, @order, @order.size)
+  proved require @is_consistent(top)
+  claim result == top
+
+  index = @order.last() else return 0
+  match @groups[index].contents {
+    :small(members) => members.address + members.extent
+    :large(object) => object.end()
+    :wide(objects) => objects[objects.size - 1].end()
+  }
 }
 
 // If the group is small, this makes it wide, and then no more arrays may join it.

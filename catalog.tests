@@ -56,3 +56,30 @@ test "moving a whole group leaves it small, and more arrays may still join it" {
   slot = arrays.add(sample_top + 40, 0, 16)
   expect slot == slots[132] + 1 and arrays.object(slot).address == sample_top + 40
 }
+
+test "removing arrays leaves the others where they are, and the last of them at the end" {
+  (original, all) = sample_catalog()
+  var arrays = copy original, slots = copy all
+
+  // These take them from the bottom up, from the top down, and scattered.
+  stride = each(1, 132, 40)
+  for n in 1..=133 {
+    gone = all[n * stride % 133]
+    arrays.remove(gone, proof_only(arrays.end()))
+    slots.retain(slot => slot != gone)
+
+    expect not arrays.has(gone, original.groups[group_of(gone)].serial)
+    expect slots.all(slot => arrays.object(slot) == original.object(slot))
+    expect arrays.end() == (slots.last().map(slot => original.object(slot).end()) else 0)
+    expect arrays.order == Set.of(slots.map(slot => group_of(slot))).keys()
+  }
+}
+
+test "a removed array's slot isn't given to a later one" {
+  var (arrays, slots) = sample_catalog()
+  for slot in reverse slots[each(0, 130, 131, 132)..] {
+    arrays.remove(slot, proof_only(arrays.end()))
+  }
+
+  for size in [16, 16, 8000] { expect not slots.has(arrays.add(arrays.end(), 0, size)) }
+}
