@@ -146,6 +146,12 @@ pub inline fn Catalog.has(self, slot: Size, serial: Size) -> Bool {
     and (group.live & bit_of(slot)) != 0
 }
 
+pub inline fn Catalog.is_live(self, slot: Size) -> Bool {
+  claim result == @holds(slot)
+
+  @groups.get(group_of(slot)) is some(group) and (group.live & bit_of(slot)) != 0
+}
+
 // The array in a slot that's in use.
 pub inline fn Catalog.object(self, slot: Size) -> Object {
   proved require @can_look_up(slot)
@@ -224,6 +230,26 @@ pub fn Catalog.remove(edit self, slot: Size, top: ProofOnly<Int>) {
   :wide(objects) = edit group.contents else never
   objects.remove(rank(group.live, slot % group_size))
   group.live &= ~bit_of(slot)
+}
+
+// Lets every empty group be used again.
+pub fn Catalog.release_retired(edit self) {
+  @vacant_groups.clear()
+  for index, group in @groups {
+    if group.live == 0 { @vacant_groups.push(index) }
+  }
+}
+
+// The first slot from `start` on that's in use.
+pub inline fn Catalog.first_slot_from(self, start: Size) -> Size? {
+  var slot = start
+  while @groups.get(group_of(slot)) is some(group) {
+    next = bit_sets.first_from(group.live, slot % group_size)
+    slot += next - slot % group_size
+    if next < group_size { return slot }
+  }
+
+  none
 }
 
 // Where the last array ends, or 0 if there's none.

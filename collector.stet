@@ -8,8 +8,8 @@ pub type Percent = planner.Percent
 // What remapping costs, and how much padding it may use.
 pub type Policy = planner.Policy
 
-// What one collection or resize did. Each of a collection's survivors was either remapped, copied
-// or left where it was. A resize counts only the arrays that it moved.
+// What one collection, resize or free did. Each of a collection's survivors was either remapped,
+// copied or left where it was. A resize counts only the arrays that it moved.
 pub data Report {
   // This counts the edges of remapped arrays as well as the arrays that were copied whole.
   bytes_copied: Size = 0,
@@ -75,6 +75,10 @@ pub fn SampleHeap.collect(edit self, roots: [Handle], policy: Policy = Policy {}
     result.pages_remapped == @memory.remapped.pages - (old @memory).remapped.pages
       and result.pages_freed == (old @memory).mapped_pages() - @memory.mapped_pages()
   }
+
+  // This saves marking from looking up each link's target. A refused call mustn't change anything,
+  // and `mark` refuses it below.
+  if @has_dead_links and roots.all(root => @has(root)) { @clear_dead_links() }
 
   marks = @mark(roots)
   proof marks_are_subsets(self, roots, marks)

@@ -6,6 +6,7 @@ pub module
 must only panic explicitly
 
 part collector
+part freeing
 part marking
 part resizing
 part sweep
@@ -47,7 +48,13 @@ Problem is Shown {
   fn text(self) -> Text { @message }
 }
 
-pub type SampleHeap { id: Size, memory: Memory, arrays: Catalog = Catalog {} }
+pub type SampleHeap {
+  id: Size,
+  memory: Memory,
+  arrays: Catalog = Catalog {},
+  // Whether any link may still hold the slot of an array that `free` has freed.
+  has_dead_links: Bool = false,
+}
   claim @arrays.is_consistent(@memory.top)
   claim has_sound_links(@arrays, @memory)
   // The page table lists each frame once, so this says that no call loses one.
@@ -218,7 +225,7 @@ pub fn SampleHeap.store(edit self, array: Handle, offset: Int, bytes: [u8]) fail
   proof links_read_the_same(old self, self, array)
 }
 
-// The array that one of this array's links leads to.
+// The array that one of this array's links leads to, or none if it's empty or that's been freed.
 pub fn SampleHeap.link(self, array: Handle, index: Int) -> Handle? fails Problem {
   claim never panics
   claim succeeds == (@has(array) and 0 <= index < @links(array).size)
@@ -229,6 +236,7 @@ pub fn SampleHeap.link(self, array: Handle, index: Int) -> Handle? fails Problem
   link = @memory.load_word(link_address(@find(array), index))
   proof link_is_sound(self, array.slot, index)
   slot = try target_of(link)
+  if not @arrays.is_live(slot) { return none }
   Handle { heap_id: @id, slot, serial: @arrays.groups[group_of(slot)].serial }
 }
 
