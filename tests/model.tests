@@ -153,6 +153,19 @@ fn Model.resize(edit self, resized: Int, new_size: Size, policy: Policy) -> Repo
   report
 }
 
+fn Model.free(edit self, freed: Int) -> Report {
+  @live.retain(id => id != freed)
+  for edit array in @arrays {
+    for edit link in array.links {
+      if link == freed { link = none }
+    }
+  }
+
+  pages_before = @top.ceil_div(@page_size)
+  @top = @live.map(id => @arrays[id].address + @arrays[id].space()).max() else 0
+  Report { arrays_freed: 1, pages_freed: pages_before - @top.ceil_div(@page_size) }
+}
+
 fn expect_agreement(heap: SampleHeap, model: Model) {
   for id, array in model.arrays { expect heap.has(array.handle) == model.live.has(id) }
 
@@ -290,6 +303,33 @@ fn resize(edit heap: SampleHeap, edit model: Model, edit rng: random.Rng) -> Rep
   expected
 }
 
+// Frees one array or several in a row, often at the top, and sometimes links to each just before.
+fn free(edit heap: SampleHeap, edit model: Model, edit rng: random.Rng) -> List<Report> {
+  count = min(if rng.chance(0.1) { rng.below(100) } else { 1 }, model.live.size)
+  last_start = model.live.size - count
+  start = if rng.chance(0.4) { last_start } else { rng.below(last_start + 1) }
+  var ids = copy model.live[start..start + count], reports = List<Report>()
+  rng.shuffle(edit ids)
+  for id in ids {
+    handle = model.arrays[id].handle
+    if rng.chance(0.2) { link_at_random(edit heap, edit model, edit rng, id) }
+    report = heap.free(handle)
+    expect report == model.free(id)
+    expect heap.free(handle) fails :freed
+    reports.push(report)
+  }
+
+  expect_agreement(heap, model)
+  reports
+}
+
+fn link_at_random(edit heap: SampleHeap, edit model: Model, edit rng: random.Rng, target: Int) {
+  id = rng.choice(model.live.filter(id => not model.arrays[id].links.is_empty())) else return
+  index = rng.below(model.arrays[id].links.size)
+  heap.set_link(model.arrays[id].handle, index, model.arrays[target].handle)
+  model.arrays[id].links[index] = target
+}
+
 fn collect(edit heap: SampleHeap, edit model: Model, edit rng: random.Rng) -> Report {
   policy = random_policy(model.page_size, edit rng)
 
@@ -320,7 +360,13 @@ fn run(seed: u32, page_size: PageSize, steps: Int, pages_per_unit: Int = 1) -> L
   run_with_id(0, seed, page_size, steps, pages_per_unit).reports
 }
 
-type Outcome { heap: SampleHeap, model: Model, reports: List<Report>, resizes: List<Report?> }
+type Outcome {
+  heap: SampleHeap,
+  model: Model,
+  reports: List<Report>,
+  resizes: List<Report?>,
+  frees: List<Report>,
+}
 
 // The model isn't told the id, since that should make no difference.
 fn run_with_id(
@@ -330,12 +376,16 @@ fn run_with_id(
   steps: Int,
   pages_per_unit: Int = 1,
   has_resizes: Bool = false,
+  has_frees: Bool = false,
 ) -> Outcome {
   frames = List.filled_by(units_in_heap * pages_per_unit, frame => frame)
   var heap = SampleHeap(frames.size, page_size, heap_id)
   var model = Model { page_size, unit: pages_per_unit * page_size, frames }
   var rng = random.new(seed), reports = List<Report>(), resizes = List<Report?>()
+  var frees = List<Report>()
   for _ in 0..steps {
+    if has_frees and rng.chance(0.3) { frees.append(free(edit heap, edit model, edit rng)) }
+
     match rng.below(if has_resizes { 80 } else { 56 }) {
       0..=1 => reports.push(collect(edit heap, edit model, edit rng))
       2..=17 => relink(edit heap, edit model, edit rng)
@@ -347,7 +397,7 @@ fn run_with_id(
   }
 
   reports.push(collect(edit heap, edit model, edit rng))
-  Outcome { heap, model, reports, resizes }
+  Outcome { heap, model, reports, resizes, frees }
 }
 
 // Passes another heap's handle to every call, beside handles that may be freed and places that may
@@ -364,6 +414,7 @@ fn expect_refusals(edit heap: SampleHeap, model: Model, edit rng: random.Rng, fo
   expect buffer == [7, 7]
   expect heap.link(foreign, place) fails :wrong_heap
   expect heap.resize(foreign, 1 << rng.below(57)) fails :wrong_heap
+  expect heap.free(foreign) fails :wrong_heap
 
   var handles = List.filled_by(rng.below(4), _ => model.arrays[rng.below(model.arrays.size)].handle)
   for own in handles {
@@ -450,4 +501,22 @@ test "it agrees on resizes of several MiB" {
   reports = outcome.resizes.filter_map(report => report)
   expect reports.any(report => report.bytes_copied > 4 << 20)
   expect reports.any(report => report.pages_remapped * page_size > 4 << 20)
+}
+
+test "it agrees when arrays are freed too, whatever its id" (
+  seed: u32,
+  shift: PageShift,
+  id: Size,
+) {
+  outcome = run_with_id(id, seed, 1 << shift, steps: 150, has_resizes: true, has_frees: true)
+  expect not outcome.reports.is_empty()
+}
+
+test "a long run with frees agrees too, and has every kind of them" {
+  (page_size, has_resizes) = (each(64, 4096), each(false, true))
+  outcome = run_with_id(0, seed: 1, page_size, steps: 4000, 1, has_resizes, has_frees: true)
+  expect outcome.frees.count(report => report.pages_freed > 0) > 100
+  expect outcome.frees.count(report => report.pages_freed == 0) > 100
+  expect outcome.reports.sum(report => report.arrays_freed) > 100
+  expect outcome.reports.sum(report => report.arrays_remapped) > 20
 }
