@@ -71,7 +71,8 @@ pub data Catalog {
   members: List<Member> = [],
   // The groups that are in use, in order of address.
   order: List<Size> = [],
-  // The empty groups that may be used again. Any other empty group is retired.
+  // The empty groups that may be used again. Any other is retired, since links may still hold its
+  // slots.
   vacant_groups: List<Size> = [],
   last_serial: Size = 0,
   // How many more arrays may join the last group.
@@ -207,8 +208,8 @@ pub fn Catalog.set_object(edit self, slot: Size, object: Object, top: ProofOnly<
   proof new_object_fits(widened, self, top, slot, object)
 }
 
-// Takes the array out of a slot. If that empties its group, the group is retired.
-pub fn Catalog.remove(edit self, slot: Size, top: ProofOnly<Int>) {
+// Takes the array out of a slot. If that empties its group, the group is retired or else vacant.
+pub fn Catalog.remove(edit self, slot: Size, retires: Bool, top: ProofOnly<Int>) {
   proved require @is_consistent(top) and @holds(slot)
 
   index = group_of(slot)
@@ -223,6 +224,7 @@ pub fn Catalog.remove(edit self, slot: Size, top: ProofOnly<Int>) {
 
     @order.remove(position)
     @groups[index] = Group { serial: @groups[index].serial, live: 0, contents: :wide([]) }
+    if not retires { @vacant_groups.push(index) }
     return
   }
 
@@ -240,17 +242,7 @@ pub fn Catalog.release_retired(edit self) {
   }
 }
 
-// The first slot from `start` on that's in use.
-pub inline fn Catalog.first_slot_from(self, start: Size) -> Size? {
-  var slot = start
-  while @groups.get(group_of(slot)) is some(group) {
-    next = bit_sets.first_from(group.live, slot % group_size)
-    slot += next - slot % group_size
-    if next < group_size { return slot }
-  }
-
-  none
-}
+pub fn Catalog.retired_count(self) -> Int { @groups.size - @order.size - @vacant_groups.size }
 
 // Where the last array ends, or 0 if there's none.
 pub fn Catalog.end(self) -> ByteCount {

@@ -65,7 +65,7 @@ test "removing arrays leaves the others where they are, and the last of them at 
   stride = each(1, 132, 40)
   for n in 1..=133 {
     gone = all[n * stride % 133]
-    arrays.remove(gone, proof_only(arrays.end()))
+    arrays.remove(gone, retires: n % 2 == 0, top: proof_only(arrays.end()))
     slots.retain(slot => slot != gone)
 
     expect not arrays.has(gone, original.groups[group_of(gone)].serial)
@@ -75,10 +75,10 @@ test "removing arrays leaves the others where they are, and the last of them at 
   }
 }
 
-test "a removed array's slot isn't given to a later one" {
+test "a removed array's slot isn't given to a later one while its group is retired" {
   var (arrays, slots) = sample_catalog()
   for slot in reverse slots[each(0, 130, 131, 132)..] {
-    arrays.remove(slot, proof_only(arrays.end()))
+    arrays.remove(slot, retires: true, top: proof_only(arrays.end()))
   }
 
   for size in [16, 16, 8000] { expect not slots.has(arrays.add(arrays.end(), 0, size)) }

@@ -78,7 +78,7 @@ pub fn SampleHeap.collect(edit self, roots: [Handle], policy: Policy = Policy {}
 
   // This saves marking from looking up each link's target. A refused call mustn't change anything,
   // and `mark` refuses it below.
-  if @has_dead_links and roots.all(root => @has(root)) { @clear_dead_links() }
+  if @targets.may_be_freed and roots.all(root => @has(root)) { @clear_dead_links() }
 
   marks = @mark(roots)
   proof marks_are_subsets(self, roots, marks)

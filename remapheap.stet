@@ -52,8 +52,7 @@ pub type SampleHeap {
   id: Size,
   memory: Memory,
   arrays: Catalog = Catalog {},
-  // Whether any link may still hold the slot of an array that `free` has freed.
-  has_dead_links: Bool = false,
+  targets: Targets = Targets {},
 }
   claim @arrays.is_consistent(@memory.top)
   claim has_sound_links(@arrays, @memory)
@@ -260,6 +259,10 @@ pub fn SampleHeap.set_link(edit self, array: Handle, index: Int, target: Handle?
 
   address = link_address(@find(array), index)
   word = if target is some(handle) { link_to(handle.slot, @find(handle)) } else { 0 }
+  if target is some(handle) {
+    @targets.newest_serial = max(@targets.newest_serial, handle.serial)
+  }
+
   @memory.store_word(address, word)
   proof linking_changes_one_word(old self, @memory, array.slot, index, word)
 }

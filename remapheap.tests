@@ -248,6 +248,23 @@ test "a wide group's arrays can be stored, loaded and collected" {
   expect not heap.arrays.groups.any(group => group.contents is :wide([_, ..]))
 }
 
+test "buffers that are freed don't pile up in the catalog, even if they were linked to" {
+  var heap = SampleHeap(64)
+  (size, is_linked) = (each(16, 5000), each(false, true))
+  index = heap.allocate(0, links: 1000)
+  for _ in 0..1000 { _ = heap.allocate(8) }
+
+  for i in 0..5000 {
+    buffer = heap.allocate(size)
+    expect heap.link(index, (i + 999) % 1000) is none and heap.link(index, i % 1000) is none
+    if is_linked { heap.set_link(index, i % 1000, buffer) }
+    _ = heap.free(buffer)
+  }
+
+  expect heap.arrays.groups.size <= if is_linked { 2000 } else { 18 }
+  expect heap.collect([index]).arrays_freed == 1000 and heap.arrays.retired_count() == 0
+}
+
 test "a long chain of links doesn't overflow the stack" {
   var heap = SampleHeap(200), head = heap.allocate(0)
   for _ in 0..100_000 {
