@@ -42,6 +42,9 @@ fn Object.end(self) -> Int { @address + @footprint() }
 // A small object. Its offset is in words, from its group's address.
 pub data Member { offset: u16, link_count: u16, size: u16, written: u16 }
 
+// No real member is this large.
+const blank = Member { offset: 0, link_count: 0, size: u16.max_value(), written: 0 }
+
 inline fn Member.object(self, group_address: ByteCount) -> Object {
   proved require group_address + @offset * word_size <= memory.max_capacity
 
@@ -67,7 +70,7 @@ pub data Members { first: Size, address: ByteCount, extent: ByteCount, is_padded
 // An array's slot is its group's index times 64, plus the position of its bit.
 pub data Catalog {
   groups: List<Group> = [],
-  // These are in order of address. A group that becomes wide leaves its own until a collection.
+  // These are in order of address. A group that becomes wide leaves blanks in place of its own.
   members: List<Member> = [],
   // The groups that are in use, in order of address.
   order: List<Size> = [],
@@ -268,9 +271,21 @@ fn Catalog.widen(edit self, index: Size, top: ProofOnly<Int>) {
   proof group_is_inside(self, top, index)
   edit group = @groups[index]
   :small(members) = group.contents else return
-  group.contents = :wide(members.objects(count_of(group.live), @members))
+  count = count_of(group.live)
+  group.contents = :wide(members.objects(count, @members))
   if @order.last() == index { @room = 0 }
   proof changed_group_fits(old self, self, top, index)
+  @drop_members(members.first, count, top)
+}
+
+// Blanks members that no group has any more. Blanks at the end of the list go at once, since a
+// program that frees its arrays may never collect.
+fn Catalog.drop_members(edit self, first: Size, count: Size, top: ProofOnly<Int>) {
+  proved require @is_consistent(top) and first + count <= @members.size
+
+  @members[first..first + count].fill(blank)
+  last = @members.find_last_where(member => member != blank) else -1
+  @members.truncate(last + 1)
 }
 
 fn Members.objects(self, count: Size, all: [Member]) -> List<Object> {

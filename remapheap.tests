@@ -1,3 +1,5 @@
+import random
+
 fn contents(heap: SampleHeap, array: Handle) -> List<u8> {
   var bytes = List.filled(heap.size_of(array), u8(255))
   heap.load(array, 0, edit bytes)
@@ -261,8 +263,25 @@ test "buffers that are freed don't pile up in the catalog, even if they were lin
     _ = heap.free(buffer)
   }
 
-  expect heap.arrays.groups.size <= if is_linked { 2000 } else { 18 }
+  expect heap.arrays.groups.size <= if is_linked { 1000 } else { 18 }
+
+  // The first small buffer joins the last 40 records' group, which then becomes wide.
+  expect heap.arrays.members.size == if size == 16 { 960 } else { 1000 }
   expect heap.collect([index]).arrays_freed == 1000 and heap.arrays.retired_count() == 0
+}
+
+test "small arrays that are freed in any order leave no members behind" (seed: u32) {
+  var heap = SampleHeap(256), rng = random.new(seed)
+  kept = heap.add(0, 16)
+  _ = heap.allocate(5000)
+  var arrays = List.filled_by(300, _ => heap.allocate(if rng.chance(0.02) { 5000 } else { 16 }))
+  rng.shuffle(edit arrays)
+  for array in arrays {
+    if rng.chance(0.01) { _ = heap.resize(array, 10_000) }
+    _ = heap.free(array)
+  }
+
+  expect heap.arrays.members.size == 1 and contents(heap, kept) == samples(0, 16)
 }
 
 test "a long chain of links doesn't overflow the stack" {
