@@ -235,7 +235,7 @@ pub fn SampleHeap.link(self, array: Handle, index: Int) -> Handle? fails Problem
   link = @memory.load_word(link_address(@find(array), index))
   proof link_is_sound(self, array.slot, index)
   slot = try target_of(link)
-  if not @arrays.is_live(slot) { return none }
+  if @targets.may_be_freed and not @arrays.is_live(slot) { return none }
   Handle { heap_id: @id, slot, serial: @arrays.groups[group_of(slot)].serial }
 }
 
