@@ -105,6 +105,15 @@ pub proof fn count_of_rest(whole: u64, part: u64, limit: Int) {
   if limit > 0 { count_of_rest(whole, part, limit - 1) }
 }
 
+pub proof fn count_without(set: u64, rest: u64, gone: Int, limit: Int) {
+  require 0 <= gone < 64, has_bit(set, gone), 0 <= limit <= 64
+  require every k in 0..64 { has_bit(rest, k) == (k != gone and has_bit(set, k)) }
+  decreases limit
+  claim every k in 0..=limit { count_below(rest, k) == count_below(set, k) - Int(gone < k) }
+
+  if limit > 0 { count_without(set, rest, gone, limit - 1) }
+}
+
 // `left` is the set without its first `taken` positions.
 pub spec fn is_left(set: u64, left: u64, taken: Int) -> Bool {
   opaque

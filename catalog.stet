@@ -11,8 +11,10 @@
 part blocks
 part proofs/blocks
 part proofs/catalog
+part proofs/removal
 part proofs/wide_groups
 
+import masks
 import ./bit_sets { count_below, count_of, rank }
 import ./memory { ByteCount, word_size }
 
@@ -193,7 +195,7 @@ pub fn Catalog.set_object(edit self, slot: Size, object: Object, top: ProofOnly<
   spec now = object.entry()
   proved require @is_consistent(top) and @can_set(slot, now)
   claim @is_consistent(top_after(top, was.end(), now.end())) and has_set(old self, self, slot, now)
-  claim has_changed_one_group(old self, self, slot / group_size)
+  claim has_kept_other_groups(old self, self, slot / group_size)
 
   index = group_of(slot)
   proof entry_is_in_group(self, top, slot)
@@ -214,9 +216,14 @@ pub fn Catalog.set_object(edit self, slot: Size, object: Object, top: ProofOnly<
 // Takes the array out of a slot. If that empties its group, the group is retired or else vacant.
 pub fn Catalog.remove(edit self, slot: Size, retires: Bool, top: ProofOnly<Int>) {
   proved require @is_consistent(top) and @holds(slot)
+  claim @is_consistent(@top()) and @top() <= top and has_removed(old self, self, slot, retires)
 
   index = group_of(slot)
+  proof entry_is_in_group(self, top, slot)
   @widen(index, top)
+  spec widened = self
+  proof entry_is_in_group(self, top, slot)
+  proof group_is_inside(self, top, index)
   if @groups[index].live == bit_of(slot) {
     // A work buffer is usually in the last group, which needs no search.
     position = if @order.last() == index {
@@ -228,6 +235,7 @@ pub fn Catalog.remove(edit self, slot: Size, retires: Bool, top: ProofOnly<Int>)
     @order.remove(position)
     @groups[index] = Group { serial: @groups[index].serial, live: 0, contents: :wide([]) }
     if not retires { @vacant_groups.push(index) }
+    proof emptied_group_fits(widened, self, top, slot, position, retires)
     return
   }
 
@@ -235,25 +243,35 @@ pub fn Catalog.remove(edit self, slot: Size, retires: Bool, top: ProofOnly<Int>)
   :wide(objects) = edit group.contents else never
   objects.remove(rank(group.live, slot % group_size))
   group.live &= ~bit_of(slot)
+  proof smaller_group_fits(widened, self, top, slot)
 }
 
 // Lets every empty group be used again.
 pub fn Catalog.release_retired(edit self) {
+  proved require @is_consistent(@top())
+  claim @is_consistent(@top()) and has_same_arrays(old self, self)
+
   @vacant_groups.clear()
   for index, group in @groups {
+    invariant has_no_repeats(@vacant_groups)
+    invariant every vacant in @vacant_groups { vacant < index and @groups[vacant].live == 0 }
+
     if group.live == 0 { @vacant_groups.push(index) }
   }
+
+  proof vacant_groups_fit(old self, self)
 }
 
 pub fn Catalog.retired_count(self) -> Int { @groups.size - @order.size - @vacant_groups.size }
 
 // Where the last array ends, or 0 if there's none.
 pub fn Catalog.end(self) -> ByteCount {
-  spec top = end_of_groups(@groups, @order, @order.size)
-  proved require @is_consistent(top)
-  claim result == top
+  proved require @is_consistent(@top())
+  claim result == @top()
 
   index = @order.last() else return 0
+  proof position_is_used(self, @top(), @order.size - 1)
+  proof group_is_inside(self, @top(), index)
   match @groups[index].contents {
     :small(members) => members.address + members.extent
     :large(object) => object.end()
@@ -264,8 +282,8 @@ pub fn Catalog.end(self) -> ByteCount {
 // If the group is small, this makes it wide, and then no more arrays may join it.
 fn Catalog.widen(edit self, index: Size, top: ProofOnly<Int>) {
   proved require @is_consistent(top) and index < @groups.size and @groups[index].live != 0
-  claim @is_consistent(top) and has_changed_one_group(old self, self, index)
-  claim @groups[index].contents is not :small(_)
+  claim @is_consistent(top) and has_kept_other_groups(old self, self, index)
+  claim @groups[index].contents is not :small(_) and has_same_handles(old self, self)
   claim every slot: Size { is_same_slot(old self, self, slot) }
 
   proof group_is_inside(self, top, index)
@@ -275,17 +293,23 @@ fn Catalog.widen(edit self, index: Size, top: ProofOnly<Int>) {
   group.contents = :wide(members.objects(count, @members))
   if @order.last() == index { @room = 0 }
   proof changed_group_fits(old self, self, top, index)
+  proof handles_are_kept(old self, self, index)
+  proof members_are_unused(old self, self, top, index, members)
+  prove every slot: Size { is_same_slot(old self, self, slot) }
   @drop_members(members.first, count, top)
 }
 
 // Blanks members that no group has any more. Blanks at the end of the list go at once, since a
 // program that frees its arrays may never collect.
 fn Catalog.drop_members(edit self, first: Size, count: Size, top: ProofOnly<Int>) {
-  proved require @is_consistent(top) and first + count <= @members.size
+  proved require @is_consistent(top) and @has_unused_members(first, first + count)
+  claim @is_consistent(top) and self == Catalog { ..old self, members: @members }
+  claim has_same_handles(old self, self) and every slot: Size { is_same_slot(old self, self, slot) }
 
   @members[first..first + count].fill(blank)
   last = @members.find_last_where(member => member != blank) else -1
   @members.truncate(last + 1)
+  proof fewer_members_fit(old self, self, top, first, first + count)
 }
 
 fn Members.objects(self, count: Size, all: [Member]) -> List<Object> {
@@ -360,11 +384,36 @@ pub spec fn Catalog.is_unused(self, slot: Int, serial: Int) -> Bool {
   serial > @last_serial or (serial == @last_serial and slot % group_size >= group_size - @room)
 }
 
+// The slot is empty, and `add` won't fill it until `release_retired` or a collection allows that.
+pub spec fn Catalog.is_dead(self, slot: Int) -> Bool {
+  opaque
+
+  claim if result { not @holds(slot) and 0 <= slot < @groups.size * group_size }
+
+  slot >= 0
+    and not @holds(slot)
+    and @groups.get(slot / group_size) is some(group)
+    and group.contents is :wide(_)
+    and not @vacant_groups.has(slot / group_size)
+}
+
+pub spec fn keeps_dead_slots(before: Catalog, after: Catalog) -> Bool {
+  every slot: Size {
+    if before.is_dead(slot) {
+      after.is_dead(slot) and after.serial_of(slot) == before.serial_of(slot)
+    }
+  }
+}
+
+pub spec fn Catalog.top(self) -> Int { end_of_groups(@groups, @order, @order.size) }
+
 // The groups lie one after another, and so do the arrays in each. The last ends at `top`.
 pub spec fn Catalog.is_consistent(self, top: Int) -> Bool {
   opaque
 
-  claim if result { @lists_each_group_once() and top % word_size == 0 }
+  claim if result {
+    @lists_each_group_once() and top % word_size == 0 and top == @top()
+  }
 
   top % word_size == 0
     and top <= memory.max_capacity
@@ -387,6 +436,7 @@ pub spec fn has_added(before: Catalog, after: Catalog, slot: Int, added: Entry) 
     and before.is_unused(slot, after.last_serial)
     and (after.last_serial > before.last_serial
       or (after.last_serial == before.last_serial and after.room < before.room))
+    and keeps_dead_slots(before, after)
     and every other: Size { other == slot or is_same_slot(before, after, other) }
 }
 
@@ -396,7 +446,30 @@ pub spec fn has_written(before: Catalog, after: Catalog, slot: Int, written: Int
     and after.serial_of(slot) == before.serial_of(slot)
     and after.last_serial == before.last_serial
     and after.room == before.room
+    and keeps_dead_slots(before, after)
     and every other: Size { other == slot or is_same_slot(before, after, other) }
+}
+
+// Just that array is gone. Unless it `retires`, its group's slots may be used again.
+pub spec fn has_removed(before: Catalog, after: Catalog, slot: Int, retires: Bool) -> Bool {
+  not after.holds(slot)
+    and (after.is_dead(slot) or not retires)
+    and after.last_serial == before.last_serial
+    and after.room <= before.room
+    and every other: Size {
+      (other == slot or is_same_slot(before, after, other))
+        and after.serial_of(other) == before.serial_of(other)
+        and if before.is_dead(other)
+            and (retires or before.serial_of(other) != before.serial_of(slot)) {
+              after.is_dead(other)
+            }
+    }
+}
+
+// They differ at most in which empty groups may be used again.
+pub spec fn has_same_arrays(before: Catalog, after: Catalog) -> Bool {
+  after == Catalog { ..before, vacant_groups: after.vacant_groups }
+    and every slot: Size { is_same_slot(before, after, slot) }
 }
 
 // The space that's taken by the array that starts at an address, or 0 if none does.
@@ -456,9 +529,12 @@ pub spec fn has_set(before: Catalog, after: Catalog, slot: Int, now: Entry) -> B
 
 // The same handles find an array, and none that's been used becomes unused.
 pub spec fn has_same_handles(before: Catalog, after: Catalog) -> Bool {
-  after.last_serial == before.last_serial and after.room <= before.room and every slot: Size {
-    after.holds(slot) == before.holds(slot) and after.serial_of(slot) == before.serial_of(slot)
-  }
+  after.last_serial == before.last_serial
+    and after.room <= before.room
+    and keeps_dead_slots(before, after)
+    and every slot: Size {
+      after.holds(slot) == before.holds(slot) and after.serial_of(slot) == before.serial_of(slot)
+    }
 }
 
 pub spec fn is_same_slot(before: Catalog, after: Catalog, slot: Int) -> Bool {

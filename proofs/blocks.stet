@@ -95,6 +95,18 @@ proof fn entry_divides(catalog: Catalog, top: Int, slot: Int) {
   }
 }
 
+pub proof fn walk_starts(catalog: Catalog, top: Int) {
+  require catalog.is_consistent(top)
+  claim catalog.divides(0, 0)
+
+  prove every slot: Size {
+    if catalog.holds(slot) { catalog.is_on_its_side(slot, 0, 0) }
+  } by {
+    turn_is_listed(catalog, top, slot)
+    entry_is_inside(catalog, top, slot)
+  }
+}
+
 proof fn entry_comes_next(catalog: Catalog, top: Int, turn: Size, slot: Size, reached: Int) {
   require catalog.is_consistent(top), catalog.divides(turn, reached)
   require catalog.order.get(turn / group_size) == slot / group_size,
@@ -294,7 +306,7 @@ proof fn lower_blocks_are_kept(
 ) {
   require before.is_consistent(top), before.has_block(block)
   require has_moved_block(before, after, block, address)
-  require has_changed_one_group(before, after, block.slot / group_size)
+  require has_kept_other_groups(before, after, block.slot / group_size)
   claim has_blocks_below(before, after, block.address)
 
   prove before.groups[block.slot / group_size].end() > block.address by {

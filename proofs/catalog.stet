@@ -129,7 +129,7 @@ pub spec fn has_no_repeats(indexes: [Size]) -> Bool {
   }
 }
 
-// A group is in `order` if it has any arrays, and otherwise in `vacant_groups`.
+// A group is in `order` if it has any arrays, and otherwise in `vacant_groups` unless it's retired.
 pub spec fn Catalog.lists_each_group_once(self) -> Bool {
   opaque
   lists_each_once(@groups, @order, @vacant_groups)
@@ -141,7 +141,7 @@ pub spec fn lists_each_once(groups: [Group], order: [Size], vacant: [Size]) -> B
     and (every index in order { index < groups.size and groups[index].live != 0 })
     and (every index in vacant { index < groups.size and groups[index].live == 0 })
     and every index, group in groups {
-      if group.live != 0 { order.has(index) } else { vacant.has(index) }
+      if group.live != 0 { order.has(index) }
     }
 }
 
@@ -201,6 +201,8 @@ spec fn has_new_group(before: Catalog, after: Catalog, index: Size) -> Bool {
     and after.groups[index].serial == after.last_serial
     and after.last_serial == before.last_serial + 1
     and after.order == before.order + [index]
+    and (index == before.groups.size or before.vacant_groups.has(index))
+    and after.vacant_groups.is_prefix_of(before.vacant_groups)
     and every other, group in before.groups { other == index or after.groups[other] == group }
 }
 

@@ -13,8 +13,14 @@ spec fn has_changed_one_group(before: Catalog, after: Catalog, index: Int) -> Bo
     and every other, group in after.groups { other == index or group == before.groups[other] }
 }
 
+// The same, but that members which no group has may have been dropped.
+spec fn has_kept_other_groups(before: Catalog, after: Catalog, index: Int) -> Bool {
+  has_changed_one_group(before, Catalog { ..after, members: before.members }, index)
+}
+
 proof fn handles_are_kept(before: Catalog, after: Catalog, index: Int) {
   require has_changed_one_group(before, after, index)
+  require if before.groups[index].contents is :wide(_) { after.groups[index].contents is :wide(_) }
   claim has_same_handles(before, after)
   claim every slot: Size {
     slot / group_size == index or is_same_slot(before, after, slot)

@@ -1,0 +1,276 @@
+// Why the catalog stays consistent when an array is taken out, or unused members are dropped.
+
+part of catalog
+
+spec fn Catalog.has_unused_members(self, first: Int, limit: Int) -> Bool {
+  0 <= first <= limit <= @members.size and every group in @groups {
+    group.live == 0 or group.has_members_in(0, first) or group.has_members_in(limit, @members.size)
+  }
+}
+
+proof fn members_are_unused(before: Catalog, after: Catalog, top: Int, index: Int, was: Members) {
+  require before.is_consistent(top), has_changed_one_group(before, after, index)
+  require before.groups[index].live != 0, before.groups[index].contents == :small(was)
+  require after.groups[index].contents is :wide(_)
+
+  spec limit = was.first + before.groups[index].count()
+  claim after.has_unused_members(was.first, limit)
+
+  group_is_inside(before, top, index)
+  prove every other, group in before.groups {
+    if other != index and group.live != 0 {
+      group.has_members_in(0, was.first) or group.has_members_in(limit, before.members.size)
+    }
+  } by {
+    group_is_inside(before, top, other)
+    groups_are_apart(before, top, index, other)
+  }
+}
+
+// The members from `first` up to `limit` may have changed, and only they and blanks have gone.
+spec fn has_dropped(before: [Member], after: [Member], first: Int, limit: Int) -> Bool {
+  after.size <= before.size and every m, member in before {
+    first <= m < limit or if m < after.size { after[m] == member } else { member == blank }
+  }
+}
+
+proof fn group_keeps_members(
+  catalog: Catalog,
+  top: Int,
+  members: [Member],
+  first: Int,
+  limit: Int,
+  index: Int,
+) {
+  require catalog.is_consistent(top), catalog.has_unused_members(first, limit)
+  require has_dropped(catalog.members, members, first, limit), 0 <= index < catalog.groups.size
+
+  spec group = catalog.groups[index]
+
+  require group.live != 0
+
+  claim group.has_members_in(0, members.size)
+  claim group.entries(members) == group.entries(catalog.members)
+
+  group_is_inside(catalog, top, index)
+  if group.contents is :small(own) {
+    end = own.first + group.count()
+    prove group.entries(catalog.members)[group.count() - 1].space() <= max_member_footprint
+    prove catalog.members[end - 1] != blank
+    entries_are_kept(group, catalog.members, members, own.first, end)
+  }
+}
+
+proof fn fewer_members_fit(before: Catalog, after: Catalog, top: Int, first: Int, limit: Int) {
+  require before.is_consistent(top), before.has_unused_members(first, limit)
+  require after == Catalog { ..before, members: after.members }
+  require has_dropped(before.members, after.members, first, limit)
+  claim after.is_consistent(top) and has_same_handles(before, after)
+  claim every slot: Size { is_same_slot(before, after, slot) }
+
+  (groups, order) = (before.groups, before.order)
+  prove every index, group in groups {
+    if group.live != 0 {
+      group.has_members_in(0, after.members.size)
+        and group.entries(after.members) == group.entries(before.members)
+    }
+  } by {
+    group_keeps_members(before, top, after.members, first, limit, index)
+  }
+
+  prove after.is_consistent(top) by {
+    unfold before.is_consistent(top)
+    lists_are_kept(before, after)
+    order_is_transitive(groups, order, order.size, before.members.size, top)
+    prove every index in order { index < groups.size and groups[index].live != 0 }
+    pairs_give_order(groups, order, order.size, after.members.size, top)
+  }
+}
+
+proof fn vacant_groups_fit(before: Catalog, after: Catalog) {
+  require before.is_consistent(before.top())
+  require after == Catalog { ..before, vacant_groups: after.vacant_groups }
+  require has_no_repeats(after.vacant_groups)
+  require every index in after.vacant_groups {
+    index < after.groups.size and after.groups[index].live == 0
+  }
+
+  claim after.is_consistent(before.top()) and has_same_arrays(before, after)
+
+  unfold before.is_consistent(before.top())
+  prove after.lists_each_group_once()
+}
+
+// Only the group at `index` has changed, and which lists it's in. It wasn't small, and is now wide.
+spec fn has_shrunk_one_group(before: Catalog, after: Catalog, index: Int) -> Bool {
+  0 <= index < before.groups.size
+    and after.groups.size == before.groups.size
+    and after.members == before.members
+    and after.last_serial == before.last_serial
+    and after.room == before.room
+    and after.groups[index].serial == before.groups[index].serial
+    and before.groups[index].contents is not :small(_)
+    and after.groups[index].contents is :wide(_)
+    and every other, group in after.groups { other == index or group == before.groups[other] }
+}
+
+proof fn shrunk_group_fits(before: Catalog, after: Catalog, top: Int, index: Int) {
+  require before.is_consistent(top), has_shrunk_one_group(before, after, index)
+  require after.lists_each_group_once(), after.top() <= top
+  require are_in_order(after.groups, after.order, after.order.size, after.members.size, after.top())
+  require before.order.last() == index or after.order.last() == before.order.last()
+
+  spec group = after.groups[index]
+
+  require group.live == 0 or group.is_sound(group.entries(after.members))
+
+  claim after.is_consistent(after.top())
+
+  unfold before.is_consistent(top)
+  prove after.top() % word_size == 0 by {
+    if after.order.last() is some(last) {
+      prove last < after.groups.size and after.groups[last].live != 0
+      if last != index { group_is_inside(before, top, last) }
+    }
+  }
+
+  prove after.room == 0 or after.has_open_group(after.top())
+}
+
+// Groups that lie one after another are in order, up to the end of the last.
+proof fn pairs_end_at_top(catalog: Catalog, top: Int) {
+  spec (groups, order) = (catalog.groups, catalog.order)
+
+  require 0 <= top,
+    every i in 0..order.size {
+      order[i] < groups.size
+        and groups[order[i]].end() <= top
+        and groups[order[i]].has_members_in(0, catalog.members.size)
+    }
+
+  require every j in 0..order.size {
+    every i in 0..j { groups[order[i]].is_before(groups[order[j]]) }
+  }
+
+  claim catalog.top() <= top
+  claim are_in_order(groups, order, order.size, catalog.members.size, catalog.top())
+
+  pairs_give_order(groups, order, order.size, catalog.members.size, top)
+}
+
+proof fn shorter_order_is_listed(before: Catalog, after: Catalog, index: Size, position: Int) {
+  require before.lists_each_group_once(), has_shrunk_one_group(before, after, index)
+  require before.order.get(position) == index, after.groups[index].live == 0
+  require has_left_out(before.order, after.order, position)
+  require after.vacant_groups == before.vacant_groups
+    or after.vacant_groups == before.vacant_groups + [index]
+
+  claim after.lists_each_group_once() and not before.vacant_groups.has(index)
+  claim every other in after.order { other != index }
+
+  unfold before.lists_each_group_once()
+  prove every other, group in after.groups {
+    if group.live != 0 { after.order.has(other) }
+  } by {
+    i = before.order.find_where(each => each == other) else never
+    prove after.order[if i < position { i } else { i - 1 }] == other
+  }
+}
+
+spec fn has_left_out(before: [Size], after: [Size], position: Int) -> Bool {
+  after.size == before.size - 1 and every i, index in after {
+    index == before[if i < position { i } else { i + 1 }]
+  }
+}
+
+proof fn emptied_group_fits(
+  before: Catalog,
+  after: Catalog,
+  top: Int,
+  slot: Size,
+  position: Int,
+  retires: Bool,
+) {
+  spec index = slot / group_size
+
+  require before.is_consistent(top), has_shrunk_one_group(before, after, index)
+  require before.groups[index].live == bit_of(slot), after.groups[index].live == 0
+  require before.order.get(position) == index, has_left_out(before.order, after.order, position)
+  require after.vacant_groups
+    == if retires { before.vacant_groups } else { before.vacant_groups + [index] }
+
+  claim after.is_consistent(after.top()) and after.top() <= top
+  claim has_removed(before, after, slot, retires)
+
+  shorter_order_is_listed(before, after, index, position)
+  prove after.is_consistent(after.top()) and after.top() <= top by {
+    order_is_transitive(before.groups, before.order, before.order.size, before.members.size, top)
+    pairs_end_at_top(after, top)
+    shrunk_group_fits(before, after, top, index)
+  }
+
+  other_slots_are_kept(before, after, index)
+  prove every other: Size {
+    if other / group_size == index {
+      not after.holds(other) and before.holds(other) == (other == slot)
+    }
+  }
+}
+
+proof fn rest_are_laid_out(entries: [Entry], rest: [Entry], n: Int, start: Int, end: Int) {
+  require are_laid_out(entries, start, end), 0 <= n < entries.size, rest.size == entries.size - 1
+  require rest.size > 0,
+    every i, entry in rest {
+      entry == entries[if i < n { i } else { i + 1 }]
+    }
+
+  claim are_laid_out(rest, rest[0].address, rest[rest.size - 1].end())
+  claim start <= rest[0].address and rest[rest.size - 1].end() <= end
+}
+
+proof fn smaller_group_fits(before: Catalog, after: Catalog, top: Int, slot: Size) {
+  spec index = slot / group_size
+
+  require before.is_consistent(top), before.holds(slot), has_shrunk_one_group(before, after, index)
+  require after.order == before.order, after.vacant_groups == before.vacant_groups
+
+  spec (was, group) = (before.groups[index], after.groups[index])
+  spec n = count_below(was.live, slot % group_size)
+
+  require was.live != bit_of(slot), group.live == was.live & ~bit_of(slot)
+  require was.contents is :wide(objects)
+    and group.contents is :wide(rest)
+    and rest.size == objects.size - 1
+    and every i, object in rest {
+      object == objects[if i < n { i } else { i + 1 }]
+    }
+
+  claim after.is_consistent(after.top()) and after.top() <= top
+  claim has_removed(before, after, slot, true)
+
+  entry_is_in_group(before, top, slot)
+  group_is_inside(before, top, index)
+  bit_sets.count_without(was.live, group.live, slot % group_size, group_size)
+  prove group.live != 0
+  prove group.count() > 0 by {
+    bit_sets.count_grows(group.live, masks.first_set_bit(group.live), group_size)
+  }
+
+  (entries, left) = (was.entries(before.members), group.entries(after.members))
+  rest_are_laid_out(entries, left, n, was.start(), was.end())
+  prove group.is_sound(left) and was.start() <= group.start() and group.end() <= was.end()
+  lists_are_kept(before, after)
+  prove after.is_consistent(after.top()) and after.top() <= top by {
+    order_is_transitive(before.groups, before.order, before.order.size, before.members.size, top)
+    pairs_end_at_top(after, top)
+    shrunk_group_fits(before, after, top, index)
+  }
+
+  other_slots_are_kept(before, after, index)
+  prove after.is_dead(slot)
+  prove every other: Size {
+    if other / group_size == index and other != slot { is_same_slot(before, after, other) }
+  } by {
+    bit_sets.count_grows(was.live, min(slot, other) % group_size, max(slot, other) % group_size)
+  }
+}
