@@ -80,13 +80,17 @@ pub fn SampleHeap.collect(edit self, roots: [Handle], policy: Policy = Policy {}
   // and `mark` refuses it below.
   if @targets.may_be_freed and roots.all(root => @has(root)) { @clear_dead_links() }
 
+  spec cleared = self
+  proof clearing_reads_the_same(old self, cleared)
+  proof clearing_keeps_reachability(old self, cleared, roots)
   marks = @mark(roots)
   proof marks_are_subsets(self, roots, marks)
   report = compact(edit @arrays, edit @memory, marks, policy)
+  proof clearing_keeps_survivors(old @arrays, cleared.arrays, marks, cleared.arrays.order.size)
   spec plan = plan_for(old @arrays, @memory.page_size, marks, policy)
   proof planner.remapping_pays(plan, plan.survivors.size)
-  proof survivors_keep_sound_links(old self, roots, marks, @arrays, @memory)
-  proof survivors_read_the_same(old self, roots, marks, self)
+  proof survivors_keep_sound_links(cleared, roots, marks, @arrays, @memory)
+  proof survivors_read_the_same(cleared, roots, marks, self)
   report
 }
 

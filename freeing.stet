@@ -21,14 +21,42 @@ data Targets {
 // Frees an array, and moves nothing. Links to it become empty, and the arrays that it linked to
 // stay. The last array gives back its room at once, and any other leaves a gap.
 pub fn SampleHeap.free(edit self, array: Handle) -> Report fails Problem {
+  claim never panics
+  claim terminates
+  claim succeeds == (old self).has(array)
+  claim (fails :wrong_heap) == (array.heap_id != @id)
+  claim (fails :freed) == (array.heap_id == @id and not (old self).has(array))
+  claim if fails { identical(self, old self) }
+
+  // That array is freed for good, and no other is.
+  claim if succeeds { @has_freed(array) }
+  claim every other: Handle { other == array or @has(other) == (old self).has(other) }
+
+  // Every other keeps its address, its size and its samples, and its links but those to this one.
+  claim every other: Handle {
+    if succeeds and @has(other) { has_only_lost_links(old self, self, other, array) }
+  }
+
+  // Nothing is copied or remapped, and the report says how many fewer pages are mapped.
+  claim @memory.has_pages_of(old @memory) and @memory.copied_up == old @memory.copied_up
+  claim @used_bytes() <= (old self).used_bytes()
+  claim if succeeds {
+    result == Report { arrays_freed: 1, pages_freed: result.pages_freed }
+      and result.pages_freed == (old @memory).mapped_pages() - @memory.mapped_pages()
+  }
+
   _ = @find(array)
   may_be_linked = array.serial <= @targets.newest_serial
   @arrays.remove(array.slot, retires: may_be_linked, top: proof_only(@memory.top))
   if may_be_linked { @targets.may_be_freed = true }
   pages_freed = set_top(edit @memory, @arrays.end())
+  proof removal_keeps_contents(old self, @arrays, @memory, @targets, array.slot)
+  spec removed = self
+  proof removal_loses_only_links(old self, removed, array)
 
   // Otherwise a program that never collects would pile up retired groups without limit.
   if may_be_linked and @is_worth_searching() { @clear_dead_links() }
+  proof clearing_reads_the_same(removed, self)
   Report { arrays_freed: 1, pages_freed }
 }
 
@@ -39,22 +67,76 @@ fn SampleHeap.is_worth_searching(self) -> Bool {
 
 // Empties every dead link, so that the retired groups can be used again.
 fn SampleHeap.clear_dead_links(edit self) {
+  claim has_only_cleared(old self, self) and not @targets.may_be_freed
+
   var turn: Size = 0, steps = 0
   spec var reached = 0
-  while @arrays.next_block(edit turn, false, proof_only(reached), proof_only(@memory.top))
-      is some(block) {
+  proof catalog.walk_starts(@arrays, @memory.top)
+  proof clearing_starts(self)
+  loop {
+    invariant @arrays.divides(turn, reached)
+      and 0 <= steps <= 2 * reached
+      and reached <= @memory.top
+    invariant @arrays == old @arrays
+      and has_only_cleared(old self, self)
+      and @has_live_links_below(reached)
+    decreases @memory.top - reached
+
+    block =
+      @arrays.next_block(edit turn, false, proof_only(reached), proof_only(@memory.top)) else break
+
+    proof block_is_one_array(self, block)
     object = @arrays.object(block.slot)
     for index in 0..object.link_count {
-      address = object.address + index * word_size
-      if target_of(@memory.load_word(address)) is some(target) and not @arrays.is_live(target) {
-        @memory.store_word(address, 0)
-      }
+      invariant @arrays == old @arrays
+        and has_only_cleared(old self, self)
+        and @has_live_links_below(reached)
+      invariant @has_live_links(block.slot, index)
+
+      spec uncleared = self
+      @clear_if_dead(block.slot, object, index)
+      proof link_is_cleared(old self, uncleared, self, reached, block.slot, index)
     }
 
+    proof array_is_cleared(self, reached, block)
     steps += 1 + object.link_count
     spec reached = block.end()
   }
 
-  @targets = Targets { ..@targets, may_be_freed: false, last_search_steps: steps }
+  spec searched = self
+  proof all_are_cleared(self, reached)
   @arrays.release_retired()
+  @targets = Targets { ..@targets, may_be_freed: false, last_search_steps: steps }
+  proof clearing_ends(searched, @arrays, @targets)
+}
+
+inline fn SampleHeap.clear_if_dead(edit self, slot: Size, object: Object, index: Size) {
+  proved require @arrays.holds(slot) and object.entry() == @arrays.entry(slot)
+  proved require index < object.link_count
+  claim has_cleared_one(old self, self, slot, index)
+
+  proof catalog.entry_is_inside(@arrays, @memory.top, slot)
+  proof link_is_sound(self, slot, index)
+  address = object.address + index * word_size
+  if target_of(@memory.load_word(address)) is some(target) and not @arrays.is_live(target) {
+    @memory.store_word(address, 0)
+    proof linking_changes_one_word(old self, @memory, @targets, slot, index, 0)
+  }
+}
+
+// The claims above are written in terms of these definitions, which are never compiled.
+
+spec fn has_only_lost_links(
+  before: SampleHeap,
+  after: SampleHeap,
+  array: Handle,
+  freed: Handle,
+) -> Bool {
+  (was, now) = (before.links(array), after.links(array))
+  after.arrays.entry(array.slot) == before.arrays.entry(array.slot)
+    and after.samples(array) == before.samples(array)
+    and now.size == was.size
+    and every i, link in now {
+      if was[i] == freed { link is none } else { link == was[i] }
+    }
 }

@@ -4,6 +4,7 @@ part of remapheap
 
 // Returns, for each group, the bits of the arrays that the roots lead to.
 fn SampleHeap.mark(self, roots: [Handle]) -> List<u64> fails Problem {
+  proved require not @targets.may_be_freed or roots.any(root => not @has(root))
   claim fails == roots.any(root => not @has(root))
   claim (fails :wrong_heap) == roots.any(root => root.heap_id != @id)
   claim if succeeds {
@@ -78,16 +79,20 @@ spec fn is_marked(marks: [u64], slot: Int) -> Bool {
   slot >= 0 and marks.get(slot / group_size) is some(word) and has_bit(word, slot % group_size)
 }
 
-// The set has whatever an array's first `count` links lead to.
+// The set has whatever an array's first `count` links lead to. An empty or dead one leads nowhere.
 spec fn SampleHeap.has_marked_targets(self, marks: [u64], slot: Int, count: Int) -> Bool {
-  every i, word in @words(slot) { i >= count or word == 0 or is_marked(marks, slot_in(word)) }
+  every i, word in @words(slot) {
+    i >= count or not @arrays.holds(slot_in(word)) or is_marked(marks, slot_in(word))
+  }
 }
 
 // The set has the roots, and no link leads out of it.
 spec fn SampleHeap.is_closed(self, roots: [Handle], marks: [u64]) -> Bool {
   opaque
   (every root in roots { is_marked(marks, root.slot) }) and every slot: Size {
-    if is_marked(marks, slot) { @has_marked_targets(marks, slot, @words(slot).size) }
+    if is_marked(marks, slot) and @arrays.holds(slot) {
+      @has_marked_targets(marks, slot, @words(slot).size)
+    }
   }
 }
 

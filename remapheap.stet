@@ -11,6 +11,7 @@ part marking
 part resizing
 part sweep
 part proofs/collector
+part proofs/freeing
 part proofs/marking
 part proofs/remapheap
 part proofs/resizing
@@ -55,7 +56,7 @@ pub type SampleHeap {
   targets: Targets = Targets {},
 }
   claim @arrays.is_consistent(@memory.top)
-  claim has_sound_links(@arrays, @memory)
+  claim has_sound_links(@arrays, @memory, @targets)
   // The page table lists each frame once, so this says that no call loses one.
   claim every method {
     @memory.capacity() == (old @memory).capacity() and @memory.page_size == old @memory.page_size
@@ -264,7 +265,7 @@ pub fn SampleHeap.set_link(edit self, array: Handle, index: Int, target: Handle?
   }
 
   @memory.store_word(address, word)
-  proof linking_changes_one_word(old self, @memory, array.slot, index, word)
+  proof linking_changes_one_word(old self, @memory, @targets, array.slot, index, word)
 }
 
 // The address space that's taken, including padding and garbage.

@@ -466,10 +466,11 @@ proof fn survivors_keep_sound_links(
   pages: Memory,
 ) {
   require heap.are_sound_marks(roots, marks), heap.is_closed(roots, marks)
+  require not heap.targets.may_be_freed
   require has_kept_marked(heap.arrays, heap.memory, marks, arrays, pages)
-  claim has_sound_links(arrays, pages)
+  claim has_sound_links(arrays, pages, heap.targets)
 
-  unfold has_sound_links(heap.arrays, heap.memory)
+  unfold has_sound_links(heap.arrays, heap.memory, heap.targets)
 }
 
 proof fn survivors_read_the_same(
@@ -480,7 +481,7 @@ proof fn survivors_read_the_same(
 ) {
   require before.are_sound_marks(roots, marks), before.is_closed(roots, marks)
   require has_kept_marked(before.arrays, before.memory, marks, after.arrays, after.memory)
-  require after.id == before.id
+  require after.id == before.id, not before.targets.may_be_freed
   claim every array: Handle {
     after.has(array) == (before.has(array) and before.is_reachable(roots, array.slot))
   }

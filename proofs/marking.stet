@@ -65,9 +65,10 @@ proof fn target_is_reachable(heap: SampleHeap, roots: [Handle], slot: Size, inde
   require heap.arrays.holds(slot),
     heap.is_reachable(roots, slot),
     0 <= index < heap.words(slot).size
+  require not heap.targets.may_be_freed
 
   spec link = heap.words(slot)[index]
-  claim is_sound_link(heap.arrays, link)
+  claim is_live_link(heap.arrays, link)
   claim link == 0 or heap.is_reachable(roots, slot_in(link))
 }
 
@@ -87,7 +88,7 @@ proof fn marking_follows(
   pending: [Size],
 ) {
   require heap.is_marking(roots, had_marks, had_pending, current)
-  require is_sound_link(heap.arrays, link), link == 0 or heap.is_reachable(roots, slot_in(link))
+  require is_live_link(heap.arrays, link), link == 0 or heap.is_reachable(roots, slot_in(link))
   require has_followed(link, had_marks, had_pending, marks, pending)
   claim heap.is_marking(roots, marks, pending, current)
 }

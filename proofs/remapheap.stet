@@ -41,17 +41,23 @@ spec fn handles_in(heap_id: Size, arrays: Catalog, words: [u64]) -> [Handle?] {
 }
 
 // A link is empty, or is what `link_to` gives for an array that's still there.
-spec fn is_sound_link(arrays: Catalog, word: u64) -> Bool {
+spec fn is_live_link(arrays: Catalog, word: u64) -> Bool {
   word == 0
     or (arrays.holds(slot_in(word))
       and (word % 2 == 1) == (arrays.entry(slot_in(word)).link_count > 0))
 }
 
-spec fn has_sound_links(arrays: Catalog, pages: Memory) -> Bool {
+// Or else it holds a slot that no array can be given. Either way, `targets` allows for it.
+spec fn is_sound_link(arrays: Catalog, targets: Targets, word: u64) -> Bool {
+  (word == 0 or arrays.serial_of(slot_in(word)) <= targets.newest_serial)
+    and (is_live_link(arrays, word) or (targets.may_be_freed and arrays.is_dead(slot_in(word))))
+}
+
+spec fn has_sound_links(arrays: Catalog, pages: Memory, targets: Targets) -> Bool {
   opaque
   every slot: Size {
     if arrays.holds(slot) {
-      every word in words_in(pages, arrays.entry(slot)) { is_sound_link(arrays, word) }
+      every word in words_in(pages, arrays.entry(slot)) { is_sound_link(arrays, targets, word) }
     }
   }
 }
@@ -60,7 +66,7 @@ spec fn SampleHeap.words(self, slot: Int) -> [u64] { words_in(@memory, @arrays.e
 
 proof fn link_is_sound(heap: SampleHeap, slot: Size, index: Int) {
   require heap.arrays.holds(slot), 0 <= index < heap.words(slot).size
-  claim is_sound_link(heap.arrays, heap.words(slot)[index])
+  claim is_sound_link(heap.arrays, heap.targets, heap.words(slot)[index])
 }
 
 spec fn has_same_contents(before: Memory, was: Entry, after: Memory, now: Entry) -> Bool {
@@ -90,6 +96,7 @@ proof fn contents_follow_bytes(before: Memory, was: Entry, after: Memory, now: E
 // Every array but the one in `slot` is as it was, and that one keeps its serial number.
 spec fn keeps_others(heap: SampleHeap, arrays: Catalog, pages: Memory, slot: Size) -> Bool {
   arrays.holds(slot)
+    and catalog.keeps_dead_slots(heap.arrays, arrays)
     and (not heap.arrays.holds(slot) or arrays.serial_of(slot) == heap.arrays.serial_of(slot))
     and every other: Size {
       other == slot
@@ -126,8 +133,11 @@ proof fn links_stay_sound(heap: SampleHeap, arrays: Catalog, pages: Memory, slot
   require keeps_others(heap, arrays, pages, slot)
   require not heap.arrays.holds(slot)
     or arrays.entry(slot).link_count == heap.arrays.entry(slot).link_count
-  require every word in words_in(pages, arrays.entry(slot)) { is_sound_link(heap.arrays, word) }
-  claim has_sound_links(arrays, pages)
+  require every word in words_in(pages, arrays.entry(slot)) {
+    is_sound_link(heap.arrays, heap.targets, word)
+  }
+
+  claim has_sound_links(arrays, pages, heap.targets)
 }
 
 proof fn links_read_the_same(before: SampleHeap, after: SampleHeap, array: Handle) {
@@ -138,12 +148,13 @@ proof fn links_read_the_same(before: SampleHeap, after: SampleHeap, array: Handl
     }
   }
 
+  require every word in before.words(array.slot) {
+    after.arrays.holds(slot_in(word)) == before.arrays.holds(slot_in(word))
+  }
+
   claim after.links(array) == before.links(array)
 
-  prove every i, link in after.links(array) { link == before.links(array)[i] } by {
-    link_is_sound(before, array.slot, i)
-    link_is_sound(after, array.slot, i)
-  }
+  prove every i, link in after.links(array) { link == before.links(array)[i] }
 }
 
 proof fn others_read_the_same(before: SampleHeap, after: SampleHeap, slot: Size) {
@@ -155,6 +166,12 @@ proof fn others_read_the_same(before: SampleHeap, after: SampleHeap, slot: Size)
   prove every other: Handle {
     if other.slot != slot and before.has(other) { reads_the_same(before, after, other) }
   } by {
+    prove every i, word in before.words(other.slot) {
+      after.arrays.holds(slot_in(word)) == before.arrays.holds(slot_in(word))
+    } by {
+      link_is_sound(before, other.slot, i)
+    }
+
     links_read_the_same(before, after, other)
   }
 }
@@ -175,7 +192,7 @@ proof fn new_array_is_blank(
   require every a in address..address + link_count * word_size { pages.byte_at(a) == 0 }
 
   claim every word in words_in(pages, added) { word == 0 }
-  claim keeps_others(heap, arrays, pages, slot) and has_sound_links(arrays, pages)
+  claim keeps_others(heap, arrays, pages, slot) and has_sound_links(arrays, pages, heap.targets)
 
   prove every i, word in words_in(pages, added) { word == 0 } by {
     memory.zeros_make_zero(pages, address + i * word_size)
@@ -222,11 +239,11 @@ proof fn storing_changes_samples(
   spec was = samples_in(heap.memory, entry)
   claim samples_in(pages, arrays.entry(slot)) == was[..offset] + bytes + was[offset + bytes.size..]
   claim words_in(pages, arrays.entry(slot)) == heap.words(slot)
-  claim keeps_others(heap, arrays, pages, slot) and has_sound_links(arrays, pages)
+  claim keeps_others(heap, arrays, pages, slot) and has_sound_links(arrays, pages, heap.targets)
 
   catalog.entry_is_inside(heap.arrays, pages.top, slot)
   prove every i, word in words_in(pages, arrays.entry(slot)) {
-    word == heap.words(slot)[i] and is_sound_link(heap.arrays, word)
+    word == heap.words(slot)[i] and is_sound_link(heap.arrays, heap.targets, word)
   } by {
     address = entry.address + i * word_size
     memory.same_bytes_same_word(heap.memory, address, pages, address)
@@ -239,6 +256,7 @@ proof fn storing_changes_samples(
 proof fn linking_changes_one_word(
   heap: SampleHeap,
   pages: Memory,
+  targets: Targets,
   slot: Size,
   index: Int,
   link: u64,
@@ -247,19 +265,22 @@ proof fn linking_changes_one_word(
   spec start = entry.address + index * word_size
 
   require heap.arrays.holds(slot), pages.top == heap.memory.top, 0 <= index < entry.link_count
-  require pages.word_at(start) == link, is_sound_link(heap.arrays, link)
+  require pages.word_at(start) == link, is_sound_link(heap.arrays, targets, link)
+  require targets.newest_serial >= heap.targets.newest_serial
+  require targets.may_be_freed == heap.targets.may_be_freed
   require every a in 0..pages.top {
     start <= a < start + word_size or pages.byte_at(a) == heap.memory.byte_at(a)
   }
 
   claim samples_in(pages, entry) == samples_in(heap.memory, entry)
   claim words_in(pages, entry) == heap.words(slot).with_item_at(index, link)
-  claim keeps_others(heap, heap.arrays, pages, slot) and has_sound_links(heap.arrays, pages)
+  claim keeps_others(heap, heap.arrays, pages, slot)
+    and has_sound_links(heap.arrays, pages, targets)
 
   catalog.entry_is_inside(heap.arrays, pages.top, slot)
   prove every i, word in words_in(pages, entry) {
     if i != index {
-      word == heap.words(slot)[i] and is_sound_link(heap.arrays, word)
+      word == heap.words(slot)[i] and is_sound_link(heap.arrays, heap.targets, word)
     }
   } by {
     address = entry.address + i * word_size

@@ -117,7 +117,7 @@ proof fn moving_keeps_contents(
     block.address <= a < to + block.size or pages.byte_at(a) == heap.memory.byte_at(a)
   }
 
-  claim keeps_contents(heap, arrays, pages) and has_sound_links(arrays, pages)
+  claim keeps_contents(heap, arrays, pages) and has_sound_links(arrays, pages, heap.targets)
 
   catalog.block_is_inside(heap.arrays, heap.memory.top, block)
   prove every slot: Size {
@@ -131,7 +131,7 @@ proof fn moving_keeps_contents(
     contents_follow_bytes(heap.memory, heap.arrays.entry(slot), pages, arrays.entry(slot))
   }
 
-  unfold has_sound_links(heap.arrays, heap.memory)
+  unfold has_sound_links(heap.arrays, heap.memory, heap.targets)
 }
 
 // Where an array is, once those that started at or above `reached` have been pushed.
@@ -283,12 +283,12 @@ proof fn resizing_keeps_contents(
 
   claim is_resized(samples_in(heap.memory, was), samples_in(pages, now), now.size)
   claim words_in(pages, now) == heap.words(slot)
-  claim keeps_others(heap, arrays, pages, slot) and has_sound_links(arrays, pages)
+  claim keeps_others(heap, arrays, pages, slot) and has_sound_links(arrays, pages, heap.targets)
 
   catalog.entry_is_inside(heap.arrays, heap.memory.top, slot)
   catalog.entry_is_inside(arrays, pages.top, slot)
   prove every i, word in words_in(pages, now) {
-    word == heap.words(slot)[i] and is_sound_link(heap.arrays, word)
+    word == heap.words(slot)[i] and is_sound_link(heap.arrays, heap.targets, word)
   } by {
     address = was.address + i * word_size
     memory.same_bytes_same_word(heap.memory, address, pages, address)
