@@ -14,7 +14,6 @@ part proofs/catalog
 part proofs/removal
 part proofs/wide_groups
 
-import masks
 import ./bit_sets { count_below, count_of, rank }
 import ./memory { ByteCount, word_size }
 
@@ -198,7 +197,6 @@ pub fn Catalog.set_object(edit self, slot: Size, object: Object, top: ProofOnly<
   claim has_kept_other_groups(old self, self, slot / group_size)
 
   index = group_of(slot)
-  proof entry_is_in_group(self, top, slot)
   @widen(index, top)
   spec widened = self
   proof entry_is_in_group(self, top, slot)
@@ -253,13 +251,10 @@ pub fn Catalog.release_retired(edit self) {
 
   @vacant_groups.clear()
   for index, group in @groups {
-    invariant has_no_repeats(@vacant_groups)
     invariant every vacant in @vacant_groups { vacant < index and @groups[vacant].live == 0 }
 
     if group.live == 0 { @vacant_groups.push(index) }
   }
-
-  proof vacant_groups_fit(old self, self)
 }
 
 pub fn Catalog.retired_count(self) -> Int { @groups.size - @order.size - @vacant_groups.size }
@@ -271,7 +266,6 @@ pub fn Catalog.end(self) -> ByteCount {
 
   index = @order.last() else return 0
   proof position_is_used(self, @top(), @order.size - 1)
-  proof group_is_inside(self, @top(), index)
   match @groups[index].contents {
     :small(members) => members.address + members.extent
     :large(object) => object.end()

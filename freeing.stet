@@ -77,9 +77,9 @@ fn SampleHeap.clear_dead_links(edit self) {
     invariant @arrays.divides(turn, reached)
       and 0 <= steps <= 2 * reached
       and reached <= @memory.top
-    invariant @arrays == old @arrays
-      and has_only_cleared(old self, self)
-      and @has_live_links_below(reached)
+
+    // The arrays that the walk has passed have no dead links, and nothing else has changed.
+    invariant @has_live_links_below(reached) and has_only_cleared(old self, self)
     decreases @memory.top - reached
 
     block =
@@ -88,11 +88,6 @@ fn SampleHeap.clear_dead_links(edit self) {
     proof block_is_one_array(self, block)
     object = @arrays.object(block.slot)
     for index in 0..object.link_count {
-      invariant @arrays == old @arrays
-        and has_only_cleared(old self, self)
-        and @has_live_links_below(reached)
-      invariant @has_live_links(block.slot, index)
-
       spec uncleared = self
       @clear_if_dead(block.slot, object, index)
       proof link_is_cleared(old self, uncleared, self, reached, block.slot, index)
@@ -104,7 +99,6 @@ fn SampleHeap.clear_dead_links(edit self) {
   }
 
   spec searched = self
-  proof all_are_cleared(self, reached)
   @arrays.release_retired()
   @targets = Targets { ..@targets, may_be_freed: false, last_search_steps: steps }
   proof clearing_ends(searched, @arrays, @targets)

@@ -102,7 +102,6 @@ pub proof fn walk_starts(catalog: Catalog, top: Int) {
   prove every slot: Size {
     if catalog.holds(slot) { catalog.is_on_its_side(slot, 0, 0) }
   } by {
-    turn_is_listed(catalog, top, slot)
     entry_is_inside(catalog, top, slot)
   }
 }

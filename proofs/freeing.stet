@@ -28,7 +28,6 @@ proof fn removal_keeps_contents(
   claim keeps_the_rest(heap, arrays, pages) and has_sound_links(arrays, pages, targets)
   claim not arrays.is_unused(slot, heap.arrays.serial_of(slot))
 
-  catalog.entry_is_inside(heap.arrays, heap.memory.top, slot)
   prove every other: Size {
     if arrays.holds(other) {
       has_same_contents(heap.memory, heap.arrays.entry(other), pages, arrays.entry(other))
@@ -160,14 +159,8 @@ proof fn array_is_cleared(heap: SampleHeap, reached: Int, block: Block) {
       slot == block.slot
     }
   } by {
-    catalog.clear_has_no_entry(heap.arrays, reached, block.address, slot)
     catalog.block_splits_no_entry(heap.arrays, heap.memory.top, block, slot)
   }
-}
-
-proof fn all_are_cleared(heap: SampleHeap, reached: Int) {
-  require heap.has_live_links_below(reached), heap.arrays.is_clear(reached, memory.max_capacity)
-  claim heap.has_live_links_below(memory.max_capacity)
 }
 
 proof fn clearing_ends(searched: SampleHeap, arrays: Catalog, targets: Targets) {
@@ -181,8 +174,6 @@ proof fn clearing_ends(searched: SampleHeap, arrays: Catalog, targets: Targets) 
   } by {
     catalog.entry_is_inside(searched.arrays, searched.memory.top, slot)
   }
-
-  unfold has_sound_links(searched.arrays, searched.memory, searched.targets)
 }
 
 proof fn clearing_reads_the_same(before: SampleHeap, after: SampleHeap) {

@@ -153,8 +153,6 @@ proof fn links_read_the_same(before: SampleHeap, after: SampleHeap, array: Handl
   }
 
   claim after.links(array) == before.links(array)
-
-  prove every i, link in after.links(array) { link == before.links(array)[i] }
 }
 
 proof fn others_read_the_same(before: SampleHeap, after: SampleHeap, slot: Size) {

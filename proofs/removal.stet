@@ -52,13 +52,9 @@ proof fn group_keeps_members(
   claim group.has_members_in(0, members.size)
   claim group.entries(members) == group.entries(catalog.members)
 
+  // A group's last member is too small to be a blank, so the list isn't cut off before it.
   group_is_inside(catalog, top, index)
-  if group.contents is :small(own) {
-    end = own.first + group.count()
-    prove group.entries(catalog.members)[group.count() - 1].space() <= max_member_footprint
-    prove catalog.members[end - 1] != blank
-    entries_are_kept(group, catalog.members, members, own.first, end)
-  }
+  prove if group.contents is :small(own) { catalog.members[own.first + group.count() - 1] != blank }
 }
 
 proof fn fewer_members_fit(before: Catalog, after: Catalog, top: Int, first: Int, limit: Int) {
@@ -79,26 +75,9 @@ proof fn fewer_members_fit(before: Catalog, after: Catalog, top: Int, first: Int
   }
 
   prove after.is_consistent(top) by {
-    unfold before.is_consistent(top)
-    lists_are_kept(before, after)
     order_is_transitive(groups, order, order.size, before.members.size, top)
-    prove every index in order { index < groups.size and groups[index].live != 0 }
     pairs_give_order(groups, order, order.size, after.members.size, top)
   }
-}
-
-proof fn vacant_groups_fit(before: Catalog, after: Catalog) {
-  require before.is_consistent(before.top())
-  require after == Catalog { ..before, vacant_groups: after.vacant_groups }
-  require has_no_repeats(after.vacant_groups)
-  require every index in after.vacant_groups {
-    index < after.groups.size and after.groups[index].live == 0
-  }
-
-  claim after.is_consistent(before.top()) and has_same_arrays(before, after)
-
-  unfold before.is_consistent(before.top())
-  prove after.lists_each_group_once()
 }
 
 // Only the group at `index` has changed, and which lists it's in. It wasn't small, and is now wide.
@@ -126,15 +105,11 @@ proof fn shrunk_group_fits(before: Catalog, after: Catalog, top: Int, index: Int
 
   claim after.is_consistent(after.top())
 
-  unfold before.is_consistent(top)
   prove after.top() % word_size == 0 by {
     if after.order.last() is some(last) {
-      prove last < after.groups.size and after.groups[last].live != 0
       if last != index { group_is_inside(before, top, last) }
     }
   }
-
-  prove after.room == 0 or after.has_open_group(after.top())
 }
 
 // Groups that lie one after another are in order, up to the end of the last.
@@ -167,14 +142,6 @@ proof fn shorter_order_is_listed(before: Catalog, after: Catalog, index: Size, p
 
   claim after.lists_each_group_once() and not before.vacant_groups.has(index)
   claim every other in after.order { other != index }
-
-  unfold before.lists_each_group_once()
-  prove every other, group in after.groups {
-    if group.live != 0 { after.order.has(other) }
-  } by {
-    i = before.order.find_where(each => each == other) else never
-    prove after.order[if i < position { i } else { i - 1 }] == other
-  }
 }
 
 spec fn has_left_out(before: [Size], after: [Size], position: Int) -> Bool {
@@ -209,7 +176,6 @@ proof fn emptied_group_fits(
     shrunk_group_fits(before, after, top, index)
   }
 
-  other_slots_are_kept(before, after, index)
   prove every other: Size {
     if other / group_size == index {
       not after.holds(other) and before.holds(other) == (other == slot)
@@ -252,9 +218,7 @@ proof fn smaller_group_fits(before: Catalog, after: Catalog, top: Int, slot: Siz
   group_is_inside(before, top, index)
   bit_sets.count_without(was.live, group.live, slot % group_size, group_size)
   prove group.live != 0
-  prove group.count() > 0 by {
-    bit_sets.count_grows(group.live, masks.first_set_bit(group.live), group_size)
-  }
+  prove group.count() > 0
 
   (entries, left) = (was.entries(before.members), group.entries(after.members))
   rest_are_laid_out(entries, left, n, was.start(), was.end())
