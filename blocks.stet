@@ -90,6 +90,37 @@ pub fn Catalog.next_block(
   none
 }
 
+// Like `next_block`, but a group is one block only if none of its arrays has links.
+pub fn Catalog.next_block_by_links(
+  self,
+  edit turn: Size,
+  reached: ProofOnly<Int>,
+  top: ProofOnly<Int>,
+) -> Block? {
+  proved require @is_consistent(top) and @divides(turn, reached)
+  claim if result is some(block) {
+    @comes_next(reached, block)
+      and @divides(turn, block.end())
+      and (not block.is_whole_group or @has_no_links_in(block))
+  } else {
+    @is_clear(reached, memory.max_capacity)
+  }
+
+  start = turn
+  block = try @next_block(edit turn, true, reached, top)
+  if not block.is_whole_group { return block }
+
+  :small(members) = @groups[group_of(block.slot)].contents else never
+  proof group_is_inside(self, top, block.slot / group_size)
+  if @members[members.first..members.first + block.count].all(member => member.link_count == 0) {
+    proof group_has_no_links(self, top, block)
+    return block
+  }
+
+  turn = start
+  @next_block(edit turn, false, reached, top)
+}
+
 // Gives a block a higher address. It mustn't reach the next array.
 pub fn Catalog.move_block(edit self, block: Block, address: ByteCount, top: ProofOnly<Int>) {
   proved require @is_consistent(top) and @can_move(block, address)
@@ -143,6 +174,12 @@ pub spec fn Catalog.has_block(self, block: Block) -> Bool {
     and members.address == block.address
     and members.extent == block.size
     and group.count() == block.count
+}
+
+pub spec fn Catalog.has_no_links_in(self, block: Block) -> Bool {
+  every slot: Size {
+    if @holds(slot) and block.covers(@entry(slot)) { @entry(slot).link_count == 0 }
+  }
 }
 
 // The arrays whose turns are before this one lie below the address, and the rest lie above it.

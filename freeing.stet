@@ -14,7 +14,7 @@ data Targets {
   newest_serial: Size = 0,
   // Whether any link may be dead.
   may_be_freed: Bool = false,
-  // How many arrays and links the last search for dead links looked at.
+  // How many blocks and links the last search for dead links looked at.
   last_search_steps: Size = 0,
 }
 
@@ -82,19 +82,22 @@ fn SampleHeap.clear_dead_links(edit self) {
     invariant @has_live_links_below(reached) and has_only_cleared(old self, self)
     decreases @memory.top - reached
 
-    block =
-      @arrays.next_block(edit turn, false, proof_only(reached), proof_only(@memory.top)) else break
-
-    proof block_is_one_array(self, block)
-    object = @arrays.object(block.slot)
-    for index in 0..object.link_count {
-      spec uncleared = self
-      @clear_if_dead(block.slot, object, index)
-      proof link_is_cleared(old self, uncleared, self, reached, block.slot, index)
+    next = @arrays.next_block_by_links(edit turn, proof_only(reached), proof_only(@memory.top))
+    block = next else break
+    proof catalog.block_is_inside(@arrays, @memory.top, block)
+    steps += 1
+    if not block.is_whole_group {
+      proof block_is_one_array(self, block)
+      object = @arrays.object(block.slot)
+      steps += object.link_count
+      for index in 0..object.link_count {
+        spec uncleared = self
+        @clear_if_dead(block.slot, object, index)
+        proof link_is_cleared(old self, uncleared, self, reached, block.slot, index)
+      }
     }
 
-    proof array_is_cleared(self, reached, block)
-    steps += 1 + object.link_count
+    proof block_is_cleared(self, reached, block)
     spec reached = block.end()
   }
 

@@ -201,6 +201,23 @@ pub proof fn block_splits_no_entry(catalog: Catalog, top: Int, block: Block, slo
   }
 }
 
+proof fn group_has_no_links(catalog: Catalog, top: Int, block: Block) {
+  require catalog.is_consistent(top), catalog.has_block(block), block.is_whole_group
+  require catalog.groups.get(block.slot / group_size) is some(group)
+    and every entry in group.entries(catalog.members) { entry.link_count == 0 }
+
+  claim catalog.has_no_links_in(block)
+
+  prove every slot: Size {
+    if catalog.holds(slot) and block.covers(catalog.entry(slot)) {
+      catalog.entry(slot).link_count == 0
+    }
+  } by {
+    block_splits_no_entry(catalog, top, block, slot)
+    entry_is_in_group(catalog, top, slot)
+  }
+}
+
 // The slot of the array that has `n` others before it in a whole group.
 pub spec fn Catalog.slot_in(self, block: Block, n: Int) -> Int {
   @slot_at(block.slot / group_size, n)

@@ -148,15 +148,19 @@ proof fn link_is_cleared(
   claim now.has_live_links_below(reached) and now.has_live_links(slot, index + 1)
 }
 
-proof fn array_is_cleared(heap: SampleHeap, reached: Int, block: Block) {
-  require heap.arrays.comes_next(reached, block), not block.is_whole_group
-  require heap.has_live_links_below(reached),
+proof fn block_is_cleared(heap: SampleHeap, reached: Int, block: Block) {
+  require heap.arrays.comes_next(reached, block), heap.has_live_links_below(reached)
+  require if block.is_whole_group {
+    heap.arrays.has_no_links_in(block)
+  } else {
     heap.has_live_links(block.slot, heap.words(block.slot).size)
+  }
+
   claim heap.has_live_links_below(block.end())
 
   prove every slot: Size {
     if heap.arrays.holds(slot) and reached <= heap.arrays.entry(slot).address < block.end() {
-      slot == block.slot
+      heap.has_live_links(slot, heap.words(slot).size)
     }
   } by {
     catalog.block_splits_no_entry(heap.arrays, heap.memory.top, block, slot)

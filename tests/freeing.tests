@@ -148,3 +148,16 @@ test "a link to a freed array is empty, never leads to a later one, and keeps no
   heap.set_link(index, 0, index)
   expect [0, 1, 2].map(i => heap.link(index, i)) == [index, index, none]
 }
+
+test "a dead link is found, even among many records that have no links" {
+  var heap = SampleHeap(64)
+  linking = each(0, 1, 63, 64, 127, 199)
+  records = List.filled_by(200, n => heap.allocate(16, links: Int(n == linking)))
+  target = heap.allocate(5000)
+  heap.set_link(records[linking], 0, target)
+  _ = heap.free(target)
+  expect heap.collect(records) == Report { arrays_unmoved: 200 }
+
+  _ = heap.allocate(5000)
+  expect heap.link(records[linking], 0) is none
+}
