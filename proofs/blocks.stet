@@ -214,7 +214,6 @@ proof fn group_has_no_links(catalog: Catalog, top: Int, block: Block) {
     }
   } by {
     block_splits_no_entry(catalog, top, block, slot)
-    entry_is_in_group(catalog, top, slot)
   }
 }
 

@@ -214,7 +214,6 @@ proof fn smaller_group_fits(before: Catalog, after: Catalog, top: Int, slot: Siz
   claim after.is_consistent(after.top()) and after.top() <= top
   claim has_removed(before, after, slot, true)
 
-  entry_is_in_group(before, top, slot)
   group_is_inside(before, top, index)
   bit_sets.count_without(was.live, group.live, slot % group_size, group_size)
   prove group.live != 0
