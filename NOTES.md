@@ -24,9 +24,10 @@
 12. After any mix of resizes, frees and other calls, no arrays overlap, and all these rules hold.
 13. Freeing an array changes no other array's samples, size or address, even on a shared page, and
     a refused free changes nothing.
-14. An array that `free` has freed is just like one that a collection freed, and isn't counted again.
-15. A link to a freed array reads as empty until it's set again. It never leads to a later array, and
-    keeps nothing alive. A free changes no other link, and frees nothing that the array linked to.
+14. An array that `free` has freed is just like one that a collection freed, and isn't counted
+    again.
+15. A link to a freed array reads as empty until it's set again. It never leads to a later array,
+    and keeps nothing alive. A free changes no other link, and frees nothing that it linked to.
 
 ## Other rules that a user would notice
 - The caller chooses a heap's id, which is 0 by default and never changes, so a heap can be made in
