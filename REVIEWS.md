@@ -58,3 +58,60 @@ Each is as README.md or NOTES.md says, and could hurt a user.
 - **A tight `max_total_padding`** of 4,096 had an array of 1 GiB copied whole. The same ticket
   accepted that.
 - **A heap that the machine can't hold** stops the program, and can't be caught. I tried 655 GB.
+
+## 2027-01-08, at b7b962e (a second look at the same code)
+I found no wrong answer, lost sample or panic either. I found three more bugs in time and memory,
+and two of them don't involve `free`. The figures are from built code on four cores, with 4 KiB
+pages and the default policy unless I say otherwise.
+
+### What I tried
+- Eight random runs of mixed calls, checking every sample and physical page, and sometimes going
+  back to a copy of the heap. They gave the same addresses and counts one at a time, in a parallel
+  loop, in `cores.compute`, in a canceled task, in `tasks.isolated` and from four Python threads.
+  So did the two that I also ran as JavaScript and as WebAssembly.
+- Stopping a collection halfway with `tasks.isolated`'s limit on CPU time, and then reading the
+  heap. The compiler refuses that program.
+- test/night.stet and test/large.stet, beside builds from before ids, `resize` and `free`. As each
+  ticket requires, the reports are the same, and the times and memory are about the same.
+- The demo, a development build, eight nights at once on four cores, and `STET_CORES=64`.
+- The same work on heaps that hold the same arrays but have different pasts. That found the bugs.
+
+### Bugs, worst first
+1. **Records that have been trimmed make later growth about 50 times slower.** This is like bug 2
+   above, but it never calls `free`.
+   - Input: in a heap of 2^19 pages, allocate a scan of 0 bytes. Then 128,000 times: grow it by
+     8,192 bytes, allocate a record of 64 bytes, and trim the record to 16.
+   - Right: about 5 s, as it takes if each record is allocated with 16 bytes. Both runs end with
+     1,050,624,000 bytes in use, and report the same 131,070,976,000 bytes copied.
+   - Seen: 285 s. With 32,000 rounds it's 22 s against 0.5 s, and even resizing each record of 16
+     bytes to 16, which should change nothing, makes that 19 s. Collecting doesn't help: after one,
+     pushing a million trimmed records still takes 30 times as long as untrimmed ones.
+2. **Collecting a nearly empty heap stays slow once it has held many arrays.**
+   - Input: in a heap of 2^20 pages, allocate a header with 1 link and 1,000,000 arrays of 4,096
+     bytes, and collect with the header as the only root. Then 32,000 times: allocate a buffer of
+     65,536 bytes, link the header to it, free it, and collect with the same root.
+   - Right: about 5 ms for those rounds, as in a heap that never had the million. They're all gone,
+     and each collection finds one array of 8 bytes.
+   - Seen: 216 s. It's 14 s if the link is emptied in place of the free. A program that collects
+     only when it's out of room meets it too. Double buffering 4,000 linked buffers of 1 MiB, in
+     the last 4 MiB above one large scan, takes 13 s after the million and 23 ms without them.
+3. **Resized records take over twice the bookkeeping that README.md gives.**
+   - Input: in a heap of 2^20 pages, 100,000,000 times: allocate a record of 64 bytes, trim it to
+     16, and store its samples.
+   - Right: about 5,500 MiB. Besides its 16 bytes, README.md gives each record about 10, and 32 more
+     for a resize. These are allocated in a row, with no larger array between them and none freed.
+   - Seen: a peak of 10,722 MiB, or 96 extra bytes for each, against 2,397 MiB with no resizes.
+     Growing a record from 0 bytes to 16, or resizing it from 16 to 16, takes just as much.
+
+### Known gaps, for the owner to decide
+Each follows the rules as they're written, and could hurt a user.
+- **Going back to a copy of the heap lets a stale handle overwrite another array.** Copy a heap,
+  allocate b, put the copy back, and allocate c. Storing 9 through b succeeds, and c then reads 9.
+  README.md warns of it, but giving the heap an id doesn't help, since a copy can't have another.
+- **A copy takes the heap's whole size in real memory.** Copying a heap of 4 GiB with 8 bytes in use
+  takes 4 s and 4,113 MiB, where the heap itself took 9 MiB. README.md doesn't say so.
+- **With large pages, the default allowance has big arrays copied on every push.** With pages of
+  2 MiB, growing a scan to 256 MiB by 8 KiB below one array of 32 MiB copies 1 TiB, and takes 57 s.
+  With a `padding_percent` of 7 it takes 0.05 s.
+- **A store that skips ahead clears all that it skips,** as README.md says. Writing just the last
+  byte of a new buffer of 256 MiB takes 25 ms, and does so again for each such buffer.
