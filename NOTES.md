@@ -1,9 +1,7 @@
 # Notes
 
 ## Open questions about the spec
-- What should a link do once `free` has freed its target? The ticket doesn't say, and gives no
-  failure for it. A link has always led to a live array, so for now the free works, and the link
-  reads as empty (rule 15). The other choices are to refuse the free, or to return the dead handle.
+None.
 
 ## Rules that must always hold
 1. Every sample that survives a collection reads the same afterward, even on a page that two
