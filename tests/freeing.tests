@@ -161,3 +161,19 @@ test "a dead link is found, even among many records that have no links" {
   _ = heap.allocate(5000)
   expect heap.link(records[linking], 0) is none
 }
+
+test "growth passes over the places of several freed arrays, to the next one that's in its way" {
+  var heap = SampleHeap(16)
+  arrays = List.filled_by(5, seed => add(edit heap, samples(seed, 4096)))
+  (a, e) = (arrays[0], arrays[4])
+  for array in arrays[1..4] { expect heap.free(array) == freed(pages: 0) }
+
+  expect heap.resize(a, 16_384) == Report {}
+  expect contents(heap, a) == samples(0, 4096) + zeros(12_288)
+  expect heap.resize(a, 16_385) == Report { bytes_copied: 4096, arrays_copied: 1 }
+  expect heap.address_of(e) == 16_392 and contents(heap, e) == samples(4, 4096)
+
+  expect heap.free(e) == freed(pages: 1)
+  expect heap.used_bytes() == 16_392
+  expect heap.collect([a]) == Report { arrays_unmoved: 1 }
+}

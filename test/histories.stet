@@ -1,0 +1,51 @@
+// Checks that a job takes about as long whatever was freed, trimmed or collected before it.
+import remapheap { Report, SampleHeap }
+
+const million = 1_000_000
+
+data Wrong { what: Text }
+
+fn check(is_right: Bool, what: Str) {
+  if not is_right { fail Wrong { what } }
+}
+
+fn freed(pages: Size) -> Report { Report { arrays_freed: 1, pages_freed: pages } }
+
+// Other scripts run beside this one, so a job that's only a few times too slow gets three tries.
+fn check_time<E>(title: Str, limit: Duration, job: fn() -> Duration fails E) {
+  for _ in 0..3 {
+    time = job()
+    Console.print("{title}: {time}")
+    if time <= limit { return }
+    if time > limit * 5 { break }
+  }
+
+  fail Wrong { what: "{title} took over {limit}" }
+}
+
+fn time_frees(stride: Size) -> Duration {
+  var heap = SampleHeap(1 << 20)
+  arrays = List.filled_by(million, _ => heap.allocate(4096))
+
+  start = Clock.monotonic()
+  for n in 0..million {
+    if stride == 1 {
+      check(heap.used_bytes() == 4096 * million, "a gap gave back its room")
+    }
+
+    report = heap.free(arrays[n * stride % million])
+    if stride == 1 {
+      check(report == freed(if n == million - 1 { million } else { 0 }), "a report is wrong")
+    }
+  }
+
+  check(heap.used_bytes() == 0, "an empty heap has bytes in use")
+  Clock.monotonic() - start
+}
+
+fn check_frees() {
+  check_time("Freeing oldest first", 1s, () => time_frees(stride: 1))
+  check_time("Freeing in a scattered order", 1s, () => time_frees(stride: 618_031))
+}
+
+fn main() { check_frees() }
