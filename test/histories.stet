@@ -1,4 +1,5 @@
 // Checks that a job takes about as long whatever was freed, trimmed or collected before it.
+import random
 import remapheap { Report, SampleHeap }
 
 const million = 1_000_000
@@ -43,9 +44,40 @@ fn time_frees(stride: Size) -> Duration {
   Clock.monotonic() - start
 }
 
+// Frees arrays of drawn sizes in stretches of a drawn length. The stretches come in any order, and
+// each goes up or down. After each free, the lowest array grows toward the gap, and is trimmed.
+fn time_drawn_frees(seed: u32) -> Duration {
+  var heap = SampleHeap(1 << 20), rng = random.new(seed)
+  lowest = heap.allocate(8192)
+  _ = heap.resize(lowest, 0)
+  (large_share, length) = (1.0 / F64(1 + rng.below(4)), 1 << rng.below(20))
+  var arrays =
+    List.filled_by(1 << 19, _ => heap.allocate(if rng.chance(large_share) { 4096 } else { 16 }))
+  var starts = List.filled_by(arrays.size / length, n => n * length)
+  rng.shuffle(edit starts)
+  for first in starts {
+    if rng.chance(0.5) { arrays[first..first + length].reverse() }
+  }
+
+  start = Clock.monotonic()
+  for first in starts {
+    for array in arrays[first..first + length] {
+      _ = heap.free(array)
+      _ = heap.resize(lowest, 8192)
+      _ = heap.resize(lowest, 0)
+    }
+  }
+
+  check(heap.used_bytes() == 8, "freed arrays kept their room")
+  Clock.monotonic() - start
+}
+
 fn check_frees() {
   check_time("Freeing oldest first", 1s, () => time_frees(stride: 1))
   check_time("Freeing in a scattered order", 1s, () => time_frees(stride: 618_031))
+  for seed in 0..8 {
+    check_time("Freeing in drawn order {seed}", 1s, () => time_drawn_frees(u32(seed)))
+  }
 }
 
 fn main() { check_frees() }
