@@ -13,29 +13,14 @@ pub data Block {
   is_whole_group: Bool = false,
 }
 
-// The turn of a slot that's in use. Searching for it saves storing each group's position.
+// The turn of a slot that's in use.
 pub fn Catalog.find_turn(self, slot: Size, top: ProofOnly<Int>) -> Size {
   proved require @is_consistent(top) and @holds(slot)
-  claim result < @order.size * group_size and @divides(result + 1, @entry(slot).end())
+  claim result < @order.end() * group_size and @divides(result + 1, @entry(slot).end())
 
-  proof groups_have_addresses(self, top)
   proof turn_is_listed(self, top, slot)
-  address = @groups[group_of(slot)].address()
-  position = @order.partition_point(index => @groups[index].address() < address)
-  proof search_finds_turn(self, top, slot, position)
   proof entry_divides(self, top, slot)
-  position * group_size + slot % group_size
-}
-
-fn Group.address(self) -> ByteCount {
-  proved require if @contents is :wide(objects) { objects.size > 0 }
-  claim result == @start()
-
-  match @contents {
-    :large(object) => object.address
-    :small(members) => members.address
-    :wide(objects) => objects[0].address
-  }
+  @order.position_of(group_of(slot)) * group_size + slot % group_size
 }
 
 // Returns the first block from `turn` on, and moves `turn` past it. With `joins_small`, a group of
@@ -56,13 +41,12 @@ pub fn Catalog.next_block(
     @is_clear(reached, memory.max_capacity)
   }
 
-  while turn < @order.size * group_size {
+  while @order.first_from(turn / group_size) is some((index, position)) {
     invariant @divides(turn, reached)
-    decreases @order.size * group_size - turn
+    decreases @order.end() * group_size - turn
 
-    proof position_is_used(self, top, turn / group_size)
-    (index, passed) = (@order[turn / group_size], turn % group_size)
-    group = @groups[index]
+    turn = max(turn, position * group_size)
+    (group, passed) = (@groups[index], turn % group_size)
     if joins_small and passed == 0 and group.contents is :small(members) and not members.is_padded {
       proof group_comes_next(self, top, turn / group_size, reached)
       turn += group_size

@@ -16,6 +16,7 @@ part proofs/wide_groups
 
 import ./bit_sets { count_below, count_of, rank }
 import ./memory { ByteCount, word_size }
+import ./order { Order }
 
 pub const group_size = 64
 
@@ -74,7 +75,7 @@ pub data Catalog {
   // These are in order of address. A group that becomes wide leaves blanks in place of its own.
   members: List<Member> = [],
   // The groups that are in use, in order of address.
-  order: List<Size> = [],
+  order: Order = Order(),
   // The empty groups that may be used again. Any other is retired, since links may still hold its
   // slots.
   vacant_groups: List<Size> = [],
@@ -116,7 +117,7 @@ pub inline fn Catalog.add(
     return index * group_size
   }
 
-  index = @order[@order.size - 1]
+  index = @order.last() else never
   slot = index * group_size + group_size - @room
   edit group = @groups[index]
 
@@ -130,7 +131,7 @@ pub inline fn Catalog.add(
   slot
 }
 
-fn Catalog.add_group(edit self, contents: Contents) -> Size {
+inline fn Catalog.add_group(edit self, take contents: Contents) -> Size {
   proved require @lists_each_group_once()
   claim has_new_group(old self, self, result) and @groups[result].contents == contents
   claim @lists_each_group_once() and @members == old @members
@@ -223,14 +224,8 @@ pub fn Catalog.remove(edit self, slot: Size, retires: Bool, top: ProofOnly<Int>)
   proof entry_is_in_group(self, top, slot)
   proof group_is_inside(self, top, index)
   if @groups[index].live == bit_of(slot) {
-    // A work buffer is usually in the last group, which needs no search.
-    position = if @order.last() == index {
-      @order.size - 1
-    } else {
-      @find_turn(slot, top) / group_size
-    }
-
-    @order.remove(position)
+    spec position = @order.indexes.find(index) else 0
+    @order.remove(index)
     @groups[index] = Group { serial: @groups[index].serial, live: 0, contents: :wide([]) }
     if not retires { @vacant_groups.push(index) }
     proof emptied_group_fits(widened, self, top, slot, position, retires)
@@ -399,7 +394,7 @@ pub spec fn keeps_dead_slots(before: Catalog, after: Catalog) -> Bool {
   }
 }
 
-pub spec fn Catalog.top(self) -> Int { end_of_groups(@groups, @order, @order.size) }
+pub spec fn Catalog.top(self) -> Int { end_of_groups(@groups, @order.indexes, @order.size) }
 
 // The groups lie one after another, and so do the arrays in each. The last ends at `top`.
 pub spec fn Catalog.is_consistent(self, top: Int) -> Bool {
@@ -412,8 +407,8 @@ pub spec fn Catalog.is_consistent(self, top: Int) -> Bool {
   top % word_size == 0
     and top <= memory.max_capacity
     and @lists_each_group_once()
-    and are_in_order(@groups, @order, @order.size, @members.size, top)
-    and end_of_groups(@groups, @order, @order.size) == top
+    and are_in_order(@groups, @order.indexes, @order.size, @members.size, top)
+    and end_of_groups(@groups, @order.indexes, @order.size) == top
     and (every group in @groups {
       0 < group.serial <= @last_serial
         and (group.live == 0 or group.is_sound(group.entries(@members)))

@@ -71,7 +71,8 @@ test "removing arrays leaves the others where they are, and the last of them at 
     expect not arrays.has(gone, original.groups[group_of(gone)].serial)
     expect slots.all(slot => arrays.object(slot) == original.object(slot))
     expect arrays.end() == (slots.last().map(slot => original.object(slot).end()) else 0)
-    expect arrays.order == Set.of(slots.map(slot => group_of(slot))).keys()
+    var order = copy arrays.order
+    expect order.take_all() == Set.of(slots.map(slot => group_of(slot))).keys()
   }
 }
 

@@ -109,26 +109,34 @@ fn compact(edit arrays: Catalog, edit pages: Memory, marks: [u64], policy: Polic
 
   goal: ProofOnly<Plan> = proof_only(plan_for(arrays, pages.page_size, marks, policy))
   proof plan_is_laid_out(arrays, pages.top, marks, goal)
-  var sweep = Sweep(pages, policy, goal), groups_kept = 0
+  var sweep = Sweep(pages, policy, goal)
   proof sweeping_starts(arrays, pages.top, marks, goal)
 
   // Going in order of address means that nothing lands on an object that has yet to move.
-  for i in 0..arrays.order.size {
+  indexes = arrays.order.take_all()
+  for i, index in indexes {
     invariant sweep.is_on_course(pages)
       and identical(sweep.goal, goal)
       and identical(sweep.before, old pages)
     invariant sweep.done() == survivors_in(old arrays, marks, i).size
     invariant sweep.report.arrays_freed == array_count(old arrays, i) - sweep.done()
-    invariant 0 <= groups_kept <= i and arrays.order.size == (old arrays).order.size
-    invariant is_swept_to(old arrays, marks, goal, arrays, i, groups_kept, sweep.members_kept)
+    invariant is_swept_to(old arrays, marks, goal, arrays, i, arrays.order.size, sweep.members_kept)
 
     spec (earlier, members_before) = (arrays, sweep.members_kept)
-    proof next_group(old arrays, pages.top, marks, goal, arrays, i, groups_kept, members_before)
-    index = arrays.order[i]
-    if arrays.order.get(i + 8) is some(later) { arrays.groups.prefetch(later) }
+    proof next_group(
+      old arrays,
+      pages.top,
+      marks,
+      goal,
+      arrays,
+      i,
+      arrays.order.size,
+      members_before,
+    )
+    if indexes.get(i + 8) is some(later) { arrays.groups.prefetch(later) }
     kept = marks[index]
     sweep.slide_group(edit pages, edit arrays.members, edit arrays.groups[index], kept)
-    if kept == 0 { arrays.vacant_groups.push(index) } else { arrays.order[groups_kept] = index }
+    if kept == 0 { arrays.vacant_groups.push(index) } else { arrays.order.push(index) }
     proof group_is_swept(
       old arrays,
       pages.top,
@@ -137,15 +145,13 @@ fn compact(edit arrays: Catalog, edit pages: Memory, marks: [u64], policy: Polic
       earlier,
       arrays,
       i,
-      groups_kept,
+      arrays.order.size,
       members_before,
       sweep.members_kept,
     )
-    groups_kept += Int(kept != 0)
   }
 
   spec swept = arrays
-  arrays.order.truncate(groups_kept)
   arrays.members.truncate(sweep.members_kept)
   arrays.room = 0
   proof sweeping_ends(
@@ -155,7 +161,7 @@ fn compact(edit arrays: Catalog, edit pages: Memory, marks: [u64], policy: Polic
     goal,
     swept,
     arrays,
-    groups_kept,
+    arrays.order.size,
     sweep.members_kept,
   )
   report = sweep.finish(edit pages)
@@ -174,7 +180,7 @@ spec fn plan_for(arrays: Catalog, page_size: PageSize, marks: [u64], policy: Pol
 spec fn survivors_in(arrays: Catalog, marks: [u64], count: Int) -> [Entry] {
   decreases count
 
-  index = arrays.order.get(count - 1) else return []
+  index = arrays.order.indexes.get(count - 1) else return []
   group = arrays.groups.get(index) else return []
   survivors_in(arrays, marks, count - 1)
     + picked(group.entries(arrays.members), group.live, marks.get(index) else 0, group_size)
@@ -250,6 +256,6 @@ spec fn array_count(arrays: Catalog, count: Int) -> Int {
   decreases count
   claim 0 <= result <= max(count, 0) * group_size
 
-  index = arrays.order.get(count - 1) else return 0
+  index = arrays.order.indexes.get(count - 1) else return 0
   array_count(arrays, count - 1) + (arrays.groups.get(index)?.count() else 0)
 }

@@ -4,7 +4,8 @@ part of catalog
 
 spec fn Catalog.turn_of(self, slot: Int) -> Int {
   opaque
-  (@order.find_where(index => index == slot / group_size) else 0) * group_size + slot % group_size
+  (@order.indexes.find_where(index => index == slot / group_size) else 0) * group_size
+    + slot % group_size
 }
 
 spec fn Catalog.is_on_its_side(self, slot: Int, turn: Int, address: Int) -> Bool {
@@ -20,38 +21,7 @@ proof fn turn_is_listed(catalog: Catalog, top: Int, slot: Int) {
 
   spec turn = catalog.turn_of(slot)
   claim 0 <= turn < catalog.order.size * group_size and turn % group_size == slot % group_size
-  claim catalog.order[turn / group_size] == slot / group_size
-}
-
-proof fn groups_have_addresses(catalog: Catalog, top: Int) {
-  require catalog.is_consistent(top)
-  claim every i, index in catalog.order {
-    index < catalog.groups.size
-      and if catalog.groups[index].contents is :wide(objects) { objects.size > 0 }
-  } by {
-    position_is_used(catalog, top, i)
-  }
-}
-
-proof fn search_finds_turn(catalog: Catalog, top: Int, slot: Int, position: Int) {
-  spec (groups, order) = (catalog.groups, catalog.order)
-
-  require catalog.is_consistent(top), catalog.holds(slot), 0 <= position <= order.size
-  require every index in order { index < groups.size }
-
-  spec start = groups[slot / group_size].start()
-
-  require position == 0 or groups[order[position - 1]].start() < start
-  require position == order.size or groups[order[position]].start() >= start
-
-  claim catalog.turn_of(slot) == position * group_size + slot % group_size
-
-  own = catalog.turn_of(slot) / group_size
-  if own < position - 1 { positions_are_in_order(catalog, top, own, position - 1) }
-  if position < own {
-    position_is_used(catalog, top, position)
-    positions_are_in_order(catalog, top, position, own)
-  }
+  claim catalog.order.indexes[turn / group_size] == slot / group_size
 }
 
 proof fn turns_are_in_order(catalog: Catalog, top: Int, a: Int, b: Int) {
@@ -108,7 +78,7 @@ pub proof fn walk_starts(catalog: Catalog, top: Int) {
 
 proof fn entry_comes_next(catalog: Catalog, top: Int, turn: Size, slot: Size, reached: Int) {
   require catalog.is_consistent(top), catalog.divides(turn, reached)
-  require catalog.order.get(turn / group_size) == slot / group_size,
+  require catalog.order.indexes.get(turn / group_size) == slot / group_size,
     turn % group_size == slot % group_size
   require catalog.groups.get(slot / group_size) is some(group)
     and has_bit(group.live, slot % group_size)
@@ -125,9 +95,9 @@ proof fn entry_comes_next(catalog: Catalog, top: Int, turn: Size, slot: Size, re
 
 proof fn group_comes_next(catalog: Catalog, top: Int, position: Int, reached: Int) {
   require catalog.is_consistent(top), catalog.divides(position * group_size, reached)
-  require 0 <= position < catalog.order.size, catalog.order[position] < catalog.groups.size
+  require 0 <= position < catalog.order.size, catalog.order.indexes[position] < catalog.groups.size
 
-  spec (index, turn) = (catalog.order[position], position * group_size)
+  spec (index, turn) = (catalog.order.indexes[position], position * group_size)
   spec group = catalog.groups[index]
   claim reached <= group.start() and catalog.is_clear(reached, group.start())
   claim catalog.divides(turn + group_size, group.end())
@@ -155,7 +125,7 @@ proof fn empty_slots_are_skipped(catalog: Catalog, top: Int, turn: Size, next: I
   require catalog.is_consistent(top),
     catalog.divides(turn, reached),
     turn % group_size <= next <= group_size
-  require catalog.order.get(turn / group_size) is some(index)
+  require catalog.order.indexes.get(turn / group_size) is some(index)
     and catalog.groups.get(index) is some(group)
     and every k in turn % group_size..next { not has_bit(group.live, k) }
 

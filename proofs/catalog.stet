@@ -132,7 +132,7 @@ pub spec fn has_no_repeats(indexes: [Size]) -> Bool {
 // A group is in `order` if it has any arrays, and otherwise in `vacant_groups` unless it's retired.
 pub spec fn Catalog.lists_each_group_once(self) -> Bool {
   opaque
-  lists_each_once(@groups, @order, @vacant_groups)
+  lists_each_once(@groups, @order.indexes, @vacant_groups)
 }
 
 pub spec fn lists_each_once(groups: [Group], order: [Size], vacant: [Size]) -> Bool {
@@ -181,7 +181,7 @@ pub spec fn Group.members_before(self, members_through: Int) -> Int {
 
 // The last group is the newest, ends at `top`, and has used all its slots but the last `room`.
 spec fn Catalog.has_open_group(self, top: Int) -> Bool {
-  @order.last() is some(index)
+  @order.indexes.last() is some(index)
     and @groups.get(index) is some(group)
     and group.contents is :small(members)
     and not members.is_padded
@@ -200,7 +200,7 @@ spec fn has_new_group(before: Catalog, after: Catalog, index: Size) -> Bool {
     and after.groups[index].live == 1
     and after.groups[index].serial == after.last_serial
     and after.last_serial == before.last_serial + 1
-    and after.order == before.order + [index]
+    and after.order.indexes == before.order.indexes + [index]
     and (index == before.groups.size or before.vacant_groups.has(index))
     and after.vacant_groups.is_prefix_of(before.vacant_groups)
     and every other, group in before.groups { other == index or after.groups[other] == group }
@@ -305,7 +305,9 @@ pub proof fn group_is_inside(catalog: Catalog, top: Int, index: Int) {
   claim are_laid_out(entries, group.start(), group.end())
   claim reach_both_ends(entries, group.start(), group.end())
 
-  order_is_transitive(catalog.groups, catalog.order, catalog.order.size, catalog.members.size, top)
+  order_is_transitive(
+    catalog.groups, catalog.order.indexes, catalog.order.size, catalog.members.size, top,
+  )
 }
 
 proof fn groups_are_apart(catalog: Catalog, top: Int, a: Int, b: Int) {
@@ -316,7 +318,7 @@ proof fn groups_are_apart(catalog: Catalog, top: Int, a: Int, b: Int) {
 
   claim a == b or groups[a].is_before(groups[b]) or groups[b].is_before(groups[a])
 
-  order_is_transitive(groups, catalog.order, catalog.order.size, catalog.members.size, top)
+  order_is_transitive(groups, catalog.order.indexes, catalog.order.size, catalog.members.size, top)
 }
 
 pub spec fn Catalog.can_look_up(self, slot: Int) -> Bool {
@@ -369,7 +371,7 @@ proof fn entry_has_slot(catalog: Catalog, top: Int, index: Int, n: Int) {
 // The slot of the last array, if there's any.
 pub spec fn Catalog.last_slot(self) -> Int {
   opaque
-  index = @order.last() else return 0
+  index = @order.indexes.last() else return 0
   @slot_at(index, (@groups.get(index)?.count() else 0) - 1)
 }
 
@@ -377,7 +379,7 @@ pub proof fn last_entry_ends_at_top(catalog: Catalog, top: Int) {
   require catalog.is_consistent(top), top != 0
   claim catalog.holds(catalog.last_slot()) and catalog.entry(catalog.last_slot()).end() == top
 
-  index = catalog.order[catalog.order.size - 1]
+  index = catalog.order.indexes[catalog.order.size - 1]
   group_is_inside(catalog, top, index)
 }
 
@@ -478,8 +480,8 @@ proof fn new_group_fits(before: Catalog, after: Catalog, index: Size, added: Ent
   more_members_keep_entries(before, added.address, after.members)
 
   order_is_kept(
-    before.groups, before.order, after.groups, after.order, before.order.size, before.members.size,
-    added.address,
+    before.groups, before.order.indexes, after.groups, after.order.indexes, before.order.size,
+    before.members.size, added.address,
   )
 }
 
@@ -488,7 +490,9 @@ proof fn new_member_fits(before: Catalog, after: Catalog, index: Size, added: En
     added.end() <= memory.max_capacity,
     added.written == 0
   require added.space() <= max_member_footprint, before.room > 0, after.room == before.room - 1
-  require before.order.last() == index, index < before.groups.size, index < after.groups.size
+  require before.order.indexes.last() == index,
+    index < before.groups.size,
+    index < after.groups.size
   require after.order == before.order, after.vacant_groups == before.vacant_groups
   require after.last_serial == before.last_serial
 
@@ -525,14 +529,14 @@ proof fn new_member_fits(before: Catalog, after: Catalog, index: Size, added: En
   other_slots_are_kept(before, after, index)
   lists_are_kept(before, after)
   prove every i in 0..before.order.size - 1 {
-    before.order[i] < before.groups.size and before.order[i] != index
+    before.order.indexes[i] < before.groups.size and before.order.indexes[i] != index
   }
 
   order_is_kept(
     before.groups,
-    before.order,
+    before.order.indexes,
     after.groups,
-    after.order,
+    after.order.indexes,
     before.order.size - 1,
     first,
     was.start(),
@@ -614,7 +618,7 @@ proof fn writing_changes_one_entry(
     lists_are_kept(before, after)
 
     order_is_kept(
-      before.groups, before.order, after.groups, after.order, before.order.size,
+      before.groups, before.order.indexes, after.groups, after.order.indexes, before.order.size,
       before.members.size, top,
     )
   }

@@ -25,12 +25,12 @@ proof fn survivors_are_laid_out(
   limit: Int,
 ) {
   require arrays.is_consistent(top), are_subsets(marks, arrays), 0 <= count <= arrays.order.size
-  require catalog.are_in_order(arrays.groups, arrays.order, count, member_count, limit)
+  require catalog.are_in_order(arrays.groups, arrays.order.indexes, count, member_count, limit)
   decreases count
   claim catalog.are_laid_out(survivors_in(arrays, marks, count), 0, limit)
 
   if count > 0 {
-    index = arrays.order[count - 1]
+    index = arrays.order.indexes[count - 1]
     group = arrays.groups[index]
     prove group.live != 0 by { unfold arrays.lists_each_group_once() }
     catalog.group_is_inside(arrays, top, index)
@@ -132,8 +132,8 @@ spec fn is_swept_to(
     and is_untouched_from(before, now, seen, member_count)
     and is_placed_up_to(before, marks, goal, now, seen, member_count)
     and is_listed_around_gap(now, kept, seen)
-    and catalog.are_in_order(now.groups, now.order, kept, member_count, top)
-    and catalog.end_of_groups(now.groups, now.order, kept) == top
+    and catalog.are_in_order(now.groups, now.order.indexes, kept, member_count, top)
+    and catalog.end_of_groups(now.groups, now.order.indexes, kept) == top
 }
 
 spec fn has_same_shape(before: Catalog, now: Catalog) -> Bool {
@@ -149,9 +149,9 @@ spec fn has_same_shape(before: Catalog, now: Catalog) -> Bool {
 
 spec fn is_untouched_from(before: Catalog, now: Catalog, seen: Int, member_count: Int) -> Bool {
   opaque
-  (every i, index in before.order {
+  (every i, index in before.order.indexes {
     i < seen
-      or (now.order.get(i) == index
+      or (now.order.indexes.get(i) == index
         and before.groups.get(index) is some(group)
         and now.groups.get(index) == group
         and group.has_members_in(member_count, before.members.size))
@@ -179,7 +179,7 @@ spec fn is_group_placed(
   member_count: Int,
 ) -> Bool {
   opaque
-  before.order.get(i) is some(index)
+  before.order.indexes.get(i) is some(index)
     and now.groups.get(index) is some(group)
     and marks.get(index) == group.live
     and (group.live == 0
@@ -193,7 +193,7 @@ spec fn is_listed_around_gap(now: Catalog, kept: Int, seen: Int) -> Bool {
   0 <= kept <= seen <= now.order.size
     and catalog.lists_each_once(
       now.groups,
-      now.order[..kept] + now.order[seen..],
+      now.order.indexes[..kept] + now.order.indexes[seen..],
       now.vacant_groups,
     )
 }
@@ -204,7 +204,7 @@ proof fn sweeping_starts(arrays: Catalog, top: Int, marks: [u64], goal: Plan) {
 
   prove is_untouched_from(arrays, arrays, 0, 0) by {
     catalog.order_is_transitive(
-      arrays.groups, arrays.order, arrays.order.size, arrays.members.size, top,
+      arrays.groups, arrays.order.indexes, arrays.order.size, arrays.members.size, top,
     )
   }
 }
@@ -222,9 +222,11 @@ proof fn next_group(
   require is_plan_of(goal, before, top, marks), 0 <= seen < before.order.size
   require is_swept_to(before, marks, goal, now, seen, kept, member_count)
 
-  spec index = before.order[seen]
+  spec index = before.order.indexes[seen]
   spec base = survivors_in(before, marks, seen).size
-  claim now.order.get(seen) == index and index < now.groups.size and now.groups.size == marks.size
+  claim now.order.indexes.get(seen) == index
+    and index < now.groups.size
+    and now.groups.size == marks.size
   claim now.groups[index] == before.groups[index] and before.groups[index].live != 0
   claim survivors_in(before, marks, seen + 1).size == base + count_below(marks[index], group_size)
   claim is_next_group(now.groups[index], now.members, marks[index], goal, base, member_count)
@@ -243,14 +245,15 @@ proof fn next_group(
 // One pass of the loop has swept the group at `order[seen]`, and listed it as kept or as vacant.
 spec fn has_relisted(earlier: Catalog, now: Catalog, seen: Int, kept: Int) -> Bool {
   0 <= kept <= seen
-    and earlier.order.get(seen) is some(index)
+    and earlier.order.indexes.get(seen) is some(index)
     and index < earlier.groups.size
     and now.groups.get(index) is some(group)
     and now.groups == earlier.groups.with_item_at(index, group)
     and if group.live == 0 {
-      now.order == earlier.order and now.vacant_groups == earlier.vacant_groups + [index]
+      now.order.indexes == earlier.order.indexes
+        and now.vacant_groups == earlier.vacant_groups + [index]
     } else {
-      now.order == earlier.order.with_item_at(kept, index)
+      now.order.indexes == earlier.order.indexes.with_item_at(kept, index)
         and now.vacant_groups == earlier.vacant_groups
     }
 }
@@ -258,11 +261,11 @@ spec fn has_relisted(earlier: Catalog, now: Catalog, seen: Int, kept: Int) -> Bo
 proof fn gap_moves_up(earlier: Catalog, now: Catalog, seen: Int, kept: Int) {
   require is_listed_around_gap(earlier, kept, seen), has_relisted(earlier, now, seen, kept)
 
-  spec index = earlier.order[seen]
+  spec index = earlier.order.indexes[seen]
   spec now_kept = kept + Int(now.groups[index].live != 0)
   claim is_listed_around_gap(now, now_kept, seen + 1)
   claim every i in 0..kept {
-    earlier.order[i] != index and earlier.order[i] < earlier.groups.size
+    earlier.order.indexes[i] != index and earlier.order.indexes[i] < earlier.groups.size
   }
 }
 
@@ -282,7 +285,7 @@ proof fn group_is_swept(
   require is_swept_to(before, marks, goal, earlier, seen, kept, first)
   require has_relisted(earlier, now, seen, kept), now.last_serial == earlier.last_serial
 
-  spec index = earlier.order[seen]
+  spec index = earlier.order.indexes[seen]
   spec was = earlier.groups[index]
   spec group = now.groups[index]
   spec base = survivors_in(before, marks, seen).size
@@ -298,12 +301,12 @@ proof fn group_is_swept(
   bit_sets.count_of_rest(was.live, group.live, group_size)
   prove first <= limit <= now.members.size and is_untouched_from(before, now, seen + 1, limit) by {
     catalog.order_is_transitive(
-      before.groups, before.order, before.order.size, before.members.size, top,
+      before.groups, before.order.indexes, before.order.size, before.members.size, top,
     )
   }
 
   prove every i in 0..seen { is_group_placed(before, marks, goal, now, i, limit) } by {
-    other = earlier.groups[before.order[i]]
+    other = earlier.groups[before.order.indexes[i]]
     if other.live != 0 {
       catalog.entries_are_kept(other, earlier.members, now.members, 0, first)
     }
@@ -311,7 +314,9 @@ proof fn group_is_swept(
 
   gap_moves_up(earlier, now, seen, kept)
   start = if group.live == 0 { goal.tally(base).top } else { group.start() }
-  catalog.order_is_kept(earlier.groups, earlier.order, now.groups, now.order, kept, first, start)
+  catalog.order_is_kept(
+    earlier.groups, earlier.order.indexes, now.groups, now.order.indexes, kept, first, start,
+  )
 }
 
 // The same handles find the marked arrays, and no others find anything.
@@ -336,7 +341,7 @@ proof fn sweeping_ends(
   require is_plan_of(goal, before, top, marks), 0 <= kept, 0 <= member_count
   require is_swept_to(before, marks, goal, swept, seen, kept, member_count)
   require after == Catalog { ..swept, order: after.order, members: after.members, room: 0 }
-  require after.order == swept.order[..min(kept, swept.order.size)]
+  require after.order.indexes == swept.order.indexes[..min(kept, swept.order.size)]
   require after.members == swept.members[..min(member_count, swept.members.size)]
 
   spec end = goal.tally(goal.survivors.size).top
@@ -353,7 +358,7 @@ proof fn sweeping_ends(
     plan_is_laid_out(before, top, marks, goal)
     planner.plan_ends_below(goal, top)
     catalog.order_is_kept(
-      swept.groups, swept.order, after.groups, after.order, kept, member_count, end,
+      swept.groups, swept.order.indexes, after.groups, after.order.indexes, kept, member_count, end,
     )
   }
 
@@ -370,7 +375,7 @@ proof fn sweeping_ends(
 }
 
 spec fn position_of(arrays: Catalog, index: Int) -> Int {
-  arrays.order.find_where(each => each == index) else -1
+  arrays.order.indexes.find_where(each => each == index) else -1
 }
 
 proof fn group_has_been_swept(
@@ -390,7 +395,7 @@ proof fn group_has_been_swept(
   spec i = position_of(before, index)
   claim group.live == marks[index]
   claim if group.live != 0 {
-    before.order.get(i) == index
+    before.order.indexes.get(i) == index
       and holds_placed(group, members, goal, survivors_in(before, marks, i).size)
   }
 
@@ -411,7 +416,9 @@ proof fn slot_is_placed(
   spec index = slot / group_size
   spec base = survivors_in(before, marks, i).size
 
-  require is_plan_of(goal, before, top, marks), before.order.get(i) == index, after.holds(slot)
+  require is_plan_of(goal, before, top, marks),
+    before.order.indexes.get(i) == index,
+    after.holds(slot)
   require marks.get(index) == after.groups[index].live
   require holds_placed(after.groups[index], after.members, goal, base)
 

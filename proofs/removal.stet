@@ -64,7 +64,7 @@ proof fn fewer_members_fit(before: Catalog, after: Catalog, top: Int, first: Int
   claim after.is_consistent(top) and has_same_handles(before, after)
   claim every slot: Size { is_same_slot(before, after, slot) }
 
-  (groups, order) = (before.groups, before.order)
+  (groups, order) = (before.groups, before.order.indexes)
   prove every index, group in groups {
     if group.live != 0 {
       group.has_members_in(0, after.members.size)
@@ -96,8 +96,15 @@ spec fn has_shrunk_one_group(before: Catalog, after: Catalog, index: Int) -> Boo
 proof fn shrunk_group_fits(before: Catalog, after: Catalog, top: Int, index: Int) {
   require before.is_consistent(top), has_shrunk_one_group(before, after, index)
   require after.lists_each_group_once(), after.top() <= top
-  require are_in_order(after.groups, after.order, after.order.size, after.members.size, after.top())
-  require before.order.last() == index or after.order.last() == before.order.last()
+  require are_in_order(
+    after.groups,
+    after.order.indexes,
+    after.order.size,
+    after.members.size,
+    after.top(),
+  )
+  require before.order.indexes.last() == index
+    or after.order.indexes.last() == before.order.indexes.last()
 
   spec group = after.groups[index]
 
@@ -106,7 +113,7 @@ proof fn shrunk_group_fits(before: Catalog, after: Catalog, top: Int, index: Int
   claim after.is_consistent(after.top())
 
   prove after.top() % word_size == 0 by {
-    if after.order.last() is some(last) {
+    if after.order.indexes.last() is some(last) {
       if last != index { group_is_inside(before, top, last) }
     }
   }
@@ -114,7 +121,7 @@ proof fn shrunk_group_fits(before: Catalog, after: Catalog, top: Int, index: Int
 
 // Groups that lie one after another are in order, up to the end of the last.
 proof fn pairs_end_at_top(catalog: Catalog, top: Int) {
-  spec (groups, order) = (catalog.groups, catalog.order)
+  spec (groups, order) = (catalog.groups, catalog.order.indexes)
 
   require 0 <= top,
     every i in 0..order.size {
@@ -135,13 +142,13 @@ proof fn pairs_end_at_top(catalog: Catalog, top: Int) {
 
 proof fn shorter_order_is_listed(before: Catalog, after: Catalog, index: Size, position: Int) {
   require before.lists_each_group_once(), has_shrunk_one_group(before, after, index)
-  require before.order.get(position) == index, after.groups[index].live == 0
-  require has_left_out(before.order, after.order, position)
+  require before.order.indexes.get(position) == index, after.groups[index].live == 0
+  require has_left_out(before.order.indexes, after.order.indexes, position)
   require after.vacant_groups == before.vacant_groups
     or after.vacant_groups == before.vacant_groups + [index]
 
   claim after.lists_each_group_once() and not before.vacant_groups.has(index)
-  claim every other in after.order { other != index }
+  claim every other in after.order.indexes { other != index }
 }
 
 spec fn has_left_out(before: [Size], after: [Size], position: Int) -> Bool {
@@ -162,7 +169,8 @@ proof fn emptied_group_fits(
 
   require before.is_consistent(top), has_shrunk_one_group(before, after, index)
   require before.groups[index].live == bit_of(slot), after.groups[index].live == 0
-  require before.order.get(position) == index, has_left_out(before.order, after.order, position)
+  require before.order.indexes.get(position) == index,
+    has_left_out(before.order.indexes, after.order.indexes, position)
   require after.vacant_groups
     == if retires { before.vacant_groups } else { before.vacant_groups + [index] }
 
@@ -171,7 +179,9 @@ proof fn emptied_group_fits(
 
   shorter_order_is_listed(before, after, index, position)
   prove after.is_consistent(after.top()) and after.top() <= top by {
-    order_is_transitive(before.groups, before.order, before.order.size, before.members.size, top)
+    order_is_transitive(
+      before.groups, before.order.indexes, before.order.size, before.members.size, top,
+    )
     pairs_end_at_top(after, top)
     shrunk_group_fits(before, after, top, index)
   }
@@ -224,7 +234,9 @@ proof fn smaller_group_fits(before: Catalog, after: Catalog, top: Int, slot: Siz
   prove group.is_sound(left) and was.start() <= group.start() and group.end() <= was.end()
   lists_are_kept(before, after)
   prove after.is_consistent(after.top()) and after.top() <= top by {
-    order_is_transitive(before.groups, before.order, before.order.size, before.members.size, top)
+    order_is_transitive(
+      before.groups, before.order.indexes, before.order.size, before.members.size, top,
+    )
     pairs_end_at_top(after, top)
     shrunk_group_fits(before, after, top, index)
   }

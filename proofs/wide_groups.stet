@@ -61,19 +61,19 @@ proof fn pairs_give_order(groups: [Group], order: [Size], count: Int, member_cou
 
 proof fn position_is_used(catalog: Catalog, top: Int, i: Int) {
   require catalog.is_consistent(top), 0 <= i < catalog.order.size
-  claim catalog.order[i] < catalog.groups.size
+  claim catalog.order.indexes[i] < catalog.groups.size
 
-  spec group = catalog.groups[catalog.order[i]]
+  spec group = catalog.groups[catalog.order.indexes[i]]
   claim group.live != 0 and group.has_members_in(0, catalog.members.size)
   claim 0 <= group.start() < group.end() <= top
 
-  group_is_inside(catalog, top, catalog.order[i])
+  group_is_inside(catalog, top, catalog.order.indexes[i])
 }
 
 proof fn positions_are_in_order(catalog: Catalog, top: Int, i: Int, j: Int) {
   require catalog.is_consistent(top), 0 <= i < j < catalog.order.size
 
-  spec order = catalog.order
+  spec order = catalog.order.indexes
   claim order[i] != order[j] and max(order[i], order[j]) < catalog.groups.size
   claim catalog.groups[order[i]].is_before(catalog.groups[order[j]])
 
@@ -90,7 +90,7 @@ spec fn keeps_its_place(before: Catalog, after: Catalog, index: Int) -> Bool {
     and if group.contents is :small(members) {
       was.contents is :small(earlier) and members == Members { ..earlier, address: members.address }
     } else {
-      after.room == 0 or before.order.last() != index
+      after.room == 0 or before.order.indexes.last() != index
     }
 }
 
@@ -105,7 +105,7 @@ proof fn changed_pair_is_in_order(
   require before.is_consistent(top), keeps_its_place(before, after, index)
   require 0 <= i < j < before.order.size
 
-  spec order = before.order
+  spec order = before.order.indexes
   claim order[i] != order[j] and max(order[i], order[j]) < after.groups.size
   claim after.groups[order[i]].is_before(after.groups[order[j]])
 
@@ -122,7 +122,7 @@ proof fn changed_group_is_in_order(before: Catalog, after: Catalog, top: Int, in
   require before.is_consistent(top), keeps_its_place(before, after, index)
 
   spec groups = after.groups
-  spec order = before.order
+  spec order = before.order.indexes
   spec new_top = top_after(top, before.groups[index].end(), groups[index].end())
   claim end_of_groups(groups, order, order.size) == new_top and groups[index].end() <= new_top
   claim are_in_order(groups, order, order.size, before.members.size, new_top)
