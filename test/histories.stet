@@ -1,6 +1,6 @@
 // Checks that a job takes about as long whatever was freed, trimmed or collected before it.
 import random
-import remapheap { Report, SampleHeap }
+import remapheap { Problem, Report, SampleHeap }
 
 const million = 1_000_000
 
@@ -80,4 +80,35 @@ fn check_frees() {
   }
 }
 
-fn main() { check_frees() }
+// Grows a scan by 32,000 blocks. After each, `add_record` leaves a record of 16 bytes in its way.
+fn time_growth(add_record: fn(edit SampleHeap) fails Problem) -> Duration {
+  var heap = SampleHeap(1 << 19), bytes = 0, arrays = 0
+  scan = heap.allocate(0)
+
+  start = Clock.monotonic()
+  for blocks in 1..=32_000 {
+    report = heap.resize(scan, blocks * 8192)
+    bytes += report.bytes_copied
+    arrays += report.arrays_copied
+    add_record(edit heap)
+  }
+
+  check(bytes == 8_191_744_000 and arrays == 511_984_000, "growth copied the wrong arrays")
+  check(heap.used_bytes() == 262_656_000, "the wrong bytes are in use")
+  Clock.monotonic() - start
+}
+
+fn check_growth() {
+  plain = time_growth((edit heap) => { _ = heap.allocate(16) })
+  Console.print("Growing below plain records: {plain}")
+  for size in [64, 16] {
+    check_time("Growing below records resized from {size}", plain * 3, () => {
+      time_growth((edit heap) => { _ = heap.resize(heap.allocate(size), 16) })
+    })
+  }
+}
+
+fn main() {
+  check_frees()
+  check_growth()
+}

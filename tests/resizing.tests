@@ -179,3 +179,17 @@ test "in a full heap, an array can still push its neighbor into a gap" {
     expect contents(heap, arrays[seed])[..size] == samples(seed, size)
   }
 }
+
+test "growth uses the gap that a trimmed record left, before it pushes the next" {
+  var heap = SampleHeap(16)
+  scan = heap.allocate(0)
+  records = List.filled_by(3, seed => add(edit heap, samples(seed, 64)))
+  expect records.map(record => heap.address_of(record)) == [8, 72, 136]
+  expect heap.resize(records[0], 16) == Report {}
+
+  expect heap.resize(scan, 56) == Report { bytes_copied: 16, arrays_copied: 1 }
+  expect records.map(record => heap.address_of(record)) == [56, 72, 136]
+  expect heap.resize(scan, 57) == Report { bytes_copied: 144, arrays_copied: 3 }
+  expect records.map(record => heap.address_of(record)) == [64, 80, 144]
+  for seed, size in [16, 64, 64] { expect contents(heap, records[seed]) == samples(seed, size) }
+}
