@@ -1,6 +1,6 @@
 // Checks that a job takes about as long whatever was freed, trimmed or collected before it.
 import random
-import remapheap { Problem, Report, SampleHeap }
+import remapheap { Handle, Problem, Report, SampleHeap }
 
 const million = 1_000_000
 
@@ -108,7 +108,63 @@ fn check_growth() {
   }
 }
 
+// What happens to each record, on its way to having 16 bytes.
+data Past {
+  // It's allocated with the first of these sizes, and resized to each of the rest.
+  sizes: List<Size> = [16],
+  // How many more records are allocated before it gets its last size.
+  delay: Size = 0,
+}
+
+fn drawn_size(edit rng: random.Rng) -> Size {
+  rng.below(if rng.chance(0.3) { 20_000 } else { 200 })
+}
+
+fn drawn_past(edit rng: random.Rng) -> Past {
+  Past {
+    sizes: List.filled_by(rng.between(1, 3), _ => drawn_size(edit rng)),
+    delay: rng.below(1 << rng.below(8)),
+  }
+}
+
+// The time of 1,000 pushes of 20,000 records, once a first push has closed any gaps between them.
+fn time_pushes(past: Past) -> Duration {
+  var heap = SampleHeap(1 << 19), records = List<Handle>()
+  (scan, count) = (heap.allocate(8192), 20_000)
+  for n in 0..count + past.delay {
+    if n < count {
+      records.push(heap.allocate(past.sizes[0]))
+      for size in past.sizes[1..] { _ = heap.resize(records[n], size) }
+    }
+
+    record = records.get(n - past.delay) else continue
+    if heap.size_of(record) != 16 { _ = heap.resize(record, 16) }
+  }
+
+  _ = heap.resize(scan, heap.used_bytes())
+  start = Clock.monotonic()
+  for _ in 0..1000 {
+    report = heap.resize(scan, heap.size_of(scan) + 8192)
+    check(report == Report { bytes_copied: 16 * count, arrays_copied: count }, "a push is wrong")
+  }
+
+  Clock.monotonic() - start
+}
+
+// A record may end up with a group to itself, which a push has to look at. Planning and copying it
+// by itself would take about 50 times as long as a plain record takes.
+fn check_pushes() {
+  plain = time_pushes(Past {})
+  Console.print("Pushing plain records: {plain}")
+  var rng = random.new(1)
+  for _ in 0..20 {
+    past = drawn_past(edit rng)
+    check_time("Pushing after {past}", plain * 15, () => time_pushes(past))
+  }
+}
+
 fn main() {
   check_frees()
+  check_pushes()
   check_growth()
 }
