@@ -5,10 +5,11 @@
 // or all of it is freed, doesn't have to look at its members. A large array has a group to itself.
 //
 // Handles and links name an array by its place in its group, so it can't leave when it's resized.
-// The group becomes wide instead, which lets its arrays have any sizes, and any gaps between them.
-// Freeing one of its arrays leaves such a gap, so that makes it wide too.
+// If it outgrows its 8 bytes, the group becomes wide, which allows any sizes and any gaps.
+// Freeing one of its arrays makes it wide too.
 
 part blocks
+part members
 part proofs/blocks
 part proofs/catalog
 part proofs/removal
@@ -100,35 +101,34 @@ pub inline fn Catalog.add(
   proved require @is_consistent(address) and added.end() <= memory.max_capacity
   claim @is_consistent(added.end()) and has_added(old self, self, result, added)
 
-  space = footprint(link_count, size)
+  object = Object { address, link_count, size, written: 0 }
+  space = object.footprint()
   if space > max_member_footprint {
-    index = @add_group(:large(Object { address, link_count, size, written: 0 }))
+    index = @add_group(:large(object))
     @room = 0
     proof new_group_fits(old self, self, index, added)
     return index * group_size
   }
 
-  member = Member { offset: 0, link_count: u16(link_count), size: u16(size), written: 0 }
-  if @room == 0 {
-    index = @add_group(:small(Members { first: @members.size, address, extent: space }))
-    @members.push(member)
-    @room = group_size - 1
-    proof new_group_fits(old self, self, index, added)
-    return index * group_size
+  if @room > 0 and @order.last() is some(index) {
+    edit group = @groups[index]
+    if edit group.contents is :small(members) and members.reaches(address) {
+      slot = index * group_size + group_size - @room
+      @members.push(members.member_for(object))
+      members.extent += space
+      group.live |= bit_of(slot)
+      @room -= 1
+      proof new_member_fits(old self, self, index, added)
+      return slot
+    }
   }
 
-  index = @order.last() else never
-  slot = index * group_size + group_size - @room
-  edit group = @groups[index]
-
-  // Only a group of small arrays has room.
-  :small(members) = edit group.contents else never
-  @members.push(Member { ..member, offset: u16(members.extent / word_size) })
-  members.extent += space
-  group.live |= bit_of(slot)
-  @room -= 1
-  proof new_member_fits(old self, self, index, added)
-  slot
+  members = Members { first: @members.size, address, extent: space }
+  index = @add_group(:small(members))
+  @members.push(members.member_for(object))
+  @room = group_size - 1
+  proof new_group_fits(old self, self, index, added)
+  index * group_size
 }
 
 inline fn Catalog.add_group(edit self, take contents: Contents) -> Size {
@@ -198,14 +198,18 @@ pub fn Catalog.set_object(edit self, slot: Size, object: Object, top: ProofOnly<
   claim has_kept_other_groups(old self, self, slot / group_size)
 
   index = group_of(slot)
-  @widen(index, top)
+  if @groups[index].contents is :small(members) and not members.can_hold(object) {
+    @widen(index, top)
+  }
+
   spec widened = self
   proof entry_is_in_group(self, top, slot)
   edit group = @groups[index]
+  n = rank(group.live, slot % group_size)
   match edit group.contents {
     :large(only) => only = object
-    :small(_) => never
-    :wide(objects) => objects[rank(group.live, slot % group_size)] = object
+    :small(members) => members.set(edit @members, count_of(group.live), n, object)
+    :wide(objects) => objects[n] = object
   }
 
   proof clear_is_kept(old self, widened, was.end(), now.end())

@@ -51,7 +51,7 @@ test "moving a whole group leaves it small, and more arrays may still join it" {
     expect arrays.object(slots[i]).address == 16 * i + if i > 61 { 40 } else { 0 }
   }
 
-  expect arrays.groups.count(group => group.contents is :wide(_)) == 1
+  expect not arrays.groups.any(group => group.contents is :wide(_))
 
   slot = arrays.add(sample_top + 40, 0, 16)
   expect slot == slots[132] + 1 and arrays.object(slot).address == sample_top + 40
@@ -83,4 +83,22 @@ test "a removed array's slot isn't given to a later one while its group is retir
   }
 
   for size in [16, 16, 8000] { expect not slots.has(arrays.add(arrays.end(), 0, size)) }
+}
+
+test "a group is padded just while it has a gap, and stays small until an offset is too large" {
+  var (arrays, slots) = sample_catalog()
+  (lower, upper) = (slots[131], slots[132])
+  distance = each(8, 65_533 * 8, 65_534 * 8)
+  for slot in [upper, lower] {
+    moved = Object { ..arrays.object(slot), address: arrays.object(slot).address + distance }
+    arrays.set_object(slot, moved, proof_only(arrays.end()))
+    expect arrays.object(slot) == moved and arrays.end() == sample_top + distance
+
+    contents = arrays.groups[group_of(slot)].contents
+    if distance == 65_534 * 8 {
+      expect contents is :wide(_)
+    } else {
+      expect contents is :small(members) and members.is_padded == (slot == upper)
+    }
+  }
 }

@@ -234,10 +234,11 @@ test "the largest arrays that share a group can be padded, and then packed again
 }
 
 test "a wide group's arrays can be stored, loaded and collected" {
-  var heap = SampleHeap(2)
+  var heap = SampleHeap(3)
   arrays = List.filled_by(130, _ => heap.allocate(20))
   widened = arrays[each(0, 63, 64, 129)]
-  heap.arrays.set_object(widened.slot, heap.find(widened), proof_only(heap.used_bytes()))
+  for size in [5000, 20] { _ = heap.resize(widened, size) }
+  expect heap.arrays.groups[group_of(widened.slot)].contents is :wide(_)
   for seed, array in arrays { heap.store(array, 0, samples(seed, 20)) }
 
   later = heap.add(130, 20)

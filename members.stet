@@ -1,0 +1,53 @@
+// Changes the members of a group of small arrays, without making it wide.
+
+part of catalog
+
+// Whether a member's offset can reach an address.
+fn Members.reaches(self, address: ByteCount) -> Bool {
+  address - @address <= Int(u16.max_value()) * word_size
+}
+
+fn Members.can_hold(self, object: Object) -> Bool {
+  object.footprint() <= max_member_footprint and @reaches(object.address)
+}
+
+inline fn Members.member_for(self, object: Object) -> Member {
+  Member {
+    offset: u16((object.address - @address) / word_size),
+    link_count: u16(object.link_count),
+    size: u16(object.size),
+    written: u16(object.written),
+  }
+}
+
+// Replaces the member that has `n` of the `count` before it.
+fn Members.set(edit self, edit all: [Member], count: Size, n: Size, object: Object) {
+  all[@first + n] = @member_for(object)
+  @refit(edit all, count, n)
+}
+
+// Brings the address, the extent and `is_padded` up to date, after a change at member `n`.
+fn Members.refit(edit self, edit all: [Member], count: Size, n: Size) {
+  (lowest, limit) = (all[@first].offset, @first + count)
+  if lowest > 0 {
+    for m in @first..limit { all[m].offset -= lowest }
+    @address += Int(lowest) * word_size
+  }
+
+  @extent = all[limit - 1].end()
+
+  // The rest of the members only need a look if the change may have closed the last gap.
+  @is_padded = has_gaps(all, @first + max(n - 1, 0), @first + min(n + 2, count))
+    or (@is_padded and has_gaps(all, @first, limit))
+}
+
+fn has_gaps(all: [Member], first: Size, limit: Size) -> Bool {
+  for m in first + 1..limit {
+    if Int(all[m].offset) * word_size != all[m - 1].end() { return true }
+  }
+
+  false
+}
+
+// Where it ends, in bytes from its group's address.
+fn Member.end(self) -> Int { Int(@offset) * word_size + footprint(@link_count, @size) }
