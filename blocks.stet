@@ -4,13 +4,15 @@
 
 part of catalog
 
-// What moves as one: either the array in `slot`, or all `count` arrays of that slot's group.
+// What moves as one: either the array in `slot`, or a run of `count` arrays. A run has the whole of
+// each group from that slot's to `last_group`.
 pub data Block {
   slot: Size,
   address: ByteCount,
   size: ByteCount,
   count: Size = 1,
-  is_whole_group: Bool = false,
+  is_run: Bool = false,
+  last_group: Size = 0,
 }
 
 // The turn of a slot that's in use.
@@ -23,20 +25,17 @@ pub fn Catalog.find_turn(self, slot: Size, top: ProofOnly<Int>) -> Size {
   @order.position_of(group_of(slot)) * group_size + slot % group_size
 }
 
-// Returns the first block from `turn` on, and moves `turn` past it. With `joins_small`, a group of
-// small arrays that has no gaps is one block. The walk has got as far as the address `reached`.
+// Returns the first array from `turn` on, and moves `turn` past it. The walk has got as far as the
+// address `reached`.
 pub fn Catalog.next_block(
   self,
   edit turn: Size,
-  joins_small: Bool,
   reached: ProofOnly<Int>,
   top: ProofOnly<Int>,
 ) -> Block? {
   proved require @is_consistent(top) and @divides(turn, reached)
   claim if result is some(block) {
-    @comes_next(reached, block)
-      and @divides(turn, block.end())
-      and (joins_small or not block.is_whole_group)
+    @comes_next(reached, block) and @divides(turn, block.end()) and not block.is_run
   } else {
     @is_clear(reached, memory.max_capacity)
   }
@@ -46,22 +45,9 @@ pub fn Catalog.next_block(
     decreases @order.end() * group_size - turn
 
     turn = max(turn, position * group_size)
-    (group, passed) = (@groups[index], turn % group_size)
-    if joins_small and passed == 0 and group.contents is :small(members) and not members.is_padded {
-      proof group_comes_next(self, top, turn / group_size, reached)
-      turn += group_size
-      return Block {
-        slot: index * group_size,
-        address: members.address,
-        size: members.extent,
-        count: count_of(group.live),
-        is_whole_group: true,
-      }
-    }
-
-    next = bit_sets.first_from(group.live, passed)
+    next = bit_sets.first_from(@groups[index].live, turn % group_size)
     proof empty_slots_are_skipped(self, top, turn, next, reached)
-    turn += next - passed
+    turn = position * group_size + next
     if next < group_size {
       slot = index * group_size + next
       proof entry_comes_next(self, top, turn, slot, reached)
@@ -74,7 +60,7 @@ pub fn Catalog.next_block(
   none
 }
 
-// Like `next_block`, but a group is one block only if none of its arrays has links.
+// Like `next_block`, but a group of small arrays is one block if none of them has links.
 pub fn Catalog.next_block_by_links(
   self,
   edit turn: Size,
@@ -85,24 +71,22 @@ pub fn Catalog.next_block_by_links(
   claim if result is some(block) {
     @comes_next(reached, block)
       and @divides(turn, block.end())
-      and (not block.is_whole_group or @has_no_links_in(block))
+      and (not block.is_run or @has_no_links_in(block))
   } else {
     @is_clear(reached, memory.max_capacity)
   }
 
-  start = turn
-  block = try @next_block(edit turn, true, reached, top)
-  if not block.is_whole_group { return block }
-
-  :small(members) = @groups[group_of(block.slot)].contents else never
-  proof group_is_inside(self, top, block.slot / group_size)
-  if @members[members.first..members.first + block.count].all(member => member.link_count == 0) {
-    proof group_has_no_links(self, top, block)
+  block = try @next_block(edit turn, reached, top)
+  index = group_of(block.slot)
+  :small(members) = @groups[index].contents else return block
+  count = count_of(@groups[index].live)
+  if members.address != block.address
+      or @members[members.first..members.first + count].any(member => member.link_count > 0) {
     return block
   }
 
-  turn = start
-  @next_block(edit turn, false, reached, top)
+  turn = (@order.position_of(index) + 1) * group_size
+  Block { ..block, size: members.extent, count, is_run: true, last_group: index }
 }
 
 // Gives a block a higher address. It mustn't reach the next array.
@@ -112,9 +96,8 @@ pub fn Catalog.move_block(edit self, block: Block, address: ByteCount, top: Proo
   claim has_moved_block(old self, self, block, address)
   claim has_blocks_below(old self, self, block.address)
 
-  if block.is_whole_group {
-    :small(members) = edit @groups[group_of(block.slot)].contents else never
-    members.address = address
+  if block.is_run {
+    @move_run(block, address - block.address, top)
     proof moved_group_fits(old self, self, top, block, address)
   } else {
     proof entry_is_inside(self, top, block.slot)
@@ -143,7 +126,7 @@ pub spec fn Block.carried(self, entry: Entry, address: Int) -> Entry {
 
 pub spec fn Catalog.has_block(self, block: Block) -> Bool {
   opaque
-  if not block.is_whole_group {
+  if not block.is_run {
     entry = @entry(block.slot)
     return @holds(block.slot)
       and entry.address == block.address

@@ -10,6 +10,7 @@
 
 part blocks
 part members
+part runs
 part proofs/blocks
 part proofs/catalog
 part proofs/removal

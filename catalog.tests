@@ -14,8 +14,8 @@ fn sample_catalog() -> (Catalog, List<Size>) {
 fn Catalog.blocks_above(self, slot: Size, joins_small: Bool) -> List<Block> {
   var turn: Size = @find_turn(slot, proof_only(sample_top)) + 1, blocks = List<Block>()
   var reached = @object(slot).address + @object(slot).footprint()
-  while @next_block(edit turn, joins_small, proof_only(reached), proof_only(sample_top))
-      is some(block) {
+  while @next_block(edit turn, proof_only(reached), proof_only(sample_top)) is some(first) {
+    block = if joins_small { @run_from(first, edit turn, proof_only(sample_top)) } else { first }
     expect block.address == reached
     reached += block.size
     blocks.push(block)
@@ -31,12 +31,12 @@ test "a walk from any array finds those above it, in order" {
   }
 }
 
-test "a walk can take a group of small arrays as one block, unless it starts inside it" {
+test "a walk can take groups of small arrays as one block, but not one that it starts inside" {
   (arrays, slots) = sample_catalog()
   blocks = arrays.blocks_above(slots[61], joins_small: true)
-  expect blocks.map(block => block.count) == [1, 1, 64, 2, 1, 2]
-  expect blocks.map(block => block.size) == [16, 16, 1024, 32, 8000, 32]
-  expect blocks.map(block => block.address) == [992, 1008, 1024, 2048, 2080, 10_080]
+  expect blocks.map(block => block.count) == [1, 1, 66, 1, 2]
+  expect blocks.map(block => block.size) == [16, 16, 1056, 8000, 32]
+  expect blocks.map(block => block.address) == [992, 1008, 1024, 2080, 10_080]
 }
 
 test "moving a whole group leaves it small, and more arrays may still join it" {

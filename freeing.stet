@@ -86,7 +86,7 @@ fn SampleHeap.clear_dead_links(edit self) {
     block = next else break
     proof catalog.block_is_inside(@arrays, @memory.top, block)
     steps += 1
-    if not block.is_whole_group {
+    if not block.is_run {
       proof block_is_one_array(self, block)
       object = @arrays.object(block.slot)
       steps += object.link_count

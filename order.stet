@@ -5,6 +5,8 @@
 
 part proofs/order
 
+import hint
+
 // An entry is an index, or else this plus a position. Only holes lie between it and that position.
 const hole = 1 << 49
 
@@ -46,7 +48,14 @@ pub inline fn Order.first_from(self, start: Size) -> (Size, Size)? {
   while position < @entries.size {
     entry = @entries[position]
     if entry < hole { return (entry, position) }
-    position = max(position, entry - hole) + 1
+
+    // With `max` in place of this branch, a walk would wait for each entry to load.
+    if entry - hole > position {
+      hint.cold_path()
+      position = entry - hole
+    }
+
+    position += 1
   }
 
   none

@@ -166,14 +166,20 @@ fn SampleHeap.plan_moves(self, slot: Size, edit plan: Planner) -> List<Move> fai
     invariant has_planned_to(plan, push, reached) and plan.top <= @memory.capacity()
     decreases @memory.top - reached
 
-    next = @arrays.next_block(edit turn, joins_small, proof_only(reached), proof_only(@memory.top))
+    next = @arrays.next_block(edit turn, proof_only(reached), proof_only(@memory.top))
     proof pushes.rest_stay(push, reached, next?.address else memory.max_capacity)
-    block = next else return moves
-    if block.address >= plan.top { return moves }
+    first = next else return moves
+    if first.address >= plan.top { return moves }
+
+    block = if joins_small {
+      @arrays.run_from(first, edit turn, proof_only(@memory.top))
+    } else {
+      first
+    }
 
     proof pushes.tally_skips(push, reached, block.address, block.address)
     proof pushes.block_is_pushed(push, @memory.top, block)
-    to = plan.place_higher(block.address, block.size, block.is_whole_group, @memory.capacity())
+    to = plan.place_higher(block.address, block.size, block.is_run, @memory.capacity())
       else fail :out_of_memory
 
     proof catalog.block_is_inside(@arrays, @memory.top, block)

@@ -139,9 +139,9 @@ pub proof fn block_is_inside(catalog: Catalog, top: Int, block: Block) {
     and block.end() <= top <= memory.max_capacity
     and 0 < block.count <= group_size
   claim block.address % word_size == 0 and block.size % word_size == 0
-  claim block.is_whole_group or block.count == 1
+  claim block.is_run or block.count == 1
 
-  if block.is_whole_group {
+  if block.is_run {
     group_is_inside(catalog, top, block.slot / group_size)
   } else {
     entry_is_inside(catalog, top, block.slot)
@@ -154,16 +154,12 @@ pub proof fn block_splits_no_entry(catalog: Catalog, top: Int, block: Block, slo
 
   spec entry = catalog.entry(slot)
   claim block.covers(entry)
-    == if block.is_whole_group {
-      slot / group_size == block.slot / group_size
-    } else {
-      slot == block.slot
-    }
+    == if block.is_run { slot / group_size == block.slot / group_size } else { slot == block.slot }
 
   claim if entry.address < block.address { entry.end() <= block.address }
   claim if entry.address < block.end() { entry.end() <= block.end() }
 
-  if block.is_whole_group {
+  if block.is_run {
     entry_is_in_group(catalog, top, slot)
     groups_are_apart(catalog, top, slot / group_size, block.slot / group_size)
   } else {
@@ -172,7 +168,7 @@ pub proof fn block_splits_no_entry(catalog: Catalog, top: Int, block: Block, slo
 }
 
 proof fn group_has_no_links(catalog: Catalog, top: Int, block: Block) {
-  require catalog.is_consistent(top), catalog.has_block(block), block.is_whole_group
+  require catalog.is_consistent(top), catalog.has_block(block), block.is_run
   require catalog.groups.get(block.slot / group_size) is some(group)
     and every entry in group.entries(catalog.members) { entry.link_count == 0 }
 
@@ -193,10 +189,7 @@ pub spec fn Catalog.slot_in(self, block: Block, n: Int) -> Int {
 }
 
 pub proof fn group_is_a_run(catalog: Catalog, top: Int, block: Block, n: Int) {
-  require catalog.is_consistent(top),
-    catalog.has_block(block),
-    block.is_whole_group,
-    0 <= n < block.count
+  require catalog.is_consistent(top), catalog.has_block(block), block.is_run, 0 <= n < block.count
 
   spec entry = catalog.entry(catalog.slot_in(block, n))
   claim catalog.holds(catalog.slot_in(block, n)) and entry.space() <= max_member_footprint
@@ -221,7 +214,7 @@ proof fn only_the_last_passes_top(catalog: Catalog, top: Int, block: Block, addr
 }
 
 proof fn moved_object_fits(before: Catalog, after: Catalog, top: Int, block: Block, address: Int) {
-  require before.is_consistent(top), before.has_block(block), not block.is_whole_group
+  require before.is_consistent(top), before.has_block(block), not block.is_run
   require has_set(before, after, block.slot, Entry { ..before.entry(block.slot), address })
   claim has_moved_block(before, after, block, address)
 
@@ -257,7 +250,7 @@ proof fn moved_group_fits(
 ) {
   spec index = block.slot / group_size
 
-  require before.is_consistent(top), before.can_move(block, address), block.is_whole_group
+  require before.is_consistent(top), before.can_move(block, address), block.is_run
   require has_changed_one_group(before, after, index)
 
   spec (was, group) = (before.groups[index], after.groups[index])
@@ -296,6 +289,6 @@ proof fn lower_blocks_are_kept(
 
   prove before.groups[block.slot / group_size].end() > block.address by {
     block_is_inside(before, top, block)
-    if not block.is_whole_group { entry_is_in_group(before, top, block.slot) }
+    if not block.is_run { entry_is_in_group(before, top, block.slot) }
   }
 }

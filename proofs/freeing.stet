@@ -124,7 +124,7 @@ proof fn clearing_starts(heap: SampleHeap) {
 }
 
 proof fn block_is_one_array(heap: SampleHeap, block: Block) {
-  require heap.arrays.has_block(block), not block.is_whole_group
+  require heap.arrays.has_block(block), not block.is_run
 
   spec entry = heap.arrays.entry(block.slot)
   claim heap.arrays.holds(block.slot) and heap.arrays.can_look_up(block.slot)
@@ -150,7 +150,7 @@ proof fn link_is_cleared(
 
 proof fn block_is_cleared(heap: SampleHeap, reached: Int, block: Block) {
   require heap.arrays.comes_next(reached, block), heap.has_live_links_below(reached)
-  require if block.is_whole_group {
+  require if block.is_run {
     heap.arrays.has_no_links_in(block)
   } else {
     heap.has_live_links(block.slot, heap.words(block.slot).size)

@@ -101,7 +101,7 @@ pub spec fn Push.never_remaps_small(self) -> Bool {
 }
 
 proof fn run_is_pushed(push: Push, top: Int, block: Block, n: Int) {
-  require push.arrays.is_consistent(top), push.arrays.has_block(block), block.is_whole_group
+  require push.arrays.is_consistent(top), push.arrays.has_block(block), block.is_run
   require push.never_remaps_small(), push.is_in_the_way(block.address), 0 <= n < block.count
   decreases n
 
@@ -132,11 +132,11 @@ pub proof fn block_is_pushed(push: Push, top: Int, block: Block) {
   require push.arrays.is_consistent(top),
     push.arrays.has_block(block),
     push.is_in_the_way(block.address)
-  require not block.is_whole_group or push.never_remaps_small()
+  require not block.is_run or push.never_remaps_small()
 
   spec (earlier, next) = (push.tally(block.address), push.tally(block.end()))
   claim next
-    == if block.is_whole_group {
+    == if block.is_run {
       earlier.with_copied(block.size, block.count)
     } else {
       earlier.with_pushed(push.page_size, push.policy, block.address, block.size)
@@ -147,7 +147,7 @@ pub proof fn block_is_pushed(push: Push, top: Int, block: Block) {
 
   catalog.block_is_inside(push.arrays, top, block)
   tally_grows(push, block.end(), memory.max_capacity)
-  if block.is_whole_group {
+  if block.is_run {
     catalog.group_is_a_run(push.arrays, top, block, block.count - 1)
     run_is_pushed(push, top, block, block.count - 1)
   } else {

@@ -127,7 +127,7 @@ fn drawn_past(edit rng: random.Rng) -> Past {
   }
 }
 
-// The time of 1,000 pushes of 20,000 records, once a first push has closed any gaps between them.
+// The least time that 10 pushes of 20,000 records take, once any gaps between them are closed.
 fn time_pushes(past: Past) -> Duration {
   var heap = SampleHeap(1 << 19), records = List<Handle>()
   (scan, count) = (heap.allocate(8192), 20_000)
@@ -142,24 +142,28 @@ fn time_pushes(past: Past) -> Duration {
   }
 
   _ = heap.resize(scan, heap.used_bytes())
-  start = Clock.monotonic()
-  for _ in 0..1000 {
-    report = heap.resize(scan, heap.size_of(scan) + 8192)
-    check(report == Report { bytes_copied: 16 * count, arrays_copied: count }, "a push is wrong")
-  }
+  times = List.filled_by(100, _ => {
+    start = Clock.monotonic()
+    for _ in 0..10 {
+      report = heap.resize(scan, heap.size_of(scan) + 8192)
+      check(report == Report { bytes_copied: 16 * count, arrays_copied: count }, "a push is wrong")
+    }
 
-  Clock.monotonic() - start
+    Clock.monotonic() - start
+  })
+
+  times.sorted()[0]
 }
 
 // A record may end up with a group to itself, which a push has to look at. Planning and copying it
-// by itself would take about 50 times as long as a plain record takes.
+// by itself would take over 100 times as long as a plain record takes.
 fn check_pushes() {
   plain = time_pushes(Past {})
   Console.print("Pushing plain records: {plain}")
   var rng = random.new(1)
   for _ in 0..20 {
     past = drawn_past(edit rng)
-    check_time("Pushing after {past}", plain * 15, () => time_pushes(past))
+    check_time("Pushing after {past}", plain * 40, () => time_pushes(past))
   }
 }
 

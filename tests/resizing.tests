@@ -1,5 +1,5 @@
 // Resizes arrays, using only what a caller of the package can.
-import remapheap { Policy, Report, SampleHeap }
+import remapheap { Handle, Policy, Report, SampleHeap }
 import ./scene { Scene, add, contents, samples, zeros }
 
 const first_addresses: List<Int> = [0, 10_000, 10_112, 1_010_112]
@@ -192,4 +192,25 @@ test "growth uses the gap that a trimmed record left, before it pushes the next"
   expect heap.resize(scan, 57) == Report { bytes_copied: 144, arrays_copied: 3 }
   expect records.map(record => heap.address_of(record)) == [64, 80, 144]
   for seed, size in [16, 64, 64] { expect contents(heap, records[seed]) == samples(seed, size) }
+}
+
+test "records with different pasts are pushed together, as far as the first gap that's left" {
+  var heap = SampleHeap(64), records = List<Handle>(), buffers = List<Handle>()
+  scan = heap.allocate(5000)
+  for seed in 0..12 {
+    records.push(add(edit heap, samples(seed, if seed % 3 == 0 { 5000 } else { 16 })))
+    if seed % 3 == 1 { _ = heap.resize(records[seed], 5000) }
+    _ = heap.resize(records[seed], 16)
+    buffers.push(heap.allocate(5000))
+  }
+
+  for buffer in buffers { _ = heap.free(buffer) }
+  for count in 1..=12 {
+    size = 5000 * count + 8
+    expect heap.resize(scan, size) == Report { bytes_copied: 16 * count, arrays_copied: count }
+    for seed, record in records {
+      expect heap.address_of(record) == 16 * seed + max(size, 5000 * (seed + 1))
+      expect contents(heap, record) == samples(seed, 16)
+    }
+  }
 }
