@@ -106,6 +106,15 @@ fn check_growth() {
       time_growth((edit heap) => { _ = heap.resize(heap.allocate(size), 16) })
     })
   }
+
+  for size in [65_536, 64] {
+    check_time("Growing with freed buffers of {size}", plain * 3, () => {
+      time_growth((edit heap) => {
+        _ = heap.allocate(16)
+        _ = heap.free(heap.allocate(size))
+      })
+    })
+  }
 }
 
 // What happens to each record, on its way to having 16 bytes.

@@ -177,3 +177,20 @@ test "growth passes over the places of several freed arrays, to the next one tha
   expect heap.used_bytes() == 16_392
   expect heap.collect([a]) == Report { arrays_unmoved: 1 }
 }
+
+test "records that take freed buffers' places never take their handles or their links" {
+  var heap = SampleHeap(32), buffers = List<Handle>()
+  size = each(64, 65_536)
+  header = heap.allocate(0, links: 1)
+  for n in 0..200 {
+    buffers.push(add(edit heap, List.filled(size, u8(7))))
+    heap.set_link(header, 0, buffers[n])
+    expect heap.free(buffers[n]) == freed(pages: if size == 64 { 0 } else { 16 })
+
+    record = heap.allocate(16)
+    expect heap.address_of(record) == 8 + 16 * n and contents(heap, record) == zeros(16)
+    expect heap.link(header, 0) is none and not buffers.any(buffer => heap.has(buffer))
+  }
+
+  expect heap.collect([header]) == Report { arrays_freed: 200, arrays_unmoved: 1 }
+}
