@@ -285,6 +285,23 @@ test "small arrays that are freed in any order leave no members behind" (seed: u
   expect heap.arrays.members.size == 1 and contents(heap, kept) == samples(0, 16)
 }
 
+test "buffers that come and go between records don't split up the records' groups" (seed: u32) {
+  var heap = SampleHeap(256), rng = random.new(seed), small_count = 0
+  (most, large_share) = (1 << rng.below(8), rng.float())
+  for _ in 0..200 {
+    _ = heap.allocate(16)
+    sizes =
+      List.filled_by(rng.between(0, most), _ => if rng.chance(large_share) { 5000 } else { 64 })
+    var buffers = sizes.map(size => heap.allocate(size))
+    rng.shuffle(edit buffers)
+    for buffer in buffers { _ = heap.free(buffer) }
+
+    // A slot isn't used twice, so a small buffer may use up one of a group's 64.
+    small_count += 1 + sizes.count(size => size == 64)
+    expect heap.arrays.order.size <= small_count.ceil_div(group_size)
+  }
+}
+
 test "a long chain of links doesn't overflow the stack" {
   var heap = SampleHeap(200), head = heap.allocate(0)
   for _ in 0..100_000 {

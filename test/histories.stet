@@ -123,6 +123,8 @@ data Past {
   sizes: List<Size> = [16],
   // How many more records are allocated before it gets its last size.
   delay: Size = 0,
+  // The sizes of the buffers that are allocated after it. They're freed after the same delay.
+  buffers: List<Size> = [],
 }
 
 fn drawn_size(edit rng: random.Rng) -> Size {
@@ -133,21 +135,27 @@ fn drawn_past(edit rng: random.Rng) -> Past {
   Past {
     sizes: List.filled_by(rng.between(1, 3), _ => drawn_size(edit rng)),
     delay: rng.below(1 << rng.below(8)),
+    buffers: List.filled_by(
+      if rng.chance(0.5) { rng.between(1, 3) } else { 0 },
+      _ => drawn_size(edit rng),
+    ),
   }
 }
 
 // The least time that 10 pushes of 20,000 records take, once any gaps between them are closed.
 fn time_pushes(past: Past) -> Duration {
-  var heap = SampleHeap(1 << 19), records = List<Handle>()
+  var heap = SampleHeap(1 << 20), records = List<Handle>(), buffers = List<List<Handle>>()
   (scan, count) = (heap.allocate(8192), 20_000)
   for n in 0..count + past.delay {
     if n < count {
       records.push(heap.allocate(past.sizes[0]))
       for size in past.sizes[1..] { _ = heap.resize(records[n], size) }
+      buffers.push(past.buffers.map(size => heap.allocate(size)))
     }
 
     record = records.get(n - past.delay) else continue
     if heap.size_of(record) != 16 { _ = heap.resize(record, 16) }
+    for buffer in buffers[n - past.delay] { _ = heap.free(buffer) }
   }
 
   _ = heap.resize(scan, heap.used_bytes())
@@ -170,7 +178,7 @@ fn check_pushes() {
   plain = time_pushes(Past {})
   Console.print("Pushing plain records: {plain}")
   var rng = random.new(1)
-  for _ in 0..20 {
+  for _ in 0..40 {
     past = drawn_past(edit rng)
     check_time("Pushing after {past}", plain * 40, () => time_pushes(past))
   }
