@@ -1,5 +1,6 @@
 // Checks that real memory follows the arrays that are left, and not those that have been freed.
 import io
+import random
 import remapheap { Handle, SampleHeap }
 
 const record_count = 1_000_000
@@ -37,10 +38,39 @@ fn free_neighbors(is_newest_first: Bool) {
   if heap.used_bytes() != 16_000_000 { fail Wrong { what: "the wrong bytes are in use" } }
 }
 
+// After each record come a drawn number of others, which are freed in a drawn order. That may be
+// after the next record is above them, and one of them may have been large for a while.
+fn free_drawn_neighbors(edit rng: random.Rng, is_late: Bool, grows: Bool) {
+  var heap = SampleHeap(1 << 19), others = List<Handle>()
+  var turns = List.filled_by(rng.between(10, 150), n => n)
+  rng.shuffle(edit turns)
+  for _ in 0..record_count {
+    if not is_late { _ = heap.allocate(16) }
+    others.clear()
+    for n in 0..turns.size {
+      others.push(heap.allocate(8))
+      if grows and n == turns[0] {
+        for size in [5000, 8] { _ = heap.resize(others[n], size) }
+      }
+    }
+
+    if is_late { _ = heap.allocate(16) }
+    for n in turns { _ = heap.free(others[n]) }
+  }
+}
+
 fn main() {
   if peak_mib() is none and Env.get("SKIP_FILE") is some(file) {
     io.save("{file}", "this system doesn't give a process's peak memory")
     return
+  }
+
+  var rng = random.new(1)
+  for grows in [false, true] {
+    for is_late in [false, true] {
+      free_drawn_neighbors(edit rng, is_late, grows)
+      check_peak("Freeing drawn neighbors (late: {is_late}, one grows: {grows})")
+    }
   }
 
   free_neighbors(is_newest_first: false)
