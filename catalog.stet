@@ -6,7 +6,6 @@
 //
 // Handles and links name an array by its place in its group, so it can't leave when it's resized.
 // If it outgrows its 8 bytes, the group becomes wide, which allows any sizes and any gaps.
-// Freeing one of its arrays makes it wide too.
 
 part blocks
 part members
@@ -16,7 +15,7 @@ part proofs/catalog
 part proofs/removal
 part proofs/wide_groups
 
-import ./bit_sets { count_below, count_of, rank }
+import ./bit_sets { Position, count_below, count_of, rank }
 import ./memory { ByteCount, word_size }
 import ./order { Order }
 
@@ -46,9 +45,6 @@ fn Object.end(self) -> Int { @address + @footprint() }
 // A small object. Its offset is in words, from its group's address.
 pub data Member { offset: u16, link_count: u16, size: u16, written: u16 }
 
-// No real member is this large.
-const blank = Member { offset: 0, link_count: 0, size: u16.max_value(), written: 0 }
-
 inline fn Member.object(self, group_address: ByteCount) -> Object {
   proved require group_address + @offset * word_size <= memory.max_capacity
 
@@ -74,8 +70,10 @@ pub data Members { first: Size, address: ByteCount, extent: ByteCount, is_padded
 // An array's slot is its group's index times 64, plus the position of its bit.
 pub data Catalog {
   groups: List<Group> = [],
-  // These are in order of address. A group that becomes wide leaves blanks in place of its own.
+  // These are in order of address. Between the groups' own, there may be some that no group has.
   members: List<Member> = [],
+  // How many members have been given up since the list was last packed.
+  dropped_members: Size = 0,
   // The groups that are in use, in order of address.
   order: Order = Order(),
   // The empty groups that may be used again. Any other is retired, since links may still hold its
@@ -115,6 +113,7 @@ pub inline fn Catalog.add(
     edit group = @groups[index]
     if edit group.contents is :small(members) and members.reaches(address) {
       slot = index * group_size + group_size - @room
+      @members.truncate(members.first + count_of(group.live))
       @members.push(members.member_for(object))
       members.extent += space
       group.live |= bit_of(slot)
@@ -224,24 +223,37 @@ pub fn Catalog.remove(edit self, slot: Size, retires: Bool, top: ProofOnly<Int>)
 
   index = group_of(slot)
   proof entry_is_in_group(self, top, slot)
-  @widen(index, top)
-  spec widened = self
-  proof entry_is_in_group(self, top, slot)
   proof group_is_inside(self, top, index)
-  if @groups[index].live == bit_of(slot) {
+  edit group = @groups[index]
+  was_member = group.contents is :small(_)
+  if group.live == bit_of(slot) {
     spec position = @order.indexes.find(index) else 0
+    group = Group { serial: group.serial, live: 0, contents: :wide([]) }
+    if @order.last() == index { @room = 0 }
     @order.remove(index)
-    @groups[index] = Group { serial: @groups[index].serial, live: 0, contents: :wide([]) }
     if not retires { @vacant_groups.push(index) }
-    proof emptied_group_fits(widened, self, top, slot, position, retires)
-    return
+    proof emptied_group_fits(old self, self, top, slot, position, retires)
+  } else {
+    group.remove(edit @members, slot % group_size)
+    proof smaller_group_fits(old self, self, top, slot)
   }
 
-  edit group = @groups[index]
-  :wide(objects) = edit group.contents else never
-  objects.remove(rank(group.live, slot % group_size))
-  group.live &= ~bit_of(slot)
-  proof smaller_group_fits(widened, self, top, slot)
+  @drop_members(Int(was_member))
+}
+
+// Takes out one of a group's arrays, which isn't its only one.
+fn Group.remove(edit self, edit all: [Member], position: Position) {
+  n = rank(@live, position)
+  match edit @contents {
+    :small(members) => members.remove(edit all, count_of(@live), n)
+    :large(_) => never
+    :wide(objects) => {
+      objects.remove(n)
+      if objects.size.is_power_of_two() { objects.shrink_to_fit() }
+    }
+  }
+
+  @live &= ~bit_of(position)
 }
 
 // Lets every empty group be used again.
@@ -288,22 +300,8 @@ fn Catalog.widen(edit self, index: Size, top: ProofOnly<Int>) {
   if @order.last() == index { @room = 0 }
   proof changed_group_fits(old self, self, top, index)
   proof handles_are_kept(old self, self, index)
-  proof members_are_unused(old self, self, top, index, members)
   prove every slot: Size { is_same_slot(old self, self, slot) }
-  @drop_members(members.first, count, top)
-}
-
-// Blanks members that no group has any more. Blanks at the end of the list go at once, since a
-// program that frees its arrays may never collect.
-fn Catalog.drop_members(edit self, first: Size, count: Size, top: ProofOnly<Int>) {
-  proved require @is_consistent(top) and @has_unused_members(first, first + count)
-  claim @is_consistent(top) and self == Catalog { ..old self, members: @members }
-  claim has_same_handles(old self, self) and every slot: Size { is_same_slot(old self, self, slot) }
-
-  @members[first..first + count].fill(blank)
-  last = @members.find_last_where(member => member != blank) else -1
-  @members.truncate(last + 1)
-  proof fewer_members_fit(old self, self, top, first, first + count)
+  @drop_members(count)
 }
 
 fn Members.objects(self, count: Size, all: [Member]) -> List<Object> {

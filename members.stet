@@ -2,6 +2,9 @@
 
 part of catalog
 
+// Packing the members is put off until it costs only this many steps for each that was dropped.
+const steps_per_dropped_member = 4
+
 // Whether a member's offset can reach an address.
 fn Members.reaches(self, address: ByteCount) -> Bool {
   address - @address <= Int(u16.max_value()) * word_size
@@ -24,6 +27,11 @@ inline fn Members.member_for(self, object: Object) -> Member {
 fn Members.set(edit self, edit all: [Member], count: Size, n: Size, object: Object) {
   all[@first + n] = @member_for(object)
   @refit(edit all, count, n)
+}
+
+fn Members.remove(edit self, edit all: [Member], count: Size, n: Size) {
+  all.copy_items(@first + n + 1, @first + n, count - n - 1)
+  @refit(edit all, count - 1, n)
 }
 
 // Brings the address, the extent and `is_padded` up to date, after a change at member `n`.
@@ -51,3 +59,32 @@ fn has_gaps(all: [Member], first: Size, limit: Size) -> Bool {
 
 // Where it ends, in bytes from its group's address.
 fn Member.end(self) -> Int { Int(@offset) * word_size + footprint(@link_count, @size) }
+
+// Notes that a group has given up `count` members. Those are packed away without waiting for a
+// collection, since a program that frees its arrays may never collect.
+fn Catalog.drop_members(edit self, count: Size) {
+  dropped = @dropped_members + count
+  if dropped * steps_per_dropped_member >= @members.size + @order.size {
+    @pack_members()
+  } else {
+    @dropped_members = dropped
+  }
+}
+
+fn Catalog.pack_members(edit self) {
+  var start = 0, packed = 0
+  while @order.first_from(start) is some((index, position)) {
+    edit group = @groups[index]
+    if edit group.contents is :small(members) {
+      count = count_of(group.live)
+      if members.first != packed { @members.copy_items(members.first, packed, count) }
+      members.first = packed
+      packed += count
+    }
+
+    start = position + 1
+  }
+
+  @members.truncate(packed)
+  @dropped_members = 0
+}

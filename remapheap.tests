@@ -266,8 +266,8 @@ test "buffers that are freed don't pile up in the catalog, even if they were lin
 
   expect heap.arrays.groups.size <= if is_linked { 1000 } else { 18 }
 
-  // The first small buffer joins the last 40 records' group, which then becomes wide.
-  expect heap.arrays.members.size == if size == 16 { 960 } else { 1000 }
+  expect heap.arrays.members.size - heap.arrays.dropped_members == 1000
+  expect heap.arrays.dropped_members <= if size == 16 { 340 } else { 0 }
   expect heap.collect([index]).arrays_freed == 1000 and heap.arrays.retired_count() == 0
 }
 

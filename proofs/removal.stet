@@ -2,84 +2,6 @@
 
 part of catalog
 
-spec fn Catalog.has_unused_members(self, first: Int, limit: Int) -> Bool {
-  0 <= first <= limit <= @members.size and every group in @groups {
-    group.live == 0 or group.has_members_in(0, first) or group.has_members_in(limit, @members.size)
-  }
-}
-
-proof fn members_are_unused(before: Catalog, after: Catalog, top: Int, index: Int, was: Members) {
-  require before.is_consistent(top), has_changed_one_group(before, after, index)
-  require before.groups[index].live != 0, before.groups[index].contents == :small(was)
-  require after.groups[index].contents is :wide(_)
-
-  spec limit = was.first + before.groups[index].count()
-  claim after.has_unused_members(was.first, limit)
-
-  group_is_inside(before, top, index)
-  prove every other, group in before.groups {
-    if other != index and group.live != 0 {
-      group.has_members_in(0, was.first) or group.has_members_in(limit, before.members.size)
-    }
-  } by {
-    group_is_inside(before, top, other)
-    groups_are_apart(before, top, index, other)
-  }
-}
-
-// The members from `first` up to `limit` may have changed, and only they and blanks have gone.
-spec fn has_dropped(before: [Member], after: [Member], first: Int, limit: Int) -> Bool {
-  after.size <= before.size and every m, member in before {
-    first <= m < limit or if m < after.size { after[m] == member } else { member == blank }
-  }
-}
-
-proof fn group_keeps_members(
-  catalog: Catalog,
-  top: Int,
-  members: [Member],
-  first: Int,
-  limit: Int,
-  index: Int,
-) {
-  require catalog.is_consistent(top), catalog.has_unused_members(first, limit)
-  require has_dropped(catalog.members, members, first, limit), 0 <= index < catalog.groups.size
-
-  spec group = catalog.groups[index]
-
-  require group.live != 0
-
-  claim group.has_members_in(0, members.size)
-  claim group.entries(members) == group.entries(catalog.members)
-
-  // A group's last member is too small to be a blank, so the list isn't cut off before it.
-  group_is_inside(catalog, top, index)
-  prove if group.contents is :small(own) { catalog.members[own.first + group.count() - 1] != blank }
-}
-
-proof fn fewer_members_fit(before: Catalog, after: Catalog, top: Int, first: Int, limit: Int) {
-  require before.is_consistent(top), before.has_unused_members(first, limit)
-  require after == Catalog { ..before, members: after.members }
-  require has_dropped(before.members, after.members, first, limit)
-  claim after.is_consistent(top) and has_same_handles(before, after)
-  claim every slot: Size { is_same_slot(before, after, slot) }
-
-  (groups, order) = (before.groups, before.order.indexes)
-  prove every index, group in groups {
-    if group.live != 0 {
-      group.has_members_in(0, after.members.size)
-        and group.entries(after.members) == group.entries(before.members)
-    }
-  } by {
-    group_keeps_members(before, top, after.members, first, limit, index)
-  }
-
-  prove after.is_consistent(top) by {
-    order_is_transitive(groups, order, order.size, before.members.size, top)
-    pairs_give_order(groups, order, order.size, after.members.size, top)
-  }
-}
-
 // Only the group at `index` has changed, and which lists it's in. It wasn't small, and is now wide.
 spec fn has_shrunk_one_group(before: Catalog, after: Catalog, index: Int) -> Bool {
   0 <= index < before.groups.size
