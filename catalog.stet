@@ -65,7 +65,14 @@ pub type Contents = large(Object) | small(Members) | wide(List<Object>)
 
 // A group's arrays are in `Catalog.members` from `first` on, one for each bit of `live`. They lie
 // in the `extent` bytes from `address`, with no gaps unless `is_padded`.
-pub data Members { first: Size, address: ByteCount, extent: ByteCount, is_padded: Bool = false }
+pub data Members {
+  first: Size,
+  address: ByteCount,
+  extent: ByteCount,
+  is_padded: Bool = false,
+  // The group's last `room` slots are unused. New arrays take them whenever it's the last group.
+  room: u8 where it < group_size = 0,
+}
 
 // An array's slot is its group's index times 64, plus the position of its bit.
 pub data Catalog {
@@ -80,16 +87,13 @@ pub data Catalog {
   // slots.
   vacant_groups: List<Size> = [],
   last_serial: Size = 0,
-  // How many more arrays may join the last group.
-  room: Int where 0 <= it <= group_size = 0,
 }
 
 pub fn group_of(slot: Size) -> Size { slot / group_size }
 
 pub fn bit_of(slot: Size) -> u64 { u64(1) << (slot % group_size) }
 
-// Adds an array that starts where the last one ends, and returns its slot. The serial number of
-// its group is then `last_serial`.
+// Adds an array that starts where the last one ends, and returns its slot.
 pub inline fn Catalog.add(
   edit self,
   address: ByteCount,
@@ -104,29 +108,29 @@ pub inline fn Catalog.add(
   space = object.footprint()
   if space > max_member_footprint {
     index = @add_group(:large(object))
-    @room = 0
     proof new_group_fits(old self, self, index, added)
     return index * group_size
   }
 
-  if @room > 0 and @order.last() is some(index) {
+  if @order.last() is some(index) {
     edit group = @groups[index]
-    if edit group.contents is :small(members) and members.reaches(address) {
-      slot = index * group_size + group_size - @room
+    if edit group.contents is :small(members)
+        and members.room > 0
+        and members.extent <= max_offset {
+      slot = index * group_size + group_size - members.room
       @members.truncate(members.first + count_of(group.live))
-      @members.push(members.member_for(object))
+      @members.push(object.member_at(members.extent))
       members.extent += space
+      members.room -= 1
       group.live |= bit_of(slot)
-      @room -= 1
       proof new_member_fits(old self, self, index, added)
       return slot
     }
   }
 
-  members = Members { first: @members.size, address, extent: space }
+  members = Members { first: @members.size, address, extent: space, room: group_size - 1 }
   index = @add_group(:small(members))
-  @members.push(members.member_for(object))
-  @room = group_size - 1
+  @members.push(object.member_at(0))
   proof new_group_fits(old self, self, index, added)
   index * group_size
 }
@@ -229,7 +233,6 @@ pub fn Catalog.remove(edit self, slot: Size, retires: Bool, top: ProofOnly<Int>)
   if group.live == bit_of(slot) {
     spec position = @order.indexes.find(index) else 0
     group = Group { serial: group.serial, live: 0, contents: :wide([]) }
-    if @order.last() == index { @room = 0 }
     @order.remove(index)
     if not retires { @vacant_groups.push(index) }
     proof emptied_group_fits(old self, self, top, slot, position, retires)
@@ -297,7 +300,6 @@ fn Catalog.widen(edit self, index: Size, top: ProofOnly<Int>) {
   :small(members) = group.contents else return
   count = count_of(group.live)
   group.contents = :wide(members.objects(count, @members))
-  if @order.last() == index { @room = 0 }
   proof changed_group_fits(old self, self, top, index)
   proof handles_are_kept(old self, self, index)
   prove every slot: Size { is_same_slot(old self, self, slot) }
@@ -371,9 +373,24 @@ pub spec fn Catalog.serial_of(self, slot: Int) -> Size {
   @groups.get(slot / group_size)?.serial else 0
 }
 
+// Whether a new array may yet take this slot, by joining its group.
+pub spec fn Catalog.is_open(self, slot: Int) -> Bool {
+  opaque
+  slot >= 0
+    and @groups.get(slot / group_size) is some(group)
+    and slot % group_size >= group_size - group.room()
+}
+
 // Whether this slot and serial number may yet be given to a new array.
 pub spec fn Catalog.is_unused(self, slot: Int, serial: Int) -> Bool {
-  serial > @last_serial or (serial == @last_serial and slot % group_size >= group_size - @room)
+  serial > @last_serial or (@is_open(slot) and serial == @serial_of(slot))
+}
+
+// No slot and serial number that have been used become unused.
+pub spec fn reopens_nothing(before: Catalog, after: Catalog) -> Bool {
+  after.last_serial >= before.last_serial and every slot: Size {
+    if after.is_open(slot) { before.is_unused(slot, after.serial_of(slot)) }
+  }
 }
 
 // The slot is empty, and `add` won't fill it until `release_retired` or a collection allows that.
@@ -384,8 +401,8 @@ pub spec fn Catalog.is_dead(self, slot: Int) -> Bool {
 
   slot >= 0
     and not @holds(slot)
-    and @groups.get(slot / group_size) is some(group)
-    and group.contents is :wide(_)
+    and slot < @groups.size * group_size
+    and not @is_open(slot)
     and not @vacant_groups.has(slot / group_size)
 }
 
@@ -416,7 +433,6 @@ pub spec fn Catalog.is_consistent(self, top: Int) -> Bool {
       0 < group.serial <= @last_serial
         and (group.live == 0 or group.is_sound(group.entries(@members)))
     })
-    and (@room == 0 or @has_open_group(top))
 }
 
 // There's one more array, under a slot and serial number that no array has had.
@@ -424,10 +440,8 @@ pub spec fn has_added(before: Catalog, after: Catalog, slot: Int, added: Entry) 
   not before.holds(slot)
     and after.holds(slot)
     and after.entry(slot) == added
-    and after.serial_of(slot) == after.last_serial
-    and before.is_unused(slot, after.last_serial)
-    and (after.last_serial > before.last_serial
-      or (after.last_serial == before.last_serial and after.room < before.room))
+    and before.is_unused(slot, after.serial_of(slot))
+    and reopens_nothing(before, after)
     and keeps_dead_slots(before, after)
     and every other: Size { other == slot or is_same_slot(before, after, other) }
 }
@@ -437,7 +451,7 @@ pub spec fn has_written(before: Catalog, after: Catalog, slot: Int, written: Int
     and after.entry(slot) == Entry { ..before.entry(slot), written }
     and after.serial_of(slot) == before.serial_of(slot)
     and after.last_serial == before.last_serial
-    and after.room == before.room
+    and reopens_nothing(before, after)
     and keeps_dead_slots(before, after)
     and every other: Size { other == slot or is_same_slot(before, after, other) }
 }
@@ -447,7 +461,7 @@ pub spec fn has_removed(before: Catalog, after: Catalog, slot: Int, retires: Boo
   not after.holds(slot)
     and (after.is_dead(slot) or not retires)
     and after.last_serial == before.last_serial
-    and after.room <= before.room
+    and reopens_nothing(before, after)
     and every other: Size {
       (other == slot or is_same_slot(before, after, other))
         and after.serial_of(other) == before.serial_of(other)
@@ -522,7 +536,7 @@ pub spec fn has_set(before: Catalog, after: Catalog, slot: Int, now: Entry) -> B
 // The same handles find an array, and none that's been used becomes unused.
 pub spec fn has_same_handles(before: Catalog, after: Catalog) -> Bool {
   after.last_serial == before.last_serial
-    and after.room <= before.room
+    and reopens_nothing(before, after)
     and keeps_dead_slots(before, after)
     and every slot: Size {
       after.holds(slot) == before.holds(slot) and after.serial_of(slot) == before.serial_of(slot)

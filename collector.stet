@@ -154,7 +154,6 @@ fn compact(edit arrays: Catalog, edit pages: Memory, marks: [u64], policy: Polic
   spec swept = arrays
   arrays.members.truncate(sweep.members_kept)
   arrays.dropped_members = 0
-  arrays.room = 0
   proof sweeping_ends(
     old arrays,
     pages.top,

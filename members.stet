@@ -5,27 +5,27 @@ part of catalog
 // Packing the members is put off until it costs only this many steps for each that was dropped.
 const steps_per_dropped_member = 4
 
-// Whether a member's offset can reach an address.
-fn Members.reaches(self, address: ByteCount) -> Bool {
-  address - @address <= Int(u16.max_value()) * word_size
-}
+// The farthest that a member can start from its group's address, in bytes.
+const max_offset = Int(u16.max_value()) * word_size
 
 fn Members.can_hold(self, object: Object) -> Bool {
-  object.footprint() <= max_member_footprint and @reaches(object.address)
+  object.footprint() <= max_member_footprint and object.address - @address <= max_offset
 }
 
-inline fn Members.member_for(self, object: Object) -> Member {
+inline fn Object.member_at(self, offset: ByteCount) -> Member {
+  proved require offset <= max_offset and @footprint() <= max_member_footprint and @written <= @size
+
   Member {
-    offset: u16((object.address - @address) / word_size),
-    link_count: u16(object.link_count),
-    size: u16(object.size),
-    written: u16(object.written),
+    offset: u16(offset / word_size),
+    link_count: u16(@link_count),
+    size: u16(@size),
+    written: u16(@written),
   }
 }
 
 // Replaces the member that has `n` of the `count` before it.
 fn Members.set(edit self, edit all: [Member], count: Size, n: Size, object: Object) {
-  all[@first + n] = @member_for(object)
+  all[@first + n] = object.member_at(object.address - @address)
   @refit(edit all, count, n)
 }
 

@@ -152,7 +152,7 @@ pub fn SampleHeap.allocate(edit self, size: Size, links: Size = 0) -> Handle fai
   slot = @arrays.add(address, links, size)
   proof new_array_is_blank(old self, @arrays, @memory, slot, links, size)
   proof others_read_the_same(old self, self, slot)
-  Handle { heap_id: @id, slot, serial: @arrays.last_serial }
+  Handle { heap_id: @id, slot, serial: @arrays.groups[group_of(slot)].serial }
 }
 
 // Whether the array is from this heap, and hasn't been freed.

@@ -4,6 +4,10 @@ part of catalog
 
 pub spec fn Group.count(self) -> Int { count_below(@live, group_size) }
 
+pub spec fn Group.room(self) -> Int {
+  if @live != 0 and @contents is :small(members) { members.room } else { 0 }
+}
+
 pub spec fn Group.start(self) -> Int {
   match @contents {
     :large(object) => object.address
@@ -177,21 +181,6 @@ pub spec fn end_of_groups(groups: [Group], order: [Size], count: Int) -> Int {
 
 pub spec fn Group.members_before(self, members_through: Int) -> Int {
   if @contents is :small(members) { members.first } else { members_through }
-}
-
-// The last group is the newest, ends at `top`, and has used all its slots but the last `room`.
-spec fn Catalog.has_open_group(self, top: Int) -> Bool {
-  @order.indexes.last() is some(index)
-    and @groups.get(index) is some(group)
-    and group.contents is :small(members)
-    and not members.is_padded
-    and members.address % word_size == 0
-    and members.first + group.count() == @members.size
-    and members.extent <= (group_size - @room) * max_member_footprint
-    and group.end() == top
-    and (every i, other in @groups { (other.serial == @last_serial) == (i == index) })
-    and group.live != 0
-    and every k in 0..group_size { has_bit(group.live, k) == (k < group_size - @room) }
 }
 
 spec fn has_new_group(before: Catalog, after: Catalog, index: Size) -> Bool {
@@ -460,8 +449,7 @@ proof fn new_group_fits(before: Catalog, after: Catalog, index: Size, added: Ent
 
   require before.members.is_prefix_of(after.members)
   require match group.contents {
-    :large(object) =>
-      object.entry() == added and after.members == before.members and after.room == 0
+    :large(object) => object.entry() == added and after.members == before.members
     :small(members) => after.members.size == before.members.size + 1
       and members.first == before.members.size
       and after.members[members.first].entry(members.address) == added
@@ -469,7 +457,7 @@ proof fn new_group_fits(before: Catalog, after: Catalog, index: Size, added: Ent
       and members.extent == added.space()
       and members.extent <= max_member_footprint
       and not members.is_padded
-      and after.room == group_size - 1
+      and members.room == group_size - 1
     :wide(_) => false
   }
 
@@ -489,7 +477,7 @@ proof fn new_member_fits(before: Catalog, after: Catalog, index: Size, added: En
   require before.is_consistent(added.address),
     added.end() <= memory.max_capacity,
     added.written == 0
-  require added.space() <= max_member_footprint, before.room > 0, after.room == before.room - 1
+  require added.space() <= max_member_footprint
   require before.order.indexes.last() == index,
     index < before.groups.size,
     index < after.groups.size
@@ -498,7 +486,7 @@ proof fn new_member_fits(before: Catalog, after: Catalog, index: Size, added: En
 
   spec was = before.groups[index]
   spec group = after.groups[index]
-  spec count = group_size - before.room
+  spec count = group_size - was.room()
 
   require after.groups == before.groups.with_item_at(index, group), group.serial == was.serial
   require group.live == was.live | (u64(1) <<% count)

@@ -321,9 +321,12 @@ proof fn group_is_swept(
 
 // The same handles find the marked arrays, and no others find anything.
 spec fn holds_just_marked(before: Catalog, marks: [u64], after: Catalog) -> Bool {
-  after.last_serial == before.last_serial and after.room == 0 and every slot: Size {
-    after.holds(slot) == is_marked(marks, slot) and after.serial_of(slot) == before.serial_of(slot)
-  }
+  after.last_serial == before.last_serial
+    and catalog.reopens_nothing(before, after)
+    and every slot: Size {
+      after.holds(slot) == is_marked(marks, slot)
+        and after.serial_of(slot) == before.serial_of(slot)
+    }
 }
 
 proof fn sweeping_ends(
@@ -340,7 +343,8 @@ proof fn sweeping_ends(
 
   require is_plan_of(goal, before, top, marks), 0 <= kept, 0 <= member_count
   require is_swept_to(before, marks, goal, swept, seen, kept, member_count)
-  require after == Catalog { ..swept, order: after.order, members: after.members, room: 0 }
+  require after
+    == Catalog { ..swept, order: after.order, members: after.members, dropped_members: 0 }
   require after.order.indexes == swept.order.indexes[..min(kept, swept.order.size)]
   require after.members == swept.members[..min(member_count, swept.members.size)]
 
@@ -443,7 +447,9 @@ spec fn has_kept_marked(
 ) -> Bool {
   opaque
 
-  claim if result { after.last_serial == before.last_serial and after.room == 0 }
+  claim if result {
+    after.last_serial == before.last_serial and catalog.reopens_nothing(before, after)
+  }
 
   holds_just_marked(before, marks, after) and every slot: Size {
     if after.holds(slot) {

@@ -8,7 +8,6 @@ spec fn has_shrunk_one_group(before: Catalog, after: Catalog, index: Int) -> Boo
     and after.groups.size == before.groups.size
     and after.members == before.members
     and after.last_serial == before.last_serial
-    and after.room == before.room
     and after.groups[index].serial == before.groups[index].serial
     and before.groups[index].contents is not :small(_)
     and after.groups[index].contents is :wide(_)

@@ -6,8 +6,7 @@ part of catalog
 spec fn has_changed_one_group(before: Catalog, after: Catalog, index: Int) -> Bool {
   0 <= index < before.groups.size
     and after.groups.size == before.groups.size
-    and after == Catalog { ..before, groups: after.groups, room: after.room }
-    and (after.room == before.room or after.room == 0)
+    and after == Catalog { ..before, groups: after.groups }
     and after.groups[index].serial == before.groups[index].serial
     and after.groups[index].live == before.groups[index].live
     and every other, group in after.groups { other == index or group == before.groups[other] }
@@ -89,8 +88,6 @@ spec fn keeps_its_place(before: Catalog, after: Catalog, index: Int) -> Bool {
     and before.is_clear(was.end(), group.end())
     and if group.contents is :small(members) {
       was.contents is :small(earlier) and members == Members { ..earlier, address: members.address }
-    } else {
-      after.room == 0 or before.order.indexes.last() != index
     }
 }
 
@@ -165,7 +162,6 @@ proof fn changed_group_fits(before: Catalog, after: Catalog, top: Int, index: In
   lists_are_kept(before, after)
   prove group.start() % word_size == 0 and group.end() % word_size == 0
   unfold before.is_consistent(top)
-  prove after.room == 0 or after.has_open_group(new_top)
 }
 
 proof fn new_object_fits(before: Catalog, after: Catalog, top: Int, slot: Size, object: Object) {
