@@ -184,8 +184,53 @@ fn check_pushes() {
   }
 }
 
+// In each round, a buffer is linked to, and then freed or let go of, and the heap is collected.
+fn time_rounds(edit heap: SampleHeap, roots: [Handle], frees: Bool) -> Duration {
+  (header, start) = (roots[0], Clock.monotonic())
+  for _ in 0..32_000 {
+    buffer = heap.allocate(65_536)
+    heap.set_link(header, 0, buffer)
+    var expected = Report { arrays_unmoved: roots.size }
+    if frees {
+      check(heap.free(buffer) == freed(16), "a buffer kept its pages")
+    } else {
+      heap.set_link(header, 0, none)
+      expected = Report { ..expected, arrays_freed: 1, pages_freed: 16 }
+    }
+
+    check(heap.collect(roots) == expected, "a collection's report is wrong")
+  }
+
+  Clock.monotonic() - start
+}
+
+fn time_rounds_after_a_million(frees: Bool) -> Duration {
+  var heap = SampleHeap(1 << 20)
+  header = heap.allocate(0, links: 1)
+  gone = List.filled_by(million, _ => heap.allocate(4096))
+  expected = Report { arrays_freed: million, pages_freed: million, arrays_unmoved: 1 }
+  check(heap.collect([header]) == expected, "the first collection's report is wrong")
+
+  time = time_rounds(edit heap, [header], frees)
+  for _ in 0..million { _ = heap.allocate(4096) }
+  check(not gone.any(array => heap.has(array)), "a freed array came back")
+  check(heap.link(header, 0) is none, "a dead link came back")
+  time
+}
+
+fn check_collections() {
+  for frees in [true, false] {
+    check_time(
+      "Collecting after a million (frees: {frees})",
+      250ms,
+      () => time_rounds_after_a_million(frees),
+    )
+  }
+}
+
 fn main() {
   check_frees()
   check_pushes()
   check_growth()
+  check_collections()
 }
