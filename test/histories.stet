@@ -218,7 +218,40 @@ fn time_rounds_after_a_million(frees: Bool) -> Duration {
   time
 }
 
+// The heap has held many arrays of drawn sizes. A few from anywhere among them are left, and the
+// rest were freed or collected. A refused collection is timed too.
+fn time_rounds_after_drawn(seed: u32) -> Duration {
+  var heap = SampleHeap(1 << 20), rng = random.new(seed)
+  var arrays = List.filled_by(500_000, _ => heap.allocate(drawn_size(edit rng)))
+  rng.shuffle(edit arrays)
+  var roots: List<Handle> = [heap.allocate(0, links: 1)]
+  roots.append(arrays.split_off(arrays.size - rng.below(10)))
+  for root in roots { _ = heap.resize(root, 16) }
+  for array in arrays[..rng.below(arrays.size)] {
+    if rng.chance(0.5) { heap.set_link(roots[0], 0, array) }
+    _ = heap.free(array)
+  }
+
+  _ = heap.collect(roots)
+  (stale_roots, start) = (roots + [arrays[0]], Clock.monotonic())
+  for _ in 0..32_000 {
+    _ = heap.collect(stale_roots) catch :freed { continue }
+    fail Wrong { what: "a freed root was accepted" }
+  }
+
+  refusals = Clock.monotonic() - start
+  refusals + time_rounds(edit heap, roots, frees: rng.chance(0.5))
+}
+
 fn check_collections() {
+  for seed in 0..6 {
+    check_time(
+      "Collecting after drawn arrays {seed}",
+      250ms,
+      () => time_rounds_after_drawn(u32(seed)),
+    )
+  }
+
   for frees in [true, false] {
     check_time(
       "Collecting after a million (frees: {frees})",
