@@ -83,9 +83,10 @@ pub data Catalog {
   dropped_members: Size = 0,
   // The groups that are in use, in order of address.
   order: Order = Order(),
-  // The empty groups that may be used again. Any other is retired, since links may still hold its
-  // slots.
+  // The empty groups that may be used again.
   vacant_groups: List<Size> = [],
+  // The empty groups that may not, since links may still hold their slots.
+  retired_groups: List<Size> = [],
   last_serial: Size = 0,
 }
 
@@ -234,7 +235,7 @@ pub fn Catalog.remove(edit self, slot: Size, retires: Bool, top: ProofOnly<Int>)
     spec position = @order.indexes.find(index) else 0
     group = Group { serial: group.serial, live: 0, contents: :wide([]) }
     @order.remove(index)
-    if not retires { @vacant_groups.push(index) }
+    if retires { @retired_groups.push(index) } else { @vacant_groups.push(index) }
     proof emptied_group_fits(old self, self, top, slot, position, retires)
   } else {
     group.remove(edit @members, slot % group_size)
@@ -264,15 +265,8 @@ pub fn Catalog.release_retired(edit self) {
   proved require @is_consistent(@top())
   claim @is_consistent(@top()) and has_same_arrays(old self, self)
 
-  @vacant_groups.clear()
-  for index, group in @groups {
-    invariant every vacant in @vacant_groups { vacant < index and @groups[vacant].live == 0 }
-
-    if group.live == 0 { @vacant_groups.push(index) }
-  }
+  @vacant_groups.append(@retired_groups.take())
 }
-
-pub fn Catalog.retired_count(self) -> Int { @groups.size - @order.size - @vacant_groups.size }
 
 // Where the last array ends, or 0 if there's none.
 pub fn Catalog.end(self) -> ByteCount {
@@ -474,8 +468,11 @@ pub spec fn has_removed(before: Catalog, after: Catalog, slot: Int, retires: Boo
 
 // They differ at most in which empty groups may be used again.
 pub spec fn has_same_arrays(before: Catalog, after: Catalog) -> Bool {
-  after == Catalog { ..before, vacant_groups: after.vacant_groups }
-    and every slot: Size { is_same_slot(before, after, slot) }
+  after == Catalog {
+    ..before,
+    vacant_groups: after.vacant_groups,
+    retired_groups: after.retired_groups,
+  } and every slot: Size { is_same_slot(before, after, slot) }
 }
 
 // The space that's taken by the array that starts at an address, or 0 if none does.

@@ -83,7 +83,16 @@ pub fn SampleHeap.collect(edit self, roots: [Handle], policy: Policy = Policy {}
   spec cleared = self
   proof clearing_reads_the_same(old self, cleared)
   proof clearing_keeps_reachability(old self, cleared, roots)
-  marks = @mark(roots)
+  blank_count = @blank_marks.size
+  var marks = @blank_marks.take()
+  marks.grow_to(@arrays.groups.size, 0)
+  @mark(roots, edit marks) catch problem {
+    unmark(@arrays, edit marks)
+    marks.truncate(blank_count)
+    @blank_marks = marks
+    fail problem
+  }
+
   proof marks_are_subsets(self, roots, marks)
   report = compact(edit @arrays, edit @memory, marks, policy)
   proof clearing_keeps_survivors(old @arrays, cleared.arrays, marks, cleared.arrays.order.size)
@@ -91,6 +100,8 @@ pub fn SampleHeap.collect(edit self, roots: [Handle], policy: Policy = Policy {}
   proof planner.remapping_pays(plan, plan.survivors.size)
   proof survivors_keep_sound_links(cleared, roots, marks, @arrays, @memory)
   proof survivors_read_the_same(cleared, roots, marks, self)
+  unmark(@arrays, edit marks)
+  @blank_marks = marks
   report
 }
 

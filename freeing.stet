@@ -62,7 +62,7 @@ pub fn SampleHeap.free(edit self, array: Handle) -> Report fails Problem {
 
 fn SampleHeap.is_worth_searching(self) -> Bool {
   steps = max(@targets.last_search_steps, @arrays.groups.size + @arrays.members.size)
-  @arrays.retired_count() * steps_per_retired_group > steps
+  @arrays.retired_groups.size * steps_per_retired_group > steps
 }
 
 // Empties every dead link, so that the retired groups can be used again.

@@ -2,16 +2,15 @@
 
 part of remapheap
 
-// Returns, for each group, the bits of the arrays that the roots lead to.
-fn SampleHeap.mark(self, roots: [Handle]) -> List<u64> fails Problem {
+// Sets, for each group, the bits of the arrays that the roots lead to.
+fn SampleHeap.mark(self, roots: [Handle], edit marks: [u64]) fails Problem {
+  proved require marks.size == @arrays.groups.size and are_blank(marks)
   proved require not @targets.may_be_freed or roots.any(root => not @has(root))
   claim fails == roots.any(root => not @has(root))
   claim (fails :wrong_heap) == roots.any(root => root.heap_id != @id)
-  claim if succeeds {
-    @are_sound_marks(roots, result) and @is_closed(roots, result)
-  }
+  claim @are_sound_marks(roots, marks) and if succeeds { @is_closed(roots, marks) }
 
-  var marks = List.filled(@arrays.groups.size, u64(0)), pending = List<Size>()
+  var pending = List<Size>()
   proof marking_starts(self, roots, marks)
   for i, root in roots {
     invariant every earlier in roots[..i] { @has(earlier) and is_marked(marks, earlier.slot) }
@@ -56,7 +55,18 @@ fn SampleHeap.mark(self, roots: [Handle]) -> List<u64> fails Problem {
   }
 
   proof marking_ends(self, roots, marks, pending)
-  marks
+}
+
+// Only a group that's in use can have marks, so this needn't visit the rest.
+fn unmark(arrays: Catalog, edit marks: [u64]) {
+  proved require arrays.lists_each_group_once() and are_subsets(marks, arrays)
+  claim are_blank(marks)
+
+  var start: Size = 0
+  while arrays.order.first_from(start) is some((index, position)) {
+    marks[index] = 0
+    start = position + 1
+  }
 }
 
 // Marks a link's target. If that's new and has links of its own, it's added to `pending`.
@@ -77,6 +87,11 @@ inline fn follow(link: u64, edit marks: [u64], edit pending: List<Size>) {
 spec fn is_marked(marks: [u64], slot: Int) -> Bool {
   opaque
   slot >= 0 and marks.get(slot / group_size) is some(word) and has_bit(word, slot % group_size)
+}
+
+spec fn are_blank(marks: [u64]) -> Bool {
+  opaque
+  every word in marks { word == 0 }
 }
 
 // The set has whatever an array's first `count` links lead to. An empty or dead one leads nowhere.

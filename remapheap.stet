@@ -54,7 +54,10 @@ pub type SampleHeap {
   memory: Memory,
   arrays: Catalog = Catalog {},
   targets: Targets = Targets {},
+  // Collections reuse these. Making new ones would take time for every group that the heap has had.
+  blank_marks: List<u64> = [],
 }
+  claim are_blank(@blank_marks)
   claim @arrays.is_consistent(@memory.top)
   claim has_sound_links(@arrays, @memory, @targets)
   // The page table lists each frame once, so this says that no call loses one.

@@ -268,7 +268,8 @@ test "buffers that are freed don't pile up in the catalog, even if they were lin
 
   expect heap.arrays.members.size - heap.arrays.dropped_members == 1000
   expect heap.arrays.dropped_members <= if size == 16 { 340 } else { 0 }
-  expect heap.collect([index]).arrays_freed == 1000 and heap.arrays.retired_count() == 0
+  expect heap.collect([index]).arrays_freed == 1000
+    and heap.arrays.vacant_groups.size == heap.arrays.groups.size - 1
 }
 
 test "small arrays that are freed in any order leave no members behind" (seed: u32) {
