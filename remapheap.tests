@@ -303,6 +303,37 @@ test "buffers that come and go between records don't split up the records' group
   }
 }
 
+fn drawn_sizes(edit rng: random.Rng, count: Size) -> List<Size> {
+  List.filled_by(count, _ => rng.below(if rng.chance(0.3) { 20_000 } else { 200 }))
+}
+
+// Planning and copying each record by itself would take over 100 times as long.
+test "records that lie side by side are pushed in one move, whatever their past" (seed: u32) {
+  var heap = SampleHeap(1 << 14), rng = random.new(seed)
+  var records = List<Handle>(), buffers = List<List<Handle>>()
+  sizes = drawn_sizes(edit rng, rng.between(1, 3))
+  buffer_sizes = drawn_sizes(edit rng, rng.below(4))
+  (scan, count, delay) = (heap.allocate(8192), 300, rng.below(1 << rng.below(8)))
+  for n in 0..count + delay {
+    if n < count {
+      records.push(heap.allocate(sizes[0]))
+      for size in sizes[1..] { _ = heap.resize(records[n], size) }
+      buffers.push(buffer_sizes.map(size => heap.allocate(size)))
+    }
+
+    record = records.get(n - delay) else continue
+    _ = heap.resize(record, 16)
+    for buffer in buffers[n - delay] { _ = heap.free(buffer) }
+  }
+
+  // This closes any gaps between the records.
+  _ = heap.resize(scan, heap.used_bytes() + rng.below(2) * (1 << 20))
+  var plan = Planner(4096, Policy {}, top: heap.address_of(records[0]) + 8)
+  expect heap.plan_moves(scan.slot, edit plan).size == 1
+  expect heap.resize(scan, heap.size_of(scan) + 8192)
+    == Report { bytes_copied: 16 * count, arrays_copied: count }
+}
+
 test "a long chain of links doesn't overflow the stack" {
   var heap = SampleHeap(200), head = heap.allocate(0)
   for _ in 0..100_000 {

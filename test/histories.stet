@@ -98,89 +98,30 @@ fn time_growth(add_record: fn(edit SampleHeap) fails Problem) -> Duration {
   Clock.monotonic() - start
 }
 
+// The machine's speed varies, so each try times the plain job again.
+fn compare_growth(title: Str, add_record: fn(edit SampleHeap) fails Problem) {
+  for _ in 0..3 {
+    plain = time_growth((edit heap) => { _ = heap.allocate(16) })
+    time = time_growth(add_record)
+    Console.print("{title}: {time}, against {plain} below plain records")
+    if time <= plain * 3 { return }
+  }
+
+  fail Wrong { what: "{title} took over three times as long" }
+}
+
 fn check_growth() {
-  plain = time_growth((edit heap) => { _ = heap.allocate(16) })
-  Console.print("Growing below plain records: {plain}")
   for size in [64, 16] {
-    check_time("Growing below records resized from {size}", plain * 3, () => {
-      time_growth((edit heap) => { _ = heap.resize(heap.allocate(size), 16) })
+    compare_growth("Growing below records resized from {size}", (edit heap) => {
+      _ = heap.resize(heap.allocate(size), 16)
     })
   }
 
   for size in [65_536, 64] {
-    check_time("Growing with freed buffers of {size}", plain * 3, () => {
-      time_growth((edit heap) => {
-        _ = heap.allocate(16)
-        _ = heap.free(heap.allocate(size))
-      })
+    compare_growth("Growing with freed buffers of {size}", (edit heap) => {
+      _ = heap.allocate(16)
+      _ = heap.free(heap.allocate(size))
     })
-  }
-}
-
-// What happens to each record, on its way to having 16 bytes.
-data Past {
-  // It's allocated with the first of these sizes, and resized to each of the rest.
-  sizes: List<Size> = [16],
-  // How many more records are allocated before it gets its last size.
-  delay: Size = 0,
-  // The sizes of the buffers that are allocated after it. They're freed after the same delay.
-  buffers: List<Size> = [],
-}
-
-fn drawn_size(edit rng: random.Rng) -> Size {
-  rng.below(if rng.chance(0.3) { 20_000 } else { 200 })
-}
-
-fn drawn_past(edit rng: random.Rng) -> Past {
-  Past {
-    sizes: List.filled_by(rng.between(1, 3), _ => drawn_size(edit rng)),
-    delay: rng.below(1 << rng.below(8)),
-    buffers: List.filled_by(
-      if rng.chance(0.5) { rng.between(1, 3) } else { 0 },
-      _ => drawn_size(edit rng),
-    ),
-  }
-}
-
-// The least time that 10 pushes of 20,000 records take, once any gaps between them are closed.
-fn time_pushes(past: Past) -> Duration {
-  var heap = SampleHeap(1 << 20), records = List<Handle>(), buffers = List<List<Handle>>()
-  (scan, count) = (heap.allocate(8192), 20_000)
-  for n in 0..count + past.delay {
-    if n < count {
-      records.push(heap.allocate(past.sizes[0]))
-      for size in past.sizes[1..] { _ = heap.resize(records[n], size) }
-      buffers.push(past.buffers.map(size => heap.allocate(size)))
-    }
-
-    record = records.get(n - past.delay) else continue
-    if heap.size_of(record) != 16 { _ = heap.resize(record, 16) }
-    for buffer in buffers[n - past.delay] { _ = heap.free(buffer) }
-  }
-
-  _ = heap.resize(scan, heap.used_bytes())
-  times = List.filled_by(100, _ => {
-    start = Clock.monotonic()
-    for _ in 0..10 {
-      report = heap.resize(scan, heap.size_of(scan) + 8192)
-      check(report == Report { bytes_copied: 16 * count, arrays_copied: count }, "a push is wrong")
-    }
-
-    Clock.monotonic() - start
-  })
-
-  times.sorted()[0]
-}
-
-// A record may end up with a group to itself, which a push has to look at. Planning and copying it
-// by itself would take over 100 times as long as a plain record takes.
-fn check_pushes() {
-  plain = time_pushes(Past {})
-  Console.print("Pushing plain records: {plain}")
-  var rng = random.new(1)
-  for _ in 0..40 {
-    past = drawn_past(edit rng)
-    check_time("Pushing after {past}", plain * 40, () => time_pushes(past))
   }
 }
 
@@ -222,7 +163,10 @@ fn time_rounds_after_a_million(frees: Bool) -> Duration {
 // rest were freed or collected. A refused collection is timed too.
 fn time_rounds_after_drawn(seed: u32) -> Duration {
   var heap = SampleHeap(1 << 20), rng = random.new(seed)
-  var arrays = List.filled_by(500_000, _ => heap.allocate(drawn_size(edit rng)))
+  var arrays = List.filled_by(
+    500_000,
+    _ => heap.allocate(rng.below(if rng.chance(0.3) { 20_000 } else { 200 })),
+  )
   rng.shuffle(edit arrays)
   var roots: List<Handle> = [heap.allocate(0, links: 1)]
   roots.append(arrays.split_off(arrays.size - rng.below(10)))
@@ -263,7 +207,6 @@ fn check_collections() {
 
 fn main() {
   check_frees()
-  check_pushes()
   check_growth()
   check_collections()
 }
