@@ -44,9 +44,11 @@ pub fn Catalog.next_block(
     invariant @divides(turn, reached)
     decreases @order.end() * group_size - turn
 
+    proof group_is_listed(self, top, index)
+    proof holes_are_skipped(self, top, turn, position, reached)
     turn = max(turn, position * group_size)
     next = bit_sets.first_from(@groups[index].live, turn % group_size)
-    proof empty_slots_are_skipped(self, top, turn, next, reached)
+    proof empty_slots_are_skipped(self, top, turn, index, next, reached)
     turn = position * group_size + next
     if next < group_size {
       slot = index * group_size + next
@@ -57,6 +59,7 @@ pub fn Catalog.next_block(
     }
   }
 
+  proof walk_ends(self, top, turn, reached)
   none
 }
 
@@ -78,6 +81,8 @@ pub fn Catalog.next_block_by_links(
 
   block = try @next_block(edit turn, reached, top)
   index = group_of(block.slot)
+  proof group_is_listed(self, top, index)
+  proof group_is_inside(self, top, index)
   :small(members) = @groups[index].contents else return block
   count = count_of(@groups[index].live)
   if members.address != block.address
@@ -85,8 +90,11 @@ pub fn Catalog.next_block_by_links(
     return block
   }
 
+  proof group_divides(self, top, index)
   turn = (@order.position_of(index) + 1) * group_size
-  Block { ..block, size: members.extent, count, is_run: true, last_group: index }
+  run = Block { ..block, size: members.extent, count, is_run: true, last_group: index }
+  proof group_has_no_links(self, top, run)
+  run
 }
 
 // Gives a block a higher address. It mustn't reach the next array.
@@ -97,8 +105,8 @@ pub fn Catalog.move_block(edit self, block: Block, address: ByteCount, top: Proo
   claim has_blocks_below(old self, self, block.address)
 
   if block.is_run {
-    @move_run(block, address - block.address, top)
-    proof moved_group_fits(old self, self, top, block, address)
+    @move_run(block, address, top)
+    proof moved_run_fits(old self, self, top, block, address)
   } else {
     proof entry_is_inside(self, top, block.slot)
     @set_object(block.slot, Object { ..@object(block.slot), address }, top)
@@ -134,13 +142,11 @@ pub spec fn Catalog.has_block(self, block: Block) -> Bool {
       and block.count == 1
   }
 
-  @groups.get(block.slot / group_size) is some(group)
-    and group.live != 0
-    and group.contents is :small(members)
-    and not members.is_padded
-    and members.address == block.address
-    and members.extent == block.size
-    and group.count() == block.count
+  @is_used(block.slot / group_size)
+    and @is_used(block.last_group)
+    and @groups[block.slot / group_size].start() == block.address
+    and @groups[block.last_group].end() == block.end()
+    and 0 < block.count <= block.size * group_size
 }
 
 pub spec fn Catalog.has_no_links_in(self, block: Block) -> Bool {

@@ -12,12 +12,14 @@ part members
 part runs
 part proofs/blocks
 part proofs/catalog
+part proofs/changed_groups
+part proofs/members
 part proofs/removal
-part proofs/wide_groups
+part proofs/runs
 
 import ./bit_sets { Position, count_below, count_of, rank }
 import ./memory { ByteCount, word_size }
-import ./order { Order }
+import ./order { Order, positions_rise }
 
 pub const group_size = 64
 
@@ -114,6 +116,7 @@ pub inline fn Catalog.add(
   }
 
   if @order.last() is some(index) {
+    proof group_is_inside(self, address, index)
     edit group = @groups[index]
     if edit group.contents is :small(members)
         and members.room > 0
@@ -208,7 +211,8 @@ pub fn Catalog.set_object(edit self, slot: Size, object: Object, top: ProofOnly<
   }
 
   spec widened = self
-  proof entry_is_in_group(self, top, slot)
+  proof clear_is_kept(old self, widened, was.end(), now.end())
+  proof object_has_room(self, top, slot, now)
   edit group = @groups[index]
   n = rank(group.live, slot % group_size)
   match edit group.contents {
@@ -217,7 +221,6 @@ pub fn Catalog.set_object(edit self, slot: Size, object: Object, top: ProofOnly<
     :wide(objects) => objects[n] = object
   }
 
-  proof clear_is_kept(old self, widened, was.end(), now.end())
   proof new_object_fits(widened, self, top, slot, object)
 }
 
@@ -232,22 +235,35 @@ pub fn Catalog.remove(edit self, slot: Size, retires: Bool, top: ProofOnly<Int>)
   edit group = @groups[index]
   was_member = group.contents is :small(_)
   if group.live == bit_of(slot) {
-    spec position = @order.indexes.find(index) else 0
     group = Group { serial: group.serial, live: 0, contents: :wide([]) }
     @order.remove(index)
     if retires { @retired_groups.push(index) } else { @vacant_groups.push(index) }
-    proof emptied_group_fits(old self, self, top, slot, position, retires)
+    proof emptied_group_fits(old self, self, top, slot, retires)
   } else {
     group.remove(edit @members, slot % group_size)
     proof smaller_group_fits(old self, self, top, slot)
   }
 
-  @drop_members(Int(was_member))
+  @drop_members(Int(was_member), proof_only(@top()))
 }
 
 // Takes out one of a group's arrays, which isn't its only one.
 fn Group.remove(edit self, edit all: [Member], position: Position) {
+  spec entries = (old self).entries(old all)
+  proved require has_bit(@live, position) and @live != bit_of(position)
+  proved require @is_sound(entries)
+    and @has_members_in(0, all.size)
+    and @end() <= memory.max_capacity
+  claim has_shrunk(old self, old all, self, all, position)
+
   n = rank(@live, position)
+  spec rest = @live & ~bit_of(position)
+  proof unfold @is_sound(entries)
+  proof bit_sets.count_without(@live, rest, position, group_size)
+  proof bit_sets.count_grows(@live, position, group_size)
+  prove rest != 0
+  prove count_below(rest, group_size) > 0
+  proof rest_are_laid_out(entries, n, @start(), @end())
   match edit @contents {
     :small(members) => members.remove(edit all, count_of(@live), n)
     :large(_) => never
@@ -265,6 +281,7 @@ pub fn Catalog.release_retired(edit self) {
   proved require @is_consistent(@top())
   claim @is_consistent(@top()) and has_same_arrays(old self, self)
 
+  proof unfold @lists_each_group_once()
   @vacant_groups.append(@retired_groups.take())
 }
 
@@ -274,7 +291,7 @@ pub fn Catalog.end(self) -> ByteCount {
   claim result == @top()
 
   index = @order.last() else return 0
-  proof position_is_used(self, @top(), @order.size - 1)
+  proof group_is_listed(self, @top(), index)
   match @groups[index].contents {
     :small(members) => members.address + members.extent
     :large(object) => object.end()
@@ -295,9 +312,9 @@ fn Catalog.widen(edit self, index: Size, top: ProofOnly<Int>) {
   count = count_of(group.live)
   group.contents = :wide(members.objects(count, @members))
   proof changed_group_fits(old self, self, top, index)
-  proof handles_are_kept(old self, self, index)
+  proof serials_are_kept(old self, self, index)
   prove every slot: Size { is_same_slot(old self, self, slot) }
-  @drop_members(count)
+  @drop_members(count, top)
 }
 
 fn Members.objects(self, count: Size, all: [Member]) -> List<Object> {
@@ -380,11 +397,13 @@ pub spec fn Catalog.is_unused(self, slot: Int, serial: Int) -> Bool {
   serial > @last_serial or (@is_open(slot) and serial == @serial_of(slot))
 }
 
-// No slot and serial number that have been used become unused.
+// No slot and serial number that have been used become unused, and no group is lost.
 pub spec fn reopens_nothing(before: Catalog, after: Catalog) -> Bool {
-  after.last_serial >= before.last_serial and every slot: Size {
-    if after.is_open(slot) { before.is_unused(slot, after.serial_of(slot)) }
-  }
+  after.groups.size >= before.groups.size
+    and after.last_serial >= before.last_serial
+    and every slot: Size {
+      if after.is_open(slot) { before.is_unused(slot, after.serial_of(slot)) }
+    }
 }
 
 // The slot is empty, and `add` won't fill it until `release_retired` or a collection allows that.

@@ -87,6 +87,7 @@ pub fn SampleHeap.collect(edit self, roots: [Handle], policy: Policy = Policy {}
   var marks = @blank_marks.take()
   marks.grow_to(@arrays.groups.size, 0)
   @mark(roots, edit marks) catch problem {
+    proof marks_are_subsets(self, roots, marks)
     unmark(@arrays, edit marks)
     marks.truncate(blank_count)
     @blank_marks = marks
@@ -121,29 +122,20 @@ fn compact(edit arrays: Catalog, edit pages: Memory, marks: [u64], policy: Polic
   goal: ProofOnly<Plan> = proof_only(plan_for(arrays, pages.page_size, marks, policy))
   proof plan_is_laid_out(arrays, pages.top, marks, goal)
   var sweep = Sweep(pages, policy, goal)
-  proof sweeping_starts(arrays, pages.top, marks, goal)
+  indexes = arrays.order.take_all()
+  proof sweeping_starts(old arrays, pages.top, marks, goal, arrays)
 
   // Going in order of address means that nothing lands on an object that has yet to move.
-  indexes = arrays.order.take_all()
   for i, index in indexes {
     invariant sweep.is_on_course(pages)
       and identical(sweep.goal, goal)
       and identical(sweep.before, old pages)
     invariant sweep.done() == survivors_in(old arrays, marks, i).size
     invariant sweep.report.arrays_freed == array_count(old arrays, i) - sweep.done()
-    invariant is_swept_to(old arrays, marks, goal, arrays, i, arrays.order.size, sweep.members_kept)
+    invariant is_swept_to(old arrays, marks, goal, arrays, i, sweep.members_kept)
 
     spec (earlier, members_before) = (arrays, sweep.members_kept)
-    proof next_group(
-      old arrays,
-      pages.top,
-      marks,
-      goal,
-      arrays,
-      i,
-      arrays.order.size,
-      members_before,
-    )
+    proof next_group(old arrays, pages.top, marks, goal, arrays, i, members_before)
     if indexes.get(i + 8) is some(later) { arrays.groups.prefetch(later) }
     kept = marks[index]
     sweep.slide_group(edit pages, edit arrays.members, edit arrays.groups[index], kept)
@@ -156,7 +148,6 @@ fn compact(edit arrays: Catalog, edit pages: Memory, marks: [u64], policy: Polic
       earlier,
       arrays,
       i,
-      arrays.order.size,
       members_before,
       sweep.members_kept,
     )
@@ -165,16 +156,7 @@ fn compact(edit arrays: Catalog, edit pages: Memory, marks: [u64], policy: Polic
   spec swept = arrays
   arrays.members.truncate(sweep.members_kept)
   arrays.dropped_members = 0
-  proof sweeping_ends(
-    old arrays,
-    pages.top,
-    marks,
-    goal,
-    swept,
-    arrays,
-    arrays.order.size,
-    sweep.members_kept,
-  )
+  proof sweeping_ends(old arrays, pages.top, marks, goal, swept, arrays, sweep.members_kept)
   report = sweep.finish(edit pages)
   proof marked_are_kept(old arrays, old pages, marks, goal, arrays, pages)
   report

@@ -21,7 +21,11 @@ pub type Order {
 }
   claim @size == @indexes.size and are_sound(@entries, @positions, @indexes)
 
-pub fn Order.new() -> Order { Order {} }
+pub fn Order.new() -> Order {
+  claim result.size == 0
+
+  Order {}
+}
 
 pub fn Order.last(self) -> Size? {
   claim result == @indexes.last()
@@ -44,8 +48,13 @@ pub inline fn Order.first_from(self, start: Size) -> (Size, Size)? {
   claim if result is some((index, position)) { start <= position and @has_at(position, index) }
   claim @has_none_in(start, result?.1 else @end())
 
+  proof unfold are_sound(@entries, @positions, @indexes)
   var position = start
   while position < @entries.size {
+    invariant start <= position
+      and every at, entry in @entries { entry >= hole or not start <= at < position }
+    decreases @entries.size - position
+
     entry = @entries[position]
     if entry < hole { return (entry, position) }
 
@@ -65,7 +74,14 @@ pub inline fn Order.push(edit self, index: Size) {
   proved require index < hole and not @indexes.has(index)
   claim @indexes == old @indexes + [index]
 
-  while @positions.size <= index { @positions.push(0) }
+  proof unfold are_sound(@entries, @positions, @indexes)
+  while @positions.size <= index {
+    invariant (old @positions).is_prefix_of(@positions)
+    decreases index - @positions.size
+
+    @positions.push(0)
+  }
+
   @positions[index] = @entries.size
   @entries.push(index)
   @size += 1
@@ -74,24 +90,42 @@ pub inline fn Order.push(edit self, index: Size) {
 
 pub fn Order.remove(edit self, index: Size) {
   proved require @indexes.has(index)
+  claim @has_lost(old self, index)
 
+  proof unfold are_sound(@entries, @positions, @indexes)
   position = @positions[index]
   if position == @entries.size - 1 {
-    @entries.pop()
-    while @entries.last() is some(entry) and entry >= hole { @entries.pop() }
+    drop_last(edit @entries)
   } else {
     make_hole(edit @entries, position)
   }
 
+  proof rest_are_listed(old @entries, @entries, @positions, @indexes, index)
   @size -= 1
+  @indexes = proof_only(without(@indexes, index))
+}
+
+// Any holes just below the last entry go with it.
+fn drop_last(edit entries: List<Size>) {
+  proved require entries.size > 0 and have_sound_holes(entries)
+  claim has_lost_only(old entries, entries, (old entries).size - 1) and have_sound_holes(entries)
+  claim if entries.last() is some(last) { last < hole }
+
+  last = entries[..entries.size - 1].find_last_where(entry => entry < hole) else -1
+  entries.truncate(last + 1)
 }
 
 // The new hole joins any stretches on its two sides.
 fn make_hole(edit entries: [Size], position: Size) {
+  proved require position < entries.size and entries[position] < hole and have_sound_holes(entries)
+  claim has_lost_only(old entries, entries, position) and have_sound_holes(entries)
+
+  proof unfold have_sound_holes(entries)
   var first = position, last = position
   if entries.get(position - 1) is some(below) and below >= hole { first = below - hole }
   if entries.get(position + 1) is some(above) and above >= hole { last = above - hole }
   entries[position] = hole + position
+  prove are_holes(entries, first, last)
   entries[first] = hole + last
   entries[last] = hole + first
 }
@@ -100,6 +134,9 @@ fn make_hole(edit entries: [Size], position: Size) {
 pub fn Order.take_all(edit self) -> List<Size> {
   claim result == old @indexes and @size == 0
 
+  proof unfold are_sound(@entries, @positions, @indexes)
+  proof indexes_are_the_rest(@entries, @positions, @indexes, @entries.size)
+  prove @entries.filter(entry => entry < hole) == @indexes
   var all = @entries.take()
   if all.size > @size { all.retain(entry => entry < hole) }
   @size = 0
@@ -120,4 +157,11 @@ pub spec fn Order.has_at(self, position: Int, index: Size) -> Bool {
 
 pub spec fn Order.has_none_in(self, start: Int, limit: Int) -> Bool {
   every index in @indexes { not start <= @position(index) < limit }
+}
+
+// Just that index is gone, and the rest keep their positions.
+pub spec fn Order.has_lost(self, before: Order, gone: Size) -> Bool {
+  (every index: Size {
+    @indexes.has(index) == (index != gone and before.indexes.has(index))
+  }) and every index: Size { @position(index) == before.position(index) }
 }

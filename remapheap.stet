@@ -22,9 +22,11 @@ import masks
 import ./bit_sets { count_below, count_of, rank }
 import ./catalog {
   Block, Catalog, Entry, Group, Member, Members, Object, bit_of, footprint, group_of, group_size,
+  is_same_outside,
 }
 import ./copy_queue { CopyQueue }
 import ./memory { ByteCount, Memory, word_size }
+import ./order
 import ./planner { Placement, Plan, Planner, Tally }
 import ./pushes { Push }
 
@@ -57,7 +59,7 @@ pub type SampleHeap {
   // Collections reuse these. Making new ones would take time for every group that the heap has had.
   blank_marks: List<u64> = [],
 }
-  claim are_blank(@blank_marks)
+  claim are_blank(@blank_marks) and @blank_marks.size <= @arrays.groups.size
   claim @arrays.is_consistent(@memory.top)
   claim has_sound_links(@arrays, @memory, @targets)
   // The page table lists each frame once, so this says that no call loses one.

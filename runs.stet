@@ -8,23 +8,48 @@ part of catalog
 // If `block` starts one or more whole groups of small arrays with no gaps, this returns all of
 // them, and moves `turn` past them. Otherwise it returns `block`.
 pub fn Catalog.run_from(self, block: Block, edit turn: Size, top: ProofOnly<Int>) -> Block {
-  var start: Int = @order.position_of(group_of(block.slot))
+  proved require @is_consistent(top) and @has_block(block) and not block.is_run
+  proved require @divides(turn, block.end())
+  claim @has_block(result) and result.address == block.address and @divides(turn, result.end())
+  claim if result.is_run { @run_end(result.address, result.count) == result.end() }
+
+  first_group = group_of(block.slot)
+  proof group_is_listed(self, top, first_group)
+  var start: Int = @order.position_of(first_group)
   var end: Int = block.address, count = 0, last_group = 0
   while @order.first_from(start) is some((index, position)) {
+    invariant 0 <= count and @run_end(block.address, count) == end and end <= memory.max_capacity
+    invariant if count == 0 {
+      start == @order.position(first_group)
+    } else {
+      @groups[first_group].start() == block.address
+        and @is_used(last_group)
+        and @groups[last_group].end() == end
+        and start == @order.position(last_group) + 1
+    }
+
+    decreases @order.end() - start
+
+    proof group_is_listed(self, top, index)
     group = @groups[index]
     end = group.end_of_run(end) else break
+    proof group_extends_run(self, top, block.address, count, index)
     count += count_of(group.live)
     last_group = index
     start = position + 1
   }
 
   if count == 0 { return block }
+  proof group_divides(self, top, last_group)
   turn = start * group_size
   Block { ..block, size: end - block.address, count, is_run: true, last_group }
 }
 
 // Where the group ends, if its arrays are all small, and lie side by side from `start` on.
 inline fn Group.end_of_run(self, start: Int) -> Int? {
+  proved require @start() < @end()
+  claim if result is some(end) { @is_gapless() and start == @start() and end == @end() }
+
   match @contents {
     :small(members) => if members.address == start and not members.is_padded {
       start + members.extent
@@ -34,7 +59,13 @@ inline fn Group.end_of_run(self, start: Int) -> Int? {
     :large(object) => object.end_of_run(start)
     :wide(objects) => {
       var end = start
-      for object in objects { end = try object.end_of_run(end) }
+      spec entries = entries_of(objects)
+      for n, object in objects {
+        invariant are_gapless(entries, n, start) and end == end_of(entries, n, start)
+
+        end = try object.end_of_run(end)
+      }
+
       end
     }
   }
@@ -44,22 +75,58 @@ inline fn Object.end_of_run(self, start: Int) -> Int? {
   if @address == start and @footprint() <= max_member_footprint { @end() } else { none }
 }
 
-fn Catalog.move_run(edit self, run: Block, distance: ByteCount, top: ProofOnly<Int>) {
-  var start: Int = @order.position_of(group_of(run.slot))
-  last = @order.position_of(run.last_group)
+fn Catalog.move_run(edit self, run: Block, address: ByteCount, top: ProofOnly<Int>) {
+  proved require @is_consistent(top) and @can_move(run, address) and run.is_run
+  claim has_moved_run(old self, self, run, address)
+
+  first_group = group_of(run.slot)
+  proof group_is_listed(self, top, first_group)
+  proof group_is_listed(self, top, run.last_group)
+  proof groups_are_apart(self, top, first_group, run.last_group)
+  (distance, last) = (address - run.address, @order.position_of(run.last_group))
+  var start: Int = @order.position_of(first_group)
   while start <= last {
+    invariant (old @order).position(first_group) <= start <= last + 1
+    invariant has_shifted_to(old self, self, run, distance, start)
+    decreases last - start
+
     (index, position) = @order.first_from(start) else never
+    proof group_is_listed(old self, top, index)
+    proof group_can_shift(old self, top, run, distance, index)
     @groups[index].shift(distance)
     start = position + 1
   }
 }
 
 inline fn Group.shift(edit self, distance: ByteCount) {
+  proved require @starts_by(memory.max_capacity - distance)
+  claim @is_shifted(old self, distance)
+
   match edit @contents {
     :small(members) => members.address += distance
     :large(object) => object.address += distance
     :wide(objects) => {
-      for edit object in objects { object.address += distance }
+      spec earlier = objects
+      for done in 0..objects.size {
+        invariant objects.size == earlier.size and every n, object in objects {
+          object.is_shifted(earlier[n], if n < done { distance } else { 0 })
+        }
+
+        objects[done].address += distance
+      }
     }
   }
+}
+
+// The claims are written in terms of this definition, which is never compiled.
+
+// Where `count` small arrays end, if that many lie side by side from `start` on.
+pub spec fn Catalog.run_end(self, start: Int, count: Int) -> Int? {
+  decreases count
+  claim if result is some(end) { end >= start + max(count, 0) }
+
+  if count <= 0 { return start }
+  address = try @run_end(start, count - 1)
+  space = @space_at(address)
+  if 0 < space <= max_member_footprint { address + space } else { none }
 }

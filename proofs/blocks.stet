@@ -4,8 +4,7 @@ part of catalog
 
 spec fn Catalog.turn_of(self, slot: Int) -> Int {
   opaque
-  (@order.indexes.find_where(index => index == slot / group_size) else 0) * group_size
-    + slot % group_size
+  @order.position(slot / group_size) * group_size + slot % group_size
 }
 
 spec fn Catalog.is_on_its_side(self, slot: Int, turn: Int, address: Int) -> Bool {
@@ -19,9 +18,11 @@ spec fn Catalog.is_on_its_side(self, slot: Int, turn: Int, address: Int) -> Bool
 proof fn turn_is_listed(catalog: Catalog, top: Int, slot: Int) {
   require catalog.is_consistent(top), catalog.holds(slot)
 
-  spec turn = catalog.turn_of(slot)
-  claim 0 <= turn < catalog.order.size * group_size and turn % group_size == slot % group_size
-  claim catalog.order.indexes[turn / group_size] == slot / group_size
+  spec position = catalog.order.position(slot / group_size)
+  claim catalog.is_used(slot / group_size) and catalog.order.has_at(position, slot / group_size)
+  claim catalog.turn_of(slot) == position * group_size + slot % group_size
+
+  group_is_listed(catalog, top, slot / group_size)
 }
 
 proof fn turns_are_in_order(catalog: Catalog, top: Int, a: Int, b: Int) {
@@ -36,10 +37,9 @@ proof fn turns_are_in_order(catalog: Catalog, top: Int, a: Int, b: Int) {
   turn_is_listed(catalog, top, a)
   entry_is_in_group(catalog, top, a)
   entry_is_in_group(catalog, top, b)
-  (i, j) = (catalog.turn_of(a) / group_size, catalog.turn_of(b) / group_size)
-  if i < j {
-    positions_are_in_order(catalog, top, i, j)
-  } else {
+  turn_is_listed(catalog, top, b)
+  groups_are_apart(catalog, top, a / group_size, b / group_size)
+  if a / group_size == b / group_size {
     group_is_inside(catalog, top, a / group_size)
     bit_sets.count_grows(catalog.groups[a / group_size].live, a % group_size, b % group_size)
   }
@@ -78,8 +78,7 @@ pub proof fn walk_starts(catalog: Catalog, top: Int) {
 
 proof fn entry_comes_next(catalog: Catalog, top: Int, turn: Size, slot: Size, reached: Int) {
   require catalog.is_consistent(top), catalog.divides(turn, reached)
-  require catalog.order.indexes.get(turn / group_size) == slot / group_size,
-    turn % group_size == slot % group_size
+  require turn == catalog.order.position(slot / group_size) * group_size + slot % group_size
   require catalog.groups.get(slot / group_size) is some(group)
     and has_bit(group.live, slot % group_size)
 
@@ -93,56 +92,87 @@ proof fn entry_comes_next(catalog: Catalog, top: Int, turn: Size, slot: Size, re
   entry_divides(catalog, top, slot)
 }
 
-proof fn group_comes_next(catalog: Catalog, top: Int, position: Int, reached: Int) {
-  require catalog.is_consistent(top), catalog.divides(position * group_size, reached)
-  require 0 <= position < catalog.order.size, catalog.order.indexes[position] < catalog.groups.size
+proof fn group_divides(catalog: Catalog, top: Int, index: Int) {
+  require catalog.is_consistent(top), catalog.is_used(index)
 
-  spec (index, turn) = (catalog.order.indexes[position], position * group_size)
-  spec group = catalog.groups[index]
-  claim reached <= group.start() and catalog.is_clear(reached, group.start())
-  claim catalog.divides(turn + group_size, group.end())
+  spec turn = (catalog.order.position(index) + 1) * group_size
+  claim catalog.divides(turn, catalog.groups[index].end())
+    and turn <= catalog.order.end() * group_size
 
+  group_is_listed(catalog, top, index)
   prove every slot: Size {
     if catalog.holds(slot) {
-      catalog.is_on_its_side(slot, turn, group.start())
-        and catalog.is_on_its_side(slot, turn + group_size, group.end())
+      catalog.is_on_its_side(slot, turn, catalog.groups[index].end())
     }
   } by {
+    turn_is_listed(catalog, top, slot)
     entry_is_in_group(catalog, top, slot)
-    own = catalog.turn_of(slot) / group_size
-    if own != position {
-      positions_are_in_order(catalog, top, min(own, position), max(own, position))
-    }
-  }
-
-  prove reached <= group.start() by {
-    group_is_inside(catalog, top, index)
-    entry_has_slot(catalog, top, index, 0)
+    groups_are_apart(catalog, top, slot / group_size, index)
   }
 }
 
-proof fn empty_slots_are_skipped(catalog: Catalog, top: Int, turn: Size, next: Int, reached: Int) {
+proof fn holes_are_skipped(catalog: Catalog, top: Int, turn: Size, position: Int, reached: Int) {
+  require catalog.is_consistent(top), catalog.divides(turn, reached)
+  require catalog.order.has_none_in(turn / group_size, position)
+
+  spec later = max(turn, position * group_size)
+  claim catalog.divides(later, reached)
+
+  prove every slot: Size {
+    if catalog.holds(slot) { catalog.is_on_its_side(slot, later, reached) }
+  } by {
+    turn_is_listed(catalog, top, slot)
+  }
+}
+
+proof fn walk_ends(catalog: Catalog, top: Int, turn: Size, reached: Int) {
+  require catalog.is_consistent(top), catalog.divides(turn, reached)
+  require catalog.order.has_none_in(turn / group_size, catalog.order.end())
+  claim catalog.is_clear(reached, memory.max_capacity)
+
+  prove every slot: Size {
+    if catalog.holds(slot) { catalog.entry(slot).end() <= reached }
+  } by {
+    turn_is_listed(catalog, top, slot)
+  }
+}
+
+proof fn empty_slots_are_skipped(
+  catalog: Catalog,
+  top: Int,
+  turn: Size,
+  index: Int,
+  next: Int,
+  reached: Int,
+) {
   require catalog.is_consistent(top),
     catalog.divides(turn, reached),
     turn % group_size <= next <= group_size
-  require catalog.order.indexes.get(turn / group_size) is some(index)
-    and catalog.groups.get(index) is some(group)
-    and every k in turn % group_size..next { not has_bit(group.live, k) }
+  require catalog.is_used(index), catalog.order.position(index) == turn / group_size
+  require every k in turn % group_size..next { not has_bit(catalog.groups[index].live, k) }
 
   spec later = turn + next - turn % group_size
   claim catalog.divides(later, reached)
+
+  prove every slot: Size {
+    if catalog.holds(slot) { catalog.is_on_its_side(slot, later, reached) }
+  } by {
+    turn_is_listed(catalog, top, slot)
+    groups_are_apart(catalog, top, slot / group_size, index)
+  }
 }
 
 pub proof fn block_is_inside(catalog: Catalog, top: Int, block: Block) {
   require catalog.is_consistent(top), catalog.has_block(block)
   claim block.size > 0
     and block.end() <= top <= memory.max_capacity
-    and 0 < block.count <= group_size
+    and 0 < block.count <= block.size * group_size
   claim block.address % word_size == 0 and block.size % word_size == 0
   claim block.is_run or block.count == 1
 
   if block.is_run {
     group_is_inside(catalog, top, block.slot / group_size)
+    group_is_inside(catalog, top, block.last_group)
   } else {
     entry_is_inside(catalog, top, block.slot)
   }
@@ -154,14 +184,14 @@ pub proof fn block_splits_no_entry(catalog: Catalog, top: Int, block: Block, slo
 
   spec entry = catalog.entry(slot)
   claim block.covers(entry)
-    == if block.is_run { slot / group_size == block.slot / group_size } else { slot == block.slot }
+    == if block.is_run { catalog.is_in_run(block, slot / group_size) } else { slot == block.slot }
 
   claim if entry.address < block.address { entry.end() <= block.address }
   claim if entry.address < block.end() { entry.end() <= block.end() }
 
   if block.is_run {
     entry_is_in_group(catalog, top, slot)
-    groups_are_apart(catalog, top, slot / group_size, block.slot / group_size)
+    run_splits_no_group(catalog, top, block, slot / group_size)
   } else {
     entries_are_apart(catalog, top, slot, block.slot)
   }
@@ -169,6 +199,7 @@ pub proof fn block_splits_no_entry(catalog: Catalog, top: Int, block: Block, slo
 
 proof fn group_has_no_links(catalog: Catalog, top: Int, block: Block) {
   require catalog.is_consistent(top), catalog.has_block(block), block.is_run
+  require block.last_group == block.slot / group_size
   require catalog.groups.get(block.slot / group_size) is some(group)
     and every entry in group.entries(catalog.members) { entry.link_count == 0 }
 
@@ -180,28 +211,9 @@ proof fn group_has_no_links(catalog: Catalog, top: Int, block: Block) {
     }
   } by {
     block_splits_no_entry(catalog, top, block, slot)
+    entry_is_in_group(catalog, top, slot)
+    groups_are_apart(catalog, top, slot / group_size, block.last_group)
   }
-}
-
-// The slot of the array that has `n` others before it in a whole group.
-pub spec fn Catalog.slot_in(self, block: Block, n: Int) -> Int {
-  @slot_at(block.slot / group_size, n)
-}
-
-pub proof fn group_is_a_run(catalog: Catalog, top: Int, block: Block, n: Int) {
-  require catalog.is_consistent(top), catalog.has_block(block), block.is_run, 0 <= n < block.count
-
-  spec entry = catalog.entry(catalog.slot_in(block, n))
-  claim catalog.holds(catalog.slot_in(block, n)) and entry.space() <= max_member_footprint
-  claim entry.address
-    == if n == 0 { block.address } else { catalog.entry(catalog.slot_in(block, n - 1)).end() }
-  claim block.address <= entry.address and if n == block.count - 1 { entry.end() == block.end() }
-
-  index = block.slot / group_size
-  group = catalog.groups[index]
-  group_is_inside(catalog, top, index)
-  prove have_no_gaps(group.entries(catalog.members), block.address, block.end())
-  entry_has_slot(catalog, top, index, n)
 }
 
 proof fn only_the_last_passes_top(catalog: Catalog, top: Int, block: Block, address: Int) {
@@ -216,8 +228,11 @@ proof fn only_the_last_passes_top(catalog: Catalog, top: Int, block: Block, addr
 proof fn moved_object_fits(before: Catalog, after: Catalog, top: Int, block: Block, address: Int) {
   require before.is_consistent(top), before.has_block(block), not block.is_run
   require has_set(before, after, block.slot, Entry { ..before.entry(block.slot), address })
+  require has_kept_other_groups(before, after, block.slot / group_size)
   claim has_moved_block(before, after, block, address)
+    and has_groups_below(before, after, block.address)
 
+  entry_is_in_group(before, top, block.slot)
   prove every slot: Size {
     if before.holds(slot) {
       after.entry(slot) == block.carried(before.entry(slot), address)
@@ -227,51 +242,10 @@ proof fn moved_object_fits(before: Catalog, after: Catalog, top: Int, block: Blo
   }
 }
 
-proof fn moved_members_are_sound(was: Members, now: Members, count: Int, all: [Member]) {
-  require was.is_sound(was.entries(count, all)), was.first + count <= all.size, not was.is_padded
-  require now == Members { ..was, address: now.address }, now.address % word_size == 0
-
-  spec (entries, moved) = (was.entries(count, all), now.entries(count, all))
-  claim every n, entry in moved {
-    entry == Entry { ..entries[n], address: entries[n].address - was.address + now.address }
-  }
-
-  claim now.is_sound(moved)
-
-  prove are_laid_out(moved, now.address, now.address + now.extent)
-}
-
-proof fn moved_group_fits(
-  before: Catalog,
-  after: Catalog,
-  top: Int,
-  block: Block,
-  address: ByteCount,
-) {
-  spec index = block.slot / group_size
-
-  require before.is_consistent(top), before.can_move(block, address), block.is_run
-  require has_changed_one_group(before, after, index)
-
-  spec (was, group) = (before.groups[index], after.groups[index])
-
-  require was.contents is :small(members)
-    and group.contents == :small(Members { ..members, address })
-
-  claim after.is_consistent(top_after(top, block.end(), address + block.size))
-  claim has_moved_block(before, after, block, address)
-
-  group_is_inside(before, top, index)
-  :small(earlier) = was.contents else never
-  moved_members_are_sound(earlier, Members { ..earlier, address }, was.count(), before.members)
-  changed_group_fits(before, after, top, index)
-  handles_are_kept(before, after, index)
-  prove every slot: Size {
-    if before.holds(slot) {
-      after.entry(slot) == block.carried(before.entry(slot), address)
-    }
-  } by {
-    block_splits_no_entry(before, top, block, slot)
+// The groups that end by `limit` are where they were.
+spec fn has_groups_below(before: Catalog, after: Catalog, limit: Int) -> Bool {
+  after.groups.size == before.groups.size and every index, group in before.groups {
+    if group.live != 0 and group.end() <= limit { after.groups[index].lies_as(group) }
   }
 }
 
@@ -284,11 +258,15 @@ proof fn lower_blocks_are_kept(
 ) {
   require before.is_consistent(top), before.has_block(block)
   require has_moved_block(before, after, block, address)
-  require has_kept_other_groups(before, after, block.slot / group_size)
+  require has_groups_below(before, after, block.address)
   claim has_blocks_below(before, after, block.address)
 
-  prove before.groups[block.slot / group_size].end() > block.address by {
-    block_is_inside(before, top, block)
-    if not block.is_run { entry_is_in_group(before, top, block.slot) }
+  prove every lower: Block {
+    if before.has_block(lower) and lower.end() <= block.address { after.has_block(lower) }
+  } by {
+    if lower.is_run {
+      groups_are_apart(before, top, lower.slot / group_size, lower.last_group)
+      run_splits_no_group(before, top, lower, lower.slot / group_size)
+    }
   }
 }

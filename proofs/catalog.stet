@@ -123,6 +123,7 @@ pub spec fn Group.is_sound(self, entries: [Entry]) -> Bool {
   match @contents {
     :large(_) => @live == 1 and are_laid_out(entries, @start(), @end())
     :small(members) => members.is_sound(entries)
+      and every k in group_size - members.room..group_size { not has_bit(@live, k) }
     :wide(objects) => objects.size == @count() and are_laid_out(entries, @start(), @end())
   }
 }
@@ -133,15 +134,24 @@ pub spec fn has_no_repeats(indexes: [Size]) -> Bool {
   }
 }
 
-// A group is in `order` if it has any arrays, and otherwise in `vacant_groups` unless it's retired.
+// A group is in `order` if it has any arrays, and otherwise at most once in the other two lists.
 pub spec fn Catalog.lists_each_group_once(self) -> Bool {
   opaque
-  lists_each_once(@groups, @order.indexes, @vacant_groups)
+  lists_each_once(@groups, @order.indexes, @vacant_groups, @retired_groups)
 }
 
-pub spec fn lists_each_once(groups: [Group], order: [Size], vacant: [Size]) -> Bool {
+pub spec fn lists_each_once(
+  groups: [Group],
+  order: [Size],
+  vacant: [Size],
+  retired: [Size],
+) -> Bool {
   has_no_repeats(order)
     and has_no_repeats(vacant)
+    and has_no_repeats(retired)
+    and (every index in retired {
+      index < groups.size and groups[index].live == 0 and not vacant.has(index)
+    })
     and (every index in order { index < groups.size and groups[index].live != 0 })
     and (every index in vacant { index < groups.size and groups[index].live == 0 })
     and every index, group in groups {
@@ -299,15 +309,139 @@ pub proof fn group_is_inside(catalog: Catalog, top: Int, index: Int) {
   )
 }
 
+pub spec fn Catalog.is_used(self, index: Int) -> Bool {
+  0 <= index < @groups.size and @groups[index].live != 0
+}
+
+spec fn Catalog.precedes(self, a: Int, b: Int) -> Bool { @order.position(a) < @order.position(b) }
+
+// It's the first group from the position `start` on.
+spec fn Catalog.is_next(self, start: Int, index: Int) -> Bool {
+  @is_used(index)
+    and start <= @order.position(index)
+    and @order.has_none_in(start, @order.position(index))
+}
+
+pub proof fn group_is_listed(catalog: Catalog, top: Int, index: Size) {
+  require catalog.is_consistent(top), catalog.is_used(index) or catalog.order.indexes.has(index)
+
+  spec position = catalog.order.position(index)
+  claim catalog.is_used(index) and catalog.order.has_at(position, index)
+  claim 0
+    <= catalog.groups[index].start()
+    < catalog.groups[index].end()
+    <= top
+    <= memory.max_capacity
+  claim every other, group in catalog.groups {
+    if group.live != 0 {
+      catalog.order.indexes.has(other)
+        and (other == index or catalog.order.position(other) != position)
+    }
+  }
+
+  unfold catalog.lists_each_group_once()
+  positions_rise(catalog.order)
+  group_is_inside(catalog, top, index)
+}
+
 proof fn groups_are_apart(catalog: Catalog, top: Int, a: Int, b: Int) {
   spec groups = catalog.groups
 
-  require catalog.is_consistent(top), 0 <= a < groups.size, 0 <= b < groups.size
-  require groups[a].live != 0, groups[b].live != 0
+  require catalog.is_consistent(top), catalog.is_used(a), catalog.is_used(b)
 
-  claim a == b or groups[a].is_before(groups[b]) or groups[b].is_before(groups[a])
+  claim a == b or catalog.precedes(a, b) or catalog.precedes(b, a)
+  claim catalog.has_in_order(a, b) and catalog.has_in_order(b, a)
 
+  unfold catalog.lists_each_group_once()
+  positions_rise(catalog.order)
   order_is_transitive(groups, catalog.order.indexes, catalog.order.size, catalog.members.size, top)
+}
+
+spec fn Catalog.has_in_order(self, a: Int, b: Int) -> Bool {
+  if @is_used(a) and @is_used(b) and @precedes(a, b) { @groups[a].is_before(@groups[b]) }
+}
+
+spec fn Catalog.is_sorted(self) -> Bool {
+  opaque
+  every a in 0..@groups.size {
+    every b in 0..@groups.size { @has_in_order(a, b) }
+  }
+}
+
+spec fn Catalog.has_sound_group(self, index: Int) -> Bool {
+  @groups.get(index) is some(group)
+    and group.is_sound(group.entries(@members))
+    and group.end() <= memory.max_capacity
+    and group.has_members_in(0, @members.size)
+}
+
+spec fn Catalog.has_sound_groups(self) -> Bool {
+  every index, group in @groups {
+    0 < group.serial <= @last_serial and (group.live == 0 or @has_sound_group(index))
+  }
+}
+
+// These two lemmas let a proof about a change go one group, or one pair of groups, at a time.
+proof fn consistent_is_sorted(catalog: Catalog, top: Int) {
+  require catalog.is_consistent(top)
+  claim catalog.has_sound_groups() and catalog.is_sorted()
+
+  prove every index, group in catalog.groups {
+    if group.live != 0 { catalog.has_sound_group(index) }
+  } by {
+    group_is_inside(catalog, top, index)
+  }
+
+  prove every a in 0..catalog.groups.size {
+    every b in 0..catalog.groups.size { catalog.has_in_order(a, b) }
+  } by {
+    if catalog.is_used(a) and catalog.is_used(b) { groups_are_apart(catalog, top, a, b) }
+  }
+}
+
+proof fn sorted_is_consistent(catalog: Catalog) {
+  require catalog.lists_each_group_once(), catalog.has_sound_groups(), catalog.is_sorted()
+  claim catalog.is_consistent(catalog.top())
+
+  (groups, indexes) = (catalog.groups, catalog.order.indexes)
+  unfold catalog.lists_each_group_once()
+  prove every j in 0..indexes.size {
+    every i in 0..j { groups[indexes[i]].is_before(groups[indexes[j]]) }
+  } by {
+    positions_rise(catalog.order)
+    prove catalog.has_in_order(indexes[i], indexes[j])
+  }
+
+  pairs_give_order(groups, indexes, indexes.size, catalog.members.size, memory.max_capacity)
+  prove catalog.top() % word_size == 0 by {
+    if indexes.last() is some(last) {
+      entries = groups[last].entries(catalog.members)
+      unfold groups[last].is_sound(entries)
+      prove if entries.last() is some(entry) { entry.end() % word_size == 0 }
+    }
+  }
+}
+
+// The converse of `order_is_transitive`.
+proof fn pairs_give_order(groups: [Group], order: [Size], count: Int, member_count: Int, top: Int) {
+  require 0 <= count <= order.size, 0 <= member_count, 0 <= top
+  require every i in 0..count {
+    order[i] < groups.size
+      and groups[order[i]].end() <= top
+      and groups[order[i]].has_members_in(0, member_count)
+  }
+
+  require every j in 0..count {
+    every i in 0..j { groups[order[i]].is_before(groups[order[j]]) }
+  }
+
+  decreases count
+  claim are_in_order(groups, order, count, member_count, top)
+
+  if count > 0 {
+    last = groups[order[count - 1]]
+    pairs_give_order(groups, order, count - 1, last.members_before(member_count), last.start())
+  }
 }
 
 pub spec fn Catalog.can_look_up(self, slot: Int) -> Bool {
@@ -322,6 +456,7 @@ pub proof fn entry_is_inside(catalog: Catalog, top: Int, slot: Int) {
   require catalog.is_consistent(top), catalog.holds(slot)
   claim catalog.can_look_up(slot) and catalog.entry(slot).is_within(0, top)
   claim 0 <= slot and not catalog.is_unused(slot, catalog.serial_of(slot))
+  claim not catalog.is_open(slot)
 
   group_is_inside(catalog, top, slot / group_size)
   bit_sets.count_grows(catalog.groups[slot / group_size].live, slot % group_size, group_size)
@@ -405,6 +540,20 @@ pub proof fn entry_has_space(catalog: Catalog, top: Int, slot: Int) {
   }
 }
 
+// The slot of the array that starts at an address, if one does.
+pub spec fn Catalog.slot_of(self, address: Int) -> Int {
+  opaque
+  @slot_starting_at(address, @groups.size * group_size) else 0
+}
+
+pub proof fn space_has_entry(catalog: Catalog, address: Int) {
+  require catalog.space_at(address) > 0
+
+  spec entry = catalog.entry(catalog.slot_of(address))
+  claim catalog.holds(catalog.slot_of(address))
+  claim entry.address == address and entry.space() == catalog.space_at(address)
+}
+
 proof fn ranks_differ(catalog: Catalog, a: Int, b: Int) {
   require catalog.holds(a), catalog.holds(b), a / group_size == b / group_size
 
@@ -477,68 +626,99 @@ proof fn new_member_fits(before: Catalog, after: Catalog, index: Size, added: En
   require before.is_consistent(added.address),
     added.end() <= memory.max_capacity,
     added.written == 0
-  require added.space() <= max_member_footprint
-  require before.order.indexes.last() == index,
-    index < before.groups.size,
-    index < after.groups.size
-  require after.order == before.order, after.vacant_groups == before.vacant_groups
-  require after.last_serial == before.last_serial
+  require added.space() <= max_member_footprint, before.order.last() == index
+  require has_changed_one_group(before, after, index)
 
-  spec was = before.groups[index]
-  spec group = after.groups[index]
-  spec count = group_size - was.room()
+  spec (was, group) = (before.groups[index], after.groups[index])
+  spec used = group_size - was.room()
 
-  require after.groups == before.groups.with_item_at(index, group), group.serial == was.serial
-  require group.live == was.live | (u64(1) <<% count)
-  require before.members.is_prefix_of(after.members), after.members.size == before.members.size + 1
+  require used < group_size, group.live == was.live | (u64(1) <<% used)
   require was.contents is :small(earlier)
     and group.contents is :small(members)
-    and members == Members { ..earlier, extent: members.extent }
+    and members == Members { ..earlier, extent: members.extent, room: members.room }
+    and members.room == earlier.room - 1
     and group.end() == added.end()
-    and after.members[before.members.size].entry(members.address) == added
+    and after.members.size == members.first + was.count() + 1
+    and after.members[after.members.size - 1].entry(members.address) == added
+    and after.members[..after.members.size - 1].is_prefix_of(before.members)
 
   claim after.is_consistent(added.end())
-  claim has_added(before, after, index * group_size + count, added)
+  claim has_added(before, after, index * group_size + used, added)
 
-  unfold before.is_consistent(added.address)
-
-  bit_sets.count_of_first(was.live, count, group_size)
-  bit_sets.count_of_first(group.live, count + 1, group_size)
-  prove was.count() == count and group.count() == count + 1 and group.live != 0
-  first = before.members.size - count
+  top = added.address
+  group_is_inside(before, top, index)
   entries = was.entries(before.members)
+  unfold was.is_sound(entries)
+  prove every k in 0..group_size {
+    has_bit(group.live, k) == (k == used or has_bit(was.live, k))
+  }
+
+  bit_sets.count_without(group.live, was.live, used, group_size)
+  bit_sets.count_skips_gap(was.live, used, group_size)
+  prove group.count() == was.count() + 1 and group.live != 0
   prove group.entries(after.members) == entries + [added]
   prove group.is_sound(entries + [added]) by {
-    unfold was.is_sound(entries)
-    prove have_no_gaps(entries + [added], group.start(), group.end())
+    prove if have_no_gaps(entries, was.start(), was.end()) {
+      have_no_gaps(entries + [added], group.start(), group.end())
+    }
   }
 
-  more_members_keep_entries(before, added.address, after.members)
-  other_slots_are_kept(before, after, index)
-  lists_are_kept(before, after)
-  prove every i in 0..before.order.size - 1 {
-    before.order.indexes[i] < before.groups.size and before.order.indexes[i] != index
-  }
-
-  order_is_kept(
-    before.groups,
-    before.order.indexes,
-    after.groups,
-    after.order.indexes,
-    before.order.size - 1,
-    first,
-    was.start(),
-  )
+  longer_group_fits(before, after, top, index)
   prove every slot: Size {
-    if slot / group_size == index and slot % group_size != count {
+    if slot / group_size == index and slot % group_size != used {
       is_same_slot(before, after, slot)
     }
+  } by {
+    if before.holds(slot) { entry_is_in_group(before, top, slot) }
+  }
+
+  prove before.is_open(index * group_size + used)
+  prove every slot: Size {
+    after.serial_of(slot) == before.serial_of(slot)
+      and if after.is_open(slot) { before.is_open(slot) }
   }
 }
 
+// The last group may take more space and more members, since no other has any above it.
+proof fn longer_group_fits(before: Catalog, after: Catalog, top: Int, index: Size) {
+  require before.is_consistent(top), before.order.last() == index
+  require has_changed_one_group(before, after, index),
+    after.is_used(index),
+    after.has_sound_group(index)
+  require before.groups[index].contents is :small(earlier)
+    and after.groups[index].contents is :small(members)
+    and members.first == earlier.first
+    and members.address == earlier.address
+    and every m in 0..members.first { after.members.get(m) == before.members.get(m) }
+
+  claim after.is_consistent(after.groups[index].end())
+  claim every slot: Size {
+    slot / group_size == index or is_same_slot(before, after, slot)
+  }
+
+  consistent_is_sorted(before, top)
+  group_is_inside(before, top, index)
+  :small(members) = after.groups[index].contents else never
+  prove every other, group in before.groups {
+    if other != index and group.live != 0 {
+      before.precedes(other, index)
+        and group.entries(after.members) == group.entries(before.members)
+        and after.has_sound_group(other)
+    }
+  } by {
+    group_is_listed(before, top, other)
+    groups_are_apart(before, top, other, index)
+    entries_are_kept(group, before.members, after.members, 0, members.first)
+  }
+
+  prove after.is_sorted() by { unfold before.is_sorted() }
+  lists_are_kept(before, after)
+  sorted_is_consistent(after)
+  other_slots_are_kept(before, after, index)
+}
+
 proof fn lists_are_kept(before: Catalog, after: Catalog) {
-  require before.lists_each_group_once(), after.groups.size == before.groups.size
-  require after.order == before.order, after.vacant_groups == before.vacant_groups
+  require before.lists_each_group_once(), has_same_lists(before, after)
   require every index, group in after.groups {
     (group.live == 0) == (before.groups[index].live == 0)
   }

@@ -16,6 +16,26 @@ proof fn marks_are_subsets(heap: SampleHeap, roots: [Handle], marks: [u64]) {
   claim are_subsets(marks, heap.arrays)
 }
 
+proof fn marks_are_listed(arrays: Catalog, marks: [u64]) {
+  require arrays.lists_each_group_once(), are_subsets(marks, arrays)
+  claim every index, word in marks { word == 0 or arrays.order.indexes.has(index) }
+  claim every index in arrays.order.indexes {
+    index < marks.size
+      and arrays.order.position(index) < arrays.order.end()
+      and every other in arrays.order.indexes {
+        other == index or arrays.order.position(other) != arrays.order.position(index)
+      }
+  }
+
+  unfold arrays.lists_each_group_once()
+  order.positions_rise(arrays.order)
+  prove every index, word in marks {
+    if arrays.groups[index].live == 0 { word == 0 }
+  } by {
+    bit_sets.small_subsets(word, 0)
+  }
+}
+
 proof fn survivors_are_laid_out(
   arrays: Catalog,
   top: Int,
@@ -93,6 +113,7 @@ spec fn holds_placed(group: Group, all: [Member], goal: Plan, base: Int) -> Bool
   0 <= base <= goal.survivors.size - group.count()
     and group.entries(all) == goal.placed()[base..base + group.count()]
     and group.is_sound(group.entries(all))
+    and group.room() == 0
 }
 
 // A group that's kept takes the next space in memory, and the members from `first` up to `limit`.
@@ -114,31 +135,29 @@ spec fn has_slid(
     and limit == first + if group.contents is :small(_) { group.count() } else { 0 }
 }
 
-// The first `seen` groups have been swept, of which `kept` are left, with `member_count` members.
+// The first `seen` groups have been swept, and those that are left have `member_count` members.
 spec fn is_swept_to(
   before: Catalog,
   marks: [u64],
   goal: Plan,
   now: Catalog,
   seen: Int,
-  kept: Int,
   member_count: Int,
 ) -> Bool {
   opaque
   top = goal.tally(survivors_in(before, marks, seen).size).top
   has_same_shape(before, now)
-    and 0 <= kept <= seen <= now.order.size
+    and 0 <= seen <= before.order.size
     and 0 <= member_count <= now.members.size
     and is_untouched_from(before, now, seen, member_count)
     and is_placed_up_to(before, marks, goal, now, seen, member_count)
-    and is_listed_around_gap(now, kept, seen)
-    and catalog.are_in_order(now.groups, now.order.indexes, kept, member_count, top)
-    and catalog.end_of_groups(now.groups, now.order.indexes, kept) == top
+    and is_listed_so_far(before, now, seen)
+    and catalog.are_in_order(now.groups, now.order.indexes, now.order.size, member_count, top)
+    and catalog.end_of_groups(now.groups, now.order.indexes, now.order.size) == top
 }
 
 spec fn has_same_shape(before: Catalog, now: Catalog) -> Bool {
   now.groups.size == before.groups.size
-    and now.order.size == before.order.size
     and now.members.size == before.members.size
     and now.last_serial == before.last_serial
     and every index, group in now.groups {
@@ -151,8 +170,7 @@ spec fn is_untouched_from(before: Catalog, now: Catalog, seen: Int, member_count
   opaque
   (every i, index in before.order.indexes {
     i < seen
-      or (now.order.indexes.get(i) == index
-        and before.groups.get(index) is some(group)
+      or (before.groups.get(index) is some(group)
         and now.groups.get(index) == group
         and group.has_members_in(member_count, before.members.size))
   }) and every m, member in now.members { m < member_count or before.members.get(m) == member }
@@ -187,22 +205,25 @@ spec fn is_group_placed(
         and holds_placed(group, now.members, goal, survivors_in(before, marks, i).size)))
 }
 
-// The entries of `order` from `kept` up to `seen` are stale, and the rest are right.
-spec fn is_listed_around_gap(now: Catalog, kept: Int, seen: Int) -> Bool {
+// The groups in use are those in the new order, and those from `seen` on in the old one.
+spec fn is_listed_so_far(before: Catalog, now: Catalog, seen: Int) -> Bool {
   opaque
-  0 <= kept <= seen <= now.order.size
+  0 <= seen <= before.order.size
     and catalog.lists_each_once(
       now.groups,
-      now.order.indexes[..kept] + now.order.indexes[seen..],
+      now.order.indexes + before.order.indexes[seen..],
       now.vacant_groups,
+      now.retired_groups,
     )
 }
 
-proof fn sweeping_starts(arrays: Catalog, top: Int, marks: [u64], goal: Plan) {
-  require arrays.is_consistent(top)
-  claim is_swept_to(arrays, marks, goal, arrays, 0, 0, 0)
+proof fn sweeping_starts(arrays: Catalog, top: Int, marks: [u64], goal: Plan, now: Catalog) {
+  require arrays.is_consistent(top),
+    now == Catalog { ..arrays, order: now.order },
+    now.order.size == 0
+  claim is_swept_to(arrays, marks, goal, now, 0, 0)
 
-  prove is_untouched_from(arrays, arrays, 0, 0) by {
+  prove is_untouched_from(arrays, now, 0, 0) by {
     catalog.order_is_transitive(
       arrays.groups, arrays.order.indexes, arrays.order.size, arrays.members.size, top,
     )
@@ -216,20 +237,27 @@ proof fn next_group(
   goal: Plan,
   now: Catalog,
   seen: Int,
-  kept: Int,
   member_count: Int,
 ) {
   require is_plan_of(goal, before, top, marks), 0 <= seen < before.order.size
-  require is_swept_to(before, marks, goal, now, seen, kept, member_count)
+  require is_swept_to(before, marks, goal, now, seen, member_count)
 
   spec index = before.order.indexes[seen]
   spec base = survivors_in(before, marks, seen).size
-  claim now.order.indexes.get(seen) == index
+  claim not now.order.indexes.has(index)
     and index < now.groups.size
     and now.groups.size == marks.size
   claim now.groups[index] == before.groups[index] and before.groups[index].live != 0
   claim survivors_in(before, marks, seen + 1).size == base + count_below(marks[index], group_size)
   claim is_next_group(now.groups[index], now.members, marks[index], goal, base, member_count)
+
+  prove not now.order.indexes.has(index) by {
+    unfold is_listed_so_far(before, now, seen)
+    listed = now.order.indexes + before.order.indexes[seen..]
+    prove every i, other in now.order.indexes {
+      listed[i] == other and listed[now.order.size] == index and other != index
+    }
+  }
 
   (group, mark) = (before.groups[index], marks[index])
   catalog.group_is_inside(before, top, index)
@@ -242,30 +270,43 @@ proof fn next_group(
   }
 }
 
-// One pass of the loop has swept the group at `order[seen]`, and listed it as kept or as vacant.
-spec fn has_relisted(earlier: Catalog, now: Catalog, seen: Int, kept: Int) -> Bool {
-  0 <= kept <= seen
-    and earlier.order.indexes.get(seen) is some(index)
-    and index < earlier.groups.size
+// One pass of the loop has swept the group at `index`, and listed it as kept or as vacant.
+spec fn has_relisted(earlier: Catalog, now: Catalog, index: Size) -> Bool {
+  index < earlier.groups.size
     and now.groups.get(index) is some(group)
     and now.groups == earlier.groups.with_item_at(index, group)
+    and now.retired_groups == earlier.retired_groups
     and if group.live == 0 {
       now.order.indexes == earlier.order.indexes
         and now.vacant_groups == earlier.vacant_groups + [index]
     } else {
-      now.order.indexes == earlier.order.indexes.with_item_at(kept, index)
+      now.order.indexes == earlier.order.indexes + [index]
         and now.vacant_groups == earlier.vacant_groups
     }
 }
 
-proof fn gap_moves_up(earlier: Catalog, now: Catalog, seen: Int, kept: Int) {
-  require is_listed_around_gap(earlier, kept, seen), has_relisted(earlier, now, seen, kept)
+proof fn listing_advances(before: Catalog, earlier: Catalog, now: Catalog, seen: Int) {
+  require is_listed_so_far(before, earlier, seen), 0 <= seen < before.order.size
+  require has_relisted(earlier, now, before.order.indexes[seen])
+  claim is_listed_so_far(before, now, seen + 1)
+  claim every index in earlier.order.indexes { index < earlier.groups.size }
 
-  spec index = earlier.order.indexes[seen]
-  spec now_kept = kept + Int(now.groups[index].live != 0)
-  claim is_listed_around_gap(now, now_kept, seen + 1)
-  claim every i in 0..kept {
-    earlier.order.indexes[i] != index and earlier.order.indexes[i] < earlier.groups.size
+  unfold is_listed_so_far(before, earlier, seen)
+  had = earlier.order.indexes + before.order.indexes[seen..]
+  listed = now.order.indexes + before.order.indexes[seen + 1..]
+  (kept, index) = (earlier.order.size, before.order.indexes[seen])
+  prove had[kept] == index
+  prove every i, other in earlier.order.indexes { had[i] == other and other < earlier.groups.size }
+  if now.groups[index].live == 0 {
+    prove every i, other in listed {
+      other == had[if i < kept { i } else { i + 1 }]
+    }
+
+    prove every i, other in had {
+      i == kept or other == listed[if i < kept { i } else { i - 1 }]
+    }
+  } else {
+    prove listed == had
   }
 }
 
@@ -277,15 +318,15 @@ proof fn group_is_swept(
   earlier: Catalog,
   now: Catalog,
   seen: Int,
-  kept: Int,
   first: Int,
   limit: Int,
 ) {
   require is_plan_of(goal, before, top, marks), 0 <= seen < before.order.size
-  require is_swept_to(before, marks, goal, earlier, seen, kept, first)
-  require has_relisted(earlier, now, seen, kept), now.last_serial == earlier.last_serial
+  require is_swept_to(before, marks, goal, earlier, seen, first)
+  require has_relisted(earlier, now, before.order.indexes[seen]),
+    now.last_serial == earlier.last_serial
 
-  spec index = earlier.order.indexes[seen]
+  spec index = before.order.indexes[seen]
   spec was = earlier.groups[index]
   spec group = now.groups[index]
   spec base = survivors_in(before, marks, seen).size
@@ -294,10 +335,9 @@ proof fn group_is_swept(
   require is_same_outside(earlier.members, now.members, first, limit - first)
   require has_slid(was, group, now.members, goal, base, first, limit)
 
-  spec now_kept = kept + Int(group.live != 0)
-  claim is_swept_to(before, marks, goal, now, seen + 1, now_kept, limit)
+  claim is_swept_to(before, marks, goal, now, seen + 1, limit)
 
-  next_group(before, top, marks, goal, earlier, seen, kept, first)
+  next_group(before, top, marks, goal, earlier, seen, first)
   bit_sets.count_of_rest(was.live, group.live, group_size)
   prove first <= limit <= now.members.size and is_untouched_from(before, now, seen + 1, limit) by {
     catalog.order_is_transitive(
@@ -312,10 +352,11 @@ proof fn group_is_swept(
     }
   }
 
-  gap_moves_up(earlier, now, seen, kept)
+  listing_advances(before, earlier, now, seen)
   start = if group.live == 0 { goal.tally(base).top } else { group.start() }
   catalog.order_is_kept(
-    earlier.groups, earlier.order.indexes, now.groups, now.order.indexes, kept, first, start,
+    earlier.groups, earlier.order.indexes, now.groups, now.order.indexes, earlier.order.size, first,
+    start,
   )
 }
 
@@ -336,16 +377,13 @@ proof fn sweeping_ends(
   goal: Plan,
   swept: Catalog,
   after: Catalog,
-  kept: Int,
   member_count: Int,
 ) {
   spec seen = before.order.size
 
-  require is_plan_of(goal, before, top, marks), 0 <= kept, 0 <= member_count
-  require is_swept_to(before, marks, goal, swept, seen, kept, member_count)
-  require after
-    == Catalog { ..swept, order: after.order, members: after.members, dropped_members: 0 }
-  require after.order.indexes == swept.order.indexes[..min(kept, swept.order.size)]
+  require is_plan_of(goal, before, top, marks), 0 <= member_count
+  require is_swept_to(before, marks, goal, swept, seen, member_count)
+  require after == Catalog { ..swept, members: after.members, dropped_members: 0 }
   require after.members == swept.members[..min(member_count, swept.members.size)]
 
   spec end = goal.tally(goal.survivors.size).top
@@ -353,7 +391,9 @@ proof fn sweeping_ends(
   claim holds_just_marked(before, marks, after) and are_at_planned_places(before, after, goal)
 
   prove every index, group in after.groups {
-    group.live == marks[index] and (group.live == 0 or group.is_sound(group.entries(after.members)))
+    group.live == marks[index]
+      and group.room() == 0
+      and (group.live == 0 or group.is_sound(group.entries(after.members)))
   } by {
     group_has_been_swept(before, top, marks, goal, swept, after.members, index)
   }
@@ -362,7 +402,8 @@ proof fn sweeping_ends(
     plan_is_laid_out(before, top, marks, goal)
     planner.plan_ends_below(goal, top)
     catalog.order_is_kept(
-      swept.groups, swept.order.indexes, after.groups, after.order.indexes, kept, member_count, end,
+      swept.groups, swept.order.indexes, after.groups, after.order.indexes, after.order.size,
+      member_count, end,
     )
   }
 
@@ -497,6 +538,12 @@ proof fn survivors_read_the_same(
   require after.id == before.id, not before.targets.may_be_freed
   claim every array: Handle {
     after.has(array) == (before.has(array) and before.is_reachable(roots, array.slot))
+  }
+
+  claim every array: Handle {
+    if before.has(array) and not after.has(array) { after.has_freed(array) }
+  } by {
+    catalog.entry_is_inside(before.arrays, before.memory.top, array.slot)
   }
 
   claim every array: Handle {

@@ -100,31 +100,31 @@ pub spec fn Push.never_remaps_small(self) -> Bool {
   planner.is_never_cheaper(@policy, @page_size, catalog.max_member_footprint)
 }
 
-proof fn run_is_pushed(push: Push, top: Int, block: Block, n: Int) {
-  require push.arrays.is_consistent(top), push.arrays.has_block(block), block.is_run
-  require push.never_remaps_small(), push.is_in_the_way(block.address), 0 <= n < block.count
-  decreases n
+proof fn run_is_pushed(push: Push, top: Int, start: Int, count: Int, end: Int) {
+  require push.arrays.is_consistent(top), push.arrays.run_end(start, count) == end, count > 0
+  require push.never_remaps_small(), push.is_in_the_way(start)
+  decreases count
 
-  spec earlier = push.tally(block.address)
-  spec slot = push.arrays.slot_in(block, n)
-  spec entry = push.arrays.entry(slot)
-  claim push.tally(entry.end()) == earlier.with_copied(entry.end() - block.address, n + 1)
-  claim push.shifts(block.address, entry.end(), earlier.top - block.address)
+  spec earlier = push.tally(start)
+  claim push.tally(end) == earlier.with_copied(end - start, count)
+  claim push.shifts(start, end, earlier.top - start)
 
-  if n > 0 { run_is_pushed(push, top, block, n - 1) }
-  catalog.group_is_a_run(push.arrays, top, block, n)
+  address = push.arrays.run_end(start, count - 1) else never
+  if count > 1 { run_is_pushed(push, top, start, count - 1, address) }
+  catalog.space_has_entry(push.arrays, address)
+  slot = push.arrays.slot_of(address)
   entry_is_pushed(push, top, slot)
-  prove push.tally(entry.end()) == push.tally(entry.address).with_copied(entry.space(), 1) by {
+  prove push.tally(end) == push.tally(address).with_copied(end - address, 1) by {
     planner.small_push_is_a_copy(
-      push.tally(entry.address),
+      push.tally(address),
       push.page_size,
       push.policy,
-      entry.address,
-      entry.space(),
+      address,
+      end - address,
     )
   }
 
-  entry_is_shifted(push, top, slot, block.address, earlier.top - block.address)
+  entry_is_shifted(push, top, slot, start, earlier.top - start)
 }
 
 // So pushing a block as one is just what the rule does to each of its arrays.
@@ -132,7 +132,9 @@ pub proof fn block_is_pushed(push: Push, top: Int, block: Block) {
   require push.arrays.is_consistent(top),
     push.arrays.has_block(block),
     push.is_in_the_way(block.address)
-  require not block.is_run or push.never_remaps_small()
+  require if block.is_run {
+    push.never_remaps_small() and push.arrays.run_end(block.address, block.count) == block.end()
+  }
 
   spec (earlier, next) = (push.tally(block.address), push.tally(block.end()))
   claim next
@@ -148,8 +150,7 @@ pub proof fn block_is_pushed(push: Push, top: Int, block: Block) {
   catalog.block_is_inside(push.arrays, top, block)
   tally_grows(push, block.end(), memory.max_capacity)
   if block.is_run {
-    catalog.group_is_a_run(push.arrays, top, block, block.count - 1)
-    run_is_pushed(push, top, block, block.count - 1)
+    run_is_pushed(push, top, block.address, block.count, block.end())
   } else {
     unfold push.arrays.has_block(block)
     entry_is_pushed(push, top, block.slot)

@@ -1,110 +1,51 @@
-// Why the catalog stays consistent when an array is taken out, or unused members are dropped.
+// Why the catalog stays consistent when an array is taken out.
 
 part of catalog
 
-// Only the group at `index` has changed, and which lists it's in. It wasn't small, and is now wide.
-spec fn has_shrunk_one_group(before: Catalog, after: Catalog, index: Int) -> Bool {
-  0 <= index < before.groups.size
+spec fn has_emptied_group(before: Catalog, after: Catalog, index: Size, retires: Bool) -> Bool {
+  before.is_used(index)
     and after.groups.size == before.groups.size
     and after.members == before.members
     and after.last_serial == before.last_serial
     and after.groups[index].serial == before.groups[index].serial
-    and before.groups[index].contents is not :small(_)
-    and after.groups[index].contents is :wide(_)
-    and every other, group in after.groups { other == index or group == before.groups[other] }
-}
-
-proof fn shrunk_group_fits(before: Catalog, after: Catalog, top: Int, index: Int) {
-  require before.is_consistent(top), has_shrunk_one_group(before, after, index)
-  require after.lists_each_group_once(), after.top() <= top
-  require are_in_order(
-    after.groups,
-    after.order.indexes,
-    after.order.size,
-    after.members.size,
-    after.top(),
-  )
-  require before.order.indexes.last() == index
-    or after.order.indexes.last() == before.order.indexes.last()
-
-  spec group = after.groups[index]
-
-  require group.live == 0 or group.is_sound(group.entries(after.members))
-
-  claim after.is_consistent(after.top())
-
-  prove after.top() % word_size == 0 by {
-    if after.order.indexes.last() is some(last) {
-      if last != index { group_is_inside(before, top, last) }
+    and after.groups[index].live == 0
+    and (every other, group in after.groups { other == index or group == before.groups[other] })
+    and after.order.has_lost(before.order, index)
+    and if retires {
+      after.vacant_groups == before.vacant_groups
+        and after.retired_groups == before.retired_groups + [index]
+    } else {
+      after.vacant_groups == before.vacant_groups + [index]
+        and after.retired_groups == before.retired_groups
     }
-  }
 }
 
-// Groups that lie one after another are in order, up to the end of the last.
-proof fn pairs_end_at_top(catalog: Catalog, top: Int) {
-  spec (groups, order) = (catalog.groups, catalog.order.indexes)
-
-  require 0 <= top,
-    every i in 0..order.size {
-      order[i] < groups.size
-        and groups[order[i]].end() <= top
-        and groups[order[i]].has_members_in(0, catalog.members.size)
-    }
-
-  require every j in 0..order.size {
-    every i in 0..j { groups[order[i]].is_before(groups[order[j]]) }
-  }
-
-  claim catalog.top() <= top
-  claim are_in_order(groups, order, order.size, catalog.members.size, catalog.top())
-
-  pairs_give_order(groups, order, order.size, catalog.members.size, top)
-}
-
-proof fn shorter_order_is_listed(before: Catalog, after: Catalog, index: Size, position: Int) {
-  require before.lists_each_group_once(), has_shrunk_one_group(before, after, index)
-  require before.order.indexes.get(position) == index, after.groups[index].live == 0
-  require has_left_out(before.order.indexes, after.order.indexes, position)
-  require after.vacant_groups == before.vacant_groups
-    or after.vacant_groups == before.vacant_groups + [index]
-
+proof fn shorter_order_is_listed(before: Catalog, after: Catalog, index: Size, retires: Bool) {
+  require before.lists_each_group_once(), has_emptied_group(before, after, index, retires)
   claim after.lists_each_group_once() and not before.vacant_groups.has(index)
-  claim every other in after.order.indexes { other != index }
+
+  unfold before.lists_each_group_once()
+  positions_rise(after.order)
 }
 
-spec fn has_left_out(before: [Size], after: [Size], position: Int) -> Bool {
-  after.size == before.size - 1 and every i, index in after {
-    index == before[if i < position { i } else { i + 1 }]
-  }
-}
-
-proof fn emptied_group_fits(
-  before: Catalog,
-  after: Catalog,
-  top: Int,
-  slot: Size,
-  position: Int,
-  retires: Bool,
-) {
+proof fn emptied_group_fits(before: Catalog, after: Catalog, top: Int, slot: Size, retires: Bool) {
   spec index = slot / group_size
 
-  require before.is_consistent(top), has_shrunk_one_group(before, after, index)
-  require before.groups[index].live == bit_of(slot), after.groups[index].live == 0
-  require before.order.indexes.get(position) == index,
-    has_left_out(before.order.indexes, after.order.indexes, position)
-  require after.vacant_groups
-    == if retires { before.vacant_groups } else { before.vacant_groups + [index] }
+  require before.is_consistent(top), has_emptied_group(before, after, index, retires)
+  require before.groups[index].live == bit_of(slot)
 
   claim after.is_consistent(after.top()) and after.top() <= top
   claim has_removed(before, after, slot, retires)
 
-  shorter_order_is_listed(before, after, index, position)
-  prove after.is_consistent(after.top()) and after.top() <= top by {
-    order_is_transitive(
-      before.groups, before.order.indexes, before.order.size, before.members.size, top,
-    )
-    pairs_end_at_top(after, top)
-    shrunk_group_fits(before, after, top, index)
+  shorter_order_is_listed(before, after, index, retires)
+  prove after.is_consistent(after.top()) by {
+    consistent_is_sorted(before, top)
+    prove after.is_sorted() by { unfold before.is_sorted() }
+    sorted_is_consistent(after)
+  }
+
+  prove after.top() <= top by {
+    if after.order.last() is some(last) { group_is_inside(before, top, last) }
   }
 
   prove every other: Size {
@@ -112,58 +53,69 @@ proof fn emptied_group_fits(
       not after.holds(other) and before.holds(other) == (other == slot)
     }
   }
+
+  prove every other: Size {
+    after.is_open(other) == (before.is_open(other) and other / group_size != index)
+  }
 }
 
-proof fn rest_are_laid_out(entries: [Entry], rest: [Entry], n: Int, start: Int, end: Int) {
-  require are_laid_out(entries, start, end), 0 <= n < entries.size, rest.size == entries.size - 1
-  require rest.size > 0,
-    every i, entry in rest {
+spec fn all_but(entries: [Entry], n: Int) -> [Entry] {
+  opaque
+
+  claim if 0 <= n < entries.size {
+    result.size == entries.size - 1 and every i, entry in result {
       entry == entries[if i < n { i } else { i + 1 }]
     }
+  }
 
+  if 0 <= n < entries.size { entries[..n] + entries[n + 1..] } else { entries }
+}
+
+proof fn rest_are_laid_out(entries: [Entry], n: Int, start: Int, end: Int) {
+  require are_laid_out(entries, start, end), 0 <= n < entries.size, entries.size > 1
+
+  spec rest = all_but(entries, n)
   claim are_laid_out(rest, rest[0].address, rest[rest.size - 1].end())
   claim start <= rest[0].address and rest[rest.size - 1].end() <= end
+}
+
+// The group has lost just the array at `position`, and changed no other group's members.
+spec fn has_shrunk(
+  was: Group,
+  had: [Member],
+  group: Group,
+  all: [Member],
+  position: Position,
+) -> Bool {
+  entries = all_but(was.entries(had), count_below(was.live, position))
+  group.serial == was.serial
+    and group.live == was.live & ~bit_of(position)
+    and group.live != 0
+    and group.entries(all) == entries
+    and group.is_sound(entries)
+    and was.start() <= group.start()
+    and group.end() <= was.end()
+    and keeps_to_its_members(was, had, group, all)
 }
 
 proof fn smaller_group_fits(before: Catalog, after: Catalog, top: Int, slot: Size) {
   spec index = slot / group_size
 
-  require before.is_consistent(top), before.holds(slot), has_shrunk_one_group(before, after, index)
-  require after.order == before.order, after.vacant_groups == before.vacant_groups
+  require before.is_consistent(top), before.holds(slot), has_changed_one_group(before, after, index)
 
   spec (was, group) = (before.groups[index], after.groups[index])
-  spec n = count_below(was.live, slot % group_size)
 
-  require was.live != bit_of(slot), group.live == was.live & ~bit_of(slot)
-  require was.contents is :wide(objects)
-    and group.contents is :wide(rest)
-    and rest.size == objects.size - 1
-    and every i, object in rest {
-      object == objects[if i < n { i } else { i + 1 }]
-    }
+  require has_shrunk(was, before.members, group, after.members, slot % group_size)
 
   claim after.is_consistent(after.top()) and after.top() <= top
   claim has_removed(before, after, slot, true)
 
   group_is_inside(before, top, index)
+  changed_group_fits(before, after, top, index)
+  serials_are_kept(before, after, index)
   bit_sets.count_without(was.live, group.live, slot % group_size, group_size)
-  prove group.live != 0
-  prove group.count() > 0
-
-  (entries, left) = (was.entries(before.members), group.entries(after.members))
-  rest_are_laid_out(entries, left, n, was.start(), was.end())
-  prove group.is_sound(left) and was.start() <= group.start() and group.end() <= was.end()
-  lists_are_kept(before, after)
-  prove after.is_consistent(after.top()) and after.top() <= top by {
-    order_is_transitive(
-      before.groups, before.order.indexes, before.order.size, before.members.size, top,
-    )
-    pairs_end_at_top(after, top)
-    shrunk_group_fits(before, after, top, index)
-  }
-
-  other_slots_are_kept(before, after, index)
-  prove after.is_dead(slot)
+  entry_is_in_group(before, top, slot)
+  prove after.is_dead(slot) by { entry_is_inside(before, top, slot) }
   prove every other: Size {
     if other / group_size == index and other != slot { is_same_slot(before, after, other) }
   } by {

@@ -41,11 +41,6 @@ spec fn are_picked_from(
     and survivors[base..limit] == picked(catalog.entries_of(objects), live, kept, group_size)
 }
 
-spec fn is_same_outside(before: [Member], after: [Member], first: Int, count: Int) -> Bool {
-  after.size == before.size
-    and every m, member in after { first <= m < first + count or member == before[m] }
-}
-
 // The `count` members from `first` on say where the survivors from `base` on have been placed.
 spec fn are_placed(
   all: [Member],
@@ -72,6 +67,7 @@ spec fn describes(now: Members, all: [Member], goal: Plan, base: Int, count: Int
   0 <= base <= base + count <= goal.survivors.size
     and now.entries(count, all) == goal.placed()[base..base + count]
     and now.is_sound(now.entries(count, all))
+    and now.room == 0
     and goal.tally(base).top <= now.address
     and now.address + now.extent == goal.tally(base + count).top
 }
@@ -244,7 +240,7 @@ proof fn group_is_described(
   require goal.starts_below(top),
     count > 0,
     are_placed(all, now.first, now.address, goal, base, count)
-  require now.address == goal.placed()[base].address
+  require now.address == goal.placed()[base].address, now.room == 0
   require now.address + now.extent == goal.tally(base + count).top
   require now.is_padded or catalog.are_adjacent(goal.placed(), base, base + count)
   require every n in base..base + count {

@@ -1,0 +1,296 @@
+// Why a run's arrays lie side by side, and the catalog stays consistent when they all move up.
+
+part of catalog
+
+// Its arrays are all small, and have no gaps between them.
+spec fn Group.is_gapless(self) -> Bool {
+  match @contents {
+    :small(members) => not members.is_padded
+    :large(object) => object.entry().space() <= max_member_footprint
+    :wide(objects) => are_gapless(entries_of(objects), objects.size, @start())
+  }
+}
+
+spec fn are_gapless(entries: [Entry], count: Int, start: Int) -> Bool {
+  every n, entry in entries {
+    if n < count {
+      entry.space() <= max_member_footprint and entry.address == end_of(entries, n, start)
+    }
+  }
+}
+
+proof fn entries_extend_run(
+  catalog: Catalog,
+  top: Int,
+  address: Int,
+  count: Int,
+  index: Int,
+  n: Int,
+) {
+  require catalog.is_consistent(top), catalog.is_used(index)
+
+  spec group = catalog.groups[index]
+  spec entries = group.entries(catalog.members)
+
+  require are_gapless(entries, n, group.start()), 0 <= n <= group.count(), 0 <= count
+  require catalog.run_end(address, count) == group.start()
+  decreases n
+
+  claim catalog.run_end(address, count + n) == end_of(entries, n, group.start())
+
+  if n > 0 {
+    entries_extend_run(catalog, top, address, count, index, n - 1)
+    entry_has_slot(catalog, top, index, n - 1)
+    entry_has_space(catalog, top, catalog.slot_at(index, n - 1))
+  }
+}
+
+proof fn group_extends_run(catalog: Catalog, top: Int, address: Int, count: Int, index: Int) {
+  require catalog.is_consistent(top), catalog.is_used(index)
+
+  spec group = catalog.groups[index]
+
+  require group.is_gapless(), 0 <= count, catalog.run_end(address, count) == group.start()
+
+  claim group.count() > 0 and catalog.run_end(address, count + group.count()) == group.end()
+
+  group_is_inside(catalog, top, index)
+  entries = group.entries(catalog.members)
+  prove are_gapless(entries, entries.size, group.start()) by { unfold group.is_sound(entries) }
+  entries_extend_run(catalog, top, address, count, index, group.count())
+}
+
+spec fn Catalog.is_in_run(self, run: Block, index: Int) -> Bool {
+  @is_used(index)
+    and not @precedes(index, run.slot / group_size)
+    and not @precedes(run.last_group, index)
+}
+
+proof fn run_splits_no_group(catalog: Catalog, top: Int, run: Block, index: Int) {
+  require catalog.is_consistent(top), catalog.has_block(run), run.is_run, catalog.is_used(index)
+
+  spec group = catalog.groups[index]
+  claim if catalog.is_in_run(run, index) {
+    run.address <= group.start() and group.end() <= run.end()
+  }
+
+  claim if catalog.precedes(index, run.slot / group_size) { group.end() <= run.address }
+  claim if catalog.precedes(run.last_group, index) { run.end() <= group.start() }
+
+  groups_are_apart(catalog, top, run.slot / group_size, index)
+  groups_are_apart(catalog, top, index, run.last_group)
+}
+
+spec fn Object.is_shifted(self, was: Object, distance: Int) -> Bool {
+  @entry() == Entry { ..was.entry(), address: was.address + distance }
+}
+
+spec fn Group.is_shifted(self, was: Group, distance: Int) -> Bool {
+  opaque
+
+  claim if result {
+    @serial == was.serial and @live == was.live and @room() == was.room()
+  }
+
+  @serial == was.serial and @live == was.live and match was.contents {
+    :small(earlier) => @contents is :small(members)
+      and members.address == earlier.address + distance
+      and members == Members { ..earlier, address: members.address }
+    :large(earlier) => @contents is :large(object) and object.is_shifted(earlier, distance)
+    :wide(earlier) => @contents is :wide(objects)
+      and objects.size == earlier.size
+      and every n, object in objects { object.is_shifted(earlier[n], distance) }
+  }
+}
+
+// None of its addresses is above `limit`.
+spec fn Group.starts_by(self, limit: Int) -> Bool {
+  @start() <= limit
+    and if @contents is :wide(objects) {
+      every object in objects { object.address <= limit }
+    }
+}
+
+proof fn group_can_shift(catalog: Catalog, top: Int, run: Block, distance: Int, index: Int) {
+  require catalog.is_consistent(top), catalog.can_move(run, run.address + distance), run.is_run
+  require catalog.is_in_run(run, index)
+  claim catalog.groups[index].starts_by(memory.max_capacity - distance)
+
+  group_is_inside(catalog, top, index)
+  run_splits_no_group(catalog, top, run, index)
+  prove if catalog.groups[index].contents is :wide(objects) {
+    every n, object in objects {
+      entries_of(objects)[n].address == object.address and object.address <= run.end()
+    }
+  }
+}
+
+// The run's groups before `start` have moved, and nothing else has changed.
+spec fn has_shifted_to(
+  before: Catalog,
+  after: Catalog,
+  run: Block,
+  distance: Int,
+  start: Int,
+) -> Bool {
+  has_same_lists(before, after)
+    and after.members == before.members
+    and every index, group in after.groups {
+      if before.is_in_run(run, index) and before.order.position(index) < start {
+        group.is_shifted(before.groups[index], distance)
+      } else {
+        group == before.groups[index]
+      }
+    }
+}
+
+spec fn are_shifted(entries: [Entry], moved: [Entry], distance: Int) -> Bool {
+  moved.size == entries.size and every n, entry in moved {
+    entry == Entry { ..entries[n], address: entries[n].address + distance }
+  }
+}
+
+proof fn shifted_group_is_sound(
+  catalog: Catalog,
+  top: Int,
+  index: Int,
+  group: Group,
+  distance: Int,
+) {
+  require catalog.is_consistent(top), catalog.is_used(index), distance % word_size == 0
+
+  spec was = catalog.groups[index]
+
+  require group.is_shifted(was, distance)
+
+  spec (entries, moved) = (was.entries(catalog.members), group.entries(catalog.members))
+  claim are_shifted(entries, moved, distance) and group.is_sound(moved)
+  claim group.start() == was.start() + distance and group.end() == was.end() + distance
+  claim group.has_members_in(0, catalog.members.size)
+
+  group_is_inside(catalog, top, index)
+  unfold group.is_shifted(was, distance)
+  prove are_shifted(entries, moved, distance)
+  prove group.start() == was.start() + distance and group.end() == was.end() + distance
+  prove are_laid_out(moved, group.start(), group.end())
+  unfold was.is_sound(entries)
+  prove if have_no_gaps(entries, was.start(), was.end()) {
+    have_no_gaps(moved, group.start(), group.end())
+  }
+}
+
+spec fn has_moved_run(before: Catalog, after: Catalog, run: Block, address: Int) -> Bool {
+  before.can_move(run, address)
+    and run.is_run
+    and has_shifted_to(
+      before,
+      after,
+      run,
+      address - run.address,
+      before.order.position(run.last_group) + 1,
+    )
+}
+
+proof fn moved_pair_is_in_order(
+  before: Catalog,
+  after: Catalog,
+  top: Int,
+  run: Block,
+  address: Int,
+  a: Int,
+  b: Int,
+) {
+  require before.is_consistent(top), has_moved_run(before, after, run, address)
+  require before.is_used(a), before.is_used(b), before.precedes(a, b)
+  claim after.groups[a].is_before(after.groups[b])
+
+  block_is_inside(before, top, run)
+  groups_are_apart(before, top, a, b)
+  run_splits_no_group(before, top, run, a)
+  run_splits_no_group(before, top, run, b)
+  clear_has_no_group(before, top, run.end(), address + run.size, b)
+  if before.is_in_run(run, a) {
+    shifted_group_is_sound(before, top, a, after.groups[a], address - run.address)
+  }
+
+  if before.is_in_run(run, b) {
+    shifted_group_is_sound(before, top, b, after.groups[b], address - run.address)
+  }
+}
+
+proof fn moved_run_is_consistent(
+  before: Catalog,
+  after: Catalog,
+  top: Int,
+  run: Block,
+  address: Int,
+) {
+  require before.is_consistent(top), has_moved_run(before, after, run, address)
+  claim after.is_consistent(top_after(top, run.end(), address + run.size))
+
+  block_is_inside(before, top, run)
+  consistent_is_sorted(before, top)
+  prove every index, group in after.groups {
+    if group.live != 0 { after.has_sound_group(index) }
+  } by {
+    run_splits_no_group(before, top, run, index)
+    if before.is_in_run(run, index) {
+      shifted_group_is_sound(before, top, index, group, address - run.address)
+    }
+  }
+
+  prove every a in 0..after.groups.size {
+    every b in 0..after.groups.size { after.has_in_order(a, b) }
+  } by {
+    if before.is_used(a) and before.is_used(b) and before.precedes(a, b) {
+      moved_pair_is_in_order(before, after, top, run, address, a, b)
+    }
+  }
+
+  lists_are_kept(before, after)
+  sorted_is_consistent(after)
+  prove after.top() == top_after(top, run.end(), address + run.size) by {
+    group_is_listed(before, top, run.last_group)
+    last = before.order.last() else never
+    group_is_listed(before, top, last)
+    run_splits_no_group(before, top, run, last)
+    if before.is_in_run(run, last) {
+      shifted_group_is_sound(before, top, last, after.groups[last], address - run.address)
+    }
+  }
+}
+
+proof fn moved_run_fits(before: Catalog, after: Catalog, top: Int, run: Block, address: Int) {
+  require before.is_consistent(top), has_moved_run(before, after, run, address)
+  claim after.is_consistent(top_after(top, run.end(), address + run.size))
+  claim has_moved_block(before, after, run, address)
+    and has_groups_below(before, after, run.address)
+
+  block_is_inside(before, top, run)
+  moved_run_is_consistent(before, after, top, run, address)
+  prove every slot: Size {
+    after.is_open(slot) == before.is_open(slot)
+      and after.holds(slot) == before.holds(slot)
+      and after.serial_of(slot) == before.serial_of(slot)
+  }
+
+  prove every slot: Size {
+    if before.holds(slot) {
+      after.entry(slot) == run.carried(before.entry(slot), address)
+    }
+  } by {
+    index = slot / group_size
+    entry_is_in_group(before, top, slot)
+    block_splits_no_entry(before, top, run, slot)
+    if before.is_in_run(run, index) {
+      shifted_group_is_sound(before, top, index, after.groups[index], address - run.address)
+    }
+  }
+
+  prove every index, group in before.groups {
+    if before.is_in_run(run, index) { group.end() > run.address }
+  } by {
+    group_is_listed(before, top, index)
+    run_splits_no_group(before, top, run, index)
+  }
+}
