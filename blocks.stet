@@ -20,7 +20,6 @@ pub fn Catalog.find_turn(self, slot: Size, top: ProofOnly<Int>) -> Size {
   proved require @is_consistent(top) and @holds(slot)
   claim result < @order.end() * group_size and @divides(result + 1, @entry(slot).end())
 
-  proof turn_is_listed(self, top, slot)
   proof entry_divides(self, top, slot)
   @order.position_of(group_of(slot)) * group_size + slot % group_size
 }
@@ -41,10 +40,8 @@ pub fn Catalog.next_block(
   }
 
   while @order.first_from(turn / group_size) is some((index, position)) {
-    invariant @divides(turn, reached)
     decreases @order.end() * group_size - turn
 
-    proof group_is_listed(self, top, index)
     proof holes_are_skipped(self, top, turn, position, reached)
     turn = max(turn, position * group_size)
     next = bit_sets.first_from(@groups[index].live, turn % group_size)

@@ -111,7 +111,6 @@ pub inline fn Catalog.add(
   space = object.footprint()
   if space > max_member_footprint {
     index = @add_group(:large(object))
-    proof new_group_fits(old self, self, index, added)
     return index * group_size
   }
 
@@ -230,7 +229,6 @@ pub fn Catalog.remove(edit self, slot: Size, retires: Bool, top: ProofOnly<Int>)
   claim @is_consistent(@top()) and @top() <= top and has_removed(old self, self, slot, retires)
 
   index = group_of(slot)
-  proof entry_is_in_group(self, top, slot)
   proof group_is_inside(self, top, index)
   edit group = @groups[index]
   was_member = group.contents is :small(_)
@@ -281,7 +279,6 @@ pub fn Catalog.release_retired(edit self) {
   proved require @is_consistent(@top())
   claim @is_consistent(@top()) and has_same_arrays(old self, self)
 
-  proof unfold @lists_each_group_once()
   @vacant_groups.append(@retired_groups.take())
 }
 

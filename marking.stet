@@ -62,7 +62,6 @@ fn unmark(arrays: Catalog, edit marks: [u64]) {
   proved require arrays.lists_each_group_once() and are_subsets(marks, arrays)
   claim are_blank(marks)
 
-  proof marks_are_listed(arrays, marks)
   var start: Size = 0
   while arrays.order.first_from(start) is some((index, position)) {
     invariant every other, word in marks {

@@ -31,9 +31,7 @@ fn Members.set(edit self, edit all: [Member], count: Size, n: Size, object: Obje
   proved require are_laid_out(changed, @address, memory.max_capacity)
   claim @is_refitted(old self, all, changed) and is_same_outside(old all, all, @first, count)
 
-  prove changed[n] == object.entry()
   all[@first + n] = object.member_at(object.address - @address)
-  prove all[@first + n].entry(@address) == object.entry()
   prove @entries(count, all) == changed
   @refit(edit all, count, n)
 }
@@ -47,7 +45,6 @@ fn Members.remove(edit self, edit all: [Member], count: Size, n: Size) {
 
   all.copy_items(@first + n + 1, @first + n, count - n - 1)
   prove @entries(count - 1, all) == all_but(entries, n)
-  proof rest_are_laid_out(entries, n, @address, @address + @extent)
   @refit(edit all, count - 1, n)
 }
 
@@ -63,16 +60,7 @@ fn Members.refit(edit self, edit all: [Member], count: Size, n: Size) {
   prove every m in @first..limit { all[m].entry(@address) == entries[m - @first] }
   prove are_laid_out(entries, entries[0].address, entries[count - 1].end())
   if lowest > 0 {
-    for m in @first..limit {
-      invariant every other, member in all {
-        was = (old all)[other]
-        member == Member { ..was, offset: member.offset }
-          and member.offset == was.offset - if @first <= other < m { lowest } else { 0 }
-      }
-
-      all[m].offset -= lowest
-    }
-
+    for m in @first..limit { all[m].offset -= lowest }
     @address += Int(lowest) * word_size
   }
 
@@ -92,8 +80,6 @@ fn has_gaps(all: [Member], first: Size, limit: Size) -> Bool {
     or every m in first + 1..limit { all[m].entry(0).address == all[m - 1].entry(0).end() }
 
   for m in first + 1..limit {
-    invariant every k in first + 1..m { all[k].entry(0).address == all[k - 1].entry(0).end() }
-
     if Int(all[m].offset) * word_size != all[m - 1].end() { return true }
   }
 
@@ -133,7 +119,6 @@ fn Catalog.pack_members(edit self, top: ProofOnly<Int>) {
     decreases @order.end() - start
 
     spec (earlier, had) = (self, packed)
-    proof group_is_listed(self, top, index)
     prove @groups[index].has_members_in(packed, @members.size)
     edit group = @groups[index]
     if edit group.contents is :small(members) {

@@ -48,11 +48,8 @@ pub inline fn Order.first_from(self, start: Size) -> (Size, Size)? {
   claim if result is some((index, position)) { start <= position and @has_at(position, index) }
   claim @has_none_in(start, result?.1 else @end())
 
-  proof unfold are_sound(@entries, @positions, @indexes)
   var position = start
   while position < @entries.size {
-    invariant start <= position
-      and every at, entry in @entries { entry >= hole or not start <= at < position }
     decreases @entries.size - position
 
     entry = @entries[position]
@@ -74,9 +71,7 @@ pub inline fn Order.push(edit self, index: Size) {
   proved require index < hole and not @indexes.has(index)
   claim @indexes == old @indexes + [index]
 
-  proof unfold are_sound(@entries, @positions, @indexes)
   while @positions.size <= index {
-    invariant (old @positions).is_prefix_of(@positions)
     decreases index - @positions.size
 
     @positions.push(0)
@@ -92,7 +87,6 @@ pub fn Order.remove(edit self, index: Size) {
   proved require @indexes.has(index)
   claim @has_lost(old self, index)
 
-  proof unfold are_sound(@entries, @positions, @indexes)
   position = @positions[index]
   if position == @entries.size - 1 {
     drop_last(edit @entries)
@@ -100,7 +94,6 @@ pub fn Order.remove(edit self, index: Size) {
     make_hole(edit @entries, position)
   }
 
-  proof rest_are_listed(old @entries, @entries, @positions, @indexes, index)
   @size -= 1
   @indexes = proof_only(without(@indexes, index))
 }
@@ -120,12 +113,10 @@ fn make_hole(edit entries: [Size], position: Size) {
   proved require position < entries.size and entries[position] < hole and have_sound_holes(entries)
   claim has_lost_only(old entries, entries, position) and have_sound_holes(entries)
 
-  proof unfold have_sound_holes(entries)
   var first = position, last = position
   if entries.get(position - 1) is some(below) and below >= hole { first = below - hole }
   if entries.get(position + 1) is some(above) and above >= hole { last = above - hole }
   entries[position] = hole + position
-  prove are_holes(entries, first, last)
   entries[first] = hole + last
   entries[last] = hole + first
 }
@@ -134,9 +125,7 @@ fn make_hole(edit entries: [Size], position: Size) {
 pub fn Order.take_all(edit self) -> List<Size> {
   claim result == old @indexes and @size == 0
 
-  proof unfold are_sound(@entries, @positions, @indexes)
   proof indexes_are_the_rest(@entries, @positions, @indexes, @entries.size)
-  prove @entries.filter(entry => entry < hole) == @indexes
   var all = @entries.take()
   if all.size > @size { all.retain(entry => entry < hole) }
   @size = 0

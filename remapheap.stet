@@ -26,7 +26,6 @@ import ./catalog {
 }
 import ./copy_queue { CopyQueue }
 import ./memory { ByteCount, Memory, word_size }
-import ./order
 import ./planner { Placement, Plan, Planner, Tally }
 import ./pushes { Push }
 

@@ -129,6 +129,7 @@ fn SampleHeap.make_room(edit self, slot: Size, end: ByteCount, policy: Policy) -
   var report = Report { padding_bytes: plan.padding }
   proof pushing_starts(push, self, reached_by(push, moves, moves.size))
   for i in reverse 0..moves.size {
+    // The moves from `i` on have been made, and no other array has moved.
     invariant is_pushed_from(push, old self, self, reached_by(push, moves, i))
     invariant report.counts_from(push, reached_by(push, moves, i))
 

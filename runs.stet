@@ -80,13 +80,10 @@ fn Catalog.move_run(edit self, run: Block, address: ByteCount, top: ProofOnly<In
   claim has_moved_run(old self, self, run, address)
 
   first_group = group_of(run.slot)
-  proof group_is_listed(self, top, first_group)
-  proof group_is_listed(self, top, run.last_group)
   proof groups_are_apart(self, top, first_group, run.last_group)
   (distance, last) = (address - run.address, @order.position_of(run.last_group))
   var start: Int = @order.position_of(first_group)
   while start <= last {
-    invariant (old @order).position(first_group) <= start <= last + 1
     invariant has_shifted_to(old self, self, run, distance, start)
     decreases last - start
 
@@ -106,14 +103,7 @@ inline fn Group.shift(edit self, distance: ByteCount) {
     :small(members) => members.address += distance
     :large(object) => object.address += distance
     :wide(objects) => {
-      spec earlier = objects
-      for done in 0..objects.size {
-        invariant objects.size == earlier.size and every n, object in objects {
-          object.is_shifted(earlier[n], if n < done { distance } else { 0 })
-        }
-
-        objects[done].address += distance
-      }
+      for edit object in objects { object.address += distance }
     }
   }
 }

@@ -15,16 +15,6 @@ spec fn Catalog.is_on_its_side(self, slot: Int, turn: Int, address: Int) -> Bool
   }
 }
 
-proof fn turn_is_listed(catalog: Catalog, top: Int, slot: Int) {
-  require catalog.is_consistent(top), catalog.holds(slot)
-
-  spec position = catalog.order.position(slot / group_size)
-  claim catalog.is_used(slot / group_size) and catalog.order.has_at(position, slot / group_size)
-  claim catalog.turn_of(slot) == position * group_size + slot % group_size
-
-  group_is_listed(catalog, top, slot / group_size)
-}
-
 proof fn turns_are_in_order(catalog: Catalog, top: Int, a: Int, b: Int) {
   require catalog.is_consistent(top), catalog.holds(a), catalog.holds(b)
   require catalog.turn_of(a) <= catalog.turn_of(b)
@@ -34,10 +24,8 @@ proof fn turns_are_in_order(catalog: Catalog, top: Int, a: Int, b: Int) {
     catalog.entry(a).end() <= catalog.entry(b).address
   }
 
-  turn_is_listed(catalog, top, a)
   entry_is_in_group(catalog, top, a)
   entry_is_in_group(catalog, top, b)
-  turn_is_listed(catalog, top, b)
   groups_are_apart(catalog, top, a / group_size, b / group_size)
   if a / group_size == b / group_size {
     group_is_inside(catalog, top, a / group_size)
@@ -87,7 +75,6 @@ proof fn entry_comes_next(catalog: Catalog, top: Int, turn: Size, slot: Size, re
   claim reached <= entry.address and catalog.is_clear(reached, entry.address)
 
   entry_is_inside(catalog, top, slot)
-  prove catalog.turn_of(slot) == turn
 
   entry_divides(catalog, top, slot)
 }
@@ -99,13 +86,11 @@ proof fn group_divides(catalog: Catalog, top: Int, index: Int) {
   claim catalog.divides(turn, catalog.groups[index].end())
     and turn <= catalog.order.end() * group_size
 
-  group_is_listed(catalog, top, index)
   prove every slot: Size {
     if catalog.holds(slot) {
       catalog.is_on_its_side(slot, turn, catalog.groups[index].end())
     }
   } by {
-    turn_is_listed(catalog, top, slot)
     entry_is_in_group(catalog, top, slot)
     groups_are_apart(catalog, top, slot / group_size, index)
   }
@@ -117,24 +102,12 @@ proof fn holes_are_skipped(catalog: Catalog, top: Int, turn: Size, position: Int
 
   spec later = max(turn, position * group_size)
   claim catalog.divides(later, reached)
-
-  prove every slot: Size {
-    if catalog.holds(slot) { catalog.is_on_its_side(slot, later, reached) }
-  } by {
-    turn_is_listed(catalog, top, slot)
-  }
 }
 
 proof fn walk_ends(catalog: Catalog, top: Int, turn: Size, reached: Int) {
   require catalog.is_consistent(top), catalog.divides(turn, reached)
   require catalog.order.has_none_in(turn / group_size, catalog.order.end())
   claim catalog.is_clear(reached, memory.max_capacity)
-
-  prove every slot: Size {
-    if catalog.holds(slot) { catalog.entry(slot).end() <= reached }
-  } by {
-    turn_is_listed(catalog, top, slot)
-  }
 }
 
 proof fn empty_slots_are_skipped(
@@ -157,7 +130,6 @@ proof fn empty_slots_are_skipped(
   prove every slot: Size {
     if catalog.holds(slot) { catalog.is_on_its_side(slot, later, reached) }
   } by {
-    turn_is_listed(catalog, top, slot)
     groups_are_apart(catalog, top, slot / group_size, index)
   }
 }
@@ -211,8 +183,6 @@ proof fn group_has_no_links(catalog: Catalog, top: Int, block: Block) {
     }
   } by {
     block_splits_no_entry(catalog, top, block, slot)
-    entry_is_in_group(catalog, top, slot)
-    groups_are_apart(catalog, top, slot / group_size, block.last_group)
   }
 }
 
@@ -266,7 +236,6 @@ proof fn lower_blocks_are_kept(
   } by {
     if lower.is_run {
       groups_are_apart(before, top, lower.slot / group_size, lower.last_group)
-      run_splits_no_group(before, top, lower, lower.slot / group_size)
     }
   }
 }

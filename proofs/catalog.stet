@@ -339,8 +339,6 @@ pub proof fn group_is_listed(catalog: Catalog, top: Int, index: Size) {
     }
   }
 
-  unfold catalog.lists_each_group_once()
-  positions_rise(catalog.order)
   group_is_inside(catalog, top, index)
 }
 
@@ -352,8 +350,6 @@ proof fn groups_are_apart(catalog: Catalog, top: Int, a: Int, b: Int) {
   claim a == b or catalog.precedes(a, b) or catalog.precedes(b, a)
   claim catalog.has_in_order(a, b) and catalog.has_in_order(b, a)
 
-  unfold catalog.lists_each_group_once()
-  positions_rise(catalog.order)
   order_is_transitive(groups, catalog.order.indexes, catalog.order.size, catalog.members.size, top)
 }
 
@@ -417,7 +413,6 @@ proof fn sorted_is_consistent(catalog: Catalog) {
     if indexes.last() is some(last) {
       entries = groups[last].entries(catalog.members)
       unfold groups[last].is_sound(entries)
-      prove if entries.last() is some(entry) { entry.end() % word_size == 0 }
     }
   }
 }
@@ -649,13 +644,9 @@ proof fn new_member_fits(before: Catalog, after: Catalog, index: Size, added: En
   group_is_inside(before, top, index)
   entries = was.entries(before.members)
   unfold was.is_sound(entries)
-  prove every k in 0..group_size {
-    has_bit(group.live, k) == (k == used or has_bit(was.live, k))
-  }
 
   bit_sets.count_without(group.live, was.live, used, group_size)
   bit_sets.count_skips_gap(was.live, used, group_size)
-  prove group.count() == was.count() + 1 and group.live != 0
   prove group.entries(after.members) == entries + [added]
   prove group.is_sound(entries + [added]) by {
     prove if have_no_gaps(entries, was.start(), was.end()) {
@@ -697,7 +688,6 @@ proof fn longer_group_fits(before: Catalog, after: Catalog, top: Int, index: Siz
   }
 
   consistent_is_sorted(before, top)
-  group_is_inside(before, top, index)
   :small(members) = after.groups[index].contents else never
   prove every other, group in before.groups {
     if other != index and group.live != 0 {

@@ -42,15 +42,6 @@ proof fn serials_are_kept(before: Catalog, after: Catalog, index: Int) {
   }
 
   claim if group.live == was.live { has_same_handles(before, after) }
-
-  prove every slot: Size {
-    after.serial_of(slot) == before.serial_of(slot)
-      and if after.is_open(slot) { before.is_open(slot) }
-  }
-
-  prove every slot: Size {
-    if after.holds(slot) { before.holds(slot) }
-  }
 }
 
 proof fn clear_is_kept(before: Catalog, after: Catalog, start: Int, end: Int) {
@@ -67,9 +58,7 @@ proof fn clear_has_no_group(catalog: Catalog, top: Int, start: Int, end: Int, in
   require catalog.is_consistent(top), catalog.is_clear(start, end), catalog.is_used(index)
   claim not start <= catalog.groups[index].start() < end
 
-  group_is_inside(catalog, top, index)
   entry_has_slot(catalog, top, index, 0)
-  clear_has_no_entry(catalog, start, end, catalog.slot_at(index, 0))
 }
 
 // The group has no more members and no more room than it had, and has changed no other members.
@@ -104,7 +93,6 @@ proof fn other_group_is_kept(before: Catalog, after: Catalog, top: Int, index: I
   claim after.has_in_order(index, other) and after.has_in_order(other, index)
   claim group.entries(after.members) == group.entries(before.members)
 
-  group_is_inside(before, top, other)
   groups_are_apart(before, top, index, other)
   clear_has_no_group(before, top, before.groups[index].end(), after.groups[index].end(), other)
 }
@@ -134,22 +122,16 @@ proof fn changed_group_fits(before: Catalog, after: Catalog, top: Int, index: In
   prove every a in 0..after.groups.size {
     every b in 0..after.groups.size { after.has_in_order(a, b) }
   } by {
-    if a != b and before.is_used(a) and before.is_used(b) {
-      groups_are_apart(before, top, a, b)
-      other_group_is_kept(before, after, top, index, if a == index { b } else { a })
-    }
+    if a != b and before.is_used(a) and before.is_used(b) { groups_are_apart(before, top, a, b) }
   }
 
   lists_are_kept(before, after)
   sorted_is_consistent(after)
   prove after.top() == new_top by {
-    group_is_listed(before, top, index)
     last = before.order.last() else never
     group_is_listed(before, top, last)
     groups_are_apart(before, top, index, last)
   }
-
-  other_slots_are_kept(before, after, index)
 }
 
 proof fn object_has_room(catalog: Catalog, top: Int, slot: Size, now: Entry) {
@@ -200,12 +182,8 @@ proof fn new_object_fits(before: Catalog, after: Catalog, top: Int, slot: Size, 
 
   changed = entries.with_item_at(n, now)
   prove group.entries(after.members) == changed
-  prove every later in n + 1..entries.size {
-    changed[n].end() <= changed[later].address and now.end() <= entries[later].address
-  }
 
   entry_stays_in_order(entries, was.start(), was.end(), n, now, group.start(), group.end())
-  prove group.is_sound(changed) by { unfold was.is_sound(entries) }
   changed_group_fits(before, after, top, index)
 
   serials_are_kept(before, after, index)

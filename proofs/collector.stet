@@ -16,26 +16,6 @@ proof fn marks_are_subsets(heap: SampleHeap, roots: [Handle], marks: [u64]) {
   claim are_subsets(marks, heap.arrays)
 }
 
-proof fn marks_are_listed(arrays: Catalog, marks: [u64]) {
-  require arrays.lists_each_group_once(), are_subsets(marks, arrays)
-  claim every index, word in marks { word == 0 or arrays.order.indexes.has(index) }
-  claim every index in arrays.order.indexes {
-    index < marks.size
-      and arrays.order.position(index) < arrays.order.end()
-      and every other in arrays.order.indexes {
-        other == index or arrays.order.position(other) != arrays.order.position(index)
-      }
-  }
-
-  unfold arrays.lists_each_group_once()
-  order.positions_rise(arrays.order)
-  prove every index, word in marks {
-    if arrays.groups[index].live == 0 { word == 0 }
-  } by {
-    bit_sets.small_subsets(word, 0)
-  }
-}
-
 proof fn survivors_are_laid_out(
   arrays: Catalog,
   top: Int,
@@ -251,14 +231,6 @@ proof fn next_group(
   claim survivors_in(before, marks, seen + 1).size == base + count_below(marks[index], group_size)
   claim is_next_group(now.groups[index], now.members, marks[index], goal, base, member_count)
 
-  prove not now.order.indexes.has(index) by {
-    unfold is_listed_so_far(before, now, seen)
-    listed = now.order.indexes + before.order.indexes[seen..]
-    prove every i, other in now.order.indexes {
-      listed[i] == other and listed[now.order.size] == index and other != index
-    }
-  }
-
   (group, mark) = (before.groups[index], marks[index])
   catalog.group_is_inside(before, top, index)
   catalog.entries_are_kept(group, before.members, now.members, member_count, before.members.size)
@@ -290,24 +262,6 @@ proof fn listing_advances(before: Catalog, earlier: Catalog, now: Catalog, seen:
   require has_relisted(earlier, now, before.order.indexes[seen])
   claim is_listed_so_far(before, now, seen + 1)
   claim every index in earlier.order.indexes { index < earlier.groups.size }
-
-  unfold is_listed_so_far(before, earlier, seen)
-  had = earlier.order.indexes + before.order.indexes[seen..]
-  listed = now.order.indexes + before.order.indexes[seen + 1..]
-  (kept, index) = (earlier.order.size, before.order.indexes[seen])
-  prove had[kept] == index
-  prove every i, other in earlier.order.indexes { had[i] == other and other < earlier.groups.size }
-  if now.groups[index].live == 0 {
-    prove every i, other in listed {
-      other == had[if i < kept { i } else { i + 1 }]
-    }
-
-    prove every i, other in had {
-      i == kept or other == listed[if i < kept { i } else { i - 1 }]
-    }
-  } else {
-    prove listed == had
-  }
 }
 
 proof fn group_is_swept(
@@ -401,10 +355,6 @@ proof fn sweeping_ends(
   prove after.is_consistent(end) by {
     plan_is_laid_out(before, top, marks, goal)
     planner.plan_ends_below(goal, top)
-    catalog.order_is_kept(
-      swept.groups, swept.order.indexes, after.groups, after.order.indexes, after.order.size,
-      member_count, end,
-    )
   }
 
   prove every slot: Size {

@@ -148,23 +148,12 @@ proof fn packing_ends(
     if group.live != 0 {
       group.entries(after.members) == group.entries(before.members) and after.has_sound_group(index)
     }
-  } by {
-    group_is_listed(before, top, index)
-    entries_are_kept(group, before.members, after.members, 0, packed)
   }
 
-  lists_are_kept(before, after)
   sorted_is_consistent(after)
 }
 
 proof fn packing_keeps_arrays(before: Catalog, after: Catalog) {
   require has_only_packed(before, after)
   claim has_same_handles(before, after) and every slot: Size { is_same_slot(before, after, slot) }
-
-  unfold has_only_packed(before, after)
-  prove every slot: Size {
-    after.is_open(slot) == before.is_open(slot)
-      and after.holds(slot) == before.holds(slot)
-      and after.serial_of(slot) == before.serial_of(slot)
-  }
 }

@@ -50,32 +50,6 @@ spec fn without(indexes: [Size], gone: Size) -> [Size] {
   indexes[..at] + indexes[at + 1..]
 }
 
-proof fn rest_are_listed(
-  before: [Size],
-  after: [Size],
-  positions: [Size],
-  indexes: [Size],
-  gone: Size,
-) {
-  require are_listed(before, positions, indexes), indexes.has(gone), gone < positions.size
-  require has_lost_only(before, after, positions[gone])
-
-  spec rest = without(indexes, gone)
-  claim are_listed(after, positions, rest) and rest.size == indexes.size - 1
-  claim every other: Size { rest.has(other) == (other != gone and indexes.has(other)) }
-
-  at = indexes.find(gone) else never
-  prove every n, index in rest {
-    index == indexes[if n < at { n } else { n + 1 }]
-  }
-
-  prove every n, index in indexes {
-    n == at or (index != gone and index == rest[if n < at { n } else { n - 1 }])
-  }
-
-  prove every other: Size { rest.has(other) == (other != gone and indexes.has(other)) }
-}
-
 proof fn indexes_are_the_rest(entries: [Size], positions: [Size], indexes: [Size], limit: Int) {
   require are_listed(entries, positions, indexes), 0 <= limit <= entries.size
   decreases limit
@@ -84,17 +58,7 @@ proof fn indexes_are_the_rest(entries: [Size], positions: [Size], indexes: [Size
   claim rest.is_prefix_of(indexes)
   claim every n, index in indexes { (n < rest.size) == (positions[index] < limit) }
 
-  if limit > 0 {
-    indexes_are_the_rest(entries, positions, indexes, limit - 1)
-    prove entries[..limit] == entries[..limit - 1] + [entries[limit - 1]]
-    earlier = entries[..limit - 1].filter(entry => entry < hole)
-    if entries[limit - 1] < hole {
-      prove indexes.get(earlier.size) == entries[limit - 1]
-      prove rest == earlier + [entries[limit - 1]]
-    } else {
-      prove rest == earlier
-    }
-  }
+  if limit > 0 { indexes_are_the_rest(entries, positions, indexes, limit - 1) }
 }
 
 pub proof fn positions_rise(order: Order) {
@@ -104,6 +68,4 @@ pub proof fn positions_rise(order: Order) {
       order.position(order.indexes[i]) < order.position(order.indexes[j])
     }
   }
-
-  unfold are_sound(order.entries, order.positions, order.indexes)
 }

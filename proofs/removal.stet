@@ -23,9 +23,6 @@ spec fn has_emptied_group(before: Catalog, after: Catalog, index: Size, retires:
 proof fn shorter_order_is_listed(before: Catalog, after: Catalog, index: Size, retires: Bool) {
   require before.lists_each_group_once(), has_emptied_group(before, after, index, retires)
   claim after.lists_each_group_once() and not before.vacant_groups.has(index)
-
-  unfold before.lists_each_group_once()
-  positions_rise(after.order)
 }
 
 proof fn emptied_group_fits(before: Catalog, after: Catalog, top: Int, slot: Size, retires: Bool) {
@@ -44,18 +41,12 @@ proof fn emptied_group_fits(before: Catalog, after: Catalog, top: Int, slot: Siz
     sorted_is_consistent(after)
   }
 
-  prove after.top() <= top by {
-    if after.order.last() is some(last) { group_is_inside(before, top, last) }
-  }
+  prove after.top() <= top
 
   prove every other: Size {
     if other / group_size == index {
       not after.holds(other) and before.holds(other) == (other == slot)
     }
-  }
-
-  prove every other: Size {
-    after.is_open(other) == (before.is_open(other) and other / group_size != index)
   }
 }
 
@@ -114,8 +105,7 @@ proof fn smaller_group_fits(before: Catalog, after: Catalog, top: Int, slot: Siz
   changed_group_fits(before, after, top, index)
   serials_are_kept(before, after, index)
   bit_sets.count_without(was.live, group.live, slot % group_size, group_size)
-  entry_is_in_group(before, top, slot)
-  prove after.is_dead(slot) by { entry_is_inside(before, top, slot) }
+  prove after.is_dead(slot)
   prove every other: Size {
     if other / group_size == index and other != slot { is_same_slot(before, after, other) }
   } by {

@@ -40,7 +40,6 @@ proof fn entries_extend_run(
 
   if n > 0 {
     entries_extend_run(catalog, top, address, count, index, n - 1)
-    entry_has_slot(catalog, top, index, n - 1)
     entry_has_space(catalog, top, catalog.slot_at(index, n - 1))
   }
 }
@@ -55,8 +54,6 @@ proof fn group_extends_run(catalog: Catalog, top: Int, address: Int, count: Int,
   claim group.count() > 0 and catalog.run_end(address, count + group.count()) == group.end()
 
   group_is_inside(catalog, top, index)
-  entries = group.entries(catalog.members)
-  prove are_gapless(entries, entries.size, group.start()) by { unfold group.is_sound(entries) }
   entries_extend_run(catalog, top, address, count, index, group.count())
 }
 
@@ -118,11 +115,6 @@ proof fn group_can_shift(catalog: Catalog, top: Int, run: Block, distance: Int, 
 
   group_is_inside(catalog, top, index)
   run_splits_no_group(catalog, top, run, index)
-  prove if catalog.groups[index].contents is :wide(objects) {
-    every n, object in objects {
-      entries_of(objects)[n].address == object.address and object.address <= run.end()
-    }
-  }
 }
 
 // The run's groups before `start` have moved, and nothing else has changed.
@@ -169,11 +161,9 @@ proof fn shifted_group_is_sound(
   claim group.has_members_in(0, catalog.members.size)
 
   group_is_inside(catalog, top, index)
-  unfold group.is_shifted(was, distance)
   prove are_shifted(entries, moved, distance)
   prove group.start() == was.start() + distance and group.end() == was.end() + distance
   prove are_laid_out(moved, group.start(), group.end())
-  unfold was.is_sound(entries)
   prove if have_no_gaps(entries, was.start(), was.end()) {
     have_no_gaps(moved, group.start(), group.end())
   }
@@ -247,12 +237,9 @@ proof fn moved_run_is_consistent(
     }
   }
 
-  lists_are_kept(before, after)
   sorted_is_consistent(after)
   prove after.top() == top_after(top, run.end(), address + run.size) by {
-    group_is_listed(before, top, run.last_group)
     last = before.order.last() else never
-    group_is_listed(before, top, last)
     run_splits_no_group(before, top, run, last)
     if before.is_in_run(run, last) {
       shifted_group_is_sound(before, top, last, after.groups[last], address - run.address)
@@ -280,7 +267,6 @@ proof fn moved_run_fits(before: Catalog, after: Catalog, top: Int, run: Block, a
     }
   } by {
     index = slot / group_size
-    entry_is_in_group(before, top, slot)
     block_splits_no_entry(before, top, run, slot)
     if before.is_in_run(run, index) {
       shifted_group_is_sound(before, top, index, after.groups[index], address - run.address)
