@@ -5,8 +5,6 @@
 
 part proofs/order
 
-import hint
-
 // An entry is an index, or else this plus a position. Only holes lie between it and that position.
 const hole = 1 << 49
 
@@ -55,13 +53,9 @@ pub inline fn Order.first_from(self, start: Size) -> (Size, Size)? {
     entry = @entries[position]
     if entry < hole { return (entry, position) }
 
-    // With `max` in place of this branch, a walk would wait for each entry to load.
-    if entry - hole > position {
-      hint.cold_path()
-      position = entry - hole
-    }
-
-    position += 1
+    // Each jump has to wait for its entry to load, so it's quicker to step over a single hole.
+    if @entries.get(position + 1) is some(next) and next < hole { return (next, position + 1) }
+    position = max(position, entry - hole) + 1
   }
 
   none
