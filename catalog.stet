@@ -5,7 +5,7 @@
 // or all of it is freed, doesn't have to look at its members. A large array has a group to itself.
 //
 // Handles and links name an array by its place in its group, so it can't leave when it's resized.
-// If it outgrows its 8 bytes, the group becomes wide, which allows any sizes and any gaps.
+// If its size or its offset no longer fits those 8 bytes, the group becomes wide, which allows any.
 
 part blocks
 part members
