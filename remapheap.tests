@@ -1,10 +1,5 @@
 import random
-
-fn contents(heap: SampleHeap, array: Handle) -> List<u8> {
-  var bytes = List.filled(heap.size_of(array), u8(255))
-  heap.load(array, 0, edit bytes)
-  bytes
-}
+import ./tests/helpers { add, contents, samples, zeros }
 
 test "an array starts as zeros, and keeps what's stored in it" {
   var heap = SampleHeap(4, page_size: 8)
@@ -70,23 +65,12 @@ test "absurd sizes are refused" {
 
 const eager = Policy { cost_per_remap: 0, cost_per_page: 0, padding_percent: 100 }
 
-// None of these bytes is zero, and they repeat only every 251, so a misplaced page shows.
-fn samples(seed: Int, size: Size) -> List<u8> {
-  List.filled_by(size, i => u8((seed * 37 + i) % 251 + 1))
-}
-
-fn SampleHeap.add(edit self, seed: Int, size: Size) -> Handle {
-  array = @allocate(size)
-  @store(array, 0, samples(seed, size))
-  array
-}
-
 test "a big array is remapped, and the pages that it shares are copied apart" {
   var heap = SampleHeap(8, page_size: 64)
-  _ = heap.add(0, 136)
-  before = heap.add(1, 16)
-  big = heap.add(2, 256)  // This has 40 bytes, then pages 3 to 5, and then 24 bytes.
-  after = heap.add(3, 16)
+  _ = add(edit heap, samples(0, 136))
+  before = add(edit heap, samples(1, 16))
+  big = add(edit heap, samples(2, 256))  // This has 40 bytes, then pages 3 to 5, and then 24 bytes.
+  after = add(edit heap, samples(3, 16))
 
   expect heap.collect([before, big, after], eager) == Report {
     bytes_copied: 16 + 40 + 24 + 16,
@@ -107,12 +91,12 @@ test "a big array is remapped, and the pages that it shares are copied apart" {
 
 test "two big arrays that share a page can move by different distances" {
   var heap = SampleHeap(16, page_size: 64)
-  _ = heap.add(0, 72)
-  first = heap.add(1, 192)
-  _ = heap.add(0, 8)
-  second = heap.add(2, 192)
-  _ = heap.add(0, 64)
-  third = heap.add(3, 192)
+  _ = add(edit heap, samples(0, 72))
+  first = add(edit heap, samples(1, 192))
+  _ = add(edit heap, samples(0, 8))
+  second = add(edit heap, samples(2, 192))
+  _ = add(edit heap, samples(0, 64))
+  third = add(edit heap, samples(3, 192))
 
   expect heap.collect([first, second, third], eager).arrays_remapped == 3
   expect [first, second, third].map(array => heap.address_of(array)) == [8, 208, 400]
@@ -121,27 +105,27 @@ test "two big arrays that share a page can move by different distances" {
 
 test "a full heap can be collected, and a second collection can win back the padding" {
   var heap = SampleHeap(4, page_size: 64)
-  _ = heap.add(0, 72)
-  big = heap.add(1, 184)
+  _ = add(edit heap, samples(0, 72))
+  big = add(edit heap, samples(1, 184))
   expect heap.free_bytes() == 0
 
   expect heap.collect([big], eager).padding_bytes == 8
   expect heap.allocate(72) fails :out_of_memory
   expect heap.collect([big], Policy { ..eager, padding_percent: 0 }).padding_bytes == 0
   fresh = heap.allocate(72)
-  expect contents(heap, fresh) == List.filled(72, u8(0))
+  expect contents(heap, fresh) == zeros(72)
   expect contents(heap, big) == samples(1, 184)
 }
 
 test "a new array never shows a freed one's samples, wherever it's first written" {
   var heap = SampleHeap(16)
-  _ = heap.add(0, heap.free_bytes())
+  _ = add(edit heap, samples(0, heap.free_bytes()))
   _ = heap.collect([])
 
   size = each(100, 30_000)
   _ = heap.allocate(5000)
   array = heap.allocate(size, links: 2)
-  var expected = List.filled(size, u8(0))
+  var expected = zeros(size)
   for offset in [each(0, 7, size / 2), each(1, size / 3, size - 3)] {
     heap.store(array, offset, [1, 2, 3])
     expected[offset..offset + 3].copy_from([1, 2, 3])
@@ -154,7 +138,7 @@ test "a new array never shows a freed one's samples, wherever it's first written
 
 test "a store that skips several MiB doesn't show a freed array's samples" {
   var heap = SampleHeap(2048)
-  _ = heap.add(0, heap.free_bytes())
+  _ = add(edit heap, samples(0, heap.free_bytes()))
   _ = heap.collect([])
 
   gap = each((1 << 20) - 1, 1 << 20, (7 << 20) + 5)
@@ -166,12 +150,12 @@ test "a store that skips several MiB doesn't show a freed array's samples" {
 
 test "links over several MiB start empty, and read the same after a move" {
   var heap = SampleHeap(2048)
-  _ = heap.add(0, heap.free_bytes())
+  _ = add(edit heap, samples(0, heap.free_bytes()))
   _ = heap.collect([])
 
-  _ = heap.add(0, 10_000)
+  _ = add(edit heap, samples(0, 10_000))
   (index, links) = (heap.allocate(0, links: 300_000), [0, 511, 150_000, 299_999])
-  targets = links.map(link => heap.add(link, 24))
+  targets = links.map(link => add(edit heap, samples(link, 24)))
   for i, link in links { heap.set_link(index, link, targets[i]) }
 
   expect heap.collect([index], each(Policy {}, Policy { cost_per_page: 4096 })).arrays_freed == 1
@@ -208,11 +192,11 @@ test "a freed array's handle is refused, even once its slot is used again" {
 
 test "a freed array's handle is refused while the arrays around it live on" {
   var heap = SampleHeap(2)
-  arrays = List.filled_by(130, seed => heap.add(seed, seed % 20))
+  arrays = List.filled_by(130, seed => add(edit heap, samples(seed, seed % 20)))
   gone = each(0, 1, 63, 64, 129)
   expect heap.collect(arrays.filter(array => array != arrays[gone])).arrays_freed == 1
 
-  _ = heap.add(0, 8)
+  _ = add(edit heap, samples(0, 8))
   for seed, array in arrays {
     expect heap.has(array) == (seed != gone)
     if seed != gone { expect contents(heap, array) == samples(seed, seed % 20) }
@@ -223,7 +207,7 @@ test "the largest arrays that share a group can be padded, and then packed again
   var heap = SampleHeap(200, page_size: 2048), kept = List<Handle>()
   size = catalog.max_member_footprint
   for seed in 0..70 {
-    kept.push(heap.add(seed, size))
+    kept.push(add(edit heap, samples(seed, size)))
     if seed % 16 == 0 { _ = heap.allocate(size) }
   }
 
@@ -241,7 +225,7 @@ test "a wide group's arrays can be stored, loaded and collected" {
   expect heap.arrays.groups[group_of(widened.slot)].contents is :wide(_)
   for seed, array in arrays { heap.store(array, 0, samples(seed, 20)) }
 
-  later = heap.add(130, 20)
+  later = add(edit heap, samples(130, 20))
   kept = List.filled_by(130, seed => seed).filter(seed => seed % 3 != 1)
   expect heap.collect(kept.map(seed => arrays[seed]) + [later]).arrays_freed == 43
   for seed in kept { expect contents(heap, arrays[seed]) == samples(seed, 20) }
@@ -274,7 +258,7 @@ test "buffers that are freed don't pile up in the catalog, even if they were lin
 
 test "small arrays that are freed in any order leave no members behind" (seed: u32) {
   var heap = SampleHeap(256), rng = random.new(seed)
-  kept = heap.add(0, 16)
+  kept = add(edit heap, samples(0, 16))
   _ = heap.allocate(5000)
   var arrays = List.filled_by(300, _ => heap.allocate(if rng.chance(0.02) { 5000 } else { 16 }))
   rng.shuffle(edit arrays)

@@ -1,6 +1,7 @@
 // Frees arrays one at a time, using only what a caller of the package can.
 import remapheap { Handle, Report, SampleHeap }
-import ./scene { Scene, add, contents, samples, zeros }
+import ./helpers { add, contents, samples, zeros }
+import ./scene { Scene }
 
 fn freed(pages: Size) -> Report { Report { arrays_freed: 1, pages_freed: pages } }
 

@@ -1,5 +1,6 @@
 // Mixes up the handles of heaps with different ids. It uses only what a caller of the package can.
 import remapheap { Handle, Policy, SampleHeap }
+import ./helpers { contents }
 
 // Heap A has x, which holds 1, 2, 3.
 fn heap_a() -> (SampleHeap, Handle) {
@@ -15,12 +16,6 @@ fn heap_b() -> (SampleHeap, Handle, Handle) {
   (y, z) = (b.allocate(3, links: 1), b.allocate(3))
   b.store(y, 0, [4, 5, 6])
   (b, y, z)
-}
-
-fn contents(heap: SampleHeap, array: Handle) -> List<u8> {
-  var bytes = List.filled(heap.size_of(array), u8(255))
-  heap.load(array, 0, edit bytes)
-  bytes
 }
 
 test "another heap's handle can't store or load" {

@@ -1,6 +1,7 @@
 // Resizes arrays, using only what a caller of the package can.
 import remapheap { Handle, Policy, Report, SampleHeap }
-import ./scene { Scene, add, contents, samples, zeros }
+import ./helpers { add, contents, samples, zeros }
+import ./scene { Scene }
 
 const first_addresses: List<Int> = [0, 10_000, 10_112, 1_010_112]
 
