@@ -355,9 +355,18 @@ fn collect(edit heap: SampleHeap, edit model: Model, edit rng: random.Rng) -> Re
   report
 }
 
-// Takes random steps, and returns each collection's report.
-fn run(seed: u32, page_size: PageSize, steps: Int, pages_per_unit: Int = 1) -> List<Report> {
-  run_with_id(0, seed, page_size, steps, pages_per_unit).reports
+type ExtraCall = resize | free
+
+// A series of random steps. They allocate, store, load, link and collect, and make any
+// `extra_calls`.
+type Trial {
+  seed: u32,
+  page_size: PageSize,
+  steps: Int,
+  extra_calls: List<ExtraCall> = [],
+  pages_per_unit: Int = 1,
+  // The model isn't told the id, since that should make no difference.
+  heap_id: Size = 0,
 }
 
 type Outcome {
@@ -368,25 +377,18 @@ type Outcome {
   frees: List<Report>,
 }
 
-// The model isn't told the id, since that should make no difference.
-fn run_with_id(
-  heap_id: Size,
-  seed: u32,
-  page_size: PageSize,
-  steps: Int,
-  pages_per_unit: Int = 1,
-  has_resizes: Bool = false,
-  has_frees: Bool = false,
-) -> Outcome {
-  frames = List.filled_by(units_in_heap * pages_per_unit, frame => frame)
-  var heap = SampleHeap(frames.size, page_size, heap_id)
-  var model = Model { page_size, unit: pages_per_unit * page_size, frames }
-  var rng = random.new(seed), reports = List<Report>(), resizes = List<Report?>()
+fn Trial.run(self) -> Outcome {
+  frames = List.filled_by(units_in_heap * @pages_per_unit, frame => frame)
+  var heap = SampleHeap(frames.size, @page_size, @heap_id)
+  var model = Model { page_size: @page_size, unit: @pages_per_unit * @page_size, frames }
+  var rng = random.new(@seed), reports = List<Report>(), resizes = List<Report?>()
   var frees = List<Report>()
-  for _ in 0..steps {
-    if has_frees and rng.chance(0.3) { frees.append(free(edit heap, edit model, edit rng)) }
+  for _ in 0..@steps {
+    if @extra_calls.has(:free) and rng.chance(0.3) {
+      frees.append(free(edit heap, edit model, edit rng))
+    }
 
-    match rng.below(if has_resizes { 80 } else { 56 }) {
+    match rng.below(if @extra_calls.has(:resize) { 80 } else { 56 }) {
       0..=1 => reports.push(collect(edit heap, edit model, edit rng))
       2..=17 => relink(edit heap, edit model, edit rng)
       18..=24 => store_and_load(edit heap, edit model, edit rng)
@@ -429,7 +431,7 @@ fn expect_refusals(edit heap: SampleHeap, model: Model, edit rng: random.Rng, fo
 type PageShift = Int where 3 <= it <= 7
 
 test "the heap agrees with a plain model" (seed: u32, shift: PageShift) {
-  expect not run(seed, 1 << shift, steps: 150).is_empty()
+  expect not Trial { seed, page_size: 1 << shift, steps: 150 }.run().reports.is_empty()
 }
 
 test "heaps that differ only in id agree with it, and refuse each other's handles" (
@@ -437,8 +439,9 @@ test "heaps that differ only in id agree with it, and refuse each other's handle
   id: Size,
 ) {
   other_id = if id == 0 { 1 << 56 } else { id - 1 }
-  var ours = run_with_id(id, seed, page_size: 64, steps: 100), rng = random.new(seed)
-  theirs = run_with_id(other_id, seed, page_size: 64, steps: 100)
+  trial = Trial { seed, page_size: 64, steps: 100, heap_id: id }
+  var ours = trial.run(), rng = random.new(seed)
+  theirs = Trial { ..trial, heap_id: other_id }.run()
   expect ours.reports == theirs.reports
 
   for i, array in theirs.model.arrays {
@@ -451,11 +454,11 @@ test "heaps that differ only in id agree with it, and refuse each other's handle
 }
 
 test "it agrees on pages of a real size" (seed: u32) {
-  expect not run(seed, page_size: 4096, steps: 60).is_empty()
+  expect not Trial { seed, page_size: 4096, steps: 60 }.run().reports.is_empty()
 }
 
 test "a long run agrees too, and has every kind of move" {
-  reports = run(seed: 1, page_size: 64, steps: 3000)
+  reports = Trial { seed: 1, page_size: 64, steps: 3000 }.run().reports
   expect reports.sum(report => report.arrays_remapped) > 100
   expect reports.sum(report => report.arrays_copied) > 100
   expect reports.sum(report => report.arrays_unmoved) > 100
@@ -467,7 +470,8 @@ test "a long run agrees too, and has every kind of move" {
 test "it agrees on arrays of several MiB" {
   set_time_limit(120s)
   page_size = each(256, 4096, 1 << 19)
-  reports = run(seed: u32(page_size), page_size, steps: 400, pages_per_unit: (1 << 19) / page_size)
+  pages_per_unit = (1 << 19) / page_size
+  reports = Trial { seed: u32(page_size), page_size, steps: 400, pages_per_unit }.run().reports
   expect reports.any(report => report.bytes_copied > 4 << 20)
   expect reports.any(report => report.pages_remapped * page_size > 4 << 20)
 }
@@ -477,15 +481,18 @@ test "it agrees when arrays are resized too, whatever its id" (
   shift: PageShift,
   id: Size,
 ) {
-  expect not run_with_id(id, seed, 1 << shift, steps: 200, has_resizes: true).reports.is_empty()
+  trial = Trial { seed, page_size: 1 << shift, steps: 200, extra_calls: [:resize], heap_id: id }
+  expect not trial.run().reports.is_empty()
 }
 
 test "it agrees on resizes with pages of a real size" (seed: u32) {
-  expect not run_with_id(0, seed, page_size: 4096, steps: 100, has_resizes: true).reports.is_empty()
+  trial = Trial { seed, page_size: 4096, steps: 100, extra_calls: [:resize] }
+  expect not trial.run().reports.is_empty()
 }
 
 test "a long run with resizes agrees too, and has every kind of them" {
-  resizes = run_with_id(0, seed: 1, each(64, 4096), steps: 8000, has_resizes: true).resizes
+  trial = Trial { seed: 1, page_size: each(64, 4096), steps: 8000, extra_calls: [:resize] }
+  resizes = trial.run().resizes
   reports = resizes.filter_map(report => report)
   expect resizes.size - reports.size > 50
   expect reports.count(report => report.arrays_remapped > 0 and report.padding_bytes > 0) > 50
@@ -497,7 +504,8 @@ test "a long run with resizes agrees too, and has every kind of them" {
 test "it agrees on resizes of several MiB" {
   set_time_limit(120s)
   page_size = each(256, 1 << 19)
-  outcome = run_with_id(0, seed: 1, page_size, steps: 300, (1 << 19) / page_size, has_resizes: true)
+  pages_per_unit = (1 << 19) / page_size
+  outcome = Trial { seed: 1, page_size, steps: 300, extra_calls: [:resize], pages_per_unit }.run()
   reports = outcome.resizes.filter_map(report => report)
   expect reports.any(report => report.bytes_copied > 4 << 20)
   expect reports.any(report => report.pages_remapped * page_size > 4 << 20)
@@ -508,13 +516,14 @@ test "it agrees when arrays are freed too, whatever its id" (
   shift: PageShift,
   id: Size,
 ) {
-  outcome = run_with_id(id, seed, 1 << shift, steps: 150, has_resizes: true, has_frees: true)
-  expect not outcome.reports.is_empty()
+  page_size = 1 << shift
+  trial = Trial { seed, page_size, steps: 150, extra_calls: [:resize, :free], heap_id: id }
+  expect not trial.run().reports.is_empty()
 }
 
 test "a long run with frees agrees too, and has every kind of them" {
-  (page_size, has_resizes) = (each(64, 4096), each(false, true))
-  outcome = run_with_id(0, seed: 1, page_size, steps: 4000, 1, has_resizes, has_frees: true)
+  extra_calls: List<ExtraCall> = each([:free], [:resize, :free])
+  outcome = Trial { seed: 1, page_size: each(64, 4096), steps: 4000, extra_calls }.run()
   expect outcome.frees.count(report => report.pages_freed > 0) > 100
   expect outcome.frees.count(report => report.pages_freed == 0) > 100
   expect outcome.reports.sum(report => report.arrays_freed) > 100
