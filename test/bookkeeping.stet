@@ -2,11 +2,10 @@
 import io
 import random
 import remapheap { Handle, SampleHeap }
+import ./helpers { Wrong }
 
 const record_count = 1_000_000
 const most_mib = 130
-
-data Wrong { what: Text }
 
 // The most real memory that this process has had, or none if the system doesn't say.
 fn peak_mib() -> Int? {

@@ -2,21 +2,10 @@
 // with a new buffer for each block. The argument is the heap's size in MiB.
 import random
 import remapheap { Handle, Report, SampleHeap }
+import ./helpers { Wrong, add_records, check_frames, heap_mib, page_size, record_size }
 
-const page_size = 4096
 const block_size = 8192
 const buffer_size = 65_536
-const record_size = 16
-
-data Wrong { what: Text }
-
-fn add_records(edit heap: SampleHeap, count: Size) -> List<Handle> {
-  List.filled_by(count, n => {
-    record = heap.allocate(record_size)
-    heap.store(record, 8, u64(n).le_bytes())
-    record
-  })
-}
 
 // The least time of three that `rounds` buffers take, above `count` records.
 fn time_buffers(count: Size, rounds: Size, size: Size, is_linked: Bool) -> Duration {
@@ -94,18 +83,12 @@ fn record_scan(size: Size) {
   }
 
   _ = heap.free(scan)
-  if heap.free_frames().sorted() != List.filled_by(page_count, frame => frame) {
-    fail Wrong { what: "a frame was lost or mapped twice" }
-  }
+  if not heap.mapped_frames().is_empty() { fail Wrong { what: "an empty heap has pages mapped" } }
+  check_frames(heap, page_count)
 }
 
 fn main() {
-  mib = match Env.args() {
-    [] => 256
-    [arg] if arg.to_int() is some(n) and 256 <= n <= 1 << 20 => n
-    else => fail Wrong { what: "give a size from 256 to 1048576 MiB" }
-  }
-
+  mib = heap_mib(usual: 256, least: 256)
   count = mib << 13
   for size in [buffer_size, record_size] {
     for is_linked in [false, true] { compare_buffers(count, size, is_linked) }

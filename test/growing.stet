@@ -1,20 +1,9 @@
 // Times resizes above and below millions of records, grows one scan until the heap is full, and
 // checks every sample. The argument is the heap's size in MiB.
 import remapheap { Handle, Policy, Report, SampleHeap }
+import ./helpers { Wrong, add_records, check_frames, heap_mib, page_size, record_size }
 
-const page_size = 4096
 const block_size = 8192
-const record_size = 16
-
-data Wrong { what: Text }
-
-fn add_records(edit heap: SampleHeap, count: Size) -> List<Handle> {
-  List.filled_by(count, n => {
-    record = heap.allocate(record_size)
-    heap.store(record, 8, u64(n).le_bytes())
-    record
-  })
-}
 
 fn check_records(heap: SampleHeap, records: [Handle]) {
   var found = [u8(0); record_size]
@@ -113,20 +102,11 @@ fn grow_and_push(capacity: Size) {
   check_records(heap, records)
   _ = heap.collect([scan])
   check_scan(heap, scan)
-
-  frames = heap.mapped_frames().list() + heap.free_frames().list()
-  if frames.sorted() != List.filled_by(capacity / page_size, frame => frame) {
-    fail Wrong { what: "a frame was lost or mapped twice" }
-  }
+  check_frames(heap, capacity / page_size)
 }
 
 fn main() {
-  mib = match Env.args() {
-    [] => 512
-    [arg] if arg.to_int() is some(n) and 512 <= n <= 1 << 20 => n
-    else => fail Wrong { what: "give a size from 512 to 1048576 MiB" }
-  }
-
+  mib = heap_mib(usual: 512, least: 512)
   count = mib << 12
   (alone, crowded) = (time_rounds(0), time_rounds(count))
   Console.print("50,000 resizes: {alone} alone, and {crowded} among {2 * count} records")

@@ -1,10 +1,9 @@
 // Checks that a job takes about as long whatever was freed, trimmed or collected before it.
 import random
 import remapheap { Handle, Problem, Report, SampleHeap }
+import ./helpers { Wrong }
 
 const million = 1_000_000
-
-data Wrong { what: Text }
 
 fn check(is_right: Bool, what: Str) {
   if not is_right { fail Wrong { what } }

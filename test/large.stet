@@ -2,15 +2,14 @@
 // The argument is the heap's size in MiB.
 import random
 import remapheap { Handle, Policy, Report, SampleHeap }
+import ./helpers { Wrong, check_frames, heap_mib, page_size }
 
-const page_size = 4096
 const chunk_size = 1 << 16
 
 // Remapping a page costs as much as copying it, so nothing is remapped.
 const only_copy = Policy { cost_per_page: page_size }
 
 data Array { handle: Handle, id: Int }
-data Wrong { what: Text }
 
 // Each word of samples says which array it's in, and where.
 fn write_chunk(id: Int, offset: Int, edit chunk: [u8]) {
@@ -50,10 +49,7 @@ fn check(heap: SampleHeap, kept: [Array], page_count: Int) {
     }
   }
 
-  frames = heap.mapped_frames().list() + heap.free_frames().list()
-  if frames.sorted() != List.filled_by(page_count, frame => frame) {
-    fail Wrong { what: "a frame was lost or mapped twice" }
-  }
+  check_frames(heap, page_count)
 }
 
 // Takes all the space that a collection freed, and writes only its last byte.
@@ -86,12 +82,7 @@ fn run(title: Str, capacity: Int, largest: Int, policy: Policy) -> Report {
 }
 
 fn main() {
-  mib = match Env.args() {
-    [] => 512
-    [arg] if arg.to_int() is some(n) and 512 <= n <= 1 << 20 => n
-    else => fail Wrong { what: "give a size from 512 to 1048576 MiB" }
-  }
-
+  mib = heap_mib(usual: 512, least: 512)
   capacity = mib << 20
   remapped = run("Mixed sizes", capacity, capacity / 16, Policy {})
   copied = run("Mixed sizes, only copying", capacity, capacity / 16, only_copy)

@@ -2,12 +2,10 @@
 // back. The argument is the heap's size in MiB, and four times as much passes through it.
 import random
 import remapheap { Handle, SampleHeap }
+import ./helpers { Wrong, heap_mib, page_size }
 
-const page_size = 4096
 const block_size = 8192
 const header_size = 64
-
-data Wrong { what: Text }
 
 // An array that a scan is about to record.
 data Planned { size: Size, is_linked: Bool }
@@ -109,12 +107,7 @@ fn Night.make_room(edit self) {
 }
 
 fn main() {
-  mib = match Env.args() {
-    [] => 1024
-    [arg] if arg.to_int() is some(n) and 512 <= n <= 1 << 20 => n
-    else => fail Wrong { what: "give a size from 512 to 1048576 MiB" }
-  }
-
+  mib = heap_mib(usual: 1024, least: 512)
   start = Clock.monotonic()
   var rng = random.new(1), plan = List<Planned>(), passed = 0
   var night = Night {
