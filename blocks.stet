@@ -1,6 +1,4 @@
-// Walks upward from an array in order of address, and moves what it finds.
-//
-// A slot's turn in that walk is its group's position in `order` times 64, plus that of its bit.
+// What a push moves at one time, and how the catalog records that move.
 
 part of catalog
 
@@ -15,83 +13,13 @@ pub data Block {
   last_group: Size = 0,
 }
 
-// The turn of a slot that's in use.
-pub fn Catalog.find_turn(self, slot: Size, top: ProofOnly<Int>) -> Size {
-  proved require @is_consistent(top) and @holds(slot)
-  claim result < @order.end() * group_size and @divides(result + 1, @entry(slot).end())
+pub fn Catalog.block_of(self, slot: Size) -> Block {
+  proved require @holds(slot) and @can_look_up(slot)
+  claim @has_block(result) and not result.is_run
+  claim result.address == @entry(slot).address and result.end() == @entry(slot).end()
 
-  proof entry_divides(self, top, slot)
-  @order.position_of(group_of(slot)) * group_size + slot % group_size
-}
-
-// Returns the first array from `turn` on, and moves `turn` past it. The walk has got as far as the
-// address `reached`.
-pub fn Catalog.next_block(
-  self,
-  edit turn: Size,
-  reached: ProofOnly<Int>,
-  top: ProofOnly<Int>,
-) -> Block? {
-  proved require @is_consistent(top) and @divides(turn, reached)
-  claim if result is some(block) {
-    @comes_next(reached, block) and @divides(turn, block.end()) and not block.is_run
-  } else {
-    @is_clear(reached, memory.max_capacity)
-  }
-
-  while @order.first_from(turn / group_size) is some((index, position)) {
-    decreases @order.end() * group_size - turn
-
-    proof holes_are_skipped(self, top, turn, position, reached)
-    turn = max(turn, position * group_size)
-    next = bit_sets.first_from(@groups[index].live, turn % group_size)
-    proof empty_slots_are_skipped(self, top, turn, index, next, reached)
-    turn = position * group_size + next
-    if next < group_size {
-      slot = index * group_size + next
-      proof entry_comes_next(self, top, turn, slot, reached)
-      turn += 1
-      object = @object(slot)
-      return Block { slot, address: object.address, size: object.footprint() }
-    }
-  }
-
-  proof walk_ends(self, top, turn, reached)
-  none
-}
-
-// Like `next_block`, but a group of small arrays is one block if none of them has links.
-pub fn Catalog.next_block_by_links(
-  self,
-  edit turn: Size,
-  reached: ProofOnly<Int>,
-  top: ProofOnly<Int>,
-) -> Block? {
-  proved require @is_consistent(top) and @divides(turn, reached)
-  claim if result is some(block) {
-    @comes_next(reached, block)
-      and @divides(turn, block.end())
-      and (not block.is_run or @has_no_links_in(block))
-  } else {
-    @is_clear(reached, memory.max_capacity)
-  }
-
-  block = try @next_block(edit turn, reached, top)
-  index = group_of(block.slot)
-  proof group_is_listed(self, top, index)
-  proof group_is_inside(self, top, index)
-  :small(members) = @groups[index].contents else return block
-  count = count_of(@groups[index].live)
-  if members.address != block.address
-      or @members[members.first..members.first + count].any(member => member.link_count > 0) {
-    return block
-  }
-
-  proof group_divides(self, top, index)
-  turn = (@order.position_of(index) + 1) * group_size
-  run = Block { ..block, size: members.extent, count, is_run: true, last_group: index }
-  proof group_has_no_links(self, top, run)
-  run
+  object = @object(slot)
+  Block { slot, address: object.address, size: object.footprint() }
 }
 
 // Gives a block a higher address. It mustn't reach the next array.
@@ -144,25 +72,6 @@ pub spec fn Catalog.has_block(self, block: Block) -> Bool {
     and @groups[block.slot / group_size].start() == block.address
     and @groups[block.last_group].end() == block.end()
     and 0 < block.count <= block.size * group_size
-}
-
-pub spec fn Catalog.has_no_links_in(self, block: Block) -> Bool {
-  every slot: Size {
-    if @holds(slot) and block.covers(@entry(slot)) { @entry(slot).link_count == 0 }
-  }
-}
-
-// The arrays whose turns are before this one lie below the address, and the rest lie above it.
-pub spec fn Catalog.divides(self, turn: Int, address: Int) -> Bool {
-  opaque
-  every slot: Size {
-    if @holds(slot) { @is_on_its_side(slot, turn, address) }
-  }
-}
-
-// It's the first block from the address `reached` on.
-pub spec fn Catalog.comes_next(self, reached: Int, block: Block) -> Bool {
-  @has_block(block) and reached <= block.address and @is_clear(reached, block.address)
 }
 
 pub spec fn Catalog.can_move(self, block: Block, address: Int) -> Bool {

@@ -10,12 +10,14 @@
 part blocks
 part members
 part runs
+part walk
 part proofs/blocks
 part proofs/catalog
 part proofs/changed_groups
 part proofs/members
 part proofs/removal
 part proofs/runs
+part proofs/walk
 
 import ./bit_sets { Position, count_below, count_of, rank }
 import ./memory { ByteCount, word_size }

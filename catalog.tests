@@ -14,7 +14,8 @@ fn sample_catalog() -> (Catalog, List<Size>) {
 fn Catalog.blocks_above(self, slot: Size, joins_small: Bool) -> List<Block> {
   var turn: Size = @find_turn(slot, proof_only(sample_top)) + 1, blocks = List<Block>()
   var reached = @object(slot).address + @object(slot).footprint()
-  while @next_block(edit turn, proof_only(reached), proof_only(sample_top)) is some(first) {
+  while @next_slot(edit turn, proof_only(reached), proof_only(sample_top)) is some(next) {
+    first = @block_of(next)
     block = if joins_small { @run_from(first, edit turn, proof_only(sample_top)) } else { first }
     expect block.address == reached
     reached += block.size

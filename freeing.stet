@@ -14,7 +14,7 @@ data Targets {
   newest_serial: Size = 0,
   // Whether any link may be dead.
   may_be_freed: Bool = false,
-  // How many blocks and links the last search for dead links looked at.
+  // How many arrays and links the last search for dead links stopped at.
   last_search_steps: Size = 0,
 }
 
@@ -70,7 +70,7 @@ fn SampleHeap.clear_dead_links(edit self) {
   claim has_only_cleared(old self, self) and not @targets.may_be_freed
 
   var turn: Size = 0, steps = 0
-  spec var reached = 0
+  var reached: ProofOnly<Int> = proof_only(0)
   proof catalog.walk_starts(@arrays, @memory.top)
   proof clearing_starts(self)
   loop {
@@ -80,25 +80,25 @@ fn SampleHeap.clear_dead_links(edit self) {
 
     // The arrays that the walk has passed have no dead links, and nothing else has changed.
     invariant @has_live_links_below(reached) and has_only_cleared(old self, self)
-    decreases @memory.top - reached
 
-    next = @arrays.next_block_by_links(edit turn, proof_only(reached), proof_only(@memory.top))
-    block = next else break
-    proof catalog.block_is_inside(@arrays, @memory.top, block)
-    steps += 1
-    if not block.is_run {
-      proof block_is_one_array(self, block)
-      object = @arrays.object(block.slot)
-      steps += object.link_count
-      for index in 0..object.link_count {
-        spec uncleared = self
-        @clear_if_dead(block.slot, object, index)
-        proof link_is_cleared(old self, uncleared, self, reached, block.slot, index)
-      }
+    spec unsearched = @memory.top - reached
+
+    decreases unsearched
+
+    slot = @arrays.next_slot(edit turn, reached, proof_only(@memory.top)) else break
+    proof catalog.entry_is_inside(@arrays, @memory.top, slot)
+    object = @arrays.object(slot)
+    steps += 1 + object.link_count
+    for index in 0..object.link_count {
+      spec uncleared = self
+      @clear_if_dead(slot, object, index)
+      proof link_is_cleared(old self, uncleared, self, reached, slot, index)
     }
 
-    proof block_is_cleared(self, reached, block)
-    spec reached = block.end()
+    spec start = reached
+    reached = proof_only(object.entry().end())
+    @arrays.skip_group_without_links(slot, edit turn, edit reached, proof_only(@memory.top))
+    proof clearing_advances(self, start, slot, reached)
   }
 
   spec searched = self

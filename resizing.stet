@@ -167,9 +167,10 @@ fn SampleHeap.plan_moves(self, slot: Size, edit plan: Planner) -> List<Move> fai
     invariant has_planned_to(plan, push, reached) and plan.top <= @memory.capacity()
     decreases @memory.top - reached
 
-    next = @arrays.next_block(edit turn, proof_only(reached), proof_only(@memory.top))
-    proof pushes.rest_stay(push, reached, next?.address else memory.max_capacity)
-    first = next else return moves
+    next = @arrays.next_slot(edit turn, proof_only(reached), proof_only(@memory.top))
+    proof if next is none { pushes.rest_stay(push, reached, memory.max_capacity) }
+    first = @arrays.block_of(next else return moves)
+    proof pushes.rest_stay(push, reached, first.address)
     if first.address >= plan.top { return moves }
 
     block = if joins_small {

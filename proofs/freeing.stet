@@ -123,16 +123,6 @@ proof fn clearing_starts(heap: SampleHeap) {
   }
 }
 
-proof fn block_is_one_array(heap: SampleHeap, block: Block) {
-  require heap.arrays.has_block(block), not block.is_run
-
-  spec entry = heap.arrays.entry(block.slot)
-  claim heap.arrays.holds(block.slot) and heap.arrays.can_look_up(block.slot)
-  claim entry.link_count < block.size and 0 < block.size and block.end() <= heap.memory.top
-
-  catalog.entry_is_inside(heap.arrays, heap.memory.top, block.slot)
-}
-
 proof fn link_is_cleared(
   before: SampleHeap,
   earlier: SampleHeap,
@@ -148,22 +138,21 @@ proof fn link_is_cleared(
   claim now.has_live_links_below(reached) and now.has_live_links(slot, index + 1)
 }
 
-proof fn block_is_cleared(heap: SampleHeap, reached: Int, block: Block) {
-  require heap.arrays.comes_next(reached, block), heap.has_live_links_below(reached)
-  require if block.is_run {
-    heap.arrays.has_no_links_in(block)
-  } else {
-    heap.has_live_links(block.slot, heap.words(block.slot).size)
-  }
+proof fn clearing_advances(heap: SampleHeap, start: Int, slot: Size, reached: Int) {
+  spec entry = heap.arrays.entry(slot)
 
-  claim heap.has_live_links_below(block.end())
+  require heap.has_live_links_below(start), heap.arrays.comes_next(start, entry.address)
+  require heap.arrays.holds(slot), heap.has_live_links(slot, heap.words(slot).size)
+  require heap.arrays.has_no_links_in(entry.end(), reached)
 
-  prove every slot: Size {
-    if heap.arrays.holds(slot) and reached <= heap.arrays.entry(slot).address < block.end() {
-      heap.has_live_links(slot, heap.words(slot).size)
+  claim heap.has_live_links_below(reached)
+
+  prove every other: Size {
+    if heap.arrays.holds(other) and start <= heap.arrays.entry(other).address < reached {
+      heap.has_live_links(other, heap.words(other).size)
     }
   } by {
-    catalog.block_splits_no_entry(heap.arrays, heap.memory.top, block, slot)
+    catalog.entries_are_apart(heap.arrays, heap.memory.top, slot, other)
   }
 }
 

@@ -25,7 +25,8 @@ spec fn is_planned(push: Push, reached: Int, move: Move) -> Bool {
   opaque
   (block, to) = (move.block, move.to.address)
   push.old_end <= reached
-    and push.arrays.comes_next(reached, block)
+    and push.arrays.has_block(block)
+    and push.arrays.comes_next(reached, block.address)
     and block.address <= to
     and to % word_size == 0
     and (move.to.method != :remap or to % push.page_size == block.address % push.page_size)
