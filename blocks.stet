@@ -2,24 +2,32 @@
 
 part of catalog
 
-// What moves as one: either the array in `slot`, or a run of `count` arrays. A run has the whole of
-// each group from that slot's to `last_group`.
-pub data Block {
-  slot: Size,
-  address: ByteCount,
-  size: ByteCount,
-  count: Size = 1,
-  is_run: Bool = false,
-  last_group: Size = 0,
+// The `size` bytes at `address`, which a push moves as one. Its arrays fill them, with no gaps.
+pub data Block { address: ByteCount, size: ByteCount, kind: BlockKind }
+
+// A block is either the array in one slot, or a run.
+pub type BlockKind = array(Size) | run(Run)
+
+// The whole of each group from the first to the last, which is `count` small arrays.
+pub data Run { first_group: Size, last_group: Size, count: Size }
+
+pub fn Block.is_run(self) -> Bool { @kind is :run(_) }
+
+// How many arrays it has.
+pub fn Block.count(self) -> Size {
+  match @kind {
+    :array(_) => 1
+    :run(run) => run.count
+  }
 }
 
 pub fn Catalog.block_of(self, slot: Size) -> Block {
   proved require @holds(slot) and @can_look_up(slot)
-  claim @has_block(result) and not result.is_run
+  claim @has_block(result) and result.kind == :array(slot)
   claim result.address == @entry(slot).address and result.end() == @entry(slot).end()
 
   object = @object(slot)
-  Block { slot, address: object.address, size: object.footprint() }
+  Block { address: object.address, size: object.footprint(), kind: :array(slot) }
 }
 
 // Gives a block a higher address. It mustn't reach the next array.
@@ -29,13 +37,17 @@ pub fn Catalog.move_block(edit self, block: Block, address: ByteCount, top: Proo
   claim has_moved_block(old self, self, block, address)
   claim has_blocks_below(old self, self, block.address)
 
-  if block.is_run {
-    @move_run(block, address, top)
-    proof moved_run_fits(old self, self, top, block, address)
-  } else {
-    proof entry_is_inside(self, top, block.slot)
-    @set_object(block.slot, Object { ..@object(block.slot), address }, top)
-    proof moved_object_fits(old self, self, top, block, address)
+  match block.kind {
+    :array(slot) => {
+      proof entry_is_inside(self, top, slot)
+      @set_object(slot, Object { ..@object(slot), address }, top)
+      proof moved_object_fits(old self, self, top, block, slot, address)
+    }
+    :run(run) => {
+      proof run_can_shift(self, top, block, address)
+      @shift_run(run, address - block.address, top)
+      proof moved_run_fits(old self, self, top, block, address)
+    }
   }
 
   proof only_the_last_passes_top(old self, top, block, address)
@@ -59,19 +71,16 @@ pub spec fn Block.carried(self, entry: Entry, address: Int) -> Entry {
 
 pub spec fn Catalog.has_block(self, block: Block) -> Bool {
   opaque
-  if not block.is_run {
-    entry = @entry(block.slot)
-    return @holds(block.slot)
-      and entry.address == block.address
-      and entry.space() == block.size
-      and block.count == 1
+  match block.kind {
+    :array(slot) =>
+      @holds(slot) and @entry(slot).address == block.address and @entry(slot).space() == block.size
+    :run(run) => @is_used(run.first_group)
+      and @is_used(run.last_group)
+      and @groups[run.first_group].start() == block.address
+      and @groups[run.last_group].end() == block.end()
+      // Each array takes some space. That's why a report's count of arrays can't overflow.
+      and 0 < run.count <= block.size
   }
-
-  @is_used(block.slot / group_size)
-    and @is_used(block.last_group)
-    and @groups[block.slot / group_size].start() == block.address
-    and @groups[block.last_group].end() == block.end()
-    and 0 < block.count <= block.size * group_size
 }
 
 pub spec fn Catalog.can_move(self, block: Block, address: Int) -> Bool {

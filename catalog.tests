@@ -15,8 +15,13 @@ fn Catalog.blocks_above(self, slot: Size, joins_small: Bool) -> List<Block> {
   var turn: Size = @find_turn(slot, proof_only(sample_top)) + 1, blocks = List<Block>()
   var reached = @object(slot).address + @object(slot).footprint()
   while @next_slot(edit turn, proof_only(reached), proof_only(sample_top)) is some(next) {
-    first = @block_of(next)
-    block = if joins_small { @run_from(first, edit turn, proof_only(sample_top)) } else { first }
+    run = if joins_small {
+      @run_from(next, @object(next).address, edit turn, proof_only(sample_top))
+    } else {
+      none
+    }
+
+    block = run else @block_of(next)
     expect block.address == reached
     reached += block.size
     blocks.push(block)
@@ -28,14 +33,15 @@ fn Catalog.blocks_above(self, slot: Size, joins_small: Bool) -> List<Block> {
 test "a walk from any array finds those above it, in order" {
   (arrays, slots) = sample_catalog()
   for i, slot in slots {
-    expect arrays.blocks_above(slot, joins_small: false).map(block => block.slot) == slots[i + 1..]
+    kinds = arrays.blocks_above(slot, joins_small: false).map(block => block.kind)
+    expect kinds == slots[i + 1..].map(above => BlockKind.array(above))
   }
 }
 
 test "a walk can take groups of small arrays as one block, but not one that it starts inside" {
   (arrays, slots) = sample_catalog()
   blocks = arrays.blocks_above(slots[61], joins_small: true)
-  expect blocks.map(block => block.count) == [1, 1, 66, 1, 2]
+  expect blocks.map(block => block.count()) == [1, 1, 66, 1, 2]
   expect blocks.map(block => block.size) == [16, 16, 1056, 8000, 32]
   expect blocks.map(block => block.address) == [992, 1008, 1024, 2080, 10_080]
 }

@@ -169,19 +169,20 @@ fn SampleHeap.plan_moves(self, slot: Size, edit plan: Planner) -> List<Move> fai
 
     next = @arrays.next_slot(edit turn, proof_only(reached), proof_only(@memory.top))
     proof if next is none { pushes.rest_stay(push, reached, memory.max_capacity) }
-    first = @arrays.block_of(next else return moves)
+    lowest = next else return moves
+    first = @arrays.block_of(lowest)
     proof pushes.rest_stay(push, reached, first.address)
     if first.address >= plan.top { return moves }
 
     block = if joins_small {
-      @arrays.run_from(first, edit turn, proof_only(@memory.top))
+      @arrays.run_from(lowest, first.address, edit turn, proof_only(@memory.top)) else first
     } else {
       first
     }
 
     proof pushes.tally_skips(push, reached, block.address, block.address)
     proof pushes.block_is_pushed(push, @memory.top, block)
-    to = plan.place_higher(block.address, block.size, block.is_run, @memory.capacity())
+    to = plan.place_higher(block.address, block.size, block.is_run(), @memory.capacity())
       else fail :out_of_memory
 
     proof catalog.block_is_inside(@arrays, @memory.top, block)
@@ -216,7 +217,7 @@ fn SampleHeap.make_move(edit self, move: Move, edit report: Report) {
     report.bytes_copied += size - remapped * @memory.page_size
   } else {
     @memory.copy_up(from, to, size)
-    report.arrays_copied += move.block.count
+    report.arrays_copied += move.block.count()
     report.bytes_copied += size
   }
 

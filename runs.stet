@@ -5,24 +5,35 @@
 
 part of catalog
 
-// If `block` starts one or more whole groups of small arrays with no gaps, this returns all of
-// them, and moves `turn` past them. Otherwise it returns `block`.
-pub fn Catalog.run_from(self, block: Block, edit turn: Size, top: ProofOnly<Int>) -> Block {
-  proved require @is_consistent(top) and @has_block(block) and not block.is_run
-  proved require @divides(turn, block.end())
-  claim @has_block(result) and result.address == block.address and @divides(turn, result.end())
-  claim if result.is_run { @run_end(result.address, result.count) == result.end() }
+// The walk has just passed the array in `slot`, which is at `address`. If that starts one or more
+// whole groups of small arrays with no gaps, this returns them all, and moves `turn` past them.
+pub fn Catalog.run_from(
+  self,
+  slot: Size,
+  address: ByteCount,
+  edit turn: Size,
+  top: ProofOnly<Int>,
+) -> Block? {
+  proved require @is_consistent(top) and @holds(slot)
+  claim if result is some(block) {
+    @has_block(block)
+      and block.address == address
+      and @divides(turn, block.end())
+      and @run_end(address, block.count()) == block.end()
+  } else {
+    turn == old turn
+  }
 
-  first_group = group_of(block.slot)
+  first_group = group_of(slot)
   proof group_is_listed(self, top, first_group)
   var start: Int = @order.position_of(first_group)
-  var end: Int = block.address, count = 0, last_group = 0
+  var end: Int = address, count = 0, last_group = 0
   while @order.first_from(start) is some((index, position)) {
-    invariant 0 <= count and @run_end(block.address, count) == end and end <= memory.max_capacity
+    invariant 0 <= count and @run_end(address, count) == end and end <= memory.max_capacity
     invariant if count == 0 {
       start == @order.position(first_group)
     } else {
-      @groups[first_group].start() == block.address
+      @groups[first_group].start() == address
         and @is_used(last_group)
         and @groups[last_group].end() == end
         and start == @order.position(last_group) + 1
@@ -33,16 +44,16 @@ pub fn Catalog.run_from(self, block: Block, edit turn: Size, top: ProofOnly<Int>
     proof group_is_listed(self, top, index)
     group = @groups[index]
     end = group.end_of_run(end) else break
-    proof group_extends_run(self, top, block.address, count, index)
+    proof group_extends_run(self, top, address, count, index)
     count += count_of(group.live)
     last_group = index
     start = position + 1
   }
 
-  if count == 0 { return block }
+  if count == 0 { return none }
   proof group_divides(self, top, last_group)
   turn = start * group_size
-  Block { ..block, size: end - block.address, count, is_run: true, last_group }
+  Block { address, size: end - address, kind: :run(Run { first_group, last_group, count }) }
 }
 
 // Where the group ends, if its arrays are all small, and lie side by side from `start` on.
@@ -75,21 +86,19 @@ inline fn Object.end_of_run(self, start: Int) -> Int? {
   if @address == start and @footprint() <= max_member_footprint { @end() } else { none }
 }
 
-fn Catalog.move_run(edit self, run: Block, address: ByteCount, top: ProofOnly<Int>) {
-  proved require @is_consistent(top) and @can_move(run, address) and run.is_run
-  claim has_moved_run(old self, self, run, address)
+fn Catalog.shift_run(edit self, run: Run, distance: ByteCount, top: ProofOnly<Int>) {
+  proved require @is_consistent(top) and @can_shift(run, distance)
+  claim has_shifted_to(old self, self, run, distance, (old @order).position(run.last_group) + 1)
 
-  first_group = group_of(run.slot)
-  proof groups_are_apart(self, top, first_group, run.last_group)
-  (distance, last) = (address - run.address, @order.position_of(run.last_group))
-  var start: Int = @order.position_of(first_group)
+  proof groups_are_apart(self, top, run.first_group, run.last_group)
+  last = @order.position_of(run.last_group)
+  var start: Int = @order.position_of(run.first_group)
   while start <= last {
     invariant has_shifted_to(old self, self, run, distance, start)
     decreases last - start
 
     (index, position) = @order.first_from(start) else never
     proof group_is_listed(old self, top, index)
-    proof group_can_shift(old self, top, run, distance, index)
     @groups[index].shift(distance)
     start = position + 1
   }

@@ -6,15 +6,15 @@ pub proof fn block_is_inside(catalog: Catalog, top: Int, block: Block) {
   require catalog.is_consistent(top), catalog.has_block(block)
   claim block.size > 0
     and block.end() <= top <= memory.max_capacity
-    and 0 < block.count <= block.size * group_size
+    and 0 < block.count() <= block.size
   claim block.address % word_size == 0 and block.size % word_size == 0
-  claim block.is_run or block.count == 1
 
-  if block.is_run {
-    group_is_inside(catalog, top, block.slot / group_size)
-    group_is_inside(catalog, top, block.last_group)
-  } else {
-    entry_is_inside(catalog, top, block.slot)
+  match block.kind {
+    :array(slot) => entry_is_inside(catalog, top, slot)
+    :run(run) => {
+      group_is_inside(catalog, top, run.first_group)
+      group_is_inside(catalog, top, run.last_group)
+    }
   }
 }
 
@@ -23,17 +23,20 @@ pub proof fn block_splits_no_entry(catalog: Catalog, top: Int, block: Block, slo
   require catalog.is_consistent(top), catalog.has_block(block), catalog.holds(slot)
 
   spec entry = catalog.entry(slot)
-  claim block.covers(entry)
-    == if block.is_run { catalog.is_in_run(block, slot / group_size) } else { slot == block.slot }
+  claim block.covers(entry) == match block.kind {
+    :array(only) => slot == only
+    :run(run) => catalog.is_in_run(run, slot / group_size)
+  }
 
   claim if entry.address < block.address { entry.end() <= block.address }
   claim if entry.address < block.end() { entry.end() <= block.end() }
 
-  if block.is_run {
-    entry_is_in_group(catalog, top, slot)
-    run_splits_no_group(catalog, top, block, slot / group_size)
-  } else {
-    entries_are_apart(catalog, top, slot, block.slot)
+  match block.kind {
+    :array(only) => entries_are_apart(catalog, top, slot, only)
+    :run(_) => {
+      entry_is_in_group(catalog, top, slot)
+      run_splits_no_group(catalog, top, block, slot / group_size)
+    }
   }
 }
 
@@ -46,20 +49,27 @@ proof fn only_the_last_passes_top(catalog: Catalog, top: Int, block: Block, addr
   block_splits_no_entry(catalog, top, block, catalog.last_slot())
 }
 
-proof fn moved_object_fits(before: Catalog, after: Catalog, top: Int, block: Block, address: Int) {
-  require before.is_consistent(top), before.has_block(block), not block.is_run
-  require has_set(before, after, block.slot, Entry { ..before.entry(block.slot), address })
-  require has_kept_other_groups(before, after, block.slot / group_size)
+proof fn moved_object_fits(
+  before: Catalog,
+  after: Catalog,
+  top: Int,
+  block: Block,
+  slot: Size,
+  address: Int,
+) {
+  require before.is_consistent(top), before.has_block(block), block.kind == :array(slot)
+  require has_set(before, after, slot, Entry { ..before.entry(slot), address })
+  require has_kept_other_groups(before, after, slot / group_size)
   claim has_moved_block(before, after, block, address)
     and has_groups_below(before, after, block.address)
 
-  entry_is_in_group(before, top, block.slot)
-  prove every slot: Size {
-    if before.holds(slot) {
-      after.entry(slot) == block.carried(before.entry(slot), address)
+  entry_is_in_group(before, top, slot)
+  prove every other: Size {
+    if before.holds(other) {
+      after.entry(other) == block.carried(before.entry(other), address)
     }
   } by {
-    block_splits_no_entry(before, top, block, slot)
+    block_splits_no_entry(before, top, block, other)
   }
 }
 
@@ -85,8 +95,8 @@ proof fn lower_blocks_are_kept(
   prove every lower: Block {
     if before.has_block(lower) and lower.end() <= block.address { after.has_block(lower) }
   } by {
-    if lower.is_run {
-      groups_are_apart(before, top, lower.slot / group_size, lower.last_group)
+    if lower.kind is :run(run) {
+      groups_are_apart(before, top, run.first_group, run.last_group)
     }
   }
 }

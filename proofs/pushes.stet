@@ -132,14 +132,14 @@ pub proof fn block_is_pushed(push: Push, top: Int, block: Block) {
   require push.arrays.is_consistent(top),
     push.arrays.has_block(block),
     push.is_in_the_way(block.address)
-  require if block.is_run {
-    push.never_remaps_small() and push.arrays.run_end(block.address, block.count) == block.end()
+  require if block.is_run() {
+    push.never_remaps_small() and push.arrays.run_end(block.address, block.count()) == block.end()
   }
 
   spec (earlier, next) = (push.tally(block.address), push.tally(block.end()))
   claim next
-    == if block.is_run {
-      earlier.with_copied(block.size, block.count)
+    == if block.is_run() {
+      earlier.with_copied(block.size, block.count())
     } else {
       earlier.with_pushed(push.page_size, push.policy, block.address, block.size)
     }
@@ -149,11 +149,12 @@ pub proof fn block_is_pushed(push: Push, top: Int, block: Block) {
 
   catalog.block_is_inside(push.arrays, top, block)
   tally_grows(push, block.end(), memory.max_capacity)
-  if block.is_run {
-    run_is_pushed(push, top, block.address, block.count, block.end())
-  } else {
-    unfold push.arrays.has_block(block)
-    entry_is_pushed(push, top, block.slot)
-    entry_is_shifted(push, top, block.slot, block.address, next.top - block.end())
+  match block.kind {
+    :array(slot) => {
+      unfold push.arrays.has_block(block)
+      entry_is_pushed(push, top, slot)
+      entry_is_shifted(push, top, slot, block.address, next.top - block.end())
+    }
+    :run(run) => run_is_pushed(push, top, block.address, run.count, block.end())
   }
 }

@@ -16,7 +16,7 @@ spec fn has_planned_to(plan: Planner, push: Push, reached: Int) -> Bool {
 }
 
 spec fn Move.added_to(self, tally: Tally, page_size: PageSize) -> Tally {
-  if @to.method != :remap { return tally.with_copied(@block.size, @block.count) }
+  if @to.method != :remap { return tally.with_copied(@block.size, @block.count()) }
   tally.with_remapped(page_size, @block.address, @block.size, @to.address - tally.top)
 }
 
@@ -59,7 +59,7 @@ spec fn Report.work(self) -> Int {
   @bytes_copied + @pages_remapped + @arrays_copied + @arrays_remapped
 }
 
-spec fn Report.can_count_more(self) -> Bool { @work() <= 2 * group_size * memory.max_capacity }
+spec fn Report.can_count_more(self) -> Bool { @work() <= 2 * memory.max_capacity }
 
 // It has counted the arrays that started at or above `reached`.
 spec fn Report.counts_from(self, push: Push, reached: Int) -> Bool {
@@ -71,7 +71,7 @@ spec fn Report.counts_from(self, push: Push, reached: Int) -> Bool {
     and @padding_bytes == total.padding
     and @arrays_unmoved == 0
     and @arrays_freed == 0
-    and @work() <= 2 * group_size * (memory.max_capacity - reached)
+    and @work() <= 2 * (memory.max_capacity - reached)
 }
 
 proof fn move_is_counted(

@@ -57,25 +57,31 @@ proof fn group_extends_run(catalog: Catalog, top: Int, address: Int, count: Int,
   entries_extend_run(catalog, top, address, count, index, group.count())
 }
 
-spec fn Catalog.is_in_run(self, run: Block, index: Int) -> Bool {
-  @is_used(index)
-    and not @precedes(index, run.slot / group_size)
-    and not @precedes(run.last_group, index)
+spec fn Catalog.is_in_run(self, run: Run, index: Int) -> Bool {
+  @is_used(index) and not @precedes(index, run.first_group) and not @precedes(run.last_group, index)
 }
 
-proof fn run_splits_no_group(catalog: Catalog, top: Int, run: Block, index: Int) {
-  require catalog.is_consistent(top), catalog.has_block(run), run.is_run, catalog.is_used(index)
+// The run of a block that is one.
+spec fn Block.run(self) -> Run {
+  if @kind is :run(run) { run } else { Run { first_group: 0, last_group: 0, count: 0 } }
+}
+
+proof fn run_splits_no_group(catalog: Catalog, top: Int, block: Block, index: Int) {
+  require catalog.is_consistent(top),
+    catalog.has_block(block),
+    block.is_run(),
+    catalog.is_used(index)
 
   spec group = catalog.groups[index]
-  claim if catalog.is_in_run(run, index) {
-    run.address <= group.start() and group.end() <= run.end()
+  claim if catalog.is_in_run(block.run(), index) {
+    block.address <= group.start() and group.end() <= block.end()
   }
 
-  claim if catalog.precedes(index, run.slot / group_size) { group.end() <= run.address }
-  claim if catalog.precedes(run.last_group, index) { run.end() <= group.start() }
+  claim if catalog.precedes(index, block.run().first_group) { group.end() <= block.address }
+  claim if catalog.precedes(block.run().last_group, index) { block.end() <= group.start() }
 
-  groups_are_apart(catalog, top, run.slot / group_size, index)
-  groups_are_apart(catalog, top, index, run.last_group)
+  groups_are_apart(catalog, top, block.run().first_group, index)
+  groups_are_apart(catalog, top, index, block.run().last_group)
 }
 
 spec fn Object.is_shifted(self, was: Object, distance: Int) -> Bool {
@@ -108,20 +114,31 @@ spec fn Group.starts_by(self, limit: Int) -> Bool {
     }
 }
 
-proof fn group_can_shift(catalog: Catalog, top: Int, run: Block, distance: Int, index: Int) {
-  require catalog.is_consistent(top), catalog.can_move(run, run.address + distance), run.is_run
-  require catalog.is_in_run(run, index)
-  claim catalog.groups[index].starts_by(memory.max_capacity - distance)
+spec fn Catalog.can_shift(self, run: Run, distance: Int) -> Bool {
+  @is_used(run.first_group) and @is_used(run.last_group) and every index, group in @groups {
+    if @is_in_run(run, index) { group.starts_by(memory.max_capacity - distance) }
+  }
+}
 
-  group_is_inside(catalog, top, index)
-  run_splits_no_group(catalog, top, run, index)
+proof fn run_can_shift(catalog: Catalog, top: Int, block: Block, address: Int) {
+  require catalog.is_consistent(top), catalog.can_move(block, address), block.is_run()
+
+  spec distance = address - block.address
+  claim catalog.can_shift(block.run(), distance)
+
+  prove every index, group in catalog.groups {
+    if catalog.is_in_run(block.run(), index) { group.starts_by(memory.max_capacity - distance) }
+  } by {
+    group_is_inside(catalog, top, index)
+    run_splits_no_group(catalog, top, block, index)
+  }
 }
 
 // The run's groups before `start` have moved, and nothing else has changed.
 spec fn has_shifted_to(
   before: Catalog,
   after: Catalog,
-  run: Block,
+  run: Run,
   distance: Int,
   start: Int,
 ) -> Bool {
@@ -169,15 +186,15 @@ proof fn shifted_group_is_sound(
   }
 }
 
-spec fn has_moved_run(before: Catalog, after: Catalog, run: Block, address: Int) -> Bool {
-  before.can_move(run, address)
-    and run.is_run
+spec fn has_moved_run(before: Catalog, after: Catalog, block: Block, address: Int) -> Bool {
+  before.can_move(block, address)
+    and block.is_run()
     and has_shifted_to(
       before,
       after,
-      run,
-      address - run.address,
-      before.order.position(run.last_group) + 1,
+      block.run(),
+      address - block.address,
+      before.order.position(block.run().last_group) + 1,
     )
 }
 
@@ -185,26 +202,26 @@ proof fn moved_pair_is_in_order(
   before: Catalog,
   after: Catalog,
   top: Int,
-  run: Block,
+  block: Block,
   address: Int,
   a: Int,
   b: Int,
 ) {
-  require before.is_consistent(top), has_moved_run(before, after, run, address)
+  require before.is_consistent(top), has_moved_run(before, after, block, address)
   require before.is_used(a), before.is_used(b), before.precedes(a, b)
   claim after.groups[a].is_before(after.groups[b])
 
-  block_is_inside(before, top, run)
+  block_is_inside(before, top, block)
   groups_are_apart(before, top, a, b)
-  run_splits_no_group(before, top, run, a)
-  run_splits_no_group(before, top, run, b)
-  clear_has_no_group(before, top, run.end(), address + run.size, b)
-  if before.is_in_run(run, a) {
-    shifted_group_is_sound(before, top, a, after.groups[a], address - run.address)
+  run_splits_no_group(before, top, block, a)
+  run_splits_no_group(before, top, block, b)
+  clear_has_no_group(before, top, block.end(), address + block.size, b)
+  if before.is_in_run(block.run(), a) {
+    shifted_group_is_sound(before, top, a, after.groups[a], address - block.address)
   }
 
-  if before.is_in_run(run, b) {
-    shifted_group_is_sound(before, top, b, after.groups[b], address - run.address)
+  if before.is_in_run(block.run(), b) {
+    shifted_group_is_sound(before, top, b, after.groups[b], address - block.address)
   }
 }
 
@@ -212,20 +229,20 @@ proof fn moved_run_is_consistent(
   before: Catalog,
   after: Catalog,
   top: Int,
-  run: Block,
+  block: Block,
   address: Int,
 ) {
-  require before.is_consistent(top), has_moved_run(before, after, run, address)
-  claim after.is_consistent(top_after(top, run.end(), address + run.size))
+  require before.is_consistent(top), has_moved_run(before, after, block, address)
+  claim after.is_consistent(top_after(top, block.end(), address + block.size))
 
-  block_is_inside(before, top, run)
+  block_is_inside(before, top, block)
   consistent_is_sorted(before, top)
   prove every index, group in after.groups {
     if group.live != 0 { after.has_sound_group(index) }
   } by {
-    run_splits_no_group(before, top, run, index)
-    if before.is_in_run(run, index) {
-      shifted_group_is_sound(before, top, index, group, address - run.address)
+    run_splits_no_group(before, top, block, index)
+    if before.is_in_run(block.run(), index) {
+      shifted_group_is_sound(before, top, index, group, address - block.address)
     }
   }
 
@@ -233,28 +250,28 @@ proof fn moved_run_is_consistent(
     every b in 0..after.groups.size { after.has_in_order(a, b) }
   } by {
     if before.is_used(a) and before.is_used(b) and before.precedes(a, b) {
-      moved_pair_is_in_order(before, after, top, run, address, a, b)
+      moved_pair_is_in_order(before, after, top, block, address, a, b)
     }
   }
 
   sorted_is_consistent(after)
-  prove after.top() == top_after(top, run.end(), address + run.size) by {
+  prove after.top() == top_after(top, block.end(), address + block.size) by {
     last = before.order.last() else never
-    run_splits_no_group(before, top, run, last)
-    if before.is_in_run(run, last) {
-      shifted_group_is_sound(before, top, last, after.groups[last], address - run.address)
+    run_splits_no_group(before, top, block, last)
+    if before.is_in_run(block.run(), last) {
+      shifted_group_is_sound(before, top, last, after.groups[last], address - block.address)
     }
   }
 }
 
-proof fn moved_run_fits(before: Catalog, after: Catalog, top: Int, run: Block, address: Int) {
-  require before.is_consistent(top), has_moved_run(before, after, run, address)
-  claim after.is_consistent(top_after(top, run.end(), address + run.size))
-  claim has_moved_block(before, after, run, address)
-    and has_groups_below(before, after, run.address)
+proof fn moved_run_fits(before: Catalog, after: Catalog, top: Int, block: Block, address: Int) {
+  require before.is_consistent(top), has_moved_run(before, after, block, address)
+  claim after.is_consistent(top_after(top, block.end(), address + block.size))
+  claim has_moved_block(before, after, block, address)
+    and has_groups_below(before, after, block.address)
 
-  block_is_inside(before, top, run)
-  moved_run_is_consistent(before, after, top, run, address)
+  block_is_inside(before, top, block)
+  moved_run_is_consistent(before, after, top, block, address)
   prove every slot: Size {
     after.is_open(slot) == before.is_open(slot)
       and after.holds(slot) == before.holds(slot)
@@ -263,20 +280,20 @@ proof fn moved_run_fits(before: Catalog, after: Catalog, top: Int, run: Block, a
 
   prove every slot: Size {
     if before.holds(slot) {
-      after.entry(slot) == run.carried(before.entry(slot), address)
+      after.entry(slot) == block.carried(before.entry(slot), address)
     }
   } by {
     index = slot / group_size
-    block_splits_no_entry(before, top, run, slot)
-    if before.is_in_run(run, index) {
-      shifted_group_is_sound(before, top, index, after.groups[index], address - run.address)
+    block_splits_no_entry(before, top, block, slot)
+    if before.is_in_run(block.run(), index) {
+      shifted_group_is_sound(before, top, index, after.groups[index], address - block.address)
     }
   }
 
   prove every index, group in before.groups {
-    if before.is_in_run(run, index) { group.end() > run.address }
+    if before.is_in_run(block.run(), index) { group.end() > block.address }
   } by {
     group_is_listed(before, top, index)
-    run_splits_no_group(before, top, run, index)
+    run_splits_no_group(before, top, block, index)
   }
 }
