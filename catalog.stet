@@ -1,10 +1,11 @@
 // Says where each array is, and how big.
 //
-// Most arrays are small, so up to 64 that were allocated in a row share a group, and each needs
-// only 8 bytes of its own. A collection marks a group in one word, and if all of the group survives
-// or all of it is freed, doesn't have to look at its members. A large array has a group to itself.
+// Most arrays are small, so up to 64 that were allocated in a row share a narrow group, where each
+// needs only 8 bytes of its own. A collection marks a group in one word, and if all of the group
+// survives or all of it is freed, doesn't have to look at its members. An array that's large when
+// it's allocated gets a group to itself.
 //
-// Handles and links name an array by its place in its group, so it can't leave when it's resized.
+// Handles and links name an array by its slot in its group, so it can't leave when it's resized.
 // If its size or its offset no longer fits those 8 bytes, the group becomes wide, which allows any.
 
 part blocks
@@ -25,7 +26,7 @@ import ./order { Order, positions_rise }
 
 pub const group_size = 64
 
-// The most space that a member of a shared group takes. Even with as much padding again, 64 of them
+// The most space that a member of a narrow group takes. Even with as much padding again, 64 of them
 // span fewer words than a u16 can count.
 pub const max_member_footprint = 4096 - word_size
 
@@ -64,8 +65,12 @@ pub data Group {
   contents: Contents,
 }
 
-// A wide group has an object for each bit of `live`, in order of address.
-pub type Contents = large(Object) | small(Members) | wide(List<Object>)
+// How a group describes its arrays. That goes by their past, and not by how big they are now.
+// - A single group has one array that was allocated large, and may since have been trimmed.
+// - A narrow group has a `Member` for each array, so they're all small.
+// - A wide group has an `Object` for each bit of `live`, in order of address. Its arrays may be of
+//   any size, and it never becomes narrow again.
+pub type Contents = single(Object) | narrow(Members) | wide(List<Object>)
 
 // A group's arrays are in `Catalog.members` from `first` on, one for each bit of `live`. They lie
 // in the `extent` bytes from `address`, with no gaps unless `is_padded`.
@@ -112,14 +117,14 @@ pub inline fn Catalog.add(
   object = Object { address, link_count, size, written: 0 }
   space = object.footprint()
   if space > max_member_footprint {
-    index = @add_group(:large(object))
+    index = @add_group(:single(object))
     return index * group_size
   }
 
   if @order.last() is some(index) {
     proof group_is_inside(self, address, index)
     edit group = @groups[index]
-    if edit group.contents is :small(members)
+    if edit group.contents is :narrow(members)
         and members.room > 0
         and members.extent <= max_offset {
       slot = index * group_size + group_size - members.room
@@ -134,7 +139,7 @@ pub inline fn Catalog.add(
   }
 
   members = Members { first: @members.size, address, extent: space, room: group_size - 1 }
-  index = @add_group(:small(members))
+  index = @add_group(:narrow(members))
   @members.push(object.member_at(0))
   proof new_group_fits(old self, self, index, added)
   index * group_size
@@ -175,9 +180,9 @@ pub inline fn Catalog.object(self, slot: Size) -> Object {
   // The arms are tested in order, so the commonest comes first.
   group = @groups[group_of(slot)]
   match group.contents {
-    :small(members) =>
+    :narrow(members) =>
       @members[members.first + rank(group.live, slot % group_size)].object(members.address)
-    :large(object) => object
+    :single(object) => object
     :wide(objects) => objects[rank(group.live, slot % group_size)]
   }
 }
@@ -189,9 +194,9 @@ pub inline fn Catalog.set_written(edit self, slot: Size, written: ByteCount, top
   proof entry_is_inside(self, top, slot)
   edit group = @groups[group_of(slot)]
   match edit group.contents {
-    :small(members) =>
+    :narrow(members) =>
       @members[members.first + rank(group.live, slot % group_size)].written = u16(written)
-    :large(object) => object.written = written
+    :single(object) => object.written = written
     :wide(objects) => objects[rank(group.live, slot % group_size)].written = written
   }
 
@@ -207,7 +212,7 @@ pub fn Catalog.set_object(edit self, slot: Size, object: Object, top: ProofOnly<
   claim has_kept_other_groups(old self, self, slot / group_size)
 
   index = group_of(slot)
-  if @groups[index].contents is :small(members) and not members.can_hold(object) {
+  if @groups[index].contents is :narrow(members) and not members.can_hold(object) {
     @widen(index, top)
   }
 
@@ -217,8 +222,8 @@ pub fn Catalog.set_object(edit self, slot: Size, object: Object, top: ProofOnly<
   edit group = @groups[index]
   n = rank(group.live, slot % group_size)
   match edit group.contents {
-    :large(only) => only = object
-    :small(members) => members.set(edit @members, count_of(group.live), n, object)
+    :single(only) => only = object
+    :narrow(members) => members.set(edit @members, count_of(group.live), n, object)
     :wide(objects) => objects[n] = object
   }
 
@@ -233,7 +238,7 @@ pub fn Catalog.remove(edit self, slot: Size, retires: Bool, top: ProofOnly<Int>)
   index = group_of(slot)
   proof group_is_inside(self, top, index)
   edit group = @groups[index]
-  was_member = group.contents is :small(_)
+  was_member = group.contents is :narrow(_)
   if group.live == bit_of(slot) {
     group = Group { serial: group.serial, live: 0, contents: :wide([]) }
     @order.remove(index)
@@ -265,8 +270,8 @@ fn Group.remove(edit self, edit all: [Member], position: Position) {
   prove count_below(rest, group_size) > 0
   proof rest_are_laid_out(entries, n, @start(), @end())
   match edit @contents {
-    :small(members) => members.remove(edit all, count_of(@live), n)
-    :large(_) => never
+    :narrow(members) => members.remove(edit all, count_of(@live), n)
+    :single(_) => never
     :wide(objects) => {
       objects.remove(n)
       if objects.size.is_power_of_two() { objects.shrink_to_fit() }
@@ -292,22 +297,22 @@ pub fn Catalog.end(self) -> ByteCount {
   index = @order.last() else return 0
   proof group_is_listed(self, @top(), index)
   match @groups[index].contents {
-    :small(members) => members.address + members.extent
-    :large(object) => object.end()
+    :narrow(members) => members.address + members.extent
+    :single(object) => object.end()
     :wide(objects) => objects[objects.size - 1].end()
   }
 }
 
-// If the group is small, this makes it wide, and then no more arrays may join it.
+// If the group is narrow, this makes it wide, and then no more arrays may join it.
 fn Catalog.widen(edit self, index: Size, top: ProofOnly<Int>) {
   proved require @is_consistent(top) and index < @groups.size and @groups[index].live != 0
   claim @is_consistent(top) and has_kept_other_groups(old self, self, index)
-  claim @groups[index].contents is not :small(_) and has_same_handles(old self, self)
+  claim @groups[index].contents is not :narrow(_) and has_same_handles(old self, self)
   claim every slot: Size { is_same_slot(old self, self, slot) }
 
   proof group_is_inside(self, top, index)
   edit group = @groups[index]
-  :small(members) = group.contents else return
+  :narrow(members) = group.contents else return
   count = count_of(group.live)
   group.contents = :wide(members.objects(count, @members))
   proof changed_group_fits(old self, self, top, index)
@@ -326,7 +331,7 @@ fn Members.objects(self, count: Size, all: [Member]) -> List<Object> {
 
 // The claims are written in terms of these definitions, which are never compiled.
 
-// What the catalog says of an array, whether it's large or small.
+// What the catalog says of an array, whatever kind of group it's in.
 pub spec data Entry { address: Int, link_count: Int, size: Int, written: Int }
 
 pub spec fn Object.entry(self) -> Entry {

@@ -46,7 +46,7 @@ test "a walk can take groups of small arrays as one block, but not one that it s
   expect blocks.map(block => block.address) == [992, 1008, 1024, 2080, 10_080]
 }
 
-test "moving a whole group leaves it small, and more arrays may still join it" {
+test "moving a whole group leaves it narrow, and more arrays may still join it" {
   (original, slots) = sample_catalog()
   var arrays = original, top = sample_top
   for block in reverse arrays.blocks_above(slots[61], joins_small: true) {
@@ -92,7 +92,7 @@ test "a removed array's slot isn't given to a later one while its group is retir
   for size in [16, 16, 8000] { expect not slots.has(arrays.add(arrays.end(), 0, size)) }
 }
 
-test "a group is padded just while it has a gap, and stays small until an offset is too large" {
+test "a group is padded just while it has a gap, and stays narrow until an offset is too large" {
   var (arrays, slots) = sample_catalog()
   (lower, upper) = (slots[131], slots[132])
   distance = each(8, 65_533 * 8, 65_534 * 8)
@@ -105,7 +105,7 @@ test "a group is padded just while it has a gap, and stays small until an offset
     if distance == 65_534 * 8 {
       expect contents is :wide(_)
     } else {
-      expect contents is :small(members) and members.is_padded == (slot == upper)
+      expect contents is :narrow(members) and members.is_padded == (slot == upper)
     }
   }
 }

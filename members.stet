@@ -1,4 +1,4 @@
-// Changes the members of a group of small arrays, without making it wide.
+// Changes the members of a narrow group, without making it wide.
 
 part of catalog
 
@@ -121,7 +121,7 @@ fn Catalog.pack_members(edit self, top: ProofOnly<Int>) {
     spec (earlier, had) = (self, packed)
     prove @groups[index].has_members_in(packed, @members.size)
     edit group = @groups[index]
-    if edit group.contents is :small(members) {
+    if edit group.contents is :narrow(members) {
       count = count_of(group.live)
       if members.first != packed { @members.copy_items(members.first, packed, count) }
       members.first = packed

@@ -15,7 +15,7 @@ part proofs/freeing
 part proofs/marking
 part proofs/remapheap
 part proofs/resizing
-part proofs/small_groups
+part proofs/narrow_groups
 part proofs/sweep
 
 import masks

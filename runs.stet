@@ -62,12 +62,12 @@ inline fn Group.end_of_run(self, start: Int) -> Int? {
   claim if result is some(end) { @is_gapless() and start == @start() and end == @end() }
 
   match @contents {
-    :small(members) => if members.address == start and not members.is_padded {
+    :narrow(members) => if members.address == start and not members.is_padded {
       start + members.extent
     } else {
       none
     }
-    :large(object) => object.end_of_run(start)
+    :single(object) => object.end_of_run(start)
     :wide(objects) => {
       var end = start
       spec entries = entries_of(objects)
@@ -109,8 +109,8 @@ inline fn Group.shift(edit self, distance: ByteCount) {
   claim @is_shifted(old self, distance)
 
   match edit @contents {
-    :small(members) => members.address += distance
-    :large(object) => object.address += distance
+    :narrow(members) => members.address += distance
+    :single(object) => object.address += distance
     :wide(objects) => {
       for edit object in objects { object.address += distance }
     }

@@ -83,11 +83,11 @@ inline fn Sweep.slide_group(
   }
 
   match edit group.contents {
-    :large(object) => {
+    :single(object) => {
       proof planner.survivor_is_placed(@goal, pages.top, @done())
       object.address = @slide(edit pages, object.address, footprint(object.link_count, object.size))
     }
-    :small(members) => {
+    :narrow(members) => {
       members = @slide_members(edit pages, edit all, members, live, kept)
       proof unfold describes(members, all, @goal, (old self).done(), count)
     }

@@ -51,8 +51,8 @@ pub fn Catalog.next_slot(
   none
 }
 
-// The walk has just passed the array in `slot`. If that starts a group of small arrays in which
-// none has links, this moves `turn` and `reached` past them all.
+// The walk has just passed the array in `slot`. If that starts a narrow group in which none has
+// links, this moves `turn` and `reached` past them all.
 pub fn Catalog.skip_group_without_links(
   self,
   slot: Size,
@@ -70,7 +70,7 @@ pub fn Catalog.skip_group_without_links(
   proof group_is_listed(self, top, index)
   proof group_is_inside(self, top, index)
   group = @groups[index]
-  :small(members) = group.contents else return
+  :narrow(members) = group.contents else return
   if bit_sets.first_from(group.live, 0) != slot % group_size { return }
   limit = members.first + count_of(group.live)
   if @members[members.first..limit].any(member => member.link_count > 0) { return }

@@ -5,21 +5,21 @@ part of catalog
 pub spec fn Group.count(self) -> Int { count_below(@live, group_size) }
 
 pub spec fn Group.room(self) -> Int {
-  if @live != 0 and @contents is :small(members) { members.room } else { 0 }
+  if @live != 0 and @contents is :narrow(members) { members.room } else { 0 }
 }
 
 pub spec fn Group.start(self) -> Int {
   match @contents {
-    :large(object) => object.address
-    :small(members) => members.address
+    :single(object) => object.address
+    :narrow(members) => members.address
     :wide(objects) => objects.first()?.address else 0
   }
 }
 
 pub spec fn Group.end(self) -> Int {
   match @contents {
-    :large(object) => object.entry().end()
-    :small(members) => members.address + members.extent
+    :single(object) => object.entry().end()
+    :narrow(members) => members.address + members.extent
     :wide(objects) => if objects.last() is some(last) {
       max(@start(), last.entry().end())
     } else {
@@ -30,14 +30,14 @@ pub spec fn Group.end(self) -> Int {
 
 // Any members that it has are in this range of `Catalog.members`.
 pub spec fn Group.has_members_in(self, start: Int, end: Int) -> Bool {
-  if @contents is :small(members) { start <= members.first and members.first + @count() <= end }
+  if @contents is :narrow(members) { start <= members.first and members.first + @count() <= end }
 }
 
 // The group's arrays, in order.
 pub spec fn Group.entries(self, all: [Member]) -> [Entry] {
   match @contents {
-    :large(object) => [object.entry()]
-    :small(members) => members.entries(@count(), all)
+    :single(object) => [object.entry()]
+    :narrow(members) => members.entries(@count(), all)
     :wide(objects) => entries_of(objects)
   }
 }
@@ -121,8 +121,8 @@ pub spec fn Members.is_sound(self, entries: [Entry]) -> Bool {
 pub spec fn Group.is_sound(self, entries: [Entry]) -> Bool {
   opaque
   match @contents {
-    :large(_) => @live == 1 and are_laid_out(entries, @start(), @end())
-    :small(members) => members.is_sound(entries)
+    :single(_) => @live == 1 and are_laid_out(entries, @start(), @end())
+    :narrow(members) => members.is_sound(entries)
       and every k in group_size - members.room..group_size { not has_bit(@live, k) }
     :wide(objects) => objects.size == @count() and are_laid_out(entries, @start(), @end())
   }
@@ -190,7 +190,7 @@ pub spec fn end_of_groups(groups: [Group], order: [Size], count: Int) -> Int {
 }
 
 pub spec fn Group.members_before(self, members_through: Int) -> Int {
-  if @contents is :small(members) { members.first } else { members_through }
+  if @contents is :narrow(members) { members.first } else { members_through }
 }
 
 spec fn has_new_group(before: Catalog, after: Catalog, index: Size) -> Bool {
@@ -208,9 +208,9 @@ spec fn has_new_group(before: Catalog, after: Catalog, index: Size) -> Bool {
 // They take the same part of memory, and the same members.
 pub spec fn Group.is_placed_as(self, other: Group) -> Bool {
   @start() == other.start() and @end() == other.end() and match @contents {
-    :large(_) => other.contents is :large(_)
-    :small(members) =>
-      other.contents is :small(others) and others.first == members.first and other.live == @live
+    :single(_) => other.contents is :single(_)
+    :narrow(members) =>
+      other.contents is :narrow(others) and others.first == members.first and other.live == @live
     :wide(_) => other.contents is :wide(_)
   }
 }
@@ -251,7 +251,7 @@ pub proof fn order_is_kept(
 
 pub spec fn Group.is_before(self, later: Group) -> Bool {
   @end() <= later.start()
-    and if later.contents is :small(members) { @has_members_in(0, members.first) }
+    and if later.contents is :narrow(members) { @has_members_in(0, members.first) }
 }
 
 pub proof fn order_is_transitive(
@@ -593,8 +593,8 @@ proof fn new_group_fits(before: Catalog, after: Catalog, index: Size, added: Ent
 
   require before.members.is_prefix_of(after.members)
   require match group.contents {
-    :large(object) => object.entry() == added and after.members == before.members
-    :small(members) => after.members.size == before.members.size + 1
+    :single(object) => object.entry() == added and after.members == before.members
+    :narrow(members) => after.members.size == before.members.size + 1
       and members.first == before.members.size
       and after.members[members.first].entry(members.address) == added
       and members.address == added.address
@@ -628,8 +628,8 @@ proof fn new_member_fits(before: Catalog, after: Catalog, index: Size, added: En
   spec used = group_size - was.room()
 
   require used < group_size, group.live == was.live | (u64(1) <<% used)
-  require was.contents is :small(earlier)
-    and group.contents is :small(members)
+  require was.contents is :narrow(earlier)
+    and group.contents is :narrow(members)
     and members == Members { ..earlier, extent: members.extent, room: members.room }
     and members.room == earlier.room - 1
     and group.end() == added.end()
@@ -676,8 +676,8 @@ proof fn longer_group_fits(before: Catalog, after: Catalog, top: Int, index: Siz
   require has_changed_one_group(before, after, index),
     after.is_used(index),
     after.has_sound_group(index)
-  require before.groups[index].contents is :small(earlier)
-    and after.groups[index].contents is :small(members)
+  require before.groups[index].contents is :narrow(earlier)
+    and after.groups[index].contents is :narrow(members)
     and members.first == earlier.first
     and members.address == earlier.address
     and every m in 0..members.first { after.members.get(m) == before.members.get(m) }
@@ -688,7 +688,7 @@ proof fn longer_group_fits(before: Catalog, after: Catalog, top: Int, index: Siz
   }
 
   consistent_is_sorted(before, top)
-  :small(members) = after.groups[index].contents else never
+  :narrow(members) = after.groups[index].contents else never
   prove every other, group in before.groups {
     if other != index and group.live != 0 {
       before.precedes(other, index)
@@ -737,9 +737,9 @@ proof fn writing_changes_one_entry(
   require after.groups == before.groups.with_item_at(index, group)
   require group.serial == was.serial, group.live == was.live
   require match was.contents {
-    :large(object) =>
-      group.contents == :large(Object { ..object, written }) and after.members == before.members
-    :small(members) => group == was
+    :single(object) =>
+      group.contents == :single(Object { ..object, written }) and after.members == before.members
+    :narrow(members) => group == was
       and before.members.get(members.first + n) is some(member)
       and written <= member.size
       and after.members == before.members.with_item_at(members.first + n, Member {

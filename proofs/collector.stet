@@ -79,10 +79,10 @@ spec fn is_next_group(
 ) -> Bool {
   bit_sets.is_subset(kept, group.live)
     and (kept == 0 or match group.contents {
-      :large(object) => kept == 1
+      :single(object) => kept == 1
         and count_below(kept, group_size) == 1
         and goal.survivors.get(base) == object.entry()
-      :small(members) => members_kept <= members.first
+      :narrow(members) => members_kept <= members.first
         and come_from(goal.survivors, base, all, members, group.live, kept)
       :wide(objects) => are_picked_from(goal.survivors, base, objects, group.live, kept)
     })
@@ -107,12 +107,12 @@ spec fn has_slid(
   limit: Int,
 ) -> Bool {
   if group.live == 0 { return first == limit }
-  (group.contents is :small(_)) == (was.contents is :small(_))
+  (group.contents is :narrow(_)) == (was.contents is :narrow(_))
     and holds_placed(group, all, goal, base)
     and goal.tally(base).top <= group.start()
     and group.end() == goal.tally(base + group.count()).top
     and group.has_members_in(first, limit)
-    and limit == first + if group.contents is :small(_) { group.count() } else { 0 }
+    and limit == first + if group.contents is :narrow(_) { group.count() } else { 0 }
 }
 
 // The first `seen` groups have been swept, and those that are left have `member_count` members.
@@ -236,7 +236,7 @@ proof fn next_group(
   catalog.entries_are_kept(group, before.members, now.members, member_count, before.members.size)
   survivors_grow(before, marks, seen + 1, before.order.size)
   entries = group.entries(before.members)
-  if group.contents is :large(_) {
+  if group.contents is :single(_) {
     bit_sets.small_subsets(mark, 1)
     all_are_picked(entries, 1, group_size)
   }

@@ -29,7 +29,7 @@ spec fn Group.is_like(self, all: [Member], other: Group, others: [Member]) -> Bo
     and @room() == other.room()
     and @start() == other.start()
     and @end() == other.end()
-    and (@contents is :small(_)) == (other.contents is :small(_))
+    and (@contents is :narrow(_)) == (other.contents is :narrow(_))
     and (@live == 0 or @entries(all) == other.entries(others))
 }
 
@@ -70,9 +70,9 @@ spec fn has_packed_one(
 ) -> Bool {
   has_changed_one_group(before, after, index)
     and after.groups[index].live == before.groups[index].live
-    and if before.groups[index].contents is :small(was) {
+    and if before.groups[index].contents is :narrow(was) {
       count = before.groups[index].count()
-      after.groups[index].contents == :small(Members { ..was, first: packed })
+      after.groups[index].contents == :narrow(Members { ..was, first: packed })
         and limit == packed + count
         and is_same_outside(before.members, after.members, packed, count)
         and every m, member in after.members {

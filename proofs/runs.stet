@@ -5,8 +5,8 @@ part of catalog
 // Its arrays are all small, and have no gaps between them.
 spec fn Group.is_gapless(self) -> Bool {
   match @contents {
-    :small(members) => not members.is_padded
-    :large(object) => object.entry().space() <= max_member_footprint
+    :narrow(members) => not members.is_padded
+    :single(object) => object.entry().space() <= max_member_footprint
     :wide(objects) => are_gapless(entries_of(objects), objects.size, @start())
   }
 }
@@ -96,10 +96,10 @@ spec fn Group.is_shifted(self, was: Group, distance: Int) -> Bool {
   }
 
   @serial == was.serial and @live == was.live and match was.contents {
-    :small(earlier) => @contents is :small(members)
+    :narrow(earlier) => @contents is :narrow(members)
       and members.address == earlier.address + distance
       and members == Members { ..earlier, address: members.address }
-    :large(earlier) => @contents is :large(object) and object.is_shifted(earlier, distance)
+    :single(earlier) => @contents is :single(object) and object.is_shifted(earlier, distance)
     :wide(earlier) => @contents is :wide(objects)
       and objects.size == earlier.size
       and every n, object in objects { object.is_shifted(earlier[n], distance) }

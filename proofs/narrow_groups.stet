@@ -1,4 +1,4 @@
-// Why moving a group of small arrays in runs does what the plan would do to each.
+// Why moving a narrow group's arrays in runs does what the plan would do to each.
 
 part of remapheap
 
