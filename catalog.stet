@@ -70,15 +70,16 @@ pub data Group {
 // - A narrow group has a `Member` for each array, so they're all small.
 // - A wide group has an `Object` for each bit of `live`, in order of address. Its arrays may be of
 //   any size, and it never becomes narrow again.
-pub type Contents = single(Object) | narrow(Members) | wide(List<Object>)
+pub type Contents = single(Object) | narrow(MemberRange) | wide(List<Object>)
 
-// A group's arrays are in `Catalog.members` from `first` on, one for each bit of `live`. They lie
-// in the `extent` bytes from `address`, with no gaps unless `is_padded`.
-pub data Members {
+// A narrow group's part of `Catalog.members`, which starts at `first` and has one for each bit of
+// `live`. Their arrays lie in the `extent` bytes from `address`.
+pub data MemberRange {
   first: Size,
   address: ByteCount,
   extent: ByteCount,
-  is_padded: Bool = false,
+  // Whether there's any space between them, be it padding or what a trim, a push or a free left.
+  has_gaps: Bool = false,
   // The group's last `room` slots are unused. New arrays take them whenever it's the last group.
   room: u8 where it < group_size = 0,
 }
@@ -124,22 +125,23 @@ pub inline fn Catalog.add(
   if @order.last() is some(index) {
     proof group_is_inside(self, address, index)
     edit group = @groups[index]
-    if edit group.contents is :narrow(members)
-        and members.room > 0
-        and members.extent <= max_offset {
-      slot = index * group_size + group_size - members.room
-      @members.truncate(members.first + count_of(group.live))
-      @members.push(object.member_at(members.extent))
-      members.extent += space
-      members.room -= 1
+    if edit group.contents is :narrow(range) and range.room > 0 and range.extent <= max_offset {
+      slot = index * group_size + group_size - range.room
+
+      // The new member has to follow the group's own. Any that lie there now were given up by a
+      // free or a resize, since no later group is in use.
+      @members.truncate(range.first + count_of(group.live))
+      @members.push(object.member_at(range.extent))
+      range.extent += space
+      range.room -= 1
       group.live |= bit_of(slot)
       proof new_member_fits(old self, self, index, added)
       return slot
     }
   }
 
-  members = Members { first: @members.size, address, extent: space, room: group_size - 1 }
-  index = @add_group(:narrow(members))
+  range = MemberRange { first: @members.size, address, extent: space, room: group_size - 1 }
+  index = @add_group(:narrow(range))
   @members.push(object.member_at(0))
   proof new_group_fits(old self, self, index, added)
   index * group_size
@@ -180,8 +182,8 @@ pub inline fn Catalog.object(self, slot: Size) -> Object {
   // The arms are tested in order, so the commonest comes first.
   group = @groups[group_of(slot)]
   match group.contents {
-    :narrow(members) =>
-      @members[members.first + rank(group.live, slot % group_size)].object(members.address)
+    :narrow(range) =>
+      @members[range.first + rank(group.live, slot % group_size)].object(range.address)
     :single(object) => object
     :wide(objects) => objects[rank(group.live, slot % group_size)]
   }
@@ -194,8 +196,8 @@ pub inline fn Catalog.set_written(edit self, slot: Size, written: ByteCount, top
   proof entry_is_inside(self, top, slot)
   edit group = @groups[group_of(slot)]
   match edit group.contents {
-    :narrow(members) =>
-      @members[members.first + rank(group.live, slot % group_size)].written = u16(written)
+    :narrow(range) =>
+      @members[range.first + rank(group.live, slot % group_size)].written = u16(written)
     :single(object) => object.written = written
     :wide(objects) => objects[rank(group.live, slot % group_size)].written = written
   }
@@ -212,9 +214,7 @@ pub fn Catalog.set_object(edit self, slot: Size, object: Object, top: ProofOnly<
   claim has_kept_other_groups(old self, self, slot / group_size)
 
   index = group_of(slot)
-  if @groups[index].contents is :narrow(members) and not members.can_hold(object) {
-    @widen(index, top)
-  }
+  if @groups[index].contents is :narrow(range) and not range.can_hold(object) { @widen(index, top) }
 
   spec widened = self
   proof clear_is_kept(old self, widened, was.end(), now.end())
@@ -223,7 +223,7 @@ pub fn Catalog.set_object(edit self, slot: Size, object: Object, top: ProofOnly<
   n = rank(group.live, slot % group_size)
   match edit group.contents {
     :single(only) => only = object
-    :narrow(members) => members.set(edit @members, count_of(group.live), n, object)
+    :narrow(range) => range.set(edit @members, count_of(group.live), n, object)
     :wide(objects) => objects[n] = object
   }
 
@@ -270,7 +270,7 @@ fn Group.remove(edit self, edit all: [Member], position: Position) {
   prove count_below(rest, group_size) > 0
   proof rest_are_laid_out(entries, n, @start(), @end())
   match edit @contents {
-    :narrow(members) => members.remove(edit all, count_of(@live), n)
+    :narrow(range) => range.remove(edit all, count_of(@live), n)
     :single(_) => never
     :wide(objects) => {
       objects.remove(n)
@@ -297,7 +297,7 @@ pub fn Catalog.end(self) -> ByteCount {
   index = @order.last() else return 0
   proof group_is_listed(self, @top(), index)
   match @groups[index].contents {
-    :narrow(members) => members.address + members.extent
+    :narrow(range) => range.address + range.extent
     :single(object) => object.end()
     :wide(objects) => objects[objects.size - 1].end()
   }
@@ -312,16 +312,16 @@ fn Catalog.widen(edit self, index: Size, top: ProofOnly<Int>) {
 
   proof group_is_inside(self, top, index)
   edit group = @groups[index]
-  :narrow(members) = group.contents else return
+  :narrow(range) = group.contents else return
   count = count_of(group.live)
-  group.contents = :wide(members.objects(count, @members))
+  group.contents = :wide(range.objects(count, @members))
   proof changed_group_fits(old self, self, top, index)
   proof serials_are_kept(old self, self, index)
   prove every slot: Size { is_same_slot(old self, self, slot) }
   @drop_members(count, top)
 }
 
-fn Members.objects(self, count: Size, all: [Member]) -> List<Object> {
+fn MemberRange.objects(self, count: Size, all: [Member]) -> List<Object> {
   proved require @first + count <= all.size
   proved require are_laid_out(@entries(count, all), 0, memory.max_capacity)
   claim entries_of(result) == @entries(count, all)

@@ -92,7 +92,7 @@ test "a removed array's slot isn't given to a later one while its group is retir
   for size in [16, 16, 8000] { expect not slots.has(arrays.add(arrays.end(), 0, size)) }
 }
 
-test "a group is padded just while it has a gap, and stays narrow until an offset is too large" {
+test "a group says just when it has a gap, and stays narrow until an offset is too large" {
   var (arrays, slots) = sample_catalog()
   (lower, upper) = (slots[131], slots[132])
   distance = each(8, 65_533 * 8, 65_534 * 8)
@@ -105,7 +105,7 @@ test "a group is padded just while it has a gap, and stays narrow until an offse
     if distance == 65_534 * 8 {
       expect contents is :wide(_)
     } else {
-      expect contents is :narrow(members) and members.is_padded == (slot == upper)
+      expect contents is :narrow(range) and range.has_gaps == (slot == upper)
     }
   }
 }

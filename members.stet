@@ -8,7 +8,7 @@ const steps_per_dropped_member = 4
 // The farthest that a member can start from its group's address, in bytes.
 const max_offset = Int(u16.max_value()) * word_size
 
-fn Members.can_hold(self, object: Object) -> Bool {
+fn MemberRange.can_hold(self, object: Object) -> Bool {
   object.footprint() <= max_member_footprint and object.address - @address <= max_offset
 }
 
@@ -24,7 +24,7 @@ inline fn Object.member_at(self, offset: ByteCount) -> Member {
 }
 
 // Replaces the member that has `n` of the `count` before it.
-fn Members.set(edit self, edit all: [Member], count: Size, n: Size, object: Object) {
+fn MemberRange.set(edit self, edit all: [Member], count: Size, n: Size, object: Object) {
   spec entries = (old self).entries(count, old all)
   spec changed = entries.with_item_at(n, object.entry())
   proved require n < count <= all.size - @first and @is_sound(entries) and @can_hold(object)
@@ -36,7 +36,7 @@ fn Members.set(edit self, edit all: [Member], count: Size, n: Size, object: Obje
   @refit(edit all, count, n)
 }
 
-fn Members.remove(edit self, edit all: [Member], count: Size, n: Size) {
+fn MemberRange.remove(edit self, edit all: [Member], count: Size, n: Size) {
   spec entries = (old self).entries(count, old all)
   proved require max(n, 1) < count <= all.size - @first and @is_sound(entries)
   proved require @address + @extent <= memory.max_capacity
@@ -48,12 +48,12 @@ fn Members.remove(edit self, edit all: [Member], count: Size, n: Size) {
   @refit(edit all, count - 1, n)
 }
 
-// Brings the address, the extent and `is_padded` up to date, after a change at member `n`.
-fn Members.refit(edit self, edit all: [Member], count: Size, n: Size) {
+// Brings the address, the extent and `has_gaps` up to date, after a change at member `n`.
+fn MemberRange.refit(edit self, edit all: [Member], count: Size, n: Size) {
   spec entries = (old self).entries(count, old all)
   proved require max(n, 1) <= count <= all.size - @first and are_small(entries)
   proved require are_laid_out(entries, @address, memory.max_capacity)
-  proved require @is_padded or have_gaps_only_at(entries, n)
+  proved require @has_gaps or have_gaps_only_at(entries, n)
   claim @is_refitted(old self, all, entries) and is_same_outside(old all, all, @first, count)
 
   (lowest, limit) = (all[@first].offset, @first + count)
@@ -69,12 +69,12 @@ fn Members.refit(edit self, edit all: [Member], count: Size, n: Size) {
   @extent = all[limit - 1].end()
 
   // The rest of the members only need a look if the change may have closed the last gap.
-  @is_padded = has_gaps(all, @first + max(n - 1, 0), @first + min(n + 2, count))
-    or (@is_padded and has_gaps(all, @first, limit))
-  prove @is_padded or have_no_gaps(entries, @address, @address + @extent)
+  @has_gaps = has_gap_in(all, @first + max(n - 1, 0), @first + min(n + 2, count))
+    or (@has_gaps and has_gap_in(all, @first, limit))
+  prove @has_gaps or have_no_gaps(entries, @address, @address + @extent)
 }
 
-fn has_gaps(all: [Member], first: Size, limit: Size) -> Bool {
+fn has_gap_in(all: [Member], first: Size, limit: Size) -> Bool {
   proved require limit <= all.size
   claim result
     or every m in first + 1..limit { all[m].entry(0).address == all[m - 1].entry(0).end() }
@@ -121,10 +121,10 @@ fn Catalog.pack_members(edit self, top: ProofOnly<Int>) {
     spec (earlier, had) = (self, packed)
     prove @groups[index].has_members_in(packed, @members.size)
     edit group = @groups[index]
-    if edit group.contents is :narrow(members) {
+    if edit group.contents is :narrow(range) {
       count = count_of(group.live)
-      if members.first != packed { @members.copy_items(members.first, packed, count) }
-      members.first = packed
+      if range.first != packed { @members.copy_items(range.first, packed, count) }
+      range.first = packed
       packed += count
     }
 

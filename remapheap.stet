@@ -21,8 +21,8 @@ part proofs/sweep
 import masks
 import ./bit_sets { count_below, count_of, rank }
 import ./catalog {
-  Block, Catalog, Entry, Group, Member, Members, Object, bit_of, footprint, group_of, group_size,
-  is_same_outside,
+  Block, Catalog, Entry, Group, Member, MemberRange, Object, bit_of, footprint, group_of,
+  group_size, is_same_outside,
 }
 import ./copy_queue { CopyQueue }
 import ./memory { ByteCount, Memory, word_size }

@@ -62,8 +62,8 @@ inline fn Group.end_of_run(self, start: Int) -> Int? {
   claim if result is some(end) { @is_gapless() and start == @start() and end == @end() }
 
   match @contents {
-    :narrow(members) => if members.address == start and not members.is_padded {
-      start + members.extent
+    :narrow(range) => if range.address == start and not range.has_gaps {
+      start + range.extent
     } else {
       none
     }
@@ -109,7 +109,7 @@ inline fn Group.shift(edit self, distance: ByteCount) {
   claim @is_shifted(old self, distance)
 
   match edit @contents {
-    :narrow(members) => members.address += distance
+    :narrow(range) => range.address += distance
     :single(object) => object.address += distance
     :wide(objects) => {
       for edit object in objects { object.address += distance }

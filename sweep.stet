@@ -87,9 +87,9 @@ inline fn Sweep.slide_group(
       proof planner.survivor_is_placed(@goal, pages.top, @done())
       object.address = @slide(edit pages, object.address, footprint(object.link_count, object.size))
     }
-    :narrow(members) => {
-      members = @slide_members(edit pages, edit all, members, live, kept)
-      proof unfold describes(members, all, @goal, (old self).done(), count)
+    :narrow(range) => {
+      range = @slide_members(edit pages, edit all, range, live, kept)
+      proof unfold describes(range, all, @goal, (old self).done(), count)
     }
     :wide(objects) => {
       objects = @slide_objects(edit pages, objects, live, kept)
@@ -193,10 +193,10 @@ fn Sweep.slide_members(
   edit self,
   edit pages: Memory,
   edit all: [Member],
-  was: Members,
+  was: MemberRange,
   live: u64,
   kept: u64,
-) -> Members {
+) -> MemberRange {
   spec start = (old self).done()
   spec kept_count = count_below(kept, group_size)
   proved require @is_on_course(pages) and @members_kept <= was.first
@@ -210,7 +210,7 @@ fn Sweep.slide_members(
   (first, count) = (@members_kept, count_of(kept))
   @members_kept += count
   for ahead in 0..group_size by 8 { all.prefetch(was.first + 4 * group_size + ahead) }
-  if was.is_padded or @plan.may_remap(catalog.max_member_footprint) {
+  if was.has_gaps or @plan.may_remap(catalog.max_member_footprint) {
     return @slide_singly(edit pages, edit all, was, live, kept, first)
   }
 
@@ -224,7 +224,7 @@ fn Sweep.slide_members(
     @slide_runs(edit pages, edit all, was, live, kept, first)
   }
 
-  now = Members { first, address, extent: @plan.top - address }
+  now = MemberRange { first, address, extent: @plan.top - address }
   proof group_is_described(now, all, @goal, pages.top, (old self).done(), count)
   now
 }
@@ -238,7 +238,7 @@ inline fn Sweep.slide_runs(
   edit self,
   edit pages: Memory,
   edit all: [Member],
-  was: Members,
+  was: MemberRange,
   live: u64,
   kept: u64,
   first: Size,
@@ -302,16 +302,17 @@ inline fn Sweep.slide_runs(
   }
 }
 
-// Asks the plan about each survivor, for when pages are so small that these may be remapped.
+// Asks the plan about each survivor. It's for a group with gaps, which can't be moved as one run,
+// and for when pages are so small that these may be remapped.
 fn Sweep.slide_singly(
   edit self,
   edit pages: Memory,
   edit all: [Member],
-  was: Members,
+  was: MemberRange,
   live: u64,
   kept: u64,
   first: Size,
-) -> Members {
+) -> MemberRange {
   spec count = count_below(kept, group_size)
   proved require @is_on_course(pages) and first <= was.first
   proved require come_from(@goal.survivors, @done(), all, was, live, kept)
@@ -350,7 +351,7 @@ fn Sweep.slide_singly(
   }
 
   extent = @plan.top - address
-  now = Members { first, address, extent, is_padded: extent > unpadded }
+  now = MemberRange { first, address, extent, has_gaps: extent > unpadded }
   proof group_is_described(now, all, goal, pages.top, base, count)
   now
 }

@@ -70,10 +70,10 @@ pub fn Catalog.skip_group_without_links(
   proof group_is_listed(self, top, index)
   proof group_is_inside(self, top, index)
   group = @groups[index]
-  :narrow(members) = group.contents else return
+  :narrow(range) = group.contents else return
   if bit_sets.first_from(group.live, 0) != slot % group_size { return }
-  limit = members.first + count_of(group.live)
-  if @members[members.first..limit].any(member => member.link_count > 0) { return }
+  limit = range.first + count_of(group.live)
+  if @members[range.first..limit].any(member => member.link_count > 0) { return }
 
   proof group_divides(self, top, index)
   proof group_has_no_links(self, top, index)

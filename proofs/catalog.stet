@@ -5,13 +5,13 @@ part of catalog
 pub spec fn Group.count(self) -> Int { count_below(@live, group_size) }
 
 pub spec fn Group.room(self) -> Int {
-  if @live != 0 and @contents is :narrow(members) { members.room } else { 0 }
+  if @live != 0 and @contents is :narrow(range) { range.room } else { 0 }
 }
 
 pub spec fn Group.start(self) -> Int {
   match @contents {
     :single(object) => object.address
-    :narrow(members) => members.address
+    :narrow(range) => range.address
     :wide(objects) => objects.first()?.address else 0
   }
 }
@@ -19,7 +19,7 @@ pub spec fn Group.start(self) -> Int {
 pub spec fn Group.end(self) -> Int {
   match @contents {
     :single(object) => object.entry().end()
-    :narrow(members) => members.address + members.extent
+    :narrow(range) => range.address + range.extent
     :wide(objects) => if objects.last() is some(last) {
       max(@start(), last.entry().end())
     } else {
@@ -30,14 +30,14 @@ pub spec fn Group.end(self) -> Int {
 
 // Any members that it has are in this range of `Catalog.members`.
 pub spec fn Group.has_members_in(self, start: Int, end: Int) -> Bool {
-  if @contents is :narrow(members) { start <= members.first and members.first + @count() <= end }
+  if @contents is :narrow(range) { start <= range.first and range.first + @count() <= end }
 }
 
 // The group's arrays, in order.
 pub spec fn Group.entries(self, all: [Member]) -> [Entry] {
   match @contents {
     :single(object) => [object.entry()]
-    :narrow(members) => members.entries(@count(), all)
+    :narrow(range) => range.entries(@count(), all)
     :wide(objects) => entries_of(objects)
   }
 }
@@ -51,7 +51,7 @@ pub spec fn entries_of(objects: [Object]) -> [Entry] {
   objects.map(object => object.entry())
 }
 
-pub spec fn Members.entries(self, count: Int, all: [Member]) -> [Entry] {
+pub spec fn MemberRange.entries(self, count: Int, all: [Member]) -> [Entry] {
   opaque
 
   claim result.size == max(count, 0)
@@ -111,19 +111,19 @@ pub spec fn reach_both_ends(entries: [Entry], start: Int, end: Int) -> Bool {
   entries.size > 0 and entries[0].address == start and entries[entries.size - 1].end() == end
 }
 
-pub spec fn Members.is_sound(self, entries: [Entry]) -> Bool {
+pub spec fn MemberRange.is_sound(self, entries: [Entry]) -> Bool {
   are_laid_out(entries, @address, @address + @extent)
     and reach_both_ends(entries, @address, @address + @extent)
     and are_small(entries)
-    and (@is_padded or have_no_gaps(entries, @address, @address + @extent))
+    and (@has_gaps or have_no_gaps(entries, @address, @address + @extent))
 }
 
 pub spec fn Group.is_sound(self, entries: [Entry]) -> Bool {
   opaque
   match @contents {
     :single(_) => @live == 1 and are_laid_out(entries, @start(), @end())
-    :narrow(members) => members.is_sound(entries)
-      and every k in group_size - members.room..group_size { not has_bit(@live, k) }
+    :narrow(range) => range.is_sound(entries)
+      and every k in group_size - range.room..group_size { not has_bit(@live, k) }
     :wide(objects) => objects.size == @count() and are_laid_out(entries, @start(), @end())
   }
 }
@@ -190,7 +190,7 @@ pub spec fn end_of_groups(groups: [Group], order: [Size], count: Int) -> Int {
 }
 
 pub spec fn Group.members_before(self, members_through: Int) -> Int {
-  if @contents is :narrow(members) { members.first } else { members_through }
+  if @contents is :narrow(range) { range.first } else { members_through }
 }
 
 spec fn has_new_group(before: Catalog, after: Catalog, index: Size) -> Bool {
@@ -209,8 +209,8 @@ spec fn has_new_group(before: Catalog, after: Catalog, index: Size) -> Bool {
 pub spec fn Group.is_placed_as(self, other: Group) -> Bool {
   @start() == other.start() and @end() == other.end() and match @contents {
     :single(_) => other.contents is :single(_)
-    :narrow(members) =>
-      other.contents is :narrow(others) and others.first == members.first and other.live == @live
+    :narrow(range) =>
+      other.contents is :narrow(others) and others.first == range.first and other.live == @live
     :wide(_) => other.contents is :wide(_)
   }
 }
@@ -251,7 +251,7 @@ pub proof fn order_is_kept(
 
 pub spec fn Group.is_before(self, later: Group) -> Bool {
   @end() <= later.start()
-    and if later.contents is :narrow(members) { @has_members_in(0, members.first) }
+    and if later.contents is :narrow(range) { @has_members_in(0, range.first) }
 }
 
 pub proof fn order_is_transitive(
@@ -594,14 +594,14 @@ proof fn new_group_fits(before: Catalog, after: Catalog, index: Size, added: Ent
   require before.members.is_prefix_of(after.members)
   require match group.contents {
     :single(object) => object.entry() == added and after.members == before.members
-    :narrow(members) => after.members.size == before.members.size + 1
-      and members.first == before.members.size
-      and after.members[members.first].entry(members.address) == added
-      and members.address == added.address
-      and members.extent == added.space()
-      and members.extent <= max_member_footprint
-      and not members.is_padded
-      and members.room == group_size - 1
+    :narrow(range) => after.members.size == before.members.size + 1
+      and range.first == before.members.size
+      and after.members[range.first].entry(range.address) == added
+      and range.address == added.address
+      and range.extent == added.space()
+      and range.extent <= max_member_footprint
+      and not range.has_gaps
+      and range.room == group_size - 1
     :wide(_) => false
   }
 
@@ -629,12 +629,12 @@ proof fn new_member_fits(before: Catalog, after: Catalog, index: Size, added: En
 
   require used < group_size, group.live == was.live | (u64(1) <<% used)
   require was.contents is :narrow(earlier)
-    and group.contents is :narrow(members)
-    and members == Members { ..earlier, extent: members.extent, room: members.room }
-    and members.room == earlier.room - 1
+    and group.contents is :narrow(range)
+    and range == MemberRange { ..earlier, extent: range.extent, room: range.room }
+    and range.room == earlier.room - 1
     and group.end() == added.end()
-    and after.members.size == members.first + was.count() + 1
-    and after.members[after.members.size - 1].entry(members.address) == added
+    and after.members.size == range.first + was.count() + 1
+    and after.members[after.members.size - 1].entry(range.address) == added
     and after.members[..after.members.size - 1].is_prefix_of(before.members)
 
   claim after.is_consistent(added.end())
@@ -677,10 +677,10 @@ proof fn longer_group_fits(before: Catalog, after: Catalog, top: Int, index: Siz
     after.is_used(index),
     after.has_sound_group(index)
   require before.groups[index].contents is :narrow(earlier)
-    and after.groups[index].contents is :narrow(members)
-    and members.first == earlier.first
-    and members.address == earlier.address
-    and every m in 0..members.first { after.members.get(m) == before.members.get(m) }
+    and after.groups[index].contents is :narrow(range)
+    and range.first == earlier.first
+    and range.address == earlier.address
+    and every m in 0..range.first { after.members.get(m) == before.members.get(m) }
 
   claim after.is_consistent(after.groups[index].end())
   claim every slot: Size {
@@ -688,7 +688,7 @@ proof fn longer_group_fits(before: Catalog, after: Catalog, top: Int, index: Siz
   }
 
   consistent_is_sorted(before, top)
-  :narrow(members) = after.groups[index].contents else never
+  :narrow(range) = after.groups[index].contents else never
   prove every other, group in before.groups {
     if other != index and group.live != 0 {
       before.precedes(other, index)
@@ -698,7 +698,7 @@ proof fn longer_group_fits(before: Catalog, after: Catalog, top: Int, index: Siz
   } by {
     group_is_listed(before, top, other)
     groups_are_apart(before, top, other, index)
-    entries_are_kept(group, before.members, after.members, 0, members.first)
+    entries_are_kept(group, before.members, after.members, 0, range.first)
   }
 
   prove after.is_sorted() by { unfold before.is_sorted() }
@@ -739,13 +739,11 @@ proof fn writing_changes_one_entry(
   require match was.contents {
     :single(object) =>
       group.contents == :single(Object { ..object, written }) and after.members == before.members
-    :narrow(members) => group == was
-      and before.members.get(members.first + n) is some(member)
+    :narrow(range) => group == was
+      and before.members.get(range.first + n) is some(member)
       and written <= member.size
-      and after.members == before.members.with_item_at(members.first + n, Member {
-        ..member,
-        written: u16(written),
-      })
+      and after.members
+        == before.members.with_item_at(range.first + n, Member { ..member, written: u16(written) })
     :wide(objects) => objects.get(n) is some(object)
       and group.contents is :wide(changed)
       and changed == objects.with_item_at(n, Object { ..object, written })

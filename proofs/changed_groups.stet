@@ -64,9 +64,9 @@ proof fn clear_has_no_group(catalog: Catalog, top: Int, start: Int, end: Int, in
 // The group has no more members and no more room than it had, and has changed no other members.
 spec fn keeps_to_its_members(was: Group, had: [Member], group: Group, all: [Member]) -> Bool {
   group.room() <= was.room()
-    and if group.contents is :narrow(members) {
+    and if group.contents is :narrow(range) {
       was.contents is :narrow(earlier)
-        and members.first == earlier.first
+        and range.first == earlier.first
         and group.count() <= was.count()
         and is_same_outside(had, all, earlier.first, was.count())
     } else {
@@ -167,8 +167,8 @@ proof fn new_object_fits(before: Catalog, after: Catalog, top: Int, slot: Size, 
   require keeps_to_its_members(was, before.members, group, after.members)
   require match was.contents {
     :single(_) => group.contents == :single(object)
-    :narrow(earlier) => group.contents is :narrow(members)
-      and members.is_refitted(earlier, after.members, entries.with_item_at(n, now))
+    :narrow(earlier) => group.contents is :narrow(range)
+      and range.is_refitted(earlier, after.members, entries.with_item_at(n, now))
     :wide(objects) =>
       group.contents is :wide(changed) and changed == objects.with_item_at(n, object)
   }

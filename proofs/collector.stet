@@ -82,8 +82,8 @@ spec fn is_next_group(
       :single(object) => kept == 1
         and count_below(kept, group_size) == 1
         and goal.survivors.get(base) == object.entry()
-      :narrow(members) => members_kept <= members.first
-        and come_from(goal.survivors, base, all, members, group.live, kept)
+      :narrow(range) => members_kept <= range.first
+        and come_from(goal.survivors, base, all, range, group.live, kept)
       :wide(objects) => are_picked_from(goal.survivors, base, objects, group.live, kept)
     })
 }

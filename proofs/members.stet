@@ -8,7 +8,7 @@ pub spec fn is_same_outside(before: [Member], after: [Member], first: Int, count
 }
 
 // It's sound, and has these arrays in the same place in the list of members, and the same room.
-spec fn Members.is_refitted(self, was: Members, all: [Member], entries: [Entry]) -> Bool {
+spec fn MemberRange.is_refitted(self, was: MemberRange, all: [Member], entries: [Entry]) -> Bool {
   @first == was.first
     and @room == was.room
     and @entries(entries.size, all) == entries
@@ -72,7 +72,7 @@ spec fn has_packed_one(
     and after.groups[index].live == before.groups[index].live
     and if before.groups[index].contents is :narrow(was) {
       count = before.groups[index].count()
-      after.groups[index].contents == :narrow(Members { ..was, first: packed })
+      after.groups[index].contents == :narrow(MemberRange { ..was, first: packed })
         and limit == packed + count
         and is_same_outside(before.members, after.members, packed, count)
         and every m, member in after.members {

@@ -7,7 +7,7 @@ spec fn come_from(
   survivors: [Entry],
   base: Int,
   all: [Member],
-  was: Members,
+  was: MemberRange,
   live: u64,
   kept: u64,
 ) -> Bool {
@@ -62,7 +62,7 @@ spec fn have_places(objects: [Object], goal: Plan, base: Int) -> Bool {
 }
 
 // A sound group holds those survivors, in the space that the plan gives them.
-spec fn describes(now: Members, all: [Member], goal: Plan, base: Int, count: Int) -> Bool {
+spec fn describes(now: MemberRange, all: [Member], goal: Plan, base: Int, count: Int) -> Bool {
   opaque
   0 <= base <= base + count <= goal.survivors.size
     and now.entries(count, all) == goal.placed()[base..base + count]
@@ -118,7 +118,7 @@ proof fn group_comes_next(
   survivors: [Entry],
   base: Int,
   all: [Member],
-  was: Members,
+  was: MemberRange,
   live: u64,
   kept: u64,
 ) {
@@ -138,7 +138,7 @@ proof fn next_member(
   survivors: [Entry],
   base: Int,
   all: [Member],
-  was: Members,
+  was: MemberRange,
   live: u64,
   kept: u64,
   left: u64,
@@ -208,14 +208,14 @@ proof fn whole_group_is_a_run(
   top: Int,
   base: Int,
   all: [Member],
-  was: Members,
+  was: MemberRange,
   live: u64,
 ) {
   spec count = count_below(live, group_size)
   spec survivors = goal.survivors
 
   require goal.starts_below(top), goal.must_copy(base, base + count), count > 0
-  require come_from(survivors, base, all, was, live, live), not was.is_padded
+  require come_from(survivors, base, all, was, live, live), not was.has_gaps
 
   claim survivors[base].address == was.address
     and survivors[base + count - 1].end() == was.address + was.extent
@@ -230,7 +230,7 @@ proof fn whole_group_is_a_run(
 }
 
 proof fn group_is_described(
-  now: Members,
+  now: MemberRange,
   all: [Member],
   goal: Plan,
   top: Int,
@@ -242,7 +242,7 @@ proof fn group_is_described(
     are_placed(all, now.first, now.address, goal, base, count)
   require now.address == goal.placed()[base].address, now.room == 0
   require now.address + now.extent == goal.tally(base + count).top
-  require now.is_padded or catalog.are_adjacent(goal.placed(), base, base + count)
+  require now.has_gaps or catalog.are_adjacent(goal.placed(), base, base + count)
   require every n in base..base + count {
     goal.survivors[n].space() <= catalog.max_member_footprint
   }
@@ -260,7 +260,7 @@ proof fn group_is_described(
     planner.survivor_is_placed(goal, top, base + n)
   }
 
-  prove now.is_padded or catalog.have_no_gaps(entries, now.address, now.address + now.extent) by {
+  prove now.has_gaps or catalog.have_no_gaps(entries, now.address, now.address + now.extent) by {
     catalog.adjacent_have_no_gaps(goal.placed(), base, base + count)
   }
 }

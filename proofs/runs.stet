@@ -5,7 +5,7 @@ part of catalog
 // Its arrays are all small, and have no gaps between them.
 spec fn Group.is_gapless(self) -> Bool {
   match @contents {
-    :narrow(members) => not members.is_padded
+    :narrow(range) => not range.has_gaps
     :single(object) => object.entry().space() <= max_member_footprint
     :wide(objects) => are_gapless(entries_of(objects), objects.size, @start())
   }
@@ -96,9 +96,9 @@ spec fn Group.is_shifted(self, was: Group, distance: Int) -> Bool {
   }
 
   @serial == was.serial and @live == was.live and match was.contents {
-    :narrow(earlier) => @contents is :narrow(members)
-      and members.address == earlier.address + distance
-      and members == Members { ..earlier, address: members.address }
+    :narrow(earlier) => @contents is :narrow(range)
+      and range.address == earlier.address + distance
+      and range == MemberRange { ..earlier, address: range.address }
     :single(earlier) => @contents is :single(object) and object.is_shifted(earlier, distance)
     :wide(earlier) => @contents is :wide(objects)
       and objects.size == earlier.size
