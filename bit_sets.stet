@@ -1,14 +1,14 @@
-// A word as a set of the positions from 0 to 63.
+// A word as a set of bits, which are numbered from 0 to 63.
 import masks
 
-pub type Position = Int where 0 <= it < 64
+pub type BitIndex = Int where 0 <= it < 64
 
-// How many of the set's positions come before this one.
-pub inline fn rank(set: u64, position: Position) -> Int {
-  claim result == count_below(set, position)
+// How many of the set's bits come before this one.
+pub inline fn rank(set: u64, bit: BitIndex) -> Int {
+  claim result == count_below(set, bit)
 
-  proof ones_are_counted(set, position)
-  (set & ((u64(1) << position) - 1)).count_ones()
+  proof ones_are_counted(set, bit)
+  (set & ((u64(1) << bit) - 1)).count_ones()
 }
 
 pub inline fn count_of(set: u64) -> Int {
@@ -17,8 +17,8 @@ pub inline fn count_of(set: u64) -> Int {
   set.count_ones()
 }
 
-// The set's first position from `start` on, or 64 if it has none.
-pub inline fn first_from(set: u64, start: Position) -> Int {
+// The set's first bit from `start` on, or 64 if it has none.
+pub inline fn first_from(set: u64, start: BitIndex) -> Int {
   claim start <= result <= 64 and (result == 64 or has_bit(set, result))
   claim every k in start..result { not has_bit(set, k) }
 
@@ -34,18 +34,14 @@ pub spec fn count_below(set: u64, limit: Int) -> Int {
   if limit <= 0 { 0 } else { count_below(set, limit - 1) + Int(has_bit(set, limit - 1)) }
 }
 
-// The set's position below `limit` that has `n` others before it.
-pub spec fn position_at(set: u64, n: Int, limit: Int) -> Int {
+// The set's bit below `limit` that has `n` others before it.
+pub spec fn nth_bit(set: u64, n: Int, limit: Int) -> Int {
   decreases limit
   claim if 0 <= n < count_below(set, limit) {
     0 <= result < limit and has_bit(set, result) and count_below(set, result) == n
   }
 
-  if limit > 0 and n < count_below(set, limit - 1) {
-    position_at(set, n, limit - 1)
-  } else {
-    limit - 1
-  }
+  if limit > 0 and n < count_below(set, limit - 1) { nth_bit(set, n, limit - 1) } else { limit - 1 }
 }
 
 pub spec fn is_subset(part: u64, whole: u64) -> Bool {
@@ -58,7 +54,7 @@ spec fn ones_below(set: u64, limit: Int) -> Int {
   if limit >= 64 { set.count_ones() } else { (set & ((u64(1) <<% limit) -% 1)).count_ones() }
 }
 
-proof fn one_more_bit(set: u64, k: Position) {
+proof fn one_more_bit(set: u64, k: BitIndex) {
   claim ones_below(set, k + 1) == ones_below(set, k) + Int(has_bit(set, k)) by bits
 }
 
@@ -114,7 +110,7 @@ pub proof fn count_without(set: u64, rest: u64, gone: Int, limit: Int) {
   if limit > 0 { count_without(set, rest, gone, limit - 1) }
 }
 
-// `left` is the set without its first `taken` positions.
+// `left` is the set without its first `taken` bits.
 pub spec fn is_left(set: u64, left: u64, taken: Int) -> Bool {
   opaque
   next = masks.first_set_bit(left)

@@ -20,7 +20,7 @@ part proofs/removal
 part proofs/runs
 part proofs/walk
 
-import ./bit_sets { Position, count_below, count_of, rank }
+import ./bit_sets { BitIndex, count_below, count_of, rank }
 import ./memory { ByteCount, word_size }
 import ./order { Order, positions_rise }
 
@@ -84,7 +84,7 @@ pub data MemberRange {
   room: u8 where it < group_size = 0,
 }
 
-// An array's slot is its group's index times 64, plus the position of its bit.
+// An array's slot is its group's index times 64, plus the number of its bit.
 pub data Catalog {
   groups: List<Group> = [],
   // These are in order of address. Between the groups' own, there may be some that no group has.
@@ -102,7 +102,7 @@ pub data Catalog {
 
 pub fn group_of(slot: Size) -> Size { slot / group_size }
 
-pub fn bit_of(slot: Size) -> u64 { u64(1) << (slot % group_size) }
+pub fn mask_of(slot: Size) -> u64 { u64(1) << (slot % group_size) }
 
 // Adds an array that starts where the last one ends, and returns its slot.
 pub inline fn Catalog.add(
@@ -134,7 +134,7 @@ pub inline fn Catalog.add(
       @members.push(object.member_at(range.extent))
       range.extent += space
       range.room -= 1
-      group.live |= bit_of(slot)
+      group.live |= mask_of(slot)
       proof new_member_fits(old self, self, index, added)
       return slot
     }
@@ -165,13 +165,13 @@ pub inline fn Catalog.has(self, slot: Size, serial: Size) -> Bool {
 
   @groups.get(group_of(slot)) is some(group)
     and group.serial == serial
-    and (group.live & bit_of(slot)) != 0
+    and (group.live & mask_of(slot)) != 0
 }
 
 pub inline fn Catalog.is_live(self, slot: Size) -> Bool {
   claim result == @holds(slot)
 
-  @groups.get(group_of(slot)) is some(group) and (group.live & bit_of(slot)) != 0
+  @groups.get(group_of(slot)) is some(group) and (group.live & mask_of(slot)) != 0
 }
 
 // The array in a slot that's in use.
@@ -239,7 +239,7 @@ pub fn Catalog.remove(edit self, slot: Size, retires: Bool, top: ProofOnly<Int>)
   proof group_is_inside(self, top, index)
   edit group = @groups[index]
   was_member = group.contents is :narrow(_)
-  if group.live == bit_of(slot) {
+  if group.live == mask_of(slot) {
     group = Group { serial: group.serial, live: 0, contents: :wide([]) }
     @order.remove(index)
     if retires { @retired_groups.push(index) } else { @vacant_groups.push(index) }
@@ -253,19 +253,19 @@ pub fn Catalog.remove(edit self, slot: Size, retires: Bool, top: ProofOnly<Int>)
 }
 
 // Takes out one of a group's arrays, which isn't its only one.
-fn Group.remove(edit self, edit all: [Member], position: Position) {
+fn Group.remove(edit self, edit all: [Member], bit: BitIndex) {
   spec entries = (old self).entries(old all)
-  proved require has_bit(@live, position) and @live != bit_of(position)
+  proved require has_bit(@live, bit) and @live != mask_of(bit)
   proved require @is_sound(entries)
     and @has_members_in(0, all.size)
     and @end() <= memory.max_capacity
-  claim has_shrunk(old self, old all, self, all, position)
+  claim has_shrunk(old self, old all, self, all, bit)
 
-  n = rank(@live, position)
-  spec rest = @live & ~bit_of(position)
+  n = rank(@live, bit)
+  spec rest = @live & ~mask_of(bit)
   proof unfold @is_sound(entries)
-  proof bit_sets.count_without(@live, rest, position, group_size)
-  proof bit_sets.count_grows(@live, position, group_size)
+  proof bit_sets.count_without(@live, rest, bit, group_size)
+  proof bit_sets.count_grows(@live, bit, group_size)
   prove rest != 0
   prove count_below(rest, group_size) > 0
   proof rest_are_laid_out(entries, n, @start(), @end())
@@ -278,7 +278,7 @@ fn Group.remove(edit self, edit all: [Member], position: Position) {
     }
   }
 
-  @live &= ~bit_of(position)
+  @live &= ~mask_of(bit)
 }
 
 // Lets every empty group be used again.

@@ -83,8 +83,8 @@ inline fn follow(link: u64, edit marks: [u64], edit pending: List<Size>) {
 
   slot = target_of(link) else return
   edit marked = marks[group_of(slot)]
-  if leads_further(link) and (marked & bit_of(slot)) == 0 { pending.push(slot) }
-  marked |= bit_of(slot)
+  if leads_further(link) and (marked & mask_of(slot)) == 0 { pending.push(slot) }
+  marked |= mask_of(slot)
 }
 
 // The claims are written in terms of these definitions, which are never compiled.

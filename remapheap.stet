@@ -21,7 +21,7 @@ part proofs/sweep
 import masks
 import ./bit_sets { count_below, count_of, rank }
 import ./catalog {
-  Block, Catalog, Entry, Group, Member, MemberRange, Object, bit_of, footprint, group_of,
+  Block, Catalog, Entry, Group, Member, MemberRange, Object, mask_of, footprint, group_of,
   group_size, is_same_outside,
 }
 import ./copy_queue { CopyQueue }

@@ -1,6 +1,7 @@
 // Walks upward from an array in order of address, and moves what it finds.
 //
-// A slot's turn in that walk is its group's position in `order` times 64, plus that of its bit.
+// A slot's turn in that walk is its group's position in `order` times 64, plus the number of its
+// bit.
 
 part of catalog
 

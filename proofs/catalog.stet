@@ -472,7 +472,7 @@ proof fn entry_is_in_group(catalog: Catalog, top: Int, slot: Int) {
 // The slot of a group's array that has `n` others before it.
 spec fn Catalog.slot_at(self, index: Int, n: Int) -> Int {
   opaque
-  index * group_size + bit_sets.position_at(@groups.get(index)?.live else 0, n, group_size)
+  index * group_size + bit_sets.nth_bit(@groups.get(index)?.live else 0, n, group_size)
 }
 
 proof fn entry_has_slot(catalog: Catalog, top: Int, index: Int, n: Int) {

@@ -365,11 +365,12 @@ proof fn sweeping_ends(
     }
   } by {
     group_has_been_swept(before, top, marks, goal, swept, after.members, slot / group_size)
-    slot_is_placed(before, top, marks, goal, after, position_of(before, slot / group_size), slot)
+    slot_is_placed(before, top, marks, goal, after, rank_in_order(before, slot / group_size), slot)
   }
 }
 
-spec fn position_of(arrays: Catalog, index: Int) -> Int {
+// How many groups come before this one. Unlike its position in `order`, that leaves out the holes.
+spec fn rank_in_order(arrays: Catalog, index: Int) -> Int {
   arrays.order.indexes.find_where(each => each == index) else -1
 }
 
@@ -387,7 +388,7 @@ proof fn group_has_been_swept(
   require members.is_prefix_of(swept.members), 0 <= index < swept.groups.size
 
   spec group = swept.groups[index]
-  spec i = position_of(before, index)
+  spec i = rank_in_order(before, index)
   claim group.live == marks[index]
   claim if group.live != 0 {
     before.order.indexes.get(i) == index

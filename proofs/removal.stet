@@ -29,7 +29,7 @@ proof fn emptied_group_fits(before: Catalog, after: Catalog, top: Int, slot: Siz
   spec index = slot / group_size
 
   require before.is_consistent(top), has_emptied_group(before, after, index, retires)
-  require before.groups[index].live == bit_of(slot)
+  require before.groups[index].live == mask_of(slot)
 
   claim after.is_consistent(after.top()) and after.top() <= top
   claim has_removed(before, after, slot, retires)
@@ -70,17 +70,11 @@ proof fn rest_are_laid_out(entries: [Entry], n: Int, start: Int, end: Int) {
   claim start <= rest[0].address and rest[rest.size - 1].end() <= end
 }
 
-// The group has lost just the array at `position`, and changed no other group's members.
-spec fn has_shrunk(
-  was: Group,
-  had: [Member],
-  group: Group,
-  all: [Member],
-  position: Position,
-) -> Bool {
-  entries = all_but(was.entries(had), count_below(was.live, position))
+// The group has lost just the array at `bit`, and changed no other group's members.
+spec fn has_shrunk(was: Group, had: [Member], group: Group, all: [Member], bit: BitIndex) -> Bool {
+  entries = all_but(was.entries(had), count_below(was.live, bit))
   group.serial == was.serial
-    and group.live == was.live & ~bit_of(position)
+    and group.live == was.live & ~mask_of(bit)
     and group.live != 0
     and group.entries(all) == entries
     and group.is_sound(entries)
