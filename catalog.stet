@@ -62,6 +62,7 @@ pub data Group {
   serial: Size,
   // A bit for each slot that holds an array. A slot isn't used again until the whole group is free.
   live: u64,
+  // These mean nothing once `live` is 0.
   contents: Contents,
 }
 
@@ -240,7 +241,7 @@ pub fn Catalog.remove(edit self, slot: Size, retires: Bool, top: ProofOnly<Int>)
   edit group = @groups[index]
   was_member = group.contents is :narrow(_)
   if group.live == mask_of(slot) {
-    group = Group { serial: group.serial, live: 0, contents: :wide([]) }
+    group.clear()
     @order.remove(index)
     if retires { @retired_groups.push(index) } else { @vacant_groups.push(index) }
     proof emptied_group_fits(old self, self, top, slot, retires)
@@ -250,6 +251,13 @@ pub fn Catalog.remove(edit self, slot: Size, retires: Bool, top: ProofOnly<Int>)
   }
 
   @drop_members(Int(was_member), proof_only(@top()))
+}
+
+// Takes out all of a group's arrays. Nothing reads an empty group's contents, and overwriting them
+// slows a collection, so this only gives back a wide group's memory.
+pub inline fn Group.clear(edit self) {
+  @live = 0
+  if edit @contents is :wide(objects) { objects = [] }
 }
 
 // Takes out one of a group's arrays, which isn't its only one.

@@ -77,10 +77,7 @@ inline fn Sweep.slide_group(
   proof bit_sets.count_of_rest(live, kept, group_size)
   proof bit_sets.count_of_first(0, 0, group_size)
   @report.arrays_freed += count_of(live & ~kept)
-  if kept == 0 {
-    if edit group.contents is :wide(objects) { objects = [] }
-    return
-  }
+  if kept == 0 { return group.clear() }
 
   match edit group.contents {
     :single(object) => {
