@@ -76,24 +76,18 @@ pub fn SampleHeap.collect(edit self, roots: [Handle], policy: Policy = Policy {}
       and result.pages_freed == (old @memory).mapped_pages() - @memory.mapped_pages()
   }
 
-  // This saves marking from looking up each link's target. A refused call mustn't change anything,
-  // and `mark` refuses it below.
-  if @targets.may_be_freed and roots.all(root => @has(root)) { @clear_dead_links() }
+  var (marks, pending) = @mark_roots(roots)
+
+  // This saves marking from looking up each link's target.
+  spec uncleared = self
+  if @targets.may_be_freed { @clear_dead_links() }
 
   spec cleared = self
+  proof clearing_starts(old self)
   proof clearing_reads_the_same(old self, cleared)
   proof clearing_keeps_reachability(old self, cleared, roots)
-  blank_count = @blank_marks.size
-  var marks = @blank_marks.take()
-  marks.grow_to(@arrays.groups.size, 0)
-  @mark(roots, edit marks) catch problem {
-    proof marks_are_subsets(self, roots, marks)
-    unmark(@arrays, edit marks)
-    marks.truncate(blank_count)
-    @blank_marks = marks
-    fail problem
-  }
-
+  proof clearing_keeps_marking(uncleared, cleared, roots, marks, pending)
+  @mark_linked(edit marks, edit pending, proof_only(roots))
   proof marks_are_subsets(self, roots, marks)
   report = compact(edit @arrays, edit @memory, marks, policy)
   proof clearing_keeps_survivors(old @arrays, cleared.arrays, marks, cleared.arrays.order.size)
@@ -101,8 +95,7 @@ pub fn SampleHeap.collect(edit self, roots: [Handle], policy: Policy = Policy {}
   proof planner.remapping_pays(plan, plan.survivors.size)
   proof survivors_keep_sound_links(cleared, roots, marks, @arrays, @memory)
   proof survivors_read_the_same(cleared, roots, marks, self)
-  unmark(@arrays, edit marks)
-  @blank_marks = marks
+  @give_back_marks(marks, @arrays.groups.size)
   report
 }
 

@@ -196,6 +196,25 @@ proof fn clearing_keeps_reachability(before: SampleHeap, after: SampleHeap, root
   }
 }
 
+proof fn clearing_keeps_marking(
+  before: SampleHeap,
+  after: SampleHeap,
+  roots: [Handle],
+  marks: [u64],
+  pending: [Size],
+) {
+  require identical(after, before) or has_only_cleared(before, after)
+  require before.is_marking(roots, marks, pending, none)
+  claim after.is_marking(roots, marks, pending, none)
+
+  clearing_keeps_reachability(before, after, roots)
+  prove every slot: Size {
+    if before.arrays.holds(slot) {
+      are_cleared_from(before.arrays, before.words(slot), after.words(slot))
+    }
+  }
+}
+
 proof fn clearing_keeps_survivors(before: Catalog, after: Catalog, marks: [u64], count: Int) {
   require catalog.has_same_arrays(before, after)
   decreases count

@@ -29,6 +29,10 @@ spec fn SampleHeap.is_marking(
     }
 }
 
+spec fn SampleHeap.has_marked_roots(self, roots: [Handle], marks: [u64], pending: [Size]) -> Bool {
+  @is_marking(roots, marks, pending, none) and every root in roots { is_marked(marks, root.slot) }
+}
+
 spec fn has_followed(
   link: u64,
   had_marks: [u64],
