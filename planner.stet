@@ -71,15 +71,7 @@ pub fn Planner.place(edit self, from: ByteCount, size: ByteCount) -> Placement {
   claim @top == result.address + size
   claim @page_size == old @page_size and @policy == old @policy
 
-  gap = (from - @top) & (@page_size - 1)
-  keeps_offset = @is_cheaper_to_remap(from, size) and @can_spend(gap, size)
-  padding = if keeps_offset { gap } else { 0 }
-  address = @top + padding
-  @padding += padding
-  @top = address + size
-
-  method: Method = if address == from { :stay } else if keeps_offset { :remap } else { :copy_bytes }
-  Placement { address, method }
+  @advance(from, size, @padding_to_remap(from, size))
 }
 
 // Whether any object of up to `size` bytes could be cheaper to remap than to copy.
@@ -126,15 +118,41 @@ pub fn Planner.place_higher(
 
   claim @page_size == old @page_size and @policy == old @policy
 
-  gap = (from - @top).floor_mod(@page_size)
-  keeps_offset = not is_run and @is_cheaper_to_remap(from, size) and @can_spend(gap, size)
-  padding = if keeps_offset { gap } else { 0 }
-  address = @top + padding
-  if address + size > limit { return none }
+  padding = if is_run { none } else { @padding_to_remap(from, size) }
+  if @top + (padding else 0) + size > limit { return none }
+  @advance(from, size, padding)
+}
 
-  @padding += padding
+// The padding that lets an object keep its offset within a page, or none if it's to be copied.
+inline fn Planner.padding_to_remap(self, from: ByteCount, size: ByteCount) -> ByteCount? {
+  proof mask_is_remainder(from - @top, @page_size)
+  padding = (from - @top) & (@page_size - 1)
+  if @is_cheaper_to_remap(from, size) and @can_spend(padding, size) { padding } else { none }
+}
+
+// Gives an object the next address. `padding` is what `padding_to_remap` has decided for it.
+inline fn Planner.advance(
+  edit self,
+  from: ByteCount,
+  size: ByteCount,
+  padding: ByteCount?,
+) -> Placement {
+  spec spent = padding else 0
+  proved require @can_spend(spent, size) and @top + spent + size <= memory.max_capacity
+
+  address = @top + (padding else 0)
+  @padding += address - @top
   @top = address + size
-  Placement { address, method: if keeps_offset { :remap } else { :copy_bytes } }
+
+  method: Method = if address == from {
+    :stay
+  } else if padding is none {
+    :copy_bytes
+  } else {
+    :remap
+  }
+
+  Placement { address, method }
 }
 
 // The edges are copied either way, so this weighs only the whole pages.

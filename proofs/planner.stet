@@ -93,6 +93,14 @@ pub proof fn small_push_is_a_copy(
   prove remap_cost(policy, page_size, from % page_size, size) >= size
 }
 
+// This holds for a negative distance too, as in a move up.
+proof fn mask_is_remainder(distance: Int, page_size: PageSize) {
+  require -memory.max_capacity <= distance <= memory.max_capacity
+  claim (distance & (page_size - 1)) == distance.floor_mod(page_size) by {
+    cases page_size.trailing_zeros()
+  }
+}
+
 pub proof fn padding_keeps_offset(page_size: PageSize, from: Int, top: Int) {
   require 0 <= from < top, from % word_size == 0
 
