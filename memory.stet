@@ -251,9 +251,7 @@ pub fn Memory.remap_down(
   claim @remapped.pages == (old @remapped).pages + result
   claim queue.added.bytes == (old queue.added).bytes + size - result * @page_size
 
-  head = min(size, (@page_size - @offset_of(from)) % @page_size)
-  pages = @page_of(size - head)
-  tail_start = head + pages * @page_size
+  (head, pages, tail_start) = @split_at_pages(from, size)
   proof edges_end_on_pages(@page_size, from, to, size, head, pages)
 
   // In a short move, each part lands where the one before it was, so the order matters.
@@ -306,9 +304,7 @@ pub fn Memory.remap_up(edit self, from: ByteCount, to: ByteCount, size: ByteCoun
   claim @remapped.pages == (old @remapped).pages + result
   claim @copied_up.bytes == (old @copied_up).bytes + size - result * @page_size
 
-  head = min(size, (@page_size - @offset_of(from)) % @page_size)
-  pages = @page_of(size - head)
-  tail_start = head + pages * @page_size
+  (head, pages, tail_start) = @split_at_pages(from, size)
   proof edges_end_on_pages(@page_size, from, to, size, head, pages)
 
   // In a short move, each part lands where the one above it was, so the order matters.
@@ -322,6 +318,14 @@ pub fn Memory.remap_up(edit self, from: ByteCount, to: ByteCount, size: ByteCoun
   prove has_moved(old self, self, from + head, to + head, size - head)
   @copy_up(from, to, head)
   pages
+}
+
+// Splits a range into its whole pages and its two ragged edges. Returns the size of the first edge,
+// the number of pages, and the offset of the second edge.
+inline fn Memory.split_at_pages(self, from: ByteCount, size: ByteCount) -> (Int, Int, Int) {
+  head = min(size, (@page_size - @offset_of(from)) % @page_size)
+  pages = @page_of(size - head)
+  (head, pages, head + pages * @page_size)
 }
 
 fn Memory.remap_pages(edit self, from: ByteCount, to: ByteCount, count: Size) {
