@@ -8,22 +8,6 @@ pub type Percent = planner.Percent
 // What remapping costs, and how much padding it may use.
 pub type Policy = planner.Policy
 
-// What one collection, resize or free did. Each of a collection's survivors was either remapped,
-// copied or left where it was. A resize counts only the arrays that it moved.
-pub data Report {
-  // This counts the edges of remapped arrays as well as the arrays that were copied whole.
-  bytes_copied: Size = 0,
-  pages_remapped: Size = 0,
-  // For a collection, all the padding in the heap afterward, including any that was there before.
-  // For a resize, only the padding in front of the arrays that it moved.
-  padding_bytes: Size = 0,
-  arrays_remapped: Size = 0,
-  arrays_copied: Size = 0,
-  arrays_unmoved: Size = 0,
-  arrays_freed: Size = 0,
-  pages_freed: Size = 0,
-}
-
 // Frees every array that `roots` don't lead to, and compacts the rest. If a root is from another
 // heap or has already been freed, this fails and changes nothing.
 pub fn SampleHeap.collect(edit self, roots: [Handle], policy: Policy = Policy {}) -> Report
@@ -209,18 +193,6 @@ spec fn are_at_planned_places(before: Catalog, after: Catalog, plan: Plan) -> Bo
         was == before.entry(slot) and plan.placed()[n] == after.entry(slot)
       }
     }
-  }
-}
-
-spec fn Report.tally(self, top: Int, padding: Int) -> Tally {
-  Tally {
-    top,
-    padding,
-    bytes_copied: @bytes_copied,
-    pages_remapped: @pages_remapped,
-    arrays_remapped: @arrays_remapped,
-    arrays_copied: @arrays_copied,
-    arrays_unmoved: @arrays_unmoved,
   }
 }
 

@@ -8,14 +8,15 @@ must only panic explicitly
 part collector
 part freeing
 part marking
+part report
 part resizing
 part sweep
 part proofs/collector
 part proofs/freeing
 part proofs/marking
+part proofs/narrow_groups
 part proofs/remapheap
 part proofs/resizing
-part proofs/narrow_groups
 part proofs/sweep
 
 import masks

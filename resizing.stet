@@ -212,13 +212,10 @@ fn SampleHeap.make_move(edit self, move: Move, edit report: Report) {
 
   if move.to.method == :remap {
     remapped = @memory.remap_up(from, to, size)
-    report.arrays_remapped += 1
-    report.pages_remapped += remapped
-    report.bytes_copied += size - remapped * @memory.page_size
+    report.count_remap(size, remapped, @memory.page_size)
   } else {
     @memory.copy_up(from, to, size)
-    report.arrays_copied += move.block.count()
-    report.bytes_copied += size
+    report.count_copy(size, move.block.count())
   }
 
   proof moving_keeps_contents(old self, @arrays, @memory, move.block, to)

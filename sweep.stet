@@ -107,14 +107,11 @@ fn Sweep.slide(edit self, edit pages: Memory, from: ByteCount, size: ByteCount) 
     :stay => @report.arrays_unmoved += 1
     :copy_bytes => {
       pages.copy_down(edit @queue, from, placement.address, size)
-      @report.arrays_copied += 1
-      @report.bytes_copied += size
+      @report.count_copy(size, 1)
     }
     :remap => {
       remapped = pages.remap_down(edit @queue, from, placement.address, size)
-      @report.arrays_remapped += 1
-      @report.pages_remapped += remapped
-      @report.bytes_copied += size - remapped * pages.page_size
+      @report.count_remap(size, remapped, pages.page_size)
     }
   }
 
@@ -144,8 +141,7 @@ inline fn Sweep.slide_run(
     @report.arrays_unmoved += count
   } else {
     pages.copy_down(edit @queue, from, to, size)
-    @report.arrays_copied += count
-    @report.bytes_copied += size
+    @report.count_copy(size, count)
   }
 
   proof sweep_advances(old self, old pages, self, pages, from, to, size, count)

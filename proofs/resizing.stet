@@ -54,13 +54,6 @@ spec fn Report.has_counted(self, earlier: Report, move: Move, page_size: PageSiz
     and @arrays_freed == earlier.arrays_freed
 }
 
-// The sum of the counts that a move adds to. Bounding it shows that none of them overflows.
-spec fn Report.work(self) -> Int {
-  @bytes_copied + @pages_remapped + @arrays_copied + @arrays_remapped
-}
-
-spec fn Report.can_count_more(self) -> Bool { @work() <= 2 * memory.max_capacity }
-
 // It has counted the arrays that started at or above `reached`.
 spec fn Report.counts_from(self, push: Push, reached: Int) -> Bool {
   (rest, total) = (push.tally(reached), push.total())
