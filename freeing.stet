@@ -49,7 +49,7 @@ pub fn SampleHeap.free(edit self, array: Handle) -> Report fails Problem {
   may_be_linked = array.serial <= @targets.newest_serial
   @arrays.remove(array.slot, retires: may_be_linked, top: proof_only(@memory.top))
   if may_be_linked { @targets.may_be_freed = true }
-  pages_freed = set_top(edit @memory, @arrays.end())
+  pages_freed = @memory.set_top(@arrays.end())
   proof removal_keeps_contents(old self, @arrays, @memory, @targets, array.slot)
   spec removed = self
   proof removal_loses_only_links(old self, removed, array)

@@ -105,13 +105,21 @@ pub fn Memory.clear(edit self, address: ByteCount, size: ByteCount) {
   }
 }
 
-// Frees the addresses from `top` on, and the pages that hold nothing below it.
-pub fn Memory.shrink_to(edit self, top: ByteCount) {
-  proved require top <= @top
-  claim @top == top and @has_pages_of(old self)
-  claim every a in 0..top { @byte_at(a) == (old self).byte_at(a) }
+// Has the bytes in use end at `top`, and returns how many pages that frees.
+pub fn Memory.set_top(edit self, top: ByteCount) -> Size {
+  require top <= @capacity()
+  claim @top == top and @has_pages_of(old self) and @copied_up == old @copied_up
+  claim has_same_bytes(old self, self)
+  claim result == max((old self).mapped_pages() - @mapped_pages(), 0)
 
+  if top >= @top {
+    _ = @grow(top - @top)
+    return 0
+  }
+
+  pages_before = @mapped_pages()
   @top = top
+  pages_before - @mapped_pages()
 }
 
 pub simd fn Memory.load(self, address: ByteCount, edit into: [u8]) {
@@ -403,6 +411,11 @@ pub spec fn Memory.has_pages_of(self, before: Memory) -> Bool {
     and @capacity() == before.capacity()
     and @table == before.table
     and @remapped == before.remapped
+}
+
+// The addresses that are in use in both hold the same bytes.
+pub spec fn has_same_bytes(before: Memory, after: Memory) -> Bool {
+  every a in 0..min(before.top, after.top) { after.byte_at(a) == before.byte_at(a) }
 }
 
 // What each address will hold, once the queue's copies have been made.

@@ -63,7 +63,7 @@ test "a word is stored among the other bytes" {
 
 test "memory that's used again can be cleared" (top: TestAddress) {
   var memory = numbered_memory()
-  memory.shrink_to(top)
+  _ = memory.set_top(top)
   expect memory.grow(test_capacity - top) == top
   memory.clear(top, test_capacity - top)
   expect memory.contents() == numbers()[..top] + List.filled(test_capacity - top, u8(0))
@@ -74,7 +74,7 @@ test "growing by many of the host's pages leaves what's below alone" {
   _ = memory.grow(3 * 4096)
   memory.store(4096, [1, 2, 3])
   _ = memory.remap_now(from: 4096, to: 0, size: 2 * 4096)
-  memory.shrink_to(8)
+  _ = memory.set_top(8)
   _ = memory.grow(memory.capacity() - 8)
   memory.load(0, edit loaded)
   expect loaded == [1, 2, 3]
@@ -83,7 +83,7 @@ test "growing by many of the host's pages leaves what's below alone" {
 test "a page is mapped while any of it is in use" {
   var memory = numbered_memory()
   for (top, pages) in [(128, 8), (17, 2), (16, 1), (1, 1), (0, 0)] {
-    memory.shrink_to(top)
+    _ = memory.set_top(top)
     expect memory.mapped_pages() == pages
   }
 }

@@ -80,33 +80,10 @@ fn SampleHeap.set_size(edit self, slot: Size, object: Object, size: ByteCount) -
   @arrays.set_object(slot, resized, proof_only(@memory.top))
 
   is_last = object.address + object.footprint() == @memory.top
-  pages_freed = if is_last {
-    set_top(edit @memory, resized.address + resized.footprint())
-  } else {
-    0
-  }
+  pages_freed = if is_last { @memory.set_top(resized.address + resized.footprint()) } else { 0 }
 
   proof resizing_keeps_contents(old self, @arrays, @memory, slot, now)
   pages_freed
-}
-
-// Has the bytes in use end at `top`, and returns how many pages that frees.
-fn set_top(edit pages: Memory, top: ByteCount) -> Size {
-  require top <= pages.capacity()
-  claim pages.top == top
-    and pages.has_pages_of(old pages)
-    and pages.copied_up == old pages.copied_up
-  claim has_same_bytes(old pages, pages)
-  claim result == max((old pages).mapped_pages() - pages.mapped_pages(), 0)
-
-  if top >= pages.top {
-    _ = pages.grow(top - pages.top)
-    return 0
-  }
-
-  pages_before = pages.mapped_pages()
-  pages.shrink_to(top)
-  pages_before - pages.mapped_pages()
 }
 
 data Move { block: Block, to: Placement }

@@ -48,10 +48,8 @@ fn Sweep.finish(edit self, edit pages: Memory) -> Report {
   spec bytes = pages.after(@queue)
   pages.finish_moves(edit @queue)
 
-  pages_before = pages.mapped_pages()
-  pages.shrink_to(@plan.top)
+  pages_freed = pages.set_top(@plan.top)
   proof contents_arrive(@goal, @before, bytes, pages)
-  pages_freed = pages_before - pages.mapped_pages()
   Report { ..@report, pages_freed, padding_bytes: @plan.padding }
 }
 

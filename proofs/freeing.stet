@@ -21,7 +21,7 @@ proof fn removal_keeps_contents(
   spec may_be_linked = heap.arrays.serial_of(slot) <= heap.targets.newest_serial
 
   require heap.arrays.holds(slot), catalog.has_removed(heap.arrays, arrays, slot, may_be_linked)
-  require arrays.is_consistent(pages.top), has_same_bytes(heap.memory, pages)
+  require arrays.is_consistent(pages.top), memory.has_same_bytes(heap.memory, pages)
   require targets
     == Targets { ..heap.targets, may_be_freed: heap.targets.may_be_freed or may_be_linked }
 

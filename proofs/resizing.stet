@@ -257,11 +257,6 @@ proof fn pushed_read_the_same(before: SampleHeap, after: SampleHeap) {
   }
 }
 
-// The addresses that are in use in both hold the same bytes.
-spec fn has_same_bytes(before: Memory, after: Memory) -> Bool {
-  every a in 0..min(before.top, after.top) { after.byte_at(a) == before.byte_at(a) }
-}
-
 proof fn resizing_keeps_contents(
   heap: SampleHeap,
   arrays: Catalog,
@@ -273,7 +268,7 @@ proof fn resizing_keeps_contents(
 
   require heap.arrays.holds(slot), catalog.has_set(heap.arrays, arrays, slot, now)
   require now == Entry { ..was, size: now.size, written: min(was.written, now.size) }
-  require arrays.is_consistent(pages.top), has_same_bytes(heap.memory, pages)
+  require arrays.is_consistent(pages.top), memory.has_same_bytes(heap.memory, pages)
 
   claim is_resized(samples_in(heap.memory, was), samples_in(pages, now), now.size)
   claim words_in(pages, now) == heap.words(slot)
