@@ -212,7 +212,7 @@ pub fn Catalog.set_object(edit self, slot: Size, object: Object, top: ProofOnly<
   spec now = object.entry()
   proved require @is_consistent(top) and @can_set(slot, now)
   claim @is_consistent(top_after(top, was.end(), now.end())) and has_set(old self, self, slot, now)
-  claim has_kept_other_groups(old self, self, slot / group_size)
+  claim other_groups_have_same_bounds(old self, self, slot / group_size)
 
   index = group_of(slot)
   if @groups[index].contents is :narrow(range) and not range.can_hold(object) { @widen(index, top) }
@@ -314,7 +314,7 @@ pub fn Catalog.end(self) -> ByteCount {
 // If the group is narrow, this makes it wide, and then no more arrays may join it.
 fn Catalog.widen(edit self, index: Size, top: ProofOnly<Int>) {
   proved require @is_consistent(top) and index < @groups.size and @groups[index].live != 0
-  claim @is_consistent(top) and has_kept_other_groups(old self, self, index)
+  claim @is_consistent(top) and other_groups_have_same_bounds(old self, self, index)
   claim @groups[index].contents is not :narrow(_) and has_same_handles(old self, self)
   claim every slot: Size { is_same_slot(old self, self, slot) }
 

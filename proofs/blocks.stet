@@ -59,7 +59,7 @@ proof fn moved_object_fits(
 ) {
   require before.is_consistent(top), before.has_block(block), block.kind == :array(slot)
   require has_set(before, after, slot, Entry { ..before.entry(slot), address })
-  require has_kept_other_groups(before, after, slot / group_size)
+  require other_groups_have_same_bounds(before, after, slot / group_size)
   claim has_moved_block(before, after, block, address)
     and has_groups_below(before, after, block.address)
 
@@ -76,7 +76,7 @@ proof fn moved_object_fits(
 // The groups that end by `limit` are where they were.
 spec fn has_groups_below(before: Catalog, after: Catalog, limit: Int) -> Bool {
   after.groups.size == before.groups.size and every index, group in before.groups {
-    if group.live != 0 and group.end() <= limit { after.groups[index].lies_as(group) }
+    if group.live != 0 and group.end() <= limit { after.groups[index].has_same_bounds(group) }
   }
 }
 

@@ -205,14 +205,14 @@ spec fn has_new_group(before: Catalog, after: Catalog, index: Size) -> Bool {
     and every other, group in before.groups { other == index or after.groups[other] == group }
 }
 
-// They take the same part of memory, and the same members.
-pub spec fn Group.is_placed_as(self, other: Group) -> Bool {
-  @start() == other.start() and @end() == other.end() and match @contents {
-    :single(_) => other.contents is :single(_)
-    :narrow(range) =>
-      other.contents is :narrow(others) and others.first == range.first and other.live == @live
-    :wide(_) => other.contents is :wide(_)
-  }
+// They have the same slots in use, and start and end at the same addresses.
+pub spec fn Group.has_same_bounds(self, other: Group) -> Bool {
+  @live == other.live and @start() == other.start() and @end() == other.end()
+}
+
+// Where its part of `Catalog.members` starts, if it has one.
+pub spec fn Group.first_member(self) -> Int? {
+  if @contents is :narrow(range) { range.first } else { none }
 }
 
 pub proof fn order_is_kept(
@@ -229,7 +229,8 @@ pub proof fn order_is_kept(
   require every i in 0..count {
     new_order[i] == order[i]
       and order[i] < groups.size
-      and new_groups[order[i]].is_placed_as(groups[order[i]])
+      and new_groups[order[i]].has_same_bounds(groups[order[i]])
+      and new_groups[order[i]].first_member() == groups[order[i]].first_member()
   }
 
   decreases count
@@ -558,17 +559,14 @@ proof fn ranks_differ(catalog: Catalog, a: Int, b: Int) {
   bit_sets.count_grows(live, min(a, b) % group_size, max(a, b) % group_size)
 }
 
-// Only the group at `index` has changed.
-spec fn has_other_groups(before: Catalog, after: Catalog, index: Int) -> Bool {
-  after.groups.size == max(before.groups.size, index + 1) and every other, group in before.groups {
-    other == index
-      or (after.groups[other] == group
-        and (group.live == 0 or group.entries(after.members) == group.entries(before.members)))
-  }
-}
-
 proof fn other_slots_are_kept(before: Catalog, after: Catalog, index: Int) {
-  require has_other_groups(before, after, index), index <= before.groups.size
+  require has_changed_one_group(before, after, index)
+  require every other, group in before.groups {
+    if other != index and group.live != 0 {
+      group.entries(after.members) == group.entries(before.members)
+    }
+  }
+
   claim every slot: Size {
     slot / group_size == index or is_same_slot(before, after, slot)
   }

@@ -18,14 +18,10 @@ spec fn has_changed_one_group(before: Catalog, after: Catalog, index: Int) -> Bo
     and every other, group in after.groups { other == index or group == before.groups[other] }
 }
 
-spec fn Group.lies_as(self, other: Group) -> Bool {
-  @live == other.live and @start() == other.start() and @end() == other.end()
-}
-
-// Every group but the one at `index` takes the same part of memory.
-spec fn has_kept_other_groups(before: Catalog, after: Catalog, index: Int) -> Bool {
-  after.groups.size == before.groups.size
-    and every other, group in after.groups { other == index or group.lies_as(before.groups[other]) }
+spec fn other_groups_have_same_bounds(before: Catalog, after: Catalog, index: Int) -> Bool {
+  after.groups.size == before.groups.size and every other, group in after.groups {
+    other == index or group.has_same_bounds(before.groups[other])
+  }
 }
 
 proof fn serials_are_kept(before: Catalog, after: Catalog, index: Int) {

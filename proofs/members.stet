@@ -23,12 +23,10 @@ spec fn have_gaps_only_at(entries: [Entry], changed: Int) -> Bool {
 }
 
 // They differ at most in where their members are listed.
-spec fn Group.is_like(self, all: [Member], other: Group, others: [Member]) -> Bool {
+spec fn Group.is_repacked_from(self, all: [Member], other: Group, others: [Member]) -> Bool {
   @serial == other.serial
-    and @live == other.live
+    and @has_same_bounds(other)
     and @room() == other.room()
-    and @start() == other.start()
-    and @end() == other.end()
     and (@contents is :narrow(_)) == (other.contents is :narrow(_))
     and (@live == 0 or @entries(all) == other.entries(others))
 }
@@ -36,7 +34,7 @@ spec fn Group.is_like(self, all: [Member], other: Group, others: [Member]) -> Bo
 spec fn has_only_packed(before: Catalog, after: Catalog) -> Bool {
   opaque
   has_same_lists(before, after) and every index, group in after.groups {
-    group.is_like(after.members, before.groups[index], before.members)
+    group.is_repacked_from(after.members, before.groups[index], before.members)
   }
 }
 
@@ -105,7 +103,7 @@ proof fn packing_advances(
   (was, group) = (before.groups[index], after.groups[index])
   prove group.entries(after.members) == was.entries(before.members)
   prove every other, each in after.groups {
-    each.is_like(after.members, before.groups[other], before.members)
+    each.is_repacked_from(after.members, before.groups[other], before.members)
       and if each.live != 0 { after.has_sound_group(other) }
       and (each.live == 0
         or if after.precedes(index, other) {
