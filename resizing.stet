@@ -68,7 +68,7 @@ fn SampleHeap.set_size(edit self, slot: Size, object: Object, size: ByteCount) -
   proved require @arrays.entry(slot) == object.entry() and @arrays.can_set(slot, now)
   proved require now.end() <= @memory.capacity()
   claim catalog.has_set(old @arrays, @arrays, slot, now)
-    and keeps_others(old self, @arrays, @memory, slot)
+    and keeps_all_arrays_but(old self, @arrays, @memory, slot)
   claim is_resized(samples_in(old @memory, object.entry()), samples_in(@memory, now), size)
   claim @words(slot) == (old self).words(slot)
   claim @memory.top == catalog.top_after(old @memory.top, object.entry().end(), now.end())
@@ -175,7 +175,7 @@ fn SampleHeap.make_move(edit self, move: Move, edit report: Report) {
   proved require @has_room_for(move) and report.can_count_more()
   claim catalog.has_moved_block(old @arrays, @arrays, move.block, move.to.address)
   claim catalog.has_blocks_below(old @arrays, @arrays, move.block.address)
-  claim keeps_contents(old self, @arrays, @memory) and @memory.top >= old @memory.top
+  claim keeps_all_arrays(old self, @arrays, @memory) and @memory.top >= old @memory.top
   claim report.has_counted(old report, move, @memory.page_size)
   claim @memory.copied_up.bytes - report.bytes_copied
     == (old @memory).copied_up.bytes - old report.bytes_copied

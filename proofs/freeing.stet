@@ -3,14 +3,6 @@
 
 part of remapheap
 
-spec fn keeps_the_rest(heap: SampleHeap, arrays: Catalog, pages: Memory) -> Bool {
-  every slot: Size {
-    if arrays.holds(slot) {
-      has_same_contents(heap.memory, heap.arrays.entry(slot), pages, arrays.entry(slot))
-    }
-  }
-}
-
 proof fn removal_keeps_contents(
   heap: SampleHeap,
   arrays: Catalog,
@@ -25,7 +17,7 @@ proof fn removal_keeps_contents(
   require targets
     == Targets { ..heap.targets, may_be_freed: heap.targets.may_be_freed or may_be_linked }
 
-  claim keeps_the_rest(heap, arrays, pages) and has_sound_links(arrays, pages, targets)
+  claim survivors_keep_contents(heap, arrays, pages) and has_sound_links(arrays, pages, targets)
   claim not arrays.is_unused(slot, heap.arrays.serial_of(slot))
 
   prove every other: Size {
@@ -49,7 +41,7 @@ proof fn removal_loses_only_links(before: SampleHeap, after: SampleHeap, array: 
     array.slot,
     array.serial <= before.targets.newest_serial,
   )
-  require keeps_the_rest(before, after.arrays, after.memory)
+  require survivors_keep_contents(before, after.arrays, after.memory)
   claim every other: Handle { other == array or after.has(other) == before.has(other) }
   claim every other: Handle {
     if after.has(other) { has_only_lost_links(before, after, other, array) }
@@ -92,7 +84,7 @@ spec fn has_cleared_one(before: SampleHeap, after: SampleHeap, slot: Size, index
   word = was.get(index) else return false
   after.arrays == before.arrays
     and has_same_layout(before, after)
-    and keeps_others(before, after.arrays, after.memory, slot)
+    and keeps_all_arrays_but(before, after.arrays, after.memory, slot)
     and samples_in(after.memory, before.arrays.entry(slot))
       == samples_in(before.memory, before.arrays.entry(slot))
     and after.words(slot)

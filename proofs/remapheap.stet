@@ -93,8 +93,26 @@ proof fn contents_follow_bytes(before: Memory, was: Entry, after: Memory, now: E
   }
 }
 
+// Some arrays may be gone, but those that are left have the same samples and links.
+spec fn survivors_keep_contents(heap: SampleHeap, arrays: Catalog, pages: Memory) -> Bool {
+  every slot: Size {
+    if arrays.holds(slot) {
+      has_same_contents(heap.memory, heap.arrays.entry(slot), pages, arrays.entry(slot))
+    }
+  }
+}
+
+// The same arrays are there, and have the same samples and links, though they may have moved.
+spec fn keeps_all_arrays(heap: SampleHeap, arrays: Catalog, pages: Memory) -> Bool {
+  opaque
+
+  claim if result { catalog.has_same_handles(heap.arrays, arrays) }
+
+  catalog.has_same_handles(heap.arrays, arrays) and survivors_keep_contents(heap, arrays, pages)
+}
+
 // Every array but the one in `slot` is as it was, and that one keeps its serial number.
-spec fn keeps_others(heap: SampleHeap, arrays: Catalog, pages: Memory, slot: Size) -> Bool {
+spec fn keeps_all_arrays_but(heap: SampleHeap, arrays: Catalog, pages: Memory, slot: Size) -> Bool {
   arrays.holds(slot)
     and catalog.keeps_dead_slots(heap.arrays, arrays)
     and (not heap.arrays.holds(slot) or arrays.serial_of(slot) == heap.arrays.serial_of(slot))
@@ -116,7 +134,7 @@ proof fn writing_inside_keeps_others(heap: SampleHeap, arrays: Catalog, pages: M
     entry.address <= a < entry.end() or pages.byte_at(a) == heap.memory.byte_at(a)
   }
 
-  claim keeps_others(heap, arrays, pages, slot)
+  claim keeps_all_arrays_but(heap, arrays, pages, slot)
 
   prove every other: Size {
     if other != slot and heap.arrays.holds(other) {
@@ -130,7 +148,7 @@ proof fn writing_inside_keeps_others(heap: SampleHeap, arrays: Catalog, pages: M
 }
 
 proof fn links_stay_sound(heap: SampleHeap, arrays: Catalog, pages: Memory, slot: Size) {
-  require keeps_others(heap, arrays, pages, slot)
+  require keeps_all_arrays_but(heap, arrays, pages, slot)
   require not heap.arrays.holds(slot)
     or arrays.entry(slot).link_count == heap.arrays.entry(slot).link_count
   require every word in words_in(pages, arrays.entry(slot)) {
@@ -156,7 +174,7 @@ proof fn links_read_the_same(before: SampleHeap, after: SampleHeap, array: Handl
 }
 
 proof fn others_read_the_same(before: SampleHeap, after: SampleHeap, slot: Size) {
-  require keeps_others(before, after.arrays, after.memory, slot), after.id == before.id
+  require keeps_all_arrays_but(before, after.arrays, after.memory, slot), after.id == before.id
 
   spec changed = Handle { heap_id: after.id, slot, serial: after.arrays.serial_of(slot) }
   claim has_changed_only(before, after, changed)
@@ -190,7 +208,8 @@ proof fn new_array_is_blank(
   require every a in address..address + link_count * word_size { pages.byte_at(a) == 0 }
 
   claim every word in words_in(pages, added) { word == 0 }
-  claim keeps_others(heap, arrays, pages, slot) and has_sound_links(arrays, pages, heap.targets)
+  claim keeps_all_arrays_but(heap, arrays, pages, slot)
+    and has_sound_links(arrays, pages, heap.targets)
 
   prove every i, word in words_in(pages, added) { word == 0 } by {
     memory.zeros_make_zero(pages, address + i * word_size)
@@ -237,7 +256,8 @@ proof fn storing_changes_samples(
   spec was = samples_in(heap.memory, entry)
   claim samples_in(pages, arrays.entry(slot)) == was[..offset] + bytes + was[offset + bytes.size..]
   claim words_in(pages, arrays.entry(slot)) == heap.words(slot)
-  claim keeps_others(heap, arrays, pages, slot) and has_sound_links(arrays, pages, heap.targets)
+  claim keeps_all_arrays_but(heap, arrays, pages, slot)
+    and has_sound_links(arrays, pages, heap.targets)
 
   catalog.entry_is_inside(heap.arrays, pages.top, slot)
   prove every i, word in words_in(pages, arrays.entry(slot)) {
@@ -272,7 +292,7 @@ proof fn linking_changes_one_word(
 
   claim samples_in(pages, entry) == samples_in(heap.memory, entry)
   claim words_in(pages, entry) == heap.words(slot).with_item_at(index, link)
-  claim keeps_others(heap, heap.arrays, pages, slot)
+  claim keeps_all_arrays_but(heap, heap.arrays, pages, slot)
     and has_sound_links(heap.arrays, pages, targets)
 
   catalog.entry_is_inside(heap.arrays, pages.top, slot)

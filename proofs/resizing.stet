@@ -81,19 +81,6 @@ proof fn move_is_counted(
   claim report.counts_from(push, reached)
 }
 
-// The same arrays are there, and have the same samples and links.
-spec fn keeps_contents(heap: SampleHeap, arrays: Catalog, pages: Memory) -> Bool {
-  opaque
-
-  claim if result { catalog.has_same_handles(heap.arrays, arrays) }
-
-  catalog.has_same_handles(heap.arrays, arrays) and every slot: Size {
-    if heap.arrays.holds(slot) {
-      has_same_contents(heap.memory, heap.arrays.entry(slot), pages, arrays.entry(slot))
-    }
-  }
-}
-
 proof fn moving_keeps_contents(
   heap: SampleHeap,
   arrays: Catalog,
@@ -111,7 +98,7 @@ proof fn moving_keeps_contents(
     block.address <= a < to + block.size or pages.byte_at(a) == heap.memory.byte_at(a)
   }
 
-  claim keeps_contents(heap, arrays, pages) and has_sound_links(arrays, pages, heap.targets)
+  claim keeps_all_arrays(heap, arrays, pages) and has_sound_links(arrays, pages, heap.targets)
 
   catalog.block_is_inside(heap.arrays, heap.memory.top, block)
   prove every slot: Size {
@@ -138,13 +125,13 @@ spec fn is_pushed_from(push: Push, before: SampleHeap, now: SampleHeap, reached:
   opaque
 
   claim if result {
-    keeps_contents(before, now.arrays, now.memory) and has_only_grown(before, now)
+    keeps_all_arrays(before, now.arrays, now.memory) and has_only_grown(before, now)
   }
 
   push.arrays == before.arrays
     and push.page_size == before.memory.page_size
     and has_only_grown(before, now)
-    and keeps_contents(before, now.arrays, now.memory)
+    and keeps_all_arrays(before, now.arrays, now.memory)
     and catalog.has_blocks_below(push.arrays, now.arrays, reached)
     and every slot: Size {
       if push.arrays.holds(slot) { now.arrays.entry(slot) == placed_from(push, reached, slot) }
@@ -221,11 +208,11 @@ proof fn pushing_advances(
   require is_pushed_from(push, before, earlier, block.end()), is_planned(push, reached, move)
   require catalog.has_moved_block(earlier.arrays, now.arrays, block, to)
   require catalog.has_blocks_below(earlier.arrays, now.arrays, block.address)
-  require keeps_contents(earlier, now.arrays, now.memory), has_only_grown(earlier, now)
+  require keeps_all_arrays(earlier, now.arrays, now.memory), has_only_grown(earlier, now)
 
   claim is_pushed_from(push, before, now, reached)
 
-  prove keeps_contents(before, now.arrays, now.memory)
+  prove keeps_all_arrays(before, now.arrays, now.memory)
   prove every slot: Size {
     if push.arrays.holds(slot) { now.arrays.entry(slot) == placed_from(push, reached, slot) }
   } by {
@@ -248,7 +235,7 @@ proof fn pushing_leaves_room(push: Push, before: SampleHeap, now: SampleHeap) {
 }
 
 proof fn pushed_read_the_same(before: SampleHeap, after: SampleHeap) {
-  require keeps_contents(before, after.arrays, after.memory), after.id == before.id
+  require keeps_all_arrays(before, after.arrays, after.memory), after.id == before.id
   claim every array: Handle { after.has(array) == before.has(array) }
   claim every array: Handle {
     if before.has(array) { reads_the_same(before, after, array) }
@@ -272,7 +259,8 @@ proof fn resizing_keeps_contents(
 
   claim is_resized(samples_in(heap.memory, was), samples_in(pages, now), now.size)
   claim words_in(pages, now) == heap.words(slot)
-  claim keeps_others(heap, arrays, pages, slot) and has_sound_links(arrays, pages, heap.targets)
+  claim keeps_all_arrays_but(heap, arrays, pages, slot)
+    and has_sound_links(arrays, pages, heap.targets)
 
   catalog.entry_is_inside(heap.arrays, heap.memory.top, slot)
   catalog.entry_is_inside(arrays, pages.top, slot)
