@@ -71,7 +71,7 @@ fn MemberRange.refit(edit self, edit all: [Member], count: Size, n: Size) {
   // The rest of the members only need a look if the change may have closed the last gap.
   @has_gaps = has_gap_in(all, @first + max(n - 1, 0), @first + min(n + 2, count))
     or (@has_gaps and has_gap_in(all, @first, limit))
-  prove @has_gaps or have_no_gaps(entries, @address, @address + @extent)
+  prove @has_gaps or are_adjacent(entries, 0, entries.size)
 }
 
 fn has_gap_in(all: [Member], first: Size, limit: Size) -> Bool {

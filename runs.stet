@@ -59,7 +59,7 @@ pub fn Catalog.run_from(
 // Where the group ends, if its arrays are all small, and lie side by side from `start` on.
 inline fn Group.end_of_run(self, start: Int) -> Int? {
   proved require @start() < @end()
-  claim if result is some(end) { @is_gapless() and start == @start() and end == @end() }
+  claim if result is some(end) { @can_join_run() and start == @start() and end == @end() }
 
   match @contents {
     :narrow(range) => if range.address == start and not range.has_gaps {
@@ -72,7 +72,8 @@ inline fn Group.end_of_run(self, start: Int) -> Int? {
       var end = start
       spec entries = entries_of(objects)
       for n, object in objects {
-        invariant are_gapless(entries, n, start) and end == end_of(entries, n, start)
+        invariant are_small(entries[..n]) and are_adjacent(entries, 0, n)
+        invariant (n == 0 or start == @start()) and end == end_of(entries, n, start)
 
         end = try object.end_of_run(end)
       }

@@ -77,29 +77,12 @@ pub spec fn end_of(entries: [Entry], count: Int, start: Int) -> Int {
   if 0 < count <= entries.size { entries[count - 1].end() } else { start }
 }
 
-pub spec fn have_no_gaps(entries: [Entry], start: Int, end: Int) -> Bool {
-  opaque
-  end == end_of(entries, entries.size, start)
-    and every n, entry in entries { entry.address == end_of(entries, n, start) }
-}
-
 // The arrays from `first` up to `limit` have no gaps between them.
 pub spec fn are_adjacent(entries: [Entry], first: Int, limit: Int) -> Bool {
-  decreases limit - first
-
-  limit <= first + 1
-    or (2 <= limit <= entries.size
-      and entries[limit - 1].address == entries[limit - 2].end()
-      and are_adjacent(entries, first, limit - 1))
-}
-
-pub proof fn adjacent_have_no_gaps(entries: [Entry], first: Int, limit: Int) {
-  require 0 <= first < limit <= entries.size
-  decreases limit
-  claim are_adjacent(entries, first, limit)
-    == every n in first + 1..limit { entries[n].address == entries[n - 1].end() }
-
-  if limit > first + 1 { adjacent_have_no_gaps(entries, first, limit - 1) }
+  opaque
+  0 <= first
+    and limit <= entries.size
+    and every n in first + 1..limit { entries[n].address == entries[n - 1].end() }
 }
 
 pub spec fn are_small(entries: [Entry]) -> Bool {
@@ -115,7 +98,7 @@ pub spec fn MemberRange.is_sound(self, entries: [Entry]) -> Bool {
   are_laid_out(entries, @address, @address + @extent)
     and reach_both_ends(entries, @address, @address + @extent)
     and are_small(entries)
-    and (@has_gaps or have_no_gaps(entries, @address, @address + @extent))
+    and (@has_gaps or are_adjacent(entries, 0, entries.size))
 }
 
 pub spec fn Group.is_sound(self, entries: [Entry]) -> Bool {
@@ -647,8 +630,8 @@ proof fn new_member_fits(before: Catalog, after: Catalog, index: Size, added: En
   bit_sets.count_skips_gap(was.live, used, group_size)
   prove group.entries(after.members) == entries + [added]
   prove group.is_sound(entries + [added]) by {
-    prove if have_no_gaps(entries, was.start(), was.end()) {
-      have_no_gaps(entries + [added], group.start(), group.end())
+    prove if are_adjacent(entries, 0, entries.size) {
+      are_adjacent(entries + [added], 0, entries.size + 1)
     }
   }
 

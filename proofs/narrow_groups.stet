@@ -225,7 +225,6 @@ proof fn whole_group_is_a_run(
   entries = was.entries(count, all)
   all_are_picked(entries, live, group_size)
   prove every n in base..base + count { survivors[n] == entries[n - base] }
-  catalog.adjacent_have_no_gaps(survivors, base, base + count)
   planner.run_is_packed(goal, top, base, base + count)
 }
 
@@ -260,9 +259,7 @@ proof fn group_is_described(
     planner.survivor_is_placed(goal, top, base + n)
   }
 
-  prove now.has_gaps or catalog.have_no_gaps(entries, now.address, now.address + now.extent) by {
-    catalog.adjacent_have_no_gaps(goal.placed(), base, base + count)
-  }
+  prove now.has_gaps or catalog.are_adjacent(entries, 0, count)
 }
 
 spec fn RunStart.is_planned(self, goal: Plan, base: Int) -> Bool {

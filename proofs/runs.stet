@@ -3,19 +3,12 @@
 part of catalog
 
 // Its arrays are all small, and have no gaps between them.
-spec fn Group.is_gapless(self) -> Bool {
+spec fn Group.can_join_run(self) -> Bool {
   match @contents {
     :narrow(range) => not range.has_gaps
     :single(object) => object.entry().space() <= max_member_footprint
-    :wide(objects) => are_gapless(entries_of(objects), objects.size, @start())
-  }
-}
-
-spec fn are_gapless(entries: [Entry], count: Int, start: Int) -> Bool {
-  every n, entry in entries {
-    if n < count {
-      entry.space() <= max_member_footprint and entry.address == end_of(entries, n, start)
-    }
+    :wide(objects) =>
+      are_small(entries_of(objects)) and are_adjacent(entries_of(objects), 0, objects.size)
   }
 }
 
@@ -32,7 +25,8 @@ proof fn entries_extend_run(
   spec group = catalog.groups[index]
   spec entries = group.entries(catalog.members)
 
-  require are_gapless(entries, n, group.start()), 0 <= n <= group.count(), 0 <= count
+  require are_small(entries), are_adjacent(entries, 0, entries.size)
+  require 0 <= n <= group.count(), 0 <= count
   require catalog.run_end(address, count) == group.start()
   decreases n
 
@@ -49,7 +43,7 @@ proof fn group_extends_run(catalog: Catalog, top: Int, address: Int, count: Int,
 
   spec group = catalog.groups[index]
 
-  require group.is_gapless(), 0 <= count, catalog.run_end(address, count) == group.start()
+  require group.can_join_run(), 0 <= count, catalog.run_end(address, count) == group.start()
 
   claim group.count() > 0 and catalog.run_end(address, count + group.count()) == group.end()
 
@@ -181,9 +175,7 @@ proof fn shifted_group_is_sound(
   prove are_shifted(entries, moved, distance)
   prove group.start() == was.start() + distance and group.end() == was.end() + distance
   prove are_laid_out(moved, group.start(), group.end())
-  prove if have_no_gaps(entries, was.start(), was.end()) {
-    have_no_gaps(moved, group.start(), group.end())
-  }
+  prove if are_adjacent(entries, 0, entries.size) { are_adjacent(moved, 0, moved.size) }
 }
 
 spec fn has_moved_run(before: Catalog, after: Catalog, block: Block, address: Int) -> Bool {
