@@ -241,7 +241,7 @@ pub fn Catalog.remove(edit self, slot: Size, retires: Bool, top: ProofOnly<Int>)
   edit group = @groups[index]
   was_member = group.contents is :narrow(_)
   if group.live == mask_of(slot) {
-    group.clear()
+    group.set_live(0)
     @order.remove(index)
     if retires { @retired_groups.push(index) } else { @vacant_groups.push(index) }
     proof emptied_group_fits(old self, self, top, slot, retires)
@@ -253,11 +253,11 @@ pub fn Catalog.remove(edit self, slot: Size, retires: Bool, top: ProofOnly<Int>)
   @drop_members(Int(was_member), proof_only(@top()))
 }
 
-// Takes out all of a group's arrays. Nothing reads an empty group's contents, and overwriting them
-// slows a collection, so this only gives back a wide group's memory.
-pub inline fn Group.clear(edit self) {
-  @live = 0
-  if edit @contents is :wide(objects) { objects = [] }
+// Says which slots still hold arrays. Nothing reads an empty group's contents, and overwriting them
+// slows a collection, so if none does, this only gives back a wide group's memory.
+pub inline fn Group.set_live(edit self, live: u64) {
+  @live = live
+  if live == 0 and edit @contents is :wide(objects) { objects = [] }
 }
 
 // Takes out one of a group's arrays, which isn't its only one.

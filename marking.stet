@@ -80,7 +80,7 @@ fn SampleHeap.mark_linked(
 }
 
 // Blanks the marks, and keeps `count` of them for the next collection.
-fn SampleHeap.give_back_marks(edit self, take marks: List<u64>, count: Size) {
+inline fn SampleHeap.give_back_marks(edit self, take marks: List<u64>, count: Size) {
   proved require are_subsets(marks, @arrays) and count <= marks.size
   claim @blank_marks.size == count and differ_only_in_marks(old self, self)
 

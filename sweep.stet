@@ -71,11 +71,12 @@ inline fn Sweep.slide_group(
   claim is_same_outside(old all, all, old @members_kept, @members_kept - old @members_kept)
   claim has_slid(old group, group, all, @goal, (old self).done(), old @members_kept, @members_kept)
 
-  live = replace(edit group.live, kept)
+  live = group.live
   proof bit_sets.count_of_rest(live, kept, group_size)
   proof bit_sets.count_of_first(0, 0, group_size)
   @report.arrays_freed += count_of(live & ~kept)
-  if kept == 0 { return group.clear() }
+  group.set_live(kept)
+  if kept == 0 { return }
 
   match edit group.contents {
     :single(object) => {
