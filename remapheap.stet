@@ -126,7 +126,9 @@ pub fn SampleHeap.id(self) -> Size { @id }
 
 // Adds an array of `size` zero bytes, with `links` empty links to other arrays. It never
 // collects, so if it fails with :out_of_memory, call `collect` and try again.
-pub fn SampleHeap.allocate(edit self, size: Size, links: Size = 0) -> Handle fails Problem {
+//
+// It's inline because the call itself would be a large share of its time.
+pub inline fn SampleHeap.allocate(edit self, size: Size, links: Size = 0) -> Handle fails Problem {
   claim succeeds == (catalog.space_for(links, size) <= (old self).free_bytes())
   claim if fails { identical(self, old self) }
   claim if succeeds { result.heap_id == @id }
