@@ -7,6 +7,10 @@
 //
 // Handles and links name an array by its slot in its group, so it can't leave when it's resized.
 // If its size or its offset no longer fits those 8 bytes, the group becomes wide, which allows any.
+// That's once an array grows to 4 KiB, or a push parts the group by over 512 KiB.
+//
+// In all, a group takes about 100 bytes. Each array in a wide group takes 32 more, or up to 64 once
+// some are freed. Empty groups are used again, but aren't given back to the machine.
 
 part blocks
 part members

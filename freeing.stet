@@ -2,6 +2,11 @@
 //
 // Finding the links to it would take a search of the whole heap, so they're left as they are. Such
 // a dead link reads as empty, because its slot isn't used again until the link has been cleared.
+//
+// One search clears them all. It's only needed after a free of an array that has been linked to, or
+// that's older than one that has, or shares its group. The next collection does the search. Until
+// then, each retired group keeps up to 80 bytes, so a free does it once those come to about 25
+// bytes for each array or link. Above 34 million records, that's one free in 11 million.
 
 part of remapheap
 
@@ -60,6 +65,8 @@ pub fn SampleHeap.free(edit self, array: Handle) -> Report fails Problem {
   Report { arrays_freed: 1, pages_freed }
 }
 
+// This can count arrays and links that are gone. So up to 1 GB of retired groups may pile up once,
+// after a table of 50 million links is freed.
 fn SampleHeap.is_worth_searching(self) -> Bool {
   steps = max(@targets.last_search_steps, @arrays.groups.size + @arrays.members.size)
   @arrays.retired_groups.size * steps_per_retired_group > steps

@@ -1,7 +1,8 @@
 // Lists groups' indexes in the order that they were added, and takes any one out in constant time.
 //
 // One that's taken out leaves a hole, so the rest keep their positions. The holes at the two ends
-// of a stretch each say where the other is, which lets a walk cross it in one step.
+// of a stretch each say where the other is, which lets a walk cross it in one step. A hole keeps
+// its 8 bytes until `take_all`, or until all the indexes after it are gone.
 
 part proofs/order
 

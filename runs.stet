@@ -1,7 +1,12 @@
 // Pushes many groups of small arrays as one block.
 //
 // After resizes and frees, each record may have a group to itself. Planning and copying those one
-// by one would take far longer than copying their bytes does.
+// by one would take far longer than copying their bytes does: about 25 ns each, and 64 bytes while
+// the push runs. A run takes about 3 ns for each group, and 2 ns for each array in a wide one. So
+// records of 16 bytes that have a group each are still up to 30 times slower than ones that share.
+//
+// An array is pushed by itself if it's large, or shares its group with a gap, a large array or the
+// one that's growing. So is every array, if pages are so small that any may be worth remapping.
 
 part of catalog
 
