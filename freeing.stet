@@ -93,7 +93,6 @@ fn SampleHeap.clear_dead_links(edit self) {
     decreases unsearched
 
     slot = @arrays.next_slot(edit turn, reached, proof_only(@memory.top)) else break
-    proof catalog.entry_is_inside(@arrays, @memory.top, slot)
     object = @arrays.object(slot)
     steps += 1 + object.link_count
     for index in 0..object.link_count {

@@ -34,9 +34,7 @@ fn SampleHeap.mark_roots(edit self, roots: [Handle]) -> (List<u64>, List<Size>) 
 
     link = link_to(root.slot, object)
     proof root_is_reachable(self, roots, i)
-    spec (had_marks, had_pending) = (marks, pending)
     follow(link, edit marks, edit pending)
-    proof marking_follows(self, roots, none, link, had_marks, had_pending, marks, pending)
   }
 
   (marks, pending)

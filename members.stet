@@ -32,7 +32,6 @@ fn MemberRange.set(edit self, edit all: [Member], count: Size, n: Size, object: 
   claim @is_refitted(old self, all, changed) and is_same_outside(old all, all, @first, count)
 
   all[@first + n] = object.member_at(object.address - @address)
-  prove @entries(count, all) == changed
   @refit(edit all, count, n)
 }
 
@@ -44,7 +43,6 @@ fn MemberRange.remove(edit self, edit all: [Member], count: Size, n: Size) {
     and is_same_outside(old all, all, @first, count)
 
   all.copy_items(@first + n + 1, @first + n, count - n - 1)
-  prove @entries(count - 1, all) == all_but(entries, n)
   @refit(edit all, count - 1, n)
 }
 

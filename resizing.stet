@@ -133,7 +133,6 @@ fn SampleHeap.plan_moves(self, slot: Size, edit plan: Planner) -> List<Move> fai
   claim if succeeds { plan.padding == push.total().padding }
 
   joins_small = not plan.may_remap(catalog.max_member_footprint)
-  prove if joins_small { push.never_remaps_small() }
   proof catalog.entry_is_inside(@arrays, @memory.top, slot)
   var moves = List<Move>(), turn: Size = @arrays.find_turn(slot, proof_only(@memory.top)) + 1
   spec var reached = push.old_end

@@ -385,6 +385,8 @@ proof fn sorted_is_consistent(catalog: Catalog) {
 
   (groups, indexes) = (catalog.groups, catalog.order.indexes)
   unfold catalog.lists_each_group_once()
+
+  // Positions rise along the list, so groups that are sorted by position are in its order too.
   prove every j in 0..indexes.size {
     every i in 0..j { groups[indexes[i]].is_before(groups[indexes[j]]) }
   } by {
@@ -683,9 +685,7 @@ proof fn longer_group_fits(before: Catalog, after: Catalog, top: Int, index: Siz
   }
 
   prove after.is_sorted() by { unfold before.is_sorted() }
-  lists_are_kept(before, after)
   sorted_is_consistent(after)
-  other_slots_are_kept(before, after, index)
 }
 
 proof fn lists_are_kept(before: Catalog, after: Catalog) {

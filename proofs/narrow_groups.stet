@@ -258,8 +258,6 @@ proof fn group_is_described(
   prove every n, entry in entries { entry.space() <= catalog.max_member_footprint } by {
     planner.survivor_is_placed(goal, top, base + n)
   }
-
-  prove now.has_gaps or catalog.are_adjacent(entries, 0, count)
 }
 
 spec fn RunStart.is_planned(self, goal: Plan, base: Int) -> Bool {

@@ -37,7 +37,6 @@ proof fn emptied_group_fits(before: Catalog, after: Catalog, top: Int, slot: Siz
   shorter_order_is_listed(before, after, index, retires)
   prove after.is_consistent(after.top()) by {
     consistent_is_sorted(before, top)
-    prove after.is_sorted() by { unfold before.is_sorted() }
     sorted_is_consistent(after)
   }
 
@@ -99,7 +98,6 @@ proof fn smaller_group_fits(before: Catalog, after: Catalog, top: Int, slot: Siz
   changed_group_fits(before, after, top, index)
   serials_are_kept(before, after, index)
   bit_sets.count_without(was.live, group.live, slot % group_size, group_size)
-  prove after.is_dead(slot)
   prove every other: Size {
     if other / group_size == index and other != slot { is_same_slot(before, after, other) }
   } by {

@@ -108,6 +108,8 @@ proof fn moving_keeps_contents(
   } by {
     catalog.entry_is_inside(heap.arrays, heap.memory.top, slot)
     catalog.block_splits_no_entry(heap.arrays, heap.memory.top, block, slot)
+
+    // The block lands on no other array.
     catalog.clear_has_no_entry(heap.arrays, block.end(), to + block.size, slot)
     contents_follow_bytes(heap.memory, heap.arrays.entry(slot), pages, arrays.entry(slot))
   }

@@ -129,8 +129,6 @@ proof fn empty_slots_are_skipped(
 
   prove every slot: Size {
     if catalog.holds(slot) { catalog.is_on_its_side(slot, later, reached) }
-  } by {
-    groups_are_apart(catalog, top, slot / group_size, index)
   }
 }
 
