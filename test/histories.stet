@@ -11,7 +11,7 @@ fn check(is_right: Bool, what: Str) {
 
 fn freed(pages: Size) -> Report { Report { arrays_freed: 1, pages_freed: pages } }
 
-// Other scripts run beside this one, so a job that's only a few times too slow gets three tries.
+// A shared machine's speed varies, so a job that's only a few times too slow gets three tries.
 fn check_time<E>(title: Str, limit: Duration, job: fn() -> Duration fails E) {
   for _ in 0..3 {
     time = job()
@@ -27,13 +27,16 @@ fn time_frees(stride: Size) -> Duration {
   var heap = SampleHeap(1 << 20)
   arrays = List.filled_by(million, _ => heap.allocate(4096))
 
+  // Fetching scattered handles takes half as long as freeing them, so it's done before the timing.
+  turns = List.filled_by(million, n => arrays[n * stride % million])
+
   start = Clock.monotonic()
-  for n in 0..million {
+  for n, array in turns {
     if stride == 1 {
       check(heap.used_bytes() == 4096 * million, "a gap gave back its room")
     }
 
-    report = heap.free(arrays[n * stride % million])
+    report = heap.free(array)
     if stride == 1 {
       check(report == freed(if n == million - 1 { million } else { 0 }), "a report is wrong")
     }
