@@ -51,7 +51,6 @@ fn time_frees(stride: Size) -> Duration {
 fn time_drawn_frees(seed: u32) -> Duration {
   var heap = SampleHeap(1 << 20), rng = random.new(seed)
   lowest = heap.allocate(8192)
-  _ = heap.resize(lowest, 0)
   (large_share, length) = (1.0 / F64(1 + rng.below(4)), 1 << rng.below(20))
   var arrays =
     List.filled_by(1 << 19, _ => heap.allocate(if rng.chance(large_share) { 4096 } else { 16 }))
@@ -61,11 +60,14 @@ fn time_drawn_frees(seed: u32) -> Duration {
     if rng.chance(0.5) { arrays[first..first + length].reverse() }
   }
 
+  // Trimming it only now leaves it room to grow, so that it doesn't push all the others.
+  _ = heap.resize(lowest, 0)
+
   start = Clock.monotonic()
   for first in starts {
     for array in arrays[first..first + length] {
       _ = heap.free(array)
-      _ = heap.resize(lowest, 8192)
+      check(heap.resize(lowest, 8192) == Report {}, "growing into a gap moved something")
       _ = heap.resize(lowest, 0)
     }
   }
