@@ -58,22 +58,25 @@ fn free_drawn_neighbors(edit rng: random.Rng, is_late: Bool, grows: Bool) {
   }
 }
 
+pub fn check_drawn_neighbors(edit rng: random.Rng, is_late: Bool, grows: Bool) {
+  free_drawn_neighbors(edit rng, is_late, grows)
+  check_peak("Freeing drawn neighbors (late: {is_late}, one grows: {grows})")
+}
+
 fn main() {
   if peak_mib() is none and Env.get("SKIP_FILE") is some(file) {
     io.save("{file}", "this system doesn't give a process's peak memory")
     return
   }
 
-  var rng = random.new(1)
-  for grows in [false, true] {
-    for is_late in [false, true] {
-      free_drawn_neighbors(edit rng, is_late, grows)
-      check_peak("Freeing drawn neighbors (late: {is_late}, one grows: {grows})")
-    }
-  }
-
+  // The runtime keeps some of a dropped heap's memory, which adds to the peaks of later jobs. So
+  // the largest job comes last.
   free_neighbors(is_newest_first: false)
   check_peak("Freeing 63 oldest first")
   free_neighbors(is_newest_first: true)
   check_peak("Freeing 63 newest first")
+
+  // slow/drawn_neighbors.stet tries all four kinds.
+  var rng = random.new(1)
+  check_drawn_neighbors(edit rng, is_late: true, grows: true)
 }
